@@ -1,0 +1,103 @@
+// Worked examples, through the public calls alone. Each letter is a token.
+
+import passages { BadLengths, PassageIndex, Source, Stretch }
+import time { Date }
+
+fn in_year(year: Int) -> Date { Date.of(year, 1, 1) else panic("not a year") }
+
+fn index_of(documents: [(Str, Int, Str)]) -> PassageIndex<u8> {
+  var index = PassageIndex<u8>.new(guaranteed_length: 4)
+  for (name, year, text) in documents { index.add(name, in_year(year), text.bytes) }
+  index
+}
+
+// Writes a reused stretch as [letters name@position].
+fn marked(index: PassageIndex<u8>, text: Str) -> Text {
+  var out = ""
+  for stretch in index.search(text.bytes) {
+    letters = text[stretch.start..stretch.end]
+    match stretch.label {
+      :original => out.add(letters)
+      :reused(source) => out.add("[{letters} {source.name}@{source.start}]")
+    }
+  }
+
+  out
+}
+
+test "a borrowed passage is found to its exact ends" {
+  index = index_of([("other", 1990, "zzzzz"), ("book", 2001, "abcdefghij")])
+  source = Source { document: 1, name: "book", date: in_year(2001), start: 2 }
+  expect index.search("xxcdefghy".bytes) == [
+    Stretch { start: 0, end: 2, label: :original },
+    Stretch { start: 2, end: 8, label: :reused(source) },
+    Stretch { start: 8, end: 9, label: :original },
+  ]
+}
+
+test "a run needs the guaranteed length" {
+  index = index_of([("book", 2001, "abcdefghij")])
+  expect marked(index, "abcd-ghij") == "[abcd book@0]-[ghij book@6]"
+  expect marked(index, "abc-hij") == "abc-hij"
+}
+
+test "the earliest holder gets the credit, whichever was added first" {
+  older = ("old", 1950, "-defg-")
+  newer = ("new", 2020, "abcdefghij")
+  index = index_of(each([older, newer], [newer, older]))
+  expect marked(index, "abcdefghij") == "[abc new@0][defg old@1][hij new@7]"
+}
+
+test "an earlier holder of too short a run gets no credit" {
+  index = index_of([("old", 1950, "-def-"), ("new", 2020, "abcdefghij")])
+  expect marked(index, "abcdefghij") == "[abcdefghij new@0]"
+}
+
+test "of two holders with the same date, the first that was added gets the credit" {
+  index = index_of([("zed", 2000, "-abcd"), ("abe", 2000, "abcd")])
+  expect marked(index, "abcd") == "[abcd zed@1]"
+}
+
+test "dates far in the past and the future are in order too" {
+  index = index_of([("far", 9999, "abcdefghijkl"), ("now", 2027, "abcdefgh"), ("old", 1, "abcd")])
+  expect marked(index, "abcdefghijkl") == "[abcd old@0][efgh now@4][ijkl far@8]"
+}
+
+test "passages that were moved around are separate stretches" {
+  index = index_of([("book", 2001, "abcdefghij")])
+  expect marked(index, "fghijabcde") == "[fghij book@5][abcde book@0]"
+}
+
+test "a document that repeats itself is still one stretch" {
+  index = index_of([("song", 2001, "lalalalalala")])
+  expect marked(index, "lalalalalala") == "[lalalalalala song@0]"
+}
+
+test "empty and short documents are allowed" {
+  expect marked(index_of([]), "abcdef") == "abcdef"
+
+  index = index_of([("empty", 2001, ""), ("short", 2001, "abc")])
+  expect marked(index, "abc") == "abc"
+  expect index.search([]).is_empty()
+}
+
+test "a document's tokens can be read back" {
+  var index = PassageIndex<Text>.new(guaranteed_length: 2)
+  expect index.add("first", in_year(2001), ["to", "be"]) == 0
+  expect index.add("second", in_year(2001), ["not", "to", "be"]) == 1
+  expect index.tokens_of(1) == ["not", "to", "be"]
+  expect index.tokens_of(each(-1, 2)) is none
+}
+
+test "lengths that can't work are refused" {
+  expect PassageIndex<u8>.new(each(Int.min_value(), -1, 0)) fails BadLengths { .. }
+  expect PassageIndex<u8>.new(4, each(-1, 0, 5)) fails BadLengths { guaranteed_length: 4, .. }
+}
+
+test "the shortest and the longest guaranteed lengths work" {
+  var shortest = PassageIndex<u8>.new(1), longest = PassageIndex<u8>.new(Int.max_value())
+  shortest.add("book", in_year(2001), "ab".bytes)
+  longest.add("book", in_year(2001), "ab".bytes)
+  expect marked(shortest, "b-ab") == "[b book@1]-[ab book@0]"
+  expect marked(longest, "b-ab") == "b-ab"
+}

@@ -7,13 +7,14 @@ pub module
 
 import time { Date }
 import ./archive { Archive, Place }
+import ./boilerplate { Boilerplate }
 import ./segments { Segment }
-import ./vocabulary { Vocabulary }
+import ./vocabulary { Vocabulary, unmatched }
 import ./winnow { Scheme }
 
 // The tokens start..end of the document that was searched for.
 pub data Stretch { start: Size, end: Size, label: Label }
-pub type Label = original | reused(Source)
+pub type Label = original | boilerplate | reused(Source)
 
 // Where a reused stretch comes from. `document` is the number that `add` returned, and `start` is
 // the stretch's position in that document.
@@ -34,6 +35,7 @@ pub type PassageIndex<Token: Key + Copy + Owned> {
   vocabulary: Vocabulary<Token>,
   archive: Archive,
   titles: List<Title>,
+  boilerplate: Boilerplate,
 }
 
 type Title { name: Text, date: Date }
@@ -50,7 +52,12 @@ pub fn PassageIndex.new(guaranteed_length: Int, fragment_length: Int? = none) ->
   }
 
   scheme = Scheme { fragment_length: fragment, window_length: guaranteed_length }
-  PassageIndex { vocabulary: Vocabulary.new(), archive: Archive.new(scheme), titles: [] }
+  PassageIndex {
+    vocabulary: Vocabulary.new(),
+    archive: Archive.new(scheme),
+    titles: [],
+    boilerplate: Boilerplate.new(scheme),
+  }
 }
 
 // Adds a document and returns its number, which counts up from 0. Dates can come in any order, and
@@ -62,6 +69,13 @@ pub fn PassageIndex.add(edit self, take name: Text, date: Date, tokens: [Token])
   document
 }
 
+// Declares text that nobody is credited with, such as a license. A search labels all of it as
+// boilerplate, or any part of it that has the guaranteed length. This also covers the documents
+// that have been added already.
+pub fn PassageIndex.declare_boilerplate(edit self, tokens: [Token]) fails TooLarge {
+  @boilerplate.declare(@vocabulary.learn(tokens))
+}
+
 // Returns a copy of a document's tokens, or none if no document has that number.
 pub fn PassageIndex.tokens_of(self, document: Int) -> List<Token>? {
   @vocabulary.spell((try @archive.documents.get(document)).tokens)
@@ -70,13 +84,18 @@ pub fn PassageIndex.tokens_of(self, document: Int) -> List<Token>? {
 // Divides a document into labeled stretches, which cover it once and in order.
 pub fn PassageIndex.search(self, tokens: [Token]) -> List<Stretch> {
   query = @vocabulary.look_up(tokens)
-  credits = @archive.credits(query)
-  segments.divide(@archive.documents, query, credits).map(segment => @stretch_of(segment))
+  marks = @boilerplate.marks(query)
+
+  // Boilerplate is blanked out, so that it can't help a run to reach the guaranteed length.
+  blanked = List.filled_by(query.size, at => if marks[at] { unmatched } else { query[at] })
+  credits = @archive.credits(blanked)
+  segments.divide(@archive.documents, query, marks, credits).map(segment => @stretch_of(segment))
 }
 
 fn PassageIndex.stretch_of(self, segment: Segment) -> Stretch {
   label: Label = match segment.kind {
     :original => :original
+    :boilerplate => :boilerplate
     :reused(place) => :reused(@source_at(place))
   }
 

@@ -11,13 +11,14 @@ fn index_of(documents: [(Str, Int, Str)]) -> PassageIndex<u8> {
   index
 }
 
-// Writes a reused stretch as [letters name@position].
+// Writes a reused stretch as [letters name@position], and boilerplate as (letters).
 fn marked(index: PassageIndex<u8>, text: Str) -> Text {
   var out = ""
   for stretch in index.search(text.bytes) {
     letters = text[stretch.start..stretch.end]
     match stretch.label {
       :original => out.add(letters)
+      :boilerplate => out.add("({letters})")
       :reused(source) => out.add("[{letters} {source.name}@{source.start}]")
     }
   }
@@ -71,6 +72,31 @@ test "passages that were moved around are separate stretches" {
 test "a document that repeats itself is still one stretch" {
   index = index_of([("song", 2001, "lalalalalala")])
   expect marked(index, "lalalalalala") == "[lalalalalala song@0]"
+}
+
+test "boilerplate is credited to nobody, and splits a passage that runs through it" {
+  var index = index_of([("book", 2001, "abcdLEGALefgh")])
+  index.declare_boilerplate("LEGAL".bytes)
+  expect marked(index, "abcdLEGALefgh") == "[abcd book@0](LEGAL)[efgh book@9]"
+}
+
+test "boilerplate doesn't help a run to reach the guaranteed length" {
+  var index = index_of([("book", 2001, "abcLEGALefg")])
+  index.declare_boilerplate("LEGAL".bytes)
+  expect marked(index, "abcLEGALefg") == "abc(LEGAL)efg"
+}
+
+test "a part of a declaration is boilerplate if it has the guaranteed length" {
+  var index = index_of([])
+  index.declare_boilerplate("COPYRIGHT".bytes)
+  expect marked(index, "COPY-IGHT") == "(COPY)-(IGHT)"
+  expect marked(index, "COP-GHT") == "COP-GHT"
+}
+
+test "a short declaration is boilerplate only when it's whole" {
+  var index = index_of([])
+  for text in ["", "X", "FIN"] { index.declare_boilerplate(text.bytes) }
+  expect marked(index, "X-FI-IN-FINX") == "(X)-FI-IN-(FINX)"
 }
 
 test "empty and short documents are allowed" {

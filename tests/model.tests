@@ -1,0 +1,137 @@
+// Compares the package with a slow model of the rules in NOTES.md, which has no hashes or windows.
+
+import passages { PassageIndex, Stretch }
+import random
+import time { Date }
+
+data Held { year: Int, tokens: List<u8> }
+data Model { length: Int, documents: List<Held> = [], declarations: List<List<u8>> = [] }
+
+type Verdict = original | boilerplate | reused_from(Int)
+
+fn Model.verdicts(self, query: [u8]) -> List<Verdict> {
+  var verdicts = List<Verdict>.filled(query.size, :original)
+  for declared in @declarations {
+    length = min(@length, declared.size)
+    for start in 0..=query.size - length {
+      end = start + length
+      if declared.contains(query[start..end]) { verdicts[start..end].fill(:boilerplate) }
+    }
+  }
+
+  // The earliest document goes first, and takes the tokens that are still free.
+  for number in List.filled_by(@documents.size, i => i).sorted_by(i => @documents[i].year) {
+    for start in 0..=query.size - @length {
+      end = start + @length
+      if verdicts[start..end].has(:boilerplate) { continue }
+      if not @documents[number].tokens.contains(query[start..end]) { continue }
+      for edit verdict in verdicts[start..end] {
+        if verdict is :original { verdict = :reused_from(number) }
+      }
+    }
+  }
+
+  verdicts
+}
+
+// An index and its model, which are given the same calls.
+type Pair { index: PassageIndex<u8>, model: Model }
+
+fn Pair.new(length: Int, fragment_length: Int) -> Pair {
+  Pair { index: PassageIndex.new(length, fragment_length), model: Model { length } }
+}
+
+fn Pair.add(edit self, year: Int, tokens: [u8]) {
+  number = @model.documents.size
+  date = Date.of(year, 1, 1) else panic("not a year")
+  expect @index.add("document {number}", date, tokens) == number
+  @model.documents.push(Held { year, tokens })
+}
+
+fn Pair.declare(edit self, tokens: [u8]) {
+  @index.declare_boilerplate(tokens)
+  @model.declarations.push(tokens)
+}
+
+fn Pair.search(self, query: [u8]) -> List<Stretch> {
+  stretches = @index.search(query)
+  var verdicts = List<Verdict>()
+  for stretch in stretches {
+    expect verdicts.size == stretch.start < stretch.end
+    size = stretch.end - stretch.start
+    verdict: Verdict = match stretch.label {
+      :original => :original
+      :boilerplate => :boilerplate
+      :reused(source) => {
+        held = @model.documents[source.document]
+        expect held.tokens[source.start..source.start + size] == query[stretch.start..stretch.end]
+        expect source.name == "document {source.document}" and source.date.year == held.year
+        :reused_from(source.document)
+      }
+    }
+
+    // Only reused stretches can have a neighbor like themselves.
+    expect verdict is :reused_from(_) or verdicts.last() != verdict
+    verdicts.grow_by(size, verdict)
+  }
+
+  expect verdicts == @model.verdicts(query)
+  stretches
+}
+
+type Letter = u8 where it < 3
+type Year = Int where 2000 <= it <= 2002
+type Length = Int where 1 <= it <= 5
+type Step = add(Year, List<Letter>) | declare(List<Letter>) | search(List<Letter>)
+
+fn bytes_of(letters: [Letter]) -> List<u8> { letters.map(letter => u8(letter)) }
+
+test "calls in any order agree with the model" (a: Length, b: Length, steps: List<Step>) {
+  var pair = Pair.new(max(a, b), min(a, b))
+  for step in steps {
+    match step {
+      :add(year, letters) => pair.add(year, bytes_of(letters))
+      :declare(letters) => pair.declare(bytes_of(letters))
+      :search(letters) => _ = pair.search(bytes_of(letters))
+    }
+  }
+}
+
+// Makes a text from new letters and pieces of the earlier texts, and adds it to those.
+fn collage(edit rng: random.Rng, edit texts: List<List<u8>>, alphabet: Int) -> List<u8> {
+  var text = List<u8>()
+  for _ in 0..6 {
+    for _ in 0..rng.below(10) { text.push(u8(rng.below(alphabet))) }
+    if rng.choice(texts) is some(earlier) {
+      text.extend(earlier[rng.below(earlier.size + 1)..].first_items(rng.below(40)))
+    }
+  }
+
+  texts.push(text)
+  text
+}
+
+test "documents that borrow from each other agree with the model, for any fragment length" (
+  seed: u32,
+) {
+  var rng = random.new(seed), texts = List<List<u8>>()
+  alphabet = rng.between(2, 8)
+  length = rng.between(4, 14)
+  var one = Pair.new(length, rng.between(1, length))
+  var other = Pair.new(length, rng.between(1, length))
+  for _ in 0..6 {
+    year = rng.between(2000, 2003)
+    text = collage(edit rng, edit texts, alphabet)
+    one.add(year, text)
+    other.add(year, text)
+  }
+
+  for _ in 0..rng.below(3) {
+    text = collage(edit rng, edit texts, alphabet).last_items(rng.between(3, 25)).list()
+    one.declare(text)
+    other.declare(text)
+  }
+
+  query = collage(edit rng, edit texts, alphabet)
+  expect one.search(query) == other.search(query)
+}

@@ -1,0 +1,78 @@
+// Runs the package on a large archive, checks its answers and prints how long it took. The optional
+// argument is the number of documents, which have 1,000 words each.
+
+import passages { PassageIndex, Stretch }
+import random
+import time { Date }
+
+const document_size = 1000
+const guaranteed_length = 12
+
+data WrongAnswer { trial: Text }
+
+fn main() {
+  documents = if Env.args() is [count] { count.to_int() else panic("not a number") } else { 5000 }
+  try_prose(documents)
+  try_reprints(documents)
+}
+
+// Word n has a frequency of about 1/n, as in real prose. A seed always gives the same words.
+fn prose(seed: Int, size: Size) -> List<Text> {
+  var rng = random.new(seed)
+  List.filled_by(size, _ => "w{(rng.float() * 11.0).exp().to_int() else panic("e^11 is small")}")
+}
+
+// The dates are scattered, so they aren't in the order that documents are added.
+fn date_of(number: Int) -> Date { Date.from_day_number((number + 1) * 7919 % 20_011) }
+
+fn timed<T>(title: Str, work: fn() -> T fails passages.TooLarge) -> T {
+  start = Clock.monotonic()
+  answer = work()
+  Console.print("{title}: {(Clock.monotonic() - start).ms()} ms")
+  answer
+}
+
+// Returns each reused stretch as its start, its end, its document and its start there.
+fn reuses(stretches: [Stretch]) -> List<(Int, Int, Int, Int)> {
+  stretches.filter_map(stretch => {
+    :reused(source) = stretch.label else return none
+    (stretch.start, stretch.end, source.document, source.start)
+  })
+}
+
+// A long query borrows the shortest passage that has to be found from each of 1,000 documents.
+fn try_prose(documents: Int) {
+  var index = PassageIndex<Text>.new(guaranteed_length), adding = 0s
+  for number in 0..documents {
+    words = prose(number, document_size)
+    start = Clock.monotonic()
+    index.add("{number}", date_of(number), words)
+    adding += Clock.monotonic() - start
+  }
+
+  Console.print("add {(documents * document_size).with_commas()} words: {adding.ms()} ms")
+
+  var query = List<Text>(), expected = List<(Int, Int, Int, Int)>()
+  for borrowing in 0..1000 {
+    number = borrowing * 101 % documents
+    from = borrowing % (document_size - guaranteed_length + 1)
+    query.append(prose(-1 - borrowing, 86) + ["<"])
+    expected.push((query.size, query.size + guaranteed_length, number, from))
+    query.extend(prose(number, document_size)[from..from + guaranteed_length])
+    query.push(">")
+  }
+
+  found = timed("search {query.size.with_commas()} words", () => index.search(query))
+  if reuses(found) != expected { fail WrongAnswer { trial: "prose" } }
+}
+
+// Every document is the same, so each fingerprint has a hit in all of them.
+fn try_reprints(documents: Int) {
+  var index = PassageIndex<Text>.new(guaranteed_length)
+  words = prose(0, document_size)
+  for number in 0..documents { index.add("{number}", date_of(number), words) }
+
+  earliest = List.filled_by(documents, date_of).find_min_by(date => date) else panic("no documents")
+  found = timed("search a text with {documents.with_commas()} reprints", () => index.search(words))
+  if reuses(found) != [(0, document_size, earliest, 0)] { fail WrongAnswer { trial: "reprints" } }
+}

@@ -1,7 +1,7 @@
 // Stores documents of numbered tokens under their fingerprints, and finds the earliest holder of
 // each token of a query.
 
-import ./winnow { Fingerprint, Scheme }
+import ./winnow { Scheme, Span }
 
 // A lower day is earlier.
 pub data Document { day: Int, tokens: List<u32> }
@@ -34,7 +34,10 @@ pub fn Archive.add(edit self, day: Int, take tokens: List<u32>) -> u32 fails Too
   document = u32.of(@documents.size) else fail :too_many_documents
   if tokens.size > 1 << 32 { fail :too_many_tokens }
 
+  // Credit goes to the first place in a document, so a span that comes again needn't be stored.
+  var seen = Set<Span>()
   for print in @scheme.fingerprints(tokens) {
+    if not seen.add(print.span_in(tokens)) { continue }
     @postings.get_or_insert(print.hash, []).push(Place { document, at: u32(print.at) })
   }
 
@@ -46,28 +49,49 @@ pub fn Archive.add(edit self, day: Int, take tokens: List<u32>) -> u32 fails Too
 // window, or none if there's no such place.
 pub fn Archive.credits(self, query: [u32]) -> List<Place?> {
   var credits = List<Place?>.filled(query.size, none)
-  for print in @scheme.fingerprints(query) {
-    hits = @postings.get(print.hash) else continue
-    span = query[print.start..print.end]
-    for hit in hits {
-      @credit_hit(edit credits[print.start..print.end], span, print.at - print.start, hit)
+
+  // A span that comes again is looked up once, or a query that repeats itself would be slow.
+  for span, prints in @scheme.fingerprints(query).group_by(print => print.span_in(query)) {
+    found = @span_credits(span)
+    for print in prints {
+      for i, credit in found {
+        if credit is some(place) { @offer(edit credits[print.start + i], place) }
+      }
     }
   }
 
   credits
 }
 
-// Lines up span[at] with the hit, and credits the equal tokens around it if they fill a window.
-// Only tokens are compared, so a hit that comes from a collision credits nothing false.
-fn Archive.credit_hit(self, edit credits: [Place?], span: [u32], at: Size, hit: Place) {
-  source = @documents[hit.document].tokens
-  before = span[..at].common_suffix(source[..hit.at]).size
-  after = span[at..].common_prefix(source[hit.at..]).size
-  if before + after < @scheme.window_length { return }
+// Returns the credits that come from the windows inside one span.
+fn Archive.span_credits(self, span: Span) -> List<Place?> {
+  var credits = List<Place?>.filled(span.tokens.size, none)
+  hits = @postings.get(span.hash) else return credits
 
-  for i in at - before..at + after {
-    @offer(edit credits[i], Place { document: hit.document, at: u32(hit.at + i - at) })
+  // Once a hit holds the whole span, no later one can get any credit, so those aren't even read.
+  var whole: Place? = none
+  for hit in hits {
+    if whole is some(best) and @precedes(best, hit) { continue }
+    if @credit_hit(edit credits, span, hit) { whole = hit }
   }
+
+  credits
+}
+
+// Lines up the span's fragment with the hit, and credits the equal tokens around it if they fill a
+// window. Only tokens are compared, so a hit that comes from a collision credits nothing false.
+// Returns whether the hit holds the whole span.
+fn Archive.credit_hit(self, edit credits: [Place?], span: Span, hit: Place) -> Bool {
+  source = @documents[hit.document].tokens
+  before = span.tokens[..span.at].common_suffix(source[..hit.at]).size
+  after = span.tokens[span.at..].common_prefix(source[hit.at..]).size
+  if before + after < @scheme.window_length { return false }
+
+  for i in span.at - before..span.at + after {
+    @offer(edit credits[i], Place { document: hit.document, at: u32(hit.at + i - span.at) })
+  }
+
+  before + after == span.tokens.size
 }
 
 // Keeps whichever of the two places is earlier.

@@ -46,3 +46,9 @@ test "a run can't pass from the end of one document into the next" {
   _ = archive.add(0, [5, 6, 7, 8])
   expect archive.credits([3, 4, 5, 6]).all(credit => credit is none)
 }
+
+test "a document that repeats itself is stored under few fingerprints" {
+  var archive = Archive.new(Scheme { fragment_length: 2, window_length: 4 })
+  _ = archive.add(0, List.filled(1000, u32(7)))
+  expect archive.postings.values().flatten() == [Place { document: 0, at: 2 }]
+}

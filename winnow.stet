@@ -16,6 +16,14 @@ pub data Scheme { fragment_length: Int, window_length: Int, hash_mask: u32 = 0xf
 // The fragment at `at` is the choice of every window inside start..end.
 pub data Fingerprint { hash: u32, at: Size, start: Size, end: Size }
 
+// A fingerprint with the tokens of its windows, and no position. `at` counts from the first of
+// those.
+pub data Span { hash: u32, at: Size, tokens: [u32] }
+
+pub fn Fingerprint.span_in(self, tokens: [u32]) -> Span {
+  Span { hash: @hash, at: @at - @start, tokens: tokens[@start..@end] }
+}
+
 // Returns the fingerprints of all the windows, in order. Neighboring windows usually choose the
 // same fragment, and then they share one.
 pub fn Scheme.fingerprints(self, tokens: [u32]) -> List<Fingerprint> {

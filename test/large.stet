@@ -14,6 +14,7 @@ fn main() {
   documents = if Env.args() is [count] { count.to_int() else panic("not a number") } else { 5000 }
   try_prose(documents)
   try_reprints(documents)
+  try_repetition(documents)
 }
 
 // Word n has a frequency of about 1/n, as in real prose. A seed always gives the same words.
@@ -75,4 +76,22 @@ fn try_reprints(documents: Int) {
   earliest = List.filled_by(documents, date_of).find_min_by(date => date) else panic("no documents")
   found = timed("search a text with {documents.with_commas()} reprints", () => index.search(words))
   if reuses(found) != [(0, document_size, earliest, 0)] { fail WrongAnswer { trial: "reprints" } }
+}
+
+// Each document is a table of zeros under its own heading, and the query is a long one of those. If
+// every zero were compared with every other, this would take days.
+fn try_repetition(documents: Int) {
+  var index = PassageIndex<Int>.new(guaranteed_length)
+  var table = List.filled(1 + document_size, 0)
+  for number in 0..documents {
+    table[0] = number + 1
+    index.add("{number}", date_of(0), table)
+  }
+
+  query = List.filled(1000 * document_size, 0)
+  found = timed("search {query.size.with_commas()} zeros", () => index.search(query))
+  if reuses(found)
+      != List.filled_by(1000, i => (i * document_size, (i + 1) * document_size, 0, 1)) {
+    fail WrongAnswer { trial: "repetition" }
+  }
 }

@@ -1,18 +1,16 @@
 // Stores documents of numbered tokens under their fingerprints, and finds the earliest holder of
 // each token of a query.
 
+import ./postings { Place, Postings }
 import ./winnow { Scheme, Span }
 
 // A lower day is earlier.
 pub data Document { day: Int, tokens: List<u32> }
 
-// A token's position in the archive. Documents are numbered in the order they were added.
-pub data Place { document: u32, at: u32 }
-
 pub type Archive {
   pub readonly scheme: Scheme,
   pub readonly documents: List<Document>,
-  postings: Map<u32, List<Place>>,
+  postings: Postings,
 }
 
 // A Place has room for 2^32 documents of 2^32 tokens each.
@@ -27,7 +25,9 @@ TooLarge is Shown {
   }
 }
 
-pub fn Archive.new(scheme: Scheme) -> Archive { Archive { scheme, documents: [], postings: Map() } }
+pub fn Archive.new(scheme: Scheme) -> Archive {
+  Archive { scheme, documents: [], postings: Postings.new() }
+}
 
 // Adds a document, and returns its number.
 pub fn Archive.add(edit self, day: Int, take tokens: List<u32>) -> u32 fails TooLarge {
@@ -38,7 +38,7 @@ pub fn Archive.add(edit self, day: Int, take tokens: List<u32>) -> u32 fails Too
   var seen = Set<Span>()
   for print in @scheme.fingerprints(tokens) {
     if not seen.add(print.span_in(tokens)) { continue }
-    @postings.get_or_insert(print.hash, []).push(Place { document, at: u32(print.at) })
+    @postings.add(print.hash, Place { document, at: u32(print.at) })
   }
 
   @documents.push(Document { day, tokens })
@@ -66,11 +66,10 @@ pub fn Archive.credits(self, query: [u32]) -> List<Place?> {
 // Returns the credits that come from the windows inside one span.
 fn Archive.span_credits(self, span: Span) -> List<Place?> {
   var credits = List<Place?>.filled(span.tokens.size, none)
-  hits = @postings.get(span.hash) else return credits
 
   // Once a hit holds the whole span, no later one can get any credit, so those aren't even read.
   var whole: Place? = none
-  for hit in hits {
+  for hit in @postings.find(span.hash) {
     if whole is some(best) and @precedes(best, hit) { continue }
     if @credit_hit(edit credits, span, hit) { whole = hit }
   }

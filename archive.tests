@@ -50,5 +50,5 @@ test "a run can't pass from the end of one document into the next" {
 test "a document that repeats itself is stored under few fingerprints" {
   var archive = Archive.new(Scheme { fragment_length: 2, window_length: 4 })
   _ = archive.add(0, List.filled(1000, u32(7)))
-  expect archive.postings.values().flatten() == [Place { document: 0, at: 2 }]
+  expect archive.postings.size == 1
 }

@@ -6,8 +6,9 @@
 pub module
 
 import time { Date }
-import ./archive { Archive, Place }
+import ./archive { Archive }
 import ./boilerplate { Boilerplate }
+import ./postings { Place }
 import ./segments { Segment }
 import ./vocabulary { Vocabulary, unmatched }
 import ./winnow { Scheme }

@@ -1,6 +1,7 @@
 // Turns the credits of single tokens into segments that cover a query.
 
-import ./archive { Document, Place }
+import ./archive { Document }
+import ./postings { Place }
 
 // A reused segment is equal to the tokens that start at its place.
 pub type Kind = original | boilerplate | reused(Place)

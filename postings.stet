@@ -1,0 +1,33 @@
+// A table from each fingerprint's hash to the places that have it.
+//
+// Most hashes have one place, so a Map with a list for each would be mostly overhead. Here about a
+// dozen places share a list, which takes a third of the memory.
+
+// A token's position in the archive. Documents are numbered in the order they were added.
+pub data Place { document: u32, at: u32 }
+
+type Posting { hash: u32, place: Place }
+
+// The table doubles when its buckets have this many postings on average.
+const max_load = 16
+
+pub type Postings { buckets: List<List<Posting>>, pub readonly size: Size } where buckets.size > 0
+
+pub fn Postings.new() -> Postings { Postings { buckets: [[]], size: 0 } }
+
+pub fn Postings.add(edit self, hash: u32, place: Place) {
+  if @size >= @buckets.size * max_load { @buckets = doubled(@buckets) }
+  @buckets[hash % @buckets.size].push(Posting { hash, place })
+  @size += 1
+}
+
+pub fn Postings.find(self, hash: u32) -> List<Place> {
+  @buckets[hash % @buckets.size]
+    .filter(posting => posting.hash == hash)
+    .map(posting => posting.place)
+}
+
+fn doubled(buckets: [List<Posting>]) -> List<List<Posting>> {
+  size = 2 * buckets.size
+  List.filled_by(size, i => buckets[i % buckets.size].filter(posting => posting.hash % size == i))
+}

@@ -18,10 +18,17 @@ pub fn divide(
 
   var segments = List<Segment>(), start: Size = 0
   while start < query.size {
-    segment = if credits[start] is some(place) {
+    var segment = if credits[start] is some(place) {
       reused_segment(documents[place.document].tokens, query, credits, start, place)
     } else {
       uncredited_segment(marks, credits, start)
+    }
+
+    // A passage may open with words that its source has used before, and those were credited to the
+    // first use. Now that the rest has been found, they can join it.
+    while segments.last() is some(last) and joined(documents, query, last, segment) is some(both) {
+      segments.pop()
+      segment = both
     }
 
     segments.push(segment)
@@ -58,4 +65,18 @@ fn reused_segment(
   }
 
   Segment { start, end, kind: :reused(place) }
+}
+
+// Returns one segment for two neighbors, if the first one's tokens also come just before the second
+// one's place.
+fn joined(documents: [Document], query: [u32], first: Segment, second: Segment) -> Segment? {
+  :reused(first_place) = first.kind else return none
+  :reused(place) = second.kind else return none
+  if first_place.document != place.document { return none }
+
+  opening = query[first.start..first.end]
+  if not documents[place.document].tokens[..place.at].ends_with(opening) { return none }
+
+  kind = Kind.reused(Place { ..place, at: u32(place.at - opening.size) })
+  Segment { start: first.start, end: second.end, kind }
 }

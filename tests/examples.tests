@@ -74,6 +74,12 @@ test "a document that repeats itself is still one stretch" {
   expect marked(index, "lalalalalala") == "[lalalalalala song@0]"
 }
 
+test "a passage that opens with a refrain is one stretch, from the verse that matches" {
+  index = index_of([("song", 2001, "abcd1-abcde2-abcdefgh")])
+  expect marked(index, "abcdefgh") == "[abcdefgh song@13]"
+  expect marked(index, "abcd") == "[abcd song@0]"
+}
+
 test "boilerplate is credited to nobody, and splits a passage that runs through it" {
   var index = index_of([("book", 2001, "abcdLEGALefgh")])
   index.declare_boilerplate("LEGAL".bytes)

@@ -4,6 +4,8 @@
 // the smallest hash. That depends on nothing outside the window, so two documents that share a
 // window choose the same fragment of it.
 
+part proofs/winnow
+
 import splitmix
 
 // Any odd number with well-mixed bits would do.
@@ -27,6 +29,9 @@ pub fn Fingerprint.span_in(self, tokens: [u32]) -> Span {
 // Returns the fingerprints of all the windows, in order. Neighboring windows usually choose the
 // same fragment, and then they share one.
 pub fn Scheme.fingerprints(self, tokens: [u32]) -> List<Fingerprint> {
+  claim every print in result { @is_right(print, tokens) }
+  claim every window in 0..=tokens.size - @window_length { @is_covered(window, result) }
+
   if tokens.size < @window_length { return [] }
 
   hashes = @fragment_hashes(tokens)
@@ -34,13 +39,23 @@ pub fn Scheme.fingerprints(self, tokens: [u32]) -> List<Fingerprint> {
   windows = tokens.size - @window_length + 1
   var found = List<Fingerprint>(), start: Size = 0
   while start < windows {
+    invariant every print in found { @is_right(print, tokens) }
+    invariant every window in 0..start { @is_covered(window, found) }
+
     at = last_smallest(hashes, start, start + width)
 
     // The choice stands until it slides out of the window, or a hash that's as small slides in.
     var next = start + 1
-    while next < windows and next <= at and hashes[next + width - 1] > hashes[at] { next += 1 }
+    while next < windows and next <= at and hashes[next + width - 1] > hashes[at] {
+      invariant start < next <= windows and next <= at + 1
+      invariant is_last_smallest(hashes, start, next - 1 + width, at)
 
-    found.push(Fingerprint { hash: hashes[at], at, start, end: next - 1 + @window_length })
+      next += 1
+    }
+
+    print = Fingerprint { hash: hashes[at], at, start, end: next - 1 + @window_length }
+    proof smallest_is_right(self, tokens, hashes, print)
+    found.push(print)
     start = next
   }
 
@@ -50,9 +65,12 @@ pub fn Scheme.fingerprints(self, tokens: [u32]) -> List<Fingerprint> {
 // Returns the position of the smallest hash in start..end, or of the last one if there's a tie.
 fn last_smallest(hashes: [u32], start: Size, end: Size) -> Size {
   require start < end <= hashes.size
+  claim is_last_smallest(hashes, start, end, result)
 
   var best = start
   for at in start + 1..end {
+    invariant is_last_smallest(hashes, start, at, best)
+
     if hashes[at] <= hashes[best] { best = at }
   }
 
@@ -62,15 +80,23 @@ fn last_smallest(hashes: [u32], start: Size, end: Size) -> Size {
 // Hashes every fragment with a rolling polynomial, so the time doesn't depend on their length.
 fn Scheme.fragment_hashes(self, tokens: [u32]) -> List<u32> {
   require @fragment_length <= tokens.size
+  claim @are_hashes_of(result, tokens)
 
   var sum: u64 = 0, leaving_weight: u64 = 1
-  for token in tokens[..@fragment_length] {
+  for at, token in tokens[..@fragment_length] {
+    invariant sum == polynomial(tokens[..at]) % modulus
+    invariant leaving_weight == weight(at) % modulus
+
     sum = sum *% multiplier +% u64(token)
     leaving_weight = leaving_weight *% multiplier
   }
 
   var hashes: List<u32> = [@scramble(sum)]
   for at in 0..tokens.size - @fragment_length {
+    invariant sum == polynomial(tokens[at..at + @fragment_length]) % modulus
+    invariant @are_hashes_of(hashes, tokens[..at + @fragment_length])
+
+    proof rolls(tokens, at, @fragment_length, sum, leaving_weight)
     entering = u64(tokens[at + @fragment_length])
     sum = sum *% multiplier +% entering -% u64(tokens[at]) *% leaving_weight
     hashes.push(@scramble(sum))
@@ -82,4 +108,38 @@ fn Scheme.fragment_hashes(self, tokens: [u32]) -> List<u32> {
 // Without the increment a fragment of zeros would hash to 0, and win every window that it's in.
 fn Scheme.scramble(self, sum: u64) -> u32 {
   u32.wrap(splitmix.mix(sum +% splitmix.increment)) & @hash_mask
+}
+
+// The claims are written in terms of these definitions, which are never compiled.
+
+// Where a window's fingerprint is, counting from the window's start.
+pub spec fn Scheme.choice(self, window: [u32]) -> Int {
+  opaque
+  @best_fragment(window, @window_length - @fragment_length)
+}
+
+// The hash of a window's fingerprint.
+pub spec fn Scheme.chosen_hash(self, window: [u32]) -> u32 {
+  opaque
+  @hash_at(window, @choice(window))
+}
+
+// Whether every window in a span chooses the span's fragment.
+pub spec fn Scheme.is_chosen(self, hash: u32, at: Int, span: [u32]) -> Bool {
+  0 <= at < span.size and every start in 0..=span.size - @window_length {
+    start <= at < start + @window_length
+      and @choice(span[start..start + @window_length]) == at - start
+      and @chosen_hash(span[start..start + @window_length]) == hash
+  }
+}
+
+pub spec fn Scheme.is_right(self, print: Fingerprint, tokens: [u32]) -> Bool {
+  print.start <= print.at < print.end <= tokens.size
+    and @is_chosen(print.hash, print.at - print.start, tokens[print.start..print.end])
+}
+
+pub spec fn Scheme.is_covered(self, window: Int, prints: [Fingerprint]) -> Bool {
+  any print in prints {
+    print.start <= window and window + @window_length <= print.end
+  }
 }

@@ -1,8 +1,11 @@
 // Stores documents of numbered tokens under their fingerprints, and finds the earliest holder of
 // each token of a query.
 
+part proofs/archive
+
 import ./postings { Place, Postings }
-import ./winnow { Scheme, Span }
+import ./runs { lends, occurs, occurs_at, shares }
+import ./winnow { Fingerprint, Scheme, Span }
 
 // A lower day is earlier.
 pub data Document { day: Int, tokens: List<u32> }
@@ -12,6 +15,14 @@ pub type Archive {
   pub readonly documents: List<Document>,
   postings: Postings,
 }
+  claim @documents.size <= 1 << 32
+    and every document in @documents { document.tokens.size <= 1 << 32 }
+  claim points_into(@postings, @documents)
+
+  // Each window of each document can be found from its fingerprint.
+  claim every number, document in @documents {
+    is_indexed(@scheme, @postings, number, document.tokens)
+  }
 
 // A Place has room for 2^32 documents of 2^32 tokens each.
 pub type TooLarge = too_many_documents | too_many_tokens
@@ -26,54 +37,146 @@ TooLarge is Shown {
 }
 
 pub fn Archive.new(scheme: Scheme) -> Archive {
+  claim result.scheme == scheme and result.documents.is_empty()
+
   Archive { scheme, documents: [], postings: Postings.new() }
 }
 
 // Adds a document, and returns its number.
 pub fn Archive.add(edit self, day: Int, take tokens: List<u32>) -> u32 fails TooLarge {
+  claim fails == (old @documents.size >= 1 << 32 or old tokens.size > 1 << 32)
+  claim @scheme == old @scheme
+  claim if fails { @documents == old @documents }
+  claim if succeeds {
+    result == old @documents.size
+      and @documents == old @documents + [Document { day, tokens: old tokens }]
+  }
+
   document = u32.of(@documents.size) else fail :too_many_documents
   if tokens.size > 1 << 32 { fail :too_many_tokens }
 
+  post(edit @postings, @scheme, document, tokens)
+  @documents.push(Document { day, tokens })
+  proof stays_indexed(@scheme, old @postings, @postings, old @documents)
+  document
+}
+
+fn post(edit postings: Postings, scheme: Scheme, document: u32, tokens: [u32]) {
+  require tokens.size <= 1 << 32
+  claim is_indexed(scheme, postings, document, tokens)
+  claim only_gained(old postings, postings, document, tokens.size)
+
   // Credit goes to the first place in a document, so a span that comes again needn't be stored.
   var seen = Set<Span>()
-  for print in @scheme.fingerprints(tokens) {
+  prints = scheme.fingerprints(tokens)
+  for done, print in prints {
+    invariant only_gained(old postings, postings, document, tokens.size)
+    invariant every span in seen {
+      is_posted(postings, document, tokens, span.hash, span.at, span.tokens)
+    }
+
+    invariant every i in 0..done { seen.has(prints[i].span_in(tokens)) }
+
     if not seen.add(print.span_in(tokens)) { continue }
-    @postings.add(print.hash, Place { document, at: u32(print.at) })
+    place = Place { document, at: u32(print.at) }
+    postings.add(print.hash, place)
+    prove is_posted(
+      postings,
+      document,
+      tokens,
+      print.hash,
+      print.at - print.start,
+      tokens[print.start..print.end],
+    )
   }
 
-  @documents.push(Document { day, tokens })
-  document
+  proof posted_spans_index(scheme, postings, document, tokens, prints)
 }
 
 // Returns, for each token of the query, the earliest place that holds it as part of a whole shared
 // window, or none if there's no such place.
 pub fn Archive.credits(self, query: [u32]) -> List<Place?> {
+  claim @are_earned(result, query)
+  claim @are_earliest(result, query)
+
   var credits = List<Place?>.filled(query.size, none)
 
   // A span that comes again is looked up once, or a query that repeats itself would be slow.
-  for span, prints in @scheme.fingerprints(query).group_by(print => print.span_in(query)) {
+  prints = @scheme.fingerprints(query)
+  groups = prints.group_by(print => print.span_in(query))
+  for span, repeats in groups {
+    invariant @are_earned(credits, query)
+    invariant every print in prints {
+      _rest.has(print.span_in(query)) or @is_settled(credits, query, print.start, print.end)
+    }
+
+    prove every print in repeats { prints.has(print) and print.span_in(query) == span }
+    prove every print in prints {
+      if print.span_in(query) == span { repeats.has(print) }
+    }
+
+    prove @scheme.is_right(repeats[0], query)
     found = @span_credits(span)
-    for print in prints {
-      for i, credit in found {
-        if credit is some(place) { @offer(edit credits[print.start + i], place) }
+    spec before = credits
+    for done, print in repeats {
+      invariant @are_earned(credits, query) and @are_no_later(credits, before)
+      invariant every i in 0..done {
+        @is_settled(credits, query, repeats[i].start, repeats[i].end)
       }
+
+      @merge(edit credits, query, print.start, found)
     }
   }
 
+  proof settled_everywhere(self, credits, query, prints)
   credits
+}
+
+// Offers the query's tokens the credits that were found for the span at `start`.
+fn Archive.merge(self, edit credits: [Place?], query: [u32], start: Size, found: [Place?]) {
+  proved require start + found.size <= query.size and @are_earned(credits, query)
+  proved require @are_earned(found, query[start..start + found.size])
+  proved require @are_earliest(found, query[start..start + found.size])
+  claim @are_earned(credits, query) and @are_no_later(credits, old credits)
+  claim @is_settled(credits, query, start, start + found.size)
+
+  proof earned_in_whole(self, found, query, start)
+  for at, credit in found {
+    invariant @are_earned(credits, query) and @are_no_later(credits, old credits)
+    invariant every i in 0..at {
+      if found[i] is some(place) { @beats(credits[start + i], place.document) }
+    }
+
+    if credit is some(place) { @offer(edit credits[start + at], place) }
+  }
+
+  proof settled_in_whole(self, credits, found, query, start)
 }
 
 // Returns the credits that come from the windows inside one span.
 fn Archive.span_credits(self, span: Span) -> List<Place?> {
+  proved require @scheme.is_chosen(span.hash, span.at, span.tokens)
+  claim @are_earned(result, span.tokens)
+  claim @are_earliest(result, span.tokens)
+
   var credits = List<Place?>.filled(span.tokens.size, none)
 
   // Once a hit holds the whole span, no later one can get any credit, so those aren't even read.
   var whole: Place? = none
-  for hit in @postings.find(span.hash) {
+  hits = @postings.find(span.hash)
+  for done, hit in hits {
+    invariant @are_earned(credits, span.tokens)
+    invariant every i in 0..done { @has_counted(credits, span, hits[i]) }
+    invariant if whole is some(best) {
+      best.document < @documents.size and @all_beat(credits, 0, credits.size, best.document)
+    }
+
+    prove @postings.has(span.hash, hit)
     if whole is some(best) and @precedes(best, hit) { continue }
     if @credit_hit(edit credits, span, hit) { whole = hit }
   }
 
+  proof hits_are_enough(self, credits, span, hits)
   credits
 }
 
@@ -81,12 +184,22 @@ fn Archive.span_credits(self, span: Span) -> List<Place?> {
 // window. Only tokens are compared, so a hit that comes from a collision credits nothing false.
 // Returns whether the hit holds the whole span.
 fn Archive.credit_hit(self, edit credits: [Place?], span: Span, hit: Place) -> Bool {
+  proved require span.at < span.tokens.size and is_place(@documents, hit)
+  proved require @are_earned(credits, span.tokens)
+  claim @are_earned(credits, span.tokens) and @are_no_later(credits, old credits)
+  claim @has_counted(credits, span, hit)
+  claim if result { @all_beat(credits, 0, credits.size, hit.document) }
+
   source = @documents[hit.document].tokens
   before = span.tokens[..span.at].common_suffix(source[..hit.at]).size
   after = span.tokens[span.at..].common_prefix(source[hit.at..]).size
+  proof longest_run(source, hit.at, span.tokens, span.at, before, after, @scheme.window_length)
   if before + after < @scheme.window_length { return false }
 
   for i in span.at - before..span.at + after {
+    invariant @are_earned(credits, span.tokens) and @are_no_later(credits, old credits)
+    invariant @all_beat(credits, span.at - before, i, hit.document)
+
     @offer(edit credits[i], Place { document: hit.document, at: u32(hit.at + i - span.at) })
   }
 
@@ -105,4 +218,47 @@ fn Archive.precedes(self, a: Place, b: Place) -> Bool {
   a_day = @documents[a.document].day
   b_day = @documents[b.document].day
   a_day < b_day or (a_day == b_day and a.document < b.document)
+}
+
+// The claims are written in terms of these definitions, which are never compiled.
+
+pub spec fn is_place(documents: [Document], place: Place) -> Bool {
+  place.document < documents.size and place.at < documents[place.document].tokens.size
+}
+
+// Whether document a is b, or has an earlier day, or has the same day and was added first.
+pub spec fn is_no_later(documents: [Document], a: Int, b: Int) -> Bool {
+  0 <= a < documents.size
+    and 0 <= b < documents.size
+    and (documents[a].day < documents[b].day or (documents[a].day == documents[b].day and a <= b))
+}
+
+// Whether a credit goes to the given document or an earlier one.
+pub spec fn Archive.beats(self, credit: Place?, document: Int) -> Bool {
+  credit is some(place) and is_no_later(@documents, place.document, document)
+}
+
+// Whether a place has the token query[at], and its document shares a window over that token.
+pub spec fn Archive.is_earned(self, place: Place, query: [u32], at: Int) -> Bool {
+  0 <= at < query.size
+    and is_place(@documents, place)
+    and @documents[place.document].tokens[place.at] == query[at]
+    and lends(@documents[place.document].tokens, query, at, @scheme.window_length)
+}
+
+pub spec fn Archive.are_earned(self, credits: [Place?], query: [u32]) -> Bool {
+  credits.size == query.size and every at in 0..credits.size {
+    if credits[at] is some(place) { @is_earned(place, query, at) }
+  }
+}
+
+// Whether each token that a document shares a window over is credited to it or to an earlier one.
+pub spec fn Archive.are_earliest(self, credits: [Place?], query: [u32]) -> Bool {
+  credits.size == query.size and every number in 0..@documents.size {
+    every at in 0..query.size {
+      if lends(@documents[number].tokens, query, at, @scheme.window_length) {
+        @beats(credits[at], number)
+      }
+    }
+  }
 }

@@ -13,21 +13,56 @@ const max_load = 16
 
 pub type Postings { buckets: List<List<Posting>>, pub readonly size: Size } where buckets.size > 0
 
-pub fn Postings.new() -> Postings { Postings { buckets: [[]], size: 0 } }
+pub fn Postings.new() -> Postings {
+  claim every hash: u32 {
+    every place: Place { not result.has(hash, place) }
+  }
+
+  Postings { buckets: [[]], size: 0 }
+}
 
 pub fn Postings.add(edit self, hash: u32, place: Place) {
+  claim @has(hash, place)
+  claim every other_hash: u32 {
+    every other: Place {
+      (other_hash == hash and other == place)
+        or @has(other_hash, other) == (old self).has(other_hash, other)
+    }
+  }
+
   if @size >= @buckets.size * max_load { @buckets = doubled(@buckets) }
   @buckets[hash % @buckets.size].push(Posting { hash, place })
   @size += 1
 }
 
 pub fn Postings.find(self, hash: u32) -> List<Place> {
+  claim every place: Place { result.has(place) == @has(hash, place) }
+
   @buckets[hash % @buckets.size]
     .filter(posting => posting.hash == hash)
     .map(posting => posting.place)
 }
 
 fn doubled(buckets: [List<Posting>]) -> List<List<Posting>> {
+  require buckets.size > 0
+  claim result.size == 2 * buckets.size
+  claim every posting: Posting { is_filed(result, posting) == is_filed(buckets, posting) } by {
+    same_remainder(posting.hash, buckets.size)
+  }
+
   size = 2 * buckets.size
   List.filled_by(size, i => buckets[i % buckets.size].filter(posting => posting.hash % size == i))
+}
+
+pub spec fn Postings.has(self, hash: u32, place: Place) -> Bool {
+  is_filed(@buckets, Posting { hash, place })
+}
+
+spec fn is_filed(buckets: [List<Posting>], posting: Posting) -> Bool {
+  buckets.size > 0 and buckets[posting.hash % buckets.size].has(posting)
+}
+
+proof fn same_remainder(hash: Int, size: Int) {
+  require hash >= 0, size > 0
+  claim hash % (2 * size) % size == hash % size
 }

@@ -1,0 +1,368 @@
+// Why looking up a query's fingerprints finds every window that it shares with a document.
+
+part of archive
+
+// What adding a document does to the postings.
+
+spec fn points_into(postings: Postings, documents: [Document]) -> Bool {
+  every hash: u32 {
+    every place: Place {
+      if postings.has(hash, place) { is_place(documents, place) }
+    }
+  }
+}
+
+// Whether nothing was lost, and each new posting is in the given document.
+spec fn only_gained(before: Postings, after: Postings, document: Int, size: Int) -> Bool {
+  every hash: u32 {
+    every place: Place {
+      before.has(hash, place) == after.has(hash, place)
+        or (after.has(hash, place) and place.document == document and place.at < size)
+    }
+  }
+}
+
+// Whether the hash leads to run[at], in some copy of the run in the document.
+spec fn is_posted(
+  postings: Postings,
+  document: Int,
+  source: [u32],
+  hash: u32,
+  at: Int,
+  run: [u32],
+) -> Bool {
+  any place: Place {
+    postings.has(hash, place)
+      and place.document == document
+      and occurs_at(source, place.at - at, run)
+  }
+}
+
+spec fn is_findable(
+  scheme: Scheme,
+  postings: Postings,
+  document: Int,
+  source: [u32],
+  window: [u32],
+) -> Bool {
+  is_posted(postings, document, source, scheme.chosen_hash(window), scheme.choice(window), window)
+}
+
+spec fn is_indexed(scheme: Scheme, postings: Postings, document: Int, source: [u32]) -> Bool {
+  every start in 0..=source.size - scheme.window_length {
+    is_findable(scheme, postings, document, source, source[start..start + scheme.window_length])
+  }
+}
+
+proof fn stays_indexed(scheme: Scheme, before: Postings, after: Postings, documents: [Document]) {
+  require every hash: u32 {
+    every place: Place {
+      if before.has(hash, place) { after.has(hash, place) }
+    }
+  }
+
+  require every number, document in documents {
+    is_indexed(scheme, before, number, document.tokens)
+  }
+
+  claim every number, document in documents { is_indexed(scheme, after, number, document.tokens) }
+}
+
+proof fn posted_part(
+  postings: Postings,
+  document: Int,
+  source: [u32],
+  hash: u32,
+  at: Int,
+  run: [u32],
+  start: Int,
+  end: Int,
+) {
+  require is_posted(postings, document, source, hash, at, run), 0 <= start <= end <= run.size
+  claim is_posted(postings, document, source, hash, at - start, run[start..end])
+
+  prove every place: Place {
+    if occurs_at(source, place.at - at, run) {
+      occurs_at(source, place.at - (at - start), run[start..end])
+    }
+  }
+}
+
+proof fn posted_spans_index(
+  scheme: Scheme,
+  postings: Postings,
+  document: Int,
+  source: [u32],
+  prints: [Fingerprint],
+) {
+  require every start in 0..=source.size - scheme.window_length { scheme.is_covered(start, prints) }
+  require every print in prints {
+    scheme.is_right(print, source)
+      and is_posted(
+        postings,
+        document,
+        source,
+        print.hash,
+        print.at - print.start,
+        source[print.start..print.end],
+      )
+  }
+
+  claim is_indexed(scheme, postings, document, source)
+
+  length = scheme.window_length
+  prove every start in 0..=source.size - length {
+    is_findable(scheme, postings, document, source, source[start..start + length])
+  } by {
+    prove scheme.is_covered(start, prints)
+    if prints.first_where(print => print.start <= start and start + length <= print.end)
+        is some(print) {
+      span = source[print.start..print.end]
+      offset = start - print.start
+      posted_part(
+        postings,
+        document,
+        source,
+        print.hash,
+        print.at - print.start,
+        span,
+        offset,
+        offset + length,
+      )
+      prove span[offset..offset + length] == source[start..start + length]
+    }
+  }
+}
+
+// What the hits of one span do to its credits.
+
+spec fn Archive.all_beat(self, credits: [Place?], start: Int, end: Int, document: Int) -> Bool {
+  0 <= start and end <= credits.size and every at in start..end { @beats(credits[at], document) }
+}
+
+spec fn Archive.are_no_later(self, credits: [Place?], before: [Place?]) -> Bool {
+  credits.size == before.size and every at in 0..credits.size {
+    if before[at] is some(place) { @beats(credits[at], place.document) }
+  }
+}
+
+// Whether the window at query[start] is in the source, with query[at] lined up with source[from].
+spec fn lines_up(source: [u32], from: Int, query: [u32], at: Int, start: Int, length: Int) -> Bool {
+  0 <= start <= at < start + length <= query.size
+    and occurs_at(source, from - (at - start), query[start..start + length])
+}
+
+// Whether each window that the hit holds is credited to its document or an earlier one.
+spec fn Archive.has_counted(self, credits: [Place?], span: Span, hit: Place) -> Bool {
+  hit.document < @documents.size and every start in 0..span.tokens.size {
+    if lines_up(
+      @documents[hit.document].tokens,
+      hit.at,
+      span.tokens,
+      span.at,
+      start,
+      @scheme.window_length,
+    ) {
+      @all_beat(credits, start, start + @scheme.window_length, hit.document)
+    }
+  }
+}
+
+// The run that's found by extending a hit both ways has every window that lines up with the hit.
+proof fn longest_run(
+  source: [u32],
+  from: Int,
+  query: [u32],
+  at: Int,
+  before: Int,
+  after: Int,
+  length: Int,
+) {
+  require 0 <= before <= min(from, at),
+    0 <= after <= min(source.size - from, query.size - at),
+    length > 0
+  require source[from - before..from] == query[at - before..at]
+  require every i in 0..after { source[from + i] == query[at + i] }
+  require before == min(from, at) or source[from - before - 1] != query[at - before - 1]
+  require from + after == source.size
+    or at + after == query.size
+    or source[from + after] != query[at + after]
+  claim every start in 0..query.size {
+    if lines_up(source, from, query, at, start, length) {
+      at - before <= start and start + length <= at + after
+    }
+  }
+
+  claim every i in at - before..at + after { source[from + i - at] == query[i] }
+  claim if before + after >= length {
+    every i in at - before..at + after { lends(source, query, i, length) }
+  }
+
+  prove every i in at - before..at + after { source[from + i - at] == query[i] } by { cases i < at }
+  prove every start in 0..query.size {
+    if lines_up(source, from, query, at, start, length) {
+      at - before <= start and start + length <= at + after
+    }
+  } by {
+    window = query[start..start + length]
+    prove if start < at - before { window[at - before - 1 - start] == source[from - before - 1] }
+    prove if start + length > at + after { window[at + after - start] == source[from + after] }
+  }
+
+  if before + after >= length {
+    prove every i in at - before..at + after { lends(source, query, i, length) } by {
+      start = min(i, at + after - length)
+      prove occurs_at(source, from + start - at, query[start..start + length])
+      prove shares(source, query, start, length)
+    }
+  }
+}
+
+// The guarantee of winnowing: a shared window has the same fingerprint on both sides.
+proof fn window_is_hit(
+  archive: Archive,
+  credits: [Place?],
+  span: Span,
+  hits: [Place],
+  number: Int,
+  start: Int,
+) {
+  require archive.scheme.is_chosen(span.hash, span.at, span.tokens),
+    0 <= number < archive.documents.size
+  require every place: Place { hits.has(place) == archive.postings.has(span.hash, place) }
+  require every hit in hits { archive.has_counted(credits, span, hit) }
+  require shares(archive.documents[number].tokens, span.tokens, start, archive.scheme.window_length)
+  claim archive.all_beat(credits, start, start + archive.scheme.window_length, number)
+
+  length = archive.scheme.window_length
+  source = archive.documents[number].tokens
+  window = span.tokens[start..start + length]
+  prove is_indexed(archive.scheme, archive.postings, number, source)
+  prove is_findable(archive.scheme, archive.postings, number, source, window)
+  prove is_posted(archive.postings, number, source, span.hash, span.at - start, window)
+  prove any hit in hits {
+    hit.document == number and lines_up(source, hit.at, span.tokens, span.at, start, length)
+  }
+}
+
+proof fn hits_are_enough(archive: Archive, credits: [Place?], span: Span, hits: [Place]) {
+  require archive.scheme.is_chosen(span.hash, span.at, span.tokens),
+    credits.size == span.tokens.size
+  require every place: Place { hits.has(place) == archive.postings.has(span.hash, place) }
+  require every hit in hits { archive.has_counted(credits, span, hit) }
+  claim archive.are_earliest(credits, span.tokens)
+
+  length = archive.scheme.window_length
+  prove every number in 0..archive.documents.size {
+    every start in 0..span.tokens.size {
+      if shares(archive.documents[number].tokens, span.tokens, start, length) {
+        archive.all_beat(credits, start, start + length, number)
+      }
+    }
+  } by {
+    window_is_hit(archive, credits, span, hits, number, start)
+  }
+}
+
+// How the spans' credits add up to the query's.
+
+// Whether each shared window inside from..end is credited to its holder or an earlier document.
+spec fn Archive.is_settled(self, credits: [Place?], query: [u32], from: Int, end: Int) -> Bool {
+  every number in 0..@documents.size {
+    every start in from..=end - @scheme.window_length {
+      if shares(@documents[number].tokens, query, start, @scheme.window_length) {
+        @all_beat(credits, start, start + @scheme.window_length, number)
+      }
+    }
+  }
+}
+
+proof fn shared_in_part(source: [u32], query: [u32], from: Int, end: Int, start: Int, length: Int) {
+  require 0 <= from <= end <= query.size, 0 <= start, from + start + length <= end, length > 0
+  claim shares(source, query[from..end], start, length)
+    == shares(source, query, from + start, length)
+
+  prove query[from..end][start..start + length] == query[from + start..from + start + length]
+}
+
+proof fn lent_in_whole(source: [u32], query: [u32], from: Int, end: Int, at: Int, length: Int) {
+  require 0 <= from <= end <= query.size, lends(source, query[from..end], at, length)
+  claim lends(source, query, from + at, length)
+
+  prove every start in 0..end - from {
+    if shares(source, query[from..end], start, length) {
+      shares(source, query, from + start, length)
+    }
+  } by {
+    shared_in_part(source, query, from, end, start, length)
+  }
+}
+
+proof fn earned_in_whole(archive: Archive, found: [Place?], query: [u32], from: Int) {
+  require 0 <= from, from + found.size <= query.size
+  require archive.are_earned(found, query[from..from + found.size])
+  claim every at in 0..found.size {
+    if found[at] is some(place) { archive.is_earned(place, query, from + at) }
+  } by {
+    if found[at] is some(place) {
+      lent_in_whole(
+        archive.documents[place.document].tokens,
+        query,
+        from,
+        from + found.size,
+        at,
+        archive.scheme.window_length,
+      )
+    }
+  }
+}
+
+proof fn settled_in_whole(
+  archive: Archive,
+  credits: [Place?],
+  found: [Place?],
+  query: [u32],
+  from: Int,
+) {
+  require 0 <= from, from + found.size <= query.size, credits.size == query.size
+  require archive.are_earliest(found, query[from..from + found.size])
+  require every i in 0..found.size {
+    if found[i] is some(place) { archive.beats(credits[from + i], place.document) }
+  }
+
+  claim archive.is_settled(credits, query, from, from + found.size)
+
+  length = archive.scheme.window_length
+  end = from + found.size
+  prove every number in 0..archive.documents.size {
+    every start in from..=end - length {
+      if shares(archive.documents[number].tokens, query, start, length) {
+        archive.all_beat(credits, start, start + length, number)
+      }
+    }
+  } by {
+    source = archive.documents[number].tokens
+    shared_in_part(source, query, from, end, start - from, length)
+    prove every at in start..start + length { archive.beats(credits[at], number) } by {
+      prove lends(source, query[from..end], at - from, length)
+      prove archive.beats(found[at - from], number)
+    }
+  }
+}
+
+proof fn settled_everywhere(
+  archive: Archive,
+  credits: [Place?],
+  query: [u32],
+  prints: [Fingerprint],
+) {
+  require credits.size == query.size
+  require every start in 0..=query.size - archive.scheme.window_length {
+    archive.scheme.is_covered(start, prints)
+  }
+
+  require every print in prints { archive.is_settled(credits, query, print.start, print.end) }
+  claim archive.are_earliest(credits, query)
+
+  prove archive.is_settled(credits, query, 0, query.size)
+}

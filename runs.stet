@@ -1,0 +1,32 @@
+// What it means to share a run of tokens. The claims are written in these terms, and nothing here
+// is compiled or knows about hashes.
+
+pub spec fn occurs_at<Token: Exact + Equal>(source: [Token], from: Int, run: [Token]) -> Bool {
+  0 <= from and from + run.size <= source.size and source[from..from + run.size] == run
+}
+
+pub spec fn occurs<Token: Exact + Equal>(source: [Token], run: [Token]) -> Bool {
+  any from in 0..source.size + 1 { occurs_at(source, from, run) }
+}
+
+// Whether the source has the run of `length` tokens that starts at query[start].
+pub spec fn shares<Token: Exact + Equal>(
+  source: [Token],
+  query: [Token],
+  start: Int,
+  length: Int,
+) -> Bool {
+  0 <= start < start + length <= query.size and occurs(source, query[start..start + length])
+}
+
+// Whether query[at] is inside some run of `length` tokens that the source has too.
+pub spec fn lends<Token: Exact + Equal>(
+  source: [Token],
+  query: [Token],
+  at: Int,
+  length: Int,
+) -> Bool {
+  any start in 0..query.size {
+    start <= at < start + length and shares(source, query, start, length)
+  }
+}

@@ -90,7 +90,7 @@ pub fn PassageIndex.search(self, tokens: [Token]) -> List<Stretch> {
   // Boilerplate is blanked out, so that it can't help a run to reach the guaranteed length.
   blanked = List.filled_by(query.size, at => if marks[at] { unmatched } else { query[at] })
   credits = @archive.credits(blanked)
-  segments.divide(@archive.documents, query, marks, credits).map(segment => @stretch_of(segment))
+  segments.divide(@archive.documents, blanked, marks, credits).map(segment => @stretch_of(segment))
 }
 
 fn PassageIndex.stretch_of(self, segment: Segment) -> Stretch {

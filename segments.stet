@@ -1,7 +1,8 @@
 // Turns the credits of single tokens into segments that cover a query.
 
-import ./archive { Document }
+import ./archive { Document, is_place }
 import ./postings { Place }
+import ./runs { occurs_at }
 
 // A reused segment is equal to the tokens that start at its place.
 pub type Kind = original | boilerplate | reused(Place)
@@ -15,9 +16,20 @@ pub fn divide(
   credits: [Place?],
 ) -> List<Segment> {
   require marks.size == query.size, credits.size == query.size
+  proved require every at in 0..query.size {
+    if credits[at] is some(place) {
+      is_place(documents, place) and documents[place.document].tokens[place.at] == query[at]
+    }
+  }
+
+  claim are_consecutive(result, query.size)
+  claim every segment in result { is_faithful(segment, documents, query, marks, credits) }
 
   var segments = List<Segment>(), start: Size = 0
   while start < query.size {
+    invariant start <= query.size and are_consecutive(segments, start)
+    invariant every done in segments { is_faithful(done, documents, query, marks, credits) }
+
     var segment = if credits[start] is some(place) {
       reused_segment(documents[place.document].tokens, query, credits, start, place)
     } else {
@@ -27,6 +39,10 @@ pub fn divide(
     // A passage may open with words that its source has used before, and those were credited to the
     // first use. Now that the rest has been found, they can join it.
     while segments.last() is some(last) and joined(documents, query, last, segment) is some(both) {
+      invariant are_consecutive(segments, segment.start) and start < segment.end
+      invariant every done in segments { is_faithful(done, documents, query, marks, credits) }
+      invariant is_faithful(segment, documents, query, marks, credits)
+
       segments.pop()
       segment = both
     }
@@ -40,6 +56,10 @@ pub fn divide(
 
 fn uncredited_segment(marks: [Bool], credits: [Place?], start: Size) -> Segment {
   require start < marks.size, credits.size == marks.size
+  proved require credits[start] is none
+  claim start == result.start < result.end <= marks.size
+  claim result.kind == if marks[start] { :boilerplate } else { :original }
+  claim every at in start..result.end { credits[at] is none and marks[at] == marks[start] }
 
   var end = start + 1
   while end < marks.size and credits[end] is none and marks[end] == marks[start] { end += 1 }
@@ -56,11 +76,17 @@ fn reused_segment(
   place: Place,
 ) -> Segment {
   require start < query.size, credits.size == query.size
+  proved require credits[start] == place and source.get(place.at) == query[start]
+  claim start == result.start < result.end <= query.size and result.kind == :reused(place)
+  claim occurs_at(source, place.at, query[start..result.end])
+  claim every at in start..result.end { credits[at]?.document == place.document }
 
   var end = start + 1
   while end < query.size
       and credits[end]?.document == place.document
       and source.get(place.at + end - start) == query[end] {
+    invariant start < end <= query.size and occurs_at(source, place.at, query[start..end])
+
     end += 1
   }
 
@@ -70,6 +96,19 @@ fn reused_segment(
 // Returns one segment for two neighbors, if the first one's tokens also come just before the second
 // one's place.
 fn joined(documents: [Document], query: [u32], first: Segment, second: Segment) -> Segment? {
+  proved require first.start < first.end and first.end == second.start < second.end <= query.size
+  proved require is_equal_to_source(second, documents, query)
+  claim if result is some(both) {
+    both.start == first.start
+      and both.end == second.end
+      and is_equal_to_source(both, documents, query)
+      and both.kind is :reused(place)
+      and first.kind is :reused(a)
+      and a.document == place.document
+      and second.kind is :reused(b)
+      and b.document == place.document
+  }
+
   :reused(first_place) = first.kind else return none
   :reused(place) = second.kind else return none
   if first_place.document != place.document { return none }
@@ -79,4 +118,40 @@ fn joined(documents: [Document], query: [u32], first: Segment, second: Segment) 
 
   kind = Kind.reused(Place { ..place, at: u32(place.at - opening.size) })
   Segment { start: first.start, end: second.end, kind }
+}
+
+// The claims are written in terms of these definitions, which are never compiled.
+
+// Whether each segment starts where the one before it ends, from 0 up to `end`.
+pub spec fn are_consecutive(segments: [Segment], end: Int) -> Bool {
+  (segments.last()?.end else 0) == end and every i in 0..segments.size {
+    segments[i].start == if i == 0 { 0 } else { segments[i - 1].end }
+  }
+}
+
+pub spec fn is_equal_to_source(segment: Segment, documents: [Document], query: [u32]) -> Bool {
+  :reused(place) = segment.kind else return true
+  segment.start <= segment.end <= query.size
+    and place.document < documents.size
+    and occurs_at(documents[place.document].tokens, place.at, query[segment.start..segment.end])
+}
+
+pub spec fn agrees(kind: Kind, mark: Bool, credit: Place?) -> Bool {
+  match kind {
+    :original => credit is none and not mark
+    :boilerplate => credit is none and mark
+    :reused(place) => credit?.document == place.document
+  }
+}
+
+pub spec fn is_faithful(
+  segment: Segment,
+  documents: [Document],
+  query: [u32],
+  marks: [Bool],
+  credits: [Place?],
+) -> Bool {
+  segment.start < segment.end <= min(marks.size, credits.size)
+    and is_equal_to_source(segment, documents, query)
+    and every at in segment.start..segment.end { agrees(segment.kind, marks[at], credits[at]) }
 }

@@ -30,3 +30,13 @@ pub spec fn lends<Token: Exact + Equal>(
     start <= at < start + length and shares(source, query, start, length)
   }
 }
+
+// Whether query[at] is inside a whole declaration, or inside `length` tokens in a row from one.
+pub spec fn is_boilerplate<Token: Exact + Equal>(
+  declarations: [[Token]],
+  query: [Token],
+  at: Int,
+  length: Int,
+) -> Bool {
+  any declared in declarations { lends(declared, query, at, min(declared.size, length)) }
+}

@@ -19,6 +19,7 @@ pub type Boilerplate {
         and any document in archive.documents { document.tokens == tokens })
   }
 
+  claim every _, archive in @archives { archive.documents.size <= @declarations.size }
   claim every length, archive in @archives {
     archive.scheme.window_length == length and every document in archive.documents {
       @declarations.has(document.tokens)
@@ -36,8 +37,7 @@ pub fn Boilerplate.declare(edit self, take tokens: List<u32>) fails TooLarge {
   claim @scheme == old @scheme
   claim @declarations == if succeeds { old @declarations + [old tokens] } else { old @declarations }
   claim if fails {
-    old tokens.size > 1 << 32
-      or any _, archive in old @archives { archive.documents.size >= 1 << 32 }
+    old @declarations.size >= 1 << 32 or old tokens.size > 1 << 32
   }
 
   if not tokens.is_empty() {

@@ -5,10 +5,13 @@
 
 pub module
 
+part proofs/passages
+
 import time { Date }
 import ./archive { Archive }
 import ./boilerplate { Boilerplate }
 import ./postings { Place }
+import ./runs { is_boilerplate, lends, occurs_at, shares }
 import ./segments { Segment }
 import ./vocabulary { Vocabulary, unmatched }
 import ./winnow { Scheme }
@@ -37,8 +40,24 @@ pub type PassageIndex<Token: Key + Copy + Owned> {
   archive: Archive,
   titles: List<Title>,
   boilerplate: Boilerplate,
-}
 
+  // What the caller passed in, which the claims are about. These take no memory.
+  texts: ProofOnly<List<Given<Token>>>,
+  declarations: ProofOnly<List<Given<Token>>>,
+}
+  claim @boilerplate.scheme == @archive.scheme
+  claim @texts.size == @titles.size == @archive.documents.size
+  claim every number, document in @archive.documents {
+    @vocabulary.spells(document.tokens, @texts[number].tokens)
+      and document.day == @titles[number].date.day_number()
+  }
+
+  claim @declarations.size == @boilerplate.declarations.size
+  claim every i, numbers in @boilerplate.declarations {
+    @vocabulary.spells(numbers, @declarations[i].tokens)
+  }
+
+type Given<Token: Owned> { tokens: List<Token> }
 type Title { name: Text, date: Date }
 
 // Makes an empty index that finds each shared run of at least `guaranteed_length` tokens.
@@ -47,6 +66,13 @@ type Title { name: Text, date: Date }
 // fragments need less memory, but more of them match by chance, which makes a search slower.
 pub fn PassageIndex.new(guaranteed_length: Int, fragment_length: Int? = none) -> PassageIndex<Token>
     fails BadLengths {
+  claim succeeds == (1 <= (fragment_length else 1) <= guaranteed_length)
+  claim if succeeds {
+    result.guaranteed_length() == guaranteed_length
+      and result.texts.is_empty()
+      and result.declarations.is_empty()
+  }
+
   fragment = fragment_length else guaranteed_length.ceil_div(2)
   if not 1 <= fragment <= guaranteed_length {
     fail BadLengths { guaranteed_length, fragment_length: fragment }
@@ -58,6 +84,8 @@ pub fn PassageIndex.new(guaranteed_length: Int, fragment_length: Int? = none) ->
     archive: Archive.new(scheme),
     titles: [],
     boilerplate: Boilerplate.new(scheme),
+    texts: proof_only([]),
+    declarations: proof_only([]),
   }
 }
 
@@ -65,8 +93,20 @@ pub fn PassageIndex.new(guaranteed_length: Int, fragment_length: Int? = none) ->
 // names don't have to differ.
 pub fn PassageIndex.add(edit self, take name: Text, date: Date, tokens: [Token]) -> ignorable Size
     fails TooLarge {
+  claim fails == (old @texts.size >= 1 << 32 or tokens.size > 1 << 32)
+  claim @guaranteed_length() == (old self).guaranteed_length()
+    and @declarations == old @declarations
+  claim if succeeds {
+    result == old @texts.size
+      and @texts == old @texts + [Given { tokens }]
+      and @titles == old @titles + [Title { name: old name, date }]
+  } else {
+    @texts == old @texts and @titles == old @titles
+  }
+
   document = @archive.add(date.day_number(), @vocabulary.learn(tokens))
   @titles.push(Title { name, date })
+  @texts = proof_only(@texts + [Given { tokens }])
   document
 }
 
@@ -74,26 +114,70 @@ pub fn PassageIndex.add(edit self, take name: Text, date: Date, tokens: [Token])
 // boilerplate, or any part of it that has the guaranteed length. This also covers the documents
 // that have been added already.
 pub fn PassageIndex.declare_boilerplate(edit self, tokens: [Token]) fails TooLarge {
+  claim @guaranteed_length() == (old self).guaranteed_length()
+    and @texts == old @texts
+    and @titles == old @titles
+  claim @declarations
+    == if succeeds { old @declarations + [Given { tokens }] } else { old @declarations }
+  claim if fails { old @declarations.size >= 1 << 32 or tokens.size > 1 << 32 }
+
   @boilerplate.declare(@vocabulary.learn(tokens))
+  @declarations = proof_only(@declarations + [Given { tokens }])
 }
 
 // Returns a copy of a document's tokens, or none if no document has that number.
 pub fn PassageIndex.tokens_of(self, document: Int) -> List<Token>? {
+  claim result == @texts.get(document)?.tokens
+
   @vocabulary.spell((try @archive.documents.get(document)).tokens)
 }
 
 // Divides a document into labeled stretches, which cover it once and in order.
 pub fn PassageIndex.search(self, tokens: [Token]) -> List<Stretch> {
+  // The stretches cover the document exactly once, and in order.
+  claim every at in 0..tokens.size {
+    result.count(stretch => stretch.start <= at < stretch.end) == 1
+  }
+
+  claim every stretch in result { stretch.start < stretch.end <= tokens.size }
+  claim every i in 1..result.size { result[i].start == result[i - 1].end }
+
+  // A reused stretch is equal to the place that it's credited to.
+  claim every stretch in result { @quotes_its_source(stretch, tokens) }
+
+  // Each token has the label that it should.
+  claim every stretch in result {
+    every at in stretch.start..stretch.end { @is_right_label(stretch.label, tokens, at) }
+  }
+
   query = @vocabulary.look_up(tokens)
   marks = @boilerplate.marks(query)
 
   // Boilerplate is blanked out, so that it can't help a run to reach the guaranteed length.
   blanked = List.filled_by(query.size, at => if marks[at] { unmatched } else { query[at] })
   credits = @archive.credits(blanked)
-  segments.divide(@archive.documents, blanked, marks, credits).map(segment => @stretch_of(segment))
+  parts = segments.divide(@archive.documents, blanked, marks, credits)
+  stretches = parts.map(segment => @stretch_of(segment))
+  proof {
+    marks_are_right(self, tokens, query, marks)
+    prove every stretch in stretches { stretch.start < stretch.end <= tokens.size }
+    prove every i in 0..stretches.size { @is_right(stretches[i], tokens) } by {
+      stretch_is_right(self, tokens, query, marks, blanked, credits, parts[i], stretches[i])
+    }
+
+    prove every at in 0..tokens.size {
+      stretches.count(stretch => stretch.start <= at < stretch.end) == 1
+    } by {
+      covered_once(stretches, tokens.size, at)
+    }
+  }
+
+  stretches
 }
 
 fn PassageIndex.stretch_of(self, segment: Segment) -> Stretch {
+  claim @stands_for(result, segment)
+
   label: Label = match segment.kind {
     :original => :original
     :boilerplate => :boilerplate
@@ -106,4 +190,50 @@ fn PassageIndex.stretch_of(self, segment: Segment) -> Stretch {
 fn PassageIndex.source_at(self, place: Place) -> Source {
   title = @titles[place.document]
   Source { document: place.document, name: title.name, date: title.date, start: place.at }
+}
+
+// The claims are written in terms of these definitions, which are never compiled.
+
+spec fn PassageIndex.guaranteed_length(self) -> Int { @archive.scheme.window_length }
+
+spec fn PassageIndex.is_declared(self, tokens: [Token], at: Int) -> Bool {
+  is_boilerplate(@declarations.map(given => given.tokens), tokens, at, @guaranteed_length())
+}
+
+// Whether tokens[at] is in a run of the guaranteed length that the document has too, and that has
+// no boilerplate in it.
+spec fn PassageIndex.borrows_from(self, document: Int, tokens: [Token], at: Int) -> Bool {
+  length = @guaranteed_length()
+  0 <= document < @texts.size and any start in 0..tokens.size {
+    start <= at < start + length
+      and shares(@texts[document].tokens, tokens, start, length)
+      and every i in start..start + length { not @is_declared(tokens, i) }
+  }
+}
+
+spec fn PassageIndex.is_earlier(self, a: Int, b: Int) -> Bool {
+  require 0 <= a < @titles.size, 0 <= b < @titles.size
+
+  @titles[a].date < @titles[b].date or (@titles[a].date == @titles[b].date and a < b)
+}
+
+spec fn PassageIndex.is_right_label(self, label: Label, tokens: [Token], at: Int) -> Bool {
+  match label {
+    :boilerplate => @is_declared(tokens, at)
+    :original => not @is_declared(tokens, at)
+      and every document in 0..@texts.size { not @borrows_from(document, tokens, at) }
+    :reused(source) => @borrows_from(source.document, tokens, at)
+      and every document in 0..@texts.size {
+        if @is_earlier(document, source.document) { not @borrows_from(document, tokens, at) }
+      }
+  }
+}
+
+spec fn PassageIndex.quotes_its_source(self, stretch: Stretch, tokens: [Token]) -> Bool {
+  :reused(source) = stretch.label else return true
+  stretch.start <= stretch.end <= tokens.size
+    and source.document < @texts.size
+    and occurs_at(@texts[source.document].tokens, source.start, tokens[stretch.start..stretch.end])
+    and source.name == @titles[source.document].name
+    and source.date == @titles[source.document].date
 }

@@ -134,6 +134,9 @@ pub fn PassageIndex.tokens_of(self, document: Int) -> List<Token>? {
 
 // Divides a document into labeled stretches, which cover it once and in order.
 pub fn PassageIndex.search(self, tokens: [Token]) -> List<Stretch> {
+  claim never panics
+  claim terminates
+
   // The stretches cover the document exactly once, and in order.
   claim every at in 0..tokens.size {
     result.count(stretch => stretch.start <= at < stretch.end) == 1

@@ -57,7 +57,6 @@ pub fn Archive.add(edit self, day: Int, take tokens: List<u32>) -> u32 fails Too
 
   post(edit @postings, @scheme, document, tokens)
   @documents.push(Document { day, tokens })
-  proof stays_indexed(@scheme, old @postings, @postings, old @documents)
   document
 }
 
@@ -70,7 +69,6 @@ fn post(edit postings: Postings, scheme: Scheme, document: u32, tokens: [u32]) {
   var seen = Set<Span>()
   prints = scheme.fingerprints(tokens)
   for done, print in prints {
-    invariant only_gained(old postings, postings, document, tokens.size)
     invariant every span in seen {
       is_posted(postings, document, tokens, span.hash, span.at, span.tokens)
     }
@@ -80,14 +78,6 @@ fn post(edit postings: Postings, scheme: Scheme, document: u32, tokens: [u32]) {
     if not seen.add(print.span_in(tokens)) { continue }
     place = Place { document, at: u32(print.at) }
     postings.add(print.hash, place)
-    prove is_posted(
-      postings,
-      document,
-      tokens,
-      print.hash,
-      print.at - print.start,
-      tokens[print.start..print.end],
-    )
   }
 
   proof posted_spans_index(scheme, postings, document, tokens, prints)

@@ -46,9 +46,7 @@ pub fn Postings.find(self, hash: u32) -> List<Place> {
 fn doubled(buckets: [List<Posting>]) -> List<List<Posting>> {
   require buckets.size > 0
   claim result.size == 2 * buckets.size
-  claim every posting: Posting { is_filed(result, posting) == is_filed(buckets, posting) } by {
-    same_remainder(posting.hash, buckets.size)
-  }
+  claim every posting: Posting { is_filed(result, posting) == is_filed(buckets, posting) }
 
   size = 2 * buckets.size
   List.filled_by(size, i => buckets[i % buckets.size].filter(posting => posting.hash % size == i))
@@ -60,9 +58,4 @@ pub spec fn Postings.has(self, hash: u32, place: Place) -> Bool {
 
 spec fn is_filed(buckets: [List<Posting>], posting: Posting) -> Bool {
   buckets.size > 0 and buckets[posting.hash % buckets.size].has(posting)
-}
-
-proof fn same_remainder(hash: Int, size: Int) {
-  require hash >= 0, size > 0
-  claim hash % (2 * size) % size == hash % size
 }

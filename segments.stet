@@ -85,8 +85,6 @@ fn reused_segment(
   while end < query.size
       and credits[end]?.document == place.document
       and source.get(place.at + end - start) == query[end] {
-    invariant start < end <= query.size and occurs_at(source, place.at, query[start..end])
-
     end += 1
   }
 

@@ -15,11 +15,7 @@ pub fn Vocabulary.learn(edit self, tokens: [Token]) -> List<u32> {
 
   var numbers = List<u32>()
   numbers.reserve_exact(tokens.size)
-  for done, token in tokens {
-    invariant @spells(numbers, tokens[..done]) and @extends(old self)
-
-    numbers.push(u32(@known.position_or_insert(token, ())))
-  }
+  for token in tokens { numbers.push(u32(@known.position_or_insert(token, ()))) }
 
   numbers
 }

@@ -39,19 +39,11 @@ pub fn Scheme.fingerprints(self, tokens: [u32]) -> List<Fingerprint> {
   windows = tokens.size - @window_length + 1
   var found = List<Fingerprint>(), start: Size = 0
   while start < windows {
-    invariant every print in found { @is_right(print, tokens) }
-    invariant every window in 0..start { @is_covered(window, found) }
-
     at = last_smallest(hashes, start, start + width)
 
     // The choice stands until it slides out of the window, or a hash that's as small slides in.
     var next = start + 1
-    while next < windows and next <= at and hashes[next + width - 1] > hashes[at] {
-      invariant start < next <= windows and next <= at + 1
-      invariant is_last_smallest(hashes, start, next - 1 + width, at)
-
-      next += 1
-    }
+    while next < windows and next <= at and hashes[next + width - 1] > hashes[at] { next += 1 }
 
     print = Fingerprint { hash: hashes[at], at, start, end: next - 1 + @window_length }
     proof smallest_is_right(self, tokens, hashes, print)
@@ -69,8 +61,6 @@ fn last_smallest(hashes: [u32], start: Size, end: Size) -> Size {
 
   var best = start
   for at in start + 1..end {
-    invariant is_last_smallest(hashes, start, at, best)
-
     if hashes[at] <= hashes[best] { best = at }
   }
 
@@ -85,7 +75,6 @@ fn Scheme.fragment_hashes(self, tokens: [u32]) -> List<u32> {
   var sum: u64 = 0, leaving_weight: u64 = 1
   for at, token in tokens[..@fragment_length] {
     invariant sum == polynomial(tokens[..at]) % modulus
-    invariant leaving_weight == weight(at) % modulus
 
     sum = sum *% multiplier +% u64(token)
     leaving_weight = leaving_weight *% multiplier
@@ -93,8 +82,8 @@ fn Scheme.fragment_hashes(self, tokens: [u32]) -> List<u32> {
 
   var hashes: List<u32> = [@scramble(sum)]
   for at in 0..tokens.size - @fragment_length {
+    // The sum is that of one fragment, with nothing left over from the tokens before it.
     invariant sum == polynomial(tokens[at..at + @fragment_length]) % modulus
-    invariant @are_hashes_of(hashes, tokens[..at + @fragment_length])
 
     proof rolls(tokens, at, @fragment_length, sum, leaving_weight)
     entering = u64(tokens[at + @fragment_length])

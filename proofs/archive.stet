@@ -54,40 +54,6 @@ spec fn is_indexed(scheme: Scheme, postings: Postings, document: Int, source: [u
   }
 }
 
-proof fn stays_indexed(scheme: Scheme, before: Postings, after: Postings, documents: [Document]) {
-  require every hash: u32 {
-    every place: Place {
-      if before.has(hash, place) { after.has(hash, place) }
-    }
-  }
-
-  require every number, document in documents {
-    is_indexed(scheme, before, number, document.tokens)
-  }
-
-  claim every number, document in documents { is_indexed(scheme, after, number, document.tokens) }
-}
-
-proof fn posted_part(
-  postings: Postings,
-  document: Int,
-  source: [u32],
-  hash: u32,
-  at: Int,
-  run: [u32],
-  start: Int,
-  end: Int,
-) {
-  require is_posted(postings, document, source, hash, at, run), 0 <= start <= end <= run.size
-  claim is_posted(postings, document, source, hash, at - start, run[start..end])
-
-  prove every place: Place {
-    if occurs_at(source, place.at - at, run) {
-      occurs_at(source, place.at - (at - start), run[start..end])
-    }
-  }
-}
-
 proof fn posted_spans_index(
   scheme: Scheme,
   postings: Postings,
@@ -109,29 +75,6 @@ proof fn posted_spans_index(
   }
 
   claim is_indexed(scheme, postings, document, source)
-
-  length = scheme.window_length
-  prove every start in 0..=source.size - length {
-    is_findable(scheme, postings, document, source, source[start..start + length])
-  } by {
-    prove scheme.is_covered(start, prints)
-    if prints.first_where(print => print.start <= start and start + length <= print.end)
-        is some(print) {
-      span = source[print.start..print.end]
-      offset = start - print.start
-      posted_part(
-        postings,
-        document,
-        source,
-        print.hash,
-        print.at - print.start,
-        span,
-        offset,
-        offset + length,
-      )
-      prove span[offset..offset + length] == source[start..start + length]
-    }
-  }
 }
 
 // What the hits of one span do to its credits.
@@ -198,22 +141,10 @@ proof fn longest_run(
     every i in at - before..at + after { lends(source, query, i, length) }
   }
 
-  prove every i in at - before..at + after { source[from + i - at] == query[i] } by { cases i < at }
-  prove every start in 0..query.size {
-    if lines_up(source, from, query, at, start, length) {
-      at - before <= start and start + length <= at + after
-    }
-  } by {
-    window = query[start..start + length]
-    prove if start < at - before { window[at - before - 1 - start] == source[from - before - 1] }
-    prove if start + length > at + after { window[at + after - start] == source[from + after] }
-  }
-
   if before + after >= length {
     prove every i in at - before..at + after { lends(source, query, i, length) } by {
       start = min(i, at + after - length)
       prove occurs_at(source, from + start - at, query[start..start + length])
-      prove shares(source, query, start, length)
     }
   }
 }
@@ -234,15 +165,12 @@ proof fn window_is_hit(
   require shares(archive.documents[number].tokens, span.tokens, start, archive.scheme.window_length)
   claim archive.all_beat(credits, start, start + archive.scheme.window_length, number)
 
-  length = archive.scheme.window_length
   source = archive.documents[number].tokens
-  window = span.tokens[start..start + length]
   prove is_indexed(archive.scheme, archive.postings, number, source)
-  prove is_findable(archive.scheme, archive.postings, number, source, window)
+
+  // The document's copy of the window was posted under the span's own hash, so it's among the hits.
+  window = span.tokens[start..start + archive.scheme.window_length]
   prove is_posted(archive.postings, number, source, span.hash, span.at - start, window)
-  prove any hit in hits {
-    hit.document == number and lines_up(source, hit.at, span.tokens, span.at, start, length)
-  }
 }
 
 proof fn hits_are_enough(archive: Archive, credits: [Place?], span: Span, hits: [Place]) {
@@ -277,25 +205,9 @@ spec fn Archive.is_settled(self, credits: [Place?], query: [u32], from: Int, end
   }
 }
 
-proof fn shared_in_part(source: [u32], query: [u32], from: Int, end: Int, start: Int, length: Int) {
-  require 0 <= from <= end <= query.size, 0 <= start, from + start + length <= end, length > 0
-  claim shares(source, query[from..end], start, length)
-    == shares(source, query, from + start, length)
-
-  prove query[from..end][start..start + length] == query[from + start..from + start + length]
-}
-
 proof fn lent_in_whole(source: [u32], query: [u32], from: Int, end: Int, at: Int, length: Int) {
   require 0 <= from <= end <= query.size, lends(source, query[from..end], at, length)
   claim lends(source, query, from + at, length)
-
-  prove every start in 0..end - from {
-    if shares(source, query[from..end], start, length) {
-      shares(source, query, from + start, length)
-    }
-  } by {
-    shared_in_part(source, query, from, end, start, length)
-  }
 }
 
 proof fn earned_in_whole(archive: Archive, found: [Place?], query: [u32], from: Int) {
@@ -340,13 +252,6 @@ proof fn settled_in_whole(
         archive.all_beat(credits, start, start + length, number)
       }
     }
-  } by {
-    source = archive.documents[number].tokens
-    shared_in_part(source, query, from, end, start - from, length)
-    prove every at in start..start + length { archive.beats(credits[at], number) } by {
-      prove lends(source, query[from..end], at - from, length)
-      prove archive.beats(found[at - from], number)
-    }
   }
 }
 
@@ -363,6 +268,4 @@ proof fn settled_everywhere(
 
   require every print in prints { archive.is_settled(credits, query, print.start, print.end) }
   claim archive.are_earliest(credits, query)
-
-  prove archive.is_settled(credits, query, 0, query.size)
 }

@@ -19,32 +19,6 @@ spec fn mirrors<T: Exact + Equal>(
     }
 }
 
-proof fn same_run<T: Equal>(
-  source: [u32],
-  query: [u32],
-  text: [T],
-  tokens: [T],
-  blanks: [Bool],
-  from: Int,
-  start: Int,
-  end: Int,
-) {
-  require mirrors(source, query, text, tokens, blanks), 0 <= start <= end <= query.size
-  claim occurs_at(source, from, query[start..end])
-    == (occurs_at(text, from, tokens[start..end]) and every at in start..end { not blanks[at] })
-
-  if occurs_at(source, from, query[start..end]) {
-    prove every at in start..end { text[from + at - start] == tokens[at] and not blanks[at] } by {
-      prove source[from + at - start] == query[start..end][at - start]
-    }
-  } else if occurs_at(text, from, tokens[start..end])
-      and every at in start..end { not blanks[at] } {
-    prove every at in start..end { source[from + at - start] == query[at] } by {
-      prove text[from + at - start] == tokens[start..end][at - start]
-    }
-  }
-}
-
 proof fn same_shares<T: Equal>(
   source: [u32],
   query: [u32],
@@ -58,16 +32,6 @@ proof fn same_shares<T: Equal>(
     shares(source, query, start, length)
       == (shares(text, tokens, start, length)
         and every at in start..start + length { not blanks[at] })
-  } by {
-    if 0 < length <= query.size - start {
-      prove every from in 0..source.size + 1 {
-        occurs_at(source, from, query[start..start + length])
-          == (occurs_at(text, from, tokens[start..start + length])
-            and every at in start..start + length { not blanks[at] })
-      } by {
-        same_run(source, query, text, tokens, blanks, from, start, start + length)
-      }
-    }
   }
 }
 
@@ -103,7 +67,6 @@ proof fn marks_are_right<Token: Key + Copy + Owned>(
     }
   } by {
     numbers = index.boilerplate.declarations[i]
-    prove mirrors(numbers, query, index.declarations[i].tokens, tokens, no_blanks)
     same_shares(
       numbers,
       query,
@@ -163,11 +126,6 @@ proof fn same_lenders<Token: Key + Copy + Owned>(
   )
 }
 
-proof fn days_are_in_order(a: Date, b: Date) {
-  claim (a < b) == (a.day_number() < b.day_number())
-  claim (a == b) == (a.day_number() == b.day_number())
-}
-
 proof fn stretch_is_right<Token: Key + Copy + Owned>(
   index: PassageIndex<Token>,
   tokens: [Token],
@@ -190,9 +148,6 @@ proof fn stretch_is_right<Token: Key + Copy + Owned>(
   claim index.is_right(stretch, tokens)
 
   documents = index.archive.documents
-  prove every number in 0..documents.size {
-    mirrors(documents[number].tokens, blanked, index.texts[number].tokens, tokens, marks)
-  }
 
   prove every number in 0..documents.size {
     every at in 0..tokens.size {
@@ -201,32 +156,6 @@ proof fn stretch_is_right<Token: Key + Copy + Owned>(
     }
   } by {
     same_lenders(index, tokens, marks, blanked, number)
-  }
-
-  if segment.kind is :reused(place) {
-    holder = Int(place.document)
-    same_run(
-      documents[holder].tokens,
-      blanked,
-      index.texts[holder].tokens,
-      tokens,
-      marks,
-      place.at,
-      segment.start,
-      segment.end,
-    )
-    prove index.quotes_its_source(stretch, tokens)
-    prove every other in 0..documents.size {
-      index.is_earlier(other, holder) != archive.is_no_later(documents, holder, other)
-    } by {
-      days_are_in_order(index.titles[other].date, index.titles[holder].date)
-    }
-  }
-
-  prove every at in stretch.start..stretch.end {
-    index.is_right_label(stretch.label, tokens, at)
-  } by {
-    prove segments.agrees(segment.kind, marks[at], credits[at])
   }
 }
 

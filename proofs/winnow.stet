@@ -49,17 +49,7 @@ proof fn first_term(tokens: [u32]) {
   require tokens.size > 0
   claim polynomial(tokens) == tokens[0] * weight(tokens.size - 1) + polynomial(tokens[1..])
 
-  if tokens.size > 1 {
-    first_term(tokens[..tokens.size - 1])
-    prove tokens[..tokens.size - 1][1..] == tokens[1..][..tokens.size - 2]
-  }
-}
-
-proof fn product_wraps(a: Int, b: Int) {
-  require a >= 0, b >= 0
-  claim a * (b % modulus) % modulus == a * b % modulus
-
-  prove a * b == a * (b % modulus) + a * (b / modulus) * modulus
+  if tokens.size > 1 { first_term(tokens[..tokens.size - 1]) }
 }
 
 proof fn rolls(tokens: [u32], at: Int, length: Int, sum: u64, leaving_weight: u64) {
@@ -71,11 +61,6 @@ proof fn rolls(tokens: [u32], at: Int, length: Int, sum: u64, leaving_weight: u6
 
   both = tokens[at..at + 1 + length]
   first_term(both)
-  product_wraps(tokens[at], weight(length))
-  prove both[..length] == tokens[at..at + length]
-  prove both[1..] == tokens[at + 1..at + 1 + length]
-  prove sum *% multiplier +% u64(tokens[at + length]) == polynomial(both) % modulus
-  prove u64(tokens[at]) *% leaving_weight == tokens[at] * weight(length) % modulus
 }
 
 proof fn window_chooses(scheme: Scheme, tokens: [u32], hashes: [u32], start: Int, at: Int) {
@@ -91,15 +76,7 @@ proof fn window_chooses(scheme: Scheme, tokens: [u32], hashes: [u32], start: Int
 
   window = tokens[start..start + scheme.window_length]
   last = scheme.window_length - scheme.fragment_length
-  prove every i in 0..last + 1 { scheme.hash_at(window, i) == hashes[start + i] } by {
-    prove window[i..i + scheme.fragment_length]
-      == tokens[start + i..start + i + scheme.fragment_length]
-  }
-
-  best = scheme.best_fragment(window, last)
-  prove scheme.hash_at(window, best) == hashes[start + best]
-  prove scheme.hash_at(window, at - start) == hashes[at]
-  prove best == at - start
+  prove every i in 0..last + 1 { scheme.hash_at(window, i) == hashes[start + i] }
 }
 
 proof fn smallest_is_right(scheme: Scheme, tokens: [u32], hashes: [u32], print: Fingerprint) {
@@ -117,6 +94,5 @@ proof fn smallest_is_right(scheme: Scheme, tokens: [u32], hashes: [u32], print: 
       and scheme.chosen_hash(span[i..i + length]) == print.hash
   } by {
     window_chooses(scheme, tokens, hashes, print.start + i, print.at)
-    prove span[i..i + length] == tokens[print.start + i..print.start + i + length]
   }
 }

@@ -12,3 +12,8 @@
 3. Credit goes to whoever had it first. No earlier document shares such a run over any token of a reused stretch, in whatever order the archive was filled.
 4. Every token of my document gets exactly one label. The stretches are in order, with no gap, no overlap and none empty.
 5. What I declared as boilerplate is labeled boilerplate, and nothing else is, whether I declared it before or after I added the documents.
+
+## Other rules
+- If a source has a passage more than once, the credit names the first place, unless a later one lets the stretch join its neighbor.
+- An empty declaration marks nothing, an empty document can be added, and a search for no tokens returns no stretches.
+- A document that's already in the index is a source like any other, so search for a document before you add it.

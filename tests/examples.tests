@@ -80,6 +80,36 @@ test "a passage that opens with a refrain is one stretch, from the verse that ma
   expect marked(index, "abcd") == "[abcd song@0]"
 }
 
+test "a short stretch names the passage that it's from, and not the same letters elsewhere" {
+  index = index_of([("old", 1950, "bcde"), ("new", 2020, "a-f-ab-ef-abcdef")])
+  expect marked(index, "abcdef") == "[a new@10][bcde old@0][f new@15]"
+}
+
+test "a place isn't named if only boilerplate makes its run long enough" {
+  var index = index_of([("old", 1950, "bcde"), ("new", 2020, "XYZa-abcd")])
+  index.declare_boilerplate("XYZ".bytes)
+  expect marked(index, "XYZabcde") == "(XYZ)[a new@5][bcde old@0]"
+}
+
+test "of two copies of a passage, the first is named" {
+  index = index_of([("book", 2001, "-abcdef-abcdef")])
+  expect marked(index, "abcdef") == "[abcdef book@1]"
+  expect marked(index, "cdef") == "[cdef book@3]"
+}
+
+test "where two passages of a source overlap, the first one keeps the overlap" {
+  index = index_of([("book", 2001, "cdefgh-abcde")])
+  expect marked(index, "abcdefgh") == "[abcde book@7][fgh book@3]"
+}
+
+test "a passage takes in all the refrains that it opens with" {
+  index = index_of([("song", 2001, "abcd-efgh-abcdefghijkl")])
+  expect marked(index, "abcdefghijkl") == "[abcdefghijkl song@10]"
+
+  // With nothing but refrains, no token leads to the place that has them together. See NOTES.md.
+  expect marked(index, "abcdefgh") == "[abcd song@0][efgh song@5]"
+}
+
 test "boilerplate is credited to nobody, and splits a passage that runs through it" {
   var index = index_of([("book", 2001, "abcdLEGALefgh")])
   index.declare_boilerplate("LEGAL".bytes)

@@ -34,6 +34,57 @@ fn Model.verdicts(self, query: [u8]) -> List<Verdict> {
   verdicts
 }
 
+// Returns the first place where a document has query[start..end] as part of a long enough run with
+// no boilerplate.
+fn Model.first_place(
+  self,
+  number: Int,
+  query: [u8],
+  verdicts: [Verdict],
+  start: Int,
+  end: Int,
+) -> Int {
+  source = @documents[number].tokens
+  for from in 0..source.size {
+    is_shared = List.filled_by(query.size, at => {
+      verdicts[at] != :boilerplate and source.get(from + at - start) == query[at]
+    })
+
+    run_start = (is_shared[..start].find_last(false) else -1) + 1
+    run_end = start + (is_shared[start..].find(false) else query.size - start)
+    if run_end >= end and run_end - run_start >= @length { return from }
+  }
+
+  panic("the document doesn't have that passage")
+}
+
+// Returns where each stretch starts. A reused one follows its first token's first place as far as
+// it can, and then takes in the stretches before it for as long as that place has them whole.
+fn Model.cuts(self, query: [u8], verdicts: [Verdict]) -> List<Int> {
+  var cuts = List<Int>(), end = 0
+  while end < query.size {
+    var start = end, fits = verdicts.map(verdict => verdict == verdicts[start])
+    if verdicts[start] is :reused_from(number) {
+      shift = @first_place(number, query, verdicts, start, start + 1) - start
+      for at, token in query {
+        if @documents[number].tokens.get(at + shift) != token { fits[at] = false }
+      }
+    }
+
+    while end < query.size and fits[end] { end += 1 }
+    while cuts.last() is some(cut) and not fits[cut..start].has(false) {
+      cuts.pop()
+      start = cut
+    }
+
+    cuts.push(start)
+  }
+
+  cuts
+}
+
+fn new_year(year: Int) -> Date { Date.of(year, 1, 1) else panic("not a year") }
+
 // An index and its model, which are given the same calls.
 type Pair { index: PassageIndex<u8>, model: Model }
 
@@ -43,8 +94,7 @@ fn Pair.new(length: Int, fragment_length: Int) -> Pair {
 
 fn Pair.add(edit self, year: Int, tokens: [u8]) {
   number = @model.documents.size
-  date = Date.of(year, 1, 1) else panic("not a year")
-  expect @index.add("document {number}", date, tokens) == number
+  expect @index.add("document {number}", new_year(year), tokens) == number
   @model.documents.push(Held { year, tokens })
 }
 
@@ -55,6 +105,7 @@ fn Pair.declare(edit self, tokens: [u8]) {
 
 fn Pair.search(self, query: [u8]) -> List<Stretch> {
   stretches = @index.search(query)
+  expected = @model.verdicts(query)
   var verdicts = List<Verdict>()
   for stretch in stretches {
     expect verdicts.size == stretch.start < stretch.end
@@ -65,7 +116,9 @@ fn Pair.search(self, query: [u8]) -> List<Stretch> {
       :reused(source) => {
         held = @model.documents[source.document]
         expect held.tokens[source.start..source.start + size] == query[stretch.start..stretch.end]
-        expect source.name == "document {source.document}" and source.date.year == held.year
+        expect source.name == "document {source.document}" and source.date == new_year(held.year)
+        expect source.start
+          == @model.first_place(source.document, query, expected, stretch.start, stretch.end)
         :reused_from(source.document)
       }
     }
@@ -75,7 +128,8 @@ fn Pair.search(self, query: [u8]) -> List<Stretch> {
     verdicts.grow_by(size, verdict)
   }
 
-  expect verdicts == @model.verdicts(query)
+  expect verdicts == expected
+  expect stretches.map(stretch => Int(stretch.start)) == @model.cuts(query, expected)
   stretches
 }
 
@@ -94,6 +148,22 @@ test "calls in any order agree with the model" (a: Length, b: Length, steps: Lis
       :declare(letters) => pair.declare(bytes_of(letters))
       :search(letters) => _ = pair.search(bytes_of(letters))
     }
+  }
+}
+
+fn binary(number: Int, size: Int) -> List<u8> {
+  List.filled_by(size, bit => u8((number >> bit) & 1))
+}
+
+// Two letters make a source repeat itself in every way that a text this short can.
+test "every source of 8 letters and query of 6 is cut and placed as the model says" {
+  length = each(2, 3)
+
+  // The last letter is always 0, since swapping the two letters changes nothing.
+  for source in 0..1 << 7 {
+    var pair = Pair.new(length, 1)
+    pair.add(2000, binary(source, 8))
+    for query in 0..1 << 6 { _ = pair.search(binary(query, 6)) }
   }
 }
 

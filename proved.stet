@@ -4,9 +4,13 @@
 import time { Date }
 import ./passages { PassageIndex }
 
+pub data Word { stem: Text, is_quoted: Bool }
+
 pub fn use_every_call_on_words(date: Date, tokens: [Text]) { use_every_call(date, tokens) }
 pub fn use_every_call_on_characters(date: Date, tokens: [Char]) { use_every_call(date, tokens) }
 pub fn use_every_call_on_numbers(date: Date, tokens: [Int]) { use_every_call(date, tokens) }
+pub fn use_every_call_on_records(date: Date, tokens: [Word]) { use_every_call(date, tokens) }
+pub fn use_every_call_on_tuples(date: Date, tokens: [(Text, Int)]) { use_every_call(date, tokens) }
 
 fn use_every_call<Token: Key + Copy + Owned>(date: Date, tokens: [Token]) {
   var index = PassageIndex<Token>.new(guaranteed_length: 8)

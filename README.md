@@ -37,8 +37,8 @@ demo/main.stet is a longer example, with two sources. Build it with `stet build 
 | Call | What it does |
 |-|-|
 | `PassageIndex<Token>.new(guaranteed_length, fragment_length)` | Makes an empty index. The fragment length is optional, and half of the other by default. It fails with `BadLengths` unless 1 <= fragment_length <= guaranteed_length. |
-| `add(name, date, tokens)` | Adds a document, and returns its number. Dates can come in any order, and names can repeat. It fails with `TooLarge` beyond 2^32 documents, or 2^32 tokens in one. |
-| `declare_boilerplate(tokens)` | Declares text that nobody is credited with, before or after the documents are added. It has the same limits. |
+| `add(name, date, tokens)` | Adds a document, and returns its number. Dates can come in any order, and names can repeat. It fails with `TooLarge`, and changes nothing, beyond 2^32 documents, 2^32 tokens in one, or 2^32 - 1 distinct tokens in the whole index. |
+| `declare_boilerplate(tokens)` | Declares text that nobody is credited with, before or after the documents are added. It has the same limits, with declarations counted apart from documents. |
 | `search(tokens)` | Returns the stretches. Each has a `start`, an `end` and a `label`, and a reused one's source has a `document`, a `name`, a `date` and a `start`. |
 | `tokens_of(document)` | Returns a document's tokens, so that you can show a source in its context. |
 
@@ -73,7 +73,7 @@ The claims are on the calls in passages.stet, and runs.stet defines sharing and 
 ## What's only tested
 - Where a passage is cut into stretches. Neighbors that are both original or both boilerplate are one stretch, and so is a passage from one place. But where a source repeats itself, one passage can come as several stretches, each from a different place in it.
 - That the fragment length changes none of those cuts or places.
-- That the calls other than `search` end without a panic. One is known: an index has room for 2^32 - 1 distinct tokens.
+- That the calls other than `search` end without a panic.
 - Speed, and how few fingerprints are kept. Memory was measured by hand.
 
 The tests also compare searches with a slow model, and force hashes to collide.

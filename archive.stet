@@ -7,6 +7,10 @@ import ./postings { Place, Postings }
 import ./runs { lends, occurs, occurs_at, shares }
 import ./winnow { Fingerprint, Scheme, Span }
 
+// A Place has room for this many documents, and this many tokens in each.
+pub const max_documents = 1 << 32
+pub const max_tokens = 1 << 32
+
 // A lower day is earlier.
 pub data Document { day: Int, tokens: List<u32> }
 
@@ -15,26 +19,14 @@ pub type Archive {
   pub readonly documents: List<Document>,
   postings: Postings,
 }
-  claim @documents.size <= 1 << 32
-    and every document in @documents { document.tokens.size <= 1 << 32 }
+  claim @documents.size <= max_documents
+    and every document in @documents { document.tokens.size <= max_tokens }
   claim points_into(@postings, @documents)
 
   // Each window of each document can be found from its fingerprint.
   claim every number, document in @documents {
     is_indexed(@scheme, @postings, number, document.tokens)
   }
-
-// A Place has room for 2^32 documents of 2^32 tokens each.
-pub type TooLarge = too_many_documents | too_many_tokens
-
-TooLarge is Shown {
-  fn text(self) -> Text {
-    match self {
-      :too_many_documents => "an index can't hold more than 2^32 documents"
-      :too_many_tokens => "a document can't have more than 2^32 tokens"
-    }
-  }
-}
 
 pub fn Archive.new(scheme: Scheme) -> Archive {
   claim result.scheme == scheme and result.documents.is_empty()
@@ -43,25 +35,20 @@ pub fn Archive.new(scheme: Scheme) -> Archive {
 }
 
 // Adds a document, and returns its number.
-pub fn Archive.add(edit self, day: Int, take tokens: List<u32>) -> u32 fails TooLarge {
-  claim fails == (old @documents.size >= 1 << 32 or old tokens.size > 1 << 32)
+pub fn Archive.add(edit self, day: Int, take tokens: List<u32>) -> u32 {
+  proved require @documents.size < max_documents and tokens.size <= max_tokens
   claim @scheme == old @scheme
-  claim if fails { @documents == old @documents }
-  claim if succeeds {
-    result == old @documents.size
-      and @documents == old @documents + [Document { day, tokens: old tokens }]
-  }
+  claim result == old @documents.size
+  claim @documents == old @documents + [Document { day, tokens: old tokens }]
 
-  document = u32.of(@documents.size) else fail :too_many_documents
-  if tokens.size > 1 << 32 { fail :too_many_tokens }
-
+  document = u32(@documents.size)
   post(edit @postings, @scheme, document, tokens)
   @documents.push(Document { day, tokens })
   document
 }
 
 fn post(edit postings: Postings, scheme: Scheme, document: u32, tokens: [u32]) {
-  require tokens.size <= 1 << 32
+  require tokens.size <= max_tokens
   claim is_indexed(scheme, postings, document, tokens)
   claim only_gained(old postings, postings, document, tokens.size)
 
@@ -198,12 +185,17 @@ fn Archive.credit_hit(self, edit credits: [Place?], span: Span, hit: Place) -> B
 
 // Keeps whichever of the two places is earlier.
 fn Archive.offer(self, edit credit: Place?, place: Place) {
+  proved require place.document < @documents.size
+  proved require if credit is some(held) { held.document < @documents.size }
+
   if credit is some(held) and not @precedes(place, held) { return }
   credit = place
 }
 
 // Every tie is broken, so that no answer depends on the order in which hits turn up.
 fn Archive.precedes(self, a: Place, b: Place) -> Bool {
+  proved require a.document < @documents.size and b.document < @documents.size
+
   if a.document == b.document { return a.at < b.at }
   a_day = @documents[a.document].day
   b_day = @documents[b.document].day

@@ -1,7 +1,7 @@
 // Finds declared boilerplate in a query: the whole of a declaration, or any part of one that has
 // the guaranteed length.
 
-import ./archive { Archive, TooLarge }
+import ./archive { Archive, max_documents, max_tokens }
 import ./runs { is_boilerplate, lends }
 import ./winnow { Scheme }
 
@@ -10,8 +10,11 @@ import ./winnow { Scheme }
 pub type Boilerplate {
   pub readonly scheme: Scheme,
   archives: Map<Int, Archive>,
+  pub readonly declaration_count: Size,
   pub readonly declarations: ProofOnly<List<List<u32>>>,
 }
+  claim @declaration_count == @declarations.size
+
   // The archives hold the declarations and nothing else, each under the length that it needs.
   claim every tokens in @declarations {
     tokens.is_empty()
@@ -30,15 +33,13 @@ pub type Boilerplate {
 pub fn Boilerplate.new(scheme: Scheme) -> Boilerplate {
   claim result.scheme == scheme and result.declarations.is_empty()
 
-  Boilerplate { scheme, archives: Map(), declarations: proof_only([]) }
+  Boilerplate { scheme, archives: Map(), declaration_count: 0, declarations: proof_only([]) }
 }
 
-pub fn Boilerplate.declare(edit self, take tokens: List<u32>) fails TooLarge {
+pub fn Boilerplate.declare(edit self, take tokens: List<u32>) {
+  proved require @declaration_count < max_documents and tokens.size <= max_tokens
   claim @scheme == old @scheme
-  claim @declarations == if succeeds { old @declarations + [old tokens] } else { old @declarations }
-  claim if fails {
-    old @declarations.size >= 1 << 32 or old tokens.size > 1 << 32
-  }
+  claim @declarations == old @declarations + [old tokens]
 
   if not tokens.is_empty() {
     window_length = min(tokens.size, @scheme.window_length)
@@ -49,6 +50,7 @@ pub fn Boilerplate.declare(edit self, take tokens: List<u32>) fails TooLarge {
     _ = @archives.get_or_insert(window_length, Archive.new(scheme)).add(0, tokens)
   }
 
+  @declaration_count += 1
   @declarations = proof_only(@declarations + [old tokens])
 }
 

@@ -8,7 +8,7 @@ pub module
 part proofs/passages
 
 import time { Date }
-import ./archive { Archive }
+import ./archive { Archive, max_documents, max_tokens }
 import ./boilerplate { Boilerplate }
 import ./postings { Place }
 import ./runs { is_boilerplate, lends, occurs_at, shares }
@@ -33,7 +33,17 @@ BadLengths is Shown {
   }
 }
 
-pub type TooLarge = archive.TooLarge
+pub type TooLarge = too_many_documents | too_many_tokens | too_many_distinct_tokens
+
+TooLarge is Shown {
+  fn text(self) -> Text {
+    match self {
+      :too_many_documents => "an index can't hold more than 2^32 documents, or 2^32 declarations"
+      :too_many_tokens => "a document or a declaration can't have more than 2^32 tokens"
+      :too_many_distinct_tokens => "an index can't hold more than 2^32 - 1 distinct tokens"
+    }
+  }
+}
 
 pub type PassageIndex<Token: Key + Copy + Owned> {
   vocabulary: Vocabulary<Token>,
@@ -55,6 +65,11 @@ pub type PassageIndex<Token: Key + Copy + Owned> {
   claim @declarations.size == @boilerplate.declarations.size
   claim every i, numbers in @boilerplate.declarations {
     @vocabulary.spells(numbers, @declarations[i].tokens)
+  }
+
+  // Only the tokens of those texts count toward the limit on distinct tokens.
+  claim every token: Token {
+    @vocabulary.knows(token) == (is_in_any(@texts, token) or is_in_any(@declarations, token))
   }
 
 type Given<Token: Owned> { tokens: List<Token> }
@@ -93,17 +108,18 @@ pub fn PassageIndex.new(guaranteed_length: Int, fragment_length: Int? = none) ->
 // names don't have to differ.
 pub fn PassageIndex.add(edit self, take name: Text, date: Date, tokens: [Token]) -> ignorable Size
     fails TooLarge {
-  claim fails == (old @texts.size >= 1 << 32 or tokens.size > 1 << 32)
+  spec passed = (old self).limit_passed(old @texts.size, tokens)
+
+  claim if passed is some(limit) { fails limit and identical(self, old self) } else { succeeds }
   claim @guaranteed_length() == (old self).guaranteed_length()
     and @declarations == old @declarations
   claim if succeeds {
     result == old @texts.size
       and @texts == old @texts + [Given { tokens }]
       and @titles == old @titles + [Title { name: old name, date }]
-  } else {
-    @texts == old @texts and @titles == old @titles
   }
 
+  @check_limits(@titles.size, tokens)
   document = @archive.add(date.day_number(), @vocabulary.learn(tokens))
   @titles.push(Title { name, date })
   @texts = proof_only(@texts + [Given { tokens }])
@@ -114,15 +130,27 @@ pub fn PassageIndex.add(edit self, take name: Text, date: Date, tokens: [Token])
 // boilerplate, or any part of it that has the guaranteed length. This also covers the documents
 // that have been added already.
 pub fn PassageIndex.declare_boilerplate(edit self, tokens: [Token]) fails TooLarge {
+  spec passed = (old self).limit_passed(old @declarations.size, tokens)
+
+  claim if passed is some(limit) { fails limit and identical(self, old self) } else { succeeds }
   claim @guaranteed_length() == (old self).guaranteed_length()
     and @texts == old @texts
     and @titles == old @titles
-  claim @declarations
-    == if succeeds { old @declarations + [Given { tokens }] } else { old @declarations }
-  claim if fails { old @declarations.size >= 1 << 32 or tokens.size > 1 << 32 }
+  claim if succeeds { @declarations == old @declarations + [Given { tokens }] }
 
+  @check_limits(@boilerplate.declaration_count, tokens)
   @boilerplate.declare(@vocabulary.learn(tokens))
   @declarations = proof_only(@declarations + [Given { tokens }])
+}
+
+// `held` is how many documents or declarations there are already. This comes before any change, so
+// that a text which is refused uses up no room.
+fn PassageIndex.check_limits(self, held: Size, tokens: [Token]) fails TooLarge {
+  claim if @limit_passed(held, tokens) is some(limit) { fails limit } else { succeeds }
+
+  if held >= max_documents { fail :too_many_documents }
+  if tokens.size > max_tokens { fail :too_many_tokens }
+  if not @vocabulary.has_room_for(tokens) { fail :too_many_distinct_tokens }
 }
 
 // Returns a copy of a document's tokens, or none if no document has that number.
@@ -198,6 +226,18 @@ fn PassageIndex.source_at(self, place: Place) -> Source {
 // The claims are written in terms of these definitions, which are never compiled.
 
 spec fn PassageIndex.guaranteed_length(self) -> Int { @archive.scheme.window_length }
+
+spec fn is_in_any<Token: Key + Owned>(texts: [Given<Token>], token: Token) -> Bool {
+  any given in texts { given.tokens.has(token) }
+}
+
+// The numbers are README.md's, and are written out so that a slip in a constant can't change them.
+spec fn PassageIndex.limit_passed(self, held: Int, tokens: [Token]) -> TooLarge? {
+  if held + 1 > 1 << 32 { return :too_many_documents }
+  if tokens.size > 1 << 32 { return :too_many_tokens }
+  if @vocabulary.size_with(tokens) > (1 << 32) - 1 { return :too_many_distinct_tokens }
+  none
+}
 
 spec fn PassageIndex.is_declared(self, tokens: [Token], at: Int) -> Bool {
   is_boilerplate(@declarations.map(given => given.tokens), tokens, at, @guaranteed_length())

@@ -1,21 +1,65 @@
 // Numbers each distinct token, so that the rest of the package stores and compares only numbers.
 
-// A Map has at most 2^32 - 1 entries, so no token gets this number and nothing stored matches it.
-pub const unmatched: u32 = 0xffff_ffff
+// A Map has room for this many entries.
+const capacity = (1 << 32) - 1
+
+// No token gets this number, so nothing stored matches it.
+pub const unmatched: u32 = capacity
 
 // A token's number is its position in the Map.
 pub type Vocabulary<Token: Key + Copy + Owned> { known: Map<Token, ()> }
 
 pub fn Vocabulary.new() -> Vocabulary<Token> { Vocabulary { known: Map() } }
 
+pub fn Vocabulary.has_room_for(self, tokens: [Token]) -> Bool {
+  claim result == (@size_with(tokens) <= capacity)
+
+  @adds_at_most(capacity - @known.size, tokens)
+}
+
+// Whether learning the tokens would take no more than `room` new numbers.
+fn Vocabulary.adds_at_most(self, room: Size, tokens: [Token]) -> Bool {
+  proved require room <= capacity
+  claim result == (@size_with(tokens) <= @known.size + room)
+
+  if tokens.size <= room { return true }
+
+  var unknown = Set<Token>()
+  for at, token in tokens {
+    invariant unknown.size <= room and @size_with(tokens[..at]) == @known.size + unknown.size
+    invariant every other: Token {
+      unknown.has(other) == (tokens[..at].has(other) and not @knows(other))
+    }
+
+    proof size_only_grows(self, tokens, at + 1)
+    if @known.has(token) or unknown.has(token) { continue }
+    if unknown.size == room { return false }
+    unknown.add(token)
+  }
+
+  true
+}
+
 // Returns the tokens' numbers, and gives one to each token that's new.
 pub fn Vocabulary.learn(edit self, tokens: [Token]) -> List<u32> {
+  proved require @size_with(tokens) <= capacity
   claim @spells(result, tokens)
   claim @extends(old self)
+  claim every token: Token {
+    @knows(token) == ((old self).knows(token) or tokens.has(token))
+  }
 
   var numbers = List<u32>()
   numbers.reserve_exact(tokens.size)
-  for token in tokens { numbers.push(u32(@known.position_or_insert(token, ()))) }
+  for at, token in tokens {
+    invariant @known.size == (old self).size_with(tokens[..at])
+    invariant every other: Token {
+      @knows(other) == ((old self).knows(other) or tokens[..at].has(other))
+    }
+
+    proof size_only_grows(old self, tokens, at + 1)
+    numbers.push(u32(@known.position_or_insert(token, ())))
+  }
 
   numbers
 }
@@ -32,6 +76,17 @@ pub fn Vocabulary.spell(self, numbers: [u32]) -> List<Token> {
 }
 
 // The claims are written in terms of these definitions, which are never compiled.
+
+pub spec fn Vocabulary.knows(self, token: Token) -> Bool { @known.has(token) }
+
+// How many distinct tokens there are, among these and the known ones together.
+pub spec fn Vocabulary.size_with(self, tokens: [Token]) -> Int {
+  claim result <= @known.size + tokens.size
+
+  last = tokens.last() else return @known.size
+  before = tokens[..tokens.size - 1]
+  @size_with(before) + if @knows(last) or before.has(last) { 0 } else { 1 }
+}
 
 pub spec fn Vocabulary.stands_for(self, number: u32, token: Token) -> Bool {
   number < @known.size and @known.key_at(number) == token
@@ -53,4 +108,15 @@ pub spec fn Vocabulary.extends(self, before: Vocabulary<Token>) -> Bool {
   before.known.size <= @known.size and every number in 0..before.known.size {
     @known.key_at(number) == before.known.key_at(number)
   }
+}
+
+proof fn size_only_grows<Token: Key + Copy + Owned>(
+  vocabulary: Vocabulary<Token>,
+  tokens: [Token],
+  done: Int,
+) {
+  require 0 <= done <= tokens.size
+  claim vocabulary.size_with(tokens[..done]) <= vocabulary.size_with(tokens)
+
+  if done < tokens.size { size_only_grows(vocabulary, tokens[..tokens.size - 1], done) }
 }

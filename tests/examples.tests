@@ -1,6 +1,6 @@
 // Worked examples, through the public calls alone. Each letter is a token.
 
-import passages { BadLengths, PassageIndex, Source, Stretch }
+import passages { BadLengths, PassageIndex, Source, Stretch, TooLarge }
 import time { Date }
 
 fn in_year(year: Int) -> Date { Date.of(year, 1, 1) else panic("not a year") }
@@ -154,6 +154,24 @@ test "a document's tokens can be read back" {
 test "lengths that can't work are refused" {
   expect PassageIndex<u8>.new(each(Int.min_value(), -1, 0)) fails BadLengths { .. }
   expect PassageIndex<u8>.new(4, each(-1, 0, 5)) fails BadLengths { guaranteed_length: 4, .. }
+}
+
+test "a text of more than 2^32 tokens is refused, and isn't recorded" {
+  // These tokens take no memory.
+  tokens = List.filled((1 << 32) + 1, ())
+  var index = PassageIndex<()>.new(guaranteed_length: 1)
+  expect index.add("huge", in_year(2001), tokens) fails :too_many_tokens
+  expect index.declare_boilerplate(tokens) fails :too_many_tokens
+  expect index.search([()]) == [Stretch { start: 0, end: 1, label: :original }]
+  expect index.add("small", in_year(2001), [()]) == 0
+}
+
+test "a failure says which limit was passed" {
+  expect "{BadLengths { guaranteed_length: 4, fragment_length: 5 }}"
+    == "the lengths must be 1 <= fragment_length <= guaranteed_length, but they are 5 and 4"
+  expect "{TooLarge.too_many_documents}".contains("2^32 documents, or 2^32 declarations")
+  expect "{TooLarge.too_many_tokens}".contains("2^32 tokens")
+  expect "{TooLarge.too_many_distinct_tokens}".contains("2^32 - 1 distinct tokens")
 }
 
 test "the shortest and the longest guaranteed lengths work" {

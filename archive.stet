@@ -73,6 +73,7 @@ fn post(edit postings: Postings, scheme: Scheme, document: u32, tokens: [u32]) {
 // Returns, for each token of the query, the earliest place that holds it as part of a whole shared
 // window, or none if there's no such place.
 pub fn Archive.credits(self, query: [u32]) -> List<Place?> {
+  claim result.size == query.size
   claim @are_earned(result, query)
   claim @are_earliest(result, query)
 
@@ -82,7 +83,7 @@ pub fn Archive.credits(self, query: [u32]) -> List<Place?> {
   prints = @scheme.fingerprints(query)
   groups = prints.group_by(print => print.span_in(query))
   for span, repeats in groups {
-    invariant @are_earned(credits, query)
+    invariant credits.size == query.size and @are_earned(credits, query)
     invariant every print in prints {
       _rest.has(print.span_in(query)) or @is_settled(credits, query, print.start, print.end)
     }

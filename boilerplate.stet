@@ -12,7 +12,7 @@ pub type Boilerplate {
   archives: Map<Int, Archive>,
   pub readonly declaration_count: Size,
   pub readonly declarations: ProofOnly<List<List<u32>>>,
-}
+} where declaration_count <= max_documents
   claim @declaration_count == @declarations.size
 
   // The archives hold the declarations and nothing else, each under the length that it needs.

@@ -5,6 +5,12 @@
 
 pub module
 
+// Each user's release checks the generic code again, for their own token, and can't use the claims
+// there. So a guard that needs a claim has to be in a function that isn't generic. test/install.sh
+// fails if one is left.
+must not panic
+must terminate
+
 part proofs/passages
 
 import time { Date }
@@ -81,6 +87,8 @@ type Title { name: Text, date: Date }
 // fragments need less memory, but more of them match by chance, which makes a search slower.
 pub fn PassageIndex.new(guaranteed_length: Int, fragment_length: Int? = none) -> PassageIndex<Token>
     fails BadLengths {
+  claim never panics
+  claim terminates
   claim succeeds == (1 <= (fragment_length else 1) <= guaranteed_length)
   claim if succeeds {
     result.guaranteed_length() == guaranteed_length
@@ -110,6 +118,8 @@ pub fn PassageIndex.add(edit self, take name: Text, date: Date, tokens: [Token])
     fails TooLarge {
   spec passed = (old self).limit_passed(old @texts.size, tokens)
 
+  claim never panics
+  claim terminates
   claim if passed is some(limit) { fails limit and identical(self, old self) } else { succeeds }
   claim @guaranteed_length() == (old self).guaranteed_length()
     and @declarations == old @declarations
@@ -132,6 +142,8 @@ pub fn PassageIndex.add(edit self, take name: Text, date: Date, tokens: [Token])
 pub fn PassageIndex.declare_boilerplate(edit self, tokens: [Token]) fails TooLarge {
   spec passed = (old self).limit_passed(old @declarations.size, tokens)
 
+  claim never panics
+  claim terminates
   claim if passed is some(limit) { fails limit and identical(self, old self) } else { succeeds }
   claim @guaranteed_length() == (old self).guaranteed_length()
     and @texts == old @texts
@@ -155,6 +167,8 @@ fn PassageIndex.check_limits(self, held: Size, tokens: [Token]) fails TooLarge {
 
 // Returns a copy of a document's tokens, or none if no document has that number.
 pub fn PassageIndex.tokens_of(self, document: Int) -> List<Token>? {
+  claim never panics
+  claim terminates
   claim result == @texts.get(document)?.tokens
 
   @vocabulary.spell((try @archive.documents.get(document)).tokens)
@@ -207,19 +221,22 @@ pub fn PassageIndex.search(self, tokens: [Token]) -> List<Stretch> {
 }
 
 fn PassageIndex.stretch_of(self, segment: Segment) -> Stretch {
+  proved require if segment.kind is :reused(place) { place.document < @titles.size }
   claim @stands_for(result, segment)
 
   label: Label = match segment.kind {
     :original => :original
     :boilerplate => :boilerplate
-    :reused(place) => :reused(@source_at(place))
+    :reused(place) => :reused(source_at(@titles, place))
   }
 
   Stretch { start: segment.start, end: segment.end, label }
 }
 
-fn PassageIndex.source_at(self, place: Place) -> Source {
-  title = @titles[place.document]
+fn source_at(titles: [Title], place: Place) -> Source {
+  proved require place.document < titles.size
+
+  title = titles[place.document]
   Source { document: place.document, name: title.name, date: title.date, start: place.at }
 }
 

@@ -11,7 +11,8 @@ type Posting { hash: u32, place: Place }
 // The table doubles when its buckets have this many postings on average.
 const max_load = 16
 
-pub type Postings { buckets: List<List<Posting>>, pub readonly size: Size } where buckets.size > 0
+pub type Postings { buckets: List<List<Posting>>, pub readonly size: Size }
+  where buckets.size > 0 and size <= buckets.size * max_load
 
 pub fn Postings.new() -> Postings {
   claim every hash: u32 {

@@ -27,6 +27,7 @@ pub fn divide(
 
   var segments = List<Segment>(), start: Size = 0
   while start < query.size {
+    decreases query.size - start
     invariant start <= query.size and are_consecutive(segments, start)
     invariant every done in segments { is_faithful(done, documents, query, marks, credits) }
 
@@ -39,7 +40,8 @@ pub fn divide(
     // A passage may open with words that its source has used before, and those were credited to the
     // first use. Now that the rest has been found, they can join it.
     while segments.last() is some(last) and joined(documents, query, last, segment) is some(both) {
-      invariant are_consecutive(segments, segment.start) and start < segment.end
+      invariant start < segment.end
+      invariant are_consecutive(segments, segment.start)
       invariant every done in segments { is_faithful(done, documents, query, marks, credits) }
       invariant is_faithful(segment, documents, query, marks, credits)
 
@@ -96,10 +98,9 @@ fn reused_segment(
 fn joined(documents: [Document], query: [u32], first: Segment, second: Segment) -> Segment? {
   proved require first.start < first.end and first.end == second.start < second.end <= query.size
   proved require is_equal_to_source(second, documents, query)
+  claim if result is some(both) { both.start == first.start and both.end == second.end }
   claim if result is some(both) {
-    both.start == first.start
-      and both.end == second.end
-      and is_equal_to_source(both, documents, query)
+    is_equal_to_source(both, documents, query)
       and both.kind is :reused(place)
       and first.kind is :reused(a)
       and a.document == place.document

@@ -18,8 +18,8 @@ pub fn Vocabulary.has_room_for(self, tokens: [Token]) -> Bool {
 }
 
 // Whether learning the tokens would take no more than `room` new numbers.
-fn Vocabulary.adds_at_most(self, room: Size, tokens: [Token]) -> Bool {
-  proved require room <= capacity
+fn Vocabulary.adds_at_most(self, room: Int, tokens: [Token]) -> Bool {
+  proved require 0 <= room <= capacity
   claim result == (@size_with(tokens) <= @known.size + room)
 
   if tokens.size <= room { return true }
@@ -58,7 +58,7 @@ pub fn Vocabulary.learn(edit self, tokens: [Token]) -> List<u32> {
     }
 
     proof size_only_grows(old self, tokens, at + 1)
-    numbers.push(u32(@known.position_or_insert(token, ())))
+    numbers.push(number_at(@known.position_or_insert(token, ())))
   }
 
   numbers
@@ -68,11 +68,30 @@ pub fn Vocabulary.learn(edit self, tokens: [Token]) -> List<u32> {
 pub fn Vocabulary.look_up(self, tokens: [Token]) -> List<u32> {
   claim @translates(result, tokens)
 
-  tokens.map(token => if @known.position(token) is some(number) { u32(number) } else { unmatched })
+  tokens.map(token => if @known.position(token) is some(at) { number_at(at) } else { unmatched })
 }
 
 pub fn Vocabulary.spell(self, numbers: [u32]) -> List<Token> {
-  numbers.map(number => copy @known.key_at(number))
+  proved require every number in numbers { number < @known.size }
+
+  numbers.map(number => copy @known.key_at(position_of(number, @known.size)))
+}
+
+// These two aren't generic, so their checks needn't be proved in each user's build (see
+// passages.stet).
+
+fn number_at(position: Int) -> u32 {
+  proved require 0 <= position < capacity
+
+  u32(position)
+}
+
+fn position_of(number: u32, size: Size) -> Size {
+  proved require number < size
+  claim result == number and result < size
+
+  if number >= size { never }
+  number
 }
 
 // The claims are written in terms of these definitions, which are never compiled.

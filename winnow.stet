@@ -23,12 +23,15 @@ pub data Fingerprint { hash: u32, at: Size, start: Size, end: Size }
 pub data Span { hash: u32, at: Size, tokens: [u32] }
 
 pub fn Fingerprint.span_in(self, tokens: [u32]) -> Span {
+  require @start <= @at, @start <= @end <= tokens.size
+
   Span { hash: @hash, at: @at - @start, tokens: tokens[@start..@end] }
 }
 
 // Returns the fingerprints of all the windows, in order. Neighboring windows usually choose the
 // same fragment, and then they share one.
 pub fn Scheme.fingerprints(self, tokens: [u32]) -> List<Fingerprint> {
+  claim every print in result { print.start <= print.at < print.end <= tokens.size }
   claim every print in result { @is_right(print, tokens) }
   claim every window in 0..=tokens.size - @window_length { @is_covered(window, result) }
 

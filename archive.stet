@@ -4,7 +4,7 @@
 part proofs/archive
 
 import ./postings { Place, Postings }
-import ./runs { lends, occurs, occurs_at, shares }
+import ./runs { lends, lends_at, occurs_at, shares, shares_at }
 import ./winnow { Fingerprint, Scheme, Span }
 
 // A Place has room for this many documents, and this many tokens in each.
@@ -221,12 +221,12 @@ pub spec fn Archive.beats(self, credit: Place?, document: Int) -> Bool {
   credit is some(place) and is_no_later(@documents, place.document, document)
 }
 
-// Whether a place has the token query[at], and its document shares a window over that token.
+// Whether a place has the token query[at], as part of a window that's shared with the query.
 pub spec fn Archive.is_earned(self, place: Place, query: [u32], at: Int) -> Bool {
   0 <= at < query.size
     and is_place(@documents, place)
     and @documents[place.document].tokens[place.at] == query[at]
-    and lends(@documents[place.document].tokens, query, at, @scheme.window_length)
+    and lends_at(@documents[place.document].tokens, place.at - at, query, at, @scheme.window_length)
 }
 
 pub spec fn Archive.are_earned(self, credits: [Place?], query: [u32]) -> Bool {

@@ -17,7 +17,7 @@ import time { Date }
 import ./archive { Archive, max_documents, max_tokens }
 import ./boilerplate { Boilerplate }
 import ./postings { Place }
-import ./runs { is_boilerplate, lends, occurs_at, shares }
+import ./runs { is_boilerplate, lends, lends_at, occurs_at, shares, shares_at }
 import ./segments { Segment }
 import ./vocabulary { Vocabulary, unmatched }
 import ./winnow { Scheme }
@@ -190,6 +190,13 @@ pub fn PassageIndex.search(self, tokens: [Token]) -> List<Stretch> {
   // A reused stretch is equal to the place that it's credited to.
   claim every stretch in result { @quotes_its_source(stretch, tokens) }
 
+  // That place is in the passage that was borrowed, even if the stretch is a single common word.
+  claim every stretch in result {
+    if stretch.label is :reused(source) {
+      @has_passage_at(source.document, source.start, tokens, stretch)
+    }
+  }
+
   // Each token has the label that it should.
   claim every stretch in result {
     every at in stretch.start..stretch.end { @is_right_label(stretch.label, tokens, at) }
@@ -205,9 +212,14 @@ pub fn PassageIndex.search(self, tokens: [Token]) -> List<Stretch> {
   stretches = parts.map(segment => @stretch_of(segment))
   proof {
     marks_are_right(self, tokens, query, marks)
+    blanked_mirrors(self, tokens, query, marks, blanked)
     prove every stretch in stretches { stretch.start < stretch.end <= tokens.size }
     prove every i in 0..stretches.size { @is_right(stretches[i], tokens) } by {
       stretch_is_right(self, tokens, query, marks, blanked, credits, parts[i], stretches[i])
+    }
+
+    prove every i in 0..stretches.size { @is_well_placed(stretches[i], tokens) } by {
+      place_is_right(self, tokens, marks, blanked, credits, parts[i], stretches[i])
     }
 
     prove every at in 0..tokens.size {
@@ -269,6 +281,28 @@ spec fn PassageIndex.borrows_from(self, document: Int, tokens: [Token], at: Int)
       and shares(@texts[document].tokens, tokens, start, length)
       and every i in start..start + length { not @is_declared(tokens, i) }
   }
+}
+
+// Like `borrows_from`, but the run has to be where tokens[i] lines up with the document's i +
+// shift.
+spec fn PassageIndex.borrows_at(self, document: Int, shift: Int, tokens: [Token], at: Int) -> Bool {
+  length = @guaranteed_length()
+  0 <= document < @texts.size and any start in 0..tokens.size {
+    start <= at < start + length
+      and shares_at(@texts[document].tokens, shift, tokens, start, length)
+      and every i in start..start + length { not @is_declared(tokens, i) }
+  }
+}
+
+// Whether the document has the stretch at `from`, with enough of the text around it to be borrowed.
+spec fn PassageIndex.has_passage_at(
+  self,
+  document: Int,
+  from: Int,
+  tokens: [Token],
+  stretch: Stretch,
+) -> Bool {
+  every at in stretch.start..stretch.end { @borrows_at(document, from - stretch.start, tokens, at) }
 }
 
 spec fn PassageIndex.is_earlier(self, a: Int, b: Int) -> Bool {

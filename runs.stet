@@ -31,6 +31,32 @@ pub spec fn lends<Token: Exact + Equal>(
   }
 }
 
+// These two are like `shares` and `lends`, but for one place in the source, which is where query[i]
+// lines up with source[i + shift].
+
+pub spec fn shares_at<Token: Exact + Equal>(
+  source: [Token],
+  shift: Int,
+  query: [Token],
+  start: Int,
+  length: Int,
+) -> Bool {
+  0 <= start < start + length <= query.size
+    and occurs_at(source, start + shift, query[start..start + length])
+}
+
+pub spec fn lends_at<Token: Exact + Equal>(
+  source: [Token],
+  shift: Int,
+  query: [Token],
+  at: Int,
+  length: Int,
+) -> Bool {
+  any start in 0..query.size {
+    start <= at < start + length and shares_at(source, shift, query, start, length)
+  }
+}
+
 // Whether query[at] is inside a whole declaration, or inside `length` tokens in a row from one.
 pub spec fn is_boilerplate<Token: Exact + Equal>(
   declarations: [[Token]],

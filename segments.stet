@@ -106,6 +106,7 @@ fn joined(documents: [Document], query: [u32], first: Segment, second: Segment) 
       and a.document == place.document
       and second.kind is :reused(b)
       and b.document == place.document
+      and b.at - second.start == place.at - first.start
   }
 
   :reused(first_place) = first.kind else return none
@@ -135,6 +136,14 @@ pub spec fn is_equal_to_source(segment: Segment, documents: [Document], query: [
     and occurs_at(documents[place.document].tokens, place.at, query[segment.start..segment.end])
 }
 
+// Whether some token of a reused segment was credited to the very place that the segment gives it.
+pub spec fn is_anchored(segment: Segment, credits: [Place?]) -> Bool {
+  :reused(place) = segment.kind else return true
+  segment.end <= credits.size and any at in segment.start..segment.end {
+    credits[at] is some(credit) and credit.at - at == place.at - segment.start
+  }
+}
+
 pub spec fn agrees(kind: Kind, mark: Bool, credit: Place?) -> Bool {
   match kind {
     :original => credit is none and not mark
@@ -152,5 +161,6 @@ pub spec fn is_faithful(
 ) -> Bool {
   segment.start < segment.end <= min(marks.size, credits.size)
     and is_equal_to_source(segment, documents, query)
+    and is_anchored(segment, credits)
     and every at in segment.start..segment.end { agrees(segment.kind, marks[at], credits[at]) }
 }

@@ -138,13 +138,13 @@ proof fn longest_run(
 
   claim every i in at - before..at + after { source[from + i - at] == query[i] }
   claim if before + after >= length {
-    every i in at - before..at + after { lends(source, query, i, length) }
+    every i in at - before..at + after { lends_at(source, from - at, query, i, length) }
   }
 
   if before + after >= length {
-    prove every i in at - before..at + after { lends(source, query, i, length) } by {
+    prove every i in at - before..at + after { lends_at(source, from - at, query, i, length) } by {
       start = min(i, at + after - length)
-      prove occurs_at(source, from + start - at, query[start..start + length])
+      prove shares_at(source, from - at, query, start, length)
     }
   }
 }
@@ -205,9 +205,17 @@ spec fn Archive.is_settled(self, credits: [Place?], query: [u32], from: Int, end
   }
 }
 
-proof fn lent_in_whole(source: [u32], query: [u32], from: Int, end: Int, at: Int, length: Int) {
-  require 0 <= from <= end <= query.size, lends(source, query[from..end], at, length)
-  claim lends(source, query, from + at, length)
+proof fn lent_in_whole(
+  source: [u32],
+  shift: Int,
+  query: [u32],
+  from: Int,
+  end: Int,
+  at: Int,
+  length: Int,
+) {
+  require 0 <= from <= end <= query.size, lends_at(source, shift, query[from..end], at, length)
+  claim lends_at(source, shift - from, query, from + at, length)
 }
 
 proof fn earned_in_whole(archive: Archive, found: [Place?], query: [u32], from: Int) {
@@ -219,6 +227,7 @@ proof fn earned_in_whole(archive: Archive, found: [Place?], query: [u32], from: 
     if found[at] is some(place) {
       lent_in_whole(
         archive.documents[place.document].tokens,
+        place.at - at,
         query,
         from,
         from + found.size,

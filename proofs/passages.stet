@@ -159,6 +159,139 @@ proof fn stretch_is_right<Token: Key + Copy + Owned>(
   }
 }
 
+// Why a reused stretch names the right place.
+
+spec fn PassageIndex.is_mirrored(self, blanked: [u32], tokens: [Token], marks: [Bool]) -> Bool {
+  tokens.size == marks.size == blanked.size
+    and (every at in 0..tokens.size { marks[at] == @is_declared(tokens, at) })
+    and every number in 0..@texts.size {
+      mirrors(@archive.documents[number].tokens, blanked, @texts[number].tokens, tokens, marks)
+    }
+}
+
+proof fn blanked_mirrors<Token: Key + Copy + Owned>(
+  index: PassageIndex<Token>,
+  tokens: [Token],
+  query: [u32],
+  marks: [Bool],
+  blanked: [u32],
+) {
+  require index.vocabulary.translates(query, tokens), tokens.size == marks.size == blanked.size
+  require every at in 0..tokens.size { marks[at] == index.is_declared(tokens, at) }
+  require every at in 0..tokens.size {
+    blanked[at] == if marks[at] { unmatched } else { query[at] }
+  }
+
+  claim index.is_mirrored(blanked, tokens, marks)
+}
+
+proof fn same_shares_at<T: Equal>(
+  source: [u32],
+  query: [u32],
+  text: [T],
+  tokens: [T],
+  blanks: [Bool],
+  shift: Int,
+  length: Int,
+) {
+  require mirrors(source, query, text, tokens, blanks)
+  claim every start in 0..query.size {
+    shares_at(source, shift, query, start, length)
+      == (shares_at(text, shift, tokens, start, length)
+        and every at in start..start + length { not blanks[at] })
+  }
+}
+
+proof fn same_places<Token: Key + Copy + Owned>(
+  index: PassageIndex<Token>,
+  tokens: [Token],
+  marks: [Bool],
+  blanked: [u32],
+  number: Int,
+  shift: Int,
+) {
+  require 0 <= number < index.texts.size, index.is_mirrored(blanked, tokens, marks)
+  claim every at in 0..tokens.size {
+    lends_at(index.archive.documents[number].tokens, shift, blanked, at, index.guaranteed_length())
+      == index.borrows_at(number, shift, tokens, at)
+  }
+
+  source = index.archive.documents[number].tokens
+  same_shares_at(
+    source,
+    blanked,
+    index.texts[number].tokens,
+    tokens,
+    marks,
+    shift,
+    index.guaranteed_length(),
+  )
+}
+
+// If a run is equal to the source and one of its tokens is in a shared window, they all are.
+proof fn all_are_lent(
+  source: [u32],
+  shift: Int,
+  query: [u32],
+  start: Int,
+  end: Int,
+  anchor: Int,
+  length: Int,
+) {
+  require 0 <= start <= anchor < end <= query.size,
+    occurs_at(source, start + shift, query[start..end])
+  require lends_at(source, shift, query, anchor, length)
+  claim every at in start..end { lends_at(source, shift, query, at, length) }
+
+  prove every window in 0..query.size {
+    if window <= anchor < window + length and shares_at(source, shift, query, window, length) {
+      every at in start..end { lends_at(source, shift, query, at, length) }
+    }
+  } by {
+    low = min(start, window)
+    high = max(end, window + length)
+    prove every i in low..high { source[i + shift] == query[i] }
+    prove every at in start..end { lends_at(source, shift, query, at, length) } by {
+      prove shares_at(source, shift, query, min(at, high - length), length)
+    }
+  }
+}
+
+spec fn PassageIndex.is_well_placed(self, stretch: Stretch, tokens: [Token]) -> Bool {
+  :reused(source) = stretch.label else return true
+  @has_passage_at(source.document, source.start, tokens, stretch)
+}
+
+proof fn place_is_right<Token: Key + Copy + Owned>(
+  index: PassageIndex<Token>,
+  tokens: [Token],
+  marks: [Bool],
+  blanked: [u32],
+  credits: [Place?],
+  segment: Segment,
+  stretch: Stretch,
+) {
+  require index.is_mirrored(blanked, tokens, marks), index.archive.are_earned(credits, blanked)
+  require segments.is_faithful(segment, index.archive.documents, blanked, marks, credits)
+  require index.stands_for(stretch, segment)
+  claim index.is_well_placed(stretch, tokens)
+
+  if segment.kind is :reused(place) {
+    source = index.archive.documents[place.document].tokens
+    shift = place.at - segment.start
+    length = index.guaranteed_length()
+    prove every anchor in segment.start..segment.end {
+      if lends_at(source, shift, blanked, anchor, length) {
+        every at in segment.start..segment.end { lends_at(source, shift, blanked, at, length) }
+      }
+    } by {
+      all_are_lent(source, shift, blanked, segment.start, segment.end, anchor, length)
+    }
+
+    same_places(index, tokens, marks, blanked, place.document, shift)
+  }
+}
+
 proof fn covered_once(stretches: [Stretch], end: Int, at: Int) {
   require (stretches.last()?.end else 0) == end, at >= 0
   require every stretch in stretches { stretch.start < stretch.end }

@@ -57,10 +57,10 @@ fn post(edit postings: Postings, scheme: Scheme, document: u32, tokens: [u32]) {
   prints = scheme.fingerprints(tokens)
   for done, print in prints {
     invariant every span in seen {
-      is_posted(postings, document, tokens, span.hash, span.at, span.tokens)
+      any i in 0..done { prints[i].span_in(tokens) == span }
     }
 
-    invariant every i in 0..done { seen.has(prints[i].span_in(tokens)) }
+    invariant every i in 0..done { is_span_posted(postings, document, tokens, prints[i]) }
 
     if not seen.add(print.span_in(tokens)) { continue }
     place = Place { document, at: u32(print.at) }
@@ -76,6 +76,7 @@ pub fn Archive.credits(self, query: [u32]) -> List<Place?> {
   claim result.size == query.size
   claim @are_earned(result, query)
   claim @are_earliest(result, query)
+  claim @go_to_first_holders(result, query)
 
   var credits = List<Place?>.filled(query.size, none)
 
@@ -107,6 +108,7 @@ pub fn Archive.credits(self, query: [u32]) -> List<Place?> {
   }
 
   proof settled_everywhere(self, credits, query, prints)
+  proof first_places_are_in_first_holders(self, credits, query)
   credits
 }
 
@@ -122,7 +124,7 @@ fn Archive.merge(self, edit credits: [Place?], query: [u32], start: Size, found:
   for at, credit in found {
     invariant @are_earned(credits, query) and @are_no_later(credits, old credits)
     invariant every i in 0..at {
-      if found[i] is some(place) { @beats(credits[start + i], place.document) }
+      if found[i] is some(place) { @beats(credits[start + i], place.document, place.at) }
     }
 
     if credit is some(place) { @offer(edit credits[start + at], place) }
@@ -146,7 +148,8 @@ fn Archive.span_credits(self, span: Span) -> List<Place?> {
     invariant @are_earned(credits, span.tokens)
     invariant every i in 0..done { @has_counted(credits, span, hits[i]) }
     invariant if whole is some(best) {
-      best.document < @documents.size and @all_beat(credits, 0, credits.size, best.document)
+      best.document < @documents.size
+        and @all_beat(credits, 0, credits.size, best.document, best.at - span.at)
     }
 
     prove @postings.has(span.hash, hit)
@@ -166,7 +169,9 @@ fn Archive.credit_hit(self, edit credits: [Place?], span: Span, hit: Place) -> B
   proved require @are_earned(credits, span.tokens)
   claim @are_earned(credits, span.tokens) and @are_no_later(credits, old credits)
   claim @has_counted(credits, span, hit)
-  claim if result { @all_beat(credits, 0, credits.size, hit.document) }
+  claim if result {
+    @all_beat(credits, 0, credits.size, hit.document, hit.at - span.at)
+  }
 
   source = @documents[hit.document].tokens
   before = span.tokens[..span.at].common_suffix(source[..hit.at]).size
@@ -176,7 +181,7 @@ fn Archive.credit_hit(self, edit credits: [Place?], span: Span, hit: Place) -> B
 
   for i in span.at - before..span.at + after {
     invariant @are_earned(credits, span.tokens) and @are_no_later(credits, old credits)
-    invariant @all_beat(credits, span.at - before, i, hit.document)
+    invariant @all_beat(credits, span.at - before, i, hit.document, hit.at - span.at)
 
     @offer(edit credits[i], Place { document: hit.document, at: u32(hit.at + i - span.at) })
   }
@@ -216,9 +221,11 @@ pub spec fn is_no_later(documents: [Document], a: Int, b: Int) -> Bool {
     and (documents[a].day < documents[b].day or (documents[a].day == documents[b].day and a <= b))
 }
 
-// Whether a credit goes to the given document or an earlier one.
-pub spec fn Archive.beats(self, credit: Place?, document: Int) -> Bool {
-  credit is some(place) and is_no_later(@documents, place.document, document)
+// Whether a credit goes to an earlier document, or to the given one at `at` or before it.
+pub spec fn Archive.beats(self, credit: Place?, document: Int, at: Int) -> Bool {
+  credit is some(place)
+    and is_no_later(@documents, place.document, document)
+    and (place.document != document or place.at <= at)
 }
 
 // Whether a place has the token query[at], as part of a window that's shared with the query.
@@ -235,12 +242,25 @@ pub spec fn Archive.are_earned(self, credits: [Place?], query: [u32]) -> Bool {
   }
 }
 
-// Whether each token that a document shares a window over is credited to it or to an earlier one.
+// Whether each token that a place shares a window over is credited to it or to an earlier one.
 pub spec fn Archive.are_earliest(self, credits: [Place?], query: [u32]) -> Bool {
+  credits.size == query.size and every number in 0..@documents.size {
+    every shift in -query.size..@documents[number].tokens.size {
+      every at in 0..query.size {
+        if lends_at(@documents[number].tokens, shift, query, at, @scheme.window_length) {
+          @beats(credits[at], number, at + shift)
+        }
+      }
+    }
+  }
+}
+
+// The same of whole documents.
+pub spec fn Archive.go_to_first_holders(self, credits: [Place?], query: [u32]) -> Bool {
   credits.size == query.size and every number in 0..@documents.size {
     every at in 0..query.size {
       if lends(@documents[number].tokens, query, at, @scheme.window_length) {
-        @beats(credits[at], number)
+        credits[at] is some(place) and is_no_later(@documents, place.document, number)
       }
     }
   }

@@ -197,6 +197,13 @@ pub fn PassageIndex.search(self, tokens: [Token]) -> List<Stretch> {
     }
   }
 
+  // If the source has that passage more than once, it's the first.
+  claim every stretch in result {
+    if stretch.label is :reused(source) {
+      every from in 0..source.start { not @has_passage_at(source.document, from, tokens, stretch) }
+    }
+  }
+
   // Each token has the label that it should.
   claim every stretch in result {
     every at in stretch.start..stretch.end { @is_right_label(stretch.label, tokens, at) }
@@ -215,7 +222,7 @@ pub fn PassageIndex.search(self, tokens: [Token]) -> List<Stretch> {
     blanked_mirrors(self, tokens, query, marks, blanked)
     prove every stretch in stretches { stretch.start < stretch.end <= tokens.size }
     prove every i in 0..stretches.size { @is_right(stretches[i], tokens) } by {
-      stretch_is_right(self, tokens, query, marks, blanked, credits, parts[i], stretches[i])
+      stretch_is_right(self, tokens, marks, blanked, credits, parts[i], stretches[i])
     }
 
     prove every i in 0..stretches.size { @is_well_placed(stretches[i], tokens) } by {

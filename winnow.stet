@@ -33,6 +33,10 @@ pub fn Fingerprint.span_in(self, tokens: [u32]) -> Span {
 pub fn Scheme.fingerprints(self, tokens: [u32]) -> List<Fingerprint> {
   claim every print in result { print.start <= print.at < print.end <= tokens.size }
   claim every print in result { @is_right(print, tokens) }
+  claim every j in 0..result.size {
+    every i in 0..j { result[i].start < result[j].start }
+  }
+
   claim every window in 0..=tokens.size - @window_length { @is_covered(window, result) }
 
   if tokens.size < @window_length { return [] }
@@ -42,6 +46,8 @@ pub fn Scheme.fingerprints(self, tokens: [u32]) -> List<Fingerprint> {
   windows = tokens.size - @window_length + 1
   var found = List<Fingerprint>(), start: Size = 0
   while start < windows {
+    invariant every done in found { done.start < start }
+
     at = last_smallest(hashes, start, start + width)
 
     // The choice stands until it slides out of the window, or a hash that's as small slides in.

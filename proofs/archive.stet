@@ -22,7 +22,7 @@ spec fn only_gained(before: Postings, after: Postings, document: Int, size: Int)
   }
 }
 
-// Whether the hash leads to run[at], in some copy of the run in the document.
+// Whether the hash leads to run[at], in a copy of the run that starts at `latest` or before it.
 spec fn is_posted(
   postings: Postings,
   document: Int,
@@ -30,12 +30,32 @@ spec fn is_posted(
   hash: u32,
   at: Int,
   run: [u32],
+  latest: Int,
 ) -> Bool {
   any place: Place {
     postings.has(hash, place)
       and place.document == document
+      and place.at - at <= latest
       and occurs_at(source, place.at - at, run)
   }
+}
+
+spec fn is_span_posted(
+  postings: Postings,
+  document: Int,
+  source: [u32],
+  print: Fingerprint,
+) -> Bool {
+  print.start <= print.end <= source.size
+    and is_posted(
+      postings,
+      document,
+      source,
+      print.hash,
+      print.at - print.start,
+      source[print.start..print.end],
+      print.start,
+    )
 }
 
 spec fn is_findable(
@@ -44,13 +64,29 @@ spec fn is_findable(
   document: Int,
   source: [u32],
   window: [u32],
+  latest: Int,
 ) -> Bool {
-  is_posted(postings, document, source, scheme.chosen_hash(window), scheme.choice(window), window)
+  is_posted(
+    postings,
+    document,
+    source,
+    scheme.chosen_hash(window),
+    scheme.choice(window),
+    window,
+    latest,
+  )
 }
 
 spec fn is_indexed(scheme: Scheme, postings: Postings, document: Int, source: [u32]) -> Bool {
   every start in 0..=source.size - scheme.window_length {
-    is_findable(scheme, postings, document, source, source[start..start + scheme.window_length])
+    is_findable(
+      scheme,
+      postings,
+      document,
+      source,
+      source[start..start + scheme.window_length],
+      start,
+    )
   }
 }
 
@@ -63,15 +99,7 @@ proof fn posted_spans_index(
 ) {
   require every start in 0..=source.size - scheme.window_length { scheme.is_covered(start, prints) }
   require every print in prints {
-    scheme.is_right(print, source)
-      and is_posted(
-        postings,
-        document,
-        source,
-        print.hash,
-        print.at - print.start,
-        source[print.start..print.end],
-      )
+    scheme.is_right(print, source) and is_span_posted(postings, document, source, print)
   }
 
   claim is_indexed(scheme, postings, document, source)
@@ -79,13 +107,22 @@ proof fn posted_spans_index(
 
 // What the hits of one span do to its credits.
 
-spec fn Archive.all_beat(self, credits: [Place?], start: Int, end: Int, document: Int) -> Bool {
-  0 <= start and end <= credits.size and every at in start..end { @beats(credits[at], document) }
+spec fn Archive.all_beat(
+  self,
+  credits: [Place?],
+  start: Int,
+  end: Int,
+  document: Int,
+  shift: Int,
+) -> Bool {
+  0 <= start
+    and end <= credits.size
+    and every at in start..end { @beats(credits[at], document, at + shift) }
 }
 
 spec fn Archive.are_no_later(self, credits: [Place?], before: [Place?]) -> Bool {
   credits.size == before.size and every at in 0..credits.size {
-    if before[at] is some(place) { @beats(credits[at], place.document) }
+    if before[at] is some(place) { @beats(credits[at], place.document, place.at) }
   }
 }
 
@@ -95,7 +132,7 @@ spec fn lines_up(source: [u32], from: Int, query: [u32], at: Int, start: Int, le
     and occurs_at(source, from - (at - start), query[start..start + length])
 }
 
-// Whether each window that the hit holds is credited to its document or an earlier one.
+// Whether each window that the hit holds is credited to that place or an earlier one.
 spec fn Archive.has_counted(self, credits: [Place?], span: Span, hit: Place) -> Bool {
   hit.document < @documents.size and every start in 0..span.tokens.size {
     if lines_up(
@@ -106,7 +143,7 @@ spec fn Archive.has_counted(self, credits: [Place?], span: Span, hit: Place) -> 
       start,
       @scheme.window_length,
     ) {
-      @all_beat(credits, start, start + @scheme.window_length, hit.document)
+      @all_beat(credits, start, start + @scheme.window_length, hit.document, hit.at - span.at)
     }
   }
 }
@@ -156,21 +193,37 @@ proof fn window_is_hit(
   span: Span,
   hits: [Place],
   number: Int,
+  shift: Int,
   start: Int,
 ) {
   require archive.scheme.is_chosen(span.hash, span.at, span.tokens),
     0 <= number < archive.documents.size
   require every place: Place { hits.has(place) == archive.postings.has(span.hash, place) }
   require every hit in hits { archive.has_counted(credits, span, hit) }
-  require shares(archive.documents[number].tokens, span.tokens, start, archive.scheme.window_length)
-  claim archive.all_beat(credits, start, start + archive.scheme.window_length, number)
+  require shares_at(
+    archive.documents[number].tokens,
+    shift,
+    span.tokens,
+    start,
+    archive.scheme.window_length,
+  )
+  claim archive.all_beat(credits, start, start + archive.scheme.window_length, number, shift)
 
   source = archive.documents[number].tokens
   prove is_indexed(archive.scheme, archive.postings, number, source)
 
-  // The document's copy of the window was posted under the span's own hash, so it's among the hits.
+  // This copy of the window, or an earlier one, was posted under the span's own hash, so it's among
+  // the hits.
   window = span.tokens[start..start + archive.scheme.window_length]
-  prove is_posted(archive.postings, number, source, span.hash, span.at - start, window)
+  prove is_posted(
+    archive.postings,
+    number,
+    source,
+    span.hash,
+    span.at - start,
+    window,
+    start + shift,
+  )
 }
 
 proof fn hits_are_enough(archive: Archive, credits: [Place?], span: Span, hits: [Place]) {
@@ -182,24 +235,28 @@ proof fn hits_are_enough(archive: Archive, credits: [Place?], span: Span, hits: 
 
   length = archive.scheme.window_length
   prove every number in 0..archive.documents.size {
-    every start in 0..span.tokens.size {
-      if shares(archive.documents[number].tokens, span.tokens, start, length) {
-        archive.all_beat(credits, start, start + length, number)
+    every shift in -span.tokens.size..archive.documents[number].tokens.size {
+      every start in 0..span.tokens.size {
+        if shares_at(archive.documents[number].tokens, shift, span.tokens, start, length) {
+          archive.all_beat(credits, start, start + length, number, shift)
+        }
       }
     }
   } by {
-    window_is_hit(archive, credits, span, hits, number, start)
+    window_is_hit(archive, credits, span, hits, number, shift, start)
   }
 }
 
 // How the spans' credits add up to the query's.
 
-// Whether each shared window inside from..end is credited to its holder or an earlier document.
+// Whether each shared window inside from..end is credited to its place or an earlier one.
 spec fn Archive.is_settled(self, credits: [Place?], query: [u32], from: Int, end: Int) -> Bool {
   every number in 0..@documents.size {
-    every start in from..=end - @scheme.window_length {
-      if shares(@documents[number].tokens, query, start, @scheme.window_length) {
-        @all_beat(credits, start, start + @scheme.window_length, number)
+    every shift in -query.size..@documents[number].tokens.size {
+      every start in from..=end - @scheme.window_length {
+        if shares_at(@documents[number].tokens, shift, query, start, @scheme.window_length) {
+          @all_beat(credits, start, start + @scheme.window_length, number, shift)
+        }
       }
     }
   }
@@ -248,7 +305,7 @@ proof fn settled_in_whole(
   require 0 <= from, from + found.size <= query.size, credits.size == query.size
   require archive.are_earliest(found, query[from..from + found.size])
   require every i in 0..found.size {
-    if found[i] is some(place) { archive.beats(credits[from + i], place.document) }
+    if found[i] is some(place) { archive.beats(credits[from + i], place.document, place.at) }
   }
 
   claim archive.is_settled(credits, query, from, from + found.size)
@@ -256,10 +313,18 @@ proof fn settled_in_whole(
   length = archive.scheme.window_length
   end = from + found.size
   prove every number in 0..archive.documents.size {
-    every start in from..=end - length {
-      if shares(archive.documents[number].tokens, query, start, length) {
-        archive.all_beat(credits, start, start + length, number)
+    every shift in -query.size..archive.documents[number].tokens.size {
+      every start in from..=end - length {
+        if shares_at(archive.documents[number].tokens, shift, query, start, length) {
+          archive.all_beat(credits, start, start + length, number, shift)
+        }
       }
+    }
+  } by {
+    source = archive.documents[number].tokens
+    prove shares_at(source, shift + from, query[from..end], start - from, length)
+    prove every at in start..start + length { archive.beats(credits[at], number, at + shift) } by {
+      prove lends_at(source, shift + from, query[from..end], at - from, length)
     }
   }
 }
@@ -277,4 +342,41 @@ proof fn settled_everywhere(
 
   require every print in prints { archive.is_settled(credits, query, print.start, print.end) }
   claim archive.are_earliest(credits, query)
+}
+
+proof fn window_is_beaten(
+  archive: Archive,
+  credits: [Place?],
+  query: [u32],
+  number: Int,
+  shift: Int,
+  start: Int,
+) {
+  require archive.are_earliest(credits, query), 0 <= number < archive.documents.size
+  require shares_at(
+    archive.documents[number].tokens,
+    shift,
+    query,
+    start,
+    archive.scheme.window_length,
+  )
+  claim archive.all_beat(credits, start, start + archive.scheme.window_length, number, shift)
+}
+
+proof fn first_places_are_in_first_holders(archive: Archive, credits: [Place?], query: [u32]) {
+  require archive.are_earliest(credits, query)
+  claim archive.go_to_first_holders(credits, query)
+
+  length = archive.scheme.window_length
+  prove every number, document in archive.documents {
+    every start in 0..=query.size - length {
+      every from in 0..document.tokens.size + 1 {
+        if occurs_at(document.tokens, from, query[start..start + length]) {
+          archive.all_beat(credits, start, start + length, number, from - start)
+        }
+      }
+    }
+  } by {
+    window_is_beaten(archive, credits, query, number, from - start, start)
+  }
 }

@@ -78,6 +78,30 @@ proof fn marks_are_right<Token: Key + Copy + Owned>(
   }
 }
 
+spec fn PassageIndex.is_mirrored(self, blanked: [u32], tokens: [Token], marks: [Bool]) -> Bool {
+  tokens.size == marks.size == blanked.size
+    and (every at in 0..tokens.size { marks[at] == @is_declared(tokens, at) })
+    and every number in 0..@texts.size {
+      mirrors(@archive.documents[number].tokens, blanked, @texts[number].tokens, tokens, marks)
+    }
+}
+
+proof fn blanked_mirrors<Token: Key + Copy + Owned>(
+  index: PassageIndex<Token>,
+  tokens: [Token],
+  query: [u32],
+  marks: [Bool],
+  blanked: [u32],
+) {
+  require index.vocabulary.translates(query, tokens), tokens.size == marks.size == blanked.size
+  require every at in 0..tokens.size { marks[at] == index.is_declared(tokens, at) }
+  require every at in 0..tokens.size {
+    blanked[at] == if marks[at] { unmatched } else { query[at] }
+  }
+
+  claim index.is_mirrored(blanked, tokens, marks)
+}
+
 spec fn PassageIndex.stands_for(self, stretch: Stretch, segment: Segment) -> Bool {
   stretch.start == segment.start and stretch.end == segment.end and match segment.kind {
     :original => stretch.label is :original
@@ -102,15 +126,7 @@ proof fn same_lenders<Token: Key + Copy + Owned>(
   blanked: [u32],
   number: Int,
 ) {
-  require 0 <= number < index.texts.size
-  require mirrors(
-    index.archive.documents[number].tokens,
-    blanked,
-    index.texts[number].tokens,
-    tokens,
-    marks,
-  )
-  require every at in 0..tokens.size { marks[at] == index.is_declared(tokens, at) }
+  require 0 <= number < index.texts.size, index.is_mirrored(blanked, tokens, marks)
   claim every at in 0..tokens.size {
     lends(index.archive.documents[number].tokens, blanked, at, index.guaranteed_length())
       == index.borrows_from(number, tokens, at)
@@ -129,20 +145,15 @@ proof fn same_lenders<Token: Key + Copy + Owned>(
 proof fn stretch_is_right<Token: Key + Copy + Owned>(
   index: PassageIndex<Token>,
   tokens: [Token],
-  query: [u32],
   marks: [Bool],
   blanked: [u32],
   credits: [Place?],
   segment: Segment,
   stretch: Stretch,
 ) {
-  require index.vocabulary.translates(query, tokens), tokens.size == marks.size == blanked.size
-  require every at in 0..tokens.size { marks[at] == index.is_declared(tokens, at) }
-  require every at in 0..tokens.size {
-    blanked[at] == if marks[at] { unmatched } else { query[at] }
-  }
-
-  require index.archive.are_earned(credits, blanked), index.archive.are_earliest(credits, blanked)
+  require index.is_mirrored(blanked, tokens, marks)
+  require index.archive.are_earned(credits, blanked),
+    index.archive.go_to_first_holders(credits, blanked)
   require segments.is_faithful(segment, index.archive.documents, blanked, marks, credits)
   require index.stands_for(stretch, segment)
   claim index.is_right(stretch, tokens)
@@ -157,33 +168,20 @@ proof fn stretch_is_right<Token: Key + Copy + Owned>(
   } by {
     same_lenders(index, tokens, marks, blanked, number)
   }
+
+  // This step and the next make the search much shorter.
+  prove every at in 0..tokens.size {
+    if credits[at] is some(place) {
+      not marks[at]
+        and lends(documents[place.document].tokens, blanked, at, index.guaranteed_length())
+    }
+  }
+
+  // The stretch equals its source as numbers, and so as tokens.
+  prove index.quotes_its_source(stretch, tokens)
 }
 
 // Why a reused stretch names the right place.
-
-spec fn PassageIndex.is_mirrored(self, blanked: [u32], tokens: [Token], marks: [Bool]) -> Bool {
-  tokens.size == marks.size == blanked.size
-    and (every at in 0..tokens.size { marks[at] == @is_declared(tokens, at) })
-    and every number in 0..@texts.size {
-      mirrors(@archive.documents[number].tokens, blanked, @texts[number].tokens, tokens, marks)
-    }
-}
-
-proof fn blanked_mirrors<Token: Key + Copy + Owned>(
-  index: PassageIndex<Token>,
-  tokens: [Token],
-  query: [u32],
-  marks: [Bool],
-  blanked: [u32],
-) {
-  require index.vocabulary.translates(query, tokens), tokens.size == marks.size == blanked.size
-  require every at in 0..tokens.size { marks[at] == index.is_declared(tokens, at) }
-  require every at in 0..tokens.size {
-    blanked[at] == if marks[at] { unmatched } else { query[at] }
-  }
-
-  claim index.is_mirrored(blanked, tokens, marks)
-}
 
 proof fn same_shares_at<T: Equal>(
   source: [u32],
@@ -260,6 +258,9 @@ proof fn all_are_lent(
 spec fn PassageIndex.is_well_placed(self, stretch: Stretch, tokens: [Token]) -> Bool {
   :reused(source) = stretch.label else return true
   @has_passage_at(source.document, source.start, tokens, stretch)
+    and every from in 0..source.start {
+      not @has_passage_at(source.document, from, tokens, stretch)
+    }
 }
 
 proof fn place_is_right<Token: Key + Copy + Owned>(
@@ -271,7 +272,8 @@ proof fn place_is_right<Token: Key + Copy + Owned>(
   segment: Segment,
   stretch: Stretch,
 ) {
-  require index.is_mirrored(blanked, tokens, marks), index.archive.are_earned(credits, blanked)
+  require index.is_mirrored(blanked, tokens, marks)
+  require index.archive.are_earned(credits, blanked), index.archive.are_earliest(credits, blanked)
   require segments.is_faithful(segment, index.archive.documents, blanked, marks, credits)
   require index.stands_for(stretch, segment)
   claim index.is_well_placed(stretch, tokens)
@@ -289,6 +291,11 @@ proof fn place_is_right<Token: Key + Copy + Owned>(
     }
 
     same_places(index, tokens, marks, blanked, place.document, shift)
+    prove every from in 0..place.at {
+      not index.has_passage_at(place.document, from, tokens, stretch)
+    } by {
+      same_places(index, tokens, marks, blanked, place.document, from - segment.start)
+    }
   }
 }
 

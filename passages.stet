@@ -204,6 +204,9 @@ pub fn PassageIndex.search(self, tokens: [Token]) -> List<Stretch> {
     }
   }
 
+  // No two neighbors could be one stretch, at either one's place.
+  claim every i in 1..result.size { @has_reason_to_cut(result[i - 1], result[i], tokens) }
+
   // Each token has the label that it should.
   claim every stretch in result {
     every at in stretch.start..stretch.end { @is_right_label(stretch.label, tokens, at) }
@@ -227,6 +230,22 @@ pub fn PassageIndex.search(self, tokens: [Token]) -> List<Stretch> {
 
     prove every i in 0..stretches.size { @is_well_placed(stretches[i], tokens) } by {
       place_is_right(self, tokens, marks, blanked, credits, parts[i], stretches[i])
+    }
+
+    prove every i in 1..stretches.size {
+      @has_reason_to_cut(stretches[i - 1], stretches[i], tokens)
+    } by {
+      cut_is_right(
+        self,
+        tokens,
+        marks,
+        blanked,
+        credits,
+        parts[i - 1],
+        parts[i],
+        stretches[i - 1],
+        stretches[i],
+      )
     }
 
     prove every at in 0..tokens.size {
@@ -337,4 +356,23 @@ spec fn PassageIndex.quotes_its_source(self, stretch: Stretch, tokens: [Token]) 
     and occurs_at(@texts[source.document].tokens, source.start, tokens[stretch.start..stretch.end])
     and source.name == @titles[source.document].name
     and source.date == @titles[source.document].date
+}
+
+// Whether two neighbors have different labels or documents. If they have one document, it mustn't
+// go on from the first one's place with the next token, or have the first just before the second's.
+spec fn PassageIndex.has_reason_to_cut(
+  self,
+  first: Stretch,
+  second: Stretch,
+  tokens: [Token],
+) -> Bool {
+  :reused(a) = first.label else return first.label != second.label
+  :reused(b) = second.label else return true
+  if a.document != b.document { return true }
+
+  size = first.end - first.start
+  a.document < @texts.size
+    and first.start < first.end < tokens.size
+    and not occurs_at(@texts[a.document].tokens, a.start, tokens[first.start..first.end + 1])
+    and not occurs_at(@texts[a.document].tokens, b.start - size, tokens[first.start..first.end])
 }

@@ -24,12 +24,14 @@ pub fn divide(
 
   claim are_consecutive(result, query.size)
   claim every segment in result { is_faithful(segment, documents, query, marks, credits) }
+  claim none_can_join(result, documents, query)
 
   var segments = List<Segment>(), start: Size = 0
   while start < query.size {
     decreases query.size - start
     invariant start <= query.size and are_consecutive(segments, start)
     invariant every done in segments { is_faithful(done, documents, query, marks, credits) }
+    invariant none_can_join(segments, documents, query)
 
     var segment = if credits[start] is some(place) {
       reused_segment(documents[place.document].tokens, query, credits, start, place)
@@ -44,6 +46,7 @@ pub fn divide(
       invariant are_consecutive(segments, segment.start)
       invariant every done in segments { is_faithful(done, documents, query, marks, credits) }
       invariant is_faithful(segment, documents, query, marks, credits)
+      invariant none_can_join(segments, documents, query)
 
       segments.pop()
       segment = both
@@ -62,6 +65,7 @@ fn uncredited_segment(marks: [Bool], credits: [Place?], start: Size) -> Segment 
   claim start == result.start < result.end <= marks.size
   claim result.kind == if marks[start] { :boilerplate } else { :original }
   claim every at in start..result.end { credits[at] is none and marks[at] == marks[start] }
+  claim result.end == marks.size or not agrees(result.kind, marks[result.end], credits[result.end])
 
   var end = start + 1
   while end < marks.size and credits[end] is none and marks[end] == marks[start] { end += 1 }
@@ -82,6 +86,9 @@ fn reused_segment(
   claim start == result.start < result.end <= query.size and result.kind == :reused(place)
   claim occurs_at(source, place.at, query[start..result.end])
   claim every at in start..result.end { credits[at]?.document == place.document }
+  claim result.end == query.size
+    or credits[result.end]?.document != place.document
+    or source.get(place.at + result.end - start) != query[result.end]
 
   var end = start + 1
   while end < query.size
@@ -98,6 +105,7 @@ fn reused_segment(
 fn joined(documents: [Document], query: [u32], first: Segment, second: Segment) -> Segment? {
   proved require first.start < first.end and first.end == second.start < second.end <= query.size
   proved require is_equal_to_source(second, documents, query)
+  claim (result is not none) == can_join(first, second, documents, query)
   claim if result is some(both) { both.start == first.start and both.end == second.end }
   claim if result is some(both) {
     is_equal_to_source(both, documents, query)
@@ -152,6 +160,39 @@ pub spec fn agrees(kind: Kind, mark: Bool, credit: Place?) -> Bool {
   }
 }
 
+// Whether the token after a segment couldn't be part of it.
+pub spec fn is_finished(
+  segment: Segment,
+  documents: [Document],
+  query: [u32],
+  marks: [Bool],
+  credits: [Place?],
+) -> Bool {
+  end = segment.end
+  end >= min(query.size, min(marks.size, credits.size))
+    or not agrees(segment.kind, marks[end], credits[end])
+    or (segment.kind is :reused(place)
+      and place.document < documents.size
+      and documents[place.document].tokens.get(place.at + end - segment.start) != query[end])
+}
+
+// Whether two segments have one source, which has the first one just before the second one's place.
+pub spec fn can_join(first: Segment, second: Segment, documents: [Document], query: [u32]) -> Bool {
+  first.kind is :reused(a)
+    and second.kind is :reused(b)
+    and a.document == b.document < documents.size
+    and first.start <= first.end <= query.size
+    and occurs_at(
+      documents[b.document].tokens,
+      b.at - (first.end - first.start),
+      query[first.start..first.end],
+    )
+}
+
+pub spec fn none_can_join(segments: [Segment], documents: [Document], query: [u32]) -> Bool {
+  every i in 1..segments.size { not can_join(segments[i - 1], segments[i], documents, query) }
+}
+
 pub spec fn is_faithful(
   segment: Segment,
   documents: [Document],
@@ -162,5 +203,6 @@ pub spec fn is_faithful(
   segment.start < segment.end <= min(marks.size, credits.size)
     and is_equal_to_source(segment, documents, query)
     and is_anchored(segment, credits)
+    and is_finished(segment, documents, query, marks, credits)
     and every at in segment.start..segment.end { agrees(segment.kind, marks[at], credits[at]) }
 }

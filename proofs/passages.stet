@@ -299,6 +299,41 @@ proof fn place_is_right<Token: Key + Copy + Owned>(
   }
 }
 
+// Why the stretches are cut where they are, and cover the document.
+
+proof fn cut_is_right<Token: Key + Copy + Owned>(
+  index: PassageIndex<Token>,
+  tokens: [Token],
+  marks: [Bool],
+  blanked: [u32],
+  credits: [Place?],
+  left: Segment,
+  right: Segment,
+  first: Stretch,
+  second: Stretch,
+) {
+  require index.is_mirrored(blanked, tokens, marks), index.archive.are_earned(credits, blanked)
+  require segments.is_faithful(left, index.archive.documents, blanked, marks, credits)
+  require segments.is_faithful(right, index.archive.documents, blanked, marks, credits)
+  require left.end == right.start,
+    not segments.can_join(left, right, index.archive.documents, blanked)
+  require index.stands_for(first, left), index.stands_for(second, right)
+  claim index.has_reason_to_cut(first, second, tokens)
+
+  prove segments.agrees(right.kind, marks[right.start], credits[right.start])
+
+  if left.kind is :reused(a) and right.kind is :reused(b) and a.document == b.document {
+    source = index.archive.documents[a.document].tokens
+    text = index.texts[a.document].tokens
+    size = left.end - left.start
+    prove every at in left.start..left.end + 1 { not marks[at] }
+    same_shares_at(source, blanked, text, tokens, marks, a.at - left.start, size + 1)
+    prove not shares_at(source, a.at - left.start, blanked, left.start, size + 1)
+    same_shares_at(source, blanked, text, tokens, marks, b.at - right.start, size)
+    prove not shares_at(source, b.at - right.start, blanked, left.start, size)
+  }
+}
+
 proof fn covered_once(stretches: [Stretch], end: Int, at: Int) {
   require (stretches.last()?.end else 0) == end, at >= 0
   require every stretch in stretches { stretch.start < stretch.end }

@@ -66,8 +66,6 @@ fn post(edit postings: Postings, scheme: Scheme, document: u32, tokens: [u32]) {
     place = Place { document, at: u32(print.at) }
     postings.add(print.hash, place)
   }
-
-  proof posted_spans_index(scheme, postings, document, tokens, prints)
 }
 
 // Returns, for each token of the query, the earliest place that holds it as part of a whole shared
@@ -120,12 +118,9 @@ fn Archive.merge(self, edit credits: [Place?], query: [u32], start: Size, found:
   claim @are_earned(credits, query) and @are_no_later(credits, old credits)
   claim @is_settled(credits, query, start, start + found.size)
 
-  proof earned_in_whole(self, found, query, start)
   for at, credit in found {
+    // A credit only ever gives way to an earlier one.
     invariant @are_earned(credits, query) and @are_no_later(credits, old credits)
-    invariant every i in 0..at {
-      if found[i] is some(place) { @beats(credits[start + i], place.document, place.at) }
-    }
 
     if credit is some(place) { @offer(edit credits[start + at], place) }
   }
@@ -145,14 +140,12 @@ fn Archive.span_credits(self, span: Span) -> List<Place?> {
   var whole: Place? = none
   hits = @postings.find(span.hash)
   for done, hit in hits {
-    invariant @are_earned(credits, span.tokens)
     invariant every i in 0..done { @has_counted(credits, span, hits[i]) }
     invariant if whole is some(best) {
       best.document < @documents.size
         and @all_beat(credits, 0, credits.size, best.document, best.at - span.at)
     }
 
-    prove @postings.has(span.hash, hit)
     if whole is some(best) and @precedes(best, hit) { continue }
     if @credit_hit(edit credits, span, hit) { whole = hit }
   }
@@ -180,9 +173,6 @@ fn Archive.credit_hit(self, edit credits: [Place?], span: Span, hit: Place) -> B
   if before + after < @scheme.window_length { return false }
 
   for i in span.at - before..span.at + after {
-    invariant @are_earned(credits, span.tokens) and @are_no_later(credits, old credits)
-    invariant @all_beat(credits, span.at - before, i, hit.document, hit.at - span.at)
-
     @offer(edit credits[i], Place { document: hit.document, at: u32(hit.at + i - span.at) })
   }
 

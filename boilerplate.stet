@@ -63,7 +63,6 @@ pub fn Boilerplate.marks(self, query: [u32]) -> List<Bool> {
 
   var marks = List.filled(query.size, false)
   for _, archive in @archives {
-    invariant marks.size == query.size
     invariant every at in 0..query.size {
       if marks[at] {
         is_boilerplate(@declarations, query, at, @scheme.window_length)
@@ -78,13 +77,7 @@ pub fn Boilerplate.marks(self, query: [u32]) -> List<Bool> {
 
     credits = archive.credits(query)
     prove every at in 0..query.size { (credits[at] is not none) == any_lends(archive, query, at) }
-    spec before = marks
     for at, credit in credits {
-      invariant marks.size == query.size
-      invariant every i in 0..query.size {
-        marks[i] == (before[i] or (i < at and credits[i] is not none))
-      }
-
       if credit is not none { marks[at] = true }
     }
   }

@@ -309,8 +309,7 @@ spec fn PassageIndex.borrows_from(self, document: Int, tokens: [Token], at: Int)
   }
 }
 
-// Like `borrows_from`, but the run has to be where tokens[i] lines up with the document's i +
-// shift.
+// Like `borrows_from`, but the document has to have the run at `start + shift`.
 spec fn PassageIndex.borrows_at(self, document: Int, shift: Int, tokens: [Token], at: Int) -> Bool {
   length = @guaranteed_length()
   0 <= document < @texts.size and any start in 0..tokens.size {

@@ -29,9 +29,10 @@ pub fn divide(
   var segments = List<Segment>(), start: Size = 0
   while start < query.size {
     decreases query.size - start
-    invariant start <= query.size and are_consecutive(segments, start)
+
+    // The segments so far are a right answer for query[..start].
+    invariant are_consecutive(segments, start) and none_can_join(segments, documents, query)
     invariant every done in segments { is_faithful(done, documents, query, marks, credits) }
-    invariant none_can_join(segments, documents, query)
 
     var segment = if credits[start] is some(place) {
       reused_segment(documents[place.document].tokens, query, credits, start, place)
@@ -42,7 +43,6 @@ pub fn divide(
     // A passage may open with words that its source has used before, and those were credited to the
     // first use. Now that the rest has been found, they can join it.
     while segments.last() is some(last) and joined(documents, query, last, segment) is some(both) {
-      invariant start < segment.end
       invariant are_consecutive(segments, segment.start)
       invariant every done in segments { is_faithful(done, documents, query, marks, credits) }
       invariant is_faithful(segment, documents, query, marks, credits)

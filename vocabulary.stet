@@ -31,7 +31,6 @@ fn Vocabulary.adds_at_most(self, room: Int, tokens: [Token]) -> Bool {
       unknown.has(other) == (tokens[..at].has(other) and not @knows(other))
     }
 
-    proof size_only_grows(self, tokens, at + 1)
     if @known.has(token) or unknown.has(token) { continue }
     if unknown.size == room { return false }
     unknown.add(token)
@@ -52,12 +51,12 @@ pub fn Vocabulary.learn(edit self, tokens: [Token]) -> List<u32> {
   var numbers = List<u32>()
   numbers.reserve_exact(tokens.size)
   for at, token in tokens {
+    // This is why the Map never fills up.
     invariant @known.size == (old self).size_with(tokens[..at])
     invariant every other: Token {
       @knows(other) == ((old self).knows(other) or tokens[..at].has(other))
     }
 
-    proof size_only_grows(old self, tokens, at + 1)
     numbers.push(number_at(@known.position_or_insert(token, ())))
   }
 
@@ -127,15 +126,4 @@ pub spec fn Vocabulary.extends(self, before: Vocabulary<Token>) -> Bool {
   before.known.size <= @known.size and every number in 0..before.known.size {
     @known.key_at(number) == before.known.key_at(number)
   }
-}
-
-proof fn size_only_grows<Token: Key + Copy + Owned>(
-  vocabulary: Vocabulary<Token>,
-  tokens: [Token],
-  done: Int,
-) {
-  require 0 <= done <= tokens.size
-  claim vocabulary.size_with(tokens[..done]) <= vocabulary.size_with(tokens)
-
-  if done < tokens.size { size_only_grows(vocabulary, tokens[..tokens.size - 1], done) }
 }

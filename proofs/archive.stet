@@ -90,21 +90,6 @@ spec fn is_indexed(scheme: Scheme, postings: Postings, document: Int, source: [u
   }
 }
 
-proof fn posted_spans_index(
-  scheme: Scheme,
-  postings: Postings,
-  document: Int,
-  source: [u32],
-  prints: [Fingerprint],
-) {
-  require every start in 0..=source.size - scheme.window_length { scheme.is_covered(start, prints) }
-  require every print in prints {
-    scheme.is_right(print, source) and is_span_posted(postings, document, source, print)
-  }
-
-  claim is_indexed(scheme, postings, document, source)
-}
-
 // What the hits of one span do to its credits.
 
 spec fn Archive.all_beat(
@@ -210,7 +195,6 @@ proof fn window_is_hit(
   claim archive.all_beat(credits, start, start + archive.scheme.window_length, number, shift)
 
   source = archive.documents[number].tokens
-  prove is_indexed(archive.scheme, archive.postings, number, source)
 
   // This copy of the window, or an earlier one, was posted under the span's own hash, so it's among
   // the hits.
@@ -262,39 +246,6 @@ spec fn Archive.is_settled(self, credits: [Place?], query: [u32], from: Int, end
   }
 }
 
-proof fn lent_in_whole(
-  source: [u32],
-  shift: Int,
-  query: [u32],
-  from: Int,
-  end: Int,
-  at: Int,
-  length: Int,
-) {
-  require 0 <= from <= end <= query.size, lends_at(source, shift, query[from..end], at, length)
-  claim lends_at(source, shift - from, query, from + at, length)
-}
-
-proof fn earned_in_whole(archive: Archive, found: [Place?], query: [u32], from: Int) {
-  require 0 <= from, from + found.size <= query.size
-  require archive.are_earned(found, query[from..from + found.size])
-  claim every at in 0..found.size {
-    if found[at] is some(place) { archive.is_earned(place, query, from + at) }
-  } by {
-    if found[at] is some(place) {
-      lent_in_whole(
-        archive.documents[place.document].tokens,
-        place.at - at,
-        query,
-        from,
-        from + found.size,
-        at,
-        archive.scheme.window_length,
-      )
-    }
-  }
-}
-
 proof fn settled_in_whole(
   archive: Archive,
   credits: [Place?],
@@ -323,9 +274,6 @@ proof fn settled_in_whole(
   } by {
     source = archive.documents[number].tokens
     prove shares_at(source, shift + from, query[from..end], start - from, length)
-    prove every at in start..start + length { archive.beats(credits[at], number, at + shift) } by {
-      prove lends_at(source, shift + from, query[from..end], at - from, length)
-    }
   }
 }
 

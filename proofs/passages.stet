@@ -246,9 +246,7 @@ proof fn all_are_lent(
       every at in start..end { lends_at(source, shift, query, at, length) }
     }
   } by {
-    low = min(start, window)
     high = max(end, window + length)
-    prove every i in low..high { source[i + shift] == query[i] }
     prove every at in start..end { lends_at(source, shift, query, at, length) } by {
       prove shares_at(source, shift, query, min(at, high - length), length)
     }
@@ -319,19 +317,6 @@ proof fn cut_is_right<Token: Key + Copy + Owned>(
     not segments.can_join(left, right, index.archive.documents, blanked)
   require index.stands_for(first, left), index.stands_for(second, right)
   claim index.has_reason_to_cut(first, second, tokens)
-
-  prove segments.agrees(right.kind, marks[right.start], credits[right.start])
-
-  if left.kind is :reused(a) and right.kind is :reused(b) and a.document == b.document {
-    source = index.archive.documents[a.document].tokens
-    text = index.texts[a.document].tokens
-    size = left.end - left.start
-    prove every at in left.start..left.end + 1 { not marks[at] }
-    same_shares_at(source, blanked, text, tokens, marks, a.at - left.start, size + 1)
-    prove not shares_at(source, a.at - left.start, blanked, left.start, size + 1)
-    same_shares_at(source, blanked, text, tokens, marks, b.at - right.start, size)
-    prove not shares_at(source, b.at - right.start, blanked, left.start, size)
-  }
 }
 
 proof fn covered_once(stretches: [Stretch], end: Int, at: Int) {

@@ -42,12 +42,14 @@ demo/main.stet is a longer example, with two sources. Build it with `stet build 
 | `search(tokens)` | Returns the stretches. Each has a `start`, an `end` and a `label`, and a reused one's source has a `document`, a `name`, a `date` and a `start`. |
 | `tokens_of(document)` | Returns a document's tokens, so that you can show a source in its context. |
 
-A token can be a word, a character, a number or any other type that can be a Map's key. Tokens are compared exactly, so fold case and drop punctuation as you split your text. The index is kept in memory.
+A token can be a word, a character, a number or any other type that can be a Map's key, such as a record or a tuple. Tokens are compared exactly, so fold case and drop punctuation as you split your text. The index is kept in memory.
 
 ## What the labels mean
 - **Boilerplate** is a whole declaration, or any part of one that has the guaranteed length.
 - A token is **reused** if it's in a run of the guaranteed length that a document has too, with no boilerplate in the run. It's credited to the earliest such document, or of two with the same date, the one that was added first. A reused stretch can be shorter than that length, as when an earlier source takes the rest of its run.
 - Everything else is **original**, including shared runs that are too short.
+
+A reused stretch names the first place where its source has it as part of such runs. So even a stretch of one common word points into the passage that was borrowed. Where a source repeats itself, one passage can come as several stretches, each from a different place in it.
 
 ## Size and speed
 The index hashes each fragment, and keeps the smallest hash of each run of the guaranteed length, which is about 2 in every `guaranteed_length - fragment_length + 2`. A search compares the tokens around each hit. So choose a fragment length at which a match by chance is rare, such as 5 words or 25 characters. Shorter fragments save memory, but a search reads every place that has one of its fingerprints.
@@ -61,19 +63,27 @@ test/large.stet made these measurements on one core, with 100,000 synthetic docu
 | Searching for 1,000 words that every document has | 200 ms |
 
 ## What's proved
-These hold for every sequence of calls, all valid lengths and any collisions of hashes. They're checked for tokens of Text, Char and Int.
+These hold for every sequence of calls, all valid lengths and any collisions of hashes.
 - The stretches cover the document exactly once, in order, and none is empty.
 - A reused stretch is equal, token for token, to the place that it names, and has that document's name and date.
 - Every token gets the label that's described above. So no shared run of the guaranteed length is missed unless it touches boilerplate, only what was declared is boilerplate, and credit never passes over an earlier holder.
-- A search always ends, and never panics.
-- When the other calls return or fail, they do so as the table says. `add` and `declare_boilerplate` record just what they're given, and `tokens_of` returns what was added.
+- Each token of a reused stretch is in a run of the guaranteed length, with no boilerplate, that the source has at the very place that's named. No earlier place in that source would do for the whole stretch.
+- Two neighbors are never both original or both boilerplate. If they have the same source, it doesn't go on from the first one's place with the next token, and doesn't have the first one just before the second one's place.
+- Every call ends, and none panics.
+- `new`, `add` and `declare_boilerplate` fail just when the table says. A text that's refused changes nothing, and its `TooLarge` names a limit that it passed. Otherwise `add` and `declare_boilerplate` record just what they're given, and `tokens_of` returns what was added.
 
 The claims are on the calls in passages.stet, and runs.stet defines sharing and boilerplate for them.
 
-## What's only tested
-- Where a passage is cut into stretches. Neighbors that are both original or both boilerplate are one stretch, and so is a passage from one place. But where a source repeats itself, one passage can come as several stretches, each from a different place in it.
-- That the fragment length changes none of those cuts or places.
-- That the calls other than `search` end without a panic.
-- Speed, and how few fingerprints are kept. Memory was measured by hand.
+## Where the proofs stop
+- They're checked for five kinds of token, which proved.stet lists: Text, Char, Int, a record and a tuple.
+- They don't rule out running out of memory, which comes long before the limits on most machines.
+- Two neighbors from one source might be one stretch at some third place in it. A search doesn't always find that (see NOTES.md).
+- The checks on indexes and conversions that the claims rule out are still in the built code, so your own `stet release` counts them as places where a package can panic. That release also proves some of this package's claims again, for your token.
 
-The tests also compare searches with a slow model, and force hashes to collide.
+## What's only tested
+- Exactly where a passage is cut, when the rules above leave a choice, and that the fragment length changes no cut. The tests compare every label, cut and place with a slow model.
+- Other kinds of token: bytes, variants, lists and optionals. test/install.sh adds the package to a new program, and releases that with a recursive type.
+- The default fragment length, and the failures' messages.
+- How few fingerprints are kept, and the answers on a large archive. test/large.stet prints its times but sets no limit on them, and memory was measured by hand.
+
+The tests also force hashes to collide. No test reaches the limits on documents, declarations or distinct tokens, so those rest on the proofs.

@@ -75,7 +75,7 @@ These hold for every sequence of calls, all valid lengths and any collisions of 
 The claims are on the calls in passages.stet, and runs.stet defines sharing and boilerplate for them.
 
 ## Where the proofs stop
-- They're checked for five kinds of token, which proved.stet lists: Text, Char, Int, a record and a tuple.
+- They're checked for five kinds of token, which proved.stet lists: Text, Char, Int, one record and one tuple. A token of a recursive type could be nested deeply enough to use up the stack.
 - They don't rule out running out of memory, which comes long before the limits on most machines.
 - Two neighbors from one source might be one stretch at some third place in it. A search doesn't always find that (see NOTES.md).
 - The checks on indexes and conversions that the claims rule out are still in the built code, so your own `stet release` counts them as places where a package can panic. That release also proves some of this package's claims again, for your token.

@@ -21,7 +21,7 @@ data TooSlow { trials: List<Text> }
 
 fn main() {
   var slow = List<Text>()
-  for trial in [auction_records()] {
+  for trial in [auction_records()] + List.filled_by(24, drawn_trial) {
     if not is_fast_enough(trial) { slow.push(trial.title) }
   }
 
@@ -72,4 +72,34 @@ fn auction_lines(edit rng: random.Rng, count: Int) -> List<Int> {
   }
 
   words
+}
+
+// A text that goes through a pattern again and again, with one token in every `gap` changed to one
+// of `variety` others. That gives tables of zeros, forms, edited reprints and small alphabets.
+data Form { pattern: List<Int>, gap: Int, variety: Int }
+
+fn Form.text(self, edit rng: random.Rng, size: Size) -> List<Int> {
+  List.filled_by(size, at => {
+    if rng.below(@gap) == 0 { -1 - rng.below(@variety) } else { @pattern[at % @pattern.size] }
+  })
+}
+
+fn drawn_trial(seed: Int) -> Trial {
+  var rng = random.new(seed)
+  guaranteed_length = rng.between(4, 50)
+  fragment_length = rng.between(1, guaranteed_length)
+  form = Form {
+    pattern: List.filled_by(1 << rng.below(8), _ => rng.below(50)),
+    gap: rng.between(1, guaranteed_length),
+    variety: 1 << rng.below(16),
+  }
+
+  Trial {
+    title: "seed {seed} (lengths {guaranteed_length} and {fragment_length}, "
+      + "pattern of {form.pattern.size}, gap {form.gap}, variety {form.variety})",
+    guaranteed_length,
+    fragment_length,
+    documents: List.filled_by(200, _ => form.text(edit rng, 1000)),
+    query: form.text(edit rng, 50_000),
+  }
 }

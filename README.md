@@ -52,7 +52,7 @@ A token can be a word, a character, a number or any other type that can be a Map
 A reused stretch names the first place where its source has it as part of such runs. So even a stretch of one common word points into the passage that was borrowed. Where a source repeats itself, one passage can come as several stretches, each from a different place in it.
 
 ## Size and speed
-The index hashes each fragment, and keeps the smallest hash of each run of the guaranteed length, which is about 2 in every `guaranteed_length - fragment_length + 2`. A search compares the tokens around each hit. So choose a fragment length at which a match by chance is rare, such as 5 words or 25 characters. Shorter fragments save memory, but a search reads every place that has one of its fingerprints.
+The index hashes each fragment, and keeps the smallest hash of each run of the guaranteed length, which is about 2 in every `guaranteed_length - fragment_length + 2`. A search compares the tokens around each hit. So choose a fragment length at which a match by chance is rare, such as 5 words or 25 characters. Shorter fragments save memory, but a search reads every place that has one of its fingerprints. A stock phrase that's all through both the archive and the document costs about as much as reading its places once.
 
 test/large.stet made these measurements on one core, with 100,000 synthetic documents of 1,000 words and a guaranteed length of 12.
 
@@ -84,6 +84,7 @@ The claims are on the calls in passages.stet, and runs.stet defines sharing and 
 - Exactly where a passage is cut, when the rules above leave a choice, and that the fragment length changes no cut. The tests compare every label, cut and place with a slow model.
 - Other kinds of token: bytes, variants, lists and optionals. test/install.sh adds the package to a new program, and releases that with a recursive type.
 - The default fragment length, and the failures' messages.
+- Speed. test/speed.stet fails if a search of forms, tables or other repetitive text takes 20 times as long as adding the text did.
 - How few fingerprints are kept, and the answers on a large archive. test/large.stet prints its times but sets no limit on them, and memory was measured by hand.
 
 The tests also force hashes to collide. No test reaches the limits on documents, declarations or distinct tokens, so those rest on the proofs.

@@ -77,12 +77,50 @@ pub fn Archive.credits(self, query: [u32]) -> List<Place?> {
   claim @go_to_first_holders(result, query)
 
   var credits = List<Place?>.filled(query.size, none)
+  prints = @scheme.fingerprints(query)
+  by_hash = prints.group_by(print => print.hash)
+  for hash, alike in by_hash {
+    invariant credits.size == query.size and @are_earned(credits, query)
+    invariant every print in prints {
+      _rest.has(print.hash) or @is_settled(credits, query, print.start, print.end)
+    }
+
+    prove every print in alike { prints.has(print) and print.hash == hash }
+    prove every print in prints {
+      if print.hash == hash { alike.has(print) }
+    }
+
+    @credit_prints(edit credits, query, hash, alike)
+  }
+
+  proof settled_everywhere(self, credits, query, prints)
+  proof first_places_are_in_first_holders(self, credits, query)
+  credits
+}
+
+// Offers the query's tokens the credits that come from its fingerprints with one hash.
+fn Archive.credit_prints(
+  self,
+  edit credits: [Place?],
+  query: [u32],
+  hash: u32,
+  prints: [Fingerprint],
+) {
+  proved require every print in prints { print.hash == hash and @scheme.is_right(print, query) }
+  proved require @are_earned(credits, query)
+  claim @are_earned(credits, query) and @are_no_later(credits, old credits)
+  claim every print in prints { @is_settled(credits, query, print.start, print.end) }
+
+  hits = @postings.find(hash)
 
   // A span that comes again is looked up once, or a query that repeats itself would be slow.
-  prints = @scheme.fingerprints(query)
   groups = prints.group_by(print => print.span_in(query))
+
+  // A stock phrase has many spans and many hits, so comparing each with each would be slow too.
+  // When there are more spans than a hit has windows, it's quicker to look those windows up.
+  holders = if groups.size > @scheme.width() { @holders(hash, groups.keys(), hits) } else { none }
   for span, repeats in groups {
-    invariant credits.size == query.size and @are_earned(credits, query)
+    invariant @are_earned(credits, query) and @are_no_later(credits, old credits)
     invariant every print in prints {
       _rest.has(print.span_in(query)) or @is_settled(credits, query, print.start, print.end)
     }
@@ -93,7 +131,12 @@ pub fn Archive.credits(self, query: [u32]) -> List<Place?> {
     }
 
     prove @scheme.is_right(repeats[0], query)
-    found = @span_credits(span)
+    found = if holders is some(known) {
+      @credits_from_holders(span.tokens, known)
+    } else {
+      @credits_from_hits(span, hits)
+    }
+
     spec before = credits
     for done, print in repeats {
       invariant @are_earned(credits, query) and @are_no_later(credits, before)
@@ -104,10 +147,6 @@ pub fn Archive.credits(self, query: [u32]) -> List<Place?> {
       @merge(edit credits, query, print.start, found)
     }
   }
-
-  proof settled_everywhere(self, credits, query, prints)
-  proof first_places_are_in_first_holders(self, credits, query)
-  credits
 }
 
 // Offers the query's tokens the credits that were found for the span at `start`.
@@ -128,9 +167,107 @@ fn Archive.merge(self, edit credits: [Place?], query: [u32], start: Size, found:
   proof settled_in_whole(self, credits, found, query, start)
 }
 
-// Returns the credits that come from the windows inside one span.
-fn Archive.span_credits(self, span: Span) -> List<Place?> {
+// Returns the earliest place that has each window of the spans, or none if no place does.
+fn Archive.holders(self, hash: u32, spans: [Span], hits: [Place]) -> Map<[u32], Place?> {
+  proved require every span in spans { @scheme.is_chosen(hash, span.at, span.tokens) }
+  proved require every place: Place { hits.has(place) == @postings.has(hash, place) }
+  claim every span in spans { @has_windows_of(result, span.tokens) }
+  claim @are_holders(result) and @are_first_holders(result)
+
+  length = @scheme.window_length
+  var holders = Map<[u32], Place?>()
+  for done, span in spans {
+    invariant every i in 0..done { @has_windows_of(holders, spans[i].tokens) }
+    invariant every window, holder in holders {
+      holder is none and @scheme.chosen_hash(window) == hash and window.size == length
+    }
+
+    spec before = holders
+    for start in 0..span.tokens.size - length + 1 {
+      invariant every window, _ in before { holders.has(window) }
+      invariant every i in 0..start { holders.has(span.tokens[i..i + length]) }
+      invariant every window, holder in holders {
+        holder is none and @scheme.chosen_hash(window) == hash and window.size == length
+      }
+
+      holders[span.tokens[start..start + length]] = none
+    }
+  }
+
+  spec wanted = holders
+  for done, hit in hits {
+    invariant @are_holders(holders) and @have_improved(holders, wanted)
+    invariant every i in 0..done { @has_offered(holders, hits[i]) }
+
+    @offer_windows(edit holders, hit)
+  }
+
+  proof offers_are_enough(self, holders, hash, hits)
+  holders
+}
+
+// Offers the place of each window that has the hit's fragment in it, if that window is in
+// `holders`.
+fn Archive.offer_windows(self, edit holders: Map<[u32], Place?>, hit: Place) {
+  proved require is_place(@documents, hit) and @are_holders(holders)
+  claim @are_holders(holders) and @have_improved(holders, old holders)
+  claim @has_offered(holders, hit)
+
+  length = @scheme.window_length
+  source = @documents[hit.document].tokens
+  first = max(hit.at - (@scheme.width() - 1), 0)
+  for start in first..min(hit.at, source.size - length) + 1 {
+    invariant @are_holders(holders) and @have_improved(holders, old holders)
+    invariant every from in first..start { @holds_by(holders, hit.document, from) }
+
+    if edit holders.get(source[start..start + length]) is some(holder) {
+      @offer(edit holder, Place { document: hit.document, at: u32(start) })
+    }
+  }
+}
+
+// Returns the credits that come from the windows inside one span, given the holder of each.
+fn Archive.credits_from_holders(self, tokens: [u32], holders: Map<[u32], Place?>) -> List<Place?> {
+  proved require @has_windows_of(holders, tokens)
+  proved require @are_holders(holders) and @are_first_holders(holders)
+  claim @are_earned(result, tokens)
+  claim @are_earliest(result, tokens)
+
+  length = @scheme.window_length
+  var credits = List<Place?>.filled(tokens.size, none)
+  for start in 0..tokens.size - length + 1 {
+    invariant @are_earned(credits, tokens)
+    invariant @is_settled(credits, tokens, 0, start + length - 1)
+
+    holder = holders[tokens[start..start + length]] else continue
+    @credit_window(edit credits, tokens, start, holder)
+  }
+
+  credits
+}
+
+// Offers each token of the window at `start` its place in the window's holder.
+fn Archive.credit_window(self, edit credits: [Place?], tokens: [u32], start: Size, holder: Place) {
+  proved require holder.document < @documents.size and @are_earned(credits, tokens)
+  proved require shares_at(
+    @documents[holder.document].tokens,
+    holder.at - start,
+    tokens,
+    start,
+    @scheme.window_length,
+  )
+  claim @are_earned(credits, tokens) and @are_no_later(credits, old credits)
+  claim @all_beat(credits, start, start + @scheme.window_length, holder.document, holder.at - start)
+
+  for i in 0..@scheme.window_length {
+    @offer(edit credits[start + i], Place { ..holder, at: u32(holder.at + i) })
+  }
+}
+
+// Returns the credits that come from the windows inside one span, by comparing it with each hit.
+fn Archive.credits_from_hits(self, span: Span, hits: [Place]) -> List<Place?> {
   proved require @scheme.is_chosen(span.hash, span.at, span.tokens)
+  proved require every place: Place { hits.has(place) == @postings.has(span.hash, place) }
   claim @are_earned(result, span.tokens)
   claim @are_earliest(result, span.tokens)
 
@@ -138,7 +275,6 @@ fn Archive.span_credits(self, span: Span) -> List<Place?> {
 
   // Once a hit holds the whole span, no later one can get any credit, so those aren't even read.
   var whole: Place? = none
-  hits = @postings.find(span.hash)
   for done, hit in hits {
     invariant every i in 0..done { @has_counted(credits, span, hits[i]) }
     invariant if whole is some(best) {

@@ -28,6 +28,9 @@ pub fn Fingerprint.span_in(self, tokens: [u32]) -> Span {
   Span { hash: @hash, at: @at - @start, tokens: tokens[@start..@end] }
 }
 
+// How many fragments a window has, which is also how many windows a fragment can be in.
+pub fn Scheme.width(self) -> Int { @window_length - @fragment_length + 1 }
+
 // Returns the fingerprints of all the windows, in order. Neighboring windows usually choose the
 // same fragment, and then they share one.
 pub fn Scheme.fingerprints(self, tokens: [u32]) -> List<Fingerprint> {
@@ -42,7 +45,7 @@ pub fn Scheme.fingerprints(self, tokens: [u32]) -> List<Fingerprint> {
   if tokens.size < @window_length { return [] }
 
   hashes = @fragment_hashes(tokens)
-  width = @window_length - @fragment_length + 1
+  width = @width()
   windows = tokens.size - @window_length + 1
   var found = List<Fingerprint>(), start: Size = 0
   while start < windows {
@@ -113,6 +116,9 @@ fn Scheme.scramble(self, sum: u64) -> u32 {
 // Where a window's fingerprint is, counting from the window's start.
 pub spec fn Scheme.choice(self, window: [u32]) -> Int {
   opaque
+
+  claim 0 <= result < @width()
+
   @best_fragment(window, @window_length - @fragment_length)
 }
 

@@ -231,6 +231,100 @@ proof fn hits_are_enough(archive: Archive, credits: [Place?], span: Span, hits: 
   }
 }
 
+// What the hits of one hash do to the holders of its windows.
+
+spec fn Archive.has_windows_of(self, holders: Map<[u32], Place?>, tokens: [u32]) -> Bool {
+  every start in 0..=tokens.size - @scheme.window_length {
+    holders.has(tokens[start..start + @scheme.window_length])
+  }
+}
+
+// Whether each holder has its window.
+spec fn Archive.are_holders(self, holders: Map<[u32], Place?>) -> Bool {
+  every window, holder in holders {
+    if holder is some(place) {
+      place.document < @documents.size
+        and occurs_at(@documents[place.document].tokens, place.at, window)
+    }
+  }
+}
+
+// Whether no place that has a window comes before its holder.
+spec fn Archive.are_first_holders(self, holders: Map<[u32], Place?>) -> Bool {
+  every window, holder in holders {
+    every number, document in @documents {
+      every from in 0..document.tokens.size {
+        if occurs_at(document.tokens, from, window) { @beats(holder, number, from) }
+      }
+    }
+  }
+}
+
+// Whether the windows are the same, and no holder is later than it was.
+spec fn Archive.have_improved(
+  self,
+  holders: Map<[u32], Place?>,
+  before: Map<[u32], Place?>,
+) -> Bool {
+  (every window, _ in holders { before.has(window) }) and every window, held in before {
+    holders.has(window)
+      and if held is some(place) { @beats(holders[window], place.document, place.at) }
+  }
+}
+
+// Whether the window at a place, if it's wanted, is held by that place or an earlier one.
+spec fn Archive.holds_by(self, holders: Map<[u32], Place?>, document: Int, from: Int) -> Bool {
+  0 <= document < @documents.size
+    and 0 <= from <= @documents[document].tokens.size - @scheme.window_length
+    and if holders.get(@documents[document].tokens[from..from + @scheme.window_length])
+        is some(holder) {
+          @beats(holder, document, from)
+        }
+}
+
+spec fn Archive.has_offered(self, holders: Map<[u32], Place?>, hit: Place) -> Bool {
+  hit.document < @documents.size
+    and every from in 0..=@documents[hit.document].tokens.size - @scheme.window_length {
+      if from <= hit.at < from + @scheme.width() { @holds_by(holders, hit.document, from) }
+    }
+}
+
+proof fn offers_are_enough(
+  archive: Archive,
+  holders: Map<[u32], Place?>,
+  hash: u32,
+  hits: [Place],
+) {
+  require every window, _ in holders {
+    window.size == archive.scheme.window_length and archive.scheme.chosen_hash(window) == hash
+  }
+
+  require every place: Place { hits.has(place) == archive.postings.has(hash, place) }
+  require every hit in hits { archive.has_offered(holders, hit) }
+  claim archive.are_first_holders(holders)
+
+  prove every window, holder in holders {
+    every number, document in archive.documents {
+      every from in 0..document.tokens.size {
+        if occurs_at(document.tokens, from, window) { archive.beats(holder, number, from) }
+      }
+    }
+  } by {
+    // This copy of the window, or an earlier one, was posted under the hash, so it was offered.
+    prove if occurs_at(document.tokens, from, window) {
+      is_posted(
+        archive.postings,
+        number,
+        document.tokens,
+        hash,
+        archive.scheme.choice(window),
+        window,
+        from,
+      )
+    }
+  }
+}
+
 // How the spans' credits add up to the query's.
 
 // Whether each shared window inside from..end is credited to its place or an earlier one.

@@ -14,6 +14,7 @@ data Trial {
   guaranteed_length: Int,
   fragment_length: Int? = none,
   documents: List<List<Int>>,
+  declarations: List<List<Int>> = [],
   query: List<Int>,
 }
 
@@ -21,7 +22,7 @@ data TooSlow { trials: List<Text> }
 
 fn main() {
   var slow = List<Text>()
-  for trial in [auction_records()] + List.filled_by(24, drawn_trial) {
+  for trial in [auction_records(), short_notices()] + List.filled_by(24, drawn_trial) {
     if not is_fast_enough(trial) { slow.push(trial.title) }
   }
 
@@ -36,6 +37,7 @@ fn is_fast_enough(trial: Trial) -> Bool {
 
     start = Clock.monotonic()
     for number, tokens in trial.documents { index.add("", date_of(number), tokens) }
+    for tokens in trial.declarations { index.declare_boilerplate(tokens) }
     other.add("", date_of(0), trial.query)
     added = Clock.monotonic()
     stretches = index.search(trial.query)
@@ -72,6 +74,19 @@ fn auction_lines(edit rng: random.Rng, count: Int) -> List<Int> {
   }
 
   words
+}
+
+// Each letter is a token, and the site's menus and notices are shorter than the guaranteed length.
+fn short_notices() -> Trial {
+  var rng = random.new(1)
+  documents = List.filled_by(200, _ => letters(edit rng, 1000))
+  declarations = List.filled_by(190, i => letters(edit rng, 10 + i))
+  query = letters(edit rng, 200_000) + declarations[50]
+  Trial { title: "short notices", guaranteed_length: 200, documents, declarations, query }
+}
+
+fn letters(edit rng: random.Rng, size: Size) -> List<Int> {
+  List.filled_by(size, _ => rng.below(26))
 }
 
 // A text that goes through a pattern again and again, with one token in every `gap` changed to one

@@ -21,8 +21,12 @@ data Trial {
 data TooSlow { trials: List<Text> }
 
 fn main() {
+  trials = [auction_records(), short_notices()]
+    + List.filled_by(24, seed => drawn_trial(seed, max_length: 50, declarations: 0))
+    + List.filled_by(12, seed => drawn_trial(seed, max_length: 200, declarations: 500))
+
   var slow = List<Text>()
-  for trial in [auction_records(), short_notices()] + List.filled_by(24, drawn_trial) {
+  for trial in trials {
     if not is_fast_enough(trial) { slow.push(trial.title) }
   }
 
@@ -99,9 +103,9 @@ fn Form.text(self, edit rng: random.Rng, size: Size) -> List<Int> {
   })
 }
 
-fn drawn_trial(seed: Int) -> Trial {
+fn drawn_trial(seed: Int, max_length: Int, declarations: Size) -> Trial {
   var rng = random.new(seed)
-  guaranteed_length = rng.between(4, 50)
+  guaranteed_length = rng.between(4, max_length)
   fragment_length = rng.between(1, guaranteed_length)
   form = Form {
     pattern: List.filled_by(1 << rng.below(8), _ => rng.below(50)),
@@ -111,10 +115,15 @@ fn drawn_trial(seed: Int) -> Trial {
 
   Trial {
     title: "seed {seed} (lengths {guaranteed_length} and {fragment_length}, "
-      + "pattern of {form.pattern.size}, gap {form.gap}, variety {form.variety})",
+      + "pattern of {form.pattern.size}, gap {form.gap}, variety {form.variety}, "
+      + "{declarations} declarations)",
     guaranteed_length,
     fragment_length,
     documents: List.filled_by(200, _ => form.text(edit rng, 1000)),
     query: form.text(edit rng, 50_000),
+    declarations: List.filled_by(declarations, _ => {
+      size = rng.between(1, 2 * guaranteed_length)
+      form.text(edit rng, size)
+    }),
   }
 }

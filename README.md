@@ -84,7 +84,7 @@ The claims are on the calls in passages.stet, and runs.stet defines sharing and 
 - Exactly where a passage is cut, when the rules above leave a choice, and that the fragment length changes no cut. The tests compare every label, cut and place with a slow model.
 - Other kinds of token: bytes, variants, lists and optionals. test/install.sh adds the package to a new program, and releases that with a recursive type.
 - The default fragment length, and the failures' messages.
-- Speed. test/speed.stet fails if a search of forms, tables or other repetitive text takes 20 times as long as adding the text did.
+- Speed. test/speed.stet fails if a search of forms, tables or other repetitive text, with or without hundreds of declarations, takes 20 times as long as adding the text did.
 - How few fingerprints are kept, and the answers on a large archive. test/large.stet prints its times but sets no limit on them, and memory was measured by hand.
 
 The tests also force hashes to collide. No test reaches the limits on documents, declarations or distinct tokens, so those rest on the proofs.

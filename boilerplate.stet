@@ -2,38 +2,47 @@
 // the guaranteed length.
 
 import ./archive { Archive, max_documents, max_tokens }
+import ./phrases { Phrases }
 import ./runs { is_boilerplate, lends }
 import ./winnow { Scheme }
 
-// An Archive finds runs of one length, so there's one for each length that's needed. All the
-// declarations of the guaranteed length or more share one.
+// A declaration is long if it has the guaranteed length. A short one only counts when it's whole.
 pub type Boilerplate {
   pub readonly scheme: Scheme,
-  archives: Map<Int, Archive>,
+  long: Archive,
+  short: Phrases,
   pub readonly declaration_count: Size,
   pub readonly declarations: ProofOnly<List<List<u32>>>,
 } where declaration_count <= max_documents
   claim @declaration_count == @declarations.size
+  claim @long.scheme == @scheme and @long.documents.size <= @declarations.size
 
-  // The archives hold the declarations and nothing else, each under the length that it needs.
+  // Those two hold the declarations and nothing else.
   claim every tokens in @declarations {
-    tokens.is_empty()
-      or (@archives.get(min(tokens.size, @scheme.window_length)) is some(archive)
-        and any document in archive.documents { document.tokens == tokens })
+    if tokens.size < @scheme.window_length {
+      @short.added.has(tokens)
+    } else {
+      any document in @long.documents { document.tokens == tokens }
+    }
   }
 
-  claim every _, archive in @archives { archive.documents.size <= @declarations.size }
-  claim every length, archive in @archives {
-    archive.scheme.window_length == length and every document in archive.documents {
-      @declarations.has(document.tokens)
-        and length == min(document.tokens.size, @scheme.window_length)
-    }
+  claim every tokens in @short.added {
+    @declarations.has(tokens) and tokens.size < @scheme.window_length
+  }
+  claim every document in @long.documents {
+    @declarations.has(document.tokens) and document.tokens.size >= @scheme.window_length
   }
 
 pub fn Boilerplate.new(scheme: Scheme) -> Boilerplate {
   claim result.scheme == scheme and result.declarations.is_empty()
 
-  Boilerplate { scheme, archives: Map(), declaration_count: 0, declarations: proof_only([]) }
+  Boilerplate {
+    scheme,
+    long: Archive.new(scheme),
+    short: Phrases.new(),
+    declaration_count: 0,
+    declarations: proof_only([]),
+  }
 }
 
 pub fn Boilerplate.declare(edit self, take tokens: List<u32>) {
@@ -41,13 +50,11 @@ pub fn Boilerplate.declare(edit self, take tokens: List<u32>) {
   claim @scheme == old @scheme
   claim @declarations == old @declarations + [old tokens]
 
-  if not tokens.is_empty() {
-    window_length = min(tokens.size, @scheme.window_length)
-    fragment_length = min(window_length, @scheme.fragment_length)
-    scheme = Scheme { ..@scheme, fragment_length, window_length }
-
+  if tokens.size < @scheme.window_length {
+    @short.add(tokens)
+  } else {
     // Nobody is credited with boilerplate, so any day will do.
-    _ = @archives.get_or_insert(window_length, Archive.new(scheme)).add(0, tokens)
+    _ = @long.add(0, tokens)
   }
 
   @declaration_count += 1
@@ -61,28 +68,12 @@ pub fn Boilerplate.marks(self, query: [u32]) -> List<Bool> {
     result[at] == is_boilerplate(@declarations, query, at, @scheme.window_length)
   }
 
-  var marks = List.filled(query.size, false)
-  for _, archive in @archives {
-    invariant every at in 0..query.size {
-      if marks[at] {
-        is_boilerplate(@declarations, query, at, @scheme.window_length)
-      }
-    }
+  in_short = @short.marks(query)
+  if @long.documents.is_empty() { return in_short }
 
-    invariant every length, done in @archives {
-      _rest.has(length) or every at in 0..query.size {
-        if any_lends(done, query, at) { marks[at] }
-      }
-    }
-
-    credits = archive.credits(query)
-    prove every at in 0..query.size { (credits[at] is not none) == any_lends(archive, query, at) }
-    for at, credit in credits {
-      if credit is not none { marks[at] = true }
-    }
-  }
-
-  marks
+  credits = @long.credits(query)
+  prove every at in 0..query.size { (credits[at] is not none) == any_lends(@long, query, at) }
+  List.filled_by(query.size, at => in_short[at] or credits[at] is not none)
 }
 
 spec fn any_lends(archive: Archive, query: [u32], at: Int) -> Bool {

@@ -1,0 +1,162 @@
+// Finds each whole use of any of a set of phrases, in one pass however many there are.
+
+import ./runs { lends, shares }
+
+// From a node and a token to the next node.
+type Edges = Map<(Size, u32), Size>
+
+// A trie, whose nodes are numbered from the root, which is 0.
+pub type Phrases {
+  children: Edges,
+  ends_phrase: List<Bool>,
+
+  // The tokens that lead to each node, and the phrases that were added. These take no memory.
+  paths: ProofOnly<List<List<u32>>>,
+  pub readonly added: ProofOnly<List<List<u32>>>,
+}
+  claim is_trie(@children, @paths) and @paths.size == @ends_phrase.size
+
+  // The marked nodes are those of the phrases, and no others.
+  claim every node in 0..@paths.size {
+    if @ends_phrase[node] { @added.has(@paths[node]) }
+  }
+
+  claim every phrase in @added {
+    node_of(@children, phrase) is some(node) and node < @paths.size and @ends_phrase[node]
+  }
+
+pub fn Phrases.new() -> Phrases {
+  claim result.added.is_empty()
+
+  Phrases { children: Map(), ends_phrase: [false], paths: proof_only([[]]), added: proof_only([]) }
+}
+
+pub fn Phrases.add(edit self, phrase: [u32]) {
+  claim @added == old @added + [phrase]
+
+  var node: Size = 0
+  for at, token in phrase {
+    invariant is_trie(@children, @paths) and @paths.size == @ends_phrase.size
+    invariant node < @paths.size and @paths[node] == phrase[..at]
+    invariant node_of(@children, phrase[..at]) == node
+    invariant has_edges_of(@children, old @children)
+    invariant old @paths.size <= @paths.size and every i in 0..@paths.size {
+      if i < old @paths.size {
+        @paths[i] == (old @paths)[i] and @ends_phrase[i] == (old @ends_phrase)[i]
+      } else {
+        not @ends_phrase[i]
+      }
+    }
+
+    spec before = @children
+    if not @children.has((node, token)) {
+      @children[(node, token)] = @ends_phrase.size
+      @ends_phrase.push(false)
+      @paths = proof_only(@paths + [phrase[..at + 1]])
+    }
+
+    proof keeps_node(@children, before, phrase[..at])
+    node = @children[(node, token)]
+  }
+
+  @ends_phrase[node] = true
+  @added = proof_only(@added + [phrase])
+  prove every other in old @added {
+    node_of(@children, other) == node_of(old @children, other)
+  } by {
+    keeps_node(@children, old @children, other)
+  }
+}
+
+// Returns whether each token of the query is inside a whole phrase.
+pub fn Phrases.marks(self, query: [u32]) -> List<Bool> {
+  claim result.size == query.size
+  claim every at in 0..query.size {
+    result[at] == any phrase in @added { lends(phrase, query, at, phrase.size) }
+  }
+
+  var marks = List.filled(query.size, false)
+  for start in 0..query.size {
+    invariant every at in 0..query.size {
+      if marks[at] {
+        any phrase in @added { lends(phrase, query, at, phrase.size) }
+      }
+    }
+
+    invariant every phrase in @added {
+      every from in 0..start {
+        if shares(phrase, query, from, phrase.size) {
+          every at in from..from + phrase.size { marks[at] }
+        }
+      }
+    }
+
+    size = @longest_prefix(query[start..])
+    prove size == 0
+      or any phrase in @added { phrase.size == size and shares(phrase, query, start, size) }
+    marks[start..start + size].fill(true)
+  }
+
+  marks
+}
+
+// Returns the size of the longest phrase that the tokens start with, or 0 if there's none.
+fn Phrases.longest_prefix(self, tokens: [u32]) -> Size {
+  claim result <= tokens.size and (result == 0 or @added.has(tokens[..result]))
+  claim every size in result + 1..tokens.size + 1 { not @added.has(tokens[..size]) }
+
+  var node: Size = 0, longest: Size = 0
+  for at, token in tokens {
+    invariant node < @paths.size and @paths[node] == tokens[..at]
+    invariant node_of(@children, tokens[..at]) == node
+    invariant longest <= at and (longest == 0 or @added.has(tokens[..longest]))
+    invariant every size in longest + 1..at + 1 { not @added.has(tokens[..size]) }
+
+    node = @children.get((node, token)) else {
+      prove every size in at + 1..tokens.size + 1 {
+        node_of(@children, tokens[..size]) is none
+      } by {
+        stays_lost(@children, tokens[..size], at + 1)
+      }
+
+      return longest
+    }
+
+    if @ends_phrase[node] { longest = at + 1 }
+  }
+
+  longest
+}
+
+// The claims are written in terms of these definitions, which are never compiled.
+
+spec fn is_trie(children: Edges, paths: [[u32]]) -> Bool {
+  paths.size > 0 and paths[0].is_empty() and every edge, child in children {
+    edge.0 < paths.size and child < paths.size and paths[child] == paths[edge.0] + [edge.1]
+  }
+}
+
+// The node that the tokens lead to from the root.
+spec fn node_of(children: Edges, tokens: [u32]) -> Size? {
+  last = tokens.last() else return 0
+  parent = node_of(children, tokens[..tokens.size - 1]) else return none
+  children.get((parent, last))
+}
+
+spec fn has_edges_of(children: Edges, before: Edges) -> Bool {
+  every edge, child in before { children.get(edge) == child }
+}
+
+proof fn keeps_node(children: Edges, before: Edges, tokens: [u32]) {
+  require has_edges_of(children, before)
+  claim if node_of(before, tokens) is some(node) { node_of(children, tokens) == node }
+
+  if tokens.size > 0 { keeps_node(children, before, tokens[..tokens.size - 1]) }
+}
+
+proof fn stays_lost(children: Edges, tokens: [u32], size: Int) {
+  require 0 <= size <= tokens.size, node_of(children, tokens[..size]) is none
+  claim node_of(children, tokens) is none
+
+  if size < tokens.size { stays_lost(children, tokens[..tokens.size - 1], size) }
+}

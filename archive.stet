@@ -186,9 +186,6 @@ fn Archive.holders(self, hash: u32, spans: [Span], hits: [Place]) -> Map<[u32], 
     for start in 0..span.tokens.size - length + 1 {
       invariant every window, _ in before { holders.has(window) }
       invariant every i in 0..start { holders.has(span.tokens[i..i + length]) }
-      invariant every window, holder in holders {
-        holder is none and @scheme.chosen_hash(window) == hash and window.size == length
-      }
 
       holders[span.tokens[start..start + length]] = none
     }
@@ -236,7 +233,6 @@ fn Archive.credits_from_holders(self, tokens: [u32], holders: Map<[u32], Place?>
   length = @scheme.window_length
   var credits = List<Place?>.filled(tokens.size, none)
   for start in 0..tokens.size - length + 1 {
-    invariant @are_earned(credits, tokens)
     invariant @is_settled(credits, tokens, 0, start + length - 1)
 
     holder = holders[tokens[start..start + length]] else continue

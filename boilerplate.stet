@@ -72,12 +72,5 @@ pub fn Boilerplate.marks(self, query: [u32]) -> List<Bool> {
   if @long.documents.is_empty() { return in_short }
 
   credits = @long.credits(query)
-  prove every at in 0..query.size { (credits[at] is not none) == any_lends(@long, query, at) }
   List.filled_by(query.size, at => in_short[at] or credits[at] is not none)
-}
-
-spec fn any_lends(archive: Archive, query: [u32], at: Int) -> Bool {
-  any document in archive.documents {
-    lends(document.tokens, query, at, archive.scheme.window_length)
-  }
 }

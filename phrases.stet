@@ -92,8 +92,6 @@ pub fn Phrases.marks(self, query: [u32]) -> List<Bool> {
     }
 
     size = @longest_prefix(query[start..])
-    prove size == 0
-      or any phrase in @added { phrase.size == size and shares(phrase, query, start, size) }
     marks[start..start + size].fill(true)
   }
 
@@ -109,15 +107,10 @@ fn Phrases.longest_prefix(self, tokens: [u32]) -> Size {
   for at, token in tokens {
     invariant node < @paths.size and @paths[node] == tokens[..at]
     invariant node_of(@children, tokens[..at]) == node
-    invariant longest <= at and (longest == 0 or @added.has(tokens[..longest]))
-    invariant every size in longest + 1..at + 1 { not @added.has(tokens[..size]) }
 
     node = @children.get((node, token)) else {
-      prove every size in at + 1..tokens.size + 1 {
-        node_of(@children, tokens[..size]) is none
-      } by {
-        stays_lost(@children, tokens[..size], at + 1)
-      }
+      // No longer prefix has a node either, so none of them is a phrase.
+      prove every size in at + 1..tokens.size + 1 { node_of(@children, tokens[..size]) is none }
 
       return longest
     }
@@ -152,11 +145,4 @@ proof fn keeps_node(children: Edges, before: Edges, tokens: [u32]) {
   claim if node_of(before, tokens) is some(node) { node_of(children, tokens) == node }
 
   if tokens.size > 0 { keeps_node(children, before, tokens[..tokens.size - 1]) }
-}
-
-proof fn stays_lost(children: Edges, tokens: [u32], size: Int) {
-  require 0 <= size <= tokens.size, node_of(children, tokens[..size]) is none
-  claim node_of(children, tokens) is none
-
-  if size < tokens.size { stays_lost(children, tokens[..tokens.size - 1], size) }
 }

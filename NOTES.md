@@ -1,10 +1,11 @@
 # Notes
 
 ## Open questions
-- **How much of a declared text counts as boilerplate?** The spec doesn't say. Here it's the whole declaration, or any part of it that has the guaranteed length. So a license with a changed year is still boilerplate on both sides of the year, but a few common words that happen to be in it aren't.
+- **How much of a declared text counts as boilerplate?** The spec doesn't say. Here it's the whole declaration, or any part of it that has the guaranteed length. So a few common words that happen to be in a license aren't. If its year is changed, each side of the year is boilerplate only if it has that length, and a short notice with a changed year isn't boilerplate at all.
+- **Should a source be credited for a scrap of its own boilerplate?** Here it can be, since only the searched document is checked for boilerplate. With a guaranteed length of 6, the last 3 words of one declaration and the first 3 of another are reused, if a source has them side by side. The alternative is to leave out the sources' boilerplate too, which would mean checking the archive again after each declaration.
 - **Should a shared run that's shorter than the guaranteed length be reported?** Winnowing notices some of those by luck. Here none is reported, so that no answer depends on the hash, and a lucky hit can't credit a later holder in place of an earlier one.
 - **Who is earliest, of two documents with the same date?** Here, the one that was added first.
-- **Should a passage be one stretch whenever its source has it whole?** Here it may not be, if every part of it also comes earlier in that source. With a guaranteed length of 4, `abcdefgh` is two stretches from the source `abcd-efgh-abcdefgh`. Both are exact, and go to the right document. Finding the whole would mean searching the source again, and on 11 license texts it would have joined none of the 196 pairs of neighbors that had one source.
+- **Should a passage be one stretch whenever its source has it whole?** Here it may not be, if every part of it also comes earlier in that source. With a guaranteed length of 4, `abcdefgh` is two stretches from the source `abcd-efgh-abcdefgh`. Both are exact, and go to the right document. Finding the whole would mean searching the source again. It's rare in prose: with letters as tokens and a length of 20, about 1 in 750 excerpts of license texts came in pieces, and 1 in 22 with a length of 8. It's worst for runs of one token: with a length of 12, 1,000 zeros are 84 stretches if their source has a run of just 12 before them.
 - **Should an index be saved, or a document removed?** The spec asks for neither, so an index lives in memory and only grows.
 
 ## Rules that must always hold

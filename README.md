@@ -42,7 +42,7 @@ demo/main.stet is a longer example, with two sources. Build it with `stet build 
 | `search(tokens)` | Returns the stretches. Each has a `start`, an `end` and a `label`, and a reused one's source has a `document`, a `name`, a `date` and a `start`. |
 | `tokens_of(document)` | Returns a document's tokens, so that you can show a source in its context. |
 
-A token can be a word, a character, a number or any other type that can be a Map's key, such as a record or a tuple. Tokens are compared exactly, so fold case and drop punctuation as you split your text. The index is kept in memory.
+A token can be a word, a character, a number or any other type that can be a Map's key, such as a record or a tuple, but not a borrow such as Str. Tokens are compared exactly, so fold case and drop punctuation as you split your text. The index is kept in memory.
 
 ## What the labels mean
 - **Boilerplate** is a whole declaration, or any part of one that has the guaranteed length.
@@ -61,6 +61,8 @@ test/large.stet made these measurements on one core, with 100,000 synthetic docu
 | Adding 100 million words | 20 to 30 s, and 1 GB |
 | Searching for 100,000 words, with 1,000 borrowed passages | 20 to 30 ms |
 | Searching for 1,000 words that every document has | 200 ms |
+
+Two things take longer. That last search takes about 15 times as long if the documents were added newest first. And a long run of one token takes time in proportion to the guaranteed length, so at a length of 1,000, searching for a million zeros takes 3 s.
 
 ## What's proved
 These hold for every sequence of calls, all valid lengths and any collisions of hashes.

@@ -45,7 +45,7 @@ demo/main.stet is a longer example, with two sources. Build it with `stet build 
 A token can be a word, a character, a number or any other type that can be a Map's key, such as a record or a tuple, but not a borrow such as Str. Tokens are compared exactly, so fold case and drop punctuation as you split your text. The index is kept in memory.
 
 ## What the labels mean
-- **Boilerplate** is a whole declaration, or any part of one that has the guaranteed length.
+- **Boilerplate** is a whole declaration, or any part of one that has the guaranteed length. If a short notice has a year that changes, declare the words on each side of the year separately.
 - A token is **reused** if it's in a run of the guaranteed length that a document has too, with no boilerplate in the run. It's credited to the earliest such document, or of two with the same date, the one that was added first. A reused stretch can be shorter than that length, as when an earlier source takes the rest of its run.
 - Everything else is **original**, including shared runs that are too short.
 

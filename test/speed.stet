@@ -6,7 +6,7 @@ import passages { PassageIndex }
 import random
 import time { Date }
 
-// A search may take this many times as long as it took to add everything, with the query too.
+// The searches may take this many times as long as it took to add everything, with the queries too.
 const max_ratio = 20
 
 data Trial {
@@ -15,13 +15,15 @@ data Trial {
   fragment_length: Int? = none,
   documents: List<List<Int>>,
   declarations: List<List<Int>> = [],
-  query: List<Int>,
+  queries: List<List<Int>>,
 }
 
 data TooSlow { trials: List<Text> }
 
 fn main() {
   trials = [auction_records(), short_notices()]
+    + long_source_trials()
+    + List.filled_by(12, drawn_long_trial)
     + List.filled_by(24, seed => drawn_trial(seed, max_length: 50, declarations: 0))
     + List.filled_by(12, seed => drawn_trial(seed, max_length: 200, declarations: 500))
 
@@ -42,15 +44,14 @@ fn is_fast_enough(trial: Trial) -> Bool {
     start = Clock.monotonic()
     for number, tokens in trial.documents { index.add("", date_of(number), tokens) }
     for tokens in trial.declarations { index.declare_boilerplate(tokens) }
-    other.add("", date_of(0), trial.query)
+    for query in trial.queries { other.add("", date_of(0), query) }
     added = Clock.monotonic()
-    stretches = index.search(trial.query)
+    stretches = trial.queries.sum(query => index.search(query).size)
     searching = Clock.monotonic() - added
     adding = added - start
 
     Console.print(
-      "{trial.title}: add {adding.ms()} ms, search {searching.ms()} ms, "
-        + "{stretches.size} stretches"
+      "{trial.title}: add {adding.ms()} ms, search {searching.ms()} ms, " + "{stretches} stretches"
     )
     if searching <= adding * max_ratio { return true }
   }
@@ -67,7 +68,7 @@ fn auction_records() -> Trial {
   var rng = random.new(1)
   documents = List.filled_by(1000, _ => auction_lines(edit rng, 70))
   query = auction_lines(edit rng, 7000)
-  Trial { title: "auction records", guaranteed_length: 12, documents, query }
+  Trial { title: "auction records", guaranteed_length: 12, documents, queries: [query] }
 }
 
 fn auction_lines(edit rng: random.Rng, count: Int) -> List<Int> {
@@ -86,11 +87,66 @@ fn short_notices() -> Trial {
   documents = List.filled_by(200, _ => letters(edit rng, 1000))
   declarations = List.filled_by(190, i => letters(edit rng, 10 + i))
   query = letters(edit rng, 200_000) + declarations[50]
-  Trial { title: "short notices", guaranteed_length: 200, documents, declarations, query }
+  Trial {
+    title: "short notices",
+    guaranteed_length: 200,
+    documents,
+    declarations,
+    queries: [query],
+  }
 }
 
-fn letters(edit rng: random.Rng, size: Size) -> List<Int> {
-  List.filled_by(size, _ => rng.below(26))
+fn letters(edit rng: random.Rng, size: Size) -> List<Int> { drawn_tokens(edit rng, size, 26) }
+
+fn drawn_tokens(edit rng: random.Rng, size: Size, variety: Int) -> List<Int> {
+  List.filled_by(size, _ => rng.below(variety))
+}
+
+// These are too slow if each cut or each search reads the whole source.
+fn long_source_trials() -> List<Trial> {
+  [dropped_words(), coin_flips(), sparse_rows(), zeros(), short_searches()]
+}
+
+fn against_one(title: Str, source: [Int], take queries: List<List<Int>>) -> Trial {
+  Trial { title, guaranteed_length: 12, documents: [source], queries }
+}
+
+fn dropped_words() -> Trial {
+  var rng = random.new(1)
+  source = drawn_tokens(edit rng, 1_000_000, 50_000)
+  query = source.chunks(50).map(words => copy words[..49]).join([])
+  against_one("dropped words", source, [query])
+}
+
+fn coin_flips() -> Trial {
+  var rng = random.new(1)
+  source = drawn_tokens(edit rng, 400_000, 2)
+  against_one("coin flips", source, [drawn_tokens(edit rng, 400_000, 2)])
+}
+
+// Every row is "0 , 0 , 0 , 0 , N ,".
+fn sparse_rows() -> Trial {
+  var rng = random.new(1)
+  tables = List.filled_by(2, _ => {
+    drawn_tokens(edit rng, 40_000, 100_000).flat_map(n => [0, -1, 0, -1, 0, -1, 0, -1, n, -1])
+  })
+
+  against_one("sparse rows", tables[0], [tables[1]])
+}
+
+fn zeros() -> Trial {
+  source = List.filled(12, 0) + [1] + List.filled(200_000, 0)
+  against_one("zeros", source, [List.filled(500_000, 0)])
+}
+
+// The source has each passage's halves apart before it has the passage. Each query is one of those
+// passages, and then a half that doesn't follow it there.
+fn short_searches() -> Trial {
+  var rng = random.new(1)
+  halves = List.filled_by(40_000, _ => drawn_tokens(edit rng, 15, 50_000))
+  source = halves.join([-1]) + halves.join([])
+  queries = List.filled_by(40_000 - 1, i => halves[i] + halves[i + 1] + halves[i])
+  against_one("short searches", source, queries)
 }
 
 // A text that goes through a pattern again and again, with one token in every `gap` changed to one
@@ -120,10 +176,16 @@ fn drawn_trial(seed: Int, max_length: Int, declarations: Size) -> Trial {
     guaranteed_length,
     fragment_length,
     documents: List.filled_by(200, _ => form.text(edit rng, 1000)),
-    query: form.text(edit rng, 50_000),
+    queries: [form.text(edit rng, 50_000)],
     declarations: List.filled_by(declarations, _ => {
       size = rng.between(1, 2 * guaranteed_length)
       form.text(edit rng, size)
     }),
   }
+}
+
+// The same kinds of text, with the whole archive in one document.
+fn drawn_long_trial(seed: Int) -> Trial {
+  trial = drawn_trial(seed, max_length: 50, declarations: 0)
+  Trial { ..trial, title: "one source, {trial.title}", documents: [trial.documents.join([])] }
 }

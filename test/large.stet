@@ -15,6 +15,7 @@ fn main() {
   try_prose(documents)
   try_reprints(documents)
   try_repetition(documents)
+  try_long_run()
 }
 
 // Word n has a frequency of about 1/n, as in real prose. A seed always gives the same words.
@@ -93,5 +94,17 @@ fn try_repetition(documents: Int) {
   if reuses(found)
       != List.filled_by(1000, i => (i * document_size, (i + 1) * document_size, 0, 1)) {
     fail WrongAnswer { trial: "repetition" }
+  }
+}
+
+// The source has a short run of zeros before its long one.
+fn try_long_run() {
+  var index = PassageIndex<Int>.new(guaranteed_length)
+  index.add("table", date_of(0), List.filled(12, 0) + [1] + List.filled(200_000, 0))
+
+  query = List.filled(500_000, 0)
+  found = timed("search {query.size.with_commas()} zeros in one source", () => index.search(query))
+  if reuses(found) != [(0, 200_000, 0, 13), (200_000, 400_000, 0, 13), (400_000, 500_000, 0, 13)] {
+    fail WrongAnswer { trial: "long run" }
   }
 }

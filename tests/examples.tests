@@ -102,12 +102,51 @@ test "where two passages of a source overlap, the first one keeps the overlap" {
   expect marked(index, "abcdefgh") == "[abcde book@7][fgh book@3]"
 }
 
-test "a passage takes in all the refrains that it opens with" {
+test "a passage that opens with several refrains is one stretch" {
   index = index_of([("song", 2001, "abcd-efgh-abcdefghijkl")])
   expect marked(index, "abcdefghijkl") == "[abcdefghijkl song@10]"
+  expect marked(index, "abcdefgh") == "[abcdefgh song@10]"
+}
 
-  // With nothing but refrains, no token leads to the place that has them together. See NOTES.md.
-  expect marked(index, "abcdefgh") == "[abcd song@0][efgh song@5]"
+test "a copied passage is whole, even if each part of it comes earlier in its source" {
+  expect marked(index_of([("book", 2001, "abcd-efgh-abcdefgh")]), "abcdefgh")
+    == "[abcdefgh book@10]"
+  expect marked(index_of([("book", 2001, "aaacaacacac")]), "aacacac") == "[aacacac book@4]"
+}
+
+test "a run of one token comes from the long run in its source, and not a short one before it" {
+  var index = PassageIndex<u8>.new(guaranteed_length: 12)
+  thousand = "0".repeat(1000)
+  index.add("table", in_year(2001), "{"0".repeat(12)}1{thousand}".bytes)
+  expect marked(index, thousand) == "[{thousand} table@13]"
+  expect marked(index, "0".repeat(2500))
+    == "[{thousand} table@13][{thousand} table@13][{"0".repeat(500)} table@13]"
+}
+
+test "a stretch is as long as it can be, and names the first place that has all of it" {
+  index = index_of([("book", 2001, "abcd-efgh-abcdefgh-abcdefgh-ghijkl")])
+  expect marked(index, "abcdefghijkl") == "[abcdefgh book@10][ijkl book@30]"
+}
+
+test "an earlier holder cuts a passage, and each side names its own first place" {
+  index = index_of([("new", 2000, "abcd-efgh-ijkl-abcdefghijkl"), ("old", 1990, "efgh")])
+  expect marked(index, "abcdefghijkl") == "[abcd new@0][efgh old@0][ijkl new@10]"
+}
+
+test "boilerplate cuts a passage, and each side names its own first place" {
+  var index = index_of([("book", 2001, "abcd-efgh-abcdefghxyabcd")])
+  index.declare_boilerplate("xy".bytes)
+  expect marked(index, "abcdefghxyabcd") == "[abcdefgh book@10](xy)[abcd book@0]"
+}
+
+test "what's left after a stretch doesn't name a place where its run is too short" {
+  index = index_of([("book", 2001, "ef-abcd-cdef")])
+  expect marked(index, "abcdef") == "[abcd book@3][ef book@10]"
+}
+
+test "a stretch that's shorter than the guaranteed length is whole too" {
+  index = index_of([("new", 2020, "wxya-bcde-xyab"), ("old", 1950, "wwxy-cdef")])
+  expect marked(index, "wwxyabcdef") == "[wwxy old@0][ab new@12][cdef old@5]"
 }
 
 test "boilerplate is credited to nobody, and splits a passage that runs through it" {

@@ -193,19 +193,25 @@ pub fn PassageIndex.search(self, tokens: [Token]) -> List<Stretch> {
   // That place is in the passage that was borrowed, even if the stretch is a single common word.
   claim every stretch in result {
     if stretch.label is :reused(source) {
-      @has_passage_at(source.document, source.start, tokens, stretch)
+      @has_passage_at(source.document, source.start, tokens, stretch.start, stretch.end)
     }
   }
 
   // If the source has that passage more than once, it's the first.
   claim every stretch in result {
     if stretch.label is :reused(source) {
-      every from in 0..source.start { not @has_passage_at(source.document, from, tokens, stretch) }
+      every from in 0..source.start {
+        not @has_passage_at(source.document, from, tokens, stretch.start, stretch.end)
+      }
     }
   }
 
-  // No two neighbors could be one stretch, at either one's place.
+  // No two neighbors could be one stretch, at either one's place or at any other.
   claim every i in 1..result.size { @has_reason_to_cut(result[i - 1], result[i], tokens) }
+  claim every i in 1..result.size { not @could_reach(result[i - 1], result[i].end, tokens) }
+
+  // A reused stretch couldn't even have one more token.
+  claim every stretch in result { not @could_reach(stretch, stretch.end + 1, tokens) }
 
   // Each token has the label that it should.
   claim every stretch in result {
@@ -319,15 +325,27 @@ spec fn PassageIndex.borrows_at(self, document: Int, shift: Int, tokens: [Token]
   }
 }
 
-// Whether the document has the stretch at `from`, with enough of the text around it to be borrowed.
+// Whether the document has tokens[start..end] at `from`, with enough of the text around it to be
+// borrowed.
 spec fn PassageIndex.has_passage_at(
   self,
   document: Int,
   from: Int,
   tokens: [Token],
-  stretch: Stretch,
+  start: Int,
+  end: Int,
 ) -> Bool {
-  every at in stretch.start..stretch.end { @borrows_at(document, from - stretch.start, tokens, at) }
+  every at in start..end { @borrows_at(document, from - start, tokens, at) }
+}
+
+// Whether a reused stretch could go on to `end`, with the same label and any place in its source.
+spec fn PassageIndex.could_reach(self, stretch: Stretch, end: Int, tokens: [Token]) -> Bool {
+  stretch.label is :reused(source)
+    and source.document < @texts.size
+    and (every at in stretch.end..end { @is_right_label(stretch.label, tokens, at) })
+    and any from in 0..@texts[source.document].tokens.size {
+      @has_passage_at(source.document, from, tokens, stretch.start, end)
+    }
 }
 
 spec fn PassageIndex.is_earlier(self, a: Int, b: Int) -> Bool {

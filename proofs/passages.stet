@@ -255,9 +255,9 @@ proof fn all_are_lent(
 
 spec fn PassageIndex.is_well_placed(self, stretch: Stretch, tokens: [Token]) -> Bool {
   :reused(source) = stretch.label else return true
-  @has_passage_at(source.document, source.start, tokens, stretch)
+  @has_passage_at(source.document, source.start, tokens, stretch.start, stretch.end)
     and every from in 0..source.start {
-      not @has_passage_at(source.document, from, tokens, stretch)
+      not @has_passage_at(source.document, from, tokens, stretch.start, stretch.end)
     }
 }
 
@@ -290,7 +290,7 @@ proof fn place_is_right<Token: Key + Copy + Owned>(
 
     same_places(index, tokens, marks, blanked, place.document, shift)
     prove every from in 0..place.at {
-      not index.has_passage_at(place.document, from, tokens, stretch)
+      not index.has_passage_at(place.document, from, tokens, stretch.start, stretch.end)
     } by {
       same_places(index, tokens, marks, blanked, place.document, from - segment.start)
     }

@@ -35,7 +35,7 @@ fn Model.verdicts(self, query: [u8]) -> List<Verdict> {
 }
 
 // Returns the first place where a document has query[start..end] as part of a long enough run with
-// no boilerplate.
+// no boilerplate, or none if no place counts.
 fn Model.first_place(
   self,
   number: Int,
@@ -43,7 +43,7 @@ fn Model.first_place(
   verdicts: [Verdict],
   start: Int,
   end: Int,
-) -> Int {
+) -> Int? {
   source = @documents[number].tokens
   for from in 0..source.size {
     is_shared = List.filled_by(query.size, at => {
@@ -55,29 +55,20 @@ fn Model.first_place(
     if run_end >= end and run_end - run_start >= @length { return from }
   }
 
-  panic("the document doesn't have that passage")
+  none
 }
 
-// Returns where each stretch starts. A reused one follows its first token's first place as far as
-// it can, and then takes in the stretches before it for as long as that place has them whole.
+// Returns where each stretch starts. One ends where the verdict changes, or where no place in its
+// source has it with the next token too.
 fn Model.cuts(self, query: [u8], verdicts: [Verdict]) -> List<Int> {
-  var cuts = List<Int>(), end = 0
-  while end < query.size {
-    var start = end, fits = verdicts.map(verdict => verdict == verdicts[start])
-    if verdicts[start] is :reused_from(number) {
-      shift = @first_place(number, query, verdicts, start, start + 1) - start
-      for at, token in query {
-        if @documents[number].tokens.get(at + shift) != token { fits[at] = false }
-      }
+  var cuts = List<Int>()
+  for at, verdict in verdicts {
+    goes_on = cuts.last() is some(start) and verdicts[start] == verdict and match verdict {
+      :reused_from(number) => @first_place(number, query, verdicts, start, at + 1) is not none
+      else => true
     }
 
-    while end < query.size and fits[end] { end += 1 }
-    while cuts.last() is some(cut) and not fits[cut..start].has(false) {
-      cuts.pop()
-      start = cut
-    }
-
-    cuts.push(start)
+    if not goes_on { cuts.push(at) }
   }
 
   cuts
@@ -204,4 +195,17 @@ test "documents that borrow from each other agree with the model, for any fragme
 
   query = collage(edit rng, edit texts, alphabet)
   expect one.search(query) == other.search(query)
+}
+
+test "a passage that's copied whole is one stretch, however its source repeats itself" (seed: u32) {
+  var rng = random.new(seed), texts = List<List<u8>>()
+  alphabet = rng.between(1, 4)
+  for _ in 0..4 { _ = collage(edit rng, edit texts, alphabet) }
+
+  source = texts.join([])
+  length = rng.between(1, 8)
+  var pair = Pair.new(length, rng.between(1, length))
+  pair.add(2000, source)
+  passage = source[rng.below(source.size + 1)..].first_items(rng.between(length, 60))
+  if passage.size >= length { expect pair.search(passage).size == 1 }
 }

@@ -3,6 +3,7 @@
 
 part proofs/archive
 
+import ./copies
 import ./postings { Place, Postings }
 import ./runs { lends, lends_at, occurs_at, shares, shares_at }
 import ./winnow { Fingerprint, Scheme, Span }
@@ -42,19 +43,28 @@ pub fn Archive.add(edit self, day: Int, take tokens: List<u32>) -> u32 {
   claim @documents == old @documents + [Document { day, tokens: old tokens }]
 
   document = u32(@documents.size)
-  post(edit @postings, @scheme, document, tokens)
+  prints = @scheme.fingerprints(tokens)
+  recurring = copies.recurring_hashes(prints)
+  post(edit @postings, @scheme, document, tokens, prints, recurring)
   @documents.push(Document { day, tokens })
   document
 }
 
-fn post(edit postings: Postings, scheme: Scheme, document: u32, tokens: [u32]) {
+fn post(
+  edit postings: Postings,
+  scheme: Scheme,
+  document: u32,
+  tokens: [u32],
+  prints: [Fingerprint],
+  recurring: Set<u32>,
+) {
   require tokens.size <= max_tokens
+  proved require scheme.are_prints_of(prints, tokens)
   claim is_indexed(scheme, postings, document, tokens)
   claim only_gained(old postings, postings, document, tokens.size)
 
-  // Credit goes to the first place in a document, so a span that comes again needn't be stored.
+  // A search only asks for a window's first place, so a span that comes again needn't be stored.
   var seen = Set<Span>()
-  prints = scheme.fingerprints(tokens)
   for done, print in prints {
     invariant every span in seen {
       any i in 0..done { prints[i].span_in(tokens) == span }
@@ -62,7 +72,7 @@ fn post(edit postings: Postings, scheme: Scheme, document: u32, tokens: [u32]) {
 
     invariant every i in 0..done { is_span_posted(postings, document, tokens, prints[i]) }
 
-    if not seen.add(print.span_in(tokens)) { continue }
+    if recurring.has(print.hash) and not seen.add(print.span_in(tokens)) { continue }
     place = Place { document, at: u32(print.at) }
     postings.add(print.hash, place)
   }

@@ -66,3 +66,16 @@ pub spec fn is_boilerplate<Token: Exact + Equal>(
 ) -> Bool {
   any declared in declarations { lends(declared, query, at, min(declared.size, length)) }
 }
+
+// Whether a source has the same `size` tokens at both places.
+pub spec fn are_equal(source: [u32], a: Int, b: Int, size: Int) -> Bool {
+  0 <= min(a, b)
+    and 0 <= size <= source.size - max(a, b)
+    and every i in a..a + size { source[i] == source[i + b - a] }
+}
+
+// Whether no earlier place has the `size` tokens that start at `at`.
+pub spec fn is_first_copy(source: [u32], at: Int, size: Int) -> Bool {
+  0 <= at <= at + size <= source.size
+    and every from in 0..at { not are_equal(source, from, at, size) }
+}

@@ -7,6 +7,7 @@
 part proofs/winnow
 
 import splitmix
+import ./runs { are_equal }
 
 // Any odd number with well-mixed bits would do.
 const multiplier: u64 = 0x9e37_79b9_7f4a_7c15
@@ -35,12 +36,7 @@ pub fn Scheme.width(self) -> Int { @window_length - @fragment_length + 1 }
 // same fragment, and then they share one.
 pub fn Scheme.fingerprints(self, tokens: [u32]) -> List<Fingerprint> {
   claim every print in result { print.start <= print.at < print.end <= tokens.size }
-  claim every print in result { @is_right(print, tokens) }
-  claim every j in 0..result.size {
-    every i in 0..j { result[i].start < result[j].start }
-  }
-
-  claim every window in 0..=tokens.size - @window_length { @is_covered(window, result) }
+  claim @are_prints_of(result, tokens)
 
   if tokens.size < @window_length { return [] }
 
@@ -64,6 +60,19 @@ pub fn Scheme.fingerprints(self, tokens: [u32]) -> List<Fingerprint> {
   }
 
   found
+}
+
+// Returns a hash of each whole window.
+pub fn Scheme.window_hashes(self, tokens: [u32]) -> List<u32> {
+  require @window_length <= tokens.size
+  claim result.size == tokens.size - @window_length + 1
+  claim every a in 0..result.size {
+    every b in 0..result.size {
+      if are_equal(tokens, a, b, @window_length) { result[a] == result[b] }
+    }
+  }
+
+  Scheme { ..self, fragment_length: @window_length }.fragment_hashes(tokens)
 }
 
 // Returns the position of the smallest hash in start..end, or of the last one if there's a tie.
@@ -146,4 +155,12 @@ pub spec fn Scheme.is_covered(self, window: Int, prints: [Fingerprint]) -> Bool 
   any print in prints {
     print.start <= window and window + @window_length <= print.end
   }
+}
+
+pub spec fn Scheme.are_prints_of(self, prints: [Fingerprint], tokens: [u32]) -> Bool {
+  (every print in prints { @is_right(print, tokens) })
+    and (every j in 0..prints.size {
+      every i in 0..j { prints[i].start < prints[j].start }
+    })
+    and every window in 0..=tokens.size - @window_length { @is_covered(window, prints) }
 }

@@ -4,8 +4,11 @@
 part proofs/archive
 
 import ./copies
+import ./forks { Forks }
 import ./postings { Place, Postings }
-import ./runs { lends, lends_at, occurs_at, shares, shares_at }
+import ./runs {
+  goes_on, is_first_copy, is_first_to_go_on, lends, lends_at, occurs_at, shares, shares_at,
+}
 import ./winnow { Fingerprint, Scheme, Span }
 
 // A Place has room for this many documents, and this many tokens in each.
@@ -19,6 +22,7 @@ pub type Archive {
   pub readonly scheme: Scheme,
   pub readonly documents: List<Document>,
   postings: Postings,
+  forks: List<Forks>,
 }
   claim @documents.size <= max_documents
     and every document in @documents { document.tokens.size <= max_tokens }
@@ -29,10 +33,14 @@ pub type Archive {
     is_indexed(@scheme, @postings, number, document.tokens)
   }
 
+  claim @forks.size == @documents.size and every number, document in @documents {
+    @forks[number].are_complete(document.tokens, @scheme.window_length, document.tokens.size)
+  }
+
 pub fn Archive.new(scheme: Scheme) -> Archive {
   claim result.scheme == scheme and result.documents.is_empty()
 
-  Archive { scheme, documents: [], postings: Postings.new() }
+  Archive { scheme, documents: [], postings: Postings.new(), forks: [] }
 }
 
 // Adds a document, and returns its number.
@@ -46,6 +54,7 @@ pub fn Archive.add(edit self, day: Int, take tokens: List<u32>) -> u32 {
   prints = @scheme.fingerprints(tokens)
   recurring = copies.recurring_hashes(prints)
   post(edit @postings, @scheme, document, tokens, prints, recurring)
+  @forks.push(forks_in(@scheme, tokens, prints, recurring))
   @documents.push(Document { day, tokens })
   document
 }
@@ -76,6 +85,32 @@ fn post(
     place = Place { document, at: u32(print.at) }
     postings.add(print.hash, place)
   }
+}
+
+fn forks_in(scheme: Scheme, tokens: [u32], prints: [Fingerprint], recurring: Set<u32>) -> Forks {
+  proved require tokens.size <= max_tokens and scheme.are_prints_of(prints, tokens)
+  proved require copies.has_recurring(recurring, prints)
+  claim result.are_complete(tokens, scheme.window_length, tokens.size)
+
+  if tokens.size <= scheme.window_length or recurring.is_empty() { return Forks.empty() }
+  Forks.of(tokens, scheme.window_length, copies.first_copies(scheme, tokens, prints, recurring))
+}
+
+// Given a document's first place for `size` tokens that fill a window, returns its first place for
+// those and then the token, or none if it has no such place.
+pub fn Archive.follow(self, place: Place, size: Int, token: u32) -> Place? {
+  proved require place.document < @documents.size and size >= @scheme.window_length
+  spec source = @documents[place.document].tokens
+
+  proved require is_first_copy(source, place.at, size)
+  claim if result is some(next) {
+    next.document == place.document and is_first_to_go_on(source, next.at, place.at, size, token)
+  } else {
+    every from in 0..source.size { not goes_on(source, from, place.at, size, token) }
+  }
+
+  at = try @forks[place.document].follow(@documents[place.document].tokens, place.at, size, token)
+  Place { ..place, at }
 }
 
 // Returns, for each token of the query, the earliest place that holds it as part of a whole shared

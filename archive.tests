@@ -52,3 +52,13 @@ test "a document that repeats itself is stored under few fingerprints" {
   _ = archive.add(0, List.filled(1000, u32(7)))
   expect archive.postings.size == 1
 }
+
+test "a run is followed to a later place in its own document" {
+  var archive = Archive.new(Scheme { fragment_length: 1, window_length: 2 })
+  _ = archive.add(0, [1, 2, 5])
+  _ = archive.add(0, [1, 2, 3, 1, 2, 4])
+  first = Place { document: 1, at: 0 }
+  expect archive.follow(first, 2, 3) == first
+  expect archive.follow(first, 2, 4) == Place { document: 1, at: 3 }
+  expect archive.follow(first, 2, 5) is none
+}

@@ -79,3 +79,12 @@ pub spec fn is_first_copy(source: [u32], at: Int, size: Int) -> Bool {
   0 <= at <= at + size <= source.size
     and every from in 0..at { not are_equal(source, from, at, size) }
 }
+
+// Whether `from` has the `size` tokens that start at `at`, and then the token.
+pub spec fn goes_on(source: [u32], from: Int, at: Int, size: Int, token: u32) -> Bool {
+  are_equal(source, from, at, size) and source.get(from + size) == token
+}
+
+pub spec fn is_first_to_go_on(source: [u32], from: Int, at: Int, size: Int, token: u32) -> Bool {
+  goes_on(source, from, at, size, token) and is_first_copy(source, from, size + 1)
+}

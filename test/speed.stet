@@ -1,12 +1,14 @@
 // Checks that a search's time grows no faster than the text that's involved.
 //
-// Adding a text reads each token once, so that's the yardstick, on a fast machine or a slow one.
+// Adding a text reads each token a few times, so that's the yardstick, on a fast machine or a slow
+// one. It does more for a text that repeats itself, so it's held to a yardstick of its own.
 
 import passages { PassageIndex }
 import random
 import time { Date }
 
 // The searches may take this many times as long as it took to add everything, with the queries too.
+// And neither may take more than this many times as long as adding as many varied words.
 const max_ratio = 20
 
 data Trial {
@@ -53,10 +55,23 @@ fn is_fast_enough(trial: Trial) -> Bool {
     Console.print(
       "{trial.title}: add {adding.ms()} ms, search {searching.ms()} ms, " + "{stretches} stretches"
     )
-    if searching <= adding * max_ratio { return true }
+    plain = time_to_add_words(trial)
+    if searching <= min(adding, plain) * max_ratio and adding <= plain * max_ratio { return true }
   }
 
   false
+}
+
+fn time_to_add_words(trial: Trial) -> Duration {
+  var rng = random.new(1)
+  var index = PassageIndex<Int>.new(trial.guaranteed_length, trial.fragment_length)
+  texts = (trial.documents + trial.declarations + trial.queries).map(
+    tokens => drawn_tokens(edit rng, tokens.size, 50_000)
+  )
+
+  start = Clock.monotonic()
+  for tokens in texts { index.add("", date_of(0), tokens) }
+  Clock.monotonic() - start
 }
 
 // Each document is older than the one before it, so every hit is better than the last.
@@ -104,7 +119,7 @@ fn drawn_tokens(edit rng: random.Rng, size: Size, variety: Int) -> List<Int> {
 
 // These are too slow if each cut or each search reads the whole source.
 fn long_source_trials() -> List<Trial> {
-  [dropped_words(), coin_flips(), sparse_rows(), zeros(), short_searches()]
+  [dropped_words(), coin_flips(), sparse_rows(), zeros(), long_repeat(), short_searches()]
 }
 
 fn against_one(title: Str, source: [Int], take queries: List<List<Int>>) -> Trial {
@@ -137,6 +152,13 @@ fn sparse_rows() -> Trial {
 fn zeros() -> Trial {
   source = List.filled(12, 0) + [1] + List.filled(200_000, 0)
   against_one("zeros", source, [List.filled(500_000, 0)])
+}
+
+// The source has one text twice, with a different ending each time.
+fn long_repeat() -> Trial {
+  var rng = random.new(1)
+  text = drawn_tokens(edit rng, 200_000, 50_000)
+  against_one("long repeat", text + [-1] + text + [-2], [text + [-2]])
 }
 
 // The source has each passage's halves apart before it has the passage. Each query is one of those

@@ -122,12 +122,42 @@ pub fn Archive.credits(self, query: [u32]) -> List<Place?> {
   claim @go_to_first_holders(result, query)
 
   var credits = List<Place?>.filled(query.size, none)
+  for start, holder in @holders(query) {
+    if holder is some(place) { @credit_window(edit credits, query, start, place) }
+  }
+
+  credits
+}
+
+// Offers each token of the window at `start` its place in the window's holder.
+fn Archive.credit_window(self, edit credits: [Place?], tokens: [u32], start: Size, holder: Place) {
+  proved require holder.document < @documents.size and @are_earned(credits, tokens)
+  proved require shares_at(
+    @documents[holder.document].tokens,
+    holder.at - start,
+    tokens,
+    start,
+    @scheme.window_length,
+  )
+  claim @are_earned(credits, tokens) and @are_no_later(credits, old credits)
+
+  for i in 0..@scheme.window_length {
+    @offer(edit credits[start + i], Place { ..holder, at: u32(holder.at + i) })
+  }
+}
+
+// Returns the holder of each window of the query, which is the earliest place that has it, or none
+// if no place does.
+pub fn Archive.holders(self, query: [u32]) -> List<Place?> {
+  claim @are_holders(result, query)
+
+  var holders = List<Place?>.filled(@scheme.window_count(query.size), none)
   prints = @scheme.fingerprints(query)
   by_hash = prints.group_by(print => print.hash)
   for hash, alike in by_hash {
-    invariant credits.size == query.size and @are_earned(credits, query)
+    invariant holders.size == @scheme.window_count(query.size)
     invariant every print in prints {
-      _rest.has(print.hash) or @is_settled(credits, query, print.start, print.end)
+      _rest.has(print.hash) or @is_settled(holders, query, print.start, print.end)
     }
 
     prove every print in alike { prints.has(print) and print.hash == hash }
@@ -135,26 +165,24 @@ pub fn Archive.credits(self, query: [u32]) -> List<Place?> {
       if print.hash == hash { alike.has(print) }
     }
 
-    @credit_prints(edit credits, query, hash, alike)
+    @settle_prints(edit holders, query, hash, alike)
   }
 
-  proof settled_everywhere(self, credits, query, prints)
-  proof first_places_are_in_first_holders(self, credits, query)
-  credits
+  holders
 }
 
-// Offers the query's tokens the credits that come from its fingerprints with one hash.
-fn Archive.credit_prints(
+// Fills in the holders of the windows whose fingerprints have one hash.
+fn Archive.settle_prints(
   self,
-  edit credits: [Place?],
+  edit holders: [Place?],
   query: [u32],
   hash: u32,
   prints: [Fingerprint],
 ) {
   proved require every print in prints { print.hash == hash and @scheme.is_right(print, query) }
-  proved require @are_earned(credits, query)
-  claim @are_earned(credits, query) and @are_no_later(credits, old credits)
-  claim every print in prints { @is_settled(credits, query, print.start, print.end) }
+  proved require holders.size == @scheme.window_count(query.size)
+  claim @only_settled(old holders, holders, query)
+  claim every print in prints { @is_settled(holders, query, print.start, print.end) }
 
   hits = @postings.find(hash)
 
@@ -163,11 +191,16 @@ fn Archive.credit_prints(
 
   // A stock phrase has many spans and many hits, so comparing each with each would be slow too.
   // When there are more spans than a hit has windows, it's quicker to look those windows up.
-  holders = if groups.size > @scheme.width() { @holders(hash, groups.keys(), hits) } else { none }
+  table = if groups.size > @scheme.width() {
+    @holder_table(hash, groups.keys(), hits)
+  } else {
+    none
+  }
+
   for span, repeats in groups {
-    invariant @are_earned(credits, query) and @are_no_later(credits, old credits)
+    invariant @only_settled(old holders, holders, query)
     invariant every print in prints {
-      _rest.has(print.span_in(query)) or @is_settled(credits, query, print.start, print.end)
+      _rest.has(print.span_in(query)) or @is_settled(holders, query, print.start, print.end)
     }
 
     prove every print in repeats { prints.has(print) and print.span_in(query) == span }
@@ -176,48 +209,41 @@ fn Archive.credit_prints(
     }
 
     prove @scheme.is_right(repeats[0], query)
-    found = if holders is some(known) {
-      @credits_from_holders(span.tokens, known)
+    found = if table is some(known) {
+      @holders_from_table(span.tokens, known)
     } else {
-      @credits_from_hits(span, hits)
+      @holders_from_hits(span, hits)
     }
 
-    spec before = credits
+    spec before = holders
     for done, print in repeats {
-      invariant @are_earned(credits, query) and @are_no_later(credits, before)
+      invariant @only_settled(before, holders, query)
       invariant every i in 0..done {
-        @is_settled(credits, query, repeats[i].start, repeats[i].end)
+        @is_settled(holders, query, repeats[i].start, repeats[i].end)
       }
 
-      @merge(edit credits, query, print.start, found)
+      @settle(edit holders, query, print, found)
     }
   }
 }
 
-// Offers the query's tokens the credits that were found for the span at `start`.
-fn Archive.merge(self, edit credits: [Place?], query: [u32], start: Size, found: [Place?]) {
-  proved require start + found.size <= query.size and @are_earned(credits, query)
-  proved require @are_earned(found, query[start..start + found.size])
-  proved require @are_earliest(found, query[start..start + found.size])
-  claim @are_earned(credits, query) and @are_no_later(credits, old credits)
-  claim @is_settled(credits, query, start, start + found.size)
+// Fills in the holders that were found for one fingerprint's span.
+fn Archive.settle(self, edit holders: [Place?], query: [u32], print: Fingerprint, found: [Place?]) {
+  proved require print.start <= print.end <= query.size
+    and @are_holders(found, query[print.start..print.end])
+  proved require holders.size == @scheme.window_count(query.size)
+  claim @only_settled(old holders, holders, query)
+  claim @is_settled(holders, query, print.start, print.end)
 
-  for at, credit in found {
-    // A credit only ever gives way to an earlier one.
-    invariant @are_earned(credits, query) and @are_no_later(credits, old credits)
-
-    if credit is some(place) { @offer(edit credits[start + at], place) }
-  }
-
-  proof settled_in_whole(self, credits, found, query, start)
+  for at, holder in found { holders[print.start + at] = holder }
 }
 
 // Returns the earliest place that has each window of the spans, or none if no place does.
-fn Archive.holders(self, hash: u32, spans: [Span], hits: [Place]) -> Map<[u32], Place?> {
+fn Archive.holder_table(self, hash: u32, spans: [Span], hits: [Place]) -> Map<[u32], Place?> {
   proved require every span in spans { @scheme.is_chosen(hash, span.at, span.tokens) }
   proved require every place: Place { hits.has(place) == @postings.has(hash, place) }
   claim every span in spans { @has_windows_of(result, span.tokens) }
-  claim @are_holders(result) and @are_first_holders(result)
+  claim @are_places(result) and @are_first_places(result)
 
   length = @scheme.window_length
   var holders = Map<[u32], Place?>()
@@ -238,7 +264,7 @@ fn Archive.holders(self, hash: u32, spans: [Span], hits: [Place]) -> Map<[u32], 
 
   spec wanted = holders
   for done, hit in hits {
-    invariant @are_holders(holders) and @have_improved(holders, wanted)
+    invariant @are_places(holders) and @have_improved(holders, wanted)
     invariant every i in 0..done { @has_offered(holders, hits[i]) }
 
     @offer_windows(edit holders, hit)
@@ -251,15 +277,15 @@ fn Archive.holders(self, hash: u32, spans: [Span], hits: [Place]) -> Map<[u32], 
 // Offers the place of each window that has the hit's fragment in it, if that window is in
 // `holders`.
 fn Archive.offer_windows(self, edit holders: Map<[u32], Place?>, hit: Place) {
-  proved require is_place(@documents, hit) and @are_holders(holders)
-  claim @are_holders(holders) and @have_improved(holders, old holders)
+  proved require is_place(@documents, hit) and @are_places(holders)
+  claim @are_places(holders) and @have_improved(holders, old holders)
   claim @has_offered(holders, hit)
 
   length = @scheme.window_length
   source = @documents[hit.document].tokens
   first = max(hit.at - (@scheme.width() - 1), 0)
   for start in first..min(hit.at, source.size - length) + 1 {
-    invariant @are_holders(holders) and @have_improved(holders, old holders)
+    invariant @are_places(holders) and @have_improved(holders, old holders)
     invariant every from in first..start { @holds_by(holders, hit.document, from) }
 
     if edit holders.get(source[start..start + length]) is some(holder) {
@@ -268,80 +294,51 @@ fn Archive.offer_windows(self, edit holders: Map<[u32], Place?>, hit: Place) {
   }
 }
 
-// Returns the credits that come from the windows inside one span, given the holder of each.
-fn Archive.credits_from_holders(self, tokens: [u32], holders: Map<[u32], Place?>) -> List<Place?> {
-  proved require @has_windows_of(holders, tokens)
-  proved require @are_holders(holders) and @are_first_holders(holders)
-  claim @are_earned(result, tokens)
-  claim @are_earliest(result, tokens)
+// Returns the holders of the windows inside one span, from a table that has them all.
+fn Archive.holders_from_table(self, tokens: [u32], table: Map<[u32], Place?>) -> List<Place?> {
+  proved require @has_windows_of(table, tokens)
+  proved require @are_places(table) and @are_first_places(table)
+  claim @are_holders(result, tokens)
 
-  length = @scheme.window_length
-  var credits = List<Place?>.filled(tokens.size, none)
-  for start in 0..tokens.size - length + 1 {
-    invariant @is_settled(credits, tokens, 0, start + length - 1)
-
-    holder = holders[tokens[start..start + length]] else continue
-    @credit_window(edit credits, tokens, start, holder)
-  }
-
-  credits
+  List.filled_by(@scheme.window_count(tokens.size), start => {
+    table[tokens[start..start + @scheme.window_length]]
+  })
 }
 
-// Offers each token of the window at `start` its place in the window's holder.
-fn Archive.credit_window(self, edit credits: [Place?], tokens: [u32], start: Size, holder: Place) {
-  proved require holder.document < @documents.size and @are_earned(credits, tokens)
-  proved require shares_at(
-    @documents[holder.document].tokens,
-    holder.at - start,
-    tokens,
-    start,
-    @scheme.window_length,
-  )
-  claim @are_earned(credits, tokens) and @are_no_later(credits, old credits)
-  claim @all_beat(credits, start, start + @scheme.window_length, holder.document, holder.at - start)
-
-  for i in 0..@scheme.window_length {
-    @offer(edit credits[start + i], Place { ..holder, at: u32(holder.at + i) })
-  }
-}
-
-// Returns the credits that come from the windows inside one span, by comparing it with each hit.
-fn Archive.credits_from_hits(self, span: Span, hits: [Place]) -> List<Place?> {
+// Returns the holders of the windows inside one span, by comparing it with each hit.
+fn Archive.holders_from_hits(self, span: Span, hits: [Place]) -> List<Place?> {
   proved require @scheme.is_chosen(span.hash, span.at, span.tokens)
   proved require every place: Place { hits.has(place) == @postings.has(span.hash, place) }
-  claim @are_earned(result, span.tokens)
-  claim @are_earliest(result, span.tokens)
+  claim @are_holders(result, span.tokens)
 
-  var credits = List<Place?>.filled(span.tokens.size, none)
+  var holders = List<Place?>.filled(@scheme.window_count(span.tokens.size), none)
 
-  // Once a hit holds the whole span, no later one can get any credit, so those aren't even read.
+  // Once a hit has the whole span, no later one can hold any of it, so those aren't even read.
   var whole: Place? = none
   for done, hit in hits {
-    invariant every i in 0..done { @has_counted(credits, span, hits[i]) }
+    invariant @have_windows(holders, span.tokens)
+    invariant every i in 0..done { @has_counted(holders, span, hits[i]) }
     invariant if whole is some(best) {
-      best.document < @documents.size
-        and @all_beat(credits, 0, credits.size, best.document, best.at - span.at)
+      best.document < @documents.size and @all_beat(holders, best.document, best.at - span.at)
     }
 
     if whole is some(best) and @precedes(best, hit) { continue }
-    if @credit_hit(edit credits, span, hit) { whole = hit }
+    if @offer_hit(edit holders, span, hit) { whole = hit }
   }
 
-  proof hits_are_enough(self, credits, span, hits)
-  credits
+  proof hits_are_enough(self, holders, span, hits)
+  holders
 }
 
-// Lines up the span's fragment with the hit, and credits the equal tokens around it if they fill a
-// window. Only tokens are compared, so a hit that comes from a collision credits nothing false.
-// Returns whether the hit holds the whole span.
-fn Archive.credit_hit(self, edit credits: [Place?], span: Span, hit: Place) -> Bool {
+// Lines up the span's fragment with the hit, and offers a place to each window that the equal
+// tokens around it fill. Only tokens are compared, so a hit that comes from a collision offers
+// nothing false. Returns whether the hit has the whole span.
+fn Archive.offer_hit(self, edit holders: [Place?], span: Span, hit: Place) -> Bool {
   proved require span.at < span.tokens.size and is_place(@documents, hit)
-  proved require @are_earned(credits, span.tokens)
-  claim @are_earned(credits, span.tokens) and @are_no_later(credits, old credits)
-  claim @has_counted(credits, span, hit)
-  claim if result {
-    @all_beat(credits, 0, credits.size, hit.document, hit.at - span.at)
-  }
+  proved require @have_windows(holders, span.tokens)
+  claim @have_windows(holders, span.tokens) and @are_no_later(holders, old holders)
+  claim @has_counted(holders, span, hit)
+  claim if result { @all_beat(holders, hit.document, hit.at - span.at) }
 
   source = @documents[hit.document].tokens
   before = span.tokens[..span.at].common_suffix(source[..hit.at]).size
@@ -349,8 +346,8 @@ fn Archive.credit_hit(self, edit credits: [Place?], span: Span, hit: Place) -> B
   proof longest_run(source, hit.at, span.tokens, span.at, before, after, @scheme.window_length)
   if before + after < @scheme.window_length { return false }
 
-  for i in span.at - before..span.at + after {
-    @offer(edit credits[i], Place { document: hit.document, at: u32(hit.at + i - span.at) })
+  for start in span.at - before..span.at + after - @scheme.window_length + 1 {
+    @offer(edit holders[start], Place { ..hit, at: u32(hit.at + start - span.at) })
   }
 
   before + after == span.tokens.size
@@ -393,6 +390,36 @@ pub spec fn Archive.beats(self, credit: Place?, document: Int, at: Int) -> Bool 
   credit is some(place)
     and is_no_later(@documents, place.document, document)
     and (place.document != document or place.at <= at)
+}
+
+// Whether a place, if there is one, has the window.
+pub spec fn Archive.has_window(self, holder: Place?, window: [u32]) -> Bool {
+  place = holder else return true
+  place.document < @documents.size
+    and occurs_at(@documents[place.document].tokens, place.at, window)
+}
+
+// Whether no place that has the window comes before the holder.
+pub spec fn Archive.is_first_holder(self, holder: Place?, window: [u32]) -> Bool {
+  every number, document in @documents {
+    every from in 0..document.tokens.size {
+      if occurs_at(document.tokens, from, window) { @beats(holder, number, from) }
+    }
+  }
+}
+
+// Whether holders[start] is the earliest place that has the window at query[start].
+pub spec fn Archive.is_holder(self, holders: [Place?], query: [u32], start: Int) -> Bool {
+  end = start + @scheme.window_length
+  0 <= start < holders.size
+    and end <= query.size
+    and @has_window(holders[start], query[start..end])
+    and @is_first_holder(holders[start], query[start..end])
+}
+
+pub spec fn Archive.are_holders(self, holders: [Place?], query: [u32]) -> Bool {
+  holders.size == max(query.size - @scheme.window_length + 1, 0)
+    and every start in 0..holders.size { @is_holder(holders, query, start) }
 }
 
 // Whether a place has the token query[at], as part of a window that's shared with the query.

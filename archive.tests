@@ -18,7 +18,22 @@ fn plain_credits(documents: [Document], window: Int, query: [u32]) -> List<Place
     .map(((_, number, at)) => Place { document: u32(number), at: u32(at) }))
 }
 
-test "credits agree with a search of every position, even if all hashes collide" (
+fn plain_holders(documents: [Document], window: Int, query: [u32]) -> List<Place?> {
+  List.filled_by(max(query.size - window + 1, 0), start => {
+    var all = List<(Int, Int, Int)>()
+    for number, document in documents {
+      for from in 0..=document.tokens.size - window {
+        if document.tokens[from..from + window] == query[start..start + window] {
+          all.push((document.day, number, from))
+        }
+      }
+    }
+
+    all.min().map(((_, number, at)) => Place { document: u32(number), at: u32(at) })
+  })
+}
+
+test "holders and credits agree with a search of every position, even if all hashes collide" (
   drawn: List<(Day, List<Token>)>,
   drawn_query: List<Token>,
   fragment_length: Length,
@@ -30,6 +45,7 @@ test "credits agree with a search of every position, even if all hashes collide"
   for (day, tokens) in drawn { _ = archive.add(day, tokens.map(token => u32(token))) }
 
   query = drawn_query.map(token => u32(token))
+  expect archive.holders(query) == plain_holders(archive.documents, window_length, query)
   expect archive.credits(query) == plain_credits(archive.documents, window_length, query)
 }
 

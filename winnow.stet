@@ -32,6 +32,9 @@ pub fn Fingerprint.span_in(self, tokens: [u32]) -> Span {
 // How many fragments a window has, which is also how many windows a fragment can be in.
 pub fn Scheme.width(self) -> Int { @window_length - @fragment_length + 1 }
 
+// How many windows there are in `size` tokens.
+pub fn Scheme.window_count(self, size: Size) -> Size { max(size - @window_length + 1, 0) }
+
 // Returns the fingerprints of all the windows, in order. Neighboring windows usually choose the
 // same fragment, and then they share one.
 pub fn Scheme.fingerprints(self, tokens: [u32]) -> List<Fingerprint> {

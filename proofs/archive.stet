@@ -90,24 +90,23 @@ spec fn is_indexed(scheme: Scheme, postings: Postings, document: Int, source: [u
   }
 }
 
-// What the hits of one span do to its credits.
+// What the hits of one span do to its holders.
 
-spec fn Archive.all_beat(
-  self,
-  credits: [Place?],
-  start: Int,
-  end: Int,
-  document: Int,
-  shift: Int,
-) -> Bool {
-  0 <= start
-    and end <= credits.size
-    and every at in start..end { @beats(credits[at], document, at + shift) }
+// Whether there's a holder for each window, and each that's a place has its window.
+spec fn Archive.have_windows(self, holders: [Place?], tokens: [u32]) -> Bool {
+  holders.size == max(tokens.size - @scheme.window_length + 1, 0)
+    and every start in 0..holders.size {
+      @has_window(holders[start], tokens[start..start + @scheme.window_length])
+    }
 }
 
-spec fn Archive.are_no_later(self, credits: [Place?], before: [Place?]) -> Bool {
-  credits.size == before.size and every at in 0..credits.size {
-    if before[at] is some(place) { @beats(credits[at], place.document, place.at) }
+spec fn Archive.all_beat(self, holders: [Place?], document: Int, shift: Int) -> Bool {
+  every start in 0..holders.size { @beats(holders[start], document, start + shift) }
+}
+
+spec fn Archive.are_no_later(self, holders: [Place?], before: [Place?]) -> Bool {
+  holders.size == before.size and every at in 0..holders.size {
+    if before[at] is some(place) { @beats(holders[at], place.document, place.at) }
   }
 }
 
@@ -117,9 +116,9 @@ spec fn lines_up(source: [u32], from: Int, query: [u32], at: Int, start: Int, le
     and occurs_at(source, from - (at - start), query[start..start + length])
 }
 
-// Whether each window that the hit holds is credited to that place or an earlier one.
-spec fn Archive.has_counted(self, credits: [Place?], span: Span, hit: Place) -> Bool {
-  hit.document < @documents.size and every start in 0..span.tokens.size {
+// Whether each window that the hit has is held by that place or an earlier one.
+spec fn Archive.has_counted(self, holders: [Place?], span: Span, hit: Place) -> Bool {
+  hit.document < @documents.size and every start in 0..holders.size {
     if lines_up(
       @documents[hit.document].tokens,
       hit.at,
@@ -128,7 +127,7 @@ spec fn Archive.has_counted(self, credits: [Place?], span: Span, hit: Place) -> 
       start,
       @scheme.window_length,
     ) {
-      @all_beat(credits, start, start + @scheme.window_length, hit.document, hit.at - span.at)
+      @beats(holders[start], hit.document, hit.at - span.at + start)
     }
   }
 }
@@ -159,75 +158,59 @@ proof fn longest_run(
   }
 
   claim every i in at - before..at + after { source[from + i - at] == query[i] }
-  claim if before + after >= length {
-    every i in at - before..at + after { lends_at(source, from - at, query, i, length) }
-  }
-
-  if before + after >= length {
-    prove every i in at - before..at + after { lends_at(source, from - at, query, i, length) } by {
-      start = min(i, at + after - length)
-      prove shares_at(source, from - at, query, start, length)
-    }
+  claim every start in at - before..at + after - length + 1 {
+    occurs_at(source, from + start - at, query[start..start + length])
   }
 }
 
 // The guarantee of winnowing: a shared window has the same fingerprint on both sides.
 proof fn window_is_hit(
   archive: Archive,
-  credits: [Place?],
+  holders: [Place?],
   span: Span,
   hits: [Place],
   number: Int,
-  shift: Int,
+  from: Int,
   start: Int,
 ) {
   require archive.scheme.is_chosen(span.hash, span.at, span.tokens),
     0 <= number < archive.documents.size
   require every place: Place { hits.has(place) == archive.postings.has(span.hash, place) }
-  require every hit in hits { archive.has_counted(credits, span, hit) }
-  require shares_at(
+  require every hit in hits { archive.has_counted(holders, span, hit) }
+  require 0 <= start < holders.size, start + archive.scheme.window_length <= span.tokens.size
+  require occurs_at(
     archive.documents[number].tokens,
-    shift,
-    span.tokens,
-    start,
-    archive.scheme.window_length,
+    from,
+    span.tokens[start..start + archive.scheme.window_length],
   )
-  claim archive.all_beat(credits, start, start + archive.scheme.window_length, number, shift)
+  claim archive.beats(holders[start], number, from)
 
   source = archive.documents[number].tokens
 
   // This copy of the window, or an earlier one, was posted under the span's own hash, so it's among
   // the hits.
   window = span.tokens[start..start + archive.scheme.window_length]
-  prove is_posted(
-    archive.postings,
-    number,
-    source,
-    span.hash,
-    span.at - start,
-    window,
-    start + shift,
-  )
+  prove is_posted(archive.postings, number, source, span.hash, span.at - start, window, from)
 }
 
-proof fn hits_are_enough(archive: Archive, credits: [Place?], span: Span, hits: [Place]) {
+proof fn hits_are_enough(archive: Archive, holders: [Place?], span: Span, hits: [Place]) {
   require archive.scheme.is_chosen(span.hash, span.at, span.tokens),
-    credits.size == span.tokens.size
+    archive.have_windows(holders, span.tokens)
   require every place: Place { hits.has(place) == archive.postings.has(span.hash, place) }
-  require every hit in hits { archive.has_counted(credits, span, hit) }
-  claim archive.are_earliest(credits, span.tokens)
+  require every hit in hits { archive.has_counted(holders, span, hit) }
+  claim archive.are_holders(holders, span.tokens)
 
   length = archive.scheme.window_length
-  prove every number in 0..archive.documents.size {
-    every shift in -span.tokens.size..archive.documents[number].tokens.size {
-      every start in 0..span.tokens.size {
-        if shares_at(archive.documents[number].tokens, shift, span.tokens, start, length) {
-          archive.all_beat(credits, start, start + length, number, shift)
+  prove every start in 0..holders.size {
+    every number, document in archive.documents {
+      every from in 0..document.tokens.size {
+        if occurs_at(document.tokens, from, span.tokens[start..start + length]) {
+          archive.beats(holders[start], number, from)
         }
       }
     }
   } by {
-    window_is_hit(archive, credits, span, hits, number, shift, start)
+    window_is_hit(archive, holders, span, hits, number, from, start)
   }
 }
 
@@ -239,25 +222,12 @@ spec fn Archive.has_windows_of(self, holders: Map<[u32], Place?>, tokens: [u32])
   }
 }
 
-// Whether each holder has its window.
-spec fn Archive.are_holders(self, holders: Map<[u32], Place?>) -> Bool {
-  every window, holder in holders {
-    if holder is some(place) {
-      place.document < @documents.size
-        and occurs_at(@documents[place.document].tokens, place.at, window)
-    }
-  }
+spec fn Archive.are_places(self, holders: Map<[u32], Place?>) -> Bool {
+  every window, holder in holders { @has_window(holder, window) }
 }
 
-// Whether no place that has a window comes before its holder.
-spec fn Archive.are_first_holders(self, holders: Map<[u32], Place?>) -> Bool {
-  every window, holder in holders {
-    every number, document in @documents {
-      every from in 0..document.tokens.size {
-        if occurs_at(document.tokens, from, window) { @beats(holder, number, from) }
-      }
-    }
-  }
+spec fn Archive.are_first_places(self, holders: Map<[u32], Place?>) -> Bool {
+  every window, holder in holders { @is_first_holder(holder, window) }
 }
 
 // Whether the windows are the same, and no holder is later than it was.
@@ -301,7 +271,7 @@ proof fn offers_are_enough(
 
   require every place: Place { hits.has(place) == archive.postings.has(hash, place) }
   require every hit in hits { archive.has_offered(holders, hit) }
-  claim archive.are_first_holders(holders)
+  claim archive.are_first_places(holders)
 
   prove every window, holder in holders {
     every number, document in archive.documents {
@@ -325,100 +295,16 @@ proof fn offers_are_enough(
   }
 }
 
-// How the spans' credits add up to the query's.
+// How the spans' holders add up to the query's.
 
-// Whether each shared window inside from..end is credited to its place or an earlier one.
-spec fn Archive.is_settled(self, credits: [Place?], query: [u32], from: Int, end: Int) -> Bool {
-  every number in 0..@documents.size {
-    every shift in -query.size..@documents[number].tokens.size {
-      every start in from..=end - @scheme.window_length {
-        if shares_at(@documents[number].tokens, shift, query, start, @scheme.window_length) {
-          @all_beat(credits, start, start + @scheme.window_length, number, shift)
-        }
-      }
-    }
-  }
+// Whether each window inside from..end has its holder.
+spec fn Archive.is_settled(self, holders: [Place?], query: [u32], from: Int, end: Int) -> Bool {
+  every start in from..=end - @scheme.window_length { @is_holder(holders, query, start) }
 }
 
-proof fn settled_in_whole(
-  archive: Archive,
-  credits: [Place?],
-  found: [Place?],
-  query: [u32],
-  from: Int,
-) {
-  require 0 <= from, from + found.size <= query.size, credits.size == query.size
-  require archive.are_earliest(found, query[from..from + found.size])
-  require every i in 0..found.size {
-    if found[i] is some(place) { archive.beats(credits[from + i], place.document, place.at) }
-  }
-
-  claim archive.is_settled(credits, query, from, from + found.size)
-
-  length = archive.scheme.window_length
-  end = from + found.size
-  prove every number in 0..archive.documents.size {
-    every shift in -query.size..archive.documents[number].tokens.size {
-      every start in from..=end - length {
-        if shares_at(archive.documents[number].tokens, shift, query, start, length) {
-          archive.all_beat(credits, start, start + length, number, shift)
-        }
-      }
-    }
-  } by {
-    source = archive.documents[number].tokens
-    prove shares_at(source, shift + from, query[from..end], start - from, length)
-  }
-}
-
-proof fn settled_everywhere(
-  archive: Archive,
-  credits: [Place?],
-  query: [u32],
-  prints: [Fingerprint],
-) {
-  require credits.size == query.size
-  require every start in 0..=query.size - archive.scheme.window_length {
-    archive.scheme.is_covered(start, prints)
-  }
-
-  require every print in prints { archive.is_settled(credits, query, print.start, print.end) }
-  claim archive.are_earliest(credits, query)
-}
-
-proof fn window_is_beaten(
-  archive: Archive,
-  credits: [Place?],
-  query: [u32],
-  number: Int,
-  shift: Int,
-  start: Int,
-) {
-  require archive.are_earliest(credits, query), 0 <= number < archive.documents.size
-  require shares_at(
-    archive.documents[number].tokens,
-    shift,
-    query,
-    start,
-    archive.scheme.window_length,
-  )
-  claim archive.all_beat(credits, start, start + archive.scheme.window_length, number, shift)
-}
-
-proof fn first_places_are_in_first_holders(archive: Archive, credits: [Place?], query: [u32]) {
-  require archive.are_earliest(credits, query)
-  claim archive.go_to_first_holders(credits, query)
-
-  length = archive.scheme.window_length
-  prove every number, document in archive.documents {
-    every start in 0..=query.size - length {
-      every from in 0..document.tokens.size + 1 {
-        if occurs_at(document.tokens, from, query[start..start + length]) {
-          archive.all_beat(credits, start, start + length, number, from - start)
-        }
-      }
-    }
-  } by {
-    window_is_beaten(archive, credits, query, number, from - start, start)
+// Whether each holder that changed is now right.
+spec fn Archive.only_settled(self, before: [Place?], holders: [Place?], query: [u32]) -> Bool {
+  holders.size == before.size and every start in 0..holders.size {
+    holders[start] == before[start] or @is_holder(holders, query, start)
   }
 }

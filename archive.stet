@@ -113,37 +113,26 @@ pub fn Archive.follow(self, place: Place, size: Int, token: u32) -> Place? {
   Place { ..place, at }
 }
 
-// Returns, for each token of the query, the earliest place that holds it as part of a whole shared
-// window, or none if there's no such place.
-pub fn Archive.credits(self, query: [u32]) -> List<Place?> {
-  claim result.size == query.size
-  claim @are_earned(result, query)
-  claim @are_earliest(result, query)
-  claim @go_to_first_holders(result, query)
+// Returns, for each token of the query, the earliest document that holds a window over it, or none
+// if no document does.
+pub fn Archive.credits(self, query: [u32], holders: [Place?]) -> List<u32?> {
+  proved require @are_holders(holders, query)
+  claim @are_credits(result, query)
 
-  var credits = List<Place?>.filled(query.size, none)
-  for start, holder in @holders(query) {
-    if holder is some(place) { @credit_window(edit credits, query, start, place) }
+  length = @scheme.window_length
+  var credits = List<u32?>.filled(query.size, none)
+  for start, holder in holders {
+    document = holder?.document else continue
+
+    // If the document holds the window before this one, it's been offered all but the last token.
+    is_offered = start > 0 and holders[start - 1]?.document == document
+    for at in (if is_offered { start + length - 1 } else { start })..start + length {
+      if credits[at] is some(held) and not @is_earlier(document, held) { continue }
+      credits[at] = document
+    }
   }
 
   credits
-}
-
-// Offers each token of the window at `start` its place in the window's holder.
-fn Archive.credit_window(self, edit credits: [Place?], tokens: [u32], start: Size, holder: Place) {
-  proved require holder.document < @documents.size and @are_earned(credits, tokens)
-  proved require shares_at(
-    @documents[holder.document].tokens,
-    holder.at - start,
-    tokens,
-    start,
-    @scheme.window_length,
-  )
-  claim @are_earned(credits, tokens) and @are_no_later(credits, old credits)
-
-  for i in 0..@scheme.window_length {
-    @offer(edit credits[start + i], Place { ..holder, at: u32(holder.at + i) })
-  }
 }
 
 // Returns the holder of each window of the query, which is the earliest place that has it, or none
@@ -354,22 +343,25 @@ fn Archive.offer_hit(self, edit holders: [Place?], span: Span, hit: Place) -> Bo
 }
 
 // Keeps whichever of the two places is earlier.
-fn Archive.offer(self, edit credit: Place?, place: Place) {
+fn Archive.offer(self, edit holder: Place?, place: Place) {
   proved require place.document < @documents.size
-  proved require if credit is some(held) { held.document < @documents.size }
+  proved require if holder is some(held) { held.document < @documents.size }
 
-  if credit is some(held) and not @precedes(place, held) { return }
-  credit = place
+  if holder is some(held) and not @precedes(place, held) { return }
+  holder = place
 }
 
 // Every tie is broken, so that no answer depends on the order in which hits turn up.
 fn Archive.precedes(self, a: Place, b: Place) -> Bool {
   proved require a.document < @documents.size and b.document < @documents.size
 
-  if a.document == b.document { return a.at < b.at }
-  a_day = @documents[a.document].day
-  b_day = @documents[b.document].day
-  a_day < b_day or (a_day == b_day and a.document < b.document)
+  if a.document == b.document { a.at < b.at } else { @is_earlier(a.document, b.document) }
+}
+
+fn Archive.is_earlier(self, a: u32, b: u32) -> Bool {
+  proved require a < @documents.size and b < @documents.size
+
+  @documents[a].day < @documents[b].day or (@documents[a].day == @documents[b].day and a < b)
 }
 
 // The claims are written in terms of these definitions, which are never compiled.
@@ -385,9 +377,9 @@ pub spec fn is_no_later(documents: [Document], a: Int, b: Int) -> Bool {
     and (documents[a].day < documents[b].day or (documents[a].day == documents[b].day and a <= b))
 }
 
-// Whether a credit goes to an earlier document, or to the given one at `at` or before it.
-pub spec fn Archive.beats(self, credit: Place?, document: Int, at: Int) -> Bool {
-  credit is some(place)
+// Whether a holder is in an earlier document, or in the given one at `at` or before it.
+pub spec fn Archive.beats(self, holder: Place?, document: Int, at: Int) -> Bool {
+  holder is some(place)
     and is_no_later(@documents, place.document, document)
     and (place.document != document or place.at <= at)
 }
@@ -422,40 +414,21 @@ pub spec fn Archive.are_holders(self, holders: [Place?], query: [u32]) -> Bool {
     and every start in 0..holders.size { @is_holder(holders, query, start) }
 }
 
-// Whether a place has the token query[at], as part of a window that's shared with the query.
-pub spec fn Archive.is_earned(self, place: Place, query: [u32], at: Int) -> Bool {
-  0 <= at < query.size
-    and is_place(@documents, place)
-    and @documents[place.document].tokens[place.at] == query[at]
-    and lends_at(@documents[place.document].tokens, place.at - at, query, at, @scheme.window_length)
-}
-
-pub spec fn Archive.are_earned(self, credits: [Place?], query: [u32]) -> Bool {
-  credits.size == query.size and every at in 0..credits.size {
-    if credits[at] is some(place) { @is_earned(place, query, at) }
-  }
-}
-
-// Whether each token that a place shares a window over is credited to it or to an earlier one.
-pub spec fn Archive.are_earliest(self, credits: [Place?], query: [u32]) -> Bool {
-  credits.size == query.size and every number in 0..@documents.size {
-    every shift in -query.size..@documents[number].tokens.size {
+// Whether each token is credited to the earliest document that shares a window over it, if any
+// does.
+pub spec fn Archive.are_credits(self, credits: [u32?], query: [u32]) -> Bool {
+  credits.size == query.size
+    and (every at in 0..query.size {
+      if credits[at] is some(number) {
+        number < @documents.size
+          and lends(@documents[number].tokens, query, at, @scheme.window_length)
+      }
+    })
+    and every number in 0..@documents.size {
       every at in 0..query.size {
-        if lends_at(@documents[number].tokens, shift, query, at, @scheme.window_length) {
-          @beats(credits[at], number, at + shift)
+        if lends(@documents[number].tokens, query, at, @scheme.window_length) {
+          credits[at] is some(first) and is_no_later(@documents, first, number)
         }
       }
     }
-  }
-}
-
-// The same of whole documents.
-pub spec fn Archive.go_to_first_holders(self, credits: [Place?], query: [u32]) -> Bool {
-  credits.size == query.size and every number in 0..@documents.size {
-    every at in 0..query.size {
-      if lends(@documents[number].tokens, query, at, @scheme.window_length) {
-        credits[at] is some(place) and is_no_later(@documents, place.document, number)
-      }
-    }
-  }
 }

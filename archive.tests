@@ -3,19 +3,18 @@ type Day = Int where 0 <= it < 3
 type Length = Int where 1 <= it <= 4
 
 // Compares every window of the query with every window of every document, with no hashes.
-fn plain_credits(documents: [Document], window: Int, query: [u32]) -> List<Place?> {
-  var holders = List.filled(query.size, List<(Int, Int, Int)>())
+fn plain_credits(documents: [Document], window: Int, query: [u32]) -> List<u32?> {
+  var holders = List.filled(query.size, List<(Int, Int)>())
   for number, document in documents {
     for from in 0..=document.tokens.size - window {
       for start in 0..=query.size - window {
         if document.tokens[from..from + window] != query[start..start + window] { continue }
-        for i in 0..window { holders[start + i].push((document.day, number, from + i)) }
+        for i in 0..window { holders[start + i].push((document.day, number)) }
       }
     }
   }
 
-  holders.map(all => all.min()
-    .map(((_, number, at)) => Place { document: u32(number), at: u32(at) }))
+  holders.map(all => all.min().map(((_, number)) => u32(number)))
 }
 
 fn plain_holders(documents: [Document], window: Int, query: [u32]) -> List<Place?> {
@@ -45,22 +44,28 @@ test "holders and credits agree with a search of every position, even if all has
   for (day, tokens) in drawn { _ = archive.add(day, tokens.map(token => u32(token))) }
 
   query = drawn_query.map(token => u32(token))
-  expect archive.holders(query) == plain_holders(archive.documents, window_length, query)
-  expect archive.credits(query) == plain_credits(archive.documents, window_length, query)
+  holders = archive.holders(query)
+  expect holders == plain_holders(archive.documents, window_length, query)
+  expect archive.credits(query, holders) == plain_credits(archive.documents, window_length, query)
+}
+
+fn credits_of(archive: Archive, query: [u32]) -> List<u32?> {
+  archive.credits(query, archive.holders(query))
 }
 
 test "a whole window is credited, and one token less isn't" {
   var archive = Archive.new(Scheme { fragment_length: 2, window_length: 4 })
   _ = archive.add(0, [1, 2, 3, 4, 5, 6])
-  expect archive.credits([9, 2, 3, 4, 5]).map(credit => credit?.at) == [none, 1, 2, 3, 4]
-  expect archive.credits([9, 2, 3, 4, 9]).all(credit => credit is none)
+  expect archive.holders([9, 2, 3, 4, 5]).map(holder => holder?.at) == [none, 1]
+  expect credits_of(archive, [9, 2, 3, 4, 5]) == [none, 0, 0, 0, 0]
+  expect credits_of(archive, [9, 2, 3, 4, 9]).all(credit => credit is none)
 }
 
 test "a run can't pass from the end of one document into the next" {
   var archive = Archive.new(Scheme { fragment_length: 1, window_length: 4 })
   _ = archive.add(0, [1, 2, 3, 4])
   _ = archive.add(0, [5, 6, 7, 8])
-  expect archive.credits([3, 4, 5, 6]).all(credit => credit is none)
+  expect credits_of(archive, [3, 4, 5, 6]).all(credit => credit is none)
 }
 
 test "a document that repeats itself is stored under few fingerprints" {

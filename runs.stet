@@ -57,6 +57,19 @@ pub spec fn lends_at<Token: Exact + Equal>(
   }
 }
 
+// Whether the place `from` counts for query[start..end], which is when it lends each of those
+// tokens.
+pub spec fn counts_for(
+  source: [u32],
+  from: Int,
+  query: [u32],
+  start: Int,
+  end: Int,
+  length: Int,
+) -> Bool {
+  every at in start..end { lends_at(source, from - start, query, at, length) }
+}
+
 // Whether query[at] is inside a whole declaration, or inside `length` tokens in a row from one.
 pub spec fn is_boilerplate<Token: Exact + Equal>(
   declarations: [[Token]],
@@ -66,6 +79,8 @@ pub spec fn is_boilerplate<Token: Exact + Equal>(
 ) -> Bool {
   any declared in declarations { lends(declared, query, at, min(declared.size, length)) }
 }
+
+// The rest compare a source with itself.
 
 // Whether a source has the same `size` tokens at both places.
 pub spec fn are_equal(source: [u32], a: Int, b: Int, size: Int) -> Bool {

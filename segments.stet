@@ -1,55 +1,39 @@
 // Turns the credits of single tokens into segments that cover a query.
 
-import ./archive { Document, is_place }
+import ./archive { Archive }
 import ./postings { Place }
-import ./runs { occurs_at }
+import ./runs { counts_for, occurs_at }
 
 // A reused segment is equal to the tokens that start at its place.
 pub type Kind = original | boilerplate | reused(Place)
 pub data Segment { start: Size, end: Size, kind: Kind }
 
-// `marks` says which tokens are boilerplate, and those have no credit.
+// Going from the left, makes each segment as long as it can be. `marks` says which tokens are
+// boilerplate, and those have no credit.
 pub fn divide(
-  documents: [Document],
+  archive: Archive,
   query: [u32],
   marks: [Bool],
-  credits: [Place?],
+  holders: [Place?],
+  credits: [u32?],
 ) -> List<Segment> {
   require marks.size == query.size, credits.size == query.size
-  proved require every at in 0..query.size {
-    if credits[at] is some(place) {
-      is_place(documents, place) and documents[place.document].tokens[place.at] == query[at]
-    }
-  }
-
+  proved require archive.are_holders(holders, query) and archive.are_credits(credits, query)
   claim are_consecutive(result, query.size)
-  claim every segment in result { is_faithful(segment, documents, query, marks, credits) }
-  claim none_can_join(result, documents, query)
+  claim every segment in result { is_faithful(segment, archive, query, marks, credits) }
 
   var segments = List<Segment>(), start: Size = 0
   while start < query.size {
     decreases query.size - start
 
     // The segments so far are a right answer for query[..start].
-    invariant are_consecutive(segments, start) and none_can_join(segments, documents, query)
-    invariant every done in segments { is_faithful(done, documents, query, marks, credits) }
+    invariant are_consecutive(segments, start)
+    invariant every done in segments { is_faithful(done, archive, query, marks, credits) }
 
-    var segment = if credits[start] is some(place) {
-      reused_segment(documents[place.document].tokens, query, credits, start, place)
+    segment = if credits[start] is some(document) {
+      reused_segment(archive, query, holders, credits, start, document)
     } else {
       uncredited_segment(marks, credits, start)
-    }
-
-    // A passage may open with words that its source has used before, and those were credited to the
-    // first use. Now that the rest has been found, they can join it.
-    while segments.last() is some(last) and joined(documents, query, last, segment) is some(both) {
-      invariant are_consecutive(segments, segment.start)
-      invariant every done in segments { is_faithful(done, documents, query, marks, credits) }
-      invariant is_faithful(segment, documents, query, marks, credits)
-      invariant none_can_join(segments, documents, query)
-
-      segments.pop()
-      segment = both
     }
 
     segments.push(segment)
@@ -59,7 +43,7 @@ pub fn divide(
   segments
 }
 
-fn uncredited_segment(marks: [Bool], credits: [Place?], start: Size) -> Segment {
+fn uncredited_segment(marks: [Bool], credits: [u32?], start: Size) -> Segment {
   require start < marks.size, credits.size == marks.size
   proved require credits[start] is none
   claim start == result.start < result.end <= marks.size
@@ -72,60 +56,58 @@ fn uncredited_segment(marks: [Bool], credits: [Place?], start: Size) -> Segment 
   Segment { start, end, kind: if marks[start] { :boilerplate } else { :original } }
 }
 
-// A later token may be credited to another place in the same source, if that repeats itself. It
-// stays in this segment for as long as the first place goes on matching.
 fn reused_segment(
-  source: [u32],
+  archive: Archive,
   query: [u32],
-  credits: [Place?],
+  holders: [Place?],
+  credits: [u32?],
   start: Size,
-  place: Place,
+  document: u32,
 ) -> Segment {
-  require start < query.size, credits.size == query.size
-  proved require credits[start] == place and source.get(place.at) == query[start]
-  claim start == result.start < result.end <= query.size and result.kind == :reused(place)
-  claim occurs_at(source, place.at, query[start..result.end])
-  claim every at in start..result.end { credits[at]?.document == place.document }
+  proved require archive.are_holders(holders, query) and archive.are_credits(credits, query)
+  proved require start < query.size and credits[start] == document
+  claim start == result.start < result.end <= query.size
+  claim every at in start..result.end { credits[at] == document }
+  claim result.kind is :reused(place)
+    and place.document == document
+    and is_first_place(archive, place, query, start, result.end)
   claim result.end == query.size
-    or credits[result.end]?.document != place.document
-    or source.get(place.at + result.end - start) != query[result.end]
+    or credits[result.end] != document
+    or has_no_place(archive, document, query, start, result.end + 1)
 
+  // Until the segment fills a window, a place only counts if it has a window around all of it. Of
+  // the source's windows over the first token, the last one reaches furthest.
+  length = archive.scheme.window_length
+  last = holders.first_items(start + 1).find_last_where(holder => holder?.document == document)
+    else never
   var end = start + 1
-  while end < query.size
-      and credits[end]?.document == place.document
-      and source.get(place.at + end - start) == query[end] {
+  while end < last + length and credits[end] == document { end += 1 }
+
+  // From there on, any place that has its tokens counts.
+  var place = first_place(holders, length, start, end, last)
+  while end - start >= length
+      and end < query.size
+      and credits[end] == document
+      and archive.follow(place, end - start, query[end]) is some(next) {
+    place = next
     end += 1
   }
 
   Segment { start, end, kind: :reused(place) }
 }
 
-// Returns one segment for two neighbors, if the first one's tokens also come just before the second
-// one's place.
-fn joined(documents: [Document], query: [u32], first: Segment, second: Segment) -> Segment? {
-  proved require first.start < first.end and first.end == second.start < second.end <= query.size
-  proved require is_equal_to_source(second, documents, query)
-  claim (result is not none) == can_join(first, second, documents, query)
-  claim if result is some(both) { both.start == first.start and both.end == second.end }
-  claim if result is some(both) {
-    is_equal_to_source(both, documents, query)
-      and both.kind is :reused(place)
-      and first.kind is :reused(a)
-      and a.document == place.document
-      and second.kind is :reused(b)
-      and b.document == place.document
-      and b.at - second.start == place.at - first.start
+// Returns the first place that a window around start..end gives it, in the document that holds the
+// window at `last`. That's the last of those windows.
+fn first_place(holders: [Place?], length: Int, start: Size, end: Size, last: Size) -> Place {
+  source = holders[last] else never
+  var at = source.at + start - last
+  for window in max(end - length, 0)..last {
+    if holders[window] is some(holder) and holder.document == source.document {
+      at = min(at, holder.at + start - window)
+    }
   }
 
-  :reused(first_place) = first.kind else return none
-  :reused(place) = second.kind else return none
-  if first_place.document != place.document { return none }
-
-  opening = query[first.start..first.end]
-  if not documents[place.document].tokens[..place.at].ends_with(opening) { return none }
-
-  kind = Kind.reused(Place { ..place, at: u32(place.at - opening.size) })
-  Segment { start: first.start, end: second.end, kind }
+  Place { ..source, at: u32(at) }
 }
 
 // The claims are written in terms of these definitions, which are never compiled.
@@ -137,72 +119,74 @@ pub spec fn are_consecutive(segments: [Segment], end: Int) -> Bool {
   }
 }
 
-pub spec fn is_equal_to_source(segment: Segment, documents: [Document], query: [u32]) -> Bool {
-  :reused(place) = segment.kind else return true
-  segment.start <= segment.end <= query.size
-    and place.document < documents.size
-    and occurs_at(documents[place.document].tokens, place.at, query[segment.start..segment.end])
+// Whether the place is the first in its document that counts for query[start..end].
+pub spec fn is_first_place(
+  archive: Archive,
+  place: Place,
+  query: [u32],
+  start: Int,
+  end: Int,
+) -> Bool {
+  if place.document >= archive.documents.size { return false }
+
+  source = archive.documents[place.document].tokens
+  length = archive.scheme.window_length
+  counts_for(source, place.at, query, start, end, length)
+    and every from in 0..place.at { not counts_for(source, from, query, start, end, length) }
 }
 
-// Whether some token of a reused segment was credited to the very place that the segment gives it.
-pub spec fn is_anchored(segment: Segment, credits: [Place?]) -> Bool {
-  :reused(place) = segment.kind else return true
-  segment.end <= credits.size and any at in segment.start..segment.end {
-    credits[at] is some(credit) and credit.at - at == place.at - segment.start
+// Whether no place in the document counts for query[start..end].
+pub spec fn has_no_place(
+  archive: Archive,
+  document: Int,
+  query: [u32],
+  start: Int,
+  end: Int,
+) -> Bool {
+  if not 0 <= document < archive.documents.size { return false }
+
+  source = archive.documents[document].tokens
+  every from in 0..source.size {
+    not counts_for(source, from, query, start, end, archive.scheme.window_length)
   }
 }
 
-pub spec fn agrees(kind: Kind, mark: Bool, credit: Place?) -> Bool {
+pub spec fn agrees(kind: Kind, mark: Bool, credit: u32?) -> Bool {
   match kind {
     :original => credit is none and not mark
     :boilerplate => credit is none and mark
-    :reused(place) => credit?.document == place.document
+    :reused(place) => credit == place.document
   }
 }
 
 // Whether the token after a segment couldn't be part of it.
 pub spec fn is_finished(
   segment: Segment,
-  documents: [Document],
+  archive: Archive,
   query: [u32],
   marks: [Bool],
-  credits: [Place?],
+  credits: [u32?],
 ) -> Bool {
   end = segment.end
   end >= min(query.size, min(marks.size, credits.size))
     or not agrees(segment.kind, marks[end], credits[end])
     or (segment.kind is :reused(place)
-      and place.document < documents.size
-      and documents[place.document].tokens.get(place.at + end - segment.start) != query[end])
-}
-
-// Whether two segments have one source, which has the first one just before the second one's place.
-pub spec fn can_join(first: Segment, second: Segment, documents: [Document], query: [u32]) -> Bool {
-  first.kind is :reused(a)
-    and second.kind is :reused(b)
-    and a.document == b.document < documents.size
-    and first.start <= first.end <= query.size
-    and occurs_at(
-      documents[b.document].tokens,
-      b.at - (first.end - first.start),
-      query[first.start..first.end],
-    )
-}
-
-pub spec fn none_can_join(segments: [Segment], documents: [Document], query: [u32]) -> Bool {
-  every i in 1..segments.size { not can_join(segments[i - 1], segments[i], documents, query) }
+      and has_no_place(archive, place.document, query, segment.start, end + 1))
 }
 
 pub spec fn is_faithful(
   segment: Segment,
-  documents: [Document],
+  archive: Archive,
   query: [u32],
   marks: [Bool],
-  credits: [Place?],
+  credits: [u32?],
 ) -> Bool {
   segment.start < segment.end <= min(marks.size, credits.size)
-    and is_equal_to_source(segment, documents, query)
-    and is_anchored(segment, credits)
-    and is_finished(segment, documents, query, marks, credits)
+    and (if segment.kind is :reused(place) {
+      is_first_place(archive, place, query, segment.start, segment.end)
+    } else {
+      true
+    })
+    and is_finished(segment, archive, query, marks, credits)
     and every at in segment.start..segment.end { agrees(segment.kind, marks[at], credits[at]) }
 }

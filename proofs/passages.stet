@@ -147,14 +147,13 @@ proof fn stretch_is_right<Token: Key + Copy + Owned>(
   tokens: [Token],
   marks: [Bool],
   blanked: [u32],
-  credits: [Place?],
+  credits: [u32?],
   segment: Segment,
   stretch: Stretch,
 ) {
   require index.is_mirrored(blanked, tokens, marks)
-  require index.archive.are_earned(credits, blanked),
-    index.archive.go_to_first_holders(credits, blanked)
-  require segments.is_faithful(segment, index.archive.documents, blanked, marks, credits)
+  require index.archive.are_credits(credits, blanked)
+  require segments.is_faithful(segment, index.archive, blanked, marks, credits)
   require index.stands_for(stretch, segment)
   claim index.is_right(stretch, tokens)
 
@@ -171,9 +170,8 @@ proof fn stretch_is_right<Token: Key + Copy + Owned>(
 
   // This step and the next make the search much shorter.
   prove every at in 0..tokens.size {
-    if credits[at] is some(place) {
-      not marks[at]
-        and lends(documents[place.document].tokens, blanked, at, index.guaranteed_length())
+    if credits[at] is some(number) {
+      not marks[at] and lends(documents[number].tokens, blanked, at, index.guaranteed_length())
     }
   }
 
@@ -226,33 +224,6 @@ proof fn same_places<Token: Key + Copy + Owned>(
   )
 }
 
-// If a run is equal to the source and one of its tokens is in a shared window, they all are.
-proof fn all_are_lent(
-  source: [u32],
-  shift: Int,
-  query: [u32],
-  start: Int,
-  end: Int,
-  anchor: Int,
-  length: Int,
-) {
-  require 0 <= start <= anchor < end <= query.size,
-    occurs_at(source, start + shift, query[start..end])
-  require lends_at(source, shift, query, anchor, length)
-  claim every at in start..end { lends_at(source, shift, query, at, length) }
-
-  prove every window in 0..query.size {
-    if window <= anchor < window + length and shares_at(source, shift, query, window, length) {
-      every at in start..end { lends_at(source, shift, query, at, length) }
-    }
-  } by {
-    high = max(end, window + length)
-    prove every at in start..end { lends_at(source, shift, query, at, length) } by {
-      prove shares_at(source, shift, query, min(at, high - length), length)
-    }
-  }
-}
-
 spec fn PassageIndex.is_well_placed(self, stretch: Stretch, tokens: [Token]) -> Bool {
   :reused(source) = stretch.label else return true
   @has_passage_at(source.document, source.start, tokens, stretch.start, stretch.end)
@@ -266,29 +237,18 @@ proof fn place_is_right<Token: Key + Copy + Owned>(
   tokens: [Token],
   marks: [Bool],
   blanked: [u32],
-  credits: [Place?],
+  credits: [u32?],
   segment: Segment,
   stretch: Stretch,
 ) {
   require index.is_mirrored(blanked, tokens, marks)
-  require index.archive.are_earned(credits, blanked), index.archive.are_earliest(credits, blanked)
-  require segments.is_faithful(segment, index.archive.documents, blanked, marks, credits)
+  require index.archive.are_credits(credits, blanked)
+  require segments.is_faithful(segment, index.archive, blanked, marks, credits)
   require index.stands_for(stretch, segment)
   claim index.is_well_placed(stretch, tokens)
 
   if segment.kind is :reused(place) {
-    source = index.archive.documents[place.document].tokens
-    shift = place.at - segment.start
-    length = index.guaranteed_length()
-    prove every anchor in segment.start..segment.end {
-      if lends_at(source, shift, blanked, anchor, length) {
-        every at in segment.start..segment.end { lends_at(source, shift, blanked, at, length) }
-      }
-    } by {
-      all_are_lent(source, shift, blanked, segment.start, segment.end, anchor, length)
-    }
-
-    same_places(index, tokens, marks, blanked, place.document, shift)
+    same_places(index, tokens, marks, blanked, place.document, place.at - segment.start)
     prove every from in 0..place.at {
       not index.has_passage_at(place.document, from, tokens, stretch.start, stretch.end)
     } by {
@@ -304,17 +264,16 @@ proof fn cut_is_right<Token: Key + Copy + Owned>(
   tokens: [Token],
   marks: [Bool],
   blanked: [u32],
-  credits: [Place?],
+  credits: [u32?],
   left: Segment,
   right: Segment,
   first: Stretch,
   second: Stretch,
 ) {
-  require index.is_mirrored(blanked, tokens, marks), index.archive.are_earned(credits, blanked)
-  require segments.is_faithful(left, index.archive.documents, blanked, marks, credits)
-  require segments.is_faithful(right, index.archive.documents, blanked, marks, credits)
-  require left.end == right.start,
-    not segments.can_join(left, right, index.archive.documents, blanked)
+  require index.is_mirrored(blanked, tokens, marks), index.archive.are_credits(credits, blanked)
+  require segments.is_faithful(left, index.archive, blanked, marks, credits)
+  require segments.is_faithful(right, index.archive, blanked, marks, credits)
+  require left.end == right.start
   require index.stands_for(first, left), index.stands_for(second, right)
   claim index.has_reason_to_cut(first, second, tokens)
 }

@@ -92,7 +92,12 @@ fn forks_in(scheme: Scheme, tokens: [u32], prints: [Fingerprint], recurring: Set
   proved require copies.has_recurring(recurring, prints)
   claim result.are_complete(tokens, scheme.window_length, tokens.size)
 
-  if tokens.size <= scheme.window_length or recurring.is_empty() { return Forks.empty() }
+  if tokens.size <= scheme.window_length or recurring.is_empty() {
+    proof copies.copies_recur(scheme, tokens, prints, recurring)
+    proof forks.none_without_copies(tokens, scheme.window_length)
+    return Forks.empty()
+  }
+
   Forks.of(tokens, scheme.window_length, copies.first_copies(scheme, tokens, prints, recurring))
 }
 
@@ -109,6 +114,15 @@ pub fn Archive.follow(self, place: Place, size: Int, token: u32) -> Place? {
     every from in 0..source.size { not goes_on(source, from, place.at, size, token) }
   }
 
+  proof forks.follow_is_right(
+    @forks[place.document],
+    source,
+    @scheme.window_length,
+    source.size,
+    place.at,
+    size,
+    token,
+  )
   at = try @forks[place.document].follow(@documents[place.document].tokens, place.at, size, token)
   Place { ..place, at }
 }
@@ -117,21 +131,35 @@ pub fn Archive.follow(self, place: Place, size: Int, token: u32) -> Place? {
 // if no document does.
 pub fn Archive.credits(self, query: [u32], holders: [Place?]) -> List<u32?> {
   proved require @are_holders(holders, query)
+  claim result.size == query.size
   claim @are_credits(result, query)
 
   length = @scheme.window_length
   var credits = List<u32?>.filled(query.size, none)
   for start, holder in holders {
+    invariant @are_lenders(credits, query)
+    invariant every done in 0..start { @is_credited(credits, holders[done], done, done + length) }
+
     document = holder?.document else continue
+    proof holder_lends(self, holders, query, start)
+    spec before = credits
 
     // If the document holds the window before this one, it's been offered all but the last token.
     is_offered = start > 0 and holders[start - 1]?.document == document
     for at in (if is_offered { start + length - 1 } else { start })..start + length {
+      invariant @are_lenders(credits, query) and @is_credited(credits, holder, start, at)
+      invariant every i in 0..credits.size {
+        if before[i] is some(held) {
+          credits[i] is some(now) and is_no_later(@documents, now, held)
+        }
+      }
+
       if credits[at] is some(held) and not @is_earlier(document, held) { continue }
       credits[at] = document
     }
   }
 
+  proof holders_are_enough(self, credits, holders, query)
   credits
 }
 
@@ -414,21 +442,23 @@ pub spec fn Archive.are_holders(self, holders: [Place?], query: [u32]) -> Bool {
     and every start in 0..holders.size { @is_holder(holders, query, start) }
 }
 
-// Whether each token is credited to the earliest document that shares a window over it, if any
-// does.
+// Whether each credit goes to a document that shares a window over its token.
+pub spec fn Archive.are_lenders(self, credits: [u32?], query: [u32]) -> Bool {
+  credits.size == query.size and every at in 0..query.size {
+    if credits[at] is some(number) {
+      number < @documents.size
+        and lends(@documents[number].tokens, query, at, @scheme.window_length)
+    }
+  }
+}
+
+// Whether each token is credited to the earliest such document, if there's any.
 pub spec fn Archive.are_credits(self, credits: [u32?], query: [u32]) -> Bool {
-  credits.size == query.size
-    and (every at in 0..query.size {
-      if credits[at] is some(number) {
-        number < @documents.size
-          and lends(@documents[number].tokens, query, at, @scheme.window_length)
-      }
-    })
-    and every number in 0..@documents.size {
-      every at in 0..query.size {
-        if lends(@documents[number].tokens, query, at, @scheme.window_length) {
-          credits[at] is some(first) and is_no_later(@documents, first, number)
-        }
+  @are_lenders(credits, query) and every number in 0..@documents.size {
+    every at in 0..query.size {
+      if lends(@documents[number].tokens, query, at, @scheme.window_length) {
+        credits[at] is some(first) and is_no_later(@documents, first, number)
       }
     }
+  }
 }

@@ -1,6 +1,8 @@
 // Finds where a document first has each of its own windows.
 
-import ./runs { are_equal, is_first_copy }
+part proofs/copies
+
+import ./runs { are_equal, is_first_copy, is_first_of }
 import ./winnow { Fingerprint, Scheme }
 
 // Returns the hashes that more than one of the fingerprints has.
@@ -30,26 +32,65 @@ pub fn first_copies(
   hashes = scheme.window_hashes(tokens)
   var firsts = List<u32>(), by_hash = Map<u32, List<u32>>()
   firsts.reserve_exact(hashes.size)
-  for start, is_suspect in suspects(scheme, tokens, prints, recurring) {
+  marks = suspects(scheme, tokens, prints, recurring)
+  for start, is_suspect in marks {
+    invariant firsts.size == start
+      and every i in 0..start { is_first_of(tokens, firsts[i], i, length) }
+
+    // The table has each suspect that's a first copy, and nothing else.
+    invariant every _, places in by_hash {
+      every at in places { at < start and is_first_copy(tokens, at, length) }
+    }
+
+    invariant every i in 0..start {
+      if marks[i] and firsts[i] == i {
+        by_hash.get(hashes[i]) is some(places) and places.has(firsts[i])
+      }
+    }
+
     first = if not is_suspect {
       u32(start)
     } else if firsts.last() is some(last)
-        and last + 1 < start
+        and last < start - 1
         and tokens[last + length] == tokens[start + length - 1] {
       // Inside a repeated passage one token settles it, however long a window is.
+      proof slides(tokens, last, start - 1, length)
       firsts[last + 1]
     } else {
+      // Any earlier copy has a first copy of its own, which is in the table under this hash.
+      prove every from in 0..start {
+        if are_equal(tokens, from, start, length) {
+          are_equal(tokens, firsts[from], start, length)
+            and by_hash.get(hashes[start]) is some(places)
+            and places.has(firsts[from])
+        }
+      } by {
+        prove are_equal(tokens, firsts[from], start, length)
+        prove firsts[firsts[from]] == firsts[from]
+        prove marks[firsts[from]] and hashes[firsts[from]] == hashes[start]
+      }
+
       find_or_add(edit by_hash.get_or_insert(hashes[start], []), tokens, u32(start), length)
     }
 
+    prove is_first_of(tokens, first, start, length)
     firsts.push(first)
   }
 
   firsts
 }
 
-// Returns the one of the places that has the window at `start`, which is added if none has.
+// Returns whichever place has the window at `start`. If none does, adds `start` and returns that.
 fn find_or_add(edit places: List<u32>, tokens: [u32], start: u32, length: Int) -> u32 {
+  proved require 0 <= length <= tokens.size - start and every at in places { at < start }
+  claim are_equal(tokens, result, start, length)
+  claim if result == start {
+    places == old places + [start]
+      and every at in old places { not are_equal(tokens, at, start, length) }
+  } else {
+    places == old places and places.has(result)
+  }
+
   for at in places {
     if tokens[at..at + length] == tokens[start..start + length] { return at }
   }
@@ -66,12 +107,30 @@ fn suspects(
   prints: [Fingerprint],
   recurring: Set<u32>,
 ) -> List<Bool> {
-  length = scheme.window_length
-  var marks = List.filled(tokens.size - length + 1, false)
-  for print in prints {
-    if recurring.has(print.hash) { marks[print.start..print.end - length + 1].fill(true) }
+  proved require scheme.window_length <= tokens.size
+  proved require scheme.are_prints_of(prints, tokens) and has_recurring(recurring, prints)
+  claim result.size == tokens.size - scheme.window_length + 1
+  claim every a in 0..result.size {
+    every b in 0..a {
+      if are_equal(tokens, b, a, scheme.window_length) { result[a] and result[b] }
+    }
   }
 
+  length = scheme.window_length
+  var marks = List.filled(tokens.size - length + 1, false)
+  for done, print in prints {
+    invariant marks.size == tokens.size - length + 1
+    invariant every i in 0..done {
+      if recurring.has(prints[i].hash) {
+        every start in prints[i].start..prints[i].end - length + 1 { marks[start] }
+      }
+    }
+
+    if not recurring.has(print.hash) { continue }
+    for start in print.start..print.end - length + 1 { marks[start] = true }
+  }
+
+  proof copies_recur(scheme, tokens, prints, recurring)
   marks
 }
 
@@ -86,7 +145,6 @@ pub spec fn has_recurring(recurring: Set<u32>, prints: [Fingerprint]) -> Bool {
 }
 
 pub spec fn are_first_copies(firsts: [u32], tokens: [u32], length: Int) -> Bool {
-  firsts.size == tokens.size - length + 1 and every start in 0..firsts.size {
-    are_equal(tokens, firsts[start], start, length) and is_first_copy(tokens, firsts[start], length)
-  }
+  firsts.size == tokens.size - length + 1
+    and every start in 0..firsts.size { is_first_of(tokens, firsts[start], start, length) }
 }

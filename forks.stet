@@ -4,8 +4,10 @@
 // later place does. These are the branches of the source's suffix tree. Only those of runs that
 // fill a window are kept, so a source has at most one for each window that it repeats.
 
+part proofs/forks
+
 import ./copies { are_first_copies }
-import ./runs { are_equal, goes_on, is_first_copy, is_first_to_go_on }
+import ./runs { are_equal, goes_on, is_first_copy, is_first_of, is_first_to_go_on }
 
 // The `size` tokens whose first place is `at`, and then `token`.
 data Fork { at: u32, size: u32, token: u32 }
@@ -21,40 +23,58 @@ pub fn Forks.of(source: [u32], length: Int, firsts: [u32]) -> Forks {
   proved require 1 <= length <= source.size <= 1 << 32 and are_first_copies(firsts, source, length)
   claim result.are_complete(source, length, source.size)
 
-  var forks = Forks.empty(), echoes = List<Echo>()
-  echoes.reserve_exact(firsts.size)
+  var forks = Forks.empty()
+  var echoes = Echoes { all: [], source: proof_only(source), length: proof_only(length) }
+  echoes.all.reserve_exact(firsts.size)
   for start, first in firsts {
+    invariant echoes.all.size == start and echoes.source == source and echoes.length == length
+    invariant forks.are_complete(source, length, start)
+
     if first == start {
-      echoes.push(Echo { at: first, size: 0, depth: 0, skip: first })
+      proof new_window_has_no_fork(forks, source, length, start)
+      echoes.add_none()
       continue
     }
 
-    // Each echo is at least the last one without its first token, so no token is compared twice.
+    // Each echo is at least the last one without its first token, so its end never moves back.
     var at = first, size = length
-    if echoes.last() is some(last) and last.size > length {
+    if echoes.all.last() is some(last) and last.size > length {
       size = last.size - 1
-      at = first_place(echoes, last.at + 1, size)
+      proof drops_first(source, last.at, start - 1, last.size)
+      at = echoes.first_place(last.at + 1, size)
     }
 
     while source.get(start + size) is some(token)
         and forks.follow(source, at, size, token) is some(next) {
+      decreases source.size - size
+      invariant at < start and size >= length and is_first_of(source, at, start, size)
+
+      proof follows_echo(forks, source, length, start, at, size)
       at = next
       size += 1
     }
 
     // If all the rest of the source came before, nothing in it is a first place.
-    token = source.get(start + size) else break
+    token = source.get(start + size) else {
+      proof rest_has_no_fork(forks, source, length, start, at, size)
+      return forks
+    }
+
+    spec before = forks
+    proof follows_echo(forks, source, length, start, at, size)
     forks.places[Fork { at, size: u32(size), token }] = u32(start)
-    echoes.push(echo_of(echoes, at, u32(size)))
+    proof adds_fork(before, forks, source, length, start, Fork { at, size: u32(size), token })
+    echoes.add(at, u32(size))
   }
 
+  proof tail_has_no_fork(forks, source, length)
   forks
 }
 
 // Given the first place of a run that fills a window, returns the first place that has the run and
 // then the token, or none if no place does.
 pub fn Forks.follow(self, source: [u32], at: u32, size: Int, token: u32) -> u32? {
-  proved require size >= 0 and source.size <= 1 << 32
+  proved require 0 <= size <= source.size <= 1 << 32
 
   if (try source.get(at + size)) == token { return at }
   @places.get(Fork { at, size: u32(size), token })
@@ -67,34 +87,64 @@ pub fn Forks.follow(self, source: [u32], at: u32, size: Int, token: u32) -> u32?
 // length of that chain, and `skip` is a position further along it.
 data Echo { at: u32, size: u32, depth: u32, skip: u32 }
 
-// The skips are 1, 3, 7, 15 … steps long, as in a skew-binary list, so that any part of a chain is
-// a logarithmic number of them away.
-fn echo_of(echoes: [Echo], at: u32, size: u32) -> Echo {
-  near = echoes[at]
-  far = echoes[near.skip]
-  are_even = Int(near.depth) - far.depth == Int(far.depth) - echoes[far.skip].depth
-  Echo { at, size, depth: near.depth + 1, skip: if are_even { far.skip } else { at } }
+// The echo of each position so far. The other fields take no memory.
+type Echoes { all: List<Echo>, source: ProofOnly<List<u32>>, length: ProofOnly<Int> }
+  claim @length >= 1 and @source.size <= 1 << 32
+  claim every start in 0..@all.size { is_echo(@all, @source, @length, start) }
+
+fn Echoes.add_none(edit self) {
+  proved require is_first_copy(@source, @all.size, @length)
+  claim @all.size == old @all.size + 1 and @source == old @source and @length == old @length
+
+  start = u32(@all.size)
+  @all.push(Echo { at: start, size: 0, depth: 0, skip: start })
+}
+
+fn Echoes.add(edit self, at: u32, size: u32) {
+  proved require at < @all.size and size >= @length and is_first_of(@source, at, @all.size, size)
+  proved require is_first_copy(@source, @all.size, Int(size) + 1)
+  claim @all.size == old @all.size + 1 and @source == old @source and @length == old @length
+
+  // The skips are 1, 3, 7, 15 … steps long, as in a skew-binary list, so that any part of a chain
+  // is a logarithmic number of them away.
+  near = @all[at]
+  far = @all[near.skip]
+  are_even = Int(near.depth) - far.depth == Int(far.depth) - @all[far.skip].depth
+  proof skips_are_sound(self, at, size)
+  @all.push(Echo { at, size, depth: near.depth + 1, skip: if are_even { far.skip } else { at } })
 }
 
 // Returns the first place that has the `size` tokens at `start`, which fill a window.
-fn first_place(echoes: [Echo], start: u32, size: Int) -> u32 {
+fn Echoes.first_place(self, start: u32, size: Int) -> u32 {
+  proved require start < @all.size and @length <= size <= @source.size - start
+  claim result <= start and is_first_of(@source, result, start, size)
+
   var at = start
-  while echoes[at].size >= size {
-    echo = echoes[at]
-    at = if echoes[echo.skip].size >= size { echo.skip } else { echo.at }
+  while @all[at].size >= size {
+    decreases at
+    invariant at <= start and are_equal(@source, at, start, size)
+
+    echo = @all[at]
+    prove is_echo(@all, @source, @length, at)
+    next = if @all[echo.skip].size >= size { echo.skip } else { echo.at }
+
+    // With this, `stet add` can see that the loop ends without using the claims.
+    if next >= at { never }
+    at = next
   }
 
+  prove is_echo(@all, @source, @length, at)
   at
 }
 
 // The claims are written in terms of these definitions, which are never compiled.
 
-// Whether each fork leads to its first place, and none that's before `end` is missing.
+// Whether these are just the forks that lead to a place before `end`, and each leads to its first.
 pub spec fn Forks.are_complete(self, source: [u32], length: Int, end: Int) -> Bool {
   opaque
 
   (every fork, place in @places {
-    is_first_to_go_on(source, place, fork.at, fork.size, fork.token)
+    place < end and is_first_to_go_on(source, place, fork.at, fork.size, fork.token)
   })
     and every fork: Fork {
       every from in 0..end {

@@ -17,7 +17,7 @@ import time { Date }
 import ./archive { Archive, max_documents, max_tokens }
 import ./boilerplate { Boilerplate }
 import ./postings { Place }
-import ./runs { is_boilerplate, lends, lends_at, occurs_at, shares, shares_at }
+import ./runs { counts_for, is_boilerplate, lends, lends_at, occurs_at, shares, shares_at }
 import ./segments { Segment }
 import ./vocabulary { Vocabulary, unmatched }
 import ./winnow { Scheme }
@@ -252,6 +252,36 @@ pub fn PassageIndex.search(self, tokens: [Token]) -> List<Stretch> {
         parts[i],
         stretches[i - 1],
         stretches[i],
+      )
+    }
+
+    prove every i in 0..stretches.size {
+      not @could_reach(stretches[i], stretches[i].end + 1, tokens)
+    } by {
+      end_is_right(
+        self,
+        tokens,
+        marks,
+        blanked,
+        credits,
+        parts[i],
+        stretches[i],
+        stretches[i].end + 1,
+      )
+    }
+
+    prove every i in 1..stretches.size {
+      not @could_reach(stretches[i - 1], stretches[i].end, tokens)
+    } by {
+      end_is_right(
+        self,
+        tokens,
+        marks,
+        blanked,
+        credits,
+        parts[i - 1],
+        stretches[i - 1],
+        stretches[i].end,
       )
     }
 

@@ -86,13 +86,18 @@ pub spec fn is_boilerplate<Token: Exact + Equal>(
 pub spec fn are_equal(source: [u32], a: Int, b: Int, size: Int) -> Bool {
   0 <= min(a, b)
     and 0 <= size <= source.size - max(a, b)
-    and every i in a..a + size { source[i] == source[i + b - a] }
+    and source[a..a + size] == source[b..b + size]
 }
 
 // Whether no earlier place has the `size` tokens that start at `at`.
 pub spec fn is_first_copy(source: [u32], at: Int, size: Int) -> Bool {
   0 <= at <= at + size <= source.size
     and every from in 0..at { not are_equal(source, from, at, size) }
+}
+
+// Whether `first` is the first place that has the `size` tokens that start at `at`.
+pub spec fn is_first_of(source: [u32], first: Int, at: Int, size: Int) -> Bool {
+  are_equal(source, first, at, size) and is_first_copy(source, first, size)
 }
 
 // Whether `from` has the `size` tokens that start at `at`, and then the token.

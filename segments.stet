@@ -1,8 +1,13 @@
 // Turns the credits of single tokens into segments that cover a query.
 
-import ./archive { Archive }
+part proofs/segments
+
+import ./archive { Archive, holder_lends }
 import ./postings { Place }
-import ./runs { counts_for, occurs_at }
+import ./runs {
+  are_equal, counts_for, goes_on, is_first_copy, is_first_to_go_on, lends_at, occurs_at, shares,
+  shares_at,
+}
 
 // A reused segment is equal to the tokens that start at its place.
 pub type Kind = original | boilerplate | reused(Place)
@@ -78,19 +83,47 @@ fn reused_segment(
   // Until the segment fills a window, a place only counts if it has a window around all of it. Of
   // the source's windows over the first token, the last one reaches furthest.
   length = archive.scheme.window_length
+  proof credit_has_holder(archive, query, holders, credits, start, document)
   last = holders.first_items(start + 1).find_last_where(holder => holder?.document == document)
     else never
+  prove last <= start < last + length <= query.size
+  proof holder_lends(archive, holders, query, last)
   var end = start + 1
-  while end < last + length and credits[end] == document { end += 1 }
+  while end < last + length and credits[end] == document {
+    invariant start < end <= last + length and every at in start..end { credits[at] == document }
+
+    end += 1
+  }
 
   // From there on, any place that has its tokens counts.
   var place = first_place(holders, length, start, end, last)
+  proof opening_is_first(archive, query, holders, credits, start, end, last, place)
+  spec opening_end = end
   while end - start >= length
       and end < query.size
       and credits[end] == document
       and archive.follow(place, end - start, query[end]) is some(next) {
+    decreases query.size - end
+    invariant opening_end <= end <= query.size
+      and every at in start..end { credits[at] == document }
+    invariant place.document == document and is_first_place(archive, place, query, start, end)
+    invariant if end - start >= length {
+      is_first_copy(archive.documents[document].tokens, place.at, end - start)
+    }
+
+    proof follows_place(archive, query, start, end, place, next)
     place = next
     end += 1
+  }
+
+  prove if end < query.size and credits[end] == document {
+    has_no_place(archive, document, query, start, end + 1)
+  } by {
+    if end - start >= length {
+      long_has_no_place(archive, query, start, end, place)
+    } else {
+      short_has_no_place(archive, query, holders, credits, start, last, document)
+    }
   }
 
   Segment { start, end, kind: :reused(place) }
@@ -99,9 +132,24 @@ fn reused_segment(
 // Returns the first place that a window around start..end gives it, in the document that holds the
 // window at `last`. That's the last of those windows.
 fn first_place(holders: [Place?], length: Int, start: Size, end: Size, last: Size) -> Place {
+  proved require length >= 1 and last <= start and end - length <= last < holders.size
+  proved require holders[last] is some(source) and source.at + start - last < 1 << 32
+  claim result.document == holders[last]?.document
+  claim is_first_of_windows(holders, max(end - length, 0), last + 1, start, result)
+
   source = holders[last] else never
   var at = source.at + start - last
   for window in max(end - length, 0)..last {
+    invariant 0 <= at <= source.at + start - last
+    invariant every done in max(end - length, 0)..window {
+      if place_by(holders, done, source.document, start) is some(from) { at <= from }
+    }
+
+    invariant place_by(holders, last, source.document, start) == at
+      or any done in max(end - length, 0)..window {
+        place_by(holders, done, source.document, start) == at
+      }
+
     if holders[window] is some(holder) and holder.document == source.document {
       at = min(at, holder.at + start - window)
     }

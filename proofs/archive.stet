@@ -308,3 +308,62 @@ spec fn Archive.only_settled(self, before: [Place?], holders: [Place?], query: [
     holders[start] == before[start] or @is_holder(holders, query, start)
   }
 }
+
+// How the windows' holders give the tokens their credits.
+
+// Whether the tokens start..end go to the holder's document or to an earlier one.
+spec fn Archive.is_credited(self, credits: [u32?], holder: Place?, start: Int, end: Int) -> Bool {
+  place = holder else return true
+  0 <= start and end <= credits.size and every at in start..end {
+    credits[at] is some(number) and is_no_later(@documents, number, place.document)
+  }
+}
+
+pub proof fn holder_lends(archive: Archive, holders: [Place?], query: [u32], start: Int) {
+  require archive.are_holders(holders, query), 0 <= start < holders.size
+
+  spec length = archive.scheme.window_length
+
+  claim start + length <= query.size
+  claim if holders[start] is some(place) {
+    place.document < archive.documents.size
+      and shares_at(
+        archive.documents[place.document].tokens,
+        place.at - start,
+        query,
+        start,
+        length,
+      )
+      and every at in start..start + length {
+        lends(archive.documents[place.document].tokens, query, at, length)
+      }
+  }
+
+  prove archive.is_holder(holders, query, start)
+  prove if holders[start] is some(place) {
+    shares(archive.documents[place.document].tokens, query, start, length)
+  }
+}
+
+proof fn holders_are_enough(archive: Archive, credits: [u32?], holders: [Place?], query: [u32]) {
+  require archive.are_holders(holders, query), archive.are_lenders(credits, query)
+  require every start in 0..holders.size {
+    archive.is_credited(credits, holders[start], start, start + archive.scheme.window_length)
+  }
+
+  claim archive.are_credits(credits, query)
+
+  length = archive.scheme.window_length
+  prove every number, document in archive.documents {
+    every start in 0..query.size {
+      if shares(document.tokens, query, start, length) {
+        every at in start..start + length {
+          credits[at] is some(first) and is_no_later(archive.documents, first, number)
+        }
+      }
+    }
+  } by {
+    prove archive.is_holder(holders, query, start)
+    prove holders[start] is some(place) and is_no_later(archive.documents, place.document, number)
+  }
+}

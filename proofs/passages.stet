@@ -176,6 +176,17 @@ proof fn stretch_is_right<Token: Key + Copy + Owned>(
   }
 
   // The stretch equals its source as numbers, and so as tokens.
+  if segment.kind is :reused(place) {
+    segments.counting_is_equal(
+      documents[place.document].tokens,
+      place.at,
+      blanked,
+      segment.start,
+      segment.end,
+      index.guaranteed_length(),
+    )
+  }
+
   prove index.quotes_its_source(stretch, tokens)
 }
 
@@ -259,6 +270,102 @@ proof fn place_is_right<Token: Key + Copy + Owned>(
 
 // Why the stretches are cut where they are, and cover the document.
 
+// If a run is equal to the source and one of its tokens is in a shared window, they all are.
+proof fn all_are_lent(
+  source: [u32],
+  shift: Int,
+  query: [u32],
+  start: Int,
+  end: Int,
+  anchor: Int,
+  length: Int,
+) {
+  require 0 <= start <= anchor < end <= query.size,
+    occurs_at(source, start + shift, query[start..end])
+  require lends_at(source, shift, query, anchor, length)
+  claim every at in start..end { lends_at(source, shift, query, at, length) }
+
+  prove every window in 0..query.size {
+    if window <= anchor < window + length and shares_at(source, shift, query, window, length) {
+      every at in start..end { lends_at(source, shift, query, at, length) }
+    }
+  } by {
+    high = max(end, window + length)
+    prove every at in start..end { lends_at(source, shift, query, at, length) } by {
+      prove shares_at(source, shift, query, min(at, high - length), length)
+    }
+  }
+}
+
+proof fn end_is_right<Token: Key + Copy + Owned>(
+  index: PassageIndex<Token>,
+  tokens: [Token],
+  marks: [Bool],
+  blanked: [u32],
+  credits: [u32?],
+  segment: Segment,
+  stretch: Stretch,
+  end: Int,
+) {
+  require index.is_mirrored(blanked, tokens, marks), index.archive.are_credits(credits, blanked)
+  require segments.is_faithful(segment, index.archive, blanked, marks, credits)
+  require index.stands_for(stretch, segment), stretch.end < end
+  claim not index.could_reach(stretch, end, tokens)
+
+  if segment.kind is :reused(place) and index.is_right_label(stretch.label, tokens, segment.end) {
+    // The next token is credited to this source, so the segment ended for want of a place.
+    prove segment.end < tokens.size
+    same_lenders(index, tokens, marks, blanked, place.document)
+    if credits[segment.end] is some(number) { same_lenders(index, tokens, marks, blanked, number) }
+    prove credits[segment.end] == place.document
+    prove segments.has_no_place(
+      index.archive,
+      place.document,
+      blanked,
+      segment.start,
+      segment.end + 1,
+    )
+    prove every from in 0..index.texts[place.document].tokens.size {
+      not index.has_passage_at(place.document, from, tokens, stretch.start, end)
+    } by {
+      same_places(index, tokens, marks, blanked, place.document, from - segment.start)
+      prove not counts_for(
+        index.archive.documents[place.document].tokens,
+        from,
+        blanked,
+        segment.start,
+        segment.end + 1,
+        index.guaranteed_length(),
+      )
+    }
+  }
+}
+
+// A place that has the tokens, and lends one of them, counts.
+proof fn quoting_counts<T: Equal>(
+  source: [u32],
+  query: [u32],
+  text: [T],
+  tokens: [T],
+  blanks: [Bool],
+  from: Int,
+  start: Int,
+  end: Int,
+  anchor: Int,
+  length: Int,
+) {
+  require mirrors(source, query, text, tokens, blanks), 0 <= start <= anchor < end <= query.size
+  require every at in start..end { not blanks[at] }
+  require lends_at(source, from - start, query, anchor, length)
+  claim if occurs_at(text, from, tokens[start..end]) {
+    0 <= from < source.size and counts_for(source, from, query, start, end, length)
+  }
+
+  if occurs_at(text, from, tokens[start..end]) {
+    all_are_lent(source, from - start, query, start, end, anchor, length)
+  }
+}
+
 proof fn cut_is_right<Token: Key + Copy + Owned>(
   index: PassageIndex<Token>,
   tokens: [Token],
@@ -276,6 +383,28 @@ proof fn cut_is_right<Token: Key + Copy + Owned>(
   require left.end == right.start
   require index.stands_for(first, left), index.stands_for(second, right)
   claim index.has_reason_to_cut(first, second, tokens)
+
+  if left.kind is :reused(a) and right.kind is :reused(b) and a.document == b.document {
+    source = index.archive.documents[a.document].tokens
+    text = index.texts[a.document].tokens
+    length = index.guaranteed_length()
+    end = left.end + 1
+    before = b.at - (left.end - left.start)
+    prove segments.has_no_place(index.archive, a.document, blanked, left.start, end)
+    segments.counting_is_equal(source, a.at, blanked, left.start, left.end, length)
+    segments.counting_is_equal(source, b.at, blanked, right.start, right.end, length)
+    prove mirrors(source, blanked, text, tokens, marks)
+    prove every at in left.start..left.end { not marks[at] } by {
+      prove source[a.at + at - left.start] == blanked[at]
+    }
+
+    prove source[b.at] == blanked[left.end]
+    prove not marks[left.end] and text[b.at] == tokens[left.end]
+    quoting_counts(source, blanked, text, tokens, marks, a.at, left.start, end, left.start, length)
+    quoting_counts(source, blanked, text, tokens, marks, before, left.start, end, left.end, length)
+    prove not occurs_at(text, before, tokens[left.start..end])
+    prove not occurs_at(text, before, tokens[left.start..left.end])
+  }
 }
 
 proof fn covered_once(stretches: [Stretch], end: Int, at: Int) {

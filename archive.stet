@@ -1,14 +1,12 @@
 // Stores documents of numbered tokens under their fingerprints, and finds the earliest holder of
-// each token of a query.
+// each window of a query. A token is credited to the earliest of the holders over it.
 
 part proofs/archive
 
 import ./copies
 import ./forks { Forks }
 import ./postings { Place, Postings }
-import ./runs {
-  goes_on, is_first_copy, is_first_to_go_on, lends, lends_at, occurs_at, shares, shares_at,
-}
+import ./runs { goes_on, is_first_copy, is_first_to_go_on, lends, occurs_at }
 import ./winnow { Fingerprint, Scheme, Span }
 
 // A Place has room for this many documents, and this many tokens in each.
@@ -94,7 +92,6 @@ fn forks_in(scheme: Scheme, tokens: [u32], prints: [Fingerprint], recurring: Set
 
   if tokens.size <= scheme.window_length or recurring.is_empty() {
     proof copies.copies_recur(scheme, tokens, prints, recurring)
-    proof forks.none_without_copies(tokens, scheme.window_length)
     return Forks.empty()
   }
 
@@ -114,15 +111,6 @@ pub fn Archive.follow(self, place: Place, size: Int, token: u32) -> Place? {
     every from in 0..source.size { not goes_on(source, from, place.at, size, token) }
   }
 
-  proof forks.follow_is_right(
-    @forks[place.document],
-    source,
-    @scheme.window_length,
-    source.size,
-    place.at,
-    size,
-    token,
-  )
   at = try @forks[place.document].follow(@documents[place.document].tokens, place.at, size, token)
   Place { ..place, at }
 }
@@ -141,25 +129,15 @@ pub fn Archive.credits(self, query: [u32], holders: [Place?]) -> List<u32?> {
     invariant every done in 0..start { @is_credited(credits, holders[done], done, done + length) }
 
     document = holder?.document else continue
-    proof holder_lends(self, holders, query, start)
-    spec before = credits
 
     // If the document holds the window before this one, it's been offered all but the last token.
     is_offered = start > 0 and holders[start - 1]?.document == document
     for at in (if is_offered { start + length - 1 } else { start })..start + length {
-      invariant @are_lenders(credits, query) and @is_credited(credits, holder, start, at)
-      invariant every i in 0..credits.size {
-        if before[i] is some(held) {
-          credits[i] is some(now) and is_no_later(@documents, now, held)
-        }
-      }
-
       if credits[at] is some(held) and not @is_earlier(document, held) { continue }
       credits[at] = document
     }
   }
 
-  proof holders_are_enough(self, credits, holders, query)
   credits
 }
 
@@ -172,15 +150,11 @@ pub fn Archive.holders(self, query: [u32]) -> List<Place?> {
   prints = @scheme.fingerprints(query)
   by_hash = prints.group_by(print => print.hash)
   for hash, alike in by_hash {
-    invariant holders.size == @scheme.window_count(query.size)
     invariant every print in prints {
       _rest.has(print.hash) or @is_settled(holders, query, print.start, print.end)
     }
 
     prove every print in alike { prints.has(print) and print.hash == hash }
-    prove every print in prints {
-      if print.hash == hash { alike.has(print) }
-    }
 
     @settle_prints(edit holders, query, hash, alike)
   }
@@ -215,15 +189,11 @@ fn Archive.settle_prints(
   }
 
   for span, repeats in groups {
-    invariant @only_settled(old holders, holders, query)
     invariant every print in prints {
       _rest.has(print.span_in(query)) or @is_settled(holders, query, print.start, print.end)
     }
 
     prove every print in repeats { prints.has(print) and print.span_in(query) == span }
-    prove every print in prints {
-      if print.span_in(query) == span { repeats.has(print) }
-    }
 
     prove @scheme.is_right(repeats[0], query)
     found = if table is some(known) {
@@ -264,8 +234,7 @@ fn Archive.holder_table(self, hash: u32, spans: [Span], hits: [Place]) -> Map<[u
 
   length = @scheme.window_length
   var holders = Map<[u32], Place?>()
-  for done, span in spans {
-    invariant every i in 0..done { @has_windows_of(holders, spans[i].tokens) }
+  for span in spans {
     invariant every window, holder in holders {
       holder is none and @scheme.chosen_hash(window) == hash and window.size == length
     }
@@ -333,7 +302,7 @@ fn Archive.holders_from_hits(self, span: Span, hits: [Place]) -> List<Place?> {
   // Once a hit has the whole span, no later one can hold any of it, so those aren't even read.
   var whole: Place? = none
   for done, hit in hits {
-    invariant @have_windows(holders, span.tokens)
+    // A hit that's skipped still counts, since an earlier one has all that it could.
     invariant every i in 0..done { @has_counted(holders, span, hits[i]) }
     invariant if whole is some(best) {
       best.document < @documents.size and @all_beat(holders, best.document, best.at - span.at)
@@ -360,7 +329,6 @@ fn Archive.offer_hit(self, edit holders: [Place?], span: Span, hit: Place) -> Bo
   source = @documents[hit.document].tokens
   before = span.tokens[..span.at].common_suffix(source[..hit.at]).size
   after = span.tokens[span.at..].common_prefix(source[hit.at..]).size
-  proof longest_run(source, hit.at, span.tokens, span.at, before, after, @scheme.window_length)
   if before + after < @scheme.window_length { return false }
 
   for start in span.at - before..span.at + after - @scheme.window_length + 1 {

@@ -66,8 +66,6 @@ pub fn first_copies(
         }
       } by {
         prove are_equal(tokens, firsts[from], start, length)
-        prove firsts[firsts[from]] == firsts[from]
-        prove marks[firsts[from]] and hashes[firsts[from]] == hashes[start]
       }
 
       find_or_add(edit by_hash.get_or_insert(hashes[start], []), tokens, u32(start), length)
@@ -119,7 +117,6 @@ fn suspects(
   length = scheme.window_length
   var marks = List.filled(tokens.size - length + 1, false)
   for done, print in prints {
-    invariant marks.size == tokens.size - length + 1
     invariant every i in 0..done {
       if recurring.has(prints[i].hash) {
         every start in prints[i].start..prints[i].end - length + 1 { marks[start] }
@@ -130,7 +127,6 @@ fn suspects(
     for start in print.start..print.end - length + 1 { marks[start] = true }
   }
 
-  proof copies_recur(scheme, tokens, prints, recurring)
   marks
 }
 

@@ -28,6 +28,8 @@ pub fn Forks.of(source: [u32], length: Int, firsts: [u32]) -> Forks {
   echoes.all.reserve_exact(firsts.size)
   for start, first in firsts {
     invariant echoes.all.size == start and echoes.source == source and echoes.length == length
+
+    // So `follow` can already find any run that starts earlier.
     invariant forks.are_complete(source, length, start)
 
     if first == start {
@@ -40,7 +42,6 @@ pub fn Forks.of(source: [u32], length: Int, firsts: [u32]) -> Forks {
     var at = first, size = length
     if echoes.all.last() is some(last) and last.size > length {
       size = last.size - 1
-      proof drops_first(source, last.at, start - 1, last.size)
       at = echoes.first_place(last.at + 1, size)
     }
 
@@ -67,7 +68,6 @@ pub fn Forks.of(source: [u32], length: Int, firsts: [u32]) -> Forks {
     echoes.add(at, u32(size))
   }
 
-  proof tail_has_no_fork(forks, source, length)
   forks
 }
 
@@ -125,7 +125,6 @@ fn Echoes.first_place(self, start: u32, size: Int) -> u32 {
     invariant at <= start and are_equal(@source, at, start, size)
 
     echo = @all[at]
-    prove is_echo(@all, @source, @length, at)
     next = if @all[echo.skip].size >= size { echo.skip } else { echo.at }
 
     // With this, `stet add` can see that the loop ends without using the claims.
@@ -133,7 +132,6 @@ fn Echoes.first_place(self, start: u32, size: Int) -> u32 {
     at = next
   }
 
-  prove is_echo(@all, @source, @length, at)
   at
 }
 

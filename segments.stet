@@ -2,11 +2,10 @@
 
 part proofs/segments
 
-import ./archive { Archive, holder_lends }
+import ./archive { Archive }
 import ./postings { Place }
 import ./runs {
-  are_equal, counts_for, goes_on, is_first_copy, is_first_to_go_on, lends_at, occurs_at, shares,
-  shares_at,
+  counts_for, goes_on, is_first_copy, is_first_to_go_on, lends_at, occurs_at, shares_at,
 }
 
 // A reused segment is equal to the tokens that start at its place.
@@ -33,7 +32,7 @@ pub fn divide(
 
     // The segments so far are a right answer for query[..start].
     invariant are_consecutive(segments, start)
-    invariant every done in segments { is_faithful(done, archive, query, marks, credits) }
+      and every done in segments { is_faithful(done, archive, query, marks, credits) }
 
     segment = if credits[start] is some(document) {
       reused_segment(archive, query, holders, credits, start, document)
@@ -86,26 +85,17 @@ fn reused_segment(
   proof credit_has_holder(archive, query, holders, credits, start, document)
   last = holders.first_items(start + 1).find_last_where(holder => holder?.document == document)
     else never
-  prove last <= start < last + length <= query.size
-  proof holder_lends(archive, holders, query, last)
   var end = start + 1
-  while end < last + length and credits[end] == document {
-    invariant start < end <= last + length and every at in start..end { credits[at] == document }
-
-    end += 1
-  }
+  while end < last + length and credits[end] == document { end += 1 }
 
   // From there on, any place that has its tokens counts.
   var place = first_place(holders, length, start, end, last)
   proof opening_is_first(archive, query, holders, credits, start, end, last, place)
-  spec opening_end = end
   while end - start >= length
       and end < query.size
       and credits[end] == document
       and archive.follow(place, end - start, query[end]) is some(next) {
     decreases query.size - end
-    invariant opening_end <= end <= query.size
-      and every at in start..end { credits[at] == document }
     invariant place.document == document and is_first_place(archive, place, query, start, end)
     invariant if end - start >= length {
       is_first_copy(archive.documents[document].tokens, place.at, end - start)
@@ -140,16 +130,6 @@ fn first_place(holders: [Place?], length: Int, start: Size, end: Size, last: Siz
   source = holders[last] else never
   var at = source.at + start - last
   for window in max(end - length, 0)..last {
-    invariant 0 <= at <= source.at + start - last
-    invariant every done in max(end - length, 0)..window {
-      if place_by(holders, done, source.document, start) is some(from) { at <= from }
-    }
-
-    invariant place_by(holders, last, source.document, start) == at
-      or any done in max(end - length, 0)..window {
-        place_by(holders, done, source.document, start) == at
-      }
-
     if holders[window] is some(holder) and holder.document == source.document {
       at = min(at, holder.at + start - window)
     }

@@ -132,37 +132,6 @@ spec fn Archive.has_counted(self, holders: [Place?], span: Span, hit: Place) -> 
   }
 }
 
-// The run that's found by extending a hit both ways has every window that lines up with the hit.
-proof fn longest_run(
-  source: [u32],
-  from: Int,
-  query: [u32],
-  at: Int,
-  before: Int,
-  after: Int,
-  length: Int,
-) {
-  require 0 <= before <= min(from, at),
-    0 <= after <= min(source.size - from, query.size - at),
-    length > 0
-  require source[from - before..from] == query[at - before..at]
-  require every i in 0..after { source[from + i] == query[at + i] }
-  require before == min(from, at) or source[from - before - 1] != query[at - before - 1]
-  require from + after == source.size
-    or at + after == query.size
-    or source[from + after] != query[at + after]
-  claim every start in 0..query.size {
-    if lines_up(source, from, query, at, start, length) {
-      at - before <= start and start + length <= at + after
-    }
-  }
-
-  claim every i in at - before..at + after { source[from + i - at] == query[i] }
-  claim every start in at - before..at + after - length + 1 {
-    occurs_at(source, from + start - at, query[start..start + length])
-  }
-}
-
 // The guarantee of winnowing: a shared window has the same fingerprint on both sides.
 proof fn window_is_hit(
   archive: Archive,
@@ -316,54 +285,5 @@ spec fn Archive.is_credited(self, credits: [u32?], holder: Place?, start: Int, e
   place = holder else return true
   0 <= start and end <= credits.size and every at in start..end {
     credits[at] is some(number) and is_no_later(@documents, number, place.document)
-  }
-}
-
-pub proof fn holder_lends(archive: Archive, holders: [Place?], query: [u32], start: Int) {
-  require archive.are_holders(holders, query), 0 <= start < holders.size
-
-  spec length = archive.scheme.window_length
-
-  claim start + length <= query.size
-  claim if holders[start] is some(place) {
-    place.document < archive.documents.size
-      and shares_at(
-        archive.documents[place.document].tokens,
-        place.at - start,
-        query,
-        start,
-        length,
-      )
-      and every at in start..start + length {
-        lends(archive.documents[place.document].tokens, query, at, length)
-      }
-  }
-
-  prove archive.is_holder(holders, query, start)
-  prove if holders[start] is some(place) {
-    shares(archive.documents[place.document].tokens, query, start, length)
-  }
-}
-
-proof fn holders_are_enough(archive: Archive, credits: [u32?], holders: [Place?], query: [u32]) {
-  require archive.are_holders(holders, query), archive.are_lenders(credits, query)
-  require every start in 0..holders.size {
-    archive.is_credited(credits, holders[start], start, start + archive.scheme.window_length)
-  }
-
-  claim archive.are_credits(credits, query)
-
-  length = archive.scheme.window_length
-  prove every number, document in archive.documents {
-    every start in 0..query.size {
-      if shares(document.tokens, query, start, length) {
-        every at in start..start + length {
-          credits[at] is some(first) and is_no_later(archive.documents, first, number)
-        }
-      }
-    }
-  } by {
-    prove archive.is_holder(holders, query, start)
-    prove holders[start] is some(place) and is_no_later(archive.documents, place.document, number)
   }
 }

@@ -186,8 +186,6 @@ proof fn stretch_is_right<Token: Key + Copy + Owned>(
       index.guaranteed_length(),
     )
   }
-
-  prove index.quotes_its_source(stretch, tokens)
 }
 
 // Why a reused stretch names the right place.
@@ -317,26 +315,10 @@ proof fn end_is_right<Token: Key + Copy + Owned>(
     prove segment.end < tokens.size
     same_lenders(index, tokens, marks, blanked, place.document)
     if credits[segment.end] is some(number) { same_lenders(index, tokens, marks, blanked, number) }
-    prove credits[segment.end] == place.document
-    prove segments.has_no_place(
-      index.archive,
-      place.document,
-      blanked,
-      segment.start,
-      segment.end + 1,
-    )
     prove every from in 0..index.texts[place.document].tokens.size {
       not index.has_passage_at(place.document, from, tokens, stretch.start, end)
     } by {
       same_places(index, tokens, marks, blanked, place.document, from - segment.start)
-      prove not counts_for(
-        index.archive.documents[place.document].tokens,
-        from,
-        blanked,
-        segment.start,
-        segment.end + 1,
-        index.guaranteed_length(),
-      )
     }
   }
 }
@@ -391,19 +373,10 @@ proof fn cut_is_right<Token: Key + Copy + Owned>(
     end = left.end + 1
     before = b.at - (left.end - left.start)
     prove segments.has_no_place(index.archive, a.document, blanked, left.start, end)
-    segments.counting_is_equal(source, a.at, blanked, left.start, left.end, length)
-    segments.counting_is_equal(source, b.at, blanked, right.start, right.end, length)
-    prove mirrors(source, blanked, text, tokens, marks)
-    prove every at in left.start..left.end { not marks[at] } by {
-      prove source[a.at + at - left.start] == blanked[at]
-    }
 
     prove source[b.at] == blanked[left.end]
-    prove not marks[left.end] and text[b.at] == tokens[left.end]
     quoting_counts(source, blanked, text, tokens, marks, a.at, left.start, end, left.start, length)
     quoting_counts(source, blanked, text, tokens, marks, before, left.start, end, left.end, length)
-    prove not occurs_at(text, before, tokens[left.start..end])
-    prove not occurs_at(text, before, tokens[left.start..left.end])
   }
 }
 

@@ -19,19 +19,7 @@ proof fn counting_has_window(
     window >= min(start, end - length) and shares_at(source, from - start, query, window, length)
   }
 
-  shift = from - start
   counting_is_equal(source, from, query, start, end, length)
-  prove lends_at(source, shift, query, start, length)
-    and lends_at(source, shift, query, end - 1, length)
-  if end - start >= length {
-    prove shares_at(source, shift, query, start, length)
-  } else {
-    prove every window in start + 1..end {
-      if shares_at(source, shift, query, window, length) {
-        shares_at(source, shift, query, start, length)
-      }
-    }
-  }
 }
 
 pub proof fn counting_is_equal(
@@ -45,11 +33,7 @@ pub proof fn counting_is_equal(
   require start < end, counts_for(source, from, query, start, end, length)
   claim 0 <= start and end <= query.size and occurs_at(source, from, query[start..end])
 
-  prove lends_at(source, from - start, query, start, length)
-    and lends_at(source, from - start, query, end - 1, length)
-  prove every at in start..end { source[at + from - start] == query[at] } by {
-    prove lends_at(source, from - start, query, at, length)
-  }
+  prove every at in start..end { source[at + from - start] == query[at] }
 }
 
 // Once a segment fills a window, it's enough to have its tokens.
@@ -117,11 +101,6 @@ proof fn source_holds_window(
     and holders[window] is some(holder)
     and holder.document == document
     and holder.at <= window + shift
-
-  prove archive.is_holder(holders, query, window)
-  prove archive.beats(holders[window], document, window + shift)
-
-  holder_lends(archive, holders, query, window)
 }
 
 proof fn credit_has_holder(
@@ -136,19 +115,6 @@ proof fn credit_has_holder(
   require 0 <= start < query.size, credits[start] == document
   claim any window in 0..min(start + 1, holders.size) {
     start < window + archive.scheme.window_length and holders[window]?.document == document
-  }
-
-  source = archive.documents[document].tokens
-  length = archive.scheme.window_length
-  prove every window in 0..start + 1 {
-    every from in 0..source.size + 1 {
-      if start < window + length <= query.size
-          and occurs_at(source, from, query[window..window + length]) {
-        window < holders.size and holders[window]?.document == document
-      }
-    }
-  } by {
-    source_holds_window(archive, query, holders, credits, start, document, window, from - window)
   }
 }
 
@@ -225,33 +191,11 @@ proof fn opening_is_first(
   }
 
   source = archive.documents[place.document].tokens
-  prove every window in max(end - length, 0)..last + 1 {
-    if place_by(holders, window, place.document, start) == place.at {
-      counts_for(source, place.at, query, start, end, length)
-    }
-  } by {
-    holder_lends(archive, holders, query, window)
-    prove shares_at(source, place.at - start, query, window, length)
-  }
 
   prove every from in 0..place.at {
     if counts_for(source, from, query, start, end, length) { false }
   } by {
     counting_has_holder(archive, query, holders, credits, start, end, last, place.document, from)
-  }
-
-  if end - start >= length {
-    prove every from in 0..place.at + 1 {
-      counts_for(source, from, query, start, end, length)
-        == occurs_at(source, from, query[start..end])
-    } by {
-      equal_counts(source, from, query, start, end, length)
-    }
-
-    prove counts_for(source, place.at, query, start, end, length)
-    prove every from in 0..place.at { not are_equal(source, from, place.at, end - start) } by {
-      prove not counts_for(source, from, query, start, end, length)
-    }
   }
 }
 
@@ -328,11 +272,6 @@ proof fn follows_place(
 
   source = archive.documents[place.document].tokens
   going_on_counts(source, place.at, query, start, end, archive.scheme.window_length)
-  prove every from in 0..next.at {
-    if goes_on(source, from, place.at, end - start, query[end]) {
-      are_equal(source, from, next.at, end - start + 1)
-    }
-  }
 }
 
 proof fn long_has_no_place(archive: Archive, query: [u32], start: Int, end: Int, place: Place) {

@@ -51,11 +51,12 @@ fn is_fast_enough(trial: Trial) -> Bool {
     stretches = trial.queries.sum(query => index.search(query).size)
     searching = Clock.monotonic() - added
     adding = added - start
+    plain = time_to_add_words(trial)
 
     Console.print(
-      "{trial.title}: add {adding.ms()} ms, search {searching.ms()} ms, " + "{stretches} stretches"
+      "{trial.title}: add {adding.ms()} ms (varied words {plain.ms()} ms), "
+        + "search {searching.ms()} ms, {stretches} stretches"
     )
-    plain = time_to_add_words(trial)
     if searching <= min(adding, plain) * max_ratio and adding <= plain * max_ratio { return true }
   }
 

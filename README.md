@@ -49,7 +49,7 @@ A token can be a word, a character, a number or any other type that can be a Map
 - A token is **reused** if it's in a run of the guaranteed length that a document has too, with no boilerplate in the run. It's credited to the earliest such document, or of two with the same date, the one that was added first. A reused stretch can be shorter than that length, as when an earlier source takes the rest of its run.
 - Everything else is **original**, including shared runs that are too short.
 
-A reused stretch names the first place where its source has it as part of such runs. So even a stretch of one common word points into the passage that was borrowed. Where a source repeats itself, one passage can come as several stretches, each from a different place in it.
+Going from the left, each reused stretch is as long as it can be, and names the first place where its source has all of it as part of such runs. So a passage that was copied whole is one stretch, unless boilerplate or an earlier holder takes some of it. And even a stretch of one common word points into the passage that was borrowed.
 
 ## Size and speed
 The index hashes each fragment, and keeps the smallest hash of each run of the guaranteed length, which is about 2 in every `guaranteed_length - fragment_length + 2`. A search compares the tokens around each hit. So choose a fragment length at which a match by chance is rare, such as 5 words or 25 characters. Shorter fragments save memory, but a search reads every place that has one of its fingerprints. A stock phrase that's all through both the archive and the document costs about as much as reading its places once.
@@ -58,11 +58,13 @@ test/large.stet made these measurements on one core, with 100,000 synthetic docu
 
 | | |
 |-|-|
-| Adding 100 million words | 20 to 30 s, and 1 GB |
-| Searching for 100,000 words, with 1,000 borrowed passages | 20 to 30 ms |
-| Searching for 1,000 words that every document has | 200 ms |
+| Adding 100 million words | 7 s, and 1 GB |
+| Searching for 100,000 words, with 1,000 borrowed passages | 15 ms |
+| Searching for 1,000 words that every document has | 100 ms |
 
-Two things take longer. That last search takes about 15 times as long if the documents were added newest first. And a long run of one token takes time in proportion to the guaranteed length, so at a length of 1,000, searching for a million zeros takes 3 s.
+Two things take longer. That last search takes about 15 times as long if the documents were added newest first. And a long run of one token takes time in proportion to the guaranteed length, so at a length of 1,000, adding or searching for a million zeros takes 0.3 s.
+
+Where a document repeats a run of the guaranteed length within itself, `add` records where the copies part ways, so that a search needn't read the source again. That takes up to about 40 bytes for each such run. Python's library and its tests take 17 bytes a token, where prose takes 10. Text that's all repeats, such as coin flips, takes about 5 times as long to add as varied words.
 
 ## What's proved
 These hold for every sequence of calls, all valid lengths and any collisions of hashes.
@@ -70,23 +72,22 @@ These hold for every sequence of calls, all valid lengths and any collisions of 
 - A reused stretch is equal, token for token, to the place that it names, and has that document's name and date.
 - Every token gets the label that's described above. So no shared run of the guaranteed length is missed unless it touches boilerplate, only what was declared is boilerplate, and credit never passes over an earlier holder.
 - Each token of a reused stretch is in a run of the guaranteed length, with no boilerplate, that the source has at the very place that's named. No earlier place in that source would do for the whole stretch.
-- Two neighbors are never both original or both boilerplate. If they have the same source, it doesn't go on from the first one's place with the next token, and doesn't have the first one just before the second one's place.
+- A reused stretch ends only where the next token isn't credited to its source, or where no such place in that source has the stretch with that token too.
+- No two neighbors could be one. They're never both original or both boilerplate, and if they have the same source, no such place in it has them together.
 - Every call ends, and none panics.
 - `new`, `add` and `declare_boilerplate` fail just when the table says. A text that's refused changes nothing, and its `TooLarge` names a limit that it passed. Otherwise `add` and `declare_boilerplate` record just what they're given, and `tokens_of` returns what was added.
 
-The claims are on the calls in passages.stet, and runs.stet defines sharing and boilerplate for them.
+That leaves one right answer for each search, whatever the fragment length. The claims are on the calls in passages.stet, and runs.stet defines sharing and boilerplate for them.
 
 ## Where the proofs stop
 - They're checked for five kinds of token, which proved.stet lists: Text, Char, Int, one record and one tuple. A token of a recursive type could be nested deeply enough to use up the stack.
 - They don't rule out running out of memory, which comes long before the limits on most machines.
-- Two neighbors from one source might be one stretch at some third place in it. A search doesn't always find that (see NOTES.md).
 - The checks on indexes and conversions that the claims rule out are still in the built code, so your own `stet release` counts them as places where a package can panic. That release also proves some of this package's claims again, for your token.
 
 ## What's only tested
-- Exactly where a passage is cut, when the rules above leave a choice, and that the fragment length changes no cut. The tests compare every label, cut and place with a slow model.
 - Other kinds of token: bytes, variants, lists and optionals. test/install.sh adds the package to a new program, and releases that with a recursive type.
 - The default fragment length, and the failures' messages.
-- Speed. test/speed.stet fails if a search of forms, tables or other repetitive text, with or without hundreds of declarations, takes 20 times as long as adding the text did.
+- Speed. test/speed.stet fails if a search of forms, tables or other repetitive text, with or without hundreds of declarations, takes 20 times as long as adding the text did. It also tries single sources of up to a million tokens, with long searches and many short ones, and fails if adding any of these takes 20 times as long as adding varied words.
 - How few fingerprints are kept, and the answers on a large archive. test/large.stet prints its times but sets no limit on them, and memory was measured by hand.
 
-The tests also force hashes to collide. No test reaches the limits on documents, declarations or distinct tokens, so those rest on the proofs.
+The tests also compare every label, cut and place with a slow model, and force hashes to collide. No test reaches the limits on documents, declarations or distinct tokens, so those rest on the proofs.

@@ -64,7 +64,7 @@ test/large.stet made these measurements on one core, with 100,000 synthetic docu
 
 Two things take longer. That last search takes about 15 times as long if the documents were added newest first. And a long run of one token takes time in proportion to the guaranteed length, so at a length of 1,000, adding or searching for a million zeros takes 0.3 s.
 
-Where a document repeats a run of the guaranteed length within itself, `add` records where the copies part ways, so that a search needn't read the source again. That takes up to about 40 bytes for each such run. Python's library and its tests take 17 bytes a token, where prose takes 10. Text that's all repeats, such as coin flips, takes about 5 times as long to add as varied words.
+Where a document repeats a run of the guaranteed length within itself, `add` records where the copies part ways, so that a search needn't read the source again. That takes up to about 40 bytes for each such run. Python's library and its tests take 17 bytes a token, where the synthetic words above take 10. Text that's all repeats, such as coin flips, takes about 5 times as long to add as varied words.
 
 ## What's proved
 These hold for every sequence of calls, all valid lengths and any collisions of hashes.

@@ -12,6 +12,9 @@ None.
 6. No call panics or runs forever, and a text that's refused leaves the index as it was.
 7. If all of a passage is credited to one document, and I copied it whole from there, I never see it cut for no reason. No two neighboring stretches could be one, at any place that counts in their source.
 8. No search takes time in proportion to the source's size times the document's.
+9. No other document can hide one that I share text with. It's in the list of overlaps exactly when a search of it alone would find something reused, and its shared count is just the reused tokens of that comparison.
+10. A list never disagrees with a search about how much is credited to a document.
+11. A comparison takes a few times as long as a search at most. So does a list, plus time in proportion to the sum of its shared counts, and it never costs a search for each document.
 
 ## Other rules
 - Going from the left, each reused stretch is as long as it can be. It ends only where the next token isn't credited to its source, or where no place in that source has the stretch with that token too. So where two passages from one source overlap, the first keeps the overlap.
@@ -22,4 +25,9 @@ None.
 - Of two documents with one date, the first added is the earlier.
 - For now an index lives in memory, and only grows.
 - An empty declaration marks nothing, an empty document can be added, and a search for no tokens returns no stretches.
-- A document that's already in the index is a source like any other, so search for a document before you add it.
+- A document that's already in the index is a source like any other, so search for a document before you add it. Only the list for its number leaves it out.
+- A list has one entry for each document that shares a run of the guaranteed length with my tokens, with no boilerplate in the run. The most shared tokens come first, then the earlier date, then the first added.
+- An entry counts my positions: those in such a run with its document (shared), those that a search credits to it (credited), and those shared with no other document in the list (exclusive). So a source's repeats count once, and mine count each time.
+- The list for a number is the list for that document's tokens, without that one document, even if another has the same text, name or date. It spoils nobody's exclusive count, but it keeps its credit, so a later copy is credited with nothing.
+- A comparison gives the stretches that a search would if the index held only that document, under its own number, and all the declarations.
+- A list or a comparison for a number that no document has is none, and not an empty answer.

@@ -1,5 +1,7 @@
 // Stores documents of numbered tokens under their fingerprints, and finds the earliest holder of
 // each window of a query. A token is credited to the earliest of the holders over it.
+//
+// Where a function takes `only`, that's the one document to look in, or none to look in them all.
 
 part proofs/archive
 
@@ -117,15 +119,15 @@ pub fn Archive.follow(self, place: Place, size: Int, token: u32) -> Place? {
 
 // Returns, for each token of the query, the earliest document that holds a window over it, or none
 // if no document does.
-pub fn Archive.credits(self, query: [u32], holders: [Place?]) -> List<u32?> {
-  proved require @are_holders(holders, query)
+pub fn Archive.credits(self, query: [u32], holders: [Place?], only: ProofOnly<Int?>) -> List<u32?> {
+  proved require @are_holders(holders, query, only)
   claim result.size == query.size
-  claim @are_credits(result, query)
+  claim @are_credits(result, query, only)
 
   length = @scheme.window_length
   var credits = List<u32?>.filled(query.size, none)
   for start, holder in holders {
-    invariant @are_lenders(credits, query)
+    invariant @are_lenders(credits, query, only)
     invariant every done in 0..start { @is_credited(credits, holders[done], done, done + length) }
 
     document = holder?.document else continue
@@ -143,20 +145,20 @@ pub fn Archive.credits(self, query: [u32], holders: [Place?]) -> List<u32?> {
 
 // Returns the holder of each window of the query, which is the earliest place that has it, or none
 // if no place does.
-pub fn Archive.holders(self, query: [u32]) -> List<Place?> {
-  claim @are_holders(result, query)
+pub fn Archive.holders(self, query: [u32], only: Int? = none) -> List<Place?> {
+  claim @are_holders(result, query, only)
 
   var holders = List<Place?>.filled(@scheme.window_count(query.size), none)
   prints = @scheme.fingerprints(query)
   by_hash = prints.group_by(print => print.hash)
   for hash, alike in by_hash {
     invariant every print in prints {
-      _rest.has(print.hash) or @is_settled(holders, query, print.start, print.end)
+      _rest.has(print.hash) or @is_settled(holders, query, print.start, print.end, only)
     }
 
     prove every print in alike { prints.has(print) and print.hash == hash }
 
-    @settle_prints(edit holders, query, hash, alike)
+    @settle_prints(edit holders, query, hash, alike, only)
   }
 
   holders
@@ -169,13 +171,14 @@ fn Archive.settle_prints(
   query: [u32],
   hash: u32,
   prints: [Fingerprint],
+  only: Int?,
 ) {
   proved require every print in prints { print.hash == hash and @scheme.is_right(print, query) }
   proved require holders.size == @scheme.window_count(query.size)
-  claim @only_settled(old holders, holders, query)
-  claim every print in prints { @is_settled(holders, query, print.start, print.end) }
+  claim @only_settled(old holders, holders, query, only)
+  claim every print in prints { @is_settled(holders, query, print.start, print.end, only) }
 
-  hits = @postings.find(hash)
+  hits = @hits(hash, only)
 
   // A span that comes again is looked up once, or a query that repeats itself would be slow.
   groups = prints.group_by(print => print.span_in(query))
@@ -183,54 +186,76 @@ fn Archive.settle_prints(
   // A stock phrase has many spans and many hits, so comparing each with each would be slow too.
   // When there are more spans than a hit has windows, it's quicker to look those windows up.
   table = if groups.size > @scheme.width() {
-    @holder_table(hash, groups.keys(), hits)
+    @holder_table(hash, groups.keys(), hits, proof_only(only))
   } else {
     none
   }
 
   for span, repeats in groups {
     invariant every print in prints {
-      _rest.has(print.span_in(query)) or @is_settled(holders, query, print.start, print.end)
+      _rest.has(print.span_in(query)) or @is_settled(holders, query, print.start, print.end, only)
     }
 
     prove every print in repeats { prints.has(print) and print.span_in(query) == span }
 
     prove @scheme.is_right(repeats[0], query)
     found = if table is some(known) {
-      @holders_from_table(span.tokens, known)
+      @holders_from_table(span.tokens, known, proof_only(only))
     } else {
-      @holders_from_hits(span, hits)
+      @holders_from_hits(span, hits, proof_only(only))
     }
 
     spec before = holders
     for done, print in repeats {
-      invariant @only_settled(before, holders, query)
+      invariant @only_settled(before, holders, query, only)
       invariant every i in 0..done {
-        @is_settled(holders, query, repeats[i].start, repeats[i].end)
+        @is_settled(holders, query, repeats[i].start, repeats[i].end, only)
       }
 
-      @settle(edit holders, query, print, found)
+      @settle(edit holders, query, print, found, proof_only(only))
     }
   }
 }
 
+// Returns the places whose fingerprints have the hash.
+fn Archive.hits(self, hash: u32, only: Int?) -> List<Place> {
+  claim @are_hits(result, hash, only)
+
+  var hits = @postings.find(hash)
+  if only is some(document) { hits.retain(hit => hit.document == document) }
+  hits
+}
+
 // Fills in the holders that were found for one fingerprint's span.
-fn Archive.settle(self, edit holders: [Place?], query: [u32], print: Fingerprint, found: [Place?]) {
+fn Archive.settle(
+  self,
+  edit holders: [Place?],
+  query: [u32],
+  print: Fingerprint,
+  found: [Place?],
+  only: ProofOnly<Int?>,
+) {
   proved require print.start <= print.end <= query.size
-    and @are_holders(found, query[print.start..print.end])
+    and @are_holders(found, query[print.start..print.end], only)
   proved require holders.size == @scheme.window_count(query.size)
-  claim @only_settled(old holders, holders, query)
-  claim @is_settled(holders, query, print.start, print.end)
+  claim @only_settled(old holders, holders, query, only)
+  claim @is_settled(holders, query, print.start, print.end, only)
 
   for at, holder in found { holders[print.start + at] = holder }
 }
 
 // Returns the earliest place that has each window of the spans, or none if no place does.
-fn Archive.holder_table(self, hash: u32, spans: [Span], hits: [Place]) -> Map<[u32], Place?> {
+fn Archive.holder_table(
+  self,
+  hash: u32,
+  spans: [Span],
+  hits: [Place],
+  only: ProofOnly<Int?>,
+) -> Map<[u32], Place?> {
   proved require every span in spans { @scheme.is_chosen(hash, span.at, span.tokens) }
-  proved require every place: Place { hits.has(place) == @postings.has(hash, place) }
+  proved require @are_hits(hits, hash, only)
   claim every span in spans { @has_windows_of(result, span.tokens) }
-  claim @are_places(result) and @are_first_places(result)
+  claim @are_places(result) and @are_first_places(result, only)
 
   length = @scheme.window_length
   var holders = Map<[u32], Place?>()
@@ -256,7 +281,7 @@ fn Archive.holder_table(self, hash: u32, spans: [Span], hits: [Place]) -> Map<[u
     @offer_windows(edit holders, hit)
   }
 
-  proof offers_are_enough(self, holders, hash, hits)
+  proof offers_are_enough(self, holders, hash, hits, only)
   holders
 }
 
@@ -281,10 +306,15 @@ fn Archive.offer_windows(self, edit holders: Map<[u32], Place?>, hit: Place) {
 }
 
 // Returns the holders of the windows inside one span, from a table that has them all.
-fn Archive.holders_from_table(self, tokens: [u32], table: Map<[u32], Place?>) -> List<Place?> {
+fn Archive.holders_from_table(
+  self,
+  tokens: [u32],
+  table: Map<[u32], Place?>,
+  only: ProofOnly<Int?>,
+) -> List<Place?> {
   proved require @has_windows_of(table, tokens)
-  proved require @are_places(table) and @are_first_places(table)
-  claim @are_holders(result, tokens)
+  proved require @are_places(table) and @are_first_places(table, only)
+  claim @are_holders(result, tokens, only)
 
   List.filled_by(@scheme.window_count(tokens.size), start => {
     table[tokens[start..start + @scheme.window_length]]
@@ -292,10 +322,15 @@ fn Archive.holders_from_table(self, tokens: [u32], table: Map<[u32], Place?>) ->
 }
 
 // Returns the holders of the windows inside one span, by comparing it with each hit.
-fn Archive.holders_from_hits(self, span: Span, hits: [Place]) -> List<Place?> {
+fn Archive.holders_from_hits(
+  self,
+  span: Span,
+  hits: [Place],
+  only: ProofOnly<Int?>,
+) -> List<Place?> {
   proved require @scheme.is_chosen(span.hash, span.at, span.tokens)
-  proved require every place: Place { hits.has(place) == @postings.has(span.hash, place) }
-  claim @are_holders(result, span.tokens)
+  proved require @are_hits(hits, span.hash, only)
+  claim @are_holders(result, span.tokens, only)
 
   var holders = List<Place?>.filled(@scheme.window_count(span.tokens.size), none)
 
@@ -312,7 +347,7 @@ fn Archive.holders_from_hits(self, span: Span, hits: [Place]) -> List<Place?> {
     if @offer_hit(edit holders, span, hit) { whole = hit }
   }
 
-  proof hits_are_enough(self, holders, span, hits)
+  proof hits_are_enough(self, holders, span, hits, only)
   holders
 }
 
@@ -362,8 +397,21 @@ fn Archive.is_earlier(self, a: u32, b: u32) -> Bool {
 
 // The claims are written in terms of these definitions, which are never compiled.
 
+pub spec fn is_searched(document: Int, only: Int?) -> Bool { only is none or only == document }
+
 pub spec fn is_place(documents: [Document], place: Place) -> Bool {
   place.document < documents.size and place.at < documents[place.document].tokens.size
+}
+
+pub spec fn is_within(holder: Place?, only: Int?) -> Bool {
+  place = holder else return true
+  is_searched(place.document, only)
+}
+
+pub spec fn Archive.are_hits(self, hits: [Place], hash: u32, only: Int?) -> Bool {
+  every place: Place {
+    hits.has(place) == (@postings.has(hash, place) and is_searched(place.document, only))
+  }
 }
 
 // Whether document a is b, or has an earlier day, or has the same day and was added first.
@@ -387,44 +435,55 @@ pub spec fn Archive.has_window(self, holder: Place?, window: [u32]) -> Bool {
     and occurs_at(@documents[place.document].tokens, place.at, window)
 }
 
-// Whether no place that has the window comes before the holder.
-pub spec fn Archive.is_first_holder(self, holder: Place?, window: [u32]) -> Bool {
-  every number, document in @documents {
+// Whether the holder is in a document that's searched, and no place in those has the window before
+// it.
+pub spec fn Archive.is_first_holder(self, holder: Place?, window: [u32], only: Int?) -> Bool {
+  is_within(holder, only) and every number, document in @documents {
     every from in 0..document.tokens.size {
-      if occurs_at(document.tokens, from, window) { @beats(holder, number, from) }
+      if is_searched(number, only) and occurs_at(document.tokens, from, window) {
+        @beats(holder, number, from)
+      }
     }
   }
 }
 
 // Whether holders[start] is the earliest place that has the window at query[start].
-pub spec fn Archive.is_holder(self, holders: [Place?], query: [u32], start: Int) -> Bool {
+pub spec fn Archive.is_holder(
+  self,
+  holders: [Place?],
+  query: [u32],
+  start: Int,
+  only: Int?,
+) -> Bool {
   end = start + @scheme.window_length
   0 <= start < holders.size
     and end <= query.size
     and @has_window(holders[start], query[start..end])
-    and @is_first_holder(holders[start], query[start..end])
+    and @is_first_holder(holders[start], query[start..end], only)
 }
 
-pub spec fn Archive.are_holders(self, holders: [Place?], query: [u32]) -> Bool {
+pub spec fn Archive.are_holders(self, holders: [Place?], query: [u32], only: Int?) -> Bool {
   holders.size == max(query.size - @scheme.window_length + 1, 0)
-    and every start in 0..holders.size { @is_holder(holders, query, start) }
+    and every start in 0..holders.size { @is_holder(holders, query, start, only) }
 }
 
 // Whether each credit goes to a document that shares a window over its token.
-pub spec fn Archive.are_lenders(self, credits: [u32?], query: [u32]) -> Bool {
+pub spec fn Archive.are_lenders(self, credits: [u32?], query: [u32], only: Int?) -> Bool {
   credits.size == query.size and every at in 0..query.size {
     if credits[at] is some(number) {
       number < @documents.size
+        and is_searched(number, only)
         and lends(@documents[number].tokens, query, at, @scheme.window_length)
     }
   }
 }
 
 // Whether each token is credited to the earliest such document, if there's any.
-pub spec fn Archive.are_credits(self, credits: [u32?], query: [u32]) -> Bool {
-  @are_lenders(credits, query) and every number in 0..@documents.size {
+pub spec fn Archive.are_credits(self, credits: [u32?], query: [u32], only: Int?) -> Bool {
+  @are_lenders(credits, query, only) and every number in 0..@documents.size {
     every at in 0..query.size {
-      if lends(@documents[number].tokens, query, at, @scheme.window_length) {
+      if is_searched(number, only)
+          and lends(@documents[number].tokens, query, at, @scheme.window_length) {
         credits[at] is some(first) and is_no_later(@documents, first, number)
       }
     }

@@ -46,11 +46,19 @@ test "holders and credits agree with a search of every position, even if all has
   query = drawn_query.map(token => u32(token))
   holders = archive.holders(query)
   expect holders == plain_holders(archive.documents, window_length, query)
-  expect archive.credits(query, holders) == plain_credits(archive.documents, window_length, query)
+  expect archive.credits(query, holders, proof_only(none))
+    == plain_credits(archive.documents, window_length, query)
+
+  // Looking in one document is like emptying the others.
+  for number, document in archive.documents {
+    var alone = List.filled(archive.documents.size, Document { day: 0, tokens: [] })
+    alone[number] = document
+    expect archive.holders(query, only: number) == plain_holders(alone, window_length, query)
+  }
 }
 
 fn credits_of(archive: Archive, query: [u32]) -> List<u32?> {
-  archive.credits(query, archive.holders(query))
+  archive.credits(query, archive.holders(query), proof_only(none))
 }
 
 test "a whole window is credited, and one token less isn't" {

@@ -71,6 +71,6 @@ pub fn Boilerplate.marks(self, query: [u32]) -> List<Bool> {
   in_short = @short.marks(query)
   if @long.documents.is_empty() { return in_short }
 
-  credits = @long.credits(query, @long.holders(query))
+  credits = @long.credits(query, @long.holders(query), proof_only(none))
   List.filled_by(query.size, at => in_short[at] or credits[at] is not none)
 }

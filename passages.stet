@@ -224,8 +224,8 @@ pub fn PassageIndex.search(self, tokens: [Token]) -> List<Stretch> {
   // Boilerplate is blanked out, so that it can't help a run to reach the guaranteed length.
   blanked = List.filled_by(query.size, at => if marks[at] { unmatched } else { query[at] })
   holders = @archive.holders(blanked)
-  credits = @archive.credits(blanked, holders)
-  parts = segments.divide(@archive, blanked, marks, holders, credits)
+  credits = @archive.credits(blanked, holders, proof_only(none))
+  parts = segments.divide(@archive, blanked, marks, holders, credits, proof_only(none))
   stretches = parts.map(segment => @stretch_of(segment))
   proof {
     marks_are_right(self, tokens, query, marks)

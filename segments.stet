@@ -20,9 +20,11 @@ pub fn divide(
   marks: [Bool],
   holders: [Place?],
   credits: [u32?],
+  only: ProofOnly<Int?>,
 ) -> List<Segment> {
   require marks.size == query.size, credits.size == query.size
-  proved require archive.are_holders(holders, query) and archive.are_credits(credits, query)
+  proved require archive.are_holders(holders, query, only)
+    and archive.are_credits(credits, query, only)
   claim are_consecutive(result, query.size)
   claim every segment in result { is_faithful(segment, archive, query, marks, credits) }
 
@@ -35,7 +37,7 @@ pub fn divide(
       and every done in segments { is_faithful(done, archive, query, marks, credits) }
 
     segment = if credits[start] is some(document) {
-      reused_segment(archive, query, holders, credits, start, document)
+      reused_segment(archive, query, holders, credits, only, start, document)
     } else {
       uncredited_segment(marks, credits, start)
     }
@@ -65,10 +67,12 @@ fn reused_segment(
   query: [u32],
   holders: [Place?],
   credits: [u32?],
+  only: ProofOnly<Int?>,
   start: Size,
   document: u32,
 ) -> Segment {
-  proved require archive.are_holders(holders, query) and archive.are_credits(credits, query)
+  proved require archive.are_holders(holders, query, only)
+    and archive.are_credits(credits, query, only)
   proved require start < query.size and credits[start] == document
   claim start == result.start < result.end <= query.size
   claim every at in start..result.end { credits[at] == document }
@@ -82,7 +86,7 @@ fn reused_segment(
   // Until the segment fills a window, a place only counts if it has a window around all of it. Of
   // the source's windows over the first token, the last one reaches furthest.
   length = archive.scheme.window_length
-  proof credit_has_holder(archive, query, holders, credits, start, document)
+  proof credit_has_holder(archive, query, holders, credits, only, start, document)
   last = holders.first_items(start + 1).find_last_where(holder => holder?.document == document)
     else never
   var end = start + 1
@@ -90,7 +94,7 @@ fn reused_segment(
 
   // From there on, any place that has its tokens counts.
   var place = first_place(holders, length, start, end, last)
-  proof opening_is_first(archive, query, holders, credits, start, end, last, place)
+  proof opening_is_first(archive, query, holders, credits, only, start, end, last, place)
   while end - start >= length
       and end < query.size
       and credits[end] == document
@@ -112,7 +116,7 @@ fn reused_segment(
     if end - start >= length {
       long_has_no_place(archive, query, start, end, place)
     } else {
-      short_has_no_place(archive, query, holders, credits, start, last, document)
+      short_has_no_place(archive, query, holders, credits, only, start, last, document)
     }
   }
 

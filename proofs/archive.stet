@@ -141,10 +141,12 @@ proof fn window_is_hit(
   number: Int,
   from: Int,
   start: Int,
+  only: Int?,
 ) {
   require archive.scheme.is_chosen(span.hash, span.at, span.tokens),
-    0 <= number < archive.documents.size
-  require every place: Place { hits.has(place) == archive.postings.has(span.hash, place) }
+    0 <= number < archive.documents.size,
+    is_searched(number, only)
+  require archive.are_hits(hits, span.hash, only)
   require every hit in hits { archive.has_counted(holders, span, hit) }
   require 0 <= start < holders.size, start + archive.scheme.window_length <= span.tokens.size
   require occurs_at(
@@ -162,24 +164,32 @@ proof fn window_is_hit(
   prove is_posted(archive.postings, number, source, span.hash, span.at - start, window, from)
 }
 
-proof fn hits_are_enough(archive: Archive, holders: [Place?], span: Span, hits: [Place]) {
+proof fn hits_are_enough(
+  archive: Archive,
+  holders: [Place?],
+  span: Span,
+  hits: [Place],
+  only: Int?,
+) {
   require archive.scheme.is_chosen(span.hash, span.at, span.tokens),
     archive.have_windows(holders, span.tokens)
-  require every place: Place { hits.has(place) == archive.postings.has(span.hash, place) }
+  require archive.are_hits(hits, span.hash, only)
   require every hit in hits { archive.has_counted(holders, span, hit) }
-  claim archive.are_holders(holders, span.tokens)
+  require every holder in holders { is_within(holder, only) }
+  claim archive.are_holders(holders, span.tokens, only)
 
   length = archive.scheme.window_length
   prove every start in 0..holders.size {
     every number, document in archive.documents {
       every from in 0..document.tokens.size {
-        if occurs_at(document.tokens, from, span.tokens[start..start + length]) {
+        if is_searched(number, only)
+            and occurs_at(document.tokens, from, span.tokens[start..start + length]) {
           archive.beats(holders[start], number, from)
         }
       }
     }
   } by {
-    window_is_hit(archive, holders, span, hits, number, from, start)
+    window_is_hit(archive, holders, span, hits, number, from, start, only)
   }
 }
 
@@ -195,8 +205,8 @@ spec fn Archive.are_places(self, holders: Map<[u32], Place?>) -> Bool {
   every window, holder in holders { @has_window(holder, window) }
 }
 
-spec fn Archive.are_first_places(self, holders: Map<[u32], Place?>) -> Bool {
-  every window, holder in holders { @is_first_holder(holder, window) }
+spec fn Archive.are_first_places(self, holders: Map<[u32], Place?>, only: Int?) -> Bool {
+  every window, holder in holders { @is_first_holder(holder, window, only) }
 }
 
 // Whether the windows are the same, and no holder is later than it was.
@@ -233,19 +243,23 @@ proof fn offers_are_enough(
   holders: Map<[u32], Place?>,
   hash: u32,
   hits: [Place],
+  only: Int?,
 ) {
   require every window, _ in holders {
     window.size == archive.scheme.window_length and archive.scheme.chosen_hash(window) == hash
   }
 
-  require every place: Place { hits.has(place) == archive.postings.has(hash, place) }
+  require archive.are_hits(hits, hash, only)
   require every hit in hits { archive.has_offered(holders, hit) }
-  claim archive.are_first_places(holders)
+  require every _, holder in holders { is_within(holder, only) }
+  claim archive.are_first_places(holders, only)
 
   prove every window, holder in holders {
     every number, document in archive.documents {
       every from in 0..document.tokens.size {
-        if occurs_at(document.tokens, from, window) { archive.beats(holder, number, from) }
+        if is_searched(number, only) and occurs_at(document.tokens, from, window) {
+          archive.beats(holder, number, from)
+        }
       }
     }
   } by {
@@ -267,14 +281,27 @@ proof fn offers_are_enough(
 // How the spans' holders add up to the query's.
 
 // Whether each window inside from..end has its holder.
-spec fn Archive.is_settled(self, holders: [Place?], query: [u32], from: Int, end: Int) -> Bool {
-  every start in from..=end - @scheme.window_length { @is_holder(holders, query, start) }
+spec fn Archive.is_settled(
+  self,
+  holders: [Place?],
+  query: [u32],
+  from: Int,
+  end: Int,
+  only: Int?,
+) -> Bool {
+  every start in from..=end - @scheme.window_length { @is_holder(holders, query, start, only) }
 }
 
 // Whether each holder that changed is now right.
-spec fn Archive.only_settled(self, before: [Place?], holders: [Place?], query: [u32]) -> Bool {
+spec fn Archive.only_settled(
+  self,
+  before: [Place?],
+  holders: [Place?],
+  query: [u32],
+  only: Int?,
+) -> Bool {
   holders.size == before.size and every start in 0..holders.size {
-    holders[start] == before[start] or @is_holder(holders, query, start)
+    holders[start] == before[start] or @is_holder(holders, query, start, only)
   }
 }
 

@@ -152,7 +152,7 @@ proof fn stretch_is_right<Token: Key + Copy + Owned>(
   stretch: Stretch,
 ) {
   require index.is_mirrored(blanked, tokens, marks)
-  require index.archive.are_credits(credits, blanked)
+  require index.archive.are_credits(credits, blanked, none)
   require segments.is_faithful(segment, index.archive, blanked, marks, credits)
   require index.stands_for(stretch, segment)
   claim index.is_right(stretch, tokens)
@@ -251,7 +251,7 @@ proof fn place_is_right<Token: Key + Copy + Owned>(
   stretch: Stretch,
 ) {
   require index.is_mirrored(blanked, tokens, marks)
-  require index.archive.are_credits(credits, blanked)
+  require index.archive.are_credits(credits, blanked, none)
   require segments.is_faithful(segment, index.archive, blanked, marks, credits)
   require index.stands_for(stretch, segment)
   claim index.is_well_placed(stretch, tokens)
@@ -305,7 +305,8 @@ proof fn end_is_right<Token: Key + Copy + Owned>(
   stretch: Stretch,
   end: Int,
 ) {
-  require index.is_mirrored(blanked, tokens, marks), index.archive.are_credits(credits, blanked)
+  require index.is_mirrored(blanked, tokens, marks),
+    index.archive.are_credits(credits, blanked, none)
   require segments.is_faithful(segment, index.archive, blanked, marks, credits)
   require index.stands_for(stretch, segment), stretch.end < end
   claim not index.could_reach(stretch, end, tokens)
@@ -359,7 +360,8 @@ proof fn cut_is_right<Token: Key + Copy + Owned>(
   first: Stretch,
   second: Stretch,
 ) {
-  require index.is_mirrored(blanked, tokens, marks), index.archive.are_credits(credits, blanked)
+  require index.is_mirrored(blanked, tokens, marks),
+    index.archive.are_credits(credits, blanked, none)
   require segments.is_faithful(left, index.archive, blanked, marks, credits)
   require segments.is_faithful(right, index.archive, blanked, marks, credits)
   require left.end == right.start

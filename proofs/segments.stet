@@ -81,12 +81,13 @@ proof fn source_holds_window(
   query: [u32],
   holders: [Place?],
   credits: [u32?],
+  only: Int?,
   start: Int,
   document: u32,
   window: Int,
   shift: Int,
 ) {
-  require archive.are_holders(holders, query), archive.are_credits(credits, query)
+  require archive.are_holders(holders, query, only), archive.are_credits(credits, query, only)
   require 0 <= start < query.size,
     credits[start] == document,
     window <= start < window + archive.scheme.window_length
@@ -108,10 +109,11 @@ proof fn credit_has_holder(
   query: [u32],
   holders: [Place?],
   credits: [u32?],
+  only: Int?,
   start: Int,
   document: u32,
 ) {
-  require archive.are_holders(holders, query), archive.are_credits(credits, query)
+  require archive.are_holders(holders, query, only), archive.are_credits(credits, query, only)
   require 0 <= start < query.size, credits[start] == document
   claim any window in 0..min(start + 1, holders.size) {
     start < window + archive.scheme.window_length and holders[window]?.document == document
@@ -131,13 +133,14 @@ proof fn counting_has_holder(
   query: [u32],
   holders: [Place?],
   credits: [u32?],
+  only: Int?,
   start: Int,
   end: Int,
   last: Int,
   document: u32,
   from: Int,
 ) {
-  require archive.are_holders(holders, query), archive.are_credits(credits, query)
+  require archive.are_holders(holders, query, only), archive.are_credits(credits, query, only)
   require 0 <= start < end <= query.size,
     credits[start] == document,
     is_last_window(holders, last, start, document)
@@ -162,7 +165,17 @@ proof fn counting_has_holder(
       window <= last and place_by(holders, window, document, start) is some(at) and at <= from
     }
   } by {
-    source_holds_window(archive, query, holders, credits, start, document, window, from - start)
+    source_holds_window(
+      archive,
+      query,
+      holders,
+      credits,
+      only,
+      start,
+      document,
+      window,
+      from - start,
+    )
   }
 }
 
@@ -171,6 +184,7 @@ proof fn opening_is_first(
   query: [u32],
   holders: [Place?],
   credits: [u32?],
+  only: Int?,
   start: Int,
   end: Int,
   last: Int,
@@ -178,7 +192,7 @@ proof fn opening_is_first(
 ) {
   spec length = archive.scheme.window_length
 
-  require archive.are_holders(holders, query), archive.are_credits(credits, query)
+  require archive.are_holders(holders, query, only), archive.are_credits(credits, query, only)
   require 0 <= start < end <= query.size,
     credits[start] == place.document,
     is_last_window(holders, last, start, place.document)
@@ -195,7 +209,9 @@ proof fn opening_is_first(
   prove every from in 0..place.at {
     if counts_for(source, from, query, start, end, length) { false }
   } by {
-    counting_has_holder(archive, query, holders, credits, start, end, last, place.document, from)
+    counting_has_holder(
+      archive, query, holders, credits, only, start, end, last, place.document, from,
+    )
   }
 }
 
@@ -204,13 +220,14 @@ proof fn short_has_no_place(
   query: [u32],
   holders: [Place?],
   credits: [u32?],
+  only: Int?,
   start: Int,
   last: Int,
   document: u32,
 ) {
   spec length = archive.scheme.window_length
 
-  require archive.are_holders(holders, query), archive.are_credits(credits, query)
+  require archive.are_holders(holders, query, only), archive.are_credits(credits, query, only)
   require 0 <= last < start < last + length < query.size,
     credits[start] == document,
     is_last_window(holders, last, start, document)
@@ -226,6 +243,7 @@ proof fn short_has_no_place(
       query,
       holders,
       credits,
+      only,
       start,
       last + length + 1,
       last,

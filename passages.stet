@@ -14,7 +14,7 @@ must terminate
 part proofs/passages
 
 import time { Date }
-import ./archive { Archive, max_documents, max_tokens }
+import ./archive { Archive, is_searched, max_documents, max_tokens }
 import ./boilerplate { Boilerplate }
 import ./postings { Place }
 import ./runs { counts_for, is_boilerplate, lends, lends_at, occurs_at, shares, shares_at }
@@ -208,35 +208,52 @@ pub fn PassageIndex.search(self, tokens: [Token]) -> List<Stretch> {
 
   // No two neighbors could be one stretch, at either one's place or at any other.
   claim every i in 1..result.size { @has_reason_to_cut(result[i - 1], result[i], tokens) }
-  claim every i in 1..result.size { not @could_reach(result[i - 1], result[i].end, tokens) }
+  claim every i in 1..result.size { not @could_reach(result[i - 1], result[i].end, tokens, none) }
 
   // A reused stretch couldn't even have one more token.
-  claim every stretch in result { not @could_reach(stretch, stretch.end + 1, tokens) }
+  claim every stretch in result { not @could_reach(stretch, stretch.end + 1, tokens, none) }
 
   // Each token has the label that it should.
   claim every stretch in result {
-    every at in stretch.start..stretch.end { @is_right_label(stretch.label, tokens, at) }
+    every at in stretch.start..stretch.end { @is_right_label(stretch.label, tokens, at, none) }
   }
+
+  @divide(tokens, none)
+}
+
+// Returns the stretches that a search would if the index held only the given document, or none if
+// no document has that number. Text that only other documents have is original.
+pub fn PassageIndex.compare(self, tokens: [Token], document: Int) -> List<Stretch>? {
+  claim never panics
+  claim terminates
+  claim (result is not none) == (0 <= document < @texts.size)
+  claim if result is some(stretches) { @is_division(stretches, tokens, document) }
+
+  if not 0 <= document < @titles.size { return none }
+  @divide(tokens, document)
+}
+
+// `only` is the one document to search, or none to search them all.
+fn PassageIndex.divide(self, tokens: [Token], only: Int?) -> List<Stretch> {
+  claim @is_division(result, tokens, only)
 
   query = @vocabulary.look_up(tokens)
   marks = @boilerplate.marks(query)
-
-  // Boilerplate is blanked out, so that it can't help a run to reach the guaranteed length.
-  blanked = List.filled_by(query.size, at => if marks[at] { unmatched } else { query[at] })
-  holders = @archive.holders(blanked)
-  credits = @archive.credits(blanked, holders, proof_only(none))
-  parts = segments.divide(@archive, blanked, marks, holders, credits, proof_only(none))
+  blanked = blank_out(query, marks)
+  holders = @archive.holders(blanked, only)
+  credits = @archive.credits(blanked, holders, proof_only(only))
+  parts = segments.divide(@archive, blanked, marks, holders, credits, proof_only(only))
   stretches = parts.map(segment => @stretch_of(segment))
   proof {
     marks_are_right(self, tokens, query, marks)
     blanked_mirrors(self, tokens, query, marks, blanked)
     prove every stretch in stretches { stretch.start < stretch.end <= tokens.size }
-    prove every i in 0..stretches.size { @is_right(stretches[i], tokens) } by {
-      stretch_is_right(self, tokens, marks, blanked, credits, parts[i], stretches[i])
+    prove every i in 0..stretches.size { @is_right(stretches[i], tokens, only) } by {
+      stretch_is_right(self, tokens, marks, blanked, credits, only, parts[i], stretches[i])
     }
 
     prove every i in 0..stretches.size { @is_well_placed(stretches[i], tokens) } by {
-      place_is_right(self, tokens, marks, blanked, credits, parts[i], stretches[i])
+      place_is_right(self, tokens, marks, blanked, credits, only, parts[i], stretches[i])
     }
 
     prove every i in 1..stretches.size {
@@ -248,6 +265,7 @@ pub fn PassageIndex.search(self, tokens: [Token]) -> List<Stretch> {
         marks,
         blanked,
         credits,
+        only,
         parts[i - 1],
         parts[i],
         stretches[i - 1],
@@ -256,7 +274,7 @@ pub fn PassageIndex.search(self, tokens: [Token]) -> List<Stretch> {
     }
 
     prove every i in 0..stretches.size {
-      not @could_reach(stretches[i], stretches[i].end + 1, tokens)
+      not @could_reach(stretches[i], stretches[i].end + 1, tokens, only)
     } by {
       end_is_right(
         self,
@@ -264,6 +282,7 @@ pub fn PassageIndex.search(self, tokens: [Token]) -> List<Stretch> {
         marks,
         blanked,
         credits,
+        only,
         parts[i],
         stretches[i],
         stretches[i].end + 1,
@@ -271,7 +290,7 @@ pub fn PassageIndex.search(self, tokens: [Token]) -> List<Stretch> {
     }
 
     prove every i in 1..stretches.size {
-      not @could_reach(stretches[i - 1], stretches[i].end, tokens)
+      not @could_reach(stretches[i - 1], stretches[i].end, tokens, only)
     } by {
       end_is_right(
         self,
@@ -279,6 +298,7 @@ pub fn PassageIndex.search(self, tokens: [Token]) -> List<Stretch> {
         marks,
         blanked,
         credits,
+        only,
         parts[i - 1],
         stretches[i - 1],
         stretches[i].end,
@@ -293,6 +313,13 @@ pub fn PassageIndex.search(self, tokens: [Token]) -> List<Stretch> {
   }
 
   stretches
+}
+
+// Boilerplate is blanked out, so that it can't help a run to reach the guaranteed length.
+fn blank_out(query: [u32], marks: [Bool]) -> List<u32> {
+  proved require marks.size == query.size
+
+  List.filled_by(query.size, at => if marks[at] { unmatched } else { query[at] })
 }
 
 fn PassageIndex.stretch_of(self, segment: Segment) -> Stretch {
@@ -370,10 +397,16 @@ spec fn PassageIndex.has_passage_at(
 }
 
 // Whether a reused stretch could go on to `end`, with the same label and any place in its source.
-spec fn PassageIndex.could_reach(self, stretch: Stretch, end: Int, tokens: [Token]) -> Bool {
+spec fn PassageIndex.could_reach(
+  self,
+  stretch: Stretch,
+  end: Int,
+  tokens: [Token],
+  only: Int?,
+) -> Bool {
   stretch.label is :reused(source)
     and source.document < @texts.size
-    and (every at in stretch.end..end { @is_right_label(stretch.label, tokens, at) })
+    and (every at in stretch.end..end { @is_right_label(stretch.label, tokens, at, only) })
     and any from in 0..@texts[source.document].tokens.size {
       @has_passage_at(source.document, from, tokens, stretch.start, end)
     }
@@ -385,14 +418,25 @@ spec fn PassageIndex.is_earlier(self, a: Int, b: Int) -> Bool {
   @titles[a].date < @titles[b].date or (@titles[a].date == @titles[b].date and a < b)
 }
 
-spec fn PassageIndex.is_right_label(self, label: Label, tokens: [Token], at: Int) -> Bool {
+// If `only` is given, no other document counts.
+spec fn PassageIndex.is_right_label(
+  self,
+  label: Label,
+  tokens: [Token],
+  at: Int,
+  only: Int?,
+) -> Bool {
   match label {
     :boilerplate => @is_declared(tokens, at)
-    :original => not @is_declared(tokens, at)
-      and every document in 0..@texts.size { not @borrows_from(document, tokens, at) }
-    :reused(source) => @borrows_from(source.document, tokens, at)
+    :original => not @is_declared(tokens, at) and every document in 0..@texts.size {
+      if is_searched(document, only) { not @borrows_from(document, tokens, at) }
+    }
+    :reused(source) => is_searched(source.document, only)
+      and @borrows_from(source.document, tokens, at)
       and every document in 0..@texts.size {
-        if @is_earlier(document, source.document) { not @borrows_from(document, tokens, at) }
+        if is_searched(document, only) and @is_earlier(document, source.document) {
+          not @borrows_from(document, tokens, at)
+        }
       }
   }
 }
@@ -423,4 +467,34 @@ spec fn PassageIndex.has_reason_to_cut(
     and first.start < first.end < tokens.size
     and not occurs_at(@texts[a.document].tokens, a.start, tokens[first.start..first.end + 1])
     and not occurs_at(@texts[a.document].tokens, b.start - size, tokens[first.start..first.end])
+}
+
+// Whether a reused stretch names the first place in its source that has the passage.
+spec fn PassageIndex.is_well_placed(self, stretch: Stretch, tokens: [Token]) -> Bool {
+  :reused(source) = stretch.label else return true
+  @has_passage_at(source.document, source.start, tokens, stretch.start, stretch.end)
+    and every from in 0..source.start {
+      not @has_passage_at(source.document, from, tokens, stretch.start, stretch.end)
+    }
+}
+
+// All that `search` claims, but for one document if `only` is given.
+spec fn PassageIndex.is_division(self, stretches: [Stretch], tokens: [Token], only: Int?) -> Bool {
+  (every at in 0..tokens.size {
+    stretches.count(stretch => stretch.start <= at < stretch.end) == 1
+  })
+    and (every stretch in stretches {
+      stretch.start < stretch.end <= tokens.size
+        and @quotes_its_source(stretch, tokens)
+        and @is_well_placed(stretch, tokens)
+        and not @could_reach(stretch, stretch.end + 1, tokens, only)
+        and every at in stretch.start..stretch.end {
+          @is_right_label(stretch.label, tokens, at, only)
+        }
+    })
+    and every i in 1..stretches.size {
+      stretches[i].start == stretches[i - 1].end
+        and @has_reason_to_cut(stretches[i - 1], stretches[i], tokens)
+        and not @could_reach(stretches[i - 1], stretches[i].end, tokens, only)
+    }
 }

@@ -17,4 +17,5 @@ fn use_every_call<Token: Key + Copy + Owned>(date: Date, tokens: [Token]) {
   index.declare_boilerplate(tokens)
   _ = index.tokens_of(index.add("", date, tokens))
   _ = index.search(tokens)
+  _ = index.compare(tokens, 0)
 }

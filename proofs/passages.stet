@@ -114,9 +114,9 @@ spec fn PassageIndex.stands_for(self, stretch: Stretch, segment: Segment) -> Boo
   }
 }
 
-spec fn PassageIndex.is_right(self, stretch: Stretch, tokens: [Token]) -> Bool {
+spec fn PassageIndex.is_right(self, stretch: Stretch, tokens: [Token], only: Int?) -> Bool {
   @quotes_its_source(stretch, tokens)
-    and every at in stretch.start..stretch.end { @is_right_label(stretch.label, tokens, at) }
+    and every at in stretch.start..stretch.end { @is_right_label(stretch.label, tokens, at, only) }
 }
 
 proof fn same_lenders<Token: Key + Copy + Owned>(
@@ -148,14 +148,15 @@ proof fn stretch_is_right<Token: Key + Copy + Owned>(
   marks: [Bool],
   blanked: [u32],
   credits: [u32?],
+  only: Int?,
   segment: Segment,
   stretch: Stretch,
 ) {
   require index.is_mirrored(blanked, tokens, marks)
-  require index.archive.are_credits(credits, blanked, none)
+  require index.archive.are_credits(credits, blanked, only)
   require segments.is_faithful(segment, index.archive, blanked, marks, credits)
   require index.stands_for(stretch, segment)
-  claim index.is_right(stretch, tokens)
+  claim index.is_right(stretch, tokens, only)
 
   documents = index.archive.documents
 
@@ -233,25 +234,18 @@ proof fn same_places<Token: Key + Copy + Owned>(
   )
 }
 
-spec fn PassageIndex.is_well_placed(self, stretch: Stretch, tokens: [Token]) -> Bool {
-  :reused(source) = stretch.label else return true
-  @has_passage_at(source.document, source.start, tokens, stretch.start, stretch.end)
-    and every from in 0..source.start {
-      not @has_passage_at(source.document, from, tokens, stretch.start, stretch.end)
-    }
-}
-
 proof fn place_is_right<Token: Key + Copy + Owned>(
   index: PassageIndex<Token>,
   tokens: [Token],
   marks: [Bool],
   blanked: [u32],
   credits: [u32?],
+  only: Int?,
   segment: Segment,
   stretch: Stretch,
 ) {
   require index.is_mirrored(blanked, tokens, marks)
-  require index.archive.are_credits(credits, blanked, none)
+  require index.archive.are_credits(credits, blanked, only)
   require segments.is_faithful(segment, index.archive, blanked, marks, credits)
   require index.stands_for(stretch, segment)
   claim index.is_well_placed(stretch, tokens)
@@ -301,17 +295,19 @@ proof fn end_is_right<Token: Key + Copy + Owned>(
   marks: [Bool],
   blanked: [u32],
   credits: [u32?],
+  only: Int?,
   segment: Segment,
   stretch: Stretch,
   end: Int,
 ) {
   require index.is_mirrored(blanked, tokens, marks),
-    index.archive.are_credits(credits, blanked, none)
+    index.archive.are_credits(credits, blanked, only)
   require segments.is_faithful(segment, index.archive, blanked, marks, credits)
   require index.stands_for(stretch, segment), stretch.end < end
-  claim not index.could_reach(stretch, end, tokens)
+  claim not index.could_reach(stretch, end, tokens, only)
 
-  if segment.kind is :reused(place) and index.is_right_label(stretch.label, tokens, segment.end) {
+  if segment.kind is :reused(place)
+      and index.is_right_label(stretch.label, tokens, segment.end, only) {
     // The next token is credited to this source, so the segment ended for want of a place.
     prove segment.end < tokens.size
     same_lenders(index, tokens, marks, blanked, place.document)
@@ -355,13 +351,14 @@ proof fn cut_is_right<Token: Key + Copy + Owned>(
   marks: [Bool],
   blanked: [u32],
   credits: [u32?],
+  only: Int?,
   left: Segment,
   right: Segment,
   first: Stretch,
   second: Stretch,
 ) {
   require index.is_mirrored(blanked, tokens, marks),
-    index.archive.are_credits(credits, blanked, none)
+    index.archive.are_credits(credits, blanked, only)
   require segments.is_faithful(left, index.archive, blanked, marks, credits)
   require segments.is_faithful(right, index.archive, blanked, marks, credits)
   require left.end == right.start

@@ -11,10 +11,16 @@ fn index_of(documents: [(Str, Int, Str)]) -> PassageIndex<u8> {
   index
 }
 
+fn marked(index: PassageIndex<u8>, text: Str) -> Text { written(index.search(text.bytes), text) }
+
+fn compared(index: PassageIndex<u8>, text: Str, document: Int) -> Text? {
+  written(try index.compare(text.bytes, document), text)
+}
+
 // Writes a reused stretch as [letters name@position], and boilerplate as (letters).
-fn marked(index: PassageIndex<u8>, text: Str) -> Text {
+fn written(stretches: [Stretch], text: Str) -> Text {
   var out = ""
-  for stretch in index.search(text.bytes) {
+  for stretch in stretches {
     letters = text[stretch.start..stretch.end]
     match stretch.label {
       :original => out.add(letters)
@@ -219,4 +225,41 @@ test "the shortest and the longest guaranteed lengths work" {
   longest.add("book", in_year(2001), "ab".bytes)
   expect marked(shortest, "b-ab") == "[b book@1]-[ab book@0]"
   expect marked(longest, "b-ab") == "b-ab"
+  expect compared(longest, "b-ab", 0) == "b-ab"
+}
+
+test "a comparison passes over an earlier holder, and names its document by its own number" {
+  index = index_of([("Old", 1990, "abcdef"), ("New", 2000, "abcdefghij")])
+  source = Source { document: 1, name: "New", date: in_year(2000), start: 0 }
+  expect index.compare("abcdefghijxy".bytes, 1) == [
+    Stretch { start: 0, end: 10, label: :reused(source) },
+    Stretch { start: 10, end: 12, label: :original },
+  ]
+}
+
+fn four_holders() -> PassageIndex<u8> {
+  index_of([("A", 2000, "abcd"), ("B", 1990, "abcd"), ("C", 1990, "-abcd"), ("D", 1980, "abc")])
+}
+
+test "a comparison is none only if no document has the number" {
+  index = four_holders()
+  expect compared(index, "abcd", 3) == "abcd"
+  expect index.compare([], 0) is some([])
+  expect index.compare("abcd".bytes, each(Int.min_value(), -1, 4, 1 << 32)) is none
+}
+
+test "in a comparison, text that only other documents have is original" {
+  index = index_of([("P", 1990, "abcd"), ("Q", 2000, "cdefg")])
+  expect compared(index, "abcdefg", 1) == "ab[cdefg Q@0]"
+}
+
+test "a comparison has the usual cuts and places" {
+  index = index_of([("Song", 2000, "abcd-efgh-abcdefgh"), ("Old", 1990, "efgh")])
+  expect compared(index, "abcdefghxabcd", 0) == "[abcdefgh Song@10]x[abcd Song@0]"
+}
+
+test "a comparison has the usual boilerplate" {
+  var index = index_of([("P", 1990, "abcxyd"), ("Q", 2000, "xydefgh")])
+  index.declare_boilerplate("xy".bytes)
+  expect compared(index, "abcxydefgh", 0) == "abc(xy)defgh"
 }

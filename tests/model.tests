@@ -96,7 +96,26 @@ fn Pair.declare(edit self, tokens: [u8]) {
 
 fn Pair.search(self, query: [u8]) -> List<Stretch> {
   stretches = @index.search(query)
-  expected = @model.verdicts(query)
+  @model.check(query, stretches)
+  stretches
+}
+
+// Compares the query with each document.
+fn Pair.compare(self, query: [u8]) {
+  for number in 0..@model.documents.size {
+    @model.with_only(number).check(query, @index.compare(query, number) else panic("no answer"))
+  }
+}
+
+// The other documents are emptied, so that this one keeps its number.
+fn Model.with_only(self, number: Int) -> Model {
+  var documents = List.filled(@documents.size, Held { year: 0, tokens: [] })
+  documents[number] = @documents[number]
+  Model { ..self, documents }
+}
+
+fn Model.check(self, query: [u8], stretches: [Stretch]) {
+  expected = @verdicts(query)
   var verdicts = List<Verdict>()
   for stretch in stretches {
     expect verdicts.size == stretch.start < stretch.end
@@ -105,11 +124,11 @@ fn Pair.search(self, query: [u8]) -> List<Stretch> {
       :original => :original
       :boilerplate => :boilerplate
       :reused(source) => {
-        held = @model.documents[source.document]
+        held = @documents[source.document]
         expect held.tokens[source.start..source.start + size] == query[stretch.start..stretch.end]
         expect source.name == "document {source.document}" and source.date == new_year(held.year)
         expect source.start
-          == @model.first_place(source.document, query, expected, stretch.start, stretch.end)
+          == @first_place(source.document, query, expected, stretch.start, stretch.end)
         :reused_from(source.document)
       }
     }
@@ -120,8 +139,7 @@ fn Pair.search(self, query: [u8]) -> List<Stretch> {
   }
 
   expect verdicts == expected
-  expect stretches.map(stretch => Int(stretch.start)) == @model.cuts(query, expected)
-  stretches
+  expect stretches.map(stretch => Int(stretch.start)) == @cuts(query, expected)
 }
 
 type Letter = u8 where it < 3
@@ -137,7 +155,10 @@ test "calls in any order agree with the model" (a: Length, b: Length, steps: Lis
     match step {
       :add(year, letters) => pair.add(year, bytes_of(letters))
       :declare(letters) => pair.declare(bytes_of(letters))
-      :search(letters) => _ = pair.search(bytes_of(letters))
+      :search(letters) => {
+        _ = pair.search(bytes_of(letters))
+        pair.compare(bytes_of(letters))
+      }
     }
   }
 }
@@ -195,6 +216,7 @@ test "documents that borrow from each other agree with the model, for any fragme
 
   query = collage(edit rng, edit texts, alphabet)
   expect one.search(query) == other.search(query)
+  one.compare(query)
 }
 
 test "a passage that's copied whole is one stretch, however its source repeats itself" (seed: u32) {

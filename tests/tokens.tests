@@ -27,7 +27,10 @@ fn compare_with_letters<Token: Key + Copy + Owned>(alphabet: [Token], length: In
         plain.declare_boilerplate(letters)
         index.declare_boilerplate(tokens)
       }
-      :search(_) => expect index.search(tokens) == plain.search(letters)
+      :search(_) => {
+        expect index.search(tokens) == plain.search(letters)
+        expect index.compare(tokens, 1) == plain.compare(letters, 1)
+      }
     }
   }
 }

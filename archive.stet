@@ -218,7 +218,7 @@ fn Archive.settle_prints(
 }
 
 // Returns the places whose fingerprints have the hash.
-fn Archive.hits(self, hash: u32, only: Int?) -> List<Place> {
+pub fn Archive.hits(self, hash: u32, only: Int?) -> List<Place> {
   claim @are_hits(result, hash, only)
 
   var hits = @postings.find(hash)
@@ -351,9 +351,7 @@ fn Archive.holders_from_hits(
   holders
 }
 
-// Lines up the span's fragment with the hit, and offers a place to each window that the equal
-// tokens around it fill. Only tokens are compared, so a hit that comes from a collision offers
-// nothing false. Returns whether the hit has the whole span.
+// Offers a place to each window that the hit has. Returns whether it has the whole span.
 fn Archive.offer_hit(self, edit holders: [Place?], span: Span, hit: Place) -> Bool {
   proved require span.at < span.tokens.size and is_place(@documents, hit)
   proved require @have_windows(holders, span.tokens)
@@ -361,16 +359,26 @@ fn Archive.offer_hit(self, edit holders: [Place?], span: Span, hit: Place) -> Bo
   claim @has_counted(holders, span, hit)
   claim if result { @all_beat(holders, hit.document, hit.at - span.at) }
 
-  source = @documents[hit.document].tokens
-  before = span.tokens[..span.at].common_suffix(source[..hit.at]).size
-  after = span.tokens[span.at..].common_prefix(source[hit.at..]).size
-  if before + after < @scheme.window_length { return false }
-
-  for start in span.at - before..span.at + after - @scheme.window_length + 1 {
+  (first, end) = @matched_windows(span, hit)
+  for start in first..end {
     @offer(edit holders[start], Place { ..hit, at: u32(hit.at + start - span.at) })
   }
 
-  before + after == span.tokens.size
+  end - first == holders.size
+}
+
+// Lines up the span's fragment with the hit, and returns the range of the span's windows that the
+// equal tokens around it fill. Only tokens are compared, so a hit that comes from a collision
+// matches nothing false.
+pub fn Archive.matched_windows(self, span: Span, hit: Place) -> (Size, Size) {
+  proved require span.at < span.tokens.size and is_place(@documents, hit)
+
+  source = @documents[hit.document].tokens
+  before = span.tokens[..span.at].common_suffix(source[..hit.at]).size
+  after = span.tokens[span.at..].common_prefix(source[hit.at..]).size
+  if before + after < @scheme.window_length { return (0, 0) }
+
+  (span.at - before, span.at + after - @scheme.window_length + 1)
 }
 
 // Keeps whichever of the two places is earlier.

@@ -1,0 +1,188 @@
+// Finds every document that has each window of a query, where a search stops at the earliest. It
+// reads the same hits as `Archive.holders`, in the same two ways.
+
+part proofs/sharers
+
+import ./archive { Archive, is_place }
+import ./postings { Place }
+import ./runs { occurs, occurs_at }
+import ./winnow { Fingerprint, Span }
+
+// The documents that have one window. A query that repeats the window doesn't repeat the list.
+pub type Sharers = Frozen<List<u32>>
+
+// Returns the sharers of each window of the query.
+pub fn find(archive: Archive, query: [u32]) -> List<Sharers> {
+  claim are_sharers(archive, result, query)
+
+  var sharers = List.filled(archive.scheme.window_count(query.size), Frozen.of(List<u32>()))
+  prints = archive.scheme.fingerprints(query)
+  by_hash = prints.group_by(print => print.hash)
+  for hash, alike in by_hash {
+    invariant every print in prints {
+      _rest.has(print.hash) or is_settled(archive, sharers, query, print)
+    }
+
+    prove every print in alike { prints.has(print) and print.hash == hash }
+
+    settle_prints(archive, edit sharers, query, hash, alike)
+  }
+
+  sharers
+}
+
+// Fills in the sharers of the windows whose fingerprints have one hash.
+fn settle_prints(
+  archive: Archive,
+  edit sharers: [Sharers],
+  query: [u32],
+  hash: u32,
+  prints: [Fingerprint],
+) {
+  proved require every print in prints {
+    print.hash == hash and archive.scheme.is_right(print, query)
+  }
+
+  proved require sharers.size == archive.scheme.window_count(query.size)
+  claim only_settled(archive, old sharers, sharers, query)
+  claim every print in prints { is_settled(archive, sharers, query, print) }
+
+  hits = archive.hits(hash, none)
+  groups = prints.group_by(print => print.span_in(query))
+  table = if groups.size > archive.scheme.width() {
+    sharer_table(archive, hash, groups.keys(), hits)
+  } else {
+    none
+  }
+
+  for span, repeats in groups {
+    invariant only_settled(archive, old sharers, sharers, query)
+    invariant every print in prints {
+      _rest.has(print.span_in(query)) or is_settled(archive, sharers, query, print)
+    }
+
+    prove every print in repeats { prints.has(print) and print.span_in(query) == span }
+
+    prove archive.scheme.is_right(repeats[0], query)
+    found = if table is some(known) {
+      from_table(archive, span.tokens, known)
+    } else {
+      from_hits(archive, span, hits)
+    }
+
+    settle(archive, edit sharers, query, repeats, found)
+  }
+}
+
+// Fills in the sharers that were found for one span, at each fingerprint that has it.
+fn settle(
+  archive: Archive,
+  edit sharers: [Sharers],
+  query: [u32],
+  prints: [Fingerprint],
+  found: [Sharers],
+) {
+  proved require every print in prints {
+    print.start <= print.end <= query.size
+      and are_sharers(archive, found, query[print.start..print.end])
+  }
+
+  proved require sharers.size == archive.scheme.window_count(query.size)
+  claim only_settled(archive, old sharers, sharers, query)
+  claim every print in prints { is_settled(archive, sharers, query, print) }
+
+  for print in prints {
+    for at, documents in found { sharers[print.start + at] = documents }
+  }
+}
+
+// Returns the sharers of the windows inside one span, by comparing it with each hit.
+fn from_hits(archive: Archive, span: Span, hits: [Place]) -> List<Sharers> {
+  proved require archive.scheme.is_chosen(span.hash, span.at, span.tokens)
+  proved require archive.are_hits(hits, span.hash, none)
+  claim are_sharers(archive, result, span.tokens)
+
+  var lists = List.filled(archive.scheme.window_count(span.tokens.size), List<u32>())
+
+  // Once a document has the whole span, its other hits can add nothing, so those aren't read.
+  var whole: u32? = none
+  for hit in hits {
+    if whole == hit.document { continue }
+    (first, end) = archive.matched_windows(span, hit)
+    for start in first..end { enter(edit lists[start], hit.document) }
+    if end - first == lists.size { whole = hit.document }
+  }
+
+  lists.map(documents => Frozen.of(documents))
+}
+
+// Returns the sharers of each window of the spans, by looking up the windows around each hit.
+fn sharer_table(archive: Archive, hash: u32, spans: [Span], hits: [Place]) -> Map<[u32], Sharers> {
+  proved require every span in spans { archive.scheme.is_chosen(hash, span.at, span.tokens) }
+  proved require archive.are_hits(hits, hash, none)
+  claim every span in spans { has_windows_of(archive, result, span.tokens) }
+  claim every window, documents in result { have_window(archive, documents.value, window) }
+
+  length = archive.scheme.window_length
+  var lists = Map<[u32], List<u32>>()
+  for span in spans {
+    for start in 0..span.tokens.size - length + 1 { lists[span.tokens[start..start + length]] = [] }
+  }
+
+  for hit in hits {
+    source = archive.documents[hit.document].tokens
+    first = max(hit.at - (archive.scheme.width() - 1), 0)
+    for start in first..min(hit.at, source.size - length) + 1 {
+      if edit lists.get(source[start..start + length]) is some(documents) {
+        enter(edit documents, hit.document)
+      }
+    }
+  }
+
+  var table = Map<[u32], Sharers>()
+  for window, documents in lists { table[window] = Frozen.of(documents) }
+  table
+}
+
+// Returns the sharers of the windows inside one span, from a table that has them all.
+fn from_table(archive: Archive, tokens: [u32], table: Map<[u32], Sharers>) -> List<Sharers> {
+  proved require has_windows_of(archive, table, tokens)
+  proved require every window, documents in table { have_window(archive, documents.value, window) }
+  claim are_sharers(archive, result, tokens)
+
+  List.filled_by(archive.scheme.window_count(tokens.size), start => {
+    table[tokens[start..start + archive.scheme.window_length]]
+  })
+}
+
+// A document's hits come together, so it's entered once however often it has the window. That only
+// saves time, and no answer depends on it.
+fn enter(edit documents: List<u32>, document: u32) {
+  claim every other: u32 {
+    documents.has(other) == (other == document or (old documents).has(other))
+  }
+
+  if documents.last() != document { documents.push(document) }
+}
+
+// The claims are written in terms of these definitions, which are never compiled.
+
+// Whether these are just the documents that have the window.
+pub spec fn have_window(archive: Archive, documents: [u32], window: [u32]) -> Bool {
+  every number: u32 {
+    documents.has(number)
+      == (number < archive.documents.size and occurs(archive.documents[number].tokens, window))
+  }
+}
+
+pub spec fn are_sharers_at(archive: Archive, sharers: [Sharers], query: [u32], start: Int) -> Bool {
+  end = start + archive.scheme.window_length
+  0 <= start < sharers.size
+    and end <= query.size
+    and have_window(archive, sharers[start].value, query[start..end])
+}
+
+pub spec fn are_sharers(archive: Archive, sharers: [Sharers], query: [u32]) -> Bool {
+  sharers.size == max(query.size - archive.scheme.window_length + 1, 0)
+    and every start in 0..sharers.size { are_sharers_at(archive, sharers, query, start) }
+}

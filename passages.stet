@@ -19,6 +19,7 @@ import ./boilerplate { Boilerplate }
 import ./postings { Place }
 import ./runs { counts_for, is_boilerplate, lends, lends_at, occurs_at, shares, shares_at }
 import ./segments { Segment }
+import ./tallies { Tally }
 import ./vocabulary { Vocabulary, unmatched }
 import ./winnow { Scheme }
 
@@ -29,6 +30,22 @@ pub type Label = original | boilerplate | reused(Source)
 // Where a reused stretch comes from. `document` is the number that `add` returned, and `start` is
 // the stretch's position in that document.
 pub data Source { document: Size, name: Text, date: Date, start: Size }
+
+// What a text has in common with one document. Each count is of the text's own tokens.
+pub data Overlap {
+  document: Size,
+  name: Text,
+  date: Date,
+
+  // Those in a run of the guaranteed length that the document has too, with no boilerplate in it.
+  shared: Size,
+
+  // Those that a search credits to the document.
+  credited: Size,
+
+  // The shared ones that no other document in the list shares.
+  exclusive: Size,
+}
 
 pub data BadLengths { guaranteed_length: Int, fragment_length: Int }
 
@@ -340,6 +357,26 @@ fn source_at(titles: [Title], place: Place) -> Source {
 
   title = titles[place.document]
   Source { document: place.document, name: title.name, date: title.date, start: place.at }
+}
+
+// Returns an entry for each document that shares a run of the guaranteed length with the tokens,
+// whoever had it first. The most shared tokens come first, then the earlier date, then the first
+// added.
+pub fn PassageIndex.overlaps(self, tokens: [Token]) -> List<Overlap> {
+  claim never panics
+  claim terminates
+
+  query = @vocabulary.look_up(tokens)
+  blanked = blank_out(query, @boilerplate.marks(query))
+  tallies.of(@archive, blanked).map(tally => overlap_of(@titles, tally))
+}
+
+fn overlap_of(titles: [Title], tally: Tally) -> Overlap {
+  proved require tally.document < titles.size
+
+  Tally { document, shared, credited, exclusive } = tally
+  title = titles[document]
+  Overlap { document, name: title.name, date: title.date, shared, credited, exclusive }
 }
 
 // The claims are written in terms of these definitions, which are never compiled.

@@ -18,4 +18,5 @@ fn use_every_call<Token: Key + Copy + Owned>(date: Date, tokens: [Token]) {
   _ = index.tokens_of(index.add("", date, tokens))
   _ = index.search(tokens)
   _ = index.compare(tokens, 0)
+  _ = index.overlaps(tokens)
 }

@@ -1,6 +1,6 @@
 // Worked examples, through the public calls alone. Each letter is a token.
 
-import passages { BadLengths, PassageIndex, Source, Stretch, TooLarge }
+import passages { BadLengths, Overlap, PassageIndex, Source, Stretch, TooLarge }
 import time { Date }
 
 fn in_year(year: Int) -> Date { Date.of(year, 1, 1) else panic("not a year") }
@@ -226,6 +226,8 @@ test "the shortest and the longest guaranteed lengths work" {
   expect marked(shortest, "b-ab") == "[b book@1]-[ab book@0]"
   expect marked(longest, "b-ab") == "b-ab"
   expect compared(longest, "b-ab", 0) == "b-ab"
+  expect listed(shortest, "b-ab") == "book (3, 3, 3)"
+  expect listed(longest, "b-ab") == ""
 }
 
 test "a comparison passes over an earlier holder, and names its document by its own number" {
@@ -262,4 +264,65 @@ test "a comparison has the usual boilerplate" {
   var index = index_of([("P", 1990, "abcxyd"), ("Q", 2000, "xydefgh")])
   index.declare_boilerplate("xy".bytes)
   expect compared(index, "abcxydefgh", 0) == "abc(xy)defgh"
+}
+
+fn listed(index: PassageIndex<u8>, text: Str) -> Text { counts(index.overlaps(text.bytes)) }
+
+// Writes each entry as name (shared, credited, exclusive).
+fn counts(overlaps: [Overlap]) -> Text {
+  overlaps.map(entry => "{entry.name} {(entry.shared, entry.credited, entry.exclusive)}").join(", ")
+}
+
+test "a list shows the document that was copied, though an earlier one has most of the credit" {
+  index = index_of([("Old", 1990, "abcdef"), ("New", 2000, "abcdefghij")])
+  expect index.overlaps("abcdefghijxy".bytes) == [
+    Overlap {
+      document: 1,
+      name: "New",
+      date: in_year(2000),
+      shared: 10,
+      credited: 4,
+      exclusive: 4,
+    },
+    Overlap { document: 0, name: "Old", date: in_year(1990), shared: 6, credited: 6, exclusive: 0 },
+  ]
+}
+
+test "a tie in a list goes to the earlier date, and then to the first added" {
+  expect listed(four_holders(), "abcd") == "B (4, 4, 0), C (4, 0, 0), A (4, 0, 0)"
+}
+
+test "dates far in the past and the future break a tie in a list too" {
+  index = index_of([("far", 9999, "abcd"), ("now", 2027, "abcd"), ("old", 1, "abcd")])
+  expect listed(index, "abcd") == "old (4, 4, 0), now (4, 0, 0), far (4, 0, 0)"
+}
+
+test "a list is empty if there are no tokens, no documents or no shared run" {
+  expect listed(four_holders(), each("", "abc", "wxyz")) == ""
+  expect listed(index_of([]), "abcd") == ""
+}
+
+test "a token isn't exclusive if two documents have different runs over it" {
+  index = index_of([("P", 1990, "abcd"), ("Q", 2000, "cdefg")])
+  expect listed(index, "abcdefg") == "Q (5, 3, 3), P (4, 4, 2)"
+}
+
+test "a source's repeats count once, and mine count each time" {
+  index = index_of([("Song", 2000, "abcd-efgh-abcdefgh"), ("Old", 1990, "efgh")])
+  expect listed(index, "abcdefghxabcd") == "Song (12, 8, 8), Old (4, 4, 0)"
+}
+
+test "a run with boilerplate in it isn't an overlap" {
+  var index = index_of([("P", 1990, "abcxyd"), ("Q", 2000, "xydefgh")])
+  expect listed(index, "abcxydefgh") == "Q (7, 4, 4), P (6, 6, 3)"
+  index.declare_boilerplate("xy".bytes)
+  expect listed(index, "abcxydefgh") == "Q (5, 5, 5)"
+}
+
+fn three_ages() -> PassageIndex<u8> {
+  index_of([("Old", 1990, "abcd"), ("Mid", 2000, "abcdefghijkl"), ("Late", 2010, "cdefgh")])
+}
+
+test "the list for a document's tokens has that document, and those that are credited with nothing" {
+  expect listed(three_ages(), "abcdefghijkl") == "Mid (12, 8, 4), Late (6, 0, 0), Old (4, 4, 0)"
 }

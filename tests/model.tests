@@ -1,6 +1,6 @@
 // Compares the package with a slow model of the rules in NOTES.md, which has no hashes or windows.
 
-import passages { PassageIndex, Stretch }
+import passages { Overlap, PassageIndex, Stretch }
 import random
 import time { Date }
 
@@ -74,6 +74,31 @@ fn Model.cuts(self, query: [u8], verdicts: [Verdict]) -> List<Int> {
   cuts
 }
 
+// Searches each document alone, and counts what's reused.
+fn Model.overlaps(self, query: [u8]) -> List<Overlap> {
+  credits = @verdicts(query)
+  is_shared = List.filled_by(@documents.size, number => {
+    @with_only(number).verdicts(query).map(verdict => verdict is :reused_from(_))
+  })
+
+  var overlaps = List<Overlap>()
+  for number, held in @documents {
+    positions = List.filled_by(query.size, at => at).filter(at => is_shared[number][at])
+    if positions.is_empty() { continue }
+    overlaps.push(Overlap {
+      document: number,
+      name: "document {number}",
+      date: new_year(held.year),
+      shared: positions.size,
+      credited: credits.count(verdict => verdict == :reused_from(number)),
+      exclusive: positions.count(at => is_shared.count(row => row[at]) == 1),
+    })
+  }
+
+  // Sorting is stable, so the first added wins a tie.
+  overlaps.sorted_by(overlap => overlap.date).sorted_by(overlap => -overlap.shared)
+}
+
 fn new_year(year: Int) -> Date { Date.of(year, 1, 1) else panic("not a year") }
 
 // An index and its model, which are given the same calls.
@@ -100,8 +125,9 @@ fn Pair.search(self, query: [u8]) -> List<Stretch> {
   stretches
 }
 
-// Compares the query with each document.
+// Lists the query's overlaps, and compares it with each document.
 fn Pair.compare(self, query: [u8]) {
+  expect @index.overlaps(query) == @model.overlaps(query)
   for number in 0..@model.documents.size {
     @model.with_only(number).check(query, @index.compare(query, number) else panic("no answer"))
   }

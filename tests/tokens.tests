@@ -30,6 +30,7 @@ fn compare_with_letters<Token: Key + Copy + Owned>(alphabet: [Token], length: In
       :search(_) => {
         expect index.search(tokens) == plain.search(letters)
         expect index.compare(tokens, 1) == plain.compare(letters, 1)
+        expect index.overlaps(tokens) == plain.overlaps(letters)
       }
     }
   }

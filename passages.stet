@@ -366,9 +366,22 @@ pub fn PassageIndex.overlaps(self, tokens: [Token]) -> List<Overlap> {
   claim never panics
   claim terminates
 
-  query = @vocabulary.look_up(tokens)
+  @list_overlaps(@vocabulary.look_up(tokens), none)
+}
+
+// Returns the overlaps of a document's own tokens, or none if no document has that number. The
+// document isn't listed, so it spoils nobody's exclusive count. But a search still credits it, so a
+// later document that copied it is credited with nothing.
+pub fn PassageIndex.overlaps_of(self, document: Int) -> List<Overlap>? {
+  claim never panics
+  claim terminates
+
+  @list_overlaps((try @archive.documents.get(document)).tokens, document)
+}
+
+fn PassageIndex.list_overlaps(self, query: [u32], left_out: Int?) -> List<Overlap> {
   blanked = blank_out(query, @boilerplate.marks(query))
-  tallies.of(@archive, blanked).map(tally => overlap_of(@titles, tally))
+  tallies.of(@archive, blanked, left_out).map(tally => overlap_of(@titles, tally))
 }
 
 fn overlap_of(titles: [Title], tally: Tally) -> Overlap {

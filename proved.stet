@@ -19,4 +19,5 @@ fn use_every_call<Token: Key + Copy + Owned>(date: Date, tokens: [Token]) {
   _ = index.search(tokens)
   _ = index.compare(tokens, 0)
   _ = index.overlaps(tokens)
+  _ = index.overlaps_of(0)
 }

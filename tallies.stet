@@ -7,16 +7,19 @@ import ./sharers { Sharers }
 pub data Tally { document: u32, shared: Size, credited: Size, exclusive: Size }
 
 // Returns a tally for each document that has a window of the query, with the most shared first.
-pub fn of(archive: Archive, query: [u32]) -> List<Tally> {
+// The document that's left out has no tally and spoils no exclusive count, but it keeps its
+// credits.
+pub fn of(archive: Archive, query: [u32], left_out: Int?) -> List<Tally> {
   length = archive.scheme.window_length
   windows = sharers.find(archive, query)
 
   // These are a search's own credits, so the two can't disagree.
   credited = totals(archive.credits(query, archive.holders(query), proof_only(none)))
-  exclusive = totals(sole_lenders(windows, query.size, length))
+  exclusive = totals(sole_lenders(windows, query.size, length, left_out))
 
   var tallies = List<Tally>()
   for document, cover in covers(windows, query.size, length) {
+    if document == left_out { continue }
     tallies.push(Tally {
       document,
       shared: cover.count,
@@ -49,7 +52,7 @@ fn covers(windows: [Sharers], size: Size, length: Int) -> Map<u32, Cover> {
 
 // Returns, for each token, the one document that has a window over it, or none if no document does
 // or several do.
-fn sole_lenders(windows: [Sharers], size: Size, length: Int) -> List<u32?> {
+fn sole_lenders(windows: [Sharers], size: Size, length: Int, left_out: Int?) -> List<u32?> {
   proved require length >= 1 and windows.size == max(size - length + 1, 0)
 
   // The last window so far is the leader's. No other document's goes past `rival_end`.
@@ -58,6 +61,7 @@ fn sole_lenders(windows: [Sharers], size: Size, length: Int) -> List<u32?> {
   for at in 0..size {
     if at < windows.size {
       for document in windows[at].value {
+        if document == left_out { continue }
         if leader != document { rival_end = leader_end }
         leader = document
         leader_end = at + length

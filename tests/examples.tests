@@ -326,3 +326,32 @@ fn three_ages() -> PassageIndex<u8> {
 test "the list for a document's tokens has that document, and those that are credited with nothing" {
   expect listed(three_ages(), "abcdefghijkl") == "Mid (12, 8, 4), Late (6, 0, 0), Old (4, 4, 0)"
 }
+
+fn listed_for(index: PassageIndex<u8>, document: Int) -> Text? {
+  counts(try index.overlaps_of(document))
+}
+
+test "the list for a number leaves that document out, but it keeps its place in time" {
+  expect listed_for(three_ages(), 1) == "Late (6, 0, 4), Old (4, 4, 2)"
+}
+
+test "the list for a number is none only if no document has it" {
+  expect three_ages().overlaps_of(each(Int.min_value(), -1, 3, 1 << 32)) is none
+  expect index_of([("alone", 2000, "abcd"), ("empty", 2000, "")]).overlaps_of(each(0, 1))
+    is some([])
+}
+
+test "a document's twin is listed as usual" {
+  var index = three_ages()
+  index.add("Mid", in_year(2000), "abcdefghijkl".bytes)
+  expect listed_for(index, 1) == "Mid (12, 0, 4), Late (6, 0, 0), Old (4, 4, 0)"
+  expect listed_for(index, 3) == "Mid (12, 8, 4), Late (6, 0, 0), Old (4, 4, 0)"
+  expect index.overlaps_of(1) is some([first, ..]) and first.document == 3
+  expect index.overlaps_of(3) is some([first, ..]) and first.document == 1
+}
+
+test "the list for a number heeds boilerplate that was declared after the document was added" {
+  var index = three_ages()
+  index.declare_boilerplate("b".bytes)
+  expect listed_for(index, 1) == "Late (6, 0, 6)"
+}

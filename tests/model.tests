@@ -75,10 +75,12 @@ fn Model.cuts(self, query: [u8], verdicts: [Verdict]) -> List<Int> {
 }
 
 // Searches each document alone, and counts what's reused.
-fn Model.overlaps(self, query: [u8]) -> List<Overlap> {
+fn Model.overlaps(self, query: [u8], left_out: Int? = none) -> List<Overlap> {
   credits = @verdicts(query)
   is_shared = List.filled_by(@documents.size, number => {
-    @with_only(number).verdicts(query).map(verdict => verdict is :reused_from(_))
+    @with_only(number)
+      .verdicts(query)
+      .map(verdict => verdict is :reused_from(_) and number != left_out)
   })
 
   var overlaps = List<Overlap>()
@@ -130,6 +132,12 @@ fn Pair.compare(self, query: [u8]) {
   expect @index.overlaps(query) == @model.overlaps(query)
   for number in 0..@model.documents.size {
     @model.with_only(number).check(query, @index.compare(query, number) else panic("no answer"))
+  }
+}
+
+fn Pair.list_each_document(self) {
+  for number, held in @model.documents {
+    expect @index.overlaps_of(number) == @model.overlaps(held.tokens, left_out: number)
   }
 }
 
@@ -187,6 +195,8 @@ test "calls in any order agree with the model" (a: Length, b: Length, steps: Lis
       }
     }
   }
+
+  pair.list_each_document()
 }
 
 fn binary(number: Int, size: Int) -> List<u8> {
@@ -243,6 +253,7 @@ test "documents that borrow from each other agree with the model, for any fragme
   query = collage(edit rng, edit texts, alphabet)
   expect one.search(query) == other.search(query)
   one.compare(query)
+  other.list_each_document()
 }
 
 test "a passage that's copied whole is one stretch, however its source repeats itself" (seed: u32) {

@@ -31,6 +31,7 @@ fn compare_with_letters<Token: Key + Copy + Owned>(alphabet: [Token], length: In
         expect index.search(tokens) == plain.search(letters)
         expect index.compare(tokens, 1) == plain.compare(letters, 1)
         expect index.overlaps(tokens) == plain.overlaps(letters)
+        expect index.overlaps_of(1) == plain.overlaps_of(1)
       }
     }
   }

@@ -1,7 +1,7 @@
 // Runs the package on a large archive, checks its answers and prints how long it took. The optional
 // argument is the number of documents, which have 1,000 words each.
 
-import passages { PassageIndex, Stretch }
+import passages { Overlap, PassageIndex, Stretch }
 import random
 import time { Date }
 
@@ -16,6 +16,8 @@ fn main() {
   try_reprints(documents)
   try_repetition(documents)
   try_long_run()
+  try_many_sources()
+  try_one_header()
 }
 
 // Word n has a frequency of about 1/n, as in real prose. A seed always gives the same words.
@@ -42,6 +44,11 @@ fn reuses(stretches: [Stretch]) -> List<(Int, Int, Int, Int)> {
   })
 }
 
+// Returns each entry as its document and its shared, credited and exclusive counts.
+fn counts(overlaps: [Overlap]) -> List<(Int, Int, Int, Int)> {
+  overlaps.map(entry => (entry.document, entry.shared, entry.credited, entry.exclusive))
+}
+
 // A long query borrows the shortest passage that has to be found from each of 1,000 documents.
 fn try_prose(documents: Int) {
   var index = PassageIndex<Text>.new(guaranteed_length), adding = 0s
@@ -66,6 +73,16 @@ fn try_prose(documents: Int) {
 
   found = timed("search {query.size.with_commas()} words", () => index.search(query))
   if reuses(found) != expected { fail WrongAnswer { trial: "prose" } }
+
+  listed = timed("list their overlaps", () => index.overlaps(query))
+  if listed.sum(entry => entry.shared) != 1000 * guaranteed_length {
+    fail WrongAnswer { trial: "list of prose" }
+  }
+
+  compared = timed("compare them with one source", () => index.compare(query, 0))
+  if compared.map(stretches => reuses(stretches)) != expected.filter(reuse => reuse.2 == 0) {
+    fail WrongAnswer { trial: "comparison of prose" }
+  }
 }
 
 // Every document is the same, so each fingerprint has a hit in all of them.
@@ -77,6 +94,13 @@ fn try_reprints(documents: Int) {
   earliest = List.filled_by(documents, date_of).find_min_by(date => date) else panic("no documents")
   found = timed("search a text with {documents.with_commas()} reprints", () => index.search(words))
   if reuses(found) != [(0, document_size, earliest, 0)] { fail WrongAnswer { trial: "reprints" } }
+
+  listed = timed("list the reprints of one", () => index.overlaps_of(earliest)) else []
+  others = List.filled_by(documents, i => i).filter(i => i != earliest).sorted_by(date_of)
+  exclusive = if others.size == 1 { document_size } else { 0 }
+  if counts(listed) != others.map(number => (number, document_size, 0, exclusive)) {
+    fail WrongAnswer { trial: "list of reprints" }
+  }
 }
 
 // Each document is a table of zeros under its own heading, and the query is a long one of those. If
@@ -106,5 +130,44 @@ fn try_long_run() {
   found = timed("search {query.size.with_commas()} zeros in one source", () => index.search(query))
   if reuses(found) != [(0, 200_000, 0, 13), (200_000, 400_000, 0, 13), (400_000, 500_000, 0, 13)] {
     fail WrongAnswer { trial: "long run" }
+  }
+
+  if counts(timed("list their overlaps", () => index.overlaps(query)))
+      != [(0, 500_000, 500_000, 500_000)] {
+    fail WrongAnswer { trial: "list of a long run" }
+  }
+
+  if timed("compare them with it", () => index.compare(query, 0)) != found {
+    fail WrongAnswer { trial: "comparison of a long run" }
+  }
+}
+
+fn numbers(first: Int, count: Size) -> List<Int> { List.filled_by(count, i => first + i) }
+
+// The query has the first 20 numbers of every document.
+fn try_many_sources() {
+  var index = PassageIndex<Int>.new(guaranteed_length), query = List<Int>()
+  for number in 0..20_000 {
+    index.add("{number}", date_of(0), numbers(100 * number, 100))
+    query.append(numbers(100 * number, 20))
+  }
+
+  listed = timed("list 20,000 sources", () => index.overlaps(query))
+  if counts(listed) != List.filled_by(20_000, number => (number, 20, 20, 20)) {
+    fail WrongAnswer { trial: "many sources" }
+  }
+}
+
+// Every document starts with the query.
+fn try_one_header() {
+  var index = PassageIndex<Int>.new(guaranteed_length)
+  for number in 0..20_000 {
+    index.add("{number}", date_of(0), numbers(-200, 200) + numbers(100 * number, 100))
+  }
+
+  listed = timed("list 20,000 holders of one header", () => index.overlaps(numbers(-200, 200)))
+  if counts(listed)
+      != List.filled_by(20_000, number => (number, 200, if number == 0 { 200 } else { 0 }, 0)) {
+    fail WrongAnswer { trial: "one header" }
   }
 }

@@ -2,6 +2,8 @@
 //
 // Adding a text reads each token a few times, so that's the yardstick, on a fast machine or a slow
 // one. It does more for a text that repeats itself, so it's held to a yardstick of its own.
+//
+// Comparisons and lists of overlaps are held to the time that the searches took.
 
 import passages { PassageIndex }
 import random
@@ -10,6 +12,10 @@ import time { Date }
 // The searches may take this many times as long as it took to add everything, with the queries too.
 // And neither may take more than this many times as long as adding as many varied words.
 const max_ratio = 20
+
+// Comparisons may take this many times as long as the searches. So may lists, plus the time to add
+// a varied word for each token in their shared counts.
+const max_searches = 8
 
 data Trial {
   title: Text,
@@ -20,11 +26,16 @@ data Trial {
   queries: List<List<Int>>,
 }
 
+fn Trial.size(self) -> Int {
+  (@documents + @declarations + @queries).sum(tokens => tokens.size)
+}
+
 data TooSlow { trials: List<Text> }
 
 fn main() {
   trials = [auction_records(), short_notices()]
     + long_source_trials()
+    + many_source_trials()
     + List.filled_by(12, drawn_long_trial)
     + List.filled_by(24, seed => drawn_trial(seed, max_length: 50, declarations: 0))
     + List.filled_by(12, seed => drawn_trial(seed, max_length: 200, declarations: 500))
@@ -52,15 +63,33 @@ fn is_fast_enough(trial: Trial) -> Bool {
     searching = Clock.monotonic() - added
     adding = added - start
     plain = time_to_add_words(trial)
+    (comparing, listing, shared) = time_overlaps(index, trial.queries)
 
     Console.print(
       "{trial.title}: add {adding.ms()} ms (varied words {plain.ms()} ms), "
-        + "search {searching.ms()} ms, {stretches} stretches"
+        + "search {searching.ms()} ms, {stretches} stretches, "
+        + "compare {comparing.ms()} ms, list {listing.ms()} ms, {shared} shared"
     )
-    if searching <= min(adding, plain) * max_ratio and adding <= plain * max_ratio { return true }
+
+    if searching <= min(adding, plain) * max_ratio
+        and adding <= plain * max_ratio
+        and comparing <= searching * max_searches
+        and listing <= searching * max_searches + plain * shared / trial.size() {
+      return true
+    }
   }
 
   false
+}
+
+// Returns the time to compare each query with the first document, the time to list their overlaps,
+// and the sum of the shared counts.
+fn time_overlaps(index: PassageIndex<Int>, queries: [List<Int>]) -> (Duration, Duration, Int) {
+  start = Clock.monotonic()
+  for query in queries { _ = index.compare(query, 0) else panic("no documents") }
+  compared = Clock.monotonic()
+  shared = queries.sum(query => index.overlaps(query).sum(overlap => overlap.shared))
+  (compared - start, Clock.monotonic() - compared, shared)
 }
 
 fn time_to_add_words(trial: Trial) -> Duration {
@@ -171,6 +200,33 @@ fn short_searches() -> Trial {
   queries = List.filled_by(40_000 - 1, i => halves[i] + halves[i + 1] + halves[i])
   against_one("short searches", source, queries)
 }
+
+// These are too slow if a list takes a search, or even a step, for each document, or if it takes a
+// window's length for each shared token.
+fn many_source_trials() -> List<Trial> {
+  documents = List.filled_by(20_000, k => numbers(100 * k, 100))
+  openings = List.filled_by(20_000, k => numbers(100 * k, 20))
+  header = numbers(-200, 200)
+  reprint = numbers(0, 5000)
+  [
+    Trial { title: "many sources", guaranteed_length: 12, documents, queries: [openings.join([])] },
+    Trial { title: "many short lists", guaranteed_length: 12, documents, queries: openings },
+    Trial {
+      title: "one header",
+      guaranteed_length: 12,
+      documents: documents.map(own => header + own),
+      queries: [header],
+    },
+    Trial {
+      title: "long windows",
+      guaranteed_length: 2000,
+      documents: List.filled(400, reprint),
+      queries: [reprint],
+    },
+  ]
+}
+
+fn numbers(first: Int, count: Size) -> List<Int> { List.filled_by(count, i => first + i) }
 
 // A text that goes through a pattern again and again, with one token in every `gap` changed to one
 // of `variety` others. That gives tables of zeros, forms, edited reprints and small alphabets.

@@ -7,6 +7,7 @@ part proofs/archive
 
 import ./copies
 import ./forks { Forks }
+import ./matches { Match }
 import ./postings { Place, Postings }
 import ./runs { goes_on, is_first_copy, is_first_to_go_on, lends, occurs_at }
 import ./winnow { Fingerprint, Scheme, Span }
@@ -334,51 +335,52 @@ fn Archive.holders_from_hits(
 
   var holders = List<Place?>.filled(@scheme.window_count(span.tokens.size), none)
 
-  // Once a hit has the whole span, no later one can hold any of it, so those aren't even read.
-  var whole: Place? = none
+  length = @scheme.window_length
+  var whole: Place? = none, longest: Match? = none
   for done, hit in hits {
     // A hit that's skipped still counts, since an earlier one has all that it could.
     invariant every i in 0..done { @has_counted(holders, span, hits[i]) }
+    invariant if longest is some(best) { @has_offered_match(holders, span, best) }
     invariant if whole is some(best) {
       best.document < @documents.size and @all_beat(holders, best.document, best.at - span.at)
     }
 
+    // Once a hit has the whole span, no later one can hold any of it, so those aren't even read.
     if whole is some(best) and @precedes(best, hit) { continue }
-    if @offer_hit(edit holders, span, hit) { whole = hit }
+
+    // Nor can one that has no more than the longest match, if it's later or that fills no window.
+    source = @documents[hit.document].tokens
+    if longest is some(best)
+        and (best.size() < length or @precedes(best.hit, hit))
+        and best.bounds(span, source, hit) {
+      continue
+    }
+
+    found = Match.of(span, source, hit)
+    @offer_match(edit holders, span, found)
+    if found.size() >= (longest?.size() else 0) { longest = found }
+    if found.size() == span.tokens.size { whole = hit }
   }
 
   proof hits_are_enough(self, holders, span, hits, only)
   holders
 }
 
-// Offers a place to each window that the hit has. Returns whether it has the whole span.
-fn Archive.offer_hit(self, edit holders: [Place?], span: Span, hit: Place) -> Bool {
-  proved require span.at < span.tokens.size and is_place(@documents, hit)
+// Offers a place to each window that the match fills.
+fn Archive.offer_match(self, edit holders: [Place?], span: Span, found: Match) {
+  proved require found.is_in(span) and is_place(@documents, found.hit)
+  proved require occurs_at(
+    @documents[found.hit.document].tokens,
+    found.hit.at - span.at + found.start,
+    span.tokens[found.start..found.end],
+  )
   proved require @have_windows(holders, span.tokens)
   claim @have_windows(holders, span.tokens) and @are_no_later(holders, old holders)
-  claim @has_counted(holders, span, hit)
-  claim if result { @all_beat(holders, hit.document, hit.at - span.at) }
+  claim @has_offered_match(holders, span, found)
 
-  (first, end) = @matched_windows(span, hit)
-  for start in first..end {
-    @offer(edit holders[start], Place { ..hit, at: u32(hit.at + start - span.at) })
+  for start in found.start..found.end - @scheme.window_length + 1 {
+    @offer(edit holders[start], Place { ..found.hit, at: u32(found.hit.at + start - span.at) })
   }
-
-  end - first == holders.size
-}
-
-// Lines up the span's fragment with the hit, and returns the range of the span's windows that the
-// equal tokens around it fill. Only tokens are compared, so a hit that comes from a collision
-// matches nothing false.
-pub fn Archive.matched_windows(self, span: Span, hit: Place) -> (Size, Size) {
-  proved require span.at < span.tokens.size and is_place(@documents, hit)
-
-  source = @documents[hit.document].tokens
-  before = span.tokens[..span.at].common_suffix(source[..hit.at]).size
-  after = span.tokens[span.at..].common_prefix(source[hit.at..]).size
-  if before + after < @scheme.window_length { return (0, 0) }
-
-  (span.at - before, span.at + after - @scheme.window_length + 1)
 }
 
 // Keeps whichever of the two places is earlier.

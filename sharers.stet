@@ -4,6 +4,7 @@
 part proofs/sharers
 
 import ./archive { Archive, is_place }
+import ./matches { Match }
 import ./postings { Place }
 import ./runs { occurs, occurs_at }
 import ./winnow { Fingerprint, Span }
@@ -104,13 +105,23 @@ fn from_hits(archive: Archive, span: Span, hits: [Place]) -> List<Sharers> {
 
   var lists = List.filled(archive.scheme.window_count(span.tokens.size), List<u32>())
 
-  // Once a document has the whole span, its other hits can add nothing, so those aren't read.
-  var whole: u32? = none
+  // A hit that can have no more than the longest match so far isn't compared. A match that has a
+  // window only stands for its own document, since the others have to be entered too.
+  length = archive.scheme.window_length
+  var longest: Match? = none
   for hit in hits {
-    if whole == hit.document { continue }
-    (first, end) = archive.matched_windows(span, hit)
-    for start in first..end { enter(edit lists[start], hit.document) }
-    if end - first == lists.size { whole = hit.document }
+    source = archive.documents[hit.document].tokens
+    if longest is some(best) {
+      if best.size() >= length and best.hit.document != hit.document {
+        longest = none
+      } else if best.bounds(span, source, hit) {
+        continue
+      }
+    }
+
+    found = Match.of(span, source, hit)
+    for start in found.start..found.end - length + 1 { enter(edit lists[start], hit.document) }
+    if found.size() >= (longest?.size() else 0) { longest = found }
   }
 
   lists.map(documents => Frozen.of(documents))

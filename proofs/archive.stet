@@ -104,6 +104,15 @@ spec fn Archive.all_beat(self, holders: [Place?], document: Int, shift: Int) -> 
   every start in 0..holders.size { @beats(holders[start], document, start + shift) }
 }
 
+// Whether each window that the match fills is held by its place or an earlier one.
+spec fn Archive.has_offered_match(self, holders: [Place?], span: Span, found: Match) -> Bool {
+  found.is_in(span) and found.hit.document < @documents.size and every start in 0..holders.size {
+    if found.start <= start <= found.end - @scheme.window_length {
+      @beats(holders[start], found.hit.document, found.hit.at - span.at + start)
+    }
+  }
+}
+
 spec fn Archive.are_no_later(self, holders: [Place?], before: [Place?]) -> Bool {
   holders.size == before.size and every at in 0..holders.size {
     if before[at] is some(place) { @beats(holders[at], place.document, place.at) }

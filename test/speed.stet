@@ -15,13 +15,14 @@ const max_ratio = 20
 
 // Comparisons may take this many times as long as the searches. So may lists, plus the time to add
 // a varied word for each token in their shared counts.
-const max_searches = 8
+const max_searches = 12
 
 data Trial {
   title: Text,
   guaranteed_length: Int,
   fragment_length: Int? = none,
   documents: List<List<Int>>,
+  is_oldest_first: Bool = false,
   declarations: List<List<Int>> = [],
   queries: List<List<Int>>,
 }
@@ -36,6 +37,7 @@ fn main() {
   trials = [auction_records(), short_notices()]
     + long_source_trials()
     + many_source_trials()
+    + [filled_forms(190, 1), filled_forms(210, 1), filled_forms(190, 2000)]
     + List.filled_by(12, drawn_long_trial)
     + List.filled_by(24, seed => drawn_trial(seed, max_length: 50, declarations: 0))
     + List.filled_by(12, seed => drawn_trial(seed, max_length: 200, declarations: 500))
@@ -55,7 +57,10 @@ fn is_fast_enough(trial: Trial) -> Bool {
     var other = copy index
 
     start = Clock.monotonic()
-    for number, tokens in trial.documents { index.add("", date_of(number), tokens) }
+    for number, tokens in trial.documents {
+      index.add("", date_of(if trial.is_oldest_first { 0 } else { number }), tokens)
+    }
+
     for tokens in trial.declarations { index.declare_boilerplate(tokens) }
     for query in trial.queries { other.add("", date_of(0), query) }
     added = Clock.monotonic()
@@ -63,7 +68,7 @@ fn is_fast_enough(trial: Trial) -> Bool {
     searching = Clock.monotonic() - added
     adding = added - start
     plain = time_to_add_words(trial)
-    (comparing, listing, shared) = time_overlaps(index, trial.queries)
+    (comparing, listing, shared) = time_overlaps(index, trial)
 
     Console.print(
       "{trial.title}: add {adding.ms()} ms (varied words {plain.ms()} ms), "
@@ -82,13 +87,16 @@ fn is_fast_enough(trial: Trial) -> Bool {
   false
 }
 
-// Returns the time to compare each query with the first document, the time to list their overlaps,
+// Returns the time to compare each query with the last document, the time to list their overlaps,
 // and the sum of the shared counts.
-fn time_overlaps(index: PassageIndex<Int>, queries: [List<Int>]) -> (Duration, Duration, Int) {
+fn time_overlaps(index: PassageIndex<Int>, trial: Trial) -> (Duration, Duration, Int) {
   start = Clock.monotonic()
-  for query in queries { _ = index.compare(query, 0) else panic("no documents") }
+  for query in trial.queries {
+    _ = index.compare(query, trial.documents.size - 1) else panic("no documents")
+  }
+
   compared = Clock.monotonic()
-  shared = queries.sum(query => index.overlaps(query).sum(overlap => overlap.shared))
+  shared = trial.queries.sum(query => index.overlaps(query).sum(overlap => overlap.shared))
   (compared - start, Clock.monotonic() - compared, shared)
 }
 
@@ -227,6 +235,27 @@ fn many_source_trials() -> List<Trial> {
 }
 
 fn numbers(first: Int, count: Size) -> List<Int> { List.filled_by(count, i => first + i) }
+
+// The query is the oldest document, so a search can pass over the others' hits, and a list or a
+// comparison can't. The form's text is a little shorter or a little longer than a window.
+fn filled_forms(form_size: Size, count: Size) -> Trial {
+  var rng = random.new(1)
+  query = forms(edit rng, form_size, 40)
+  others = List.filled_by(count, _ => forms(edit rng, form_size, 10_000 / count))
+  Trial {
+    title: "forms of {form_size} in {count.with_noun("document", "documents")}",
+    guaranteed_length: 200,
+    documents: [query] + others,
+    is_oldest_first: true,
+    queries: List.filled(10, query),
+  }
+}
+
+fn forms(edit rng: random.Rng, form_size: Size, count: Size) -> List<Int> {
+  List
+    .filled_by(count, _ => numbers(-form_size, form_size) + drawn_tokens(edit rng, 3, 1_000_000))
+    .join([])
+}
 
 // A text that goes through a pattern again and again, with one token in every `gap` changed to one
 // of `variety` others. That gives tables of zeros, forms, edited reprints and small alphabets.

@@ -278,6 +278,7 @@ fn Archive.holder_table(
   for done, hit in hits {
     invariant @are_places(holders) and @have_improved(holders, wanted)
     invariant every i in 0..done { @has_offered(holders, hits[i]) }
+    invariant every _, holder in holders { is_within(holder, only) }
 
     @offer_windows(edit holders, hit)
   }
@@ -292,12 +293,14 @@ fn Archive.offer_windows(self, edit holders: Map<[u32], Place?>, hit: Place) {
   proved require is_place(@documents, hit) and @are_places(holders)
   claim @are_places(holders) and @have_improved(holders, old holders)
   claim @has_offered(holders, hit)
+  claim only_offered(old holders, holders, hit.document)
 
   length = @scheme.window_length
   source = @documents[hit.document].tokens
   first = max(hit.at - (@scheme.width() - 1), 0)
   for start in first..min(hit.at, source.size - length) + 1 {
     invariant @are_places(holders) and @have_improved(holders, old holders)
+    invariant only_offered(old holders, holders, hit.document)
     invariant every from in first..start { @holds_by(holders, hit.document, from) }
 
     if edit holders.get(source[start..start + length]) is some(holder) {
@@ -340,6 +343,7 @@ fn Archive.holders_from_hits(
   for done, hit in hits {
     // A hit that's skipped still counts, since an earlier one has all that it could.
     invariant every i in 0..done { @has_counted(holders, span, hits[i]) }
+    invariant every holder in holders { is_within(holder, only) }
     invariant if longest is some(best) { @has_offered_match(holders, span, best) }
     invariant if whole is some(best) {
       best.document < @documents.size and @all_beat(holders, best.document, best.at - span.at)
@@ -377,6 +381,9 @@ fn Archive.offer_match(self, edit holders: [Place?], span: Span, found: Match) {
   proved require @have_windows(holders, span.tokens)
   claim @have_windows(holders, span.tokens) and @are_no_later(holders, old holders)
   claim @has_offered_match(holders, span, found)
+  claim every at, holder in holders {
+    holder == (old holders)[at] or holder?.document == found.hit.document
+  }
 
   for start in found.start..found.end - @scheme.window_length + 1 {
     @offer(edit holders[start], Place { ..found.hit, at: u32(found.hit.at + start - span.at) })

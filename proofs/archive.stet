@@ -230,6 +230,17 @@ spec fn Archive.have_improved(
   }
 }
 
+// Whether each holder that changed is now in the document.
+spec fn only_offered(
+  before: Map<[u32], Place?>,
+  holders: Map<[u32], Place?>,
+  document: u32,
+) -> Bool {
+  every window, holder in holders {
+    before.has(window) and (before[window] == holder or holder?.document == document)
+  }
+}
+
 // Whether the window at a place, if it's wanted, is held by that place or an earlier one.
 spec fn Archive.holds_by(self, holders: Map<[u32], Place?>, document: Int, from: Int) -> Bool {
   0 <= document < @documents.size

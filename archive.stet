@@ -9,7 +9,7 @@ import ./copies
 import ./forks { Forks }
 import ./matches { Match }
 import ./postings { Place, Postings }
-import ./runs { goes_on, is_first_copy, is_first_to_go_on, lends, occurs_at }
+import ./runs { goes_on, is_first_copy, is_first_to_go_on, lends, occurs, occurs_at }
 import ./winnow { Fingerprint, Scheme, Span }
 
 // A Place has room for this many documents, and this many tokens in each.

@@ -3,7 +3,7 @@
 
 part proofs/sharers
 
-import ./archive { Archive, is_place }
+import ./archive { Archive, document_is_hit, is_place }
 import ./matches { Match }
 import ./postings { Place }
 import ./runs { occurs, occurs_at }
@@ -109,7 +109,11 @@ fn from_hits(archive: Archive, span: Span, hits: [Place]) -> List<Sharers> {
   // window only stands for its own document, since the others have to be entered too.
   length = archive.scheme.window_length
   var longest: Match? = none
-  for hit in hits {
+  for done, hit in hits {
+    invariant are_true(archive, lists, span.tokens)
+    invariant every i in 0..done { has_counted(archive, lists, span, hits[i]) }
+    invariant if longest is some(best) { best.is_in(span) and has_entered(lists, best, length) }
+
     source = archive.documents[hit.document].tokens
     if longest is some(best) {
       if best.size() >= length and best.hit.document != hit.document {
@@ -120,11 +124,42 @@ fn from_hits(archive: Archive, span: Span, hits: [Place]) -> List<Sharers> {
     }
 
     found = Match.of(span, source, hit)
-    for start in found.start..found.end - length + 1 { enter(edit lists[start], hit.document) }
+    prove every start in found.start..found.end - length + 1 {
+      occurs(source, span.tokens[start..start + length])
+    } by {
+      prove occurs_at(source, hit.at - span.at + start, span.tokens[start..start + length])
+    }
+
+    enter_match(edit lists, found, length)
     if found.size() >= (longest?.size() else 0) { longest = found }
   }
 
+  proof hits_are_enough(archive, lists, span, hits)
   lists.map(documents => Frozen.of(documents))
+}
+
+// Enters the match's document under each window that it fills.
+fn enter_match(edit lists: [List<u32>], found: Match, length: Int) {
+  proved require length >= 1 and found.end - length < lists.size
+  claim every start in 0..lists.size {
+    every document: u32 {
+      lists[start].has(document)
+        == ((old lists)[start].has(document)
+          or (document == found.hit.document and found.start <= start <= found.end - length))
+    }
+  }
+
+  for start in found.start..found.end - length + 1 {
+    invariant every i in 0..lists.size {
+      every document: u32 {
+        lists[i].has(document)
+          == ((old lists)[i].has(document)
+            or (document == found.hit.document and found.start <= i < start))
+      }
+    }
+
+    enter(edit lists[start], found.hit.document)
+  }
 }
 
 // Returns the sharers of each window of the spans, by looking up the windows around each hit.
@@ -136,23 +171,67 @@ fn sharer_table(archive: Archive, hash: u32, spans: [Span], hits: [Place]) -> Ma
 
   length = archive.scheme.window_length
   var lists = Map<[u32], List<u32>>()
-  for span in spans {
-    for start in 0..span.tokens.size - length + 1 { lists[span.tokens[start..start + length]] = [] }
-  }
+  for done, span in spans {
+    invariant every window, documents in lists {
+      documents.is_empty() and archive.scheme.chosen_hash(window) == hash and window.size == length
+    }
 
-  for hit in hits {
-    source = archive.documents[hit.document].tokens
-    first = max(hit.at - (archive.scheme.width() - 1), 0)
-    for start in first..min(hit.at, source.size - length) + 1 {
-      if edit lists.get(source[start..start + length]) is some(documents) {
-        enter(edit documents, hit.document)
+    invariant every i in 0..done { has_windows_of(archive, lists, spans[i].tokens) }
+
+    spec before = lists
+    for start in 0..span.tokens.size - length + 1 {
+      invariant every window, documents in lists {
+        documents.is_empty()
+          and archive.scheme.chosen_hash(window) == hash
+          and window.size == length
       }
+
+      invariant every window, _ in before { lists.has(window) }
+      invariant every i in 0..start { lists.has(span.tokens[i..i + length]) }
+
+      lists[span.tokens[start..start + length]] = []
     }
   }
 
+  spec wanted = lists
+  for done, hit in hits {
+    invariant are_true_entries(archive, lists) and have_grown(lists, wanted)
+    invariant every i in 0..done { has_entered_windows(archive, lists, hits[i]) }
+
+    enter_windows(archive, edit lists, hit)
+  }
+
+  proof entries_are_enough(archive, lists, hash, hits)
   var table = Map<[u32], Sharers>()
-  for window, documents in lists { table[window] = Frozen.of(documents) }
+  for window, documents in lists {
+    invariant every done, _ in lists { _rest.has(done) or table.has(done) }
+    invariant every done, frozen in table { have_window(archive, frozen.value, done) }
+
+    table[window] = Frozen.of(documents)
+  }
+
   table
+}
+
+// Enters the hit's document under each window that has the hit's fragment in it, if that window is
+// in `lists`.
+fn enter_windows(archive: Archive, edit lists: Map<[u32], List<u32>>, hit: Place) {
+  proved require is_place(archive.documents, hit) and are_true_entries(archive, lists)
+  claim are_true_entries(archive, lists) and have_grown(lists, old lists)
+  claim has_entered_windows(archive, lists, hit)
+
+  length = archive.scheme.window_length
+  source = archive.documents[hit.document].tokens
+  first = max(hit.at - (archive.scheme.width() - 1), 0)
+  for start in first..min(hit.at, source.size - length) + 1 {
+    invariant are_true_entries(archive, lists) and have_grown(lists, old lists)
+    invariant every from in first..start { is_entered(archive, lists, hit.document, from) }
+
+    prove occurs_at(source, start, source[start..start + length])
+    if edit lists.get(source[start..start + length]) is some(documents) {
+      enter(edit documents, hit.document)
+    }
+  }
 }
 
 // Returns the sharers of the windows inside one span, from a table that has them all.

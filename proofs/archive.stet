@@ -298,6 +298,26 @@ proof fn offers_are_enough(
   }
 }
 
+// Each document that has a window has a hit that lines up with it.
+pub proof fn document_is_hit(archive: Archive, hits: [Place], number: Int, window: [u32]) {
+  require window.size == archive.scheme.window_length, 0 <= number < archive.documents.size
+  require archive.are_hits(hits, archive.scheme.chosen_hash(window), none)
+
+  spec source = archive.documents[number].tokens
+
+  claim if occurs(source, window) {
+    any hit in hits {
+      hit.document == number and occurs_at(source, hit.at - archive.scheme.choice(window), window)
+    }
+  }
+
+  prove every from in 0..source.size + 1 {
+    if occurs_at(source, from, window) {
+      is_findable(archive.scheme, archive.postings, number, source, window, from)
+    }
+  }
+}
+
 // How the spans' holders add up to the query's.
 
 // Whether each window inside from..end has its holder.

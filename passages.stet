@@ -365,8 +365,9 @@ fn source_at(titles: [Title], place: Place) -> Source {
 pub fn PassageIndex.overlaps(self, tokens: [Token]) -> List<Overlap> {
   claim never panics
   claim terminates
+  claim @is_list(result, tokens, none)
 
-  @list_overlaps(@vocabulary.look_up(tokens), none)
+  @list_overlaps(tokens, none)
 }
 
 // Returns the overlaps of a document's own tokens, or none if no document has that number. The
@@ -375,13 +376,32 @@ pub fn PassageIndex.overlaps(self, tokens: [Token]) -> List<Overlap> {
 pub fn PassageIndex.overlaps_of(self, document: Int) -> List<Overlap>? {
   claim never panics
   claim terminates
+  claim (result is not none) == (0 <= document < @texts.size)
+  claim if result is some(overlaps) {
+    @tokens_of(document) is some(tokens) and @is_list(overlaps, tokens, document)
+  }
 
-  @list_overlaps((try @archive.documents.get(document)).tokens, document)
+  @list_overlaps(try @tokens_of(document), document)
 }
 
-fn PassageIndex.list_overlaps(self, query: [u32], left_out: Int?) -> List<Overlap> {
-  blanked = blank_out(query, @boilerplate.marks(query))
-  tallies.of(@archive, blanked, left_out).map(tally => overlap_of(@titles, tally))
+fn PassageIndex.list_overlaps(self, tokens: [Token], left_out: Int?) -> List<Overlap> {
+  claim @is_list(result, tokens, left_out)
+
+  query = @vocabulary.look_up(tokens)
+  marks = @boilerplate.marks(query)
+  blanked = blank_out(query, marks)
+  found = tallies.of(@archive, blanked, left_out)
+  overlaps = found.map(tally => overlap_of(@titles, tally))
+  proof {
+    marks_are_right(self, tokens, query, marks)
+    blanked_mirrors(self, tokens, query, marks, blanked)
+    all_same_lenders(self, tokens, marks, blanked)
+    prove every i in 0..overlaps.size { @is_entry(overlaps[i], tokens, left_out) } by {
+      entry_is_right(self, tokens, blanked, left_out, found[i], overlaps[i])
+    }
+  }
+
+  overlaps
 }
 
 fn overlap_of(titles: [Title], tally: Tally) -> Overlap {
@@ -546,5 +566,55 @@ spec fn PassageIndex.is_division(self, stretches: [Stretch], tokens: [Token], on
       stretches[i].start == stretches[i - 1].end
         and @has_reason_to_cut(stretches[i - 1], stretches[i], tokens)
         and not @could_reach(stretches[i - 1], stretches[i].end, tokens, only)
+    }
+}
+
+// Whether a search credits tokens[at] to the document.
+spec fn PassageIndex.is_credited_to(self, document: Int, tokens: [Token], at: Int) -> Bool {
+  @borrows_from(document, tokens, at) and every other in 0..@texts.size {
+    if @is_earlier(other, document) { not @borrows_from(other, tokens, at) }
+  }
+}
+
+spec fn PassageIndex.is_exclusive_to(
+  self,
+  document: Int,
+  tokens: [Token],
+  at: Int,
+  left_out: Int?,
+) -> Bool {
+  @borrows_from(document, tokens, at) and every other in 0..@texts.size {
+    if other != document and other != left_out { not @borrows_from(other, tokens, at) }
+  }
+}
+
+spec fn PassageIndex.is_entry(self, entry: Overlap, tokens: [Token], left_out: Int?) -> Bool {
+  document = entry.document
+  positions = range_list(0, tokens.size)
+  document < @texts.size
+    and document != left_out
+    and entry.name == @titles[document].name
+    and entry.date == @titles[document].date
+    and entry.shared > 0
+    and entry.shared == positions.count(at => @borrows_from(document, tokens, at))
+    and entry.credited == positions.count(at => @is_credited_to(document, tokens, at))
+    and entry.exclusive == positions.count(at => @is_exclusive_to(document, tokens, at, left_out))
+}
+
+// Whether each document that lends a token has its entry, apart from the one that's left out. The
+// order is strict, so none has two.
+spec fn PassageIndex.is_list(self, entries: [Overlap], tokens: [Token], left_out: Int?) -> Bool {
+  (every entry in entries { @is_entry(entry, tokens, left_out) })
+    and (every document in 0..@texts.size {
+      if document != left_out and any at in 0..tokens.size { @borrows_from(document, tokens, at) } {
+        any entry in entries { entry.document == document }
+      }
+    })
+    and every j in 0..entries.size {
+      every i in 0..j {
+        entries[i].shared > entries[j].shared
+          or (entries[i].shared == entries[j].shared
+            and @is_earlier(entries[i].document, entries[j].document))
+      }
     }
 }

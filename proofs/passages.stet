@@ -392,3 +392,64 @@ proof fn covered_once(stretches: [Stretch], end: Int, at: Int) {
     covered_once(stretches[..stretches.size - 1], last.start, at)
   }
 }
+
+// Why a tally's counts are an entry's.
+
+spec fn PassageIndex.has_same_lenders(self, blanked: [u32], tokens: [Token]) -> Bool {
+  blanked.size == tokens.size and every number in 0..@texts.size {
+    every at in 0..tokens.size {
+      tallies.is_lender(@archive, number, blanked, at) == @borrows_from(number, tokens, at)
+    }
+  }
+}
+
+proof fn all_same_lenders<Token: Key + Copy + Owned>(
+  index: PassageIndex<Token>,
+  tokens: [Token],
+  marks: [Bool],
+  blanked: [u32],
+) {
+  require index.is_mirrored(blanked, tokens, marks)
+  claim index.has_same_lenders(blanked, tokens)
+
+  prove every number in 0..index.texts.size {
+    every at in 0..tokens.size {
+      tallies.is_lender(index.archive, number, blanked, at)
+        == index.borrows_from(number, tokens, at)
+    }
+  } by {
+    same_lenders(index, tokens, marks, blanked, number)
+  }
+}
+
+proof fn entry_is_right<Token: Key + Copy + Owned>(
+  index: PassageIndex<Token>,
+  tokens: [Token],
+  blanked: [u32],
+  left_out: Int?,
+  tally: Tally,
+  entry: Overlap,
+) {
+  require index.has_same_lenders(blanked, tokens),
+    tallies.is_right(tally, index.archive, blanked, left_out)
+  require entry == overlap_of(index.titles, tally)
+  claim index.is_entry(entry, tokens, left_out)
+
+  number = tally.document
+  positions = range_list(0, tokens.size)
+  count_same(
+    positions,
+    at => tallies.is_lender(index.archive, number, blanked, at),
+    at => index.borrows_from(number, tokens, at),
+  )
+  count_same(
+    positions,
+    at => tallies.is_first_lender(index.archive, number, blanked, at),
+    at => index.is_credited_to(number, tokens, at),
+  )
+  count_same(
+    positions,
+    at => tallies.is_only_lender(index.archive, number, blanked, at, left_out),
+    at => index.is_exclusive_to(number, tokens, at, left_out),
+  )
+}

@@ -366,6 +366,7 @@ pub fn PassageIndex.overlaps(self, tokens: [Token]) -> List<Overlap> {
   claim never panics
   claim terminates
   claim @is_list(result, tokens, none)
+  claim every number in 0..@texts.size { @agrees_about(number, result, tokens) }
 
   @list_overlaps(tokens, none)
 }
@@ -378,7 +379,11 @@ pub fn PassageIndex.overlaps_of(self, document: Int) -> List<Overlap>? {
   claim terminates
   claim (result is not none) == (0 <= document < @texts.size)
   claim if result is some(overlaps) {
-    @tokens_of(document) is some(tokens) and @is_list(overlaps, tokens, document)
+    @tokens_of(document) is some(tokens)
+      and @is_list(overlaps, tokens, document)
+      and every number in 0..@texts.size {
+        number == document or @agrees_about(number, overlaps, tokens)
+      }
   }
 
   @list_overlaps(try @tokens_of(document), document)
@@ -386,6 +391,9 @@ pub fn PassageIndex.overlaps_of(self, document: Int) -> List<Overlap>? {
 
 fn PassageIndex.list_overlaps(self, tokens: [Token], left_out: Int?) -> List<Overlap> {
   claim @is_list(result, tokens, left_out)
+  claim every number in 0..@texts.size {
+    number == left_out or @agrees_about(number, result, tokens)
+  }
 
   query = @vocabulary.look_up(tokens)
   marks = @boilerplate.marks(query)
@@ -398,6 +406,13 @@ fn PassageIndex.list_overlaps(self, tokens: [Token], left_out: Int?) -> List<Ove
     all_same_lenders(self, tokens, marks, blanked)
     prove every i in 0..overlaps.size { @is_entry(overlaps[i], tokens, left_out) } by {
       entry_is_right(self, tokens, blanked, left_out, found[i], overlaps[i])
+    }
+
+    prove @is_list(overlaps, tokens, left_out)
+    prove every number in 0..@texts.size {
+      if number != left_out { @agrees_about(number, overlaps, tokens) }
+    } by {
+      list_agrees(self, overlaps, tokens, left_out, number)
     }
   }
 
@@ -617,4 +632,28 @@ spec fn PassageIndex.is_list(self, entries: [Overlap], tokens: [Token], left_out
             and @is_earlier(entries[i].document, entries[j].document))
       }
     }
+}
+
+// Whether a list agrees with the other calls about a document. It's listed just when a comparison
+// finds something reused, it shares what that finds, and it's credited with what a search gives it.
+spec fn PassageIndex.agrees_about(
+  self,
+  document: Int,
+  entries: [Overlap],
+  tokens: [Token],
+) -> Bool {
+  alone = @compare(tokens, document) else return false
+  found = @search(tokens)
+  entry = entries.first_where(entry => entry.document == document)
+  positions = range_list(0, tokens.size)
+  (entry is not none) == alone.any(stretch => stretch.label is :reused(_))
+    and (entry?.shared else 0) == positions.count(at => source_of(alone, at) is not none)
+    and (entry?.credited else 0) == positions.count(at => source_of(found, at) == document)
+}
+
+// The document that the stretch over a token is reused from, if it is.
+spec fn source_of(stretches: [Stretch], at: Int) -> Int? {
+  over = stretches.first_where(stretch => stretch.start <= at < stretch.end) else return none
+  :reused(source) = over.label else return none
+  source.document
 }

@@ -453,3 +453,93 @@ proof fn entry_is_right<Token: Key + Copy + Owned>(
     at => index.is_exclusive_to(number, tokens, at, left_out),
   )
 }
+
+// Why a list agrees with a comparison and with a search.
+
+spec fn PassageIndex.has_right_labels(
+  self,
+  stretches: [Stretch],
+  tokens: [Token],
+  only: Int?,
+) -> Bool {
+  (every at in 0..tokens.size {
+    stretches.count(stretch => stretch.start <= at < stretch.end) == 1
+  })
+    and every stretch in stretches {
+      stretch.start < stretch.end <= tokens.size and every at in stretch.start..stretch.end {
+        @is_right_label(stretch.label, tokens, at, only)
+      }
+    }
+}
+
+proof fn comparison_shares<Token: Key + Copy + Owned>(
+  index: PassageIndex<Token>,
+  alone: [Stretch],
+  tokens: [Token],
+  document: Int,
+) {
+  require index.has_right_labels(alone, tokens, document)
+  claim every at in 0..tokens.size {
+    (source_of(alone, at) is not none) == index.borrows_from(document, tokens, at)
+  }
+
+  claim alone.any(stretch => stretch.label is :reused(_))
+    == any at in 0..tokens.size { index.borrows_from(document, tokens, at) }
+
+  prove every at in 0..tokens.size {
+    any stretch in alone { stretch.start <= at < stretch.end }
+  }
+
+  prove every stretch in alone {
+    index.is_right_label(stretch.label, tokens, stretch.start, document)
+  }
+}
+
+proof fn search_credits<Token: Key + Copy + Owned>(
+  index: PassageIndex<Token>,
+  found: [Stretch],
+  tokens: [Token],
+  document: Int,
+) {
+  require index.has_right_labels(found, tokens, none)
+  claim every at in 0..tokens.size {
+    (source_of(found, at) == document) == index.is_credited_to(document, tokens, at)
+  }
+
+  prove every at in 0..tokens.size {
+    any stretch in found { stretch.start <= at < stretch.end }
+  }
+}
+
+proof fn list_agrees<Token: Key + Copy + Owned>(
+  index: PassageIndex<Token>,
+  entries: [Overlap],
+  tokens: [Token],
+  left_out: Int?,
+  document: Int,
+) {
+  require index.is_list(entries, tokens, left_out),
+    0 <= document < index.texts.size,
+    document != left_out
+  require tokens.size <= 1 << 48
+  claim index.agrees_about(document, entries, tokens)
+
+  positions = range_list(0, tokens.size)
+  found = index.search(tokens)
+  search_credits(index, found, tokens, document)
+  count_same(
+    positions,
+    at => source_of(found, at) == document,
+    at => index.is_credited_to(document, tokens, at),
+  )
+  count_range(positions, at => index.is_credited_to(document, tokens, at))
+  count_range(positions, at => index.borrows_from(document, tokens, at))
+  if index.compare(tokens, document) is some(alone) {
+    comparison_shares(index, alone, tokens, document)
+    count_same(
+      positions,
+      at => source_of(alone, at) is not none,
+      at => index.borrows_from(document, tokens, at),
+    )
+  }
+}

@@ -334,7 +334,8 @@ fn PassageIndex.divide(self, tokens: [Token], only: Int?) -> List<Stretch> {
 
 // Boilerplate is blanked out, so that it can't help a run to reach the guaranteed length.
 fn blank_out(query: [u32], marks: [Bool]) -> List<u32> {
-  proved require marks.size == query.size
+  require marks.size == query.size
+  claim result.size == query.size
 
   List.filled_by(query.size, at => if marks[at] { unmatched } else { query[at] })
 }
@@ -422,7 +423,7 @@ fn PassageIndex.list_overlaps(self, tokens: [Token], left_out: Int?) -> List<Ove
 fn overlap_of(titles: [Title], tally: Tally) -> Overlap {
   proved require tally.document < titles.size
 
-  Tally { document, shared, credited, exclusive } = tally
+  Tally { document, shared, credited, exclusive, .. } = tally
   title = titles[document]
   Overlap { document, name: title.name, date: title.date, shared, credited, exclusive }
 }

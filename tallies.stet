@@ -7,7 +7,7 @@ import ./archive { Archive, is_no_later }
 import ./runs { lends }
 import ./sharers { Sharers, are_sharers }
 
-pub data Tally { document: u32, shared: Size, credited: Size, exclusive: Size }
+pub data Tally { document: u32, day: Int, shared: Size, credited: Size, exclusive: Size }
 
 // Returns a tally for each document that has a window of the query, with the most shared first.
 // The document that's left out has no tally and spoils no exclusive count, but it keeps its
@@ -57,6 +57,7 @@ pub fn of(archive: Archive, query: [u32], left_out: Int?) -> List<Tally> {
 
     tallies.push(Tally {
       document,
+      day: archive.documents[document].day,
       shared: cover.count,
       credited: credited.get(document) else 0,
       exclusive: exclusive.get(document) else 0,
@@ -69,7 +70,7 @@ pub fn of(archive: Archive, query: [u32], left_out: Int?) -> List<Tally> {
     over_is_lent(archive, query, windows, u32(number))
   }
 
-  tallies.sort_by(tally => (-tally.shared, archive.documents[tally.document].day, tally.document))
+  tallies.sort_by(tally => (-tally.shared, tally.day, tally.document))
   tallies
 }
 
@@ -154,18 +155,18 @@ fn sole_lenders(windows: [Sharers], size: Size, length: Int, left_out: Int?) -> 
 }
 
 // Returns how many tokens each document has, and leaves out those that have none.
-fn totals(owners: [u32?]) -> Map<u32, Size> {
+fn totals(owners: [u32?]) -> Map<u32, Int> {
   claim every document: u32 {
     (result.get(document) else 0) == owners.count(owner => owner == document)
   }
 
-  var totals = Map<u32, Size>()
+  var totals = Map<u32, Int>()
   for at, owner in owners {
     invariant every document: u32 {
       (totals.get(document) else 0) == owners[..at].count(other => other == document)
     }
 
-    if owner is some(document) { totals.get_or_insert(document, 0) += 1 }
+    if owner is some(document) { totals.increment(document) }
   }
 
   totals
@@ -201,6 +202,7 @@ pub spec fn is_right(tally: Tally, archive: Archive, query: [u32], left_out: Int
   positions = range_list(0, query.size)
   number < archive.documents.size
     and number != left_out
+    and tally.day == archive.documents[number].day
     and tally.shared > 0
     and tally.shared == positions.count(at => is_lender(archive, number, query, at))
     and tally.credited == positions.count(at => is_first_lender(archive, number, query, at))

@@ -21,19 +21,23 @@ import time { Date }
 
 type Tree = leaf(Int) | node(List<Tree>)
 
-fn count_stretches<Token: Key + Copy + Owned>(notice: Token, borrowed: Token) -> Int {
+fn count_answers<Token: Key + Copy + Owned>(notice: Token, borrowed: Token) -> Int {
   var index = PassageIndex<Token>.new(guaranteed_length: 1)
   index.declare_boilerplate([notice])
   document = index.add("book", Date { year: 2001, month: 1, day: 1 }, [notice, borrowed])
-  index.search(index.tokens_of(document) else []).size
+  tokens = index.tokens_of(document) else []
+  index.search(tokens).size
+    + (index.compare(tokens, document) else []).size
+    + index.overlaps(tokens).size
+    + (index.overlaps_of(document) else []).size
 }
 
 fn main() {
-  words = count_stretches<Text>("a", "b")
-  trees = count_stretches<Tree>(:leaf(1), :node([:leaf(1)]))
+  words = count_answers<Text>("a", "b")
+  trees = count_answers<Tree>(:leaf(1), :node([:leaf(1)]))
   Console.print("{words} {trees}")
 }
 END
 
 stet release
-test "$(out/main)" = "2 2"
+test "$(out/main)" = "5 5"

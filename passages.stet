@@ -367,7 +367,10 @@ pub fn PassageIndex.overlaps(self, tokens: [Token]) -> List<Overlap> {
   claim never panics
   claim terminates
   claim @is_list(result, tokens, none)
-  claim every number in 0..@texts.size { @agrees_about(number, result, tokens) }
+  claim every number in 0..@texts.size {
+    @compare(tokens, number) is some(alone)
+      and agrees_about(number, result, alone, @search(tokens), tokens.size)
+  }
 
   @list_overlaps(tokens, none)
 }
@@ -383,7 +386,9 @@ pub fn PassageIndex.overlaps_of(self, document: Int) -> List<Overlap>? {
     @tokens_of(document) is some(tokens)
       and @is_list(overlaps, tokens, document)
       and every number in 0..@texts.size {
-        number == document or @agrees_about(number, overlaps, tokens)
+        number == document
+          or (@compare(tokens, number) is some(alone)
+            and agrees_about(number, overlaps, alone, @search(tokens), tokens.size))
       }
   }
 
@@ -393,7 +398,9 @@ pub fn PassageIndex.overlaps_of(self, document: Int) -> List<Overlap>? {
 fn PassageIndex.list_overlaps(self, tokens: [Token], left_out: Int?) -> List<Overlap> {
   claim @is_list(result, tokens, left_out)
   claim every number in 0..@texts.size {
-    number == left_out or @agrees_about(number, result, tokens)
+    number == left_out
+      or (@compare(tokens, number) is some(alone)
+        and agrees_about(number, result, alone, @search(tokens), tokens.size))
   }
 
   query = @vocabulary.look_up(tokens)
@@ -411,9 +418,14 @@ fn PassageIndex.list_overlaps(self, tokens: [Token], left_out: Int?) -> List<Ove
 
     prove @is_list(overlaps, tokens, left_out)
     prove every number in 0..@texts.size {
-      if number != left_out { @agrees_about(number, overlaps, tokens) }
+      if number != left_out {
+        @compare(tokens, number) is some(alone)
+          and agrees_about(number, overlaps, alone, @search(tokens), tokens.size)
+      }
     } by {
-      list_agrees(self, overlaps, tokens, left_out, number)
+      if @compare(tokens, number) is some(alone) {
+        list_agrees(self, overlaps, alone, @search(tokens), tokens, left_out, number)
+      }
     }
   }
 
@@ -635,21 +647,20 @@ spec fn PassageIndex.is_list(self, entries: [Overlap], tokens: [Token], left_out
     }
 }
 
-// Whether a list agrees with the other calls about a document. It's listed just when a comparison
-// finds something reused, it shares what that finds, and it's credited with what a search gives it.
-spec fn PassageIndex.agrees_about(
-  self,
+// Whether a document is listed just when its comparison finds something reused, shares what that
+// finds, and is credited with what the search gives it. `size` is the number of tokens.
+spec fn agrees_about(
   document: Int,
   entries: [Overlap],
-  tokens: [Token],
+  comparison: [Stretch],
+  search: [Stretch],
+  size: Int,
 ) -> Bool {
-  alone = @compare(tokens, document) else return false
-  found = @search(tokens)
   entry = entries.first_where(entry => entry.document == document)
-  positions = range_list(0, tokens.size)
-  (entry is not none) == alone.any(stretch => stretch.label is :reused(_))
-    and (entry?.shared else 0) == positions.count(at => source_of(alone, at) is not none)
-    and (entry?.credited else 0) == positions.count(at => source_of(found, at) == document)
+  positions = range_list(0, size)
+  (entry is not none) == comparison.any(stretch => stretch.label is :reused(_))
+    and (entry?.shared else 0) == positions.count(at => source_of(comparison, at) is not none)
+    and (entry?.credited else 0) == positions.count(at => source_of(search, at) == document)
 }
 
 // The document that the stretch over a token is reused from, if it is.

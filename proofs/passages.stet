@@ -514,32 +514,31 @@ proof fn search_credits<Token: Key + Copy + Owned>(
 proof fn list_agrees<Token: Key + Copy + Owned>(
   index: PassageIndex<Token>,
   entries: [Overlap],
+  alone: [Stretch],
+  found: [Stretch],
   tokens: [Token],
   left_out: Int?,
   document: Int,
 ) {
-  require index.is_list(entries, tokens, left_out),
-    0 <= document < index.texts.size,
-    document != left_out
-  require tokens.size <= 1 << 48
-  claim index.agrees_about(document, entries, tokens)
+  require 0 <= document < index.texts.size, document != left_out
+  require index.is_list(entries, tokens, left_out)
+  require index.has_right_labels(alone, tokens, document),
+    index.has_right_labels(found, tokens, none)
+  claim agrees_about(document, entries, alone, found, tokens.size)
 
   positions = range_list(0, tokens.size)
-  found = index.search(tokens)
   search_credits(index, found, tokens, document)
+  comparison_shares(index, alone, tokens, document)
   count_same(
     positions,
     at => source_of(found, at) == document,
     at => index.is_credited_to(document, tokens, at),
   )
+  count_same(
+    positions,
+    at => source_of(alone, at) is not none,
+    at => index.borrows_from(document, tokens, at),
+  )
   count_range(positions, at => index.is_credited_to(document, tokens, at))
   count_range(positions, at => index.borrows_from(document, tokens, at))
-  if index.compare(tokens, document) is some(alone) {
-    comparison_shares(index, alone, tokens, document)
-    count_same(
-      positions,
-      at => source_of(alone, at) is not none,
-      at => index.borrows_from(document, tokens, at),
-    )
-  }
 }

@@ -265,9 +265,7 @@ fn Archive.holder_table(
       holder is none and @scheme.chosen_hash(window) == hash and window.size == length
     }
 
-    spec before = holders
     for start in 0..span.tokens.size - length + 1 {
-      invariant every window, _ in before { holders.has(window) }
       invariant every i in 0..start { holders.has(span.tokens[i..i + length]) }
 
       holders[span.tokens[start..start + length]] = none
@@ -278,7 +276,6 @@ fn Archive.holder_table(
   for done, hit in hits {
     invariant @are_places(holders) and @have_improved(holders, wanted)
     invariant every i in 0..done { @has_offered(holders, hits[i]) }
-    invariant every _, holder in holders { is_within(holder, only) }
 
     @offer_windows(edit holders, hit)
   }

@@ -100,7 +100,11 @@ fn reused_segment(
       and credits[end] == document
       and archive.follow(place, end - start, query[end]) is some(next) {
     decreases query.size - end
+
+    // The place is the first that counts for the segment so far.
     invariant place.document == document and is_first_place(archive, place, query, start, end)
+
+    // It's also the first that has those tokens at all, which is what `follow` needs.
     invariant if end - start >= length {
       is_first_copy(archive.documents[document].tokens, place.at, end - start)
     }

@@ -110,7 +110,10 @@ fn from_hits(archive: Archive, span: Span, hits: [Place]) -> List<Sharers> {
   length = archive.scheme.window_length
   var longest: Match? = none
   for done, hit in hits {
+    // No document is entered under a window that it lacks.
     invariant are_true(archive, lists, span.tokens)
+
+    // A hit that's skipped still counts, since its document was entered for all that it could have.
     invariant every i in 0..done { has_counted(archive, lists, span, hits[i]) }
     invariant if longest is some(best) { best.is_in(span) and has_entered(lists, best, length) }
 
@@ -149,17 +152,7 @@ fn enter_match(edit lists: [List<u32>], found: Match, length: Int) {
     }
   }
 
-  for start in found.start..found.end - length + 1 {
-    invariant every i in 0..lists.size {
-      every document: u32 {
-        lists[i].has(document)
-          == ((old lists)[i].has(document)
-            or (document == found.hit.document and found.start <= i < start))
-      }
-    }
-
-    enter(edit lists[start], found.hit.document)
-  }
+  for start in found.start..found.end - length + 1 { enter(edit lists[start], found.hit.document) }
 }
 
 // Returns the sharers of each window of the spans, by looking up the windows around each hit.
@@ -205,7 +198,6 @@ fn sharer_table(archive: Archive, hash: u32, spans: [Span], hits: [Place]) -> Ma
   var table = Map<[u32], Sharers>()
   for window, documents in lists {
     invariant every done, _ in lists { _rest.has(done) or table.has(done) }
-    invariant every done, frozen in table { have_window(archive, frozen.value, done) }
 
     table[window] = Frozen.of(documents)
   }

@@ -161,11 +161,7 @@ fn totals(owners: [u32?]) -> Map<u32, Int> {
   }
 
   var totals = Map<u32, Int>()
-  for at, owner in owners {
-    invariant every document: u32 {
-      (totals.get(document) else 0) == owners[..at].count(other => other == document)
-    }
-
+  for owner in owners {
     if owner is some(document) { totals.increment(document) }
   }
 

@@ -371,7 +371,6 @@ proof fn cut_is_right<Token: Key + Copy + Owned>(
     length = index.guaranteed_length()
     end = left.end + 1
     before = b.at - (left.end - left.start)
-    prove segments.has_no_place(index.archive, a.document, blanked, left.start, end)
 
     prove source[b.at] == blanked[left.end]
     quoting_counts(source, blanked, text, tokens, marks, a.at, left.start, end, left.start, length)
@@ -485,10 +484,6 @@ proof fn comparison_shares<Token: Key + Copy + Owned>(
 
   claim alone.any(stretch => stretch.label is :reused(_))
     == any at in 0..tokens.size { index.borrows_from(document, tokens, at) }
-
-  prove every at in 0..tokens.size {
-    any stretch in alone { stretch.start <= at < stretch.end }
-  }
 
   prove every stretch in alone {
     index.is_right_label(stretch.label, tokens, stretch.start, document)

@@ -52,11 +52,7 @@ proof fn covered_is_count(windows: [Sharers], document: u32, end: Int, length: I
     == range_list(0, end).count(at => is_over(windows, document, at, length))
       + max(reach(windows, document, end, length) - end, 0)
 
-  if end > 0 {
-    covered_is_count(windows, document, end - 1, length)
-    prove is_over(windows, document, end - 1, length)
-      == (reach(windows, document, end, length) >= end)
-  }
+  if end > 0 { covered_is_count(windows, document, end - 1, length) }
 }
 
 spec fn is_sole_lender(
@@ -131,17 +127,6 @@ proof fn shared_is_right(archive: Archive, query: [u32], windows: [Sharers], doc
   prove every end in windows.size..query.size + 1 {
     covered(windows, document, end, length) == covered(windows, document, windows.size, length)
   }
-
-  count_same(
-    range_list(0, query.size),
-    at => is_over(windows, document, at, length),
-    at => is_lender(archive, document, query, at),
-  )
-}
-
-proof fn count_by_position(owners: [u32?], document: u32) {
-  claim owners.count(owner => owner == document)
-    == range_list(0, owners.size).count(at => owners.get(at) is some(owner) and owner == document)
 }
 
 proof fn credited_is_right(archive: Archive, query: [u32], credits: [u32?], document: u32) {
@@ -152,8 +137,6 @@ proof fn credited_is_right(archive: Archive, query: [u32], credits: [u32?], docu
   prove every at in 0..query.size {
     (credits[at] == document) == is_first_lender(archive, document, query, at)
   }
-
-  count_by_position(credits, document)
 }
 
 proof fn exclusive_is_right(
@@ -172,17 +155,7 @@ proof fn exclusive_is_right(
   claim lenders.count(owner => owner == document)
     == range_list(0, query.size).count(at => is_only_lender(archive, document, query, at, left_out))
 
-  prove every other: u32 {
-    every at in 0..query.size {
-      is_over(windows, other, at, length) == is_lender(archive, other, query, at)
-    }
-  } by {
-    over_is_lent(archive, query, windows, other)
-  }
-
   prove every at in 0..query.size {
     (lenders[at] == document) == is_only_lender(archive, document, query, at, left_out)
   }
-
-  count_by_position(lenders, document)
 }

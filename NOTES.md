@@ -1,7 +1,7 @@
 # Notes
 
 ## Open questions
-None.
+- Is up to 12 times a search still "a few times" (rule 11)? A list or a comparison takes that long only when an early document has all of my text, and later ones have hundreds of thousands of copies of its stock phrases. A search passes over those unread, and these calls have to look at each. I assumed that it's acceptable, since the other remedy that I see is to store more in `add`, which has to keep its memory.
 
 ## Rules that must always hold
 1. No borrowed passage is missed. If my document shares a run of the guaranteed length with the archive, and none of the run is boilerplate, all of it is labeled reused.

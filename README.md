@@ -1,5 +1,5 @@
 # passages
-A Stet package that finds which parts of a new document already exist in an archive, and who had them first. You add dated token sequences and declare your boilerplate. A search then divides a document into original, boilerplate and reused stretches, and credits each reused one to its earliest holder.
+A Stet package that finds which parts of a new document already exist in an archive, and who had them first. You add dated token sequences and declare your boilerplate. A search then divides a document into original, boilerplate and reused stretches, and credits each reused one to its earliest holder. You can also list every document that shares text with yours, or compare yours with just one.
 
 Add it to your project with `stet add DIR local/passages`, where DIR is this folder.
 
@@ -40,6 +40,9 @@ demo/main.stet is a longer example, with two sources. Build it with `stet build 
 | `add(name, date, tokens)` | Adds a document, and returns its number. Dates can come in any order, and names can repeat. It fails with `TooLarge`, and changes nothing, beyond 2^32 documents, 2^32 tokens in one, or 2^32 - 1 distinct tokens in the whole index. |
 | `declare_boilerplate(tokens)` | Declares text that nobody is credited with, before or after the documents are added. It has the same limits, with declarations counted apart from documents. |
 | `search(tokens)` | Returns the stretches. Each has a `start`, an `end` and a `label`, and a reused one's source has a `document`, a `name`, a `date` and a `start`. |
+| `overlaps(tokens)` | Returns an entry for each document that shares a run of the guaranteed length with the tokens. Each has a `document`, a `name`, a `date`, and the counts `shared`, `credited` and `exclusive`. |
+| `overlaps_of(document)` | Returns that list for a document's own tokens, without the document itself, or none if no document has the number. |
+| `compare(tokens, document)` | Returns the stretches that a search would if the index held only that document and your declarations, or none if no document has the number. |
 | `tokens_of(document)` | Returns a document's tokens, so that you can show a source in its context. |
 
 A token can be a word, a character, a number or any other type that can be a Map's key, such as a record or a tuple, but not a borrow such as Str. Tokens are compared exactly, so fold case and drop punctuation as you split your text. The index is kept in memory.
@@ -50,6 +53,61 @@ A token can be a word, a character, a number or any other type that can be a Map
 - Everything else is **original**, including shared runs that are too short.
 
 Going from the left, each reused stretch is as long as it can be, and names the first place where its source has all of it as part of such runs. So a passage that was copied whole is one stretch, unless boilerplate or an earlier holder takes some of it. And even a stretch of one common word points into the passage that was borrowed.
+
+## Which call to use
+| To learn | Use |
+|-|-|
+| Which parts of my text already exist, and who had each first | `search` |
+| Which document I really copied, even if older ones have much of its text | `overlaps` |
+| What I kept and changed from that one | `compare` |
+| Who has copied a document that's in the archive, or whom it copied | `overlaps_of`, and each entry's date |
+
+```stet
+import local/passages { PassageIndex }
+import time { Date }
+
+fn words(text: Str) -> List<Text> { text.words().map(word => word.lower_ascii()) }
+
+fn main() {
+  var index = PassageIndex<Text>.new(guaranteed_length: 4)
+  printed = Date { year: 1963, month: 1, day: 21 }
+  reprinted = Date { year: 1998, month: 11, day: 2 }
+  gazette = index.add("Gazette", printed, words("The harbor froze last night"))
+  almanac = index.add("Almanac", reprinted, words("The harbor froze last night and boats stopped"))
+  mine = words("I hear the harbor froze last night and boats stopped")
+
+  // Which document did I copy? A search would credit most of this to the Gazette.
+  for entry in index.overlaps(mine) {
+    counts = "{entry.shared} shared, {entry.credited} credited, {entry.exclusive} exclusive"
+    Console.print("{entry.name}: {counts}")
+  }
+
+  // What did I change in it?
+  for stretch in index.compare(mine, almanac) else panic("it was added above") {
+    label = if stretch.label is :reused(source) { "from word {source.start}" } else { "not copied" }
+    Console.print("{stretch.start}..{stretch.end} {label}")
+  }
+
+  // Who copied the Gazette?
+  for entry in index.overlaps_of(gazette) else panic("it was added above") {
+    if entry.date > printed { Console.print("{entry.name} has {entry.shared} of its words") }
+  }
+}
+```
+```text
+Almanac: 8 shared, 3 credited, 3 exclusive
+Gazette: 5 shared, 5 credited, 0 exclusive
+0..2 not copied
+2..10 from word 0
+Almanac has 5 of its words
+```
+
+An entry counts positions in your text, so a passage that you use twice counts twice, and one that the source repeats counts once.
+- **Shared** tokens are in a run of the guaranteed length that the document has too, with no boilerplate in the run.
+- **Credited** tokens are those that a search credits to it, which may be none.
+- **Exclusive** tokens are shared with no other document in the list. They're the evidence that you copied this one.
+
+The entry with the most shared tokens comes first. Ties go to the earlier date, and then to the first added. In `overlaps_of`, the document itself spoils nobody's exclusive count, but a search still credits it, so a later copy is credited with nothing.
 
 ## Size and speed
 The index hashes each fragment, and keeps the smallest hash of each run of the guaranteed length, which is about 2 in every `guaranteed_length - fragment_length + 2`. A search compares the tokens around each hit. So choose a fragment length at which a match by chance is rare, such as 5 words or 25 characters. Shorter fragments save memory, but a search reads every place that has one of its fingerprints. A stock phrase that's all through both the archive and the document costs about as much as reading its places once.
@@ -64,6 +122,8 @@ test/large.stet made these measurements on one core, with 100,000 synthetic docu
 
 Two things take longer. That last search takes about 15 times as long if the documents were added newest first. And a long run of one token takes time in proportion to the guaranteed length, so at a length of 1,000, adding or searching for a million zeros takes 0.3 s.
 
+A comparison takes about as long as a search. A list usually takes two or three times as long, plus up to about 50 ns and 4 bytes for each token in its shared counts. So listing 20,000 documents that have a header of 200 words takes 0.2 s, and listing 100,000 reprints of 1,000 words takes 5 s and 400 MB. Both calls are furthest from a search when an early document has all of your text and later ones are full of its stock phrases, since only the search can pass those over. On 10 million tokens of such forms they took up to 12 times as long.
+
 Where a document repeats a run of the guaranteed length within itself, `add` records where the copies part ways, so that a search needn't read the source again. That takes up to about 40 bytes for each such run. Python's library and its tests take 17 bytes a token, where the synthetic words above take 10. Text that's all repeats, such as coin flips, takes about 5 times as long to add as varied words.
 
 ## What's proved
@@ -74,10 +134,14 @@ These hold for every sequence of calls, all valid lengths and any collisions of 
 - Each token of a reused stretch is in a run of the guaranteed length, with no boilerplate, that the source has at the very place that's named. No earlier place in that source would do for the whole stretch.
 - A reused stretch ends only where the next token isn't credited to its source, or where no such place in that source has the stretch with that token too.
 - No two neighbors could be one. They're never both original or both boilerplate, and if they have the same source, no such place in it has them together.
+- All of that holds for a comparison too, with its document as the only one.
+- A list has one entry for each document that shares a run with no boilerplate, and no others. Each has that document's name and date, and the counts and the order are those described above. The same goes for `overlaps_of`, with its document left out.
+- No other document can hide one that you share text with. It's listed just when a comparison with it finds something reused, and its shared count is the number of tokens that the comparison finds. Its credited count is the number that a search credits to it, and a search credits nothing to one that isn't listed. In `overlaps_of`, these hold for each document but its own.
+- `compare` and `overlaps_of` return none just when no document has the number.
 - Every call ends, and none panics.
 - `new`, `add` and `declare_boilerplate` fail just when the table says. A text that's refused changes nothing, and its `TooLarge` names a limit that it passed. Otherwise `add` and `declare_boilerplate` record just what they're given, and `tokens_of` returns what was added.
 
-That leaves one right answer for each search, whatever the fragment length. The claims are on the calls in passages.stet, and runs.stet defines sharing and boilerplate for them.
+That leaves one right answer for each search, comparison and list, whatever the fragment length. The claims are on the calls in passages.stet, and runs.stet defines sharing and boilerplate for them.
 
 ## Where the proofs stop
 - They're checked for five kinds of token, which proved.stet lists: Text, Char, Int, one record and one tuple. A token of a recursive type could be nested deeply enough to use up the stack.
@@ -87,7 +151,7 @@ That leaves one right answer for each search, whatever the fragment length. The 
 ## What's only tested
 - Other kinds of token: bytes, variants, lists and optionals. test/install.sh adds the package to a new program, and releases that with a recursive type.
 - The default fragment length, and the failures' messages.
-- Speed. test/speed.stet fails if a search of forms, tables or other repetitive text, with or without hundreds of declarations, takes 20 times as long as adding the text did. It also tries single sources of up to a million tokens, with long searches and many short ones, and fails if adding any of these takes 20 times as long as adding varied words.
+- Speed. test/speed.stet fails if a search of forms, tables or other repetitive text, with or without hundreds of declarations, takes 20 times as long as adding the text did. It also tries single sources of up to a million tokens, with long searches and many short ones, and fails if adding any of these takes 20 times as long as adding varied words. On those texts and on archives of 20,000 documents, it fails if a comparison takes 12 times as long as a search, or if a list does once its shared counts are allowed for.
 - How few fingerprints are kept, and the answers on a large archive. test/large.stet prints its times but sets no limit on them, and memory was measured by hand.
 
-The tests also compare every label, cut and place with a slow model, and force hashes to collide. No test reaches the limits on documents, declarations or distinct tokens, so those rest on the proofs.
+The tests also compare every label, cut, place and count with a slow model, and force hashes to collide. No test reaches the limits on documents, declarations or distinct tokens, so those rest on the proofs.

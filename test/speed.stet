@@ -209,8 +209,8 @@ fn short_searches() -> Trial {
   against_one("short searches", source, queries)
 }
 
-// These are too slow if a list takes a search, or even a step, for each document, or if it takes a
-// window's length for each shared token.
+// These are too slow if a list takes a search for each document, or a window's length for each
+// shared token.
 fn many_source_trials() -> List<Trial> {
   documents = List.filled_by(20_000, k => numbers(100 * k, 100))
   openings = List.filled_by(20_000, k => numbers(100 * k, 20))

@@ -149,7 +149,7 @@ That leaves one right answer for each search, comparison and list, whatever the 
 - The checks on indexes and conversions that the claims rule out are still in the built code, so your own `stet release` counts them as places where a package can panic. That release also proves some of this package's claims again, for your token.
 
 ## What's only tested
-- Other kinds of token: bytes, variants, lists and optionals. test/install.sh adds the package to a new program, and releases that with a recursive type.
+- Other kinds of token: bytes, variants, lists and optionals. slow/install.sh adds the package to a new program, and releases that with a recursive type. It takes minutes with an empty cache, so the gate doesn't run it. Run it from this folder after any change to the package's code.
 - The default fragment length, and the failures' messages.
 - Speed. test/speed.stet fails if a search of forms, tables or other repetitive text, with or without hundreds of declarations, takes 20 times as long as adding the text did. It also tries single sources of up to a million tokens, with long searches and many short ones, and fails if adding any of these takes 20 times as long as adding varied words. On those texts and on archives of 20,000 documents, it fails if a comparison takes 12 times as long as a search, or if a list does once its shared counts are allowed for.
 - How few fingerprints are kept, and the answers on a large archive. test/large.stet prints its times but sets no limit on them, and memory was measured by hand.

@@ -6,7 +6,7 @@
 pub module
 
 // Each user's release checks the generic code again, for their own token, and can't use the claims
-// there. So a guard that needs a claim has to be in a function that isn't generic. test/install.sh
+// there. So a guard that needs a claim has to be in a function that isn't generic. slow/install.sh
 // fails if one is left.
 must not panic
 must terminate

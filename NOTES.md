@@ -1,7 +1,7 @@
 # Notes
 
 ## Open questions
-- Is up to 12 times a search still "a few times" (rule 11)? A list or a comparison takes that long only when an early document has all of my text, and later ones have hundreds of thousands of copies of its stock phrases. A search passes over those unread, and these calls have to look at each. I assumed that it's acceptable, since the other remedy that I see is to store more in `add`, which has to keep its memory.
+None.
 
 ## Rules that must always hold
 1. No borrowed passage is missed. If my document shares a run of the guaranteed length with the archive, and none of the run is boilerplate, all of it is labeled reused.
@@ -9,12 +9,14 @@
 3. Credit goes to whoever had it first. No earlier document shares such a run over any token of a reused stretch, in whatever order the archive was filled.
 4. Every token of my document gets exactly one label. The stretches are in order, with no gap, no overlap and none empty.
 5. What I declared as boilerplate is labeled boilerplate, and nothing else is, whether I declared it before or after I added the documents.
-6. No call panics or runs forever, and a text that's refused leaves the index as it was.
+6. No call panics or runs forever, and a call that fails leaves the index as it was.
 7. If all of a passage is credited to one document, and I copied it whole from there, I never see it cut for no reason. No two neighboring stretches could be one, at any place that counts in their source.
 8. No search takes time in proportion to the source's size times the document's.
 9. No other document can hide one that I share text with. It's in the list of overlaps exactly when a search of it alone would find something reused, and its shared count is just the reused tokens of that comparison.
 10. A list never disagrees with a search about how much is credited to a document.
-11. A comparison takes a few times as long as a search at most. So does a list, plus time in proportion to the sum of its shared counts, and it never costs a search for each document.
+11. A comparison takes a few times as long as a search at most. So does a list, plus time in proportion to the sum of its shared counts, and it never costs a search for each document. The owner accepts up to 12 times on the forms that README.md describes.
+12. Extending a document changes no other document, and none of the text that it had already.
+13. If I never extend a document, I pay nothing for being able to, in speed or in memory.
 
 ## Other rules
 - Going from the left, each reused stretch is as long as it can be. It ends only where the next token isn't credited to its source, or where no place in that source has the stretch with that token too. So where two passages from one source overlap, the first keeps the overlap.
@@ -31,3 +33,6 @@
 - The list for a number is the list for that document's tokens, without that one document, even if another has the same text, name or date. It spoils nobody's exclusive count, but it keeps its credit, so a later copy is credited with nothing.
 - A comparison gives the stretches that a search would if the index held only that document, under its own number, and all the declarations.
 - A list or a comparison for a number that no document has is none, and not an empty answer.
+- A document that's been extended gives the answers that it would if it had been added whole. It keeps its number, name, date and place among documents of that date, and a run can cross from one part into the next.
+- Extending a number that no document has fails, even with no tokens, and that's checked before the limits. The limit on tokens counts the old ones and the new ones together, and the limit on documents doesn't apply.
+- One extension takes about as long as adding the whole document at most, however large the archive is. Many of them leave the index about as large and as fast as that much text usually makes it.

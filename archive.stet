@@ -101,6 +101,48 @@ fn forks_in(scheme: Scheme, tokens: [u32], prints: [Fingerprint], recurring: Set
   Forks.of(tokens, scheme.window_length, copies.first_copies(scheme, tokens, prints, recurring))
 }
 
+// Adds tokens to the end of a document. This reads all of that document, and none of the others.
+pub fn Archive.extend(edit self, document: Size, more: [u32]) {
+  proved require document < @documents.size
+    and @documents[document].tokens.size + more.size <= max_tokens
+
+  edit tokens = @documents[document].tokens
+  old_windows = @scheme.window_count(tokens.size)
+
+  // Spare room could double the memory that the tokens take.
+  tokens.reserve_exact(more.size)
+  tokens.extend(more)
+  if @scheme.window_count(tokens.size) == old_windows { return }
+
+  prints = @scheme.fingerprints(tokens)
+  firsts = copies.first_copies(@scheme, tokens, prints, copies.recurring_hashes(prints))
+  post_new(edit @postings, @scheme, u32(document), prints, firsts, old_windows)
+  @forks[document] = Forks.of(tokens, @scheme.window_length, firsts)
+}
+
+// Posts each fingerprint that has a window's first copy, unless one of the old windows is such a
+// copy, in which case it's been posted already.
+//
+// Going by spans, as `post` does, would store more with every call, since a span that's cut short
+// by the document's end looks new. And asking the postings would read other documents' hits.
+fn post_new(
+  edit postings: Postings,
+  scheme: Scheme,
+  document: u32,
+  prints: [Fingerprint],
+  firsts: [u32],
+  old_windows: Size,
+) {
+  for print in prints {
+    end = print.end - scheme.window_length + 1
+    var start = print.start
+    while start < end and firsts[start] != start { start += 1 }
+    if old_windows <= start < end {
+      postings.add(print.hash, Place { document, at: u32(print.at) })
+    }
+  }
+}
+
 // Given a document's first place for `size` tokens that fill a window, returns its first place for
 // those and then the token, or none if it has no such place.
 pub fn Archive.follow(self, place: Place, size: Int, token: u32) -> Place? {

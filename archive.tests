@@ -91,3 +91,48 @@ test "a run is followed to a later place in its own document" {
   expect archive.follow(first, 2, 4) == Place { document: 1, at: 3 }
   expect archive.follow(first, 2, 5) is none
 }
+
+type Number = Int where 0 <= it < 3
+
+test "documents that arrive in parts are indexed as if they were whole, even if all hashes collide" (
+  parts: List<(Number, List<Token>)>,
+  drawn_query: List<Token>,
+  fragment_length: Length,
+  width: Length,
+) {
+  window_length = fragment_length + width - 1
+  scheme = Scheme { fragment_length, window_length, hash_mask: each(0, 1, 0xffff_ffff) }
+  var archive = Archive.new(scheme), texts = List<List<u32>>()
+  for (number, drawn) in parts {
+    tokens = drawn.map(token => u32(token))
+    if number < texts.size {
+      archive.extend(number, tokens)
+      texts[number].extend(tokens)
+    } else {
+      _ = archive.add(0, tokens)
+      texts.push(tokens)
+    }
+  }
+
+  var whole = Archive.new(scheme)
+  for tokens in texts { _ = whole.add(0, tokens) }
+  expect archive.documents == whole.documents and archive.forks == whole.forks
+  for query in texts + [drawn_query.map(token => u32(token))] {
+    expect archive.holders(query) == plain_holders(whole.documents, window_length, query)
+  }
+
+  // The span that `add` saw cut short may be one too many.
+  expect archive.postings.size <= whole.postings.size + texts.size
+}
+
+test "a document that arrives a token at a time takes no more postings than a whole one" {
+  period = each(1, 7, 50, 300)
+  tokens = List.filled_by(300, at => u32(at % period))
+  var whole = Archive.new(Scheme { fragment_length: 6, window_length: 12 })
+  var archive = copy whole
+  _ = whole.add(0, tokens)
+  _ = archive.add(0, [])
+  for token in tokens { archive.extend(0, [token]) }
+  expect archive.postings.size <= whole.postings.size
+  expect archive.holders(tokens) == whole.holders(tokens)
+}

@@ -68,6 +68,12 @@ TooLarge is Shown {
   }
 }
 
+pub data NoSuchDocument { document: Int }
+
+NoSuchDocument is Shown {
+  fn text(self) -> Text { "no document has the number {@document}" }
+}
+
 pub type PassageIndex<Token: Key + Copy + Owned> {
   vocabulary: Vocabulary<Token>,
   archive: Archive,
@@ -153,6 +159,20 @@ pub fn PassageIndex.add(edit self, take name: Text, date: Date, tokens: [Token])
   document
 }
 
+// Adds tokens to the end of a document, which keeps its number, name and date. Each call takes
+// about as long as adding the whole document would, so don't make one for each token.
+pub fn PassageIndex.extend(edit self, document: Int, tokens: [Token])
+    fails NoSuchDocument | TooLarge {
+  held = @archive.documents.get(document) else fail NoSuchDocument { document }
+  @check_room(held.tokens.size, tokens)
+  @archive.extend(document, @vocabulary.learn(tokens))
+  @texts = proof_only(
+    @texts[..document]
+      + [Given { tokens: @texts[document].tokens + tokens }]
+      + @texts[document + 1..]
+  )
+}
+
 // Declares text that nobody is credited with, such as a license. A search labels all of it as
 // boilerplate, or any part of it that has the guaranteed length. This also covers the documents
 // that have been added already.
@@ -178,7 +198,12 @@ fn PassageIndex.check_limits(self, held: Size, tokens: [Token]) fails TooLarge {
   claim if @limit_passed(held, tokens) is some(limit) { fails limit } else { succeeds }
 
   if held >= max_documents { fail :too_many_documents }
-  if tokens.size > max_tokens { fail :too_many_tokens }
+  @check_room(0, tokens)
+}
+
+// `size` is how many tokens the text has already.
+fn PassageIndex.check_room(self, size: Size, tokens: [Token]) fails TooLarge {
+  if size + tokens.size > max_tokens { fail :too_many_tokens }
   if not @vocabulary.has_room_for(tokens) { fail :too_many_distinct_tokens }
 }
 

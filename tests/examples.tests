@@ -1,6 +1,6 @@
 // Worked examples, through the public calls alone. Each letter is a token.
 
-import passages { BadLengths, Overlap, PassageIndex, Source, Stretch, TooLarge }
+import passages { BadLengths, NoSuchDocument, Overlap, PassageIndex, Source, Stretch, TooLarge }
 import time { Date }
 
 fn in_year(year: Int) -> Date { Date.of(year, 1, 1) else panic("not a year") }
@@ -355,3 +355,81 @@ test "the list for a number heeds boilerplate that was declared after the docume
   index.declare_boilerplate("b".bytes)
   expect listed_for(index, 1) == "Late (6, 0, 6)"
 }
+
+test "a document that's extended has its old tokens and then the new ones" {
+  var index = index_of([("Serial", 1990, "abcdef")])
+  index.extend(0, "ghijkl".bytes)
+  expect index.tokens_of(0) == "abcdefghijkl".bytes.list()
+  source = Source { document: 0, name: "Serial", date: in_year(1990), start: 7 }
+  expect index.search("xhijky".bytes) == [
+    Stretch { start: 0, end: 1, label: :original },
+    Stretch { start: 1, end: 5, label: :reused(source) },
+    Stretch { start: 5, end: 6, label: :original },
+  ]
+
+  expect marked(index, "abcd") == "[abcd Serial@0]"
+}
+
+test "a run can cross from one part into the next, however short they are" {
+  var index = index_of([("Serial", 1990, "ab")])
+  for part in ["c", "de", "f"] { index.extend(0, part.bytes) }
+  expect marked(index, "bcde-abcdef") == "[bcde Serial@1]-[abcdef Serial@0]"
+}
+
+test "a passage is whole if an earlier part has only its opening" {
+  var index = index_of([("Serial", 1990, "abcd-abcd")])
+  index.extend(0, "efgh".bytes)
+  expect marked(index, "abcdefgh") == "[abcdefgh Serial@5]"
+}
+
+test "a document that's extended keeps its place among those of its date, and takes no number" {
+  var index = index_of([("Serial", 1990, "abcd"), ("Other", 1990, "wxyz")])
+  expect marked(index, "wxyz") == "[wxyz Other@0]"
+  index.extend(0, "-wxyz".bytes)
+  source = Source { document: 0, name: "Serial", date: in_year(1990), start: 5 }
+  expect index.search("wxyz".bytes) == [Stretch { start: 0, end: 4, label: :reused(source) }]
+  expect index.add("Next", in_year(1990), []) == 2
+}
+
+test "new text takes no credit from an earlier document, but it's listed and compared" {
+  var index = index_of([("Serial", 1990, "abcd"), ("Old", 1980, "wxyz")])
+  index.extend(0, "-wxyz".bytes)
+  expect marked(index, "wxyz") == "[wxyz Old@0]"
+  expect listed(index, "wxyz") == "Old (4, 4, 0), Serial (4, 0, 0)"
+  expect compared(index, "wxyz", 0) == "[wxyz Serial@5]"
+  expect listed_for(index, 0) == "Old (4, 4, 4)"
+}
+
+test "an empty document can be extended, and no tokens change nothing" {
+  var index = index_of([("Blank", 2000, "")])
+  for part in ["", "abcd", ""] { index.extend(0, part.bytes) }
+  expect index.tokens_of(0) == "abcd".bytes.list()
+  expect marked(index, "abcd") == "[abcd Blank@0]"
+}
+
+test "extending a number that no document has fails, even with no tokens" {
+  var index = index_of([("book", 2000, "abcd")])
+  number = each(Int.min_value(), -1, 1, 1 << 32)
+  expect index.extend(number, each("wxyz", "").bytes) fails NoSuchDocument { document: number }
+  expect marked(index, "wxyz") == "wxyz"
+  expect index.add("Next", in_year(2000), []) == 1
+}
+
+test "boilerplate in new text is credited to nobody" {
+  var index = index_of([])
+  index.declare_boilerplate("pqrs".bytes)
+  index.extend(index.add("Serial", in_year(1990), "abcd".bytes), "pqrs-efgh".bytes)
+  expect marked(index, "pqrs-efgh") == "(pqrs)[-efgh Serial@8]"
+}
+
+test "old and new tokens count toward a document's limit together, after its number is checked" {
+  // These tokens take no memory.
+  tokens = List.filled((1 << 32) + 1, ())
+  var index = PassageIndex<()>.new(guaranteed_length: 1)
+  index.add("small", in_year(2001), [(), ()])
+  expect index.extend(1, tokens) fails NoSuchDocument { document: 1 }
+  expect index.extend(0, tokens[2..]) fails :too_many_tokens
+  expect index.tokens_of(0) == [(), ()]
+}
+
+expect "{NoSuchDocument { document: -1 }}" == "no document has the number -1"

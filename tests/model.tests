@@ -1,6 +1,6 @@
 // Compares the package with a slow model of the rules in NOTES.md, which has no hashes or windows.
 
-import passages { Overlap, PassageIndex, Stretch }
+import passages { NoSuchDocument, Overlap, PassageIndex, Stretch }
 import random
 import time { Date }
 
@@ -116,6 +116,17 @@ fn Pair.add(edit self, year: Int, tokens: [u8]) {
   @model.documents.push(Held { year, tokens })
 }
 
+fn Pair.extend(edit self, number: Int, tokens: [u8]) {
+  if edit @model.documents.get(number) is some(held) {
+    @index.extend(number, tokens)
+    held.tokens.extend(tokens)
+  } else {
+    expect @index.extend(number, tokens) fails NoSuchDocument { document: number }
+  }
+
+  for other, held in @model.documents { expect @index.tokens_of(other) == held.tokens }
+}
+
 fn Pair.declare(edit self, tokens: [u8]) {
   @index.declare_boilerplate(tokens)
   @model.declarations.push(tokens)
@@ -179,7 +190,13 @@ fn Model.check(self, query: [u8], stretches: [Stretch]) {
 type Letter = u8 where it < 3
 type Year = Int where 2000 <= it <= 2002
 type Length = Int where 1 <= it <= 5
-type Step = add(Year, List<Letter>) | declare(List<Letter>) | search(List<Letter>)
+type Number = Int where -1 <= it <= 3
+
+type Step =
+  | add(Year, List<Letter>)
+  | extend(Number, List<Letter>)
+  | declare(List<Letter>)
+  | search(List<Letter>)
 
 fn bytes_of(letters: [Letter]) -> List<u8> { letters.map(letter => u8(letter)) }
 
@@ -188,6 +205,7 @@ test "calls in any order agree with the model" (a: Length, b: Length, steps: Lis
   for step in steps {
     match step {
       :add(year, letters) => pair.add(year, bytes_of(letters))
+      :extend(number, letters) => pair.extend(number, bytes_of(letters))
       :declare(letters) => pair.declare(bytes_of(letters))
       :search(letters) => {
         _ = pair.search(bytes_of(letters))
@@ -267,4 +285,27 @@ test "a passage that's copied whole is one stretch, however its source repeats i
   pair.add(2000, source)
   passage = source[rng.below(source.size + 1)..].first_items(rng.between(length, 60))
   if passage.size >= length { expect pair.search(passage).size == 1 }
+}
+
+test "documents that borrow from each other and arrive in mixed parts agree with the model" (
+  seed: u32,
+) {
+  var rng = random.new(seed), texts = List<List<u8>>()
+  alphabet = rng.between(1, 8)
+  length = rng.between(1, 14)
+  var pair = Pair.new(length, rng.between(1, length))
+  for _ in 0..3 {
+    pair.add(rng.between(2000, 2001), collage(edit rng, edit texts, alphabet).first_items(20))
+  }
+
+  for _ in 0..4 {
+    number = rng.below(3)
+    text = collage(edit rng, edit texts, alphabet)
+    for part in text.chunks(rng.between(1, 2 * length)) { pair.extend(number, part) }
+  }
+
+  query = collage(edit rng, edit texts, alphabet)
+  _ = pair.search(query)
+  pair.compare(query)
+  pair.list_each_document()
 }

@@ -8,20 +8,26 @@ type Lexeme = name(Text) | literal(Text) | newline
 
 type Letter = u8 where it < 4
 type Length = Int where 1 <= it <= 4
-type Step = add(List<Letter>) | declare(List<Letter>) | search(List<Letter>)
+type Step = add(List<Letter>) | extend(List<Letter>) | declare(List<Letter>) | search(List<Letter>)
 
 // Makes the same calls with letters, and with the alphabet's token in place of each letter.
 fn compare_with_letters<Token: Key + Copy + Owned>(alphabet: [Token], length: Int, steps: [Step]) {
   var plain = PassageIndex<Letter>.new(length), index = PassageIndex<Token>.new(length)
   date = Date { year: 2001, month: 1, day: 1 }
   for step in steps {
-    :add(letters) | :declare(letters) | :search(letters) = step
+    :add(letters) | :extend(letters) | :declare(letters) | :search(letters) = step
     tokens = letters.map(letter => copy alphabet[letter])
     match step {
       :add(_) => {
         number = plain.add("", date, letters)
         expect index.add("", date, tokens) == number
         expect index.tokens_of(number) == tokens
+      }
+      :extend(_) => {
+        held = index.tokens_of(0) else continue
+        plain.extend(0, letters)
+        index.extend(0, tokens)
+        expect index.tokens_of(0) == held + tokens
       }
       :declare(_) => {
         plain.declare_boilerplate(letters)

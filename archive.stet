@@ -24,6 +24,10 @@ pub type Archive {
   pub readonly documents: List<Document>,
   postings: Postings,
   forks: List<Forks>,
+
+  // Until a document is extended, the postings are in the order of their documents. Keeping them so
+  // afterwards would make an extension move the postings of every later document.
+  is_extended: Bool = false,
 }
   claim @documents.size <= max_documents
     and every document in @documents { document.tokens.size <= max_tokens }
@@ -118,6 +122,7 @@ pub fn Archive.extend(edit self, document: Size, more: [u32]) {
   firsts = copies.first_copies(@scheme, tokens, prints, copies.recurring_hashes(prints))
   post_new(edit @postings, @scheme, u32(document), prints, firsts, old_windows)
   @forks[document] = Forks.of(tokens, @scheme.window_length, firsts)
+  @is_extended = true
 }
 
 // Posts each fingerprint that has a window's first copy, unless one of the old windows is such a
@@ -260,12 +265,14 @@ fn Archive.settle_prints(
   }
 }
 
-// Returns the places whose fingerprints have the hash.
+// Returns the places whose fingerprints have the hash, in the order of their documents. No answer
+// depends on that order, but searches and lists skip many hits because of it.
 pub fn Archive.hits(self, hash: u32, only: Int?) -> List<Place> {
   claim @are_hits(result, hash, only)
 
   var hits = @postings.find(hash)
   if only is some(document) { hits.retain(hit => hit.document == document) }
+  if @is_extended { hits.sort_by_int(hit => hit.document) }
   hits
 }
 

@@ -136,3 +136,12 @@ test "a document that arrives a token at a time takes no more postings than a wh
   expect archive.postings.size <= whole.postings.size
   expect archive.holders(tokens) == whole.holders(tokens)
 }
+
+test "a document's hits come together, in whatever order the documents were extended" {
+  var archive = Archive.new(Scheme { fragment_length: 1, window_length: 1, hash_mask: 0 })
+  for _ in 0..2 { _ = archive.add(0, [1]) }
+  archive.extend(1, [2])
+  archive.extend(0, [2])
+  expect archive.hits(0, none).map(hit => (hit.document, hit.at))
+    == [(0, 0), (0, 1), (1, 0), (1, 1)]
+}

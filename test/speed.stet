@@ -3,7 +3,8 @@
 // Adding a text reads each token a few times, so that's the yardstick, on a fast machine or a slow
 // one. It does more for a text that repeats itself, so it's held to a yardstick of its own.
 //
-// Comparisons and lists of overlaps are held to the time that the searches took.
+// Comparisons and lists of overlaps are held to the time that the searches took. An index whose
+// documents arrived in parts is held to one that was given them whole.
 
 import passages { PassageIndex }
 import random
@@ -16,6 +17,13 @@ const max_ratio = 20
 // Comparisons may take this many times as long as the searches. So may lists, plus the time to add
 // a varied word for each token in their shared counts.
 const max_searches = 12
+
+// Each document arrives in this many parts.
+const part_count = 8
+
+// An extension may take this many times as long as adding its whole document. Afterwards, each kind
+// of call may take this many times as long as if the documents had been added whole.
+const max_slowdown = 3
 
 data Trial {
   title: Text,
@@ -31,7 +39,12 @@ fn Trial.size(self) -> Int {
   (@documents + @declarations + @queries).sum(tokens => tokens.size)
 }
 
+fn Trial.date(self, number: Int) -> Date {
+  date_of(if @is_oldest_first { 0 } else { number })
+}
+
 data TooSlow { trials: List<Text> }
+data WrongAnswer { trial: Text }
 
 fn main() {
   trials = [auction_records(), short_notices()]
@@ -47,6 +60,10 @@ fn main() {
     if not is_fast_enough(trial) { slow.push(trial.title) }
   }
 
+  for trial in trials_in_parts() {
+    if not is_fast_in_parts(trial) { slow.push("{trial.title}, in parts") }
+  }
+
   if not slow.is_empty() { fail TooSlow { trials: slow } }
 }
 
@@ -57,9 +74,7 @@ fn is_fast_enough(trial: Trial) -> Bool {
     var other = copy index
 
     start = Clock.monotonic()
-    for number, tokens in trial.documents {
-      index.add("", date_of(if trial.is_oldest_first { 0 } else { number }), tokens)
-    }
+    for number, tokens in trial.documents { index.add("", trial.date(number), tokens) }
 
     for tokens in trial.declarations { index.declare_boilerplate(tokens) }
     for query in trial.queries { other.add("", date_of(0), query) }
@@ -98,6 +113,65 @@ fn time_overlaps(index: PassageIndex<Int>, trial: Trial) -> (Duration, Duration,
   compared = Clock.monotonic()
   shared = trial.queries.sum(query => index.overlaps(query).sum(overlap => overlap.shared))
   (compared - start, Clock.monotonic() - compared, shared)
+}
+
+// Each measure counts at its best of three tries, for the same reason.
+fn is_fast_in_parts(trial: Trial) -> Bool {
+  var best = [F64.infinity(); 4]
+  for _ in 0..3 {
+    (whole, adding) = timed(() => trial.index_in_parts(1))
+    (grown, growing) = timed(() => trial.index_in_parts(part_count))
+
+    // Adding the documents again as each part arrived would read them this many times.
+    readings = F64(part_count + 1) / 2.0
+    extending = growing.float_seconds() / adding.float_seconds() / readings
+    last = trial.documents.size - 1
+    searching = slowdown(trial, whole, grown, (index, query) => index.search(query))
+    comparing = slowdown(trial, whole, grown, (index, query) => index.compare(query, last))
+    listing = slowdown(trial, whole, grown, (index, query) => index.overlaps(query))
+    Console.print(
+      "{trial.title}, in parts: extend x{extending.to_fixed(1)}, search x{searching.to_fixed(1)}, "
+        + "compare x{comparing.to_fixed(1)}, list x{listing.to_fixed(1)}"
+    )
+
+    for i, ratio in [extending, searching, comparing, listing] { best[i] = min(best[i], ratio) }
+    if best.all(ratio => ratio <= F64(max_slowdown)) { return true }
+  }
+
+  false
+}
+
+// Adds each document's first part. The others come in rounds, from the last document to the first,
+// so each document's postings are scattered and out of order.
+fn Trial.index_in_parts(self, parts: Int) -> PassageIndex<Int> {
+  var index = PassageIndex<Int>.new(@guaranteed_length, @fragment_length)
+  for number, tokens in @documents { index.add("", @date(number), tokens[..tokens.size / parts]) }
+  for part in 1..parts {
+    for number, tokens in reverse @documents {
+      index.extend(number, tokens[tokens.size * part / parts..tokens.size * (part + 1) / parts])
+    }
+  }
+
+  index
+}
+
+// Returns how many times as long the queries take on `grown`, where they must get the same answers.
+fn slowdown<T: Equal + Owned>(
+  trial: Trial,
+  whole: PassageIndex<Int>,
+  grown: PassageIndex<Int>,
+  ask: fn(PassageIndex<Int>, [Int]) -> T,
+) -> F64 {
+  (expected, usual) = timed(() => trial.queries.map(query => ask(whole, query)))
+  (answers, taken) = timed(() => trial.queries.map(query => ask(grown, query)))
+  if answers != expected { fail WrongAnswer { trial: trial.title } }
+  taken.float_seconds() / usual.float_seconds()
+}
+
+fn timed<T, E>(work: fn() -> T fails E) -> (T, Duration) fails E {
+  start = Clock.monotonic()
+  answer = work()
+  (answer, Clock.monotonic() - start)
 }
 
 fn time_to_add_words(trial: Trial) -> Duration {
@@ -296,4 +370,19 @@ fn drawn_trial(seed: Int, max_length: Int, declarations: Size) -> Trial {
 fn drawn_long_trial(seed: Int) -> Trial {
   trial = drawn_trial(seed, max_length: 50, declarations: 0)
   Trial { ..trial, title: "one source, {trial.title}", documents: [trial.documents.join([])] }
+}
+
+// These are too slow if an extension reads other documents' hits, or leaves them out of order.
+fn trials_in_parts() -> List<Trial> {
+  text = numbers(0, 100)
+  reprints = Trial {
+    title: "reprints",
+    guaranteed_length: 12,
+    documents: List.filled(40_000, text),
+    is_oldest_first: true,
+    queries: [text],
+  }
+
+  [reprints, auction_records(), sparse_rows(), zeros(), long_repeat(), filled_forms(210, 1)]
+    + List.filled_by(24, seed => drawn_trial(seed, max_length: 50, declarations: 0))
 }

@@ -18,6 +18,8 @@ fn main() {
   try_long_run()
   try_many_sources()
   try_one_header()
+  try_many_extensions()
+  try_many_parts()
 }
 
 // Word n has a frequency of about 1/n, as in real prose. A seed always gives the same words.
@@ -29,7 +31,7 @@ fn prose(seed: Int, size: Size) -> List<Text> {
 // The dates are scattered, so they aren't in the order that documents are added.
 fn date_of(number: Int) -> Date { Date.from_day_number((number + 1) * 7919 % 20_011) }
 
-fn timed<T>(title: Str, work: fn() -> T fails passages.TooLarge) -> T {
+fn timed<T, E>(title: Str, work: fn() -> T fails E) -> T fails E {
   start = Clock.monotonic()
   answer = work()
   Console.print("{title}: {(Clock.monotonic() - start).ms()} ms")
@@ -169,5 +171,32 @@ fn try_one_header() {
   if counts(listed)
       != List.filled_by(20_000, number => (number, 200, if number == 0 { 200 } else { 0 }, 0)) {
     fail WrongAnswer { trial: "one header" }
+  }
+}
+
+fn try_many_extensions() {
+  var index = PassageIndex<Int>.new(guaranteed_length)
+  timed("add 20,000 documents, and then extend each", () => {
+    for number in 0..20_000 {
+      index.add("{number}", date_of(0), numbers(200 * number, 100))
+    }
+
+    for number in 0..20_000 { index.extend(number, numbers(200 * number + 100, 100)) }
+  })
+
+  if reuses(index.search(numbers(1_000_120, 50))) != [(0, 50, 5000, 120)] {
+    fail WrongAnswer { trial: "many extensions" }
+  }
+}
+
+fn try_many_parts() {
+  var index = PassageIndex<Int>.new(guaranteed_length)
+  timed("add one document in 200 parts", () => {
+    serial = index.add("serial", date_of(0), numbers(0, 1000))
+    for part in 1..200 { index.extend(serial, numbers(1000 * part, 1000)) }
+  })
+
+  if reuses(index.search(numbers(150_100, 500))) != [(0, 500, 0, 150_100)] {
+    fail WrongAnswer { trial: "many parts" }
   }
 }

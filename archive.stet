@@ -109,6 +109,12 @@ fn forks_in(scheme: Scheme, tokens: [u32], prints: [Fingerprint], recurring: Set
 pub fn Archive.extend(edit self, document: Size, more: [u32]) {
   proved require document < @documents.size
     and @documents[document].tokens.size + more.size <= max_tokens
+  claim @scheme == old @scheme and @documents.size == old @documents.size
+  claim every number, before in old @documents {
+    @documents[number].day == before.day
+      and @documents[number].tokens
+        == if number == document { before.tokens + more } else { before.tokens }
+  }
 
   edit tokens = @documents[document].tokens
   old_windows = @scheme.window_count(tokens.size)
@@ -120,7 +126,7 @@ pub fn Archive.extend(edit self, document: Size, more: [u32]) {
 
   prints = @scheme.fingerprints(tokens)
   firsts = copies.first_copies(@scheme, tokens, prints, copies.recurring_hashes(prints))
-  post_new(edit @postings, @scheme, u32(document), prints, firsts, old_windows)
+  post_new(edit @postings, @scheme, u32(document), tokens, prints, firsts, old_windows)
   @forks[document] = Forks.of(tokens, @scheme.window_length, firsts)
   @is_extended = true
 }
@@ -134,18 +140,35 @@ fn post_new(
   edit postings: Postings,
   scheme: Scheme,
   document: u32,
+  tokens: [u32],
   prints: [Fingerprint],
   firsts: [u32],
   old_windows: Size,
 ) {
-  for print in prints {
+  proved require tokens.size <= max_tokens and scheme.are_prints_of(prints, tokens)
+  proved require copies.are_first_copies(firsts, tokens, scheme.window_length)
+  proved require old_windows <= firsts.size
+    and are_findable(scheme, postings, document, tokens, old_windows)
+  claim is_indexed(scheme, postings, document, tokens)
+  claim only_gained(old postings, postings, document, tokens.size)
+
+  for done, print in prints {
+    invariant only_gained(old postings, postings, document, tokens.size)
+    invariant every i in 0..done {
+      are_firsts_posted(scheme, postings, document, firsts, prints[i])
+    }
+
     end = print.end - scheme.window_length + 1
     var start = print.start
     while start < end and firsts[start] != start { start += 1 }
     if old_windows <= start < end {
       postings.add(print.hash, Place { document, at: u32(print.at) })
+    } else if start < end {
+      proof first_copy_is_posted(scheme, postings, document, tokens, print, start)
     }
   }
+
+  proof firsts_are_enough(scheme, postings, document, tokens, prints, firsts)
 }
 
 // Given a document's first place for `size` tokens that fill a window, returns its first place for

@@ -163,6 +163,31 @@ pub fn PassageIndex.add(edit self, take name: Text, date: Date, tokens: [Token])
 // about as long as adding the whole document would, so don't make one for each token.
 pub fn PassageIndex.extend(edit self, document: Int, tokens: [Token])
     fails NoSuchDocument | TooLarge {
+  claim never panics
+  claim terminates
+  claim if not 0 <= document < old @texts.size {
+    fails NoSuchDocument { document }
+  } else if (old self).size_limit_passed((old @texts)[document].tokens.size, tokens)
+      is some(limit) {
+    fails TooLarge(limit)
+  } else {
+    succeeds
+  }
+
+  claim if fails { identical(self, old self) }
+  claim @guaranteed_length() == (old self).guaranteed_length()
+    and @titles == old @titles
+    and @declarations == old @declarations
+  claim if succeeds {
+    @texts[document].tokens == (old @texts)[document].tokens + tokens
+  }
+
+  // No document loses or changes a token, and no other gains one.
+  claim @texts.size == old @texts.size and every number, before in old @texts {
+    @texts[number].tokens.starts_with(before.tokens)
+      and (number == document or @texts[number] == before)
+  }
+
   held = @archive.documents.get(document) else fail NoSuchDocument { document }
   @check_room(held.tokens.size, tokens)
   @archive.extend(document, @vocabulary.learn(tokens))
@@ -203,6 +228,8 @@ fn PassageIndex.check_limits(self, held: Size, tokens: [Token]) fails TooLarge {
 
 // `size` is how many tokens the text has already.
 fn PassageIndex.check_room(self, size: Size, tokens: [Token]) fails TooLarge {
+  claim if @size_limit_passed(size, tokens) is some(limit) { fails limit } else { succeeds }
+
   if size + tokens.size > max_tokens { fail :too_many_tokens }
   if not @vocabulary.has_room_for(tokens) { fail :too_many_distinct_tokens }
 }
@@ -476,7 +503,12 @@ spec fn is_in_any<Token: Key + Owned>(texts: [Given<Token>], token: Token) -> Bo
 // The numbers are README.md's, and are written out so that a slip in a constant can't change them.
 spec fn PassageIndex.limit_passed(self, held: Int, tokens: [Token]) -> TooLarge? {
   if held + 1 > 1 << 32 { return :too_many_documents }
-  if tokens.size > 1 << 32 { return :too_many_tokens }
+  @size_limit_passed(0, tokens)
+}
+
+// The limits that apply when a text of `size` tokens gains these.
+spec fn PassageIndex.size_limit_passed(self, size: Int, tokens: [Token]) -> TooLarge? {
+  if size + tokens.size > 1 << 32 { return :too_many_tokens }
   if @vocabulary.size_with(tokens) > (1 << 32) - 1 { return :too_many_distinct_tokens }
   none
 }

@@ -16,6 +16,7 @@ fn use_every_call<Token: Key + Copy + Owned>(date: Date, tokens: [Token]) {
   var index = PassageIndex<Token>.new(guaranteed_length: 8)
   index.declare_boilerplate(tokens)
   _ = index.tokens_of(index.add("", date, tokens))
+  index.extend(0, tokens)
   _ = index.search(tokens)
   _ = index.compare(tokens, 0)
   _ = index.overlaps(tokens)

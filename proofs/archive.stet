@@ -90,6 +90,94 @@ spec fn is_indexed(scheme: Scheme, postings: Postings, document: Int, source: [u
   }
 }
 
+// What extending a document does to the postings.
+
+// Like `is_indexed`, but for the first `count` windows.
+spec fn are_findable(
+  scheme: Scheme,
+  postings: Postings,
+  document: Int,
+  source: [u32],
+  count: Int,
+) -> Bool {
+  every start in 0..count {
+    start + scheme.window_length <= source.size
+      and is_findable(
+        scheme,
+        postings,
+        document,
+        source,
+        source[start..start + scheme.window_length],
+        start,
+      )
+  }
+}
+
+// Whether the fingerprint is posted, if any of its windows is a first copy.
+spec fn are_firsts_posted(
+  scheme: Scheme,
+  postings: Postings,
+  document: u32,
+  firsts: [u32],
+  print: Fingerprint,
+) -> Bool {
+  print.at < max_tokens and every start in print.start..=print.end - scheme.window_length {
+    if firsts.get(start) == start {
+      postings.has(print.hash, Place { document, at: u32(print.at) })
+    }
+  }
+}
+
+// A first copy can only be found by its own fingerprint.
+proof fn first_copy_is_posted(
+  scheme: Scheme,
+  postings: Postings,
+  document: u32,
+  source: [u32],
+  print: Fingerprint,
+  start: Int,
+) {
+  spec length = scheme.window_length
+
+  require source.size <= max_tokens, scheme.is_right(print, source)
+  require print.start <= start <= print.end - length, is_first_copy(source, start, length)
+  require is_findable(scheme, postings, document, source, source[start..start + length], start)
+
+  claim postings.has(print.hash, Place { document, at: u32(print.at) })
+
+  window = source[start..start + length]
+  prove scheme.choice(window) == print.at - start and scheme.chosen_hash(window) == print.hash
+  prove every from in 0..start { not occurs_at(source, from, window) }
+  prove is_posted(postings, document, source, print.hash, print.at - start, window, start)
+}
+
+// Any other window is found at its first copy.
+proof fn firsts_are_enough(
+  scheme: Scheme,
+  postings: Postings,
+  document: u32,
+  source: [u32],
+  prints: [Fingerprint],
+  firsts: [u32],
+) {
+  spec length = scheme.window_length
+
+  require scheme.are_prints_of(prints, source), copies.are_first_copies(firsts, source, length)
+  require every print in prints { are_firsts_posted(scheme, postings, document, firsts, print) }
+
+  claim is_indexed(scheme, postings, document, source)
+
+  prove every start in 0..firsts.size {
+    if firsts[start] == start {
+      is_findable(scheme, postings, document, source, source[start..start + length], start)
+    }
+  }
+
+  prove every start in 0..firsts.size {
+    firsts[start] <= start and firsts[firsts[start]] == firsts[start]
+  }
+}
+
 // What the hits of one span do to its holders.
 
 // Whether there's a holder for each window, and each that's a place has its window.

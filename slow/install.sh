@@ -24,7 +24,8 @@ type Tree = leaf(Int) | node(List<Tree>)
 fn count_answers<Token: Key + Copy + Owned>(notice: Token, borrowed: Token) -> Int {
   var index = PassageIndex<Token>.new(guaranteed_length: 1)
   index.declare_boilerplate([notice])
-  document = index.add("book", Date { year: 2001, month: 1, day: 1 }, [notice, borrowed])
+  document = index.add("book", Date { year: 2001, month: 1, day: 1 }, [notice])
+  index.extend(document, [borrowed])
   tokens = index.tokens_of(document) else []
   index.search(tokens).size
     + (index.compare(tokens, document) else []).size

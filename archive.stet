@@ -154,6 +154,8 @@ fn post_new(
 
   for done, print in prints {
     invariant only_gained(old postings, postings, document, tokens.size)
+
+    // A first copy so far has its posting, whether from this call or from an earlier one.
     invariant every i in 0..done {
       are_firsts_posted(scheme, postings, document, firsts, prints[i])
     }

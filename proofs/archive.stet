@@ -146,9 +146,7 @@ proof fn first_copy_is_posted(
   claim postings.has(print.hash, Place { document, at: u32(print.at) })
 
   window = source[start..start + length]
-  prove scheme.choice(window) == print.at - start and scheme.chosen_hash(window) == print.hash
   prove every from in 0..start { not occurs_at(source, from, window) }
-  prove is_posted(postings, document, source, print.hash, print.at - start, window, start)
 }
 
 // Any other window is found at its first copy.

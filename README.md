@@ -38,7 +38,8 @@ demo/main.stet is a longer example, with two sources. Build it with `stet build 
 |-|-|
 | `PassageIndex<Token>.new(guaranteed_length, fragment_length)` | Makes an empty index. The fragment length is optional, and half of the other by default. It fails with `BadLengths` unless 1 <= fragment_length <= guaranteed_length. |
 | `add(name, date, tokens)` | Adds a document, and returns its number. Dates can come in any order, and names can repeat. It fails with `TooLarge`, and changes nothing, beyond 2^32 documents, 2^32 tokens in one, or 2^32 - 1 distinct tokens in the whole index. |
-| `declare_boilerplate(tokens)` | Declares text that nobody is credited with, before or after the documents are added. It has the same limits, with declarations counted apart from documents. |
+| `extend(document, tokens)` | Adds tokens to the end of a document. It fails with `NoSuchDocument` if no document has the number, or else with `TooLarge` if the document would have too many tokens or the index too many distinct ones. A call that fails changes nothing. |
+| `declare_boilerplate(tokens)` | Declares text that nobody is credited with, before or after the documents are added. It has the same limits as `add`, with declarations counted apart from documents. |
 | `search(tokens)` | Returns the stretches. Each has a `start`, an `end` and a `label`, and a reused one's source has a `document`, a `name`, a `date` and a `start`. |
 | `overlaps(tokens)` | Returns an entry for each document that shares a run of the guaranteed length with the tokens. Each has a `document`, a `name`, a `date`, and the counts `shared`, `credited` and `exclusive`. |
 | `overlaps_of(document)` | Returns that list for a document's own tokens, without the document itself, or none if no document has the number. |
@@ -109,6 +110,36 @@ An entry counts positions in your text, so a passage that you use twice counts t
 
 The entry with the most shared tokens comes first. Ties go to the earlier date, and then to the first added. In `overlaps_of`, the document itself spoils nobody's exclusive count, but a search still credits it, so a later copy is credited with nothing.
 
+## Documents that arrive in parts
+Add the first part, and extend the document with each later one. It keeps its number, its name, its date and its place among documents of that date, so the new text has that date too. Every answer is then what it would be if you'd added the document whole.
+
+```stet
+import local/passages { PassageIndex }
+import time { Date }
+
+fn words(text: Str) -> List<Text> { text.words().map(word => word.lower_ascii()) }
+
+fn main() {
+  var index = PassageIndex<Text>.new(guaranteed_length: 4)
+  opened = Date { year: 1974, month: 3, day: 4 }
+  hearing = index.add("Hearing", opened, words("The witness said that the harbor"))
+  index.extend(hearing, words("froze last night"))
+
+  for stretch in index.search(words("the harbor froze last night")) {
+    if stretch.label is :reused(source) {
+      Console.print("{stretch.start}..{stretch.end} {source.name}, from word {source.start}")
+    }
+  }
+}
+```
+```text
+0..5 Hearing, from word 4
+```
+
+Each call reads the whole document again, so it takes about as long as adding all of it would, however few tokens you give and however large the archive is. So extend by a page or a chapter, and not by a word. A document of 200,000 tokens takes 30 ms to add whole, and under a second in 200 parts.
+
+Many calls leave the index no larger than adding the text whole would, give or take a fingerprint for each document. For example, 100,000 documents of 1,000 words take 1 GB whether each came whole or in 10 parts. Searches, lists and comparisons usually take the same time too. But if documents that share a passage were extended out of order, each search has to sort its places. With 100,000 reprints that were extended in a random order, that makes a search take 2.5 times as long.
+
 ## Size and speed
 The index hashes each fragment, and keeps the smallest hash of each run of the guaranteed length, which is about 2 in every `guaranteed_length - fragment_length + 2`. A search compares the tokens around each hit. So choose a fragment length at which a match by chance is rare, such as 5 words or 25 characters. Shorter fragments save memory, but a search reads every place that has one of its fingerprints. A stock phrase that's all through both the archive and the document costs about as much as reading its places once.
 
@@ -122,7 +153,7 @@ test/large.stet made these measurements on one core, with 100,000 synthetic docu
 
 Two things take longer. That last search takes about 15 times as long if the documents were added newest first. And a long run of one token takes time in proportion to the guaranteed length, so at a length of 1,000, adding or searching for a million zeros takes 0.3 s.
 
-A comparison takes about as long as a search. A list usually takes two or three times as long, plus up to about 50 ns and 4 bytes for each token in its shared counts. So listing 20,000 documents that have a header of 200 words takes 0.2 s, and listing 100,000 reprints of 1,000 words takes 5 s and 400 MB. Both calls are furthest from a search when an early document has all of your text and later ones are full of its stock phrases, since only the search can pass those over. On 10 million tokens of such forms they took up to 12 times as long.
+A comparison takes about as long as a search. A list usually takes two or three times as long, plus up to about 50 ns and 4 bytes for each token in its shared counts. So listing 20,000 documents that have a header of 200 words takes 0.2 s, and listing 100,000 reprints of 1,000 words takes 5 s and 400 MB. Both calls are furthest from a search when an early document has all of your text and later ones are full of its stock phrases, since only the search can pass those over. On such forms they may take up to 12 times as long, as they did on 10 million tokens.
 
 Where a document repeats a run of the guaranteed length within itself, `add` records where the copies part ways, so that a search needn't read the source again. That takes up to about 40 bytes for each such run. Python's library and its tests take 17 bytes a token, where the synthetic words above take 10. Text that's all repeats, such as coin flips, takes about 5 times as long to add as varied words.
 
@@ -140,8 +171,9 @@ These hold for every sequence of calls, all valid lengths and any collisions of 
 - `compare` and `overlaps_of` return none just when no document has the number.
 - Every call ends, and none panics.
 - `new`, `add` and `declare_boilerplate` fail just when the table says. A text that's refused changes nothing, and its `TooLarge` names a limit that it passed. Otherwise `add` and `declare_boilerplate` record just what they're given, and `tokens_of` returns what was added.
+- `extend` fails just when the table says, with the number checked first, and then changes nothing. Otherwise the document has its old tokens and then the new ones. No other document changes, and nor does any name, date or declaration.
 
-That leaves one right answer for each search, comparison and list, whatever the fragment length. The claims are on the calls in passages.stet, and runs.stet defines sharing and boilerplate for them.
+That leaves one right answer for each search, comparison and list, whatever the fragment length, and whether a document came whole or in parts. The claims are on the calls in passages.stet, and runs.stet defines sharing and boilerplate for them.
 
 ## Where the proofs stop
 - They're checked for five kinds of token, which proved.stet lists: Text, Char, Int, one record and one tuple. A token of a recursive type could be nested deeply enough to use up the stack.
@@ -152,6 +184,7 @@ That leaves one right answer for each search, comparison and list, whatever the 
 - Other kinds of token: bytes, variants, lists and optionals. slow/install.sh adds the package to a new program, and releases that with a recursive type. It takes minutes with an empty cache, so the gate doesn't run it. Run it from this folder after any change to the package's code.
 - The default fragment length, and the failures' messages.
 - Speed. test/speed.stet fails if a search of forms, tables or other repetitive text, with or without hundreds of declarations, takes 20 times as long as adding the text did. It also tries single sources of up to a million tokens, with long searches and many short ones, and fails if adding any of these takes 20 times as long as adding varied words. On those texts and on archives of 20,000 documents, it fails if a comparison takes 12 times as long as a search, or if a list does once its shared counts are allowed for.
-- How few fingerprints are kept, and the answers on a large archive. test/large.stet prints its times but sets no limit on them, and memory was measured by hand.
+- What extending costs. test/speed.stet gives reprints, forms and other repetitive text to one index whole, and to another in 8 parts. It fails if extending takes 3 times as long as adding each document again would, or if searches, comparisons or lists then take 3 times as long.
+- How few fingerprints are kept, with or without extensions, and the answers on a large archive. test/large.stet prints its times but sets no limit on them, and memory was measured by hand.
 
 The tests also compare every label, cut, place and count with a slow model, and force hashes to collide. No test reaches the limits on documents, declarations or distinct tokens, so those rest on the proofs.

@@ -53,7 +53,7 @@ A token can be a word, a character, a number or any other type that can be a Map
 - A token is **reused** if it's in a run of the guaranteed length that a document has too, with no boilerplate in the run. It's credited to the earliest such document, or of two with the same date, the one that was added first. A reused stretch can be shorter than that length, as when an earlier source takes the rest of its run.
 - Everything else is **original**, including shared runs that are too short.
 
-Going from the left, each reused stretch is as long as it can be, and names the first place where its source has all of it as part of such runs. So a passage that was copied whole is one stretch, unless boilerplate or an earlier holder takes some of it. And even a stretch of one common word points into the passage that was borrowed.
+Going from the left, each reused stretch is as long as it can be, and names the first place where its source has all of it as part of such runs. So a passage that was copied whole is one stretch, unless boilerplate or an earlier holder takes some of it, or the stretch before it is from the same source and runs on into it. And even a stretch of one common word points into the passage that was borrowed.
 
 ## Which call to use
 | To learn | Use |
@@ -159,26 +159,37 @@ Where a document repeats a run of the guaranteed length within itself, `add` rec
 
 ## What's proved
 These hold for every sequence of calls, all valid lengths and any collisions of hashes.
-- The stretches cover the document exactly once, in order, and none is empty.
+
+A *shared run* here is a run of the guaranteed length that your text and a document both have, with no boilerplate in it. Only your text is checked for boilerplate, so a source can be credited for scraps of its own. A place in a source *fits* a stretch if each of the stretch's tokens is in a shared run at that very place.
+
+Searches and comparisons
+- The stretches cover your text exactly once, in order, and none is empty.
+- Every token gets the label that's described above. So no shared run is missed, only what was declared is boilerplate, and credit never passes over an earlier holder.
 - A reused stretch is equal, token for token, to the place that it names, and has that document's name and date.
-- Every token gets the label that's described above. So no shared run of the guaranteed length is missed unless it touches boilerplate, only what was declared is boilerplate, and credit never passes over an earlier holder.
-- Each token of a reused stretch is in a run of the guaranteed length, with no boilerplate, that the source has at the very place that's named. No earlier place in that source would do for the whole stretch.
-- A reused stretch ends only where the next token isn't credited to its source, or where no such place in that source has the stretch with that token too.
-- No two neighbors could be one. They're never both original or both boilerplate, and if they have the same source, no such place in it has them together.
-- All of that holds for a comparison too, with its document as the only one.
-- A list has one entry for each document that shares a run with no boilerplate, and no others. Each has that document's name and date, and the counts and the order are those described above. The same goes for `overlaps_of`, with its document left out.
-- No other document can hide one that you share text with. It's listed just when a comparison with it finds something reused, and its shared count is the number of tokens that the comparison finds. Its credited count is the number that a search credits to it, and a search credits nothing to one that isn't listed. In `overlaps_of`, these hold for each document but its own.
-- `compare` and `overlaps_of` return none just when no document has the number.
-- Every call ends, and none panics.
-- `new`, `add` and `declare_boilerplate` fail just when the table says. A text that's refused changes nothing, and its `TooLarge` names a limit that it passed. Otherwise `add` and `declare_boilerplate` record just what they're given, and `tokens_of` returns what was added.
-- `extend` fails just when the table says, with the number checked first, and then changes nothing. Otherwise the document has its old tokens and then the new ones. No other document changes, and nor does any name, date or declaration.
+- That place fits the stretch, and no earlier place in the source does.
+- A reused stretch is as long as it can be. Either the next token isn't credited to its source, or no place there would fit the longer stretch.
+- No two neighbors could be one. They're never both original or both boilerplate, and if they have the same source, no place in it fits them together.
+- In a comparison, the document that you name is the only possible source.
+
+Lists
+- A list has one entry for each document that has a shared run, and no others. The names, dates, counts and order are those described above.
+- No other document can hide one that you share text with. It's listed exactly when a comparison with it finds something reused, and its shared count is the number of reused tokens in that comparison.
+- A document's credited count is the number of tokens that a search credits to it. A search credits nothing to one that isn't listed.
+- These rules cover `overlaps_of` too, apart from the document that it leaves out.
+
+Other calls, and failures
+- `add` and `declare_boilerplate` record exactly what they're given, and `tokens_of` returns a document's tokens unchanged.
+- `extend` puts the new tokens after the document's old ones. No other document changes, and nor does any name, date or declaration.
+- `new`, `add`, `extend` and `declare_boilerplate` fail exactly when the table of calls says, and a call that fails changes nothing. A `TooLarge` names a limit that was passed.
+- `compare`, `overlaps_of` and `tokens_of` return none exactly when no document has the number.
+- Every call ends, and none panics. How long it takes isn't proved.
 
 That leaves one right answer for each search, comparison and list, whatever the fragment length, and whether a document came whole or in parts. The claims are on the calls in passages.stet, and runs.stet defines sharing and boilerplate for them.
 
 ## Where the proofs stop
-- They're checked for five kinds of token, which proved.stet lists: Text, Char, Int, one record and one tuple. A token of a recursive type could be nested deeply enough to use up the stack.
+- The proofs are checked for five kinds of token, which proved.stet lists: Text, Char, Int, one record and one tuple. A token of a recursive type could be nested deeply enough to use up the stack.
 - They don't rule out running out of memory, which comes long before the limits on most machines.
-- The checks on indexes and conversions that the claims rule out are still in the built code, so your own `stet release` counts them as places where a package can panic. That release also proves some of this package's claims again, for your token.
+- The built code still has some safety checks that are proved never to fail, so your own `stet release` counts them as places where a package can panic. That release also proves some of this package's claims again, for your token.
 
 ## What's only tested
 - Other kinds of token: bytes, variants, lists and optionals. slow/install.sh adds the package to a new program, and releases that with a recursive type. It takes minutes with an empty cache, so the gate doesn't run it. Run it from this folder after any change to the package's code.

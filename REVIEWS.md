@@ -32,3 +32,28 @@ I found two bugs, both in speed, and no wrong answer or panic. Times are from `s
 - Python's library and a package manager's log as characters, and sparse bitmaps, at lengths from 50 to 1,000. Searches were fast on all of them.
 - Time and memory for 20 million tokens, in 1 to 100,000 documents and 1 to 100 parts. Varied text took at most a fifth more memory in parts, and was as fast to search.
 - README.md's three examples print what it shows, and a token that's nested a million deep can be added and found. I didn't run out of memory or reach the limits of 2^32.
+
+## 2027-01-07, of 9cf941b
+The code is the same as above, so those two bugs are still open. I found one more, also in speed, and no wrong answer or panic. Times are from `stet build`.
+
+### Bug
+**3. One search of padded records takes six minutes, or 26 ms if they start with another word.**
+- Input: tokens are Chars, the guaranteed length is 500, and the fragment length is the 25 that README.md suggests. Record n is `Row`, a space, and the 60 numbers from 60n joined by commas, padded with spaces to 1,024 characters. There are no newlines. There are 100 documents, oldest first, and document k is the 100 records from 100k, which makes 10 million tokens. Search for the 100 records from 100,000.
+- Right: 415 stretches, in well under a second. README.md says that a stock phrase "costs about as much as reading its places once", and that a long run of one token takes 0.3 s for a million tokens, at twice this length.
+- Seen: 415 stretches, after 349 s, where adding the archive took 4 s. With `Line` in place of `Row` throughout, the search takes 26 ms.
+- Unlike bug 1, the default fragment length is no way out. It only changes which archive is slow: `Row` then takes 19 ms, and `Line` 67 s.
+- Smaller: with 10 documents, which is one megabyte of text, the search takes 35 s, even for just the first 10 records. A list takes 69 s. At a guaranteed length of 1,000 the search takes 80 s, against 3 ms with `Line`.
+- Shorter lengths: with all 100 documents, a search for 10 records takes 33 s at a length of 200, 3.7 s at 100 and 0.3 s at 50.
+- Unrelated text decides it too. I put a document of 0 to 99 other distinct tokens and a space before a single document of records. The median search took 8 ms, but 7 of the 100 took over 50 times as long, and the worst 7.8 s. So a fix needs more than one archive to test it.
+
+### For the owner to decide
+- **Boilerplate and unseen tokens are as slow to search as a long run of one token,** which README.md doesn't say. At a length of 1,000, a search of 30 copies of the GPL's characters takes 0.04 s, and 0.5 s once the GPL is declared. At 10,000 it goes from 0.03 s to 4 s. A million tokens that the index has never seen take about as long.
+- **Short declarations take far more memory than long ones.** 100,000 notices of 175 words, which differ in their first words, take about 840 MB at a length of 200, and 115 MB at 100. README.md gives no cost for declarations.
+
+### What else I tried
+- As a user would: slow/install.sh passes. So does the release of a new program whose tokens are Bools, optionals, lists, Frozen texts, u64s, Decimals and arrays.
+- On 500 random sequences of calls, with lengths up to 40 and tied dates, those tokens all gave the same answers as Ints. So did builds for JavaScript and WebAssembly.
+- Changing a copy of an index leaves the original's answers alone. Searches and lists of one index from several cores at once match those from one.
+- An index that's never extended has the same memory as before the ticket, and the same speed to within about 5%. Extending one unrelated document didn't slow a search of 50,000 reprints.
+- Tar files of Go's source as bytes, at lengths from 50 to 1,000, and 3,000 revisions of one page that were added newest first. Searches took under a second on both.
+- Random DNA, coin flips and zeros in 20 to 100 parts, and short documents a word at a time. They were as fast to search as whole ones, and about as large, except that one document of a million coin flips left the process at 148 MB against 76 MB.

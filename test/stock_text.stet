@@ -1,0 +1,133 @@
+// Checks the answers and the times for text that's mostly padding or stock phrases, at guaranteed
+// lengths up to the thousands. These are the exact inputs that users found slow.
+
+import passages { Overlap, PassageIndex, Stretch }
+import time { Date }
+
+data TooSlow { cases: List<Text> }
+data WrongAnswer { case: Text }
+
+fn main() {
+  var report = Report {}
+  try_padded_records(edit report)
+  try_unrelated_text(edit report)
+  if not report.slow.is_empty() { fail TooSlow { cases: report.slow } }
+}
+
+data Report { slow: List<Text> = [] }
+
+// Fails at once if the answer is wrong, and otherwise records the case if it's too slow.
+fn Report.check(edit self, case: Str, is_right: Bool, taken: Duration, limit: Duration) {
+  Console.print("{case}: {taken.micros()} us, of {limit.micros()} allowed")
+  if not is_right { fail WrongAnswer { case } }
+  if taken > limit { @slow.push(case) }
+}
+
+// A busy machine can stall a call, so a quick one counts at its best of several tries.
+fn timed<T>(work: fn() -> T) -> (T, Duration) {
+  start = Clock.monotonic()
+  answer = work()
+  var best = Clock.monotonic() - start, tries = 1
+  while tries < 9 and Clock.monotonic() - start < 200ms {
+    again = Clock.monotonic()
+    _ = work()
+    best = min(best, Clock.monotonic() - again)
+    tries += 1
+  }
+
+  (answer, best)
+}
+
+// The documents are added oldest first.
+fn index_of<Token: Key + Copy + Owned>(
+  documents: [List<Token>],
+  guaranteed_length: Int,
+  fragment_length: Int? = none,
+) -> PassageIndex<Token> {
+  var index = PassageIndex<Token>.new(guaranteed_length, fragment_length)
+  for day, tokens in documents { index.add("", Date.from_day_number(day), tokens) }
+  index
+}
+
+fn describe(stretches: [Stretch]) -> List<Text> {
+  stretches.map(stretch => match stretch.label {
+    :original => "{stretch.start}..{stretch.end} original"
+    :boilerplate => "{stretch.start}..{stretch.end} boilerplate"
+    :reused(source) => "{stretch.start}..{stretch.end} from {source.document} at {source.start}"
+  })
+}
+
+fn reused_count(stretches: [Stretch]) -> Int {
+  stretches.sum(stretch => if stretch.label is :reused(_) {
+    stretch.end - stretch.start
+  } else {
+    0
+  })
+}
+
+// Record n has a heading and the 60 numbers from 60n, and is padded to 1,024 characters.
+fn records(heading: Str, first: Int, count: Size) -> List<Char> {
+  List
+    .filled_by(count, i => {
+      numbers = List.filled_by(60, j => "{60 * (first + i) + j}").join(",")
+      "{heading} {numbers}".pad_end(1024).char_list()
+    })
+    .join([])
+}
+
+fn record_files(heading: Str, count: Size) -> List<List<Char>> {
+  List.filled_by(count, k => records(heading, 100 * k, 100))
+}
+
+fn try_padded_records(edit report: Report) {
+  rows = index_of(record_files("Row", 10), 500, 25)
+  query = records("Row", 100_000, 10)
+  (found, searching) = timed(() => rows.search(query))
+  opening: List<Text> = ["0..479 original", "479..480 from 5 at 359", "480..1024 from 0 at 51500"]
+  is_right = found.size == 39 and reused_count(found) == 5513 and describe(found[..3]) == opening
+  report.check("search rows", is_right, searching, 1s)
+
+  (listed, listing) = timed(() => rows.overlaps(query))
+  report.check("list rows", listed.size == 10, listing, 1s)
+
+  more_rows = index_of(record_files("Row", 100), 500, 25)
+  long_query = records("Row", 100_000, 100)
+  (more, more_searching) = timed(() => more_rows.search(long_query))
+  report.check(
+    "search more rows",
+    more.size == 415 and reused_count(more) == 55_293,
+    more_searching,
+    1s,
+  )
+
+  lines = index_of(record_files("Line", 10), 500)
+  line_query = records("Line", 100_000, 10)
+  (in_lines, line_searching) = timed(() => lines.search(line_query))
+  line_opening: List<Text> = [
+    "0..480 original",
+    "480..481 from 5 at 360",
+    "481..1024 from 0 at 51501",
+  ]
+  are_lines_right = in_lines.size == 39
+    and reused_count(in_lines) == 5512
+    and describe(in_lines[..3]) == line_opening
+  report.check("search lines", are_lines_right, line_searching, 1s)
+}
+
+// An earlier document decides which number the space gets, and so whether padding has the smallest
+// hash around it.
+fn try_unrelated_text(edit report: Report) {
+  file = records("Row", 0, 100)
+  query = records("Row", 100_000, 10)
+  var answers = Set<List<Text>>(), slowest = 0s
+  for n in 0..100 {
+    unrelated = List.filled_by(n, i => Char.of(u32(0x4e00 + i)) else panic("not a character"))
+    index = index_of([unrelated + [' '], copy file], 500, 25)
+    start = Clock.monotonic()
+    answers.add(describe(index.search(query)))
+    slowest = max(slowest, Clock.monotonic() - start)
+  }
+
+  is_right = answers.size == 1 and answers.all(answer => answer.size == 29)
+  report.check("search rows after unrelated text", is_right, slowest, 1s)
+}

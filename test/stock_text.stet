@@ -11,6 +11,7 @@ fn main() {
   var report = Report {}
   try_padded_records(edit report)
   try_unrelated_text(edit report)
+  try_web_log(edit report)
   if not report.slow.is_empty() { fail TooSlow { cases: report.slow } }
 }
 
@@ -130,4 +131,26 @@ fn try_unrelated_text(edit report: Report) {
 
   is_right = answers.size == 1 and answers.all(answer => answer.size == 29)
   report.check("search rows after unrelated text", is_right, slowest, 1s)
+}
+
+const browser = "Mozilla/5.0 (Windows NT 10.0; Win64; x64) AppleWebKit/537.36 (KHTML, like Gecko) "
+  + "Chrome/120.0.0.0 Safari/537.36"
+
+fn log_lines(first: Int, count: Size) -> List<Char> {
+  List.filled_by(count, i => "{first + i} GET / 200 {browser}\n".char_list()).join([])
+}
+
+fn try_web_log(edit report: Report) {
+  files = List.filled_by(100, k => log_lines(1000 * k, 1000))
+  query = log_lines(7_000_000, 2000)
+  for length in [200, 500] {
+    index = index_of(files, length, 25)
+    (found, searching) = timed(() => index.search(query))
+    report.check(
+      "search a log at {length}",
+      describe(found) == ["0..260000 original"],
+      searching,
+      1s,
+    )
+  }
 }

@@ -4,6 +4,11 @@
 import passages { Overlap, PassageIndex, Stretch }
 import time { Date }
 
+// A comparison of forms may take this many times as long as a search. So may a list, plus the time
+// below for its shared counts.
+const max_searches = 12
+const time_per_million_shared = 50ms
+
 data TooSlow { cases: List<Text> }
 data WrongAnswer { case: Text }
 
@@ -12,6 +17,8 @@ fn main() {
   try_padded_records(edit report)
   try_unrelated_text(edit report)
   try_web_log(edit report)
+  try_two_editions(edit report, 100)
+  try_two_editions(edit report, 500)
   if not report.slow.is_empty() { fail TooSlow { cases: report.slow } }
 }
 
@@ -153,4 +160,51 @@ fn try_web_log(edit report: Report) {
       1s,
     )
   }
+}
+
+fn numbers(first: Int, count: Size) -> List<Int> { List.filled_by(count, i => first + i) }
+
+fn form(size: Size, number: Int) -> List<Int> { numbers(0, size) + [10_000 + number] }
+
+// Returns each entry as its document and its shared, credited and exclusive counts.
+fn counts(overlaps: [Overlap]) -> List<(Int, Int, Int, Int)> {
+  overlaps.map(entry => (entry.document, entry.shared, entry.credited, entry.exclusive))
+}
+
+// The query is the first document, so only the search can pass over the second. That has 10 million
+// tokens of forms, each with a change near its start or near its end.
+fn try_two_editions(edit report: Report, length: Size) {
+  size = length * 6 / 5
+  (early, late) = (size / 10, size - size / 10)
+  count = length / 2
+  query = List.filled_by(count, k => form(size, k)).join([])
+  editions = List.filled_by(10_000_000 / size, k => {
+    var tokens = form(size, 1000 + k)
+    tokens[if k % 2 == 0 { early } else { late }] = -1
+    tokens
+  })
+
+  index = index_of([copy query, editions.join([])], length)
+  (found, searching) = timed(() => index.search(query))
+  is_whole = describe(found) == ["0..{query.size} from 0 at 0"]
+  report.check("search two editions at {length}", is_whole, searching, 1s)
+
+  (compared, comparing) = timed(() => index.compare(query, 1) else [])
+  opening: List<Text> = [
+    "0..{late} from 1 at {size + 1}",
+    "{late}..{size} from 1 at {late}",
+    "{size}..{size + 1} original",
+  ]
+
+  is_right = compared.size == 3 * count and describe(compared[..3]) == opening
+  report.check("compare two editions at {length}", is_right, comparing, searching * max_searches)
+
+  (listed, listing) = timed(() => index.overlaps(query))
+  expected: List<(Int, Int, Int, Int)> = [
+    (0, query.size, query.size, count),
+    (1, size * count, 0, 0),
+  ]
+  limit = searching * max_searches
+    + time_per_million_shared * listed.sum(entry => entry.shared) / 1_000_000
+  report.check("list two editions at {length}", counts(listed) == expected, listing, limit)
 }

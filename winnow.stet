@@ -49,8 +49,17 @@ pub fn Scheme.fingerprints(self, tokens: [u32]) -> List<Fingerprint> {
   var found = List<Fingerprint>(), start: Size = 0
   while start < windows {
     invariant every done in found { done.start < start }
+    invariant if found.last() is some(last) {
+      every i in start..start + width - 1 { last.hash <= hashes[i] }
+    }
 
-    at = last_smallest(hashes, start, start + width)
+    // In padding every window has a new choice, so looking through each one would be slow.
+    entering = start + width - 1
+    at = if found.last() is some(last) and hashes[entering] <= last.hash {
+      entering
+    } else {
+      last_smallest(hashes, start, start + width)
+    }
 
     // The choice stands until it slides out of the window, or a hash that's as small slides in.
     var next = start + 1

@@ -7,7 +7,6 @@
 part proofs/winnow
 
 import splitmix
-import ./runs { are_equal }
 
 // Any odd number with well-mixed bits would do.
 const multiplier: u64 = 0x9e37_79b9_7f4a_7c15
@@ -78,11 +77,7 @@ pub fn Scheme.fingerprints(self, tokens: [u32]) -> List<Fingerprint> {
 pub fn Scheme.window_hashes(self, tokens: [u32]) -> List<u32> {
   require @window_length <= tokens.size
   claim result.size == tokens.size - @window_length + 1
-  claim every a in 0..result.size {
-    every b in 0..result.size {
-      if are_equal(tokens, a, b, @window_length) { result[a] == result[b] }
-    }
-  }
+  claim every at in 0..result.size { result[at] == @window_hash(tokens[at..at + @window_length]) }
 
   Scheme { ..self, fragment_length: @window_length }.fragment_hashes(tokens)
 }
@@ -133,6 +128,12 @@ fn Scheme.scramble(self, sum: u64) -> u32 {
 }
 
 // The claims are written in terms of these definitions, which are never compiled.
+
+// The hash of a whole window, which depends on nothing else.
+pub spec fn Scheme.window_hash(self, window: [u32]) -> u32 {
+  opaque
+  Scheme { ..self, fragment_length: @window_length }.hash_at(window, 0)
+}
 
 // Where a window's fingerprint is, counting from the window's start.
 pub spec fn Scheme.choice(self, window: [u32]) -> Int {

@@ -30,10 +30,3 @@ pub proof fn copies_recur(
     }
   }
 }
-
-proof fn slides(tokens: [u32], a: Int, b: Int, size: Int) {
-  require are_equal(tokens, a, b, size),
-    max(a, b) + size < tokens.size,
-    tokens[a + size] == tokens[b + size]
-  claim are_equal(tokens, a + 1, b + 1, size)
-}

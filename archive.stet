@@ -58,51 +58,37 @@ pub fn Archive.add(edit self, day: Int, take tokens: List<u32>) -> u32 {
   document = u32(@documents.size)
   prints = @scheme.fingerprints(tokens)
   recurring = copies.recurring_hashes(prints)
-  post(edit @postings, @scheme, document, tokens, prints, recurring)
-  @forks.push(forks_in(@scheme, tokens, prints, recurring))
+  if tokens.size <= @scheme.window_length or recurring.is_empty() {
+    // No window comes again.
+    proof copies.copies_recur(@scheme, tokens, prints, recurring)
+    post_all(edit @postings, proof_only(@scheme), document, proof_only(tokens), prints)
+    @forks.push(Forks.empty())
+  } else {
+    firsts = copies.first_copies(@scheme, tokens, prints, recurring)
+    post_new(edit @postings, @scheme, document, tokens, prints, firsts, 0)
+    @forks.push(Forks.of(tokens, @scheme.window_length, firsts))
+  }
+
   @documents.push(Document { day, tokens })
   document
 }
 
-fn post(
+fn post_all(
   edit postings: Postings,
-  scheme: Scheme,
+  scheme: ProofOnly<Scheme>,
   document: u32,
-  tokens: [u32],
+  tokens: ProofOnly<List<u32>>,
   prints: [Fingerprint],
-  recurring: Set<u32>,
 ) {
-  require tokens.size <= max_tokens
-  proved require scheme.are_prints_of(prints, tokens)
+  proved require tokens.size <= max_tokens and scheme.are_prints_of(prints, tokens)
   claim is_indexed(scheme, postings, document, tokens)
   claim only_gained(old postings, postings, document, tokens.size)
 
-  // A search only asks for a window's first place, so a span that comes again needn't be stored.
-  var seen = Set<Span>()
   for done, print in prints {
-    invariant every span in seen {
-      any i in 0..done { prints[i].span_in(tokens) == span }
-    }
-
     invariant every i in 0..done { is_span_posted(postings, document, tokens, prints[i]) }
 
-    if recurring.has(print.hash) and not seen.add(print.span_in(tokens)) { continue }
-    place = Place { document, at: u32(print.at) }
-    postings.add(print.hash, place)
+    postings.add(print.hash, Place { document, at: u32(print.at) })
   }
-}
-
-fn forks_in(scheme: Scheme, tokens: [u32], prints: [Fingerprint], recurring: Set<u32>) -> Forks {
-  proved require tokens.size <= max_tokens and scheme.are_prints_of(prints, tokens)
-  proved require copies.has_recurring(recurring, prints)
-  claim result.are_complete(tokens, scheme.window_length, tokens.size)
-
-  if tokens.size <= scheme.window_length or recurring.is_empty() {
-    proof copies.copies_recur(scheme, tokens, prints, recurring)
-    return Forks.empty()
-  }
-
-  Forks.of(tokens, scheme.window_length, copies.first_copies(scheme, tokens, prints, recurring))
 }
 
 // Adds tokens to the end of a document. This reads all of that document, and none of the others.
@@ -132,10 +118,8 @@ pub fn Archive.extend(edit self, document: Size, more: [u32]) {
 }
 
 // Posts each fingerprint that has a window's first copy, unless one of the old windows is such a
-// copy, in which case it's been posted already.
-//
-// Going by spans, as `post` does, would store more with every call, since a span that's cut short
-// by the document's end looks new. And asking the postings would read other documents' hits.
+// copy, in which case it's been posted already. A search only asks for a window's first place, so
+// the others needn't be stored.
 fn post_new(
   edit postings: Postings,
   scheme: Scheme,

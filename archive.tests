@@ -121,8 +121,7 @@ test "documents that arrive in parts are indexed as if they were whole, even if 
     expect archive.holders(query) == plain_holders(whole.documents, window_length, query)
   }
 
-  // The span that `add` saw cut short may be one too many.
-  expect archive.postings.size <= whole.postings.size + texts.size
+  expect archive.postings.size == whole.postings.size
 }
 
 test "a document that arrives a token at a time takes no more postings than a whole one" {

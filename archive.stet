@@ -5,11 +5,14 @@
 
 part proofs/archive
 
+import ./budgets { Budget }
 import ./copies
 import ./forks { Forks }
 import ./matches { Match }
 import ./postings { Place, Postings }
+import ./regions { Region }
 import ./runs { goes_on, is_first_copy, is_first_to_go_on, lends, occurs, occurs_at }
+import ./windows { WindowTable }
 import ./winnow { Fingerprint, Scheme, Span }
 
 // A Place has room for this many documents, and this many tokens in each.
@@ -208,20 +211,26 @@ pub fn Archive.holders(self, query: [u32], only: Int? = none) -> List<Place?> {
   var holders = List<Place?>.filled(@scheme.window_count(query.size), none)
   prints = @scheme.fingerprints(query)
   by_hash = prints.group_by(print => print.hash)
+  var crowded = Set<u32>()
   for hash, alike in by_hash {
     invariant every print in prints {
-      _rest.has(print.hash) or @is_settled(holders, query, print.start, print.end, only)
+      _rest.has(print.hash)
+        or crowded.has(print.hash)
+        or @is_settled(holders, query, print.start, print.end, only)
     }
 
     prove every print in alike { prints.has(print) and print.hash == hash }
 
-    @settle_prints(edit holders, query, hash, alike, only)
+    if not @settle_prints(edit holders, query, hash, alike, only) { crowded.add(hash) }
   }
 
+  // One scan does for all the crowded hashes, since their hits are often in the same text.
+  @settle_by_scan(edit holders, query, prints, crowded, only)
   holders
 }
 
-// Fills in the holders of the windows whose fingerprints have one hash.
+// Fills in the holders of the windows whose fingerprints have one hash. Returns false, with
+// some left to do, if the hash is crowded.
 fn Archive.settle_prints(
   self,
   edit holders: [Place?],
@@ -229,25 +238,20 @@ fn Archive.settle_prints(
   hash: u32,
   prints: [Fingerprint],
   only: Int?,
-) {
+) -> Bool {
   proved require every print in prints { print.hash == hash and @scheme.is_right(print, query) }
   proved require holders.size == @scheme.window_count(query.size)
   claim @only_settled(old holders, holders, query, only)
-  claim every print in prints { @is_settled(holders, query, print.start, print.end, only) }
+  claim if result {
+    every print in prints { @is_settled(holders, query, print.start, print.end, only) }
+  }
 
   hits = @hits(hash, only)
+  var budget = Budget.of(@scheme, prints, hits) else return false
 
   // A span that comes again is looked up once, or a query that repeats itself would be slow.
   groups = prints.group_by(print => print.span_in(query))
-
-  // A stock phrase has many spans and many hits, so comparing each with each would be slow too.
-  // When there are more spans than a hit has windows, it's quicker to look those windows up.
-  table = if groups.size > @scheme.width() {
-    @holder_table(hash, groups.keys(), hits, proof_only(only))
-  } else {
-    none
-  }
-
+  budget.divide(groups.size)
   for span, repeats in groups {
     invariant every print in prints {
       _rest.has(print.span_in(query)) or @is_settled(holders, query, print.start, print.end, only)
@@ -256,12 +260,7 @@ fn Archive.settle_prints(
     prove every print in repeats { prints.has(print) and print.span_in(query) == span }
 
     prove @scheme.is_right(repeats[0], query)
-    found = if table is some(known) {
-      @holders_from_table(span.tokens, known, proof_only(only))
-    } else {
-      @holders_from_hits(span, hits, proof_only(only))
-    }
-
+    found = @holders_from_hits(span, hits, edit budget, proof_only(only)) else return false
     spec before = holders
     for done, print in repeats {
       invariant @only_settled(before, holders, query, only)
@@ -272,6 +271,8 @@ fn Archive.settle_prints(
       @settle(edit holders, query, print, found, proof_only(only))
     }
   }
+
+  true
 }
 
 // Returns the places whose fingerprints have the hash, in the order of their documents. No answer
@@ -303,93 +304,67 @@ fn Archive.settle(
   for at, holder in found { holders[print.start + at] = holder }
 }
 
-// Returns the earliest place that has each window of the spans, or none if no place does.
-fn Archive.holder_table(
+// Fills in the holders of the windows whose fingerprints have any of the hashes, by reading the
+// text around their hits.
+fn Archive.settle_by_scan(
   self,
-  hash: u32,
-  spans: [Span],
-  hits: [Place],
-  only: ProofOnly<Int?>,
-) -> Map<[u32], Place?> {
-  proved require every span in spans { @scheme.is_chosen(hash, span.at, span.tokens) }
-  proved require @are_hits(hits, hash, only)
-  claim every span in spans { @has_windows_of(result, span.tokens) }
-  claim @are_places(result) and @are_first_places(result, only)
-
-  length = @scheme.window_length
-  var holders = Map<[u32], Place?>()
-  for span in spans {
-    invariant every window, holder in holders {
-      holder is none and @scheme.chosen_hash(window) == hash and window.size == length
-    }
-
-    for start in 0..span.tokens.size - length + 1 {
-      invariant every i in 0..start { holders.has(span.tokens[i..i + length]) }
-
-      holders[span.tokens[start..start + length]] = none
-    }
+  edit holders: [Place?],
+  query: [u32],
+  prints: [Fingerprint],
+  hashes: Set<u32>,
+  only: Int?,
+) {
+  proved require @scheme.are_prints_of(prints, query)
+  proved require holders.size == @scheme.window_count(query.size)
+  claim @only_settled(old holders, holders, query, only)
+  claim every print in prints {
+    if hashes.has(print.hash) { @is_settled(holders, query, print.start, print.end, only) }
   }
 
-  spec wanted = holders
-  for done, hit in hits {
-    invariant @are_places(holders) and @have_improved(holders, wanted)
-    invariant every i in 0..done { @has_offered(holders, hits[i]) }
+  if hashes.is_empty() or holders.is_empty() { return }
 
-    @offer_windows(edit holders, hit)
-  }
-
-  proof offers_are_enough(self, holders, hash, hits, only)
-  holders
-}
-
-// Offers the place of each window that has the hit's fragment in it, if that window is in
-// `holders`.
-fn Archive.offer_windows(self, edit holders: Map<[u32], Place?>, hit: Place) {
-  proved require is_place(@documents, hit) and @are_places(holders)
-  claim @are_places(holders) and @have_improved(holders, old holders)
-  claim @has_offered(holders, hit)
-  claim only_offered(old holders, holders, hit.document)
-
-  length = @scheme.window_length
-  source = @documents[hit.document].tokens
-  first = max(hit.at - (@scheme.width() - 1), 0)
-  for start in first..min(hit.at, source.size - length) + 1 {
-    invariant @are_places(holders) and @have_improved(holders, old holders)
-    invariant only_offered(old holders, holders, hit.document)
-    invariant every from in first..start { @holds_by(holders, hit.document, from) }
-
-    if edit holders.get(source[start..start + length]) is some(holder) {
-      @offer(edit holder, Place { document: hit.document, at: u32(start) })
-    }
+  var (table, numbers) = WindowTable.of(@scheme, query, prints, hashes)
+  var found = List<Place?>.filled(table.starts.size, none)
+  for region in @regions(hashes, only) { @offer_region(edit found, edit table, region) }
+  for start, number in numbers {
+    if number is some(known) { holders[start] = found[known] }
   }
 }
 
-// Returns the holders of the windows inside one span, from a table that has them all.
-fn Archive.holders_from_table(
-  self,
-  tokens: [u32],
-  table: Map<[u32], Place?>,
-  only: ProofOnly<Int?>,
-) -> List<Place?> {
-  proved require @has_windows_of(table, tokens)
-  proved require @are_places(table) and @are_first_places(table, only)
-  claim @are_holders(result, tokens, only)
-
-  List.filled_by(@scheme.window_count(tokens.size), start => {
-    table[tokens[start..start + @scheme.window_length]]
-  })
+// Offers the place of each window in the region, if it's in the table. `holders` goes by the
+// table's numbers.
+fn Archive.offer_region(self, edit holders: [Place?], edit table: WindowTable, region: Region) {
+  source = @documents[region.document].tokens
+  for at, number in table.numbers_in(source[region.start..region.end]) {
+    known = number else continue
+    @offer(edit holders[known], Place { document: region.document, at: u32(region.start + at) })
+  }
 }
 
-// Returns the holders of the windows inside one span, by comparing it with each hit.
+// Returns regions that have each document's first copy of each window whose fingerprint has one of
+// the hashes.
+pub fn Archive.regions(self, hashes: Set<u32>, only: Int?) -> List<Region> {
+  var hits = List<Place>()
+  for hash in hashes { hits.append(@hits(hash, only)) }
+  hits.sort_by(hit => (hit.document, hit.at))
+  regions.around(hits, @documents, @scheme)
+}
+
+// Returns the holders of the windows inside one span, by comparing it with each hit, or none if
+// the budget runs out.
 fn Archive.holders_from_hits(
   self,
   span: Span,
   hits: [Place],
+  edit budget: Budget,
   only: ProofOnly<Int?>,
-) -> List<Place?> {
+) -> List<Place?>? {
   proved require @scheme.is_chosen(span.hash, span.at, span.tokens)
   proved require @are_hits(hits, span.hash, only)
-  claim @are_holders(result, span.tokens, only)
+  claim if result is some(holders) { @are_holders(holders, span.tokens, only) }
+
+  budget.start_span(hits.size)
+  if budget.is_spent() { return none }
 
   var holders = List<Place?>.filled(@scheme.window_count(span.tokens.size), none)
 
@@ -407,6 +382,9 @@ fn Archive.holders_from_hits(
     // Once a hit has the whole span, no later one can hold any of it, so those aren't even read.
     if whole is some(best) and @precedes(best, hit) { continue }
 
+    budget.pay_for_look()
+    if budget.is_spent() { return none }
+
     // Nor can one that has no more than the longest match, if it's later or that fills no window.
     source = @documents[hit.document].tokens
     if longest is some(best)
@@ -416,6 +394,7 @@ fn Archive.holders_from_hits(
     }
 
     found = Match.of(span, source, hit)
+    budget.pay_for_match(found, length)
     @offer_match(edit holders, span, found)
     if found.size() >= (longest?.size() else 0) { longest = found }
     if found.size() == span.tokens.size { whole = hit }

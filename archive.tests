@@ -32,6 +32,14 @@ fn plain_holders(documents: [Document], window: Int, query: [u32]) -> List<Place
   })
 }
 
+// Few hashes are crowded in texts as short as a test's, so this treats them all as crowded.
+fn Archive.scanned_holders(self, query: [u32], only: Int? = none) -> List<Place?> {
+  var holders = List<Place?>.filled(@scheme.window_count(query.size), none)
+  prints = @scheme.fingerprints(query)
+  @settle_by_scan(edit holders, query, prints, Set.of(prints.map(print => print.hash)), only)
+  holders
+}
+
 test "holders and credits agree with a search of every position, even if all hashes collide" (
   drawn: List<(Day, List<Token>)>,
   drawn_query: List<Token>,
@@ -46,6 +54,7 @@ test "holders and credits agree with a search of every position, even if all has
   query = drawn_query.map(token => u32(token))
   holders = archive.holders(query)
   expect holders == plain_holders(archive.documents, window_length, query)
+  expect archive.scanned_holders(query) == holders
   expect archive.credits(query, holders, proof_only(none))
     == plain_credits(archive.documents, window_length, query)
 
@@ -54,6 +63,7 @@ test "holders and credits agree with a search of every position, even if all has
     var alone = List.filled(archive.documents.size, Document { day: 0, tokens: [] })
     alone[number] = document
     expect archive.holders(query, only: number) == plain_holders(alone, window_length, query)
+    expect archive.scanned_holders(query, only: number) == archive.holders(query, only: number)
   }
 }
 
@@ -119,6 +129,7 @@ test "documents that arrive in parts are indexed as if they were whole, even if 
   expect archive.documents == whole.documents and archive.forks == whole.forks
   for query in texts + [drawn_query.map(token => u32(token))] {
     expect archive.holders(query) == plain_holders(whole.documents, window_length, query)
+    expect archive.scanned_holders(query) == archive.holders(query)
   }
 
   expect archive.postings.size == whole.postings.size

@@ -93,6 +93,26 @@ fn wanted_windows(
   marks
 }
 
+// Returns the number of each window of another text, or none if it isn't in the table.
+pub fn WindowTable.numbers_in(edit self, text: [u32]) -> List<Size?> {
+  claim result.size == max(text.size - @scheme.window_length + 1, 0)
+  claim every start in 0..result.size {
+    @is_number_of(result[start], text[start..start + @scheme.window_length])
+  }
+
+  length = @scheme.window_length
+  if text.size < length { return [] }
+
+  hashes = @scheme.window_hashes(text)
+  var numbers = List<Size?>.filled(hashes.size, none), previous: Size? = none
+  for start, hash in hashes {
+    previous = @find(text[start..start + length], hash, previous)
+    numbers[start] = previous
+  }
+
+  numbers
+}
+
 // Returns a window's number, or none if it isn't in the table. `previous` is the number of the
 // window one token before it, if that has one.
 fn WindowTable.find(edit self, window: [u32], hash: u32, previous: Size?) -> Size? {

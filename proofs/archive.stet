@@ -288,102 +288,6 @@ proof fn hits_are_enough(
   }
 }
 
-// What the hits of one hash do to the holders of its windows.
-
-spec fn Archive.has_windows_of(self, holders: Map<[u32], Place?>, tokens: [u32]) -> Bool {
-  every start in 0..=tokens.size - @scheme.window_length {
-    holders.has(tokens[start..start + @scheme.window_length])
-  }
-}
-
-spec fn Archive.are_places(self, holders: Map<[u32], Place?>) -> Bool {
-  every window, holder in holders { @has_window(holder, window) }
-}
-
-spec fn Archive.are_first_places(self, holders: Map<[u32], Place?>, only: Int?) -> Bool {
-  every window, holder in holders { @is_first_holder(holder, window, only) }
-}
-
-// Whether the windows are the same, and no holder is later than it was.
-spec fn Archive.have_improved(
-  self,
-  holders: Map<[u32], Place?>,
-  before: Map<[u32], Place?>,
-) -> Bool {
-  (every window, _ in holders { before.has(window) }) and every window, held in before {
-    holders.has(window)
-      and if held is some(place) { @beats(holders[window], place.document, place.at) }
-  }
-}
-
-// Whether each holder that changed is now in the document.
-spec fn only_offered(
-  before: Map<[u32], Place?>,
-  holders: Map<[u32], Place?>,
-  document: u32,
-) -> Bool {
-  every window, holder in holders {
-    before.has(window) and (before[window] == holder or holder?.document == document)
-  }
-}
-
-// Whether the window at a place, if it's wanted, is held by that place or an earlier one.
-spec fn Archive.holds_by(self, holders: Map<[u32], Place?>, document: Int, from: Int) -> Bool {
-  0 <= document < @documents.size
-    and 0 <= from <= @documents[document].tokens.size - @scheme.window_length
-    and if holders.get(@documents[document].tokens[from..from + @scheme.window_length])
-        is some(holder) {
-          @beats(holder, document, from)
-        }
-}
-
-spec fn Archive.has_offered(self, holders: Map<[u32], Place?>, hit: Place) -> Bool {
-  hit.document < @documents.size
-    and every from in 0..=@documents[hit.document].tokens.size - @scheme.window_length {
-      if from <= hit.at < from + @scheme.width() { @holds_by(holders, hit.document, from) }
-    }
-}
-
-proof fn offers_are_enough(
-  archive: Archive,
-  holders: Map<[u32], Place?>,
-  hash: u32,
-  hits: [Place],
-  only: Int?,
-) {
-  require every window, _ in holders {
-    window.size == archive.scheme.window_length and archive.scheme.chosen_hash(window) == hash
-  }
-
-  require archive.are_hits(hits, hash, only)
-  require every hit in hits { archive.has_offered(holders, hit) }
-  require every _, holder in holders { is_within(holder, only) }
-  claim archive.are_first_places(holders, only)
-
-  prove every window, holder in holders {
-    every number, document in archive.documents {
-      every from in 0..document.tokens.size {
-        if is_searched(number, only) and occurs_at(document.tokens, from, window) {
-          archive.beats(holder, number, from)
-        }
-      }
-    }
-  } by {
-    // This copy of the window, or an earlier one, was posted under the hash, so it was offered.
-    prove if occurs_at(document.tokens, from, window) {
-      is_posted(
-        archive.postings,
-        number,
-        document.tokens,
-        hash,
-        archive.scheme.choice(window),
-        window,
-        from,
-      )
-    }
-  }
-}
-
 // Each document that has a window has a hit that lines up with it.
 pub proof fn document_is_hit(archive: Archive, hits: [Place], number: Int, window: [u32]) {
   require window.size == archive.scheme.window_length, 0 <= number < archive.documents.size

@@ -4,9 +4,12 @@
 part proofs/sharers
 
 import ./archive { Archive, document_is_hit, is_place }
+import ./budgets { Budget }
 import ./matches { Match }
 import ./postings { Place }
+import ./regions { Region }
 import ./runs { occurs, occurs_at }
+import ./windows { WindowTable }
 import ./winnow { Fingerprint, Span }
 
 // The documents that have one window. A query that repeats the window doesn't repeat the list.
@@ -19,43 +22,44 @@ pub fn find(archive: Archive, query: [u32]) -> List<Sharers> {
   var sharers = List.filled(archive.scheme.window_count(query.size), Frozen.of(List<u32>()))
   prints = archive.scheme.fingerprints(query)
   by_hash = prints.group_by(print => print.hash)
+  var crowded = Set<u32>()
   for hash, alike in by_hash {
     invariant every print in prints {
-      _rest.has(print.hash) or is_settled(archive, sharers, query, print)
+      _rest.has(print.hash) or crowded.has(print.hash) or is_settled(archive, sharers, query, print)
     }
 
     prove every print in alike { prints.has(print) and print.hash == hash }
 
-    settle_prints(archive, edit sharers, query, hash, alike)
+    if not settle_prints(archive, edit sharers, query, hash, alike) { crowded.add(hash) }
   }
 
+  settle_by_scan(archive, edit sharers, query, prints, crowded)
   sharers
 }
 
-// Fills in the sharers of the windows whose fingerprints have one hash.
+// Fills in the sharers of the windows whose fingerprints have one hash. Returns false, with
+// some left to do, if the hash is crowded.
 fn settle_prints(
   archive: Archive,
   edit sharers: [Sharers],
   query: [u32],
   hash: u32,
   prints: [Fingerprint],
-) {
+) -> Bool {
   proved require every print in prints {
     print.hash == hash and archive.scheme.is_right(print, query)
   }
 
   proved require sharers.size == archive.scheme.window_count(query.size)
   claim only_settled(archive, old sharers, sharers, query)
-  claim every print in prints { is_settled(archive, sharers, query, print) }
-
-  hits = archive.hits(hash, none)
-  groups = prints.group_by(print => print.span_in(query))
-  table = if groups.size > archive.scheme.width() {
-    sharer_table(archive, hash, groups.keys(), hits)
-  } else {
-    none
+  claim if result {
+    every print in prints { is_settled(archive, sharers, query, print) }
   }
 
+  hits = archive.hits(hash, none)
+  var budget = Budget.of(archive.scheme, prints, hits) else return false
+  groups = prints.group_by(print => print.span_in(query))
+  budget.divide(groups.size)
   for span, repeats in groups {
     invariant only_settled(archive, old sharers, sharers, query)
     invariant every print in prints {
@@ -65,14 +69,11 @@ fn settle_prints(
     prove every print in repeats { prints.has(print) and print.span_in(query) == span }
 
     prove archive.scheme.is_right(repeats[0], query)
-    found = if table is some(known) {
-      from_table(archive, span.tokens, known)
-    } else {
-      from_hits(archive, span, hits)
-    }
-
+    found = from_hits(archive, span, hits, edit budget) else return false
     settle(archive, edit sharers, query, repeats, found)
   }
+
+  true
 }
 
 // Fills in the sharers that were found for one span, at each fingerprint that has it.
@@ -97,12 +98,14 @@ fn settle(
   }
 }
 
-// Returns the sharers of the windows inside one span, by comparing it with each hit.
-fn from_hits(archive: Archive, span: Span, hits: [Place]) -> List<Sharers> {
+// Returns the sharers of the windows inside one span, by comparing it with each hit, or none if
+// the budget runs out.
+fn from_hits(archive: Archive, span: Span, hits: [Place], edit budget: Budget) -> List<Sharers>? {
   proved require archive.scheme.is_chosen(span.hash, span.at, span.tokens)
   proved require archive.are_hits(hits, span.hash, none)
-  claim are_sharers(archive, result, span.tokens)
+  claim if result is some(sharers) { are_sharers(archive, sharers, span.tokens) }
 
+  budget.start_span(hits.size)
   var lists = List.filled(archive.scheme.window_count(span.tokens.size), List<u32>())
 
   // A hit that can have no more than the longest match so far isn't compared. A match that has a
@@ -117,6 +120,9 @@ fn from_hits(archive: Archive, span: Span, hits: [Place]) -> List<Sharers> {
     invariant every i in 0..done { has_counted(archive, lists, span, hits[i]) }
     invariant if longest is some(best) { best.is_in(span) and has_entered(lists, best, length) }
 
+    budget.pay_for_look()
+    if budget.is_spent() { return none }
+
     source = archive.documents[hit.document].tokens
     if longest is some(best) {
       if best.size() >= length and best.hit.document != hit.document {
@@ -127,6 +133,7 @@ fn from_hits(archive: Archive, span: Span, hits: [Place]) -> List<Sharers> {
     }
 
     found = Match.of(span, source, hit)
+    budget.pay_for_match(found, length)
     prove every start in found.start..found.end - length + 1 {
       occurs(source, span.tokens[start..start + length])
     } by {
@@ -155,86 +162,48 @@ fn enter_match(edit lists: [List<u32>], found: Match, length: Int) {
   for start in found.start..found.end - length + 1 { enter(edit lists[start], found.hit.document) }
 }
 
-// Returns the sharers of each window of the spans, by looking up the windows around each hit.
-fn sharer_table(archive: Archive, hash: u32, spans: [Span], hits: [Place]) -> Map<[u32], Sharers> {
-  proved require every span in spans { archive.scheme.is_chosen(hash, span.at, span.tokens) }
-  proved require archive.are_hits(hits, hash, none)
-  claim every span in spans { has_windows_of(archive, result, span.tokens) }
-  claim every window, documents in result { have_window(archive, documents.value, window) }
-
-  length = archive.scheme.window_length
-  var lists = Map<[u32], List<u32>>()
-  for done, span in spans {
-    invariant every window, documents in lists {
-      documents.is_empty() and archive.scheme.chosen_hash(window) == hash and window.size == length
-    }
-
-    invariant every i in 0..done { has_windows_of(archive, lists, spans[i].tokens) }
-
-    spec before = lists
-    for start in 0..span.tokens.size - length + 1 {
-      invariant every window, documents in lists {
-        documents.is_empty()
-          and archive.scheme.chosen_hash(window) == hash
-          and window.size == length
-      }
-
-      invariant every window, _ in before { lists.has(window) }
-      invariant every i in 0..start { lists.has(span.tokens[i..i + length]) }
-
-      lists[span.tokens[start..start + length]] = []
-    }
+// Fills in the sharers of the windows whose fingerprints have any of the hashes, by reading the
+// text around their hits.
+fn settle_by_scan(
+  archive: Archive,
+  edit sharers: [Sharers],
+  query: [u32],
+  prints: [Fingerprint],
+  hashes: Set<u32>,
+) {
+  proved require archive.scheme.are_prints_of(prints, query)
+  proved require sharers.size == archive.scheme.window_count(query.size)
+  claim only_settled(archive, old sharers, sharers, query)
+  claim every print in prints {
+    if hashes.has(print.hash) { is_settled(archive, sharers, query, print) }
   }
 
-  spec wanted = lists
-  for done, hit in hits {
-    invariant are_true_entries(archive, lists) and have_grown(lists, wanted)
-    invariant every i in 0..done { has_entered_windows(archive, lists, hits[i]) }
+  if hashes.is_empty() or sharers.is_empty() { return }
 
-    enter_windows(archive, edit lists, hit)
+  var (table, numbers) = WindowTable.of(archive.scheme, query, prints, hashes)
+  var lists = List.filled(table.starts.size, List<u32>())
+  for region in archive.regions(hashes, none) {
+    enter_region(archive, edit lists, edit table, region)
   }
 
-  proof entries_are_enough(archive, lists, hash, hits)
-  var table = Map<[u32], Sharers>()
-  for window, documents in lists {
-    invariant every done, _ in lists { _rest.has(done) or table.has(done) }
-
-    table[window] = Frozen.of(documents)
-  }
-
-  table
-}
-
-// Enters the hit's document under each window that has the hit's fragment in it, if that window is
-// in `lists`.
-fn enter_windows(archive: Archive, edit lists: Map<[u32], List<u32>>, hit: Place) {
-  proved require is_place(archive.documents, hit) and are_true_entries(archive, lists)
-  claim are_true_entries(archive, lists) and have_grown(lists, old lists)
-  claim has_entered_windows(archive, lists, hit)
-
-  length = archive.scheme.window_length
-  source = archive.documents[hit.document].tokens
-  first = max(hit.at - (archive.scheme.width() - 1), 0)
-  for start in first..min(hit.at, source.size - length) + 1 {
-    invariant are_true_entries(archive, lists) and have_grown(lists, old lists)
-    invariant every from in first..start { is_entered(archive, lists, hit.document, from) }
-
-    prove occurs_at(source, start, source[start..start + length])
-    if edit lists.get(source[start..start + length]) is some(documents) {
-      enter(edit documents, hit.document)
-    }
+  found = lists.map(documents => Frozen.of(documents))
+  for start, number in numbers {
+    if number is some(known) { sharers[start] = found[known] }
   }
 }
 
-// Returns the sharers of the windows inside one span, from a table that has them all.
-fn from_table(archive: Archive, tokens: [u32], table: Map<[u32], Sharers>) -> List<Sharers> {
-  proved require has_windows_of(archive, table, tokens)
-  proved require every window, documents in table { have_window(archive, documents.value, window) }
-  claim are_sharers(archive, result, tokens)
-
-  List.filled_by(archive.scheme.window_count(tokens.size), start => {
-    table[tokens[start..start + archive.scheme.window_length]]
-  })
+// Enters the region's document under each window there that's in the table. `lists` goes by the
+// table's numbers.
+fn enter_region(
+  archive: Archive,
+  edit lists: [List<u32>],
+  edit table: WindowTable,
+  region: Region,
+) {
+  source = archive.documents[region.document].tokens
+  for number in table.numbers_in(source[region.start..region.end]) {
+    if number is some(known) { enter(edit lists[known], region.document) }
+  }
 }
 
 // A document's hits come together, so it's entered once however often it has the window. That only

@@ -3,6 +3,14 @@ import ./winnow { Scheme }
 type Token = u32 where it < 2
 type Length = Int where 1 <= it <= 4
 
+// Few hashes are crowded in texts as short as a test's, so this treats them all as crowded.
+fn find_by_scan(archive: Archive, query: [u32]) -> List<Sharers> {
+  var sharers = List.filled(archive.scheme.window_count(query.size), Frozen.of(List<u32>()))
+  prints = archive.scheme.fingerprints(query)
+  settle_by_scan(archive, edit sharers, query, prints, Set.of(prints.map(print => print.hash)))
+  sharers
+}
+
 test "each window has its documents once each, even if all hashes collide" (
   drawn: List<List<Token>>,
   drawn_query: List<Token>,
@@ -17,6 +25,7 @@ test "each window has its documents once each, even if all hashes collide" (
   query = drawn_query.map(token => u32(token))
   found = find(archive, query)
   expect found.size == max(query.size - window_length + 1, 0)
+  expect find_by_scan(archive, query) == found
   for start, documents in found {
     var expected = List<u32>()
     for number, document in archive.documents {

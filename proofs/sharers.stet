@@ -65,77 +65,6 @@ proof fn hits_are_enough(archive: Archive, lists: [List<u32>], span: Span, hits:
   }
 }
 
-// What the hits of one hash do to the lists of its windows.
-
-spec fn are_true_entries(archive: Archive, lists: Map<[u32], List<u32>>) -> Bool {
-  every window, documents in lists { all_have(archive, documents, window) }
-}
-
-// Whether the windows are the same, and none has lost a document.
-spec fn have_grown(lists: Map<[u32], List<u32>>, before: Map<[u32], List<u32>>) -> Bool {
-  (every window, _ in lists { before.has(window) }) and every window, documents in before {
-    lists.has(window) and every number: u32 {
-      if documents.has(number) { lists[window].has(number) }
-    }
-  }
-}
-
-// Whether the window at a place, if it's wanted, has that place's document.
-spec fn is_entered(
-  archive: Archive,
-  lists: Map<[u32], List<u32>>,
-  document: u32,
-  from: Int,
-) -> Bool {
-  length = archive.scheme.window_length
-  document < archive.documents.size
-    and 0 <= from <= archive.documents[document].tokens.size - length
-    and if lists.get(archive.documents[document].tokens[from..from + length]) is some(documents) {
-      documents.has(document)
-    }
-}
-
-spec fn has_entered_windows(archive: Archive, lists: Map<[u32], List<u32>>, hit: Place) -> Bool {
-  hit.document < archive.documents.size
-    and every from in 0
-        ..=archive.documents[hit.document].tokens.size - archive.scheme.window_length {
-          if from <= hit.at < from + archive.scheme.width() {
-            is_entered(archive, lists, hit.document, from)
-          }
-        }
-}
-
-proof fn entries_are_enough(
-  archive: Archive,
-  lists: Map<[u32], List<u32>>,
-  hash: u32,
-  hits: [Place],
-) {
-  require every window, _ in lists {
-    window.size == archive.scheme.window_length and archive.scheme.chosen_hash(window) == hash
-  }
-
-  require archive.are_hits(hits, hash, none), are_true_entries(archive, lists)
-  require every hit in hits { has_entered_windows(archive, lists, hit) }
-  claim every window, documents in lists { have_window(archive, documents, window) }
-
-  prove every window, documents in lists {
-    every number: u32 {
-      if number < archive.documents.size and occurs(archive.documents[number].tokens, window) {
-        documents.has(number)
-      }
-    }
-  } by {
-    document_is_hit(archive, hits, number, window)
-  }
-}
-
-spec fn has_windows_of<T: Owned>(archive: Archive, table: Map<[u32], T>, tokens: [u32]) -> Bool {
-  every start in 0..=tokens.size - archive.scheme.window_length {
-    table.has(tokens[start..start + archive.scheme.window_length])
-  }
-}
-
 // How the spans' sharers add up to the query's.
 
 // Whether each of a fingerprint's windows has its sharers.

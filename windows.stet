@@ -1,9 +1,17 @@
 // Numbers the distinct windows of a text, and finds them again in any other text. Either takes
 // about as long for long windows as for short ones.
 
+import bitset { BitSet }
 import ./runs { are_equal }
 import ./winnow { Fingerprint, Scheme }
 
+// The filter has at least this many bits for each window, so that few are set.
+const filter_bits = 32
+
+// `earlier` is the number of the window before this one in its bucket.
+data Link { hash: u32, earlier: Size? }
+
+// A scan looks up every window that it reads, and a Map would make it three times as slow.
 pub type WindowTable {
   pub readonly scheme: Scheme,
   pub readonly tokens: [u32],
@@ -13,8 +21,15 @@ pub type WindowTable {
 
   // The window that last came one token after each. It's the likeliest to come next again.
   followers: List<Size?>,
-  by_hash: Map<u32, List<Size>>,
-}
+
+  // The last window in each bucket, and the rest of them.
+  buckets: List<Size?>,
+  links: List<Link>,
+
+  // The low bits of each window's hash. These rule out most other windows with no miss of a cache.
+  filter: BitSet,
+  filter_mask: u32,
+} where buckets.size > 0
   claim every start in @starts { start + @scheme.window_length <= @tokens.size }
   claim every a in 0..@starts.size {
     every b in 0..a {
@@ -29,14 +44,14 @@ pub type WindowTable {
     }
   }
 
-  claim every _, numbers in @by_hash {
-    every number in numbers { number < @starts.size }
+  claim @links.size == @starts.size and every number, start in @starts {
+    @links[number].hash == @scheme.window_hash(@tokens[start..start + @scheme.window_length])
+      and @filter.has(@links[number].hash & @filter_mask)
   }
 
-  claim every number, start in @starts {
-    @by_hash.get(@scheme.window_hash(@tokens[start..start + @scheme.window_length]))
-        is some(numbers)
-      and numbers.has(number)
+  claim every bucket, last in @buckets { @is_last_in(bucket, last, @links.size) }
+  claim every number, link in @links {
+    @is_last_in(link.hash % @buckets.size, link.earlier, number)
   }
 
 // Makes a table of the windows whose fingerprints have one of the hashes. Also returns the number
@@ -53,10 +68,11 @@ pub fn WindowTable.of(
 
   length = scheme.window_length
   hashes = scheme.window_hashes(tokens)
-  var table = WindowTable { scheme, tokens, starts: [], followers: [], by_hash: Map() }
+  marks = wanted_windows(scheme, tokens, prints, wanted)
+  var table = WindowTable.new(scheme, tokens, marks.count(is_wanted => is_wanted))
   var numbers = List<Size?>(), previous: Size? = none
   numbers.reserve_exact(hashes.size)
-  for start, is_wanted in wanted_windows(scheme, tokens, prints, wanted) {
+  for start, is_wanted in marks {
     previous = if is_wanted {
       table.find(tokens[start..start + length], hashes[start], previous)
         else table.add(start, hashes[start], previous)
@@ -68,6 +84,22 @@ pub fn WindowTable.of(
   }
 
   (table, numbers)
+}
+
+// The table is slower with more windows than it has `room` for.
+fn WindowTable.new(scheme: Scheme, tokens: [u32], room: Size) -> WindowTable {
+  claim result.scheme == scheme and result.tokens == tokens and result.starts.is_empty()
+
+  WindowTable {
+    scheme,
+    tokens,
+    starts: [],
+    followers: [],
+    buckets: List.filled(max(room, 1), none),
+    links: [],
+    filter: BitSet.new(),
+    filter_mask: u32((1 << min((filter_bits * room).bit_width(), 32)) - 1),
+  }
 }
 
 // Returns whether each window's fingerprint has one of the hashes.
@@ -115,7 +147,7 @@ pub fn WindowTable.numbers_in(edit self, text: [u32]) -> List<Size?> {
 
 // Returns a window's number, or none if it isn't in the table. `previous` is the number of the
 // window one token before it, if that has one.
-fn WindowTable.find(edit self, window: [u32], hash: u32, previous: Size?) -> Size? {
+inline fn WindowTable.find(edit self, window: [u32], hash: u32, previous: Size?) -> Size? {
   proved require window.size == @scheme.window_length and hash == @scheme.window_hash(window)
   proved require @leads_to(previous, window)
   claim @is_number_of(result, window)
@@ -128,10 +160,24 @@ fn WindowTable.find(edit self, window: [u32], hash: u32, previous: Size?) -> Siz
     return next
   }
 
-  for number in try @by_hash.get(hash) {
-    if @tokens[@starts[number]..@starts[number] + length] != window { continue }
-    if previous is some(before) { @followers[before] = number }
-    return number
+  if not @filter.has(hash & @filter_mask) { return none }
+
+  number = try @find_in_bucket(window, hash)
+  if previous is some(before) { @followers[before] = number }
+  number
+}
+
+fn WindowTable.find_in_bucket(self, window: [u32], hash: u32) -> Size? {
+  proved require window.size == @scheme.window_length and hash == @scheme.window_hash(window)
+  claim @is_number_of(result, window)
+
+  var candidate = @buckets[hash % @buckets.size]
+  while candidate is some(number) {
+    decreases (candidate else -1) + 1
+
+    link = @links[number]
+    if link.hash == hash and @tokens[@starts[number]..].starts_with(window) { return number }
+    candidate = link.earlier
   }
 
   none
@@ -148,7 +194,8 @@ fn WindowTable.add(edit self, start: Size, hash: u32, previous: Size?) -> Size {
   number = @starts.size
   @starts.push(start)
   @followers.push(none)
-  @by_hash.get_or_insert(hash, []).push(number)
+  @links.push(Link { hash, earlier: replace(edit @buckets[hash % @buckets.size], number) })
+  @filter.add(hash & @filter_mask)
   if previous is some(before) { @followers[before] = number }
   number
 }
@@ -165,6 +212,13 @@ pub spec fn WindowTable.stands_for(self, number: Int, window: [u32]) -> Bool {
 pub spec fn WindowTable.is_number_of(self, found: Size?, window: [u32]) -> Bool {
   (if found is some(number) { number < @starts.size })
     and every number in 0..@starts.size { (found == number) == @stands_for(number, window) }
+}
+
+// Whether `last` is the last window before `end` that's in the bucket, or none is.
+spec fn WindowTable.is_last_in(self, bucket: Int, last: Size?, end: Int) -> Bool {
+  (last else -1) < end <= @links.size and every number in (last else 0)..end {
+    (@links[number].hash % @buckets.size == bucket) == (number == last)
+  }
 }
 
 // Whether a numbered window, without its first token, is this one without its last.

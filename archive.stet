@@ -369,12 +369,12 @@ fn Archive.holders_from_hits(
   var holders = List<Place?>.filled(@scheme.window_count(span.tokens.size), none)
 
   length = @scheme.window_length
-  var whole: Place? = none, longest: Match? = none
+  var whole: Place? = none, known = List<Match>()
   for done, hit in hits {
     // A hit that's skipped still counts, since an earlier one has all that it could.
     invariant every i in 0..done { @has_counted(holders, span, hits[i]) }
     invariant every holder in holders { is_within(holder, only) }
-    invariant if longest is some(best) { @has_offered_match(holders, span, best) }
+    invariant every best in known { @has_offered_match(holders, span, best) }
     invariant if whole is some(best) {
       best.document < @documents.size and @all_beat(holders, best.document, best.at - span.at)
     }
@@ -385,18 +385,18 @@ fn Archive.holders_from_hits(
     budget.pay_for_look()
     if budget.is_spent() { return none }
 
-    // Nor can one that has no more than the longest match, if it's later or that fills no window.
+    // Nor can one that has no more than a known match, if it's later or that fills no window.
     source = @documents[hit.document].tokens
-    if longest is some(best)
-        and (best.size() < length or @precedes(best.hit, hit))
-        and best.bounds(span, source, hit) {
+    if known.any(best => {
+      (best.size() < length or @precedes(best.hit, hit)) and best.bounds(span, source, hit)
+    }) {
       continue
     }
 
     found = Match.of(span, source, hit)
     budget.pay_for_match(found, length)
     @offer_match(edit holders, span, found)
-    if found.size() >= (longest?.size() else 0) { longest = found }
+    matches.remember(edit known, found)
     if found.size() == span.tokens.size { whole = hit }
   }
 

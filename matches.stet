@@ -34,6 +34,19 @@ pub fn Match.bounds(self, span: Span, source: [u32], hit: Place) -> Bool {
     and (@end == span.tokens.size or source.get(shift + @end) != span.tokens[@end])
 }
 
+// A form's editions differ at different places, so it takes a match of each to bound them all.
+// Each one that's kept is another look at every hit that none of them bounds.
+const max_known = 4
+
+// Keeps the longest few matches of one span, in that order. A new one replaces any with its ends.
+pub fn remember(edit known: List<Match>, found: Match) {
+  claim every other in known { other == found or (old known).has(other) }
+
+  known.retain(other => other.start != found.start or other.end != found.end)
+  known.insert(known.count(other => other.size() > found.size()), found)
+  known.truncate(max_known)
+}
+
 // The claims are written in terms of these definitions, which are never compiled.
 
 pub spec fn Match.is_in(self, span: Span) -> Bool { @start <= span.at <= @end <= span.tokens.size }

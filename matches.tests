@@ -19,3 +19,12 @@ test "a match bounds a hit unless the hit has a token just outside it" {
   expect is_bounded(known, [8, 2, 3, 4, 8], 2) and is_bounded(known, [3], 0)
   expect not is_bounded(known, [1, 2, 3], 2) and not is_bounded(known, [3, 4, 5], 0)
 }
+
+test "the longest few matches are remembered, and the latest of those with the same ends" {
+  var known = List<Match>()
+  for at, (start, end) in [(2, 3), (0, 4), (1, 5), (0, 4), (1, 3), (0, 5)] {
+    remember(edit known, Match { hit: Place { document: 0, at: u32(at) }, start, end })
+  }
+
+  expect known.map(found => found.hit.at) == [5, 3, 2, 4]
+}

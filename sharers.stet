@@ -108,28 +108,23 @@ fn from_hits(archive: Archive, span: Span, hits: [Place], edit budget: Budget) -
   budget.start_span(hits.size)
   var lists = List.filled(archive.scheme.window_count(span.tokens.size), List<u32>())
 
-  // A hit that can have no more than the longest match so far isn't compared. A match that has a
-  // window only stands for its own document, since the others have to be entered too.
+  // A hit that can have no more than a known match isn't compared.
   length = archive.scheme.window_length
-  var longest: Match? = none
+  var known = List<Match>()
   for done, hit in hits {
     // No document is entered under a window that it lacks.
     invariant are_true(archive, lists, span.tokens)
 
     // A hit that's skipped still counts, since its document was entered for all that it could have.
     invariant every i in 0..done { has_counted(archive, lists, span, hits[i]) }
-    invariant if longest is some(best) { best.is_in(span) and has_entered(lists, best, length) }
+    invariant every best in known { best.is_in(span) and has_entered(lists, best, length) }
 
     budget.pay_for_look()
     if budget.is_spent() { return none }
 
     source = archive.documents[hit.document].tokens
-    if longest is some(best) {
-      if best.size() >= length and best.hit.document != hit.document {
-        longest = none
-      } else if best.bounds(span, source, hit) {
-        continue
-      }
+    if known.any(best => stands_in(best, hit, length) and best.bounds(span, source, hit)) {
+      continue
     }
 
     found = Match.of(span, source, hit)
@@ -141,11 +136,18 @@ fn from_hits(archive: Archive, span: Span, hits: [Place], edit budget: Budget) -
     }
 
     enter_match(edit lists, found, length)
-    if found.size() >= (longest?.size() else 0) { longest = found }
+    known.retain(best => stands_in(best, hit, length))
+    matches.remember(edit known, found)
   }
 
   proof hits_are_enough(archive, lists, span, hits)
   lists.map(documents => Frozen.of(documents))
+}
+
+// A match that has a window only stands in for hits in its own document, since the others have to
+// be entered too.
+fn stands_in(found: Match, hit: Place, length: Int) -> Bool {
+  found.size() < length or found.hit.document == hit.document
 }
 
 // Enters the match's document under each window that it fills.

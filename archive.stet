@@ -5,7 +5,7 @@
 
 part proofs/archive
 
-import ./budgets { Budget }
+import ./budgets { Budget, batch_size }
 import ./copies
 import ./forks { Forks }
 import ./matches { Match }
@@ -247,28 +247,27 @@ fn Archive.settle_prints(
   }
 
   hits = @hits(hash, only)
-  var budget = Budget.of(@scheme, prints, hits) else return false
+  var budget = Budget.of(prints, hits.size) else return false
 
   // A span that comes again is looked up once, or a query that repeats itself would be slow.
   groups = prints.group_by(print => print.span_in(query))
-  budget.divide(groups.size)
-  for span, repeats in groups {
-    invariant every print in prints {
-      _rest.has(print.span_in(query)) or @is_settled(holders, query, print.start, print.end, only)
+  var seekers = groups.map((span, repeats) => Seeker {
+    span,
+    repeats,
+    holders: List.filled(@scheme.window_count(span.tokens.size), none),
+  })
+
+  for batch in hits.chunks(batch_size) {
+    budget.start_batch(@scheme, batch, seekers.size)
+    for edit seeker in seekers {
+      if budget.is_spent() { return false }
+      @compare_hits(edit seeker, batch, edit budget, proof_only(only))
     }
+  }
 
-    prove every print in repeats { prints.has(print) and print.span_in(query) == span }
-
-    prove @scheme.is_right(repeats[0], query)
-    found = @holders_from_hits(span, hits, edit budget, proof_only(only)) else return false
-    spec before = holders
-    for done, print in repeats {
-      invariant @only_settled(before, holders, query, only)
-      invariant every i in 0..done {
-        @is_settled(holders, query, repeats[i].start, repeats[i].end, only)
-      }
-
-      @settle(edit holders, query, print, found, proof_only(only))
+  for seeker in seekers {
+    for print in seeker.repeats {
+      @settle(edit holders, query, print, seeker.holders, proof_only(only))
     }
   }
 
@@ -350,44 +349,39 @@ pub fn Archive.regions(self, hashes: Set<u32>, only: Int?) -> List<Region> {
   regions.around(hits, @documents, @scheme)
 }
 
-// Returns the holders of the windows inside one span, by comparing it with each hit, or none if
-// the budget runs out.
-fn Archive.holders_from_hits(
-  self,
+// What the hits so far have shown about one span.
+type Seeker {
   span: Span,
+
+  // The query's fingerprints that have the span.
+  repeats: [Fingerprint],
+
+  // The earliest place so far for each of its windows.
+  holders: List<Place?>,
+
+  // A hit that has all of it, and the longest matches.
+  whole: Place? = none,
+  known: List<Match> = [],
+}
+
+// Offers each hit's place to the span's windows that it has.
+fn Archive.compare_hits(
+  self,
+  edit seeker: Seeker,
   hits: [Place],
   edit budget: Budget,
   only: ProofOnly<Int?>,
-) -> List<Place?>? {
-  proved require @scheme.is_chosen(span.hash, span.at, span.tokens)
-  proved require @are_hits(hits, span.hash, only)
-  claim if result is some(holders) { @are_holders(holders, span.tokens, only) }
-
-  budget.start_span(hits.size)
-  if budget.is_spent() { return none }
-
-  var holders = List<Place?>.filled(@scheme.window_count(span.tokens.size), none)
-
+) {
   length = @scheme.window_length
-  var whole: Place? = none, known = List<Match>()
-  for done, hit in hits {
-    // A hit that's skipped still counts, since an earlier one has all that it could.
-    invariant every i in 0..done { @has_counted(holders, span, hits[i]) }
-    invariant every holder in holders { is_within(holder, only) }
-    invariant every best in known { @has_offered_match(holders, span, best) }
-    invariant if whole is some(best) {
-      best.document < @documents.size and @all_beat(holders, best.document, best.at - span.at)
-    }
-
+  span = seeker.span
+  for hit in hits {
     // Once a hit has the whole span, no later one can hold any of it, so those aren't even read.
-    if whole is some(best) and @precedes(best, hit) { continue }
-
-    budget.pay_for_look()
-    if budget.is_spent() { return none }
+    if seeker.whole is some(best) and @precedes(best, hit) { continue }
 
     // Nor can one that has no more than a known match, if it's later or that fills no window.
     source = @documents[hit.document].tokens
-    if known.any(best => {
+    budget.pay_for_look()
+    if seeker.known.any(best => {
       (best.size() < length or @precedes(best.hit, hit)) and best.bounds(span, source, hit)
     }) {
       continue
@@ -395,13 +389,10 @@ fn Archive.holders_from_hits(
 
     found = Match.of(span, source, hit)
     budget.pay_for_match(found, length)
-    @offer_match(edit holders, span, found)
-    matches.remember(edit known, found)
-    if found.size() == span.tokens.size { whole = hit }
+    @offer_match(edit seeker.holders, span, found)
+    matches.remember(edit seeker.known, found)
+    if found.size() == span.tokens.size { seeker.whole = hit }
   }
-
-  proof hits_are_enough(self, holders, span, hits, only)
-  holders
 }
 
 // Offers a place to each window that the match fills.

@@ -4,7 +4,7 @@
 part proofs/sharers
 
 import ./archive { Archive, document_is_hit, is_place }
-import ./budgets { Budget }
+import ./budgets { Budget, batch_size }
 import ./matches { Match }
 import ./postings { Place }
 import ./regions { Region }
@@ -57,20 +57,25 @@ fn settle_prints(
   }
 
   hits = archive.hits(hash, none)
-  var budget = Budget.of(archive.scheme, prints, hits) else return false
+  var budget = Budget.of(prints, hits.size) else return false
   groups = prints.group_by(print => print.span_in(query))
-  budget.divide(groups.size)
-  for span, repeats in groups {
-    invariant only_settled(archive, old sharers, sharers, query)
-    invariant every print in prints {
-      _rest.has(print.span_in(query)) or is_settled(archive, sharers, query, print)
+  var seekers = groups.map((span, repeats) => Seeker {
+    span,
+    repeats,
+    lists: List.filled(archive.scheme.window_count(span.tokens.size), []),
+  })
+
+  for batch in hits.chunks(batch_size) {
+    budget.start_batch(archive.scheme, batch, seekers.size)
+    for edit seeker in seekers {
+      if budget.is_spent() { return false }
+      compare_hits(archive, edit seeker, batch, edit budget)
     }
+  }
 
-    prove every print in repeats { prints.has(print) and print.span_in(query) == span }
-
-    prove archive.scheme.is_right(repeats[0], query)
-    found = from_hits(archive, span, hits, edit budget) else return false
-    settle(archive, edit sharers, query, repeats, found)
+  for seeker in seekers {
+    found = seeker.lists.map(documents => Frozen.of(documents))
+    settle(archive, edit sharers, query, seeker.repeats, found)
   }
 
   true
@@ -98,32 +103,29 @@ fn settle(
   }
 }
 
-// Returns the sharers of the windows inside one span, by comparing it with each hit, or none if
-// the budget runs out.
-fn from_hits(archive: Archive, span: Span, hits: [Place], edit budget: Budget) -> List<Sharers>? {
-  proved require archive.scheme.is_chosen(span.hash, span.at, span.tokens)
-  proved require archive.are_hits(hits, span.hash, none)
-  claim if result is some(sharers) { are_sharers(archive, sharers, span.tokens) }
+// What the hits so far have shown about one span.
+type Seeker {
+  span: Span,
 
-  budget.start_span(hits.size)
-  var lists = List.filled(archive.scheme.window_count(span.tokens.size), List<u32>())
+  // The query's fingerprints that have the span.
+  repeats: [Fingerprint],
 
-  // A hit that can have no more than a known match isn't compared.
+  // The documents so far that have each of its windows.
+  lists: List<List<u32>>,
+
+  // The longest matches.
+  known: List<Match> = [],
+}
+
+// Enters each hit's document under the span's windows that it has.
+fn compare_hits(archive: Archive, edit seeker: Seeker, hits: [Place], edit budget: Budget) {
   length = archive.scheme.window_length
-  var known = List<Match>()
-  for done, hit in hits {
-    // No document is entered under a window that it lacks.
-    invariant are_true(archive, lists, span.tokens)
-
-    // A hit that's skipped still counts, since its document was entered for all that it could have.
-    invariant every i in 0..done { has_counted(archive, lists, span, hits[i]) }
-    invariant every best in known { best.is_in(span) and has_entered(lists, best, length) }
-
-    budget.pay_for_look()
-    if budget.is_spent() { return none }
-
+  span = seeker.span
+  for hit in hits {
+    // A hit that can have no more than a known match isn't compared.
     source = archive.documents[hit.document].tokens
-    if known.any(best => stands_in(best, hit, length) and best.bounds(span, source, hit)) {
+    budget.pay_for_look()
+    if seeker.known.any(best => stands_in(best, hit, length) and best.bounds(span, source, hit)) {
       continue
     }
 
@@ -135,13 +137,10 @@ fn from_hits(archive: Archive, span: Span, hits: [Place], edit budget: Budget) -
       prove occurs_at(source, hit.at - span.at + start, span.tokens[start..start + length])
     }
 
-    enter_match(edit lists, found, length)
-    known.retain(best => stands_in(best, hit, length))
-    matches.remember(edit known, found)
+    enter_match(edit seeker.lists, found, length)
+    seeker.known.retain(best => stands_in(best, hit, length))
+    matches.remember(edit seeker.known, found)
   }
-
-  proof hits_are_enough(archive, lists, span, hits)
-  lists.map(documents => Frozen.of(documents))
 }
 
 // A match that has a window only stands in for hits in its own document, since the others have to

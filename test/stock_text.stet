@@ -9,6 +9,9 @@ import time { Date }
 const max_searches = 12
 const time_per_million_shared = 50ms
 
+// Declaring padding may make a search take this many times as long.
+const max_slowdown = 3
+
 data TooSlow { cases: List<Text> }
 data WrongAnswer { case: Text }
 
@@ -19,6 +22,7 @@ fn main() {
   try_web_log(edit report)
   try_two_editions(edit report, 100)
   try_two_editions(edit report, 500)
+  try_declared_zeros(edit report)
   if not report.slow.is_empty() { fail TooSlow { cases: report.slow } }
 }
 
@@ -207,4 +211,16 @@ fn try_two_editions(edit report: Report, length: Size) {
   limit = searching * max_searches
     + time_per_million_shared * listed.sum(entry => entry.shared) / 1_000_000
   report.check("list two editions at {length}", counts(listed) == expected, listing, limit)
+}
+
+fn try_declared_zeros(edit report: Report) {
+  query = List.filled(1_000_000, 0)
+  for size in [1, 100, 512, 700, 999, 1000, 5000] {
+    var index = PassageIndex<Int>.new(1000)
+    (_, usual) = timed(() => index.search(query))
+    index.declare_boilerplate(query[..size])
+    (found, searching) = timed(() => index.search(query))
+    is_right = describe(found) == ["0..1000000 boilerplate"]
+    report.check("search with {size} zeros declared", is_right, searching, usual * max_slowdown)
+  }
 }

@@ -23,7 +23,12 @@ fn main() {
   var slow = List<Text>()
   for seed in 0..5 * lengths.size {
     length = lengths[seed % lengths.size]
-    for trial in [padded_rows(seed, length), stock_phrases(seed, length), editions(seed, length)] {
+    for trial in [
+      padded_rows(seed, length),
+      stock_phrases(seed, length),
+      editions(seed, length),
+      declared_padding(seed, length),
+    ] {
       // A busy machine can stall a call, so a trial is only too slow if it is three times in a row.
       if not (is_fast(trial) or is_fast(trial) or is_fast(trial)) { slow.push(trial.title) }
     }
@@ -38,6 +43,7 @@ data Trial {
   guaranteed_length: Int,
   fragment_length: Int,
   documents: List<List<Int>>,
+  declarations: List<List<Int>> = [],
   query: List<Int>,
   has_few_editions: Bool = false,
 }
@@ -53,7 +59,8 @@ fn is_fast(trial: Trial) -> Bool {
   size = trial.query.size + trial.documents.sum(tokens => tokens.size)
   varied = (trial.documents + [trial.query]).map(tokens => drawn(edit rng, tokens.size, 50_000))
   (_, reading) = timed(() => trial.index_of(varied))
-  (index, adding) = timed(() => trial.index_of(trial.documents))
+  var (index, adding) = timed(() => trial.index_of(trial.documents))
+  for tokens in trial.declarations { index.declare_boilerplate(tokens) }
   (_, searching) = timed(() => index.search(trial.query))
   (_, comparing) = timed(() => index.compare(trial.query, trial.documents.size - 1))
   (listed, listing) = timed(() => index.overlaps(trial.query))
@@ -150,5 +157,33 @@ fn editions(seed: Int, length: Int) -> Trial {
     documents: [copy query, later.join([])],
     query,
     has_few_editions: changes.size <= 4,
+  }
+}
+
+// The query is runs of a filler, each after one other token. A declaration is a run too, which may
+// be longer or shorter than those, and may have such a token at either end.
+fn declared_padding(seed: Int, length: Int) -> Trial {
+  var rng = random.new(seed)
+  period = rng.between(1, 7)
+  filler = List.filled_by(4 * length, at => -1 - at % period)
+  declarations = List.filled_by(1 << rng.below(5), _ => {
+    (before, after) = (rng.below(2), rng.below(2))
+    size = rng.between(1, 3 * length / 2)
+    drawn(edit rng, before, 4) + filler[..size] + drawn(edit rng, after, 4)
+  })
+
+  longest = rng.between(length / 2, 4 * length)
+  query = rows(edit rng, 200_000, (edit source) => {
+    size = source.between(1, longest)
+    drawn(edit source, 1, 4) + filler[..size]
+  })
+
+  Trial {
+    title: "declared padding {seed}",
+    guaranteed_length: length,
+    fragment_length: length / 2,
+    documents: [drawn(edit rng, 500_000, 50_000)],
+    declarations,
+    query,
   }
 }

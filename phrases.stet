@@ -1,4 +1,9 @@
 // Finds each whole use of any of a set of phrases, in one pass however many there are.
+//
+// This is Aho and Corasick's search. Adding a phrase can change any node's link, so each search
+// works out the links for itself, and just for the nodes that it reaches.
+
+part proofs/phrases
 
 import ./runs { lends, shares }
 
@@ -75,50 +80,63 @@ pub fn Phrases.marks(self, query: [u32]) -> List<Bool> {
     result[at] == any phrase in @added { lends(phrase, query, at, phrase.size) }
   }
 
-  var marks = List.filled(query.size, false)
-  for start in 0..query.size {
-    invariant every at in 0..query.size {
-      if marks[at] {
-        any phrase in @added { lends(phrase, query, at, phrase.size) }
-      }
-    }
-
-    invariant every phrase in @added {
-      every from in 0..start {
-        if shares(phrase, query, from, phrase.size) {
-          every at in from..from + phrase.size { marks[at] }
-        }
-      }
-    }
-
-    size = @longest_prefix(query[start..])
-    marks[start..start + size].fill(true)
+  // `start` is the least of the starts of the phrases that end here or later.
+  var marks = List.filled(query.size, false), start = query.size
+  for at, size in reverse @longest_at_each(query) {
+    start = min(start, at + 1 - size)
+    marks[at] = start <= at
   }
 
   marks
 }
 
-// Returns the size of the longest phrase that the tokens start with, or 0 if there's none.
-fn Phrases.longest_prefix(self, tokens: [u32]) -> Size {
-  claim result <= tokens.size and (result == 0 or @added.has(tokens[..result]))
-  claim every size in result + 1..tokens.size + 1 { not @added.has(tokens[..size]) }
+// A node has `size` tokens. `shorter` is the node that has the most of its last tokens, short of
+// all of them, and `phrase` is the size of the longest phrase that it ends with.
+data Link { size: Size, shorter: Size, phrase: Size }
 
-  var node: Size = 0, longest: Size = 0
-  for at, token in tokens {
-    invariant node < @paths.size and @paths[node] == tokens[..at]
-    invariant node_of(@children, tokens[..at]) == node
+type Links = Map<Size, Link>
 
-    node = @children.get((node, token)) else {
-      // No longer prefix has a node either, so none of them is a phrase.
-      prove every size in at + 1..tokens.size + 1 { node_of(@children, tokens[..size]) is none }
+// Returns the size of the longest phrase that ends with each token, or 0 if none does.
+fn Phrases.longest_at_each(self, query: [u32]) -> List<Size> {
+  claim result.size == query.size
+  claim every at in 0..query.size { result[at] == longest_phrase(@added, query[..at + 1]) }
 
-      return longest
-    }
-
-    if @ends_phrase[node] { longest = at + 1 }
+  var links: Links = Map(), node: Size = 0, sizes = List<Size>.filled(query.size, 0)
+  links[0] = Link { size: 0, shorter: 0, phrase: 0 }
+  for at, token in query {
+    node = @step(edit links, node, token)
+    if node != 0 { sizes[at] = links[node].phrase }
   }
 
-  longest
+  sizes
+}
+
+// Returns the node that has the most of the last tokens, when the token follows those of `from`.
+fn Phrases.step(self, edit links: Links, from: Size, token: u32) -> Size {
+  // Each shorter node that goes on with the token gives the link of the one before it. So this goes
+  // on until it finds one that has its link already, and keeps the others with their sizes.
+  var unlinked = List<(Size, Size)>(), node = from, next: Size = 0
+  loop {
+    if @children.get((node, token)) is some(child) {
+      if links.has(child) {
+        next = child
+        break
+      }
+
+      unlinked.push((child, links[node].size + 1))
+    }
+
+    if node == 0 { break }
+    node = links[node].shorter
+  }
+
+  for (child, size) in reverse unlinked {
+    phrase = if @ends_phrase[child] { size } else { links[next].phrase }
+    links[child] = Link { size, shorter: next, phrase }
+    next = child
+  }
+
+  next
 }
 
 // The claims are written in terms of these definitions, which are never compiled.

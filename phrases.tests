@@ -24,3 +24,10 @@ test "a phrase is found inside the opening of a longer one, which isn't marked" 
   phrases.add([3])
   expect phrases.marks([1, 2, 3, 4]) == [true, false, true, false]
 }
+
+test "a long phrase is marked back over shorter ones that ended inside it" {
+  var phrases = Phrases.new()
+  phrases.add([2])
+  phrases.add([1, 2, 1, 2, 3])
+  expect phrases.marks([1, 2, 1, 2, 1, 2, 3]) == [false, true, true, true, true, true, true]
+}

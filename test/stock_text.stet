@@ -2,6 +2,7 @@
 // lengths up to the thousands. These are the exact inputs that users found slow.
 
 import passages { Overlap, PassageIndex, Stretch }
+import random
 import time { Date }
 
 // A comparison of forms may take this many times as long as a search. So may a list, plus the time
@@ -9,7 +10,8 @@ import time { Date }
 const max_searches = 12
 const time_per_million_shared = 50ms
 
-// Declaring padding may make a search take this many times as long.
+// Declaring padding, or extending documents out of order, may make a search take this many times as
+// long.
 const max_slowdown = 3
 
 data TooSlow { cases: List<Text> }
@@ -23,6 +25,7 @@ fn main() {
   try_two_editions(edit report, 100)
   try_two_editions(edit report, 500)
   try_declared_zeros(edit report)
+  try_shuffled_extensions(edit report)
   if not report.slow.is_empty() { fail TooSlow { cases: report.slow } }
 }
 
@@ -223,4 +226,23 @@ fn try_declared_zeros(edit report: Report) {
     is_right = describe(found) == ["0..1000000 boilerplate"]
     report.check("search with {size} zeros declared", is_right, searching, usual * max_slowdown)
   }
+}
+
+fn try_shuffled_extensions(edit report: Report) {
+  date = Date.from_day_number(0)
+  header = numbers(0, 200)
+  var whole = PassageIndex<Int>.new(12), grown = PassageIndex<Int>.new(12)
+  var order = numbers(0, 20_000), rng = random.new(1)
+  for k in order {
+    whole.add("", date, numbers(0, 200) + numbers(1000 + 100 * k, 100))
+    grown.add("", date, header[..5])
+  }
+
+  rng.shuffle(edit order)
+  for k in order { grown.extend(k, header[5..] + numbers(1000 + 100 * k, 100)) }
+
+  (_, usual) = timed(() => whole.search(header))
+  (found, searching) = timed(() => grown.search(header))
+  is_right = describe(found) == ["0..200 from 0 at 0"]
+  report.check("search shuffled extensions", is_right, searching, usual * max_slowdown)
 }

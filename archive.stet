@@ -5,6 +5,7 @@
 
 part proofs/archive
 
+import splitmix
 import ./budgets { Budget, batch_size }
 import ./copies
 import ./forks { Forks }
@@ -246,8 +247,9 @@ fn Archive.settle_prints(
     every print in prints { @is_settled(holders, query, print.start, print.end, only) }
   }
 
-  hits = @hits(hash, only)
+  var hits = @hits(hash, only)
   var budget = Budget.of(prints, hits.size) else return false
+  put_sample_first(edit hits)
 
   // A span that comes again is looked up once, or a query that repeats itself would be slow.
   groups = prints.group_by(print => print.span_in(query))
@@ -274,13 +276,30 @@ fn Archive.settle_prints(
   true
 }
 
-// Returns the places whose fingerprints have the hash, in the order of their documents. No answer
-// depends on that order, but searches and lists skip many hits because of it.
-pub fn Archive.hits(self, hash: u32, only: Int?) -> List<Place> {
+// A hit is only passed over once an earlier one has been seen, so if they came latest first, all
+// would be read. Sorting them takes several times as long as passing over them. But few are earlier
+// than the earliest of a random sample, whatever their order.
+fn put_sample_first(edit hits: [Place]) {
+  claim every place: Place { hits.has(place) == (old hits).has(place) }
+
+  for i in 1..hits.size.isqrt() { hits.swap(i, Int(splitmix.mix(u64(i)) % u64(hits.size))) }
+}
+
+// Returns the places whose fingerprints have the hash, in the order that they were posted.
+fn Archive.hits(self, hash: u32, only: Int?) -> List<Place> {
   claim @are_hits(result, hash, only)
 
   var hits = @postings.find(hash)
   if only is some(document) { hits.retain(hit => hit.document == document) }
+  hits
+}
+
+// Returns all of those places in the order of their documents. No answer depends on that order, but
+// a list skips many hits because of it.
+pub fn Archive.hits_by_document(self, hash: u32) -> List<Place> {
+  claim @are_hits(result, hash, none)
+
+  var hits = @hits(hash, none)
   if @is_extended { hits.sort_by_int(hit => hit.document) }
   hits
 }

@@ -56,7 +56,7 @@ fn settle_prints(
     every print in prints { is_settled(archive, sharers, query, print) }
   }
 
-  hits = archive.hits(hash, none)
+  hits = archive.hits_by_document(hash)
   var budget = Budget.of(prints, hits.size) else return false
   groups = prints.group_by(print => print.span_in(query))
   var seekers = groups.map((span, repeats) => Seeker {

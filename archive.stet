@@ -247,9 +247,8 @@ fn Archive.settle_prints(
     every print in prints { @is_settled(holders, query, print.start, print.end, only) }
   }
 
-  var hits = @hits(hash, only)
+  hits = with_sample_first(@hits(hash, only))
   var budget = Budget.of(prints, hits.size) else return false
-  put_sample_first(edit hits)
 
   // A span that comes again is looked up once, or a query that repeats itself would be slow.
   groups = prints.group_by(print => print.span_in(query))
@@ -279,10 +278,18 @@ fn Archive.settle_prints(
 // A hit is only passed over once an earlier one has been seen, so if they came latest first, all
 // would be read. Sorting them takes several times as long as passing over them. But few are earlier
 // than the earliest of a random sample, whatever their order.
-fn put_sample_first(edit hits: [Place]) {
-  claim every place: Place { hits.has(place) == (old hits).has(place) }
+fn with_sample_first(take hits: List<Place>) -> List<Place> {
+  claim every place: Place { result.has(place) == (old hits).has(place) }
 
-  for i in 1..hits.size.isqrt() { hits.swap(i, Int(splitmix.mix(u64(i)) % u64(hits.size))) }
+  size = hits.size.isqrt()
+  if size < 2 { return hits }
+
+  // It starts with the first hit, which is usually the earliest.
+  sample = List.filled_by(
+    size,
+    i => hits[if i == 0 { 0 } else { Int(splitmix.mix(u64(i)) % u64(hits.size)) }],
+  )
+  sample + hits
 }
 
 // Returns the places whose fingerprints have the hash, in the order that they were posted.
@@ -378,7 +385,7 @@ type Seeker {
   // The earliest place so far for each of its windows.
   holders: List<Place?>,
 
-  // A hit that has all of it, and the longest matches.
+  // A hit that has all of it, and the longest matches that have less.
   whole: Place? = none,
   known: List<Match> = [],
 }
@@ -409,8 +416,11 @@ fn Archive.compare_hits(
     found = Match.of(span, source, hit)
     budget.pay_for_match(found, length)
     @offer_match(edit seeker.holders, span, found)
-    matches.remember(edit seeker.known, found)
-    if found.size() == span.tokens.size { seeker.whole = hit }
+    if found.size() == span.tokens.size {
+      seeker.whole = hit
+    } else {
+      matches.remember(edit seeker.known, found)
+    }
   }
 }
 

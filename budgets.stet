@@ -43,15 +43,21 @@ pub fn Budget.of(prints: [Fingerprint], hits: Size) -> Budget? {
 
 // Adds the time to scan around the hits, and pays for each span to go through them.
 pub fn Budget.start_batch(edit self, scheme: Scheme, hits: [Place], spans: Size) {
-  // A scan reads the tokens once where the hits' windows overlap.
-  reach = F64(scheme.window_length) + F64(scheme.width())
-  var tokens = 0.0
-  for i, hit in hits {
-    is_next = i > 0 and hits[i - 1].document == hit.document and hits[i - 1].at <= hit.at
-    tokens += if is_next { min(F64(hit.at - hits[i - 1].at), reach) } else { reach }
+  require hits.size <= batch_size
+
+  // A scan reads the tokens once where the hits' windows overlap. None is longer than a document.
+  reach = min(scheme.window_length, 1 << 32) + min(scheme.width(), 1 << 32)
+  var tokens = reach
+  for i in 1..hits.size {
+    gap = Int(hits[i].at) - hits[i - 1].at
+    tokens += if hits[i].document == hits[i - 1].document and 0 <= gap < reach {
+      gap
+    } else {
+      reach
+    }
   }
 
-  @left += scan_cost * tokens + (sort_cost - hit_cost * F64(spans)) * F64(hits.size)
+  @left += scan_cost * F64(tokens) + (sort_cost - hit_cost * F64(spans)) * F64(hits.size)
 }
 
 pub fn Budget.pay_for_look(edit self) { @left -= look_cost }

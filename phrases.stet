@@ -80,8 +80,11 @@ pub fn Phrases.marks(self, query: [u32]) -> List<Bool> {
     result[at] == any phrase in @added { lends(phrase, query, at, phrase.size) }
   }
 
+  var marks = List.filled(query.size, false)
+  if @children.is_empty() { return marks }
+
   // `start` is the least of the starts of the phrases that end here or later.
-  var marks = List.filled(query.size, false), start = query.size
+  var start = query.size
   for at, size in reverse @longest_at_each(query) {
     start = min(start, at + 1 - size)
     marks[at] = start <= at

@@ -39,9 +39,11 @@ pub fn Postings.add(edit self, hash: u32, place: Place) {
 pub fn Postings.find(self, hash: u32) -> List<Place> {
   claim every place: Place { result.has(place) == @has(hash, place) }
 
-  @buckets[hash % @buckets.size]
-    .filter(posting => posting.hash == hash)
-    .map(posting => posting.place)
+  @buckets[hash % @buckets.size].filter_map(posting => if posting.hash == hash {
+    posting.place
+  } else {
+    none
+  })
 }
 
 fn doubled(buckets: [List<Posting>]) -> List<List<Posting>> {

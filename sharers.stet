@@ -121,7 +121,7 @@ type Seeker {
 fn compare_hits(archive: Archive, edit seeker: Seeker, hits: [Place], edit budget: Budget) {
   length = archive.scheme.window_length
   span = seeker.span
-  for hit in hits {
+  for done, hit in hits {
     // A hit that can have no more than a known match isn't compared.
     source = archive.documents[hit.document].tokens
     budget.pay_for_look()
@@ -138,6 +138,9 @@ fn compare_hits(archive: Archive, edit seeker: Seeker, hits: [Place], edit budge
     }
 
     enter_match(edit seeker.lists, found, length)
+
+    // Most documents have one hit, and then there's no use in keeping its match.
+    if not stands_in(found, hits.get(done + 1) else hit, length) { continue }
     seeker.known.retain(best => stands_in(best, hit, length))
     matches.remember(edit seeker.known, found)
   }

@@ -28,6 +28,7 @@ fn main() {
       stock_phrases(seed, length),
       editions(seed, length),
       declared_padding(seed, length),
+      scattered_holders(seed, length),
     ] {
       // A busy machine can stall a call, so a trial is only too slow if it is three times in a row.
       if not (is_fast(trial) or is_fast(trial) or is_fast(trial)) { slow.push(trial.title) }
@@ -184,6 +185,23 @@ fn declared_padding(seed: Int, length: Int) -> Trial {
     fragment_length: length / 2,
     documents: [drawn(edit rng, 500_000, 50_000)],
     declarations,
+    query,
+  }
+}
+
+// The query repeats a filler, and each of its windows is first in a document of its own. So the
+// earliest holder changes at every token.
+fn scattered_holders(seed: Int, length: Int) -> Trial {
+  var rng = random.new(seed)
+  period = rng.between(2, 8)
+  query = List.filled_by(100_000, at => -1 - at % period)
+  var documents = List.filled_by(period, at => copy query[at..at + length])
+  rng.shuffle(edit documents)
+  Trial {
+    title: "scattered holders {seed}",
+    guaranteed_length: length,
+    fragment_length: length / 2,
+    documents: documents + [drawn(edit rng, 300_000, 50_000), copy query],
     query,
   }
 }

@@ -185,24 +185,30 @@ pub fn Archive.credits(self, query: [u32], holders: [Place?], only: ProofOnly<In
   claim result.size == query.size
   claim @are_credits(result, query, only)
 
-  length = @scheme.window_length
-  var credits = List<u32?>.filled(query.size, none)
-  for start, holder in holders {
-    invariant @are_lenders(credits, query, only)
-    invariant every done in 0..start { @is_credited(credits, holders[done], done, done + length) }
-
-    document = holder?.document else continue
-
-    // If the document holds the window before this one, it's been offered all but the last token.
-    is_offered = start > 0 and holders[start - 1]?.document == document
-    for at in (if is_offered { start + length - 1 } else { start })..start + length {
-      if credits[at] is some(held) and not @is_earlier(document, held) { continue }
-      credits[at] = document
+  // The windows over the token, in order, apart from any that a later one outlasts and is as early
+  // as. So the first of them has the earliest document.
+  var over = Deque<Held>(), credits = List<u32?>.filled(query.size, none)
+  for at in 0..query.size {
+    if over.first() is some(first) and at - first.start >= @scheme.window_length {
+      _ = over.pop_front()
     }
+
+    if at < holders.size and holders[at] is some(place) {
+      while over.last() is some(last) and not @is_earlier(last.document, place.document) {
+        _ = over.pop_back()
+      }
+
+      over.push_back(Held { start: at, document: place.document })
+    }
+
+    credits[at] = over.first()?.document
   }
 
   credits
 }
+
+// A window of the query, and its holder's document.
+data Held { start: Size, document: u32 }
 
 // Returns the holder of each window of the query, which is the earliest place that has it, or none
 // if no place does.

@@ -254,7 +254,7 @@ fn Archive.settle_prints(
   }
 
   hits = with_sample_first(@hits(hash, only))
-  var budget = Budget.of(prints, hits.size) else return false
+  var budget = Budget.of(@scheme, prints, hits.size) else return false
 
   // A span that comes again is looked up once, or a query that repeats itself would be slow.
   groups = prints.group_by(print => print.span_in(query))

@@ -30,10 +30,12 @@ pub const batch_size = 128
 pub type Budget { left: F64 }
 
 // Returns none if it would take longer than a scan just to group the fingerprints by their spans.
-pub fn Budget.of(prints: [Fingerprint], hits: Size) -> Budget? {
+pub fn Budget.of(scheme: Scheme, prints: [Fingerprint], hits: Size) -> Budget? {
   var table = 0.0, grouping = 0.0, end = 0
   for print in prints {
-    table += table_cost * F64(print.end - max(print.start, end))
+    // The table only has the windows, which are far fewer than the tokens if fragments are long.
+    tokens = F64(print.end - max(print.start, end))
+    table += table_cost * min(tokens, 2.0 * F64(scheme.width()))
     grouping += token_cost * F64(print.end - print.start)
     end = print.end
   }

@@ -57,7 +57,7 @@ fn settle_prints(
   }
 
   hits = archive.hits_by_document(hash)
-  var budget = Budget.of(prints, hits.size) else return false
+  var budget = Budget.of(archive.scheme, prints, hits.size) else return false
   groups = prints.group_by(print => print.span_in(query))
   var seekers = groups.map((span, repeats) => Seeker {
     span,

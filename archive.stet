@@ -64,7 +64,10 @@ pub fn Archive.add(edit self, day: Int, take tokens: List<u32>) -> u32 {
   recurring = copies.recurring_hashes(prints)
   if tokens.size <= @scheme.window_length or recurring.is_empty() {
     // No window comes again.
-    proof copies.copies_recur(@scheme, tokens, prints, recurring)
+    prove Forks.empty().are_complete(tokens, @scheme.window_length, tokens.size) by {
+      copies.copies_recur(@scheme, tokens, prints, recurring)
+    }
+
     post_all(edit @postings, proof_only(@scheme), document, proof_only(tokens), prints)
     @forks.push(Forks.empty())
   } else {
@@ -187,23 +190,32 @@ pub fn Archive.credits(self, query: [u32], holders: [Place?], only: ProofOnly<In
 
   // The windows over the token, in order, apart from any that a later one outlasts and is as early
   // as. So the first of them has the earliest document.
+  length = @scheme.window_length
   var over = Deque<Held>(), credits = List<u32?>.filled(query.size, none)
   for at in 0..query.size {
-    if over.first() is some(first) and at - first.start >= @scheme.window_length {
-      _ = over.pop_front()
-    }
+    invariant @is_queue(over, holders, at - length, at, none)
+    invariant credits.size == query.size
+      and every i in 0..at { @is_earliest_over(credits[i], holders, i) }
 
+    if over.first() is some(first) and at - first.start >= length { _ = over.pop_front() }
+
+    prove @is_queue(over, holders, at - length + 1, at, none)
     if at < holders.size and holders[at] is some(place) {
       while over.last() is some(last) and not @is_earlier(last.document, place.document) {
+        decreases over.size
+        invariant @is_queue(over, holders, at - length + 1, at, place.document)
+
         _ = over.pop_back()
       }
 
       over.push_back(Held { start: at, document: place.document })
     }
 
+    prove @is_queue(over, holders, at - length + 1, at + 1, none)
     credits[at] = over.first()?.document
   }
 
+  proof earliest_are_credits(self, credits, holders, query, only)
   credits
 }
 
@@ -220,6 +232,7 @@ pub fn Archive.holders(self, query: [u32], only: Int? = none) -> List<Place?> {
   by_hash = prints.group_by(print => print.hash)
   var crowded = Set<u32>()
   for hash, alike in by_hash {
+    invariant holders.size == @scheme.window_count(query.size)
     invariant every print in prints {
       _rest.has(print.hash)
         or crowded.has(print.hash)
@@ -233,6 +246,7 @@ pub fn Archive.holders(self, query: [u32], only: Int? = none) -> List<Place?> {
 
   // One scan does for all the crowded hashes, since their hits are often in the same text.
   @settle_by_scan(edit holders, query, prints, crowded, only)
+  prove every print in prints { @is_settled(holders, query, print.start, print.end, only) }
   holders
 }
 
@@ -257,25 +271,35 @@ fn Archive.settle_prints(
   var budget = Budget.of(@scheme, prints, hits.size) else return false
 
   // A span that comes again is looked up once, or a query that repeats itself would be slow.
-  groups = prints.group_by(print => print.span_in(query))
+  groups = winnow.group_by_span(prints, query)
   var seekers = groups.map((span, repeats) => Seeker {
     span,
     repeats,
     holders: List.filled(@scheme.window_count(span.tokens.size), none),
   })
 
-  for batch in hits.chunks(batch_size) {
-    budget.start_batch(@scheme, batch, seekers.size)
-    for edit seeker in seekers {
-      if budget.is_spent() { return false }
-      @compare_hits(edit seeker, batch, edit budget, proof_only(only))
+  prove every seeker in seekers { @is_sound(seeker, only) and seeker.span.hash == hash }
+  spec started = seekers
+  if not @compare_all(edit seekers, hits, edit budget, proof_only(only)) { return false }
+
+  for done, seeker in seekers {
+    invariant @only_settled(old holders, holders, query, only)
+    invariant every i in 0..done {
+      every print in seekers[i].repeats {
+        @is_settled(holders, query, print.start, print.end, only)
+      }
     }
+
+    proof hits_are_enough(self, seeker.holders, seeker.span, hits, only)
+    prove every print in seeker.repeats {
+      prints.has(print) and print.span_in(query) == seeker.span
+    }
+
+    @settle(edit holders, query, seeker.repeats, seeker.holders, proof_only(only))
   }
 
-  for seeker in seekers {
-    for print in seeker.repeats {
-      @settle(edit holders, query, print, seeker.holders, proof_only(only))
-    }
+  prove every print in prints {
+    any seeker in started { seeker.repeats.has(print) }
   }
 
   true
@@ -317,22 +341,27 @@ pub fn Archive.hits_by_document(self, hash: u32) -> List<Place> {
   hits
 }
 
-// Fills in the holders that were found for one fingerprint's span.
+// Fills in the holders that were found for one span, at each fingerprint that has it.
 fn Archive.settle(
   self,
   edit holders: [Place?],
   query: [u32],
-  print: Fingerprint,
+  prints: [Fingerprint],
   found: [Place?],
   only: ProofOnly<Int?>,
 ) {
-  proved require print.start <= print.end <= query.size
-    and @are_holders(found, query[print.start..print.end], only)
+  proved require every print in prints {
+    print.start <= print.end <= query.size
+      and @are_holders(found, query[print.start..print.end], only)
+  }
+
   proved require holders.size == @scheme.window_count(query.size)
   claim @only_settled(old holders, holders, query, only)
-  claim @is_settled(holders, query, print.start, print.end, only)
+  claim every print in prints { @is_settled(holders, query, print.start, print.end, only) }
 
-  for at, holder in found { holders[print.start + at] = holder }
+  for print in prints {
+    for at, holder in found { holders[print.start + at] = holder }
+  }
 }
 
 // Fills in the holders of the windows whose fingerprints have any of the hashes, by reading the
@@ -356,17 +385,82 @@ fn Archive.settle_by_scan(
 
   var (table, numbers) = WindowTable.of(@scheme, query, prints, hashes)
   var found = List<Place?>.filled(table.starts.size, none)
-  for region in @regions(hashes, only) { @offer_region(edit found, edit table, region) }
+  around = @regions(hashes, only)
+  for done, region in around {
+    invariant table.scheme == @scheme and table.tokens == query
+    invariant @have_numbered_windows(found, table, only)
+    invariant every i in 0..done { @has_scanned(found, table, around[i]) }
+
+    @offer_region(edit found, edit table, region, proof_only(only))
+  }
+
+  prove every start in 0..numbers.size {
+    if numbers[start] is some(number) {
+      number < found.size
+        and @has_window(found[number], query[start..start + @scheme.window_length])
+        and @is_first_holder(found[number], query[start..start + @scheme.window_length], only)
+    }
+  } by {
+    prove table.is_numbered(numbers, hashes, start)
+    if numbers[start] is some(number) {
+      scan_is_enough(
+        self,
+        found,
+        table,
+        around,
+        hashes,
+        only,
+        number,
+        query[start..start + @scheme.window_length],
+      )
+    }
+  }
+
+  prove every print in prints {
+    every start in print.start..=print.end - @scheme.window_length {
+      if hashes.has(print.hash) { numbers[start] is not none }
+    }
+  } by {
+    prove table.is_numbered(numbers, hashes, start)
+  }
+
   for start, number in numbers {
+    invariant @only_settled(old holders, holders, query, only)
+    invariant every i in 0..start { numbers[i] is none or @is_holder(holders, query, i, only) }
+
     if number is some(known) { holders[start] = found[known] }
   }
 }
 
 // Offers the place of each window in the region, if it's in the table. `holders` goes by the
 // table's numbers.
-fn Archive.offer_region(self, edit holders: [Place?], edit table: WindowTable, region: Region) {
+fn Archive.offer_region(
+  self,
+  edit holders: [Place?],
+  edit table: WindowTable,
+  region: Region,
+  only: ProofOnly<Int?>,
+) {
+  proved require region.is_in(@documents) and is_searched(region.document, only)
+  proved require table.scheme == @scheme and @have_numbered_windows(holders, table, only)
+  claim @have_numbered_windows(holders, table, only) and @are_no_later(holders, old holders)
+  claim @has_scanned(holders, table, region)
+
   source = @documents[region.document].tokens
-  for at, number in table.numbers_in(source[region.start..region.end]) {
+  numbers = table.numbers_in(source[region.start..region.end])
+  prove every at in 0..numbers.size {
+    table.is_number_of(
+      numbers[at],
+      source[region.start + at..region.start + at + @scheme.window_length],
+    )
+  }
+
+  for at, number in numbers {
+    invariant @have_numbered_windows(holders, table, only) and @are_no_later(holders, old holders)
+    invariant every i in 0..at {
+      if numbers[i] is some(done) { @beats(holders[done], region.document, region.start + i) }
+    }
+
     known = number else continue
     @offer(edit holders[known], Place { document: region.document, at: u32(region.start + at) })
   }
@@ -375,10 +469,23 @@ fn Archive.offer_region(self, edit holders: [Place?], edit table: WindowTable, r
 // Returns regions that have each document's first copy of each window whose fingerprint has one of
 // the hashes.
 pub fn Archive.regions(self, hashes: Set<u32>, only: Int?) -> List<Region> {
+  claim @are_regions(result, hashes, only)
+
   var hits = List<Place>()
-  for hash in hashes { hits.append(@hits(hash, only)) }
+  for hash in hashes {
+    invariant every hit in hits {
+      is_place(@documents, hit) and is_searched(hit.document, only)
+    }
+
+    invariant every done in hashes { _rest.has(done) or @has_hits(hits, done, only) }
+
+    hits.append(@hits(hash, only))
+  }
+
   hits.sort_by(hit => (hit.document, hit.at))
-  regions.around(hits, @documents, @scheme)
+  found = regions.around(hits, @documents, @scheme)
+  proof regions_are_enough(self, found, hits, hashes, only)
+  found
 }
 
 // What the hits so far have shown about one span.
@@ -396,6 +503,50 @@ type Seeker {
   known: List<Match> = [],
 }
 
+// Compares each span with each hit. Returns false, with some left to do, if the budget runs out.
+fn Archive.compare_all(
+  self,
+  edit seekers: [Seeker],
+  hits: [Place],
+  edit budget: Budget,
+  only: ProofOnly<Int?>,
+) -> Bool {
+  proved require every hit in hits {
+    is_place(@documents, hit) and is_searched(hit.document, only)
+  }
+
+  proved require every seeker in seekers { @is_sound(seeker, only) }
+  claim if result {
+    every i in 0..seekers.size { @has_compared(seekers[i], (old seekers)[i], hits, only) }
+  }
+
+  var done: Size = 0
+  while done < hits.size {
+    invariant done <= hits.size and every i in 0..seekers.size {
+      @has_compared(seekers[i], (old seekers)[i], hits[..done], only)
+    }
+
+    batch = hits[done..].first_items(batch_size)
+    budget.start_batch(@scheme, batch, seekers.size)
+    for at in 0..seekers.size {
+      invariant every i in 0..at {
+        @has_compared(seekers[i], (old seekers)[i], hits[..done + batch.size], only)
+      }
+
+      invariant every i in at..seekers.size {
+        @has_compared(seekers[i], (old seekers)[i], hits[..done], only)
+      }
+
+      if budget.is_spent() { return false }
+      @compare_hits(edit seekers[at], batch, edit budget, only)
+    }
+
+    done += batch.size
+  }
+
+  true
+}
+
 // Offers each hit's place to the span's windows that it has.
 fn Archive.compare_hits(
   self,
@@ -404,9 +555,21 @@ fn Archive.compare_hits(
   edit budget: Budget,
   only: ProofOnly<Int?>,
 ) {
+  proved require every hit in hits {
+    is_place(@documents, hit) and is_searched(hit.document, only)
+  }
+
+  proved require @is_sound(seeker, only)
+  claim @has_compared(seeker, old seeker, hits, only)
+  claim @are_no_later(seeker.holders, old seeker.holders)
+
   length = @scheme.window_length
   span = seeker.span
-  for hit in hits {
+  for done, hit in hits {
+    // A hit that's skipped still counts, since an earlier one has all that it could.
+    invariant every i in 0..done { @has_counted(seeker.holders, span, hits[i]) }
+    invariant @is_sound(seeker, only) and @are_no_later(seeker.holders, old seeker.holders)
+
     // Once a hit has the whole span, no later one can hold any of it, so those aren't even read.
     if seeker.whole is some(best) and @precedes(best, hit) { continue }
 
@@ -489,6 +652,36 @@ pub spec fn Archive.are_hits(self, hits: [Place], hash: u32, only: Int?) -> Bool
   every place: Place {
     hits.has(place) == (@postings.has(hash, place) and is_searched(place.document, only))
   }
+}
+
+// Whether a region has the window in the document, at `latest` or before it.
+pub spec fn Archive.is_in_region(
+  self,
+  around: [Region],
+  document: Int,
+  window: [u32],
+  latest: Int,
+) -> Bool {
+  0 <= document < @documents.size and any region in around {
+    region.document == document and any from in region.start..=region.end - window.size {
+      from <= latest and occurs_at(@documents[document].tokens, from, window)
+    }
+  }
+}
+
+pub spec fn Archive.are_regions(self, around: [Region], hashes: Set<u32>, only: Int?) -> Bool {
+  length = @scheme.window_length
+  (every region in around {
+    region.is_in(@documents) and is_searched(region.document, only)
+  })
+    and every number, document in @documents {
+      every from in 0..=document.tokens.size - length {
+        if is_searched(number, only)
+            and hashes.has(@scheme.chosen_hash(document.tokens[from..from + length])) {
+          @is_in_region(around, number, document.tokens[from..from + length], from)
+        }
+      }
+    }
 }
 
 // Whether document a is b, or has an earlier day, or has the same day and was added first.

@@ -32,6 +32,17 @@ pub fn first_copies(
   // A window has no copy unless its fingerprint's hash comes again, so in ordinary text few need to
   // be in the table.
   (table, numbers) = WindowTable.of(scheme, tokens, prints, recurring)
+  prove every start in 0..numbers.size {
+    is_first_of(
+      tokens,
+      if numbers[start] is some(number) { table.starts[number] } else { start },
+      start,
+      scheme.window_length,
+    )
+  } by {
+    number_has_first_copy(table, numbers, prints, recurring, start)
+  }
+
   List.filled_by(numbers.size, start => {
     u32(if numbers[start] is some(number) { table.starts[number] } else { start })
   })

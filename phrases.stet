@@ -5,7 +5,7 @@
 
 part proofs/phrases
 
-import ./runs { lends, shares }
+import ./runs { lends, occurs_at, shares }
 
 // From a node and a token to the next node.
 type Edges = Map<(Size, u32), Size>
@@ -20,6 +20,8 @@ pub type Phrases {
   pub readonly added: ProofOnly<List<List<u32>>>,
 }
   claim is_trie(@children, @paths) and @paths.size == @ends_phrase.size
+
+  claim every node, path in @paths { path.size <= node }
 
   // The marked nodes are those of the phrases, and no others.
   claim every node in 0..@paths.size {
@@ -45,6 +47,7 @@ pub fn Phrases.add(edit self, phrase: [u32]) {
     invariant node < @paths.size and @paths[node] == phrase[..at]
     invariant node_of(@children, phrase[..at]) == node
     invariant has_edges_of(@children, old @children)
+    invariant every i, path in @paths { path.size <= i }
     invariant old @paths.size <= @paths.size and every i in 0..@paths.size {
       if i < old @paths.size {
         @paths[i] == (old @paths)[i] and @ends_phrase[i] == (old @ends_phrase)[i]
@@ -85,9 +88,21 @@ pub fn Phrases.marks(self, query: [u32]) -> List<Bool> {
 
   // `start` is the least of the starts of the phrases that end here or later.
   var start = query.size
-  for at, size in reverse @longest_at_each(query) {
+  sizes = @longest_at_each(query)
+  for at, size in reverse sizes {
+    invariant marks.size == query.size
+      and (every end in at..query.size { start <= end + 1 - sizes[end] })
+    invariant start == query.size or any end in at..query.size { start == end + 1 - sizes[end] }
+    invariant every i in at..query.size { marks[i] == is_in_longest(sizes, i) }
+
     start = min(start, at + 1 - size)
     marks[at] = start <= at
+  }
+
+  prove every at in 0..query.size {
+    is_in_longest(sizes, at) == any phrase in @added { lends(phrase, query, at, phrase.size) }
+  } by {
+    longest_are_enough(@added, query, sizes, at)
   }
 
   marks
@@ -107,7 +122,15 @@ fn Phrases.longest_at_each(self, query: [u32]) -> List<Size> {
   var links: Links = Map(), node: Size = 0, sizes = List<Size>.filled(query.size, 0)
   links[0] = Link { size: 0, shorter: 0, phrase: 0 }
   for at, token in query {
+    invariant @are_links(links) and links.has(node) and @paths[node] == tail(@children, query[..at])
+    invariant sizes.size == query.size and every i in 0..query.size {
+      sizes[i] == if i < at { longest_phrase(@added, query[..i + 1]) } else { 0 }
+    }
+
+    proof tail_goes_on(@children, query[..at], token)
+    prove query[..at] + [token] == query[..at + 1]
     node = @step(edit links, node, token)
+    proof phrase_is_in_tail(self, query[..at + 1])
     if node != 0 { sizes[at] = links[node].phrase }
   }
 
@@ -116,16 +139,27 @@ fn Phrases.longest_at_each(self, query: [u32]) -> List<Size> {
 
 // Returns the node that has the most of the last tokens, when the token follows those of `from`.
 fn Phrases.step(self, edit links: Links, from: Size, token: u32) -> Size {
+  proved require @are_links(links) and links.has(from)
+  claim @are_links(links) and links.has(result)
+  claim @paths[result] == tail(@children, @paths[from] + [token])
+
   // Each shorter node that goes on with the token gives the link of the one before it. So this goes
   // on until it finds one that has its link already, and keeps the others with their sizes.
   var unlinked = List<(Size, Size)>(), node = from, next: Size = 0
+  spec whole = @paths[from] + [token]
   loop {
+    decreases links[node].size
+    invariant links.has(node) and next == 0 and @are_unlinked(unlinked, whole)
+    invariant tail(@children, @paths[node] + [token]) == @tail_after(unlinked, unlinked.size, whole)
+
+    proof tail_of_step(self, links, node, token)
     if @children.get((node, token)) is some(child) {
       if links.has(child) {
         next = child
         break
       }
 
+      prove links[node].size + 1 == @paths[child].size <= child
       unlinked.push((child, links[node].size + 1))
     }
 
@@ -133,7 +167,11 @@ fn Phrases.step(self, edit links: Links, from: Size, token: u32) -> Size {
     node = links[node].shorter
   }
 
-  for (child, size) in reverse unlinked {
+  for at, (child, size) in reverse unlinked {
+    invariant @are_links(links) and links.has(next)
+    invariant @paths[next] == @tail_after(unlinked, at, whole)
+
+    proof phrase_of_node(self, child, next)
     phrase = if @ends_phrase[child] { size } else { links[next].phrase }
     links[child] = Link { size, shorter: next, phrase }
     next = child

@@ -58,24 +58,35 @@ fn settle_prints(
 
   hits = archive.hits_by_document(hash)
   var budget = Budget.of(archive.scheme, prints, hits.size) else return false
-  groups = prints.group_by(print => print.span_in(query))
+  groups = winnow.group_by_span(prints, query)
   var seekers = groups.map((span, repeats) => Seeker {
     span,
     repeats,
     lists: List.filled(archive.scheme.window_count(span.tokens.size), []),
   })
 
-  for batch in hits.chunks(batch_size) {
-    budget.start_batch(archive.scheme, batch, seekers.size)
-    for edit seeker in seekers {
-      if budget.is_spent() { return false }
-      compare_hits(archive, edit seeker, batch, edit budget)
+  prove every seeker in seekers { is_sound(archive, seeker) and seeker.span.hash == hash }
+  spec started = seekers
+  if not compare_all(archive, edit seekers, hits, edit budget) { return false }
+
+  for done, seeker in seekers {
+    invariant only_settled(archive, old sharers, sharers, query)
+    invariant every i in 0..done {
+      every print in seekers[i].repeats { is_settled(archive, sharers, query, print) }
     }
+
+    proof hits_are_enough(archive, seeker.lists, seeker.span, hits)
+    prove every print in seeker.repeats {
+      prints.has(print) and print.span_in(query) == seeker.span
+    }
+
+    found = seeker.lists.map(documents => Frozen.of(documents))
+    prove are_sharers(archive, found, seeker.span.tokens)
+    settle(archive, edit sharers, query, seeker.repeats, found)
   }
 
-  for seeker in seekers {
-    found = seeker.lists.map(documents => Frozen.of(documents))
-    settle(archive, edit sharers, query, seeker.repeats, found)
+  prove every print in prints {
+    any seeker in started { seeker.repeats.has(print) }
   }
 
   true
@@ -117,11 +128,62 @@ type Seeker {
   known: List<Match> = [],
 }
 
+// Compares each span with each hit. Returns false, with some left to do, if the budget runs out.
+fn compare_all(
+  archive: Archive,
+  edit seekers: [Seeker],
+  hits: [Place],
+  edit budget: Budget,
+) -> Bool {
+  proved require every hit in hits { is_place(archive.documents, hit) }
+  proved require every seeker in seekers { is_sound(archive, seeker) }
+  claim if result {
+    every i in 0..seekers.size { has_compared(archive, seekers[i], (old seekers)[i], hits) }
+  }
+
+  var done: Size = 0
+  while done < hits.size {
+    invariant done <= hits.size and every i in 0..seekers.size {
+      has_compared(archive, seekers[i], (old seekers)[i], hits[..done])
+    }
+
+    batch = hits[done..].first_items(batch_size)
+    budget.start_batch(archive.scheme, batch, seekers.size)
+    for at in 0..seekers.size {
+      invariant every i in 0..at {
+        has_compared(archive, seekers[i], (old seekers)[i], hits[..done + batch.size])
+      }
+
+      invariant every i in at..seekers.size {
+        has_compared(archive, seekers[i], (old seekers)[i], hits[..done])
+      }
+
+      if budget.is_spent() { return false }
+      compare_hits(archive, edit seekers[at], batch, edit budget)
+    }
+
+    done += batch.size
+  }
+
+  true
+}
+
 // Enters each hit's document under the span's windows that it has.
 fn compare_hits(archive: Archive, edit seeker: Seeker, hits: [Place], edit budget: Budget) {
+  proved require every hit in hits { is_place(archive.documents, hit) }
+  proved require is_sound(archive, seeker)
+  claim has_compared(archive, seeker, old seeker, hits)
+  claim have_grown(seeker.lists, old seeker.lists)
+
   length = archive.scheme.window_length
   span = seeker.span
   for done, hit in hits {
+    // No document is entered under a window that it lacks.
+    invariant is_sound(archive, seeker) and have_grown(seeker.lists, old seeker.lists)
+
+    // A hit that's skipped still counts, since its document was entered for all that it could have.
+    invariant every i in 0..done { has_counted(archive, seeker.lists, span, hits[i]) }
+
     // A hit that can have no more than a known match isn't compared.
     source = archive.documents[hit.document].tokens
     budget.pay_for_look()
@@ -186,12 +248,42 @@ fn settle_by_scan(
 
   var (table, numbers) = WindowTable.of(archive.scheme, query, prints, hashes)
   var lists = List.filled(table.starts.size, List<u32>())
-  for region in archive.regions(hashes, none) {
+  around = archive.regions(hashes, none)
+  for done, region in around {
+    invariant table.scheme == archive.scheme and table.tokens == query
+    invariant are_true_by_number(archive, lists, table)
+    invariant every i in 0..done { has_scanned(archive, lists, table, around[i]) }
+
     enter_region(archive, edit lists, edit table, region)
+  }
+
+  spec length = archive.scheme.window_length
+  prove every start in 0..numbers.size {
+    if numbers[start] is some(number) {
+      number < lists.size and have_window(archive, lists[number], query[start..start + length])
+    }
+  } by {
+    prove table.is_numbered(numbers, hashes, start)
+    if numbers[start] is some(number) {
+      scan_is_enough(archive, lists, table, around, hashes, number, query[start..start + length])
+    }
+  }
+
+  prove every print in prints {
+    every start in print.start..=print.end - length {
+      if hashes.has(print.hash) { numbers[start] is not none }
+    }
+  } by {
+    prove table.is_numbered(numbers, hashes, start)
   }
 
   found = lists.map(documents => Frozen.of(documents))
   for start, number in numbers {
+    invariant only_settled(archive, old sharers, sharers, query)
+    invariant every i in 0..start {
+      numbers[i] is none or are_sharers_at(archive, sharers, query, i)
+    }
+
     if number is some(known) { sharers[start] = found[known] }
   }
 }
@@ -204,8 +296,29 @@ fn enter_region(
   edit table: WindowTable,
   region: Region,
 ) {
+  proved require region.is_in(archive.documents) and table.scheme == archive.scheme
+  proved require are_true_by_number(archive, lists, table)
+  claim are_true_by_number(archive, lists, table) and have_grown(lists, old lists)
+  claim has_scanned(archive, lists, table, region)
+
   source = archive.documents[region.document].tokens
-  for number in table.numbers_in(source[region.start..region.end]) {
+  numbers = table.numbers_in(source[region.start..region.end])
+  spec length = archive.scheme.window_length
+  prove every at in 0..numbers.size {
+    table.is_number_of(numbers[at], source[region.start + at..region.start + at + length])
+  }
+
+  for at, number in numbers {
+    invariant are_true_by_number(archive, lists, table) and have_grown(lists, old lists)
+    invariant every i in 0..at {
+      if numbers[i] is some(done) { lists[done].has(region.document) }
+    }
+
+    prove occurs_at(
+      source,
+      region.start + at,
+      source[region.start + at..region.start + at + length],
+    )
     if number is some(known) { enter(edit lists[known], region.document) }
   }
 }

@@ -64,7 +64,8 @@ pub fn WindowTable.of(
 ) -> (WindowTable, List<Size?>) {
   proved require scheme.window_length <= tokens.size and scheme.are_prints_of(prints, tokens)
   claim result.0.scheme == scheme and result.0.tokens == tokens
-  claim result.0.has_wanted(result.1, wanted)
+  claim result.1.size == tokens.size - scheme.window_length + 1
+  claim every start in 0..result.1.size { result.0.is_numbered(result.1, wanted, start) }
 
   length = scheme.window_length
   hashes = scheme.window_hashes(tokens)
@@ -73,6 +74,12 @@ pub fn WindowTable.of(
   var numbers = List<Size?>(), previous: Size? = none
   numbers.reserve_exact(hashes.size)
   for start, is_wanted in marks {
+    invariant table.scheme == scheme and table.tokens == tokens and numbers.size == start
+    invariant every i in 0..start { table.is_numbered(numbers, wanted, i) }
+    invariant every first in table.starts { first < start }
+    invariant previous == if start == 0 { none } else { numbers[start - 1] }
+
+    spec before = table
     previous = if is_wanted {
       table.find(tokens[start..start + length], hashes[start], previous)
         else table.add(start, hashes[start], previous)
@@ -80,7 +87,16 @@ pub fn WindowTable.of(
       none
     }
 
+    prove every i in 0..start { table.is_numbered(numbers, wanted, i) } by {
+      prove before.is_numbered(numbers, wanted, i)
+    }
+
+    prove if previous is some(number) {
+      table.stands_for(number, tokens[start..start + length]) and table.starts[number] <= start
+    }
+
     numbers.push(previous)
+    prove table.is_numbered(numbers, wanted, start)
   }
 
   (table, numbers)
@@ -117,7 +133,13 @@ fn wanted_windows(
 
   length = scheme.window_length
   var marks = List.filled(tokens.size - length + 1, false)
-  for print in prints {
+  for done, print in prints {
+    invariant every i in 0..done {
+      if wanted.has(prints[i].hash) {
+        every start in prints[i].start..prints[i].end - length + 1 { marks[start] }
+      }
+    }
+
     if not wanted.has(print.hash) { continue }
     for start in print.start..print.end - length + 1 { marks[start] = true }
   }
@@ -174,6 +196,13 @@ fn WindowTable.find_in_bucket(self, window: [u32], hash: u32) -> Size? {
   var candidate = @buckets[hash % @buckets.size]
   while candidate is some(number) {
     decreases (candidate else -1) + 1
+    invariant if candidate is some(at) {
+      at < @links.size and @links[at].hash % @buckets.size == hash % @buckets.size
+    }
+
+    invariant every later in (candidate else -1) + 1..@starts.size {
+      not @stands_for(later, window)
+    }
 
     link = @links[number]
     if link.hash == hash and @tokens[@starts[number]..].starts_with(window) { return number }
@@ -230,13 +259,13 @@ spec fn WindowTable.leads_to(self, previous: Size?, window: [u32]) -> Bool {
     and @tokens[@starts[before] + 1..@starts[before] + window.size] == window[..window.size - 1]
 }
 
-// Whether just the wanted windows have numbers, and none comes before its number's start.
-pub spec fn WindowTable.has_wanted(self, numbers: [Size?], wanted: Set<u32>) -> Bool {
-  length = @scheme.window_length
-  numbers.size == @tokens.size - length + 1 and every start in 0..numbers.size {
-    (numbers[start] is not none) == wanted.has(@scheme.chosen_hash(@tokens[start..start + length]))
-      and if numbers[start] is some(number) {
-        @stands_for(number, @tokens[start..start + length]) and @starts[number] <= start
-      }
-  }
+// Whether a window has its number just if it's wanted, and isn't before that number's start.
+pub spec fn WindowTable.is_numbered(self, numbers: [Size?], wanted: Set<u32>, start: Int) -> Bool {
+  end = start + @scheme.window_length
+  0 <= start < numbers.size
+    and end <= @tokens.size
+    and (numbers[start] is not none) == wanted.has(@scheme.chosen_hash(@tokens[start..end]))
+    and if numbers[start] is some(number) {
+      @stands_for(number, @tokens[start..end]) and @starts[number] <= start
+    }
 }

@@ -28,6 +28,19 @@ pub fn Fingerprint.span_in(self, tokens: [u32]) -> Span {
   Span { hash: @hash, at: @at - @start, tokens: tokens[@start..@end] }
 }
 
+pub fn group_by_span(prints: [Fingerprint], tokens: [u32]) -> Map<Span, List<Fingerprint>> {
+  proved require every print in prints { print.start <= print.at < print.end <= tokens.size }
+  claim every print in prints {
+    result.get(print.span_in(tokens)) is some(group) and group.has(print)
+  }
+
+  claim every span, group in result {
+    group.size > 0 and every print in group { prints.has(print) and print.span_in(tokens) == span }
+  }
+
+  prints.group_by(print => print.span_in(tokens))
+}
+
 // How many fragments a window has, which is also how many windows a fragment can be in.
 pub fn Scheme.width(self) -> Int { @window_length - @fragment_length + 1 }
 

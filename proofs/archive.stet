@@ -227,6 +227,32 @@ spec fn Archive.has_counted(self, holders: [Place?], span: Span, hit: Place) -> 
   }
 }
 
+// Whether the seeker's holders have their windows, and its matches have been offered to those.
+spec fn Archive.is_sound(self, seeker: Seeker, only: Int?) -> Bool {
+  span = seeker.span
+  @scheme.is_chosen(span.hash, span.at, span.tokens)
+    and @have_windows(seeker.holders, span.tokens)
+    and (every holder in seeker.holders { is_within(holder, only) })
+    and (every best in seeker.known { @has_offered_match(seeker.holders, span, best) })
+    and if seeker.whole is some(best) {
+      best.document < @documents.size
+        and @all_beat(seeker.holders, best.document, best.at - span.at)
+    }
+}
+
+spec fn Archive.has_compared(
+  self,
+  seeker: Seeker,
+  before: Seeker,
+  hits: [Place],
+  only: Int?,
+) -> Bool {
+  seeker.span == before.span
+    and seeker.repeats == before.repeats
+    and @is_sound(seeker, only)
+    and every hit in hits { @has_counted(seeker.holders, seeker.span, hit) }
+}
+
 // The guarantee of winnowing: a shared window has the same fingerprint on both sides.
 proof fn window_is_hit(
   archive: Archive,
@@ -288,6 +314,100 @@ proof fn hits_are_enough(
   }
 }
 
+// What a scan does to the holders of a table's windows.
+
+spec fn Archive.has_hits(self, hits: [Place], hash: u32, only: Int?) -> Bool {
+  every place: Place {
+    if @postings.has(hash, place) and is_searched(place.document, only) { hits.has(place) }
+  }
+}
+
+// Each window, or an earlier copy of it, was posted under its hash, so there's a region around it.
+proof fn regions_are_enough(
+  archive: Archive,
+  around: [Region],
+  hits: [Place],
+  hashes: Set<u32>,
+  only: Int?,
+) {
+  require every hash in hashes { archive.has_hits(hits, hash, only) }
+  require every hit in hits {
+    regions.are_around(around, hit, archive.documents, archive.scheme)
+  }
+
+  require every region in around {
+    region.is_in(archive.documents) and is_searched(region.document, only)
+  }
+
+  claim archive.are_regions(around, hashes, only)
+
+  length = archive.scheme.window_length
+  prove every number, document in archive.documents {
+    every from in 0..=document.tokens.size - length {
+      if is_searched(number, only)
+          and hashes.has(archive.scheme.chosen_hash(document.tokens[from..from + length])) {
+        archive.is_in_region(around, number, document.tokens[from..from + length], from)
+      }
+    }
+  } by {
+    window = document.tokens[from..from + length]
+    prove is_findable(archive.scheme, archive.postings, number, document.tokens, window, from)
+  }
+}
+
+// Whether there's a holder for each number, and each that's a place has that number's window.
+spec fn Archive.have_numbered_windows(
+  self,
+  holders: [Place?],
+  table: WindowTable,
+  only: Int?,
+) -> Bool {
+  holders.size == table.starts.size and every number, start in table.starts {
+    start + @scheme.window_length <= table.tokens.size
+      and @has_window(holders[number], table.tokens[start..start + @scheme.window_length])
+      and is_within(holders[number], only)
+  }
+}
+
+// Whether each window of the region that's in the table is held by that place or an earlier one.
+spec fn Archive.has_scanned(self, holders: [Place?], table: WindowTable, region: Region) -> Bool {
+  length = @scheme.window_length
+  region.is_in(@documents) and every from in region.start..=region.end - length {
+    every number in 0..holders.size {
+      if table.stands_for(number, @documents[region.document].tokens[from..from + length]) {
+        @beats(holders[number], region.document, from)
+      }
+    }
+  }
+}
+
+proof fn scan_is_enough(
+  archive: Archive,
+  holders: [Place?],
+  table: WindowTable,
+  around: [Region],
+  hashes: Set<u32>,
+  only: Int?,
+  known: Int,
+  window: [u32],
+) {
+  require table.scheme == archive.scheme, table.stands_for(known, window)
+  require hashes.has(archive.scheme.chosen_hash(window)), archive.are_regions(around, hashes, only)
+  require archive.have_numbered_windows(holders, table, only)
+  require every region in around { archive.has_scanned(holders, table, region) }
+  claim archive.has_window(holders[known], window)
+  claim archive.is_first_holder(holders[known], window, only)
+
+  prove every number, document in archive.documents {
+    every from in 0..document.tokens.size {
+      if is_searched(number, only) and occurs_at(document.tokens, from, window) {
+        archive.is_in_region(around, number, window, from)
+          and archive.beats(holders[known], number, from)
+      }
+    }
+  }
+}
+
 // Each document that has a window has a hit that lines up with it.
 pub proof fn document_is_hit(archive: Archive, hits: [Place], number: Int, window: [u32]) {
   require window.size == archive.scheme.window_length, 0 <= number < archive.documents.size
@@ -337,10 +457,61 @@ spec fn Archive.only_settled(
 
 // How the windows' holders give the tokens their credits.
 
-// Whether the tokens start..end go to the holder's document or to an earlier one.
-spec fn Archive.is_credited(self, credits: [u32?], holder: Place?, start: Int, end: Int) -> Bool {
-  place = holder else return true
-  0 <= start and end <= credits.size and every at in start..end {
-    credits[at] is some(number) and is_no_later(@documents, number, place.document)
+// Whether the queue has windows from first..end, in order, and each has the earliest holder of all
+// that come after the one before it. Any after the last are no earlier than the one that's joining.
+spec fn Archive.is_queue(
+  self,
+  over: Deque<Held>,
+  holders: [Place?],
+  first: Int,
+  end: Int,
+  joining: u32?,
+) -> Bool {
+  (every j in 0..over.size {
+    first <= over[j].start < min(end, holders.size)
+      and holders[over[j].start]?.document == over[j].document
+      and (every i in 0..j { over[i].start < over[j].start })
+      and @is_earliest(
+        over[j].document,
+        holders,
+        if j == 0 { first } else { over[j - 1].start + 1 },
+        end,
+      )
+  })
+    and @is_earliest(
+      joining,
+      holders,
+      if over.size == 0 { first } else { over[over.size - 1].start + 1 },
+      end,
+    )
+}
+
+// Whether no window in first..end has a holder that's earlier than the document, or any holder if
+// there's no document.
+spec fn Archive.is_earliest(self, document: u32?, holders: [Place?], first: Int, end: Int) -> Bool {
+  every start in max(first, 0)..min(end, holders.size) {
+    if holders[start] is some(place) {
+      document is some(number) and is_no_later(@documents, number, place.document)
+    }
   }
+}
+
+// Whether the credit goes to the earliest holder of a window over the token, if there's any.
+spec fn Archive.is_earliest_over(self, credit: u32?, holders: [Place?], at: Int) -> Bool {
+  first = max(at - @scheme.window_length + 1, 0)
+  end = min(at + 1, holders.size)
+  (credit is none or any start in first..end { holders[start]?.document == credit })
+    and @is_earliest(credit, holders, first, end)
+}
+
+proof fn earliest_are_credits(
+  archive: Archive,
+  credits: [u32?],
+  holders: [Place?],
+  query: [u32],
+  only: Int?,
+) {
+  require archive.are_holders(holders, query, only), credits.size == query.size
+  require every at in 0..query.size { archive.is_earliest_over(credits[at], holders, at) }
+  claim archive.are_credits(credits, query, only)
 }

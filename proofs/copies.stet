@@ -30,3 +30,40 @@ pub proof fn copies_recur(
     }
   }
 }
+
+// Copies of a window have one number, which starts at the first of them.
+proof fn number_has_first_copy(
+  table: WindowTable,
+  numbers: [Size?],
+  prints: [Fingerprint],
+  recurring: Set<u32>,
+  start: Int,
+) {
+  spec tokens = table.tokens
+  spec length = table.scheme.window_length
+
+  require table.scheme.are_prints_of(prints, tokens), has_recurring(recurring, prints)
+  require numbers.size == tokens.size - length + 1, 0 <= start < numbers.size
+  require every i in 0..numbers.size { table.is_numbered(numbers, recurring, i) }
+
+  claim if numbers[start] is some(number) {
+    number < table.starts.size and is_first_of(tokens, table.starts[number], start, length)
+  } else {
+    is_first_of(tokens, start, start, length)
+  }
+
+  copies_recur(table.scheme, tokens, prints, recurring)
+  prove table.is_numbered(numbers, recurring, start)
+  prove every from in 0..start {
+    if are_equal(tokens, from, start, length) {
+      numbers[start] is some(number) and table.starts[number] <= from
+    }
+  } by {
+    prove table.is_numbered(numbers, recurring, from)
+    prove if are_equal(tokens, from, start, length) {
+      is_in_recurring(table.scheme, prints, recurring, start)
+        and recurring.has(table.scheme.chosen_hash(tokens[start..start + length]))
+        and numbers[from] == numbers[start]
+    }
+  }
+}

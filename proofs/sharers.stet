@@ -11,6 +11,15 @@ spec fn all_have(archive: Archive, documents: [u32], window: [u32]) -> Bool {
   }
 }
 
+// Whether no list has lost a document.
+spec fn have_grown(lists: [List<u32>], before: [List<u32>]) -> Bool {
+  lists.size == before.size and every i in 0..lists.size {
+    every number: u32 {
+      if before[i].has(number) { lists[i].has(number) }
+    }
+  }
+}
+
 // What the hits of one span do to its lists.
 
 spec fn are_true(archive: Archive, lists: [List<u32>], tokens: [u32]) -> Bool {
@@ -41,6 +50,23 @@ spec fn has_counted(archive: Archive, lists: [List<u32>], span: Span, hit: Place
   }
 }
 
+// Whether the seeker's lists are true, and its matches have been entered in those.
+spec fn is_sound(archive: Archive, seeker: Seeker) -> Bool {
+  span = seeker.span
+  archive.scheme.is_chosen(span.hash, span.at, span.tokens)
+    and are_true(archive, seeker.lists, span.tokens)
+    and every best in seeker.known {
+      best.is_in(span) and has_entered(seeker.lists, best, archive.scheme.window_length)
+    }
+}
+
+spec fn has_compared(archive: Archive, seeker: Seeker, before: Seeker, hits: [Place]) -> Bool {
+  seeker.span == before.span
+    and seeker.repeats == before.repeats
+    and is_sound(archive, seeker)
+    and every hit in hits { has_counted(archive, seeker.lists, seeker.span, hit) }
+}
+
 proof fn hits_are_enough(archive: Archive, lists: [List<u32>], span: Span, hits: [Place]) {
   spec length = archive.scheme.window_length
 
@@ -62,6 +88,57 @@ proof fn hits_are_enough(archive: Archive, lists: [List<u32>], span: Span, hits:
     }
   } by {
     document_is_hit(archive, hits, number, span.tokens[start..start + length])
+  }
+}
+
+// What a scan does to the lists of a table's windows.
+
+spec fn are_true_by_number(archive: Archive, lists: [List<u32>], table: WindowTable) -> Bool {
+  length = archive.scheme.window_length
+  lists.size == table.starts.size and every number, start in table.starts {
+    start + length <= table.tokens.size
+      and all_have(archive, lists[number], table.tokens[start..start + length])
+  }
+}
+
+// Whether the region's document is entered under each window there that's in the table.
+spec fn has_scanned(
+  archive: Archive,
+  lists: [List<u32>],
+  table: WindowTable,
+  region: Region,
+) -> Bool {
+  length = archive.scheme.window_length
+  region.is_in(archive.documents) and every from in region.start..=region.end - length {
+    every number in 0..lists.size {
+      if table.stands_for(number, archive.documents[region.document].tokens[from..from + length]) {
+        lists[number].has(region.document)
+      }
+    }
+  }
+}
+
+proof fn scan_is_enough(
+  archive: Archive,
+  lists: [List<u32>],
+  table: WindowTable,
+  around: [Region],
+  hashes: Set<u32>,
+  known: Int,
+  window: [u32],
+) {
+  require table.scheme == archive.scheme, table.stands_for(known, window)
+  require hashes.has(archive.scheme.chosen_hash(window)), archive.are_regions(around, hashes, none)
+  require are_true_by_number(archive, lists, table)
+  require every region in around { has_scanned(archive, lists, table, region) }
+  claim have_window(archive, lists[known], window)
+
+  prove every number, document in archive.documents {
+    every from in 0..document.tokens.size {
+      if occurs_at(document.tokens, from, window) {
+        archive.is_in_region(around, number, window, from) and lists[known].has(u32(number))
+      }
+    }
   }
 }
 

@@ -232,7 +232,6 @@ pub fn Archive.holders(self, query: [u32], only: Int? = none) -> List<Place?> {
   by_hash = prints.group_by(print => print.hash)
   var crowded = Set<u32>()
   for hash, alike in by_hash {
-    invariant holders.size == @scheme.window_count(query.size)
     invariant every print in prints {
       _rest.has(print.hash)
         or crowded.has(print.hash)
@@ -246,7 +245,6 @@ pub fn Archive.holders(self, query: [u32], only: Int? = none) -> List<Place?> {
 
   // One scan does for all the crowded hashes, since their hits are often in the same text.
   @settle_by_scan(edit holders, query, prints, crowded, only)
-  prove every print in prints { @is_settled(holders, query, print.start, print.end, only) }
   holders
 }
 
@@ -387,8 +385,6 @@ fn Archive.settle_by_scan(
   var found = List<Place?>.filled(table.starts.size, none)
   around = @regions(hashes, only)
   for done, region in around {
-    invariant table.scheme == @scheme and table.tokens == query
-    invariant @have_numbered_windows(found, table, only)
     invariant every i in 0..done { @has_scanned(found, table, around[i]) }
 
     @offer_region(edit found, edit table, region, proof_only(only))
@@ -401,7 +397,6 @@ fn Archive.settle_by_scan(
         and @is_first_holder(found[number], query[start..start + @scheme.window_length], only)
     }
   } by {
-    prove table.is_numbered(numbers, hashes, start)
     if numbers[start] is some(number) {
       scan_is_enough(
         self,
@@ -425,9 +420,6 @@ fn Archive.settle_by_scan(
   }
 
   for start, number in numbers {
-    invariant @only_settled(old holders, holders, query, only)
-    invariant every i in 0..start { numbers[i] is none or @is_holder(holders, query, i, only) }
-
     if number is some(known) { holders[start] = found[known] }
   }
 }
@@ -448,12 +440,6 @@ fn Archive.offer_region(
 
   source = @documents[region.document].tokens
   numbers = table.numbers_in(source[region.start..region.end])
-  prove every at in 0..numbers.size {
-    table.is_number_of(
-      numbers[at],
-      source[region.start + at..region.start + at + @scheme.window_length],
-    )
-  }
 
   for at, number in numbers {
     invariant @have_numbered_windows(holders, table, only) and @are_no_later(holders, old holders)
@@ -476,8 +462,6 @@ pub fn Archive.regions(self, hashes: Set<u32>, only: Int?) -> List<Region> {
     invariant every hit in hits {
       is_place(@documents, hit) and is_searched(hit.document, only)
     }
-
-    invariant every done in hashes { _rest.has(done) or @has_hits(hits, done, only) }
 
     hits.append(@hits(hash, only))
   }

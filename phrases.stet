@@ -5,7 +5,7 @@
 
 part proofs/phrases
 
-import ./runs { lends, occurs_at, shares }
+import ./runs { lends, shares }
 
 // From a node and a token to the next node.
 type Edges = Map<(Size, u32), Size>
@@ -123,12 +123,8 @@ fn Phrases.longest_at_each(self, query: [u32]) -> List<Size> {
   links[0] = Link { size: 0, shorter: 0, phrase: 0 }
   for at, token in query {
     invariant @are_links(links) and links.has(node) and @paths[node] == tail(@children, query[..at])
-    invariant sizes.size == query.size and every i in 0..query.size {
-      sizes[i] == if i < at { longest_phrase(@added, query[..i + 1]) } else { 0 }
-    }
 
     proof tail_goes_on(@children, query[..at], token)
-    prove query[..at] + [token] == query[..at + 1]
     node = @step(edit links, node, token)
     proof phrase_is_in_tail(self, query[..at + 1])
     if node != 0 { sizes[at] = links[node].phrase }

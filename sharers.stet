@@ -249,13 +249,7 @@ fn settle_by_scan(
   var (table, numbers) = WindowTable.of(archive.scheme, query, prints, hashes)
   var lists = List.filled(table.starts.size, List<u32>())
   around = archive.regions(hashes, none)
-  for done, region in around {
-    invariant table.scheme == archive.scheme and table.tokens == query
-    invariant are_true_by_number(archive, lists, table)
-    invariant every i in 0..done { has_scanned(archive, lists, table, around[i]) }
-
-    enter_region(archive, edit lists, edit table, region)
-  }
+  for region in around { enter_region(archive, edit lists, edit table, region) }
 
   spec length = archive.scheme.window_length
   prove every start in 0..numbers.size {
@@ -263,7 +257,6 @@ fn settle_by_scan(
       number < lists.size and have_window(archive, lists[number], query[start..start + length])
     }
   } by {
-    prove table.is_numbered(numbers, hashes, start)
     if numbers[start] is some(number) {
       scan_is_enough(archive, lists, table, around, hashes, number, query[start..start + length])
     }
@@ -279,11 +272,6 @@ fn settle_by_scan(
 
   found = lists.map(documents => Frozen.of(documents))
   for start, number in numbers {
-    invariant only_settled(archive, old sharers, sharers, query)
-    invariant every i in 0..start {
-      numbers[i] is none or are_sharers_at(archive, sharers, query, i)
-    }
-
     if number is some(known) { sharers[start] = found[known] }
   }
 }
@@ -303,22 +291,12 @@ fn enter_region(
 
   source = archive.documents[region.document].tokens
   numbers = table.numbers_in(source[region.start..region.end])
-  spec length = archive.scheme.window_length
-  prove every at in 0..numbers.size {
-    table.is_number_of(numbers[at], source[region.start + at..region.start + at + length])
-  }
 
   for at, number in numbers {
-    invariant are_true_by_number(archive, lists, table) and have_grown(lists, old lists)
     invariant every i in 0..at {
       if numbers[i] is some(done) { lists[done].has(region.document) }
     }
 
-    prove occurs_at(
-      source,
-      region.start + at,
-      source[region.start + at..region.start + at + length],
-    )
     if number is some(known) { enter(edit lists[known], region.document) }
   }
 }

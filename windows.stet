@@ -75,11 +75,8 @@ pub fn WindowTable.of(
   numbers.reserve_exact(hashes.size)
   for start, is_wanted in marks {
     invariant table.scheme == scheme and table.tokens == tokens and numbers.size == start
-    invariant every i in 0..start { table.is_numbered(numbers, wanted, i) }
     invariant every first in table.starts { first < start }
-    invariant previous == if start == 0 { none } else { numbers[start - 1] }
 
-    spec before = table
     previous = if is_wanted {
       table.find(tokens[start..start + length], hashes[start], previous)
         else table.add(start, hashes[start], previous)
@@ -87,16 +84,7 @@ pub fn WindowTable.of(
       none
     }
 
-    prove every i in 0..start { table.is_numbered(numbers, wanted, i) } by {
-      prove before.is_numbered(numbers, wanted, i)
-    }
-
-    prove if previous is some(number) {
-      table.stands_for(number, tokens[start..start + length]) and table.starts[number] <= start
-    }
-
     numbers.push(previous)
-    prove table.is_numbered(numbers, wanted, start)
   }
 
   (table, numbers)

@@ -53,17 +53,9 @@ proof fn number_has_first_copy(
   }
 
   copies_recur(table.scheme, tokens, prints, recurring)
-  prove table.is_numbered(numbers, recurring, start)
   prove every from in 0..start {
     if are_equal(tokens, from, start, length) {
       numbers[start] is some(number) and table.starts[number] <= from
-    }
-  } by {
-    prove table.is_numbered(numbers, recurring, from)
-    prove if are_equal(tokens, from, start, length) {
-      is_in_recurring(table.scheme, prints, recurring, start)
-        and recurring.has(table.scheme.chosen_hash(tokens[start..start + length]))
-        and numbers[from] == numbers[start]
     }
   }
 }

@@ -63,9 +63,6 @@ proof fn tail_goes_on(children: Edges, tokens: [u32], token: u32) {
 
   if tokens.size > 0 and node_of(children, tokens) is none {
     tail_goes_on(children, tokens[1..], token)
-    prove (tokens + [token])[..tokens.size] == tokens
-    prove (tokens + [token])[1..] == tokens[1..] + [token]
-    prove node_of(children, tokens + [token]) is none
   }
 }
 
@@ -87,12 +84,7 @@ proof fn tail_of_step(phrases: Phrases, links: Links, node: Size, token: u32) {
     tail(children, tokens) == rest
   }
 
-  prove tokens[..tokens.size - 1] == phrases.paths[node]
-  prove node_of(children, tokens) == children.get((node, token))
-  if node != 0 {
-    prove tokens[1..] == phrases.paths[node][1..] + [token]
-    tail_goes_on(children, phrases.paths[node][1..], token)
-  }
+  if node != 0 { tail_goes_on(children, phrases.paths[node][1..], token) }
 }
 
 // Every phrase has a node, so none is longer than the tail.
@@ -130,16 +122,6 @@ proof fn longest_are_enough(added: [[u32]], query: [u32], sizes: [Size], at: Int
   prove every end in at..query.size {
     if end + 1 - sizes[end] <= at {
       any phrase in added { lends(phrase, query, at, phrase.size) }
-    }
-  } by {
-    start = end + 1 - sizes[end]
-    phrase = query[start..end + 1]
-    prove query[..end + 1][start..] == phrase
-    prove if start <= at {
-      added.has(phrase)
-        and occurs_at(phrase, 0, phrase)
-        and shares(phrase, query, start, phrase.size)
-        and lends(phrase, query, at, phrase.size)
     }
   }
 

@@ -132,14 +132,6 @@ proof fn scan_is_enough(
   require are_true_by_number(archive, lists, table)
   require every region in around { has_scanned(archive, lists, table, region) }
   claim have_window(archive, lists[known], window)
-
-  prove every number, document in archive.documents {
-    every from in 0..document.tokens.size {
-      if occurs_at(document.tokens, from, window) {
-        archive.is_in_region(around, number, window, from) and lists[known].has(u32(number))
-      }
-    }
-  }
 }
 
 // How the spans' sharers add up to the query's.

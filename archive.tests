@@ -1,3 +1,5 @@
+import random
+
 type Token = u32 where it < 2
 type Day = Int where 0 <= it < 3
 type Length = Int where 1 <= it <= 4
@@ -154,4 +156,19 @@ test "a document's hits come together, in whatever order the documents were exte
   archive.extend(0, [2])
   expect archive.hits_by_document(0).map(hit => (hit.document, hit.at))
     == [(0, 0), (0, 1), (1, 0), (1, 1)]
+}
+
+// These have several batches of hits, and some hashes run out of their budgets partway through.
+test "holders agree with a search of every position when hits are many" (seed: u32) {
+  var rng = random.new(seed)
+  window_length = rng.between(2, 12)
+  fragment_length = rng.between(1, window_length)
+  var archive = Archive.new(Scheme { fragment_length, window_length, hash_mask: each(0, 7) })
+  for _ in 0..4 {
+    day = rng.below(3)
+    _ = archive.add(day, List.filled_by(100, _ => u32(rng.below(4) / 3)))
+  }
+
+  query = List.filled_by(40, _ => u32(rng.below(4) / 3))
+  expect archive.holders(query) == plain_holders(archive.documents, window_length, query)
 }

@@ -7,9 +7,12 @@ import passages { PassageIndex }
 import random
 import time { Date }
 
-// A search, a comparison or adding the archive may take this many times as long as the yardstick.
-// So may a list, plus the time to add a varied token for each one in its shared counts.
+// A search or a comparison may take this many times as long as the yardstick. So may a list, plus
+// the time to add a varied token for each one in its shared counts.
 const max_readings = 8
+
+// Adding does more for a text that repeats itself, and has the limit that test/speed.stet gives it.
+const max_readings_to_add = 20
 
 // On a form with a few editions, a comparison or a list may take this many times as long as a
 // search, plus that same time for a list's shared counts.
@@ -73,7 +76,8 @@ fn is_fast(trial: Trial) -> Bool {
   )
 
   slowest = max(comparing, listing - reading * shared / size)
-  max(max(adding, searching), slowest) <= reading * max_readings
+  adding <= reading * max_readings_to_add
+    and max(searching, slowest) <= reading * max_readings
     and (not trial.has_few_editions or slowest <= searching * max_searches)
 }
 

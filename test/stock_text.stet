@@ -18,15 +18,28 @@ data TooSlow { cases: List<Text> }
 data WrongAnswer { case: Text }
 
 fn main() {
-  var report = Report {}
-  try_padded_records(edit report)
-  try_unrelated_text(edit report)
-  try_web_log(edit report)
-  try_two_editions(edit report, 100)
-  try_two_editions(edit report, 500)
-  try_declared_zeros(edit report)
-  try_shuffled_extensions(edit report)
-  if not report.slow.is_empty() { fail TooSlow { cases: report.slow } }
+  slow = slow_cases(try_padded_records)
+    + slow_cases(try_unrelated_text)
+    + slow_cases(try_web_log)
+    + slow_cases((edit report) => try_two_editions(edit report, 100))
+    + slow_cases((edit report) => try_two_editions(edit report, 500))
+    + slow_cases(try_declared_zeros)
+    + slow_cases(try_shuffled_extensions)
+
+  if not slow.is_empty() { fail TooSlow { cases: slow } }
+}
+
+// The scripts run side by side, so a case is only too slow if it is three times in a row.
+fn slow_cases<E>(trial: fn(edit Report) fails E) -> List<Text> fails E {
+  var slow = List<Text>()
+  for attempt in 0..3 {
+    var report = Report {}
+    trial(edit report)
+    slow = report.slow.filter(case => attempt == 0 or slow.has(case))
+    if slow.is_empty() { break }
+  }
+
+  slow
 }
 
 data Report { slow: List<Text> = [] }

@@ -1,7 +1,7 @@
 # Notes
 
 ## Open questions
-None.
+- Rule 11 isn't met when my text is only a few forms, or the later copies all differ in different places. The search then passes over those copies in a few milliseconds at most, and a comparison still has to read them. README.md says how slow that is. Only a slower search or a larger index would close the gap, and the owner wants neither, so is it acceptable?
 
 ## Rules that must always hold
 1. No borrowed passage is missed. If my document shares a run of the guaranteed length with the archive, and none of the run is boilerplate, all of it is labeled reused.
@@ -14,9 +14,10 @@ None.
 8. No search takes time in proportion to the source's size times the document's.
 9. No other document can hide one that I share text with. It's in the list of overlaps exactly when a search of it alone would find something reused, and its shared count is just the reused tokens of that comparison.
 10. A list never disagrees with a search about how much is credited to a document.
-11. A comparison takes a few times as long as a search at most. So does a list, plus time in proportion to the sum of its shared counts, and it never costs a search for each document. The owner accepts up to 12 times on the forms that README.md describes.
+11. A comparison takes a few times as long as a search at most. So does a list, plus time in proportion to the sum of its shared counts, and it never costs a search for each document. The owner accepts up to 12 times on the forms that README.md describes, at every guaranteed length.
 12. Extending a document changes no other document, and none of the text that it had already.
 13. If I never extend a document, I pay nothing for being able to, in speed or in memory.
+14. Padding and stock phrases cost a search about as much as reading their places once, whatever else is in the index, at long guaranteed lengths as at short ones.
 
 ## Other rules
 - Going from the left, each reused stretch is as long as it can be. It ends only where the next token isn't credited to its source, or where no place in that source has the stretch with that token too. So where two passages from one source overlap, the first keeps the overlap.
@@ -35,4 +36,5 @@ None.
 - A list or a comparison for a number that no document has is none, and not an empty answer.
 - A document that's been extended gives the answers that it would if it had been added whole. It keeps its number, name, date and place among documents of that date, and a run can cross from one part into the next.
 - Extending a number that no document has fails, even with no tokens, and that's checked before the limits. The limit on tokens counts the old ones and the new ones together, and the limit on documents doesn't apply.
-- One extension takes about as long as adding the whole document at most, however large the archive is. Many of them leave the index about as large and as fast as that much text usually makes it.
+- One extension takes about as long as adding the whole document at most, however large the archive is. Many of them make a search take at most 3 times as long as if the documents had come whole, in any order. They may take the extra memory that README.md gives.
+- Declaring a run of padding, of any size, makes a search for that padding take at most 3 times as long.

@@ -138,10 +138,10 @@ fn main() {
 
 Each call reads the whole document again, so it takes about as long as adding all of it would, however few tokens you give and however large the archive is. So extend by a page or a chapter, and not by a word. A document of 200,000 tokens takes 30 ms to add whole, and under a second in 200 parts.
 
-Many calls leave the index no larger than adding the text whole would, give or take a fingerprint for each document. For example, 100,000 documents of 1,000 words take 1 GB whether each came whole or in 10 parts. Searches, lists and comparisons usually take the same time too. But if documents that share a passage were extended out of order, each search has to sort its places. With 100,000 reprints that were extended in a random order, that makes a search take 2.5 times as long.
+Many calls leave the index with the same fingerprints as adding the text whole would. But parts that arrive mixed among the documents leave gaps in memory. 100,000 reprints of 200 words take about 220 MB whole, and 290 to 315 MB if each came in 10 parts in a shuffled order. Searches and comparisons take about the same time as if the documents had come whole, in any order of parts, and the tests allow 3 times. A list has to sort each fingerprint's places once any document has been extended, which adds up to about 25 ns a place.
 
 ## Size and speed
-The index hashes each fragment, and keeps the smallest hash of each run of the guaranteed length, which is about 2 in every `guaranteed_length - fragment_length + 2`. A search compares the tokens around each hit. So choose a fragment length at which a match by chance is rare, such as 5 words or 25 characters. Shorter fragments save memory, but a search reads every place that has one of its fingerprints. A stock phrase that's all through both the archive and the document costs about as much as reading its places once.
+The index hashes each fragment, and keeps the smallest hash of each run of the guaranteed length, which is about 2 in every `guaranteed_length - fragment_length + 2`. A search compares the tokens around each hit. So choose a fragment length at which a match by chance is rare, such as 5 words or 25 characters. Shorter fragments save memory, but a search reads every place that has one of its fingerprints.
 
 test/large.stet made these measurements on one core, with 100,000 synthetic documents of 1,000 words and a guaranteed length of 12.
 
@@ -151,9 +151,27 @@ test/large.stet made these measurements on one core, with 100,000 synthetic docu
 | Searching for 100,000 words, with 1,000 borrowed passages | 15 ms |
 | Searching for 1,000 words that every document has | 100 ms |
 
-Two things take longer. That last search takes about 15 times as long if the documents were added newest first. And a long run of one token takes time in proportion to the guaranteed length, so at a length of 1,000, adding or searching for a million zeros takes 0.3 s.
+Padding and stock phrases cost a search about as much as reading your text and their places once, at any guaranteed length. It makes no difference in which order the documents were added. A place here is the text within the guaranteed length of a fingerprint. So in a log that has the phrase on every line, a search may read the whole archive, at 10 to 20 ns a token. Whether it has to depends on which fragment has the smallest hash, so two archives that look alike can still differ by that much.
 
-A comparison takes about as long as a search. A list usually takes two or three times as long, plus up to about 50 ns and 4 bytes for each token in its shared counts. So listing 20,000 documents that have a header of 200 words takes 0.2 s, and listing 100,000 reprints of 1,000 words takes 5 s and 400 MB. Both calls are furthest from a search when an early document has all of your text and later ones are full of its stock phrases, since only the search can pass those over. On such forms they may take up to 12 times as long, as they did on 10 million tokens.
+test/stock_text.stet made these measurements, on a machine that's about half as fast as the one above.
+
+| | |
+|-|-|
+| Searching for 10 space-padded records in a million characters of them, at lengths of 500 and 25 | 12 ms, or 23 ms for a list |
+| Searching for 100 such records in 10 million characters | 0.2 s |
+| Searching for 2,000 lines of a web log in 13 million characters, at lengths of 500 and 25 | 0.25 s |
+| Searching for 50 forms, with 10 million tokens of two later editions, at a length of 100 | 9 ms, or 45 ms for a comparison or a list |
+| The same for 250 forms, at a length of 500 | 15 ms, or 40 to 60 ms |
+| Searching for a million zeros, at a length of 1,000 | 0.09 s, or 0.11 to 0.17 s with any number of them declared |
+| Searching for the header of 20,000 documents, whether they came whole or were extended in a shuffled order | 7 ms |
+
+A comparison takes about as long as a search. A list usually takes two or three times as long, plus up to about 50 ns and 4 bytes for each token in its shared counts. So listing 20,000 documents that have a header of 200 words takes 0.2 s, and listing 100,000 reprints of 1,000 words takes 5 s and 400 MB. Both calls are furthest from a search when an early document has all of your text and later ones are full of its stock phrases, since only the search can pass those over. On such forms, with up to four editions, they usually take about 5 times as long as a search, and up to 12 times, at any length.
+
+These kinds of text are still slower, on that same machine.
+- **Forms that a search passes over in a few milliseconds.** A comparison or a list still has to read the later copies, which took up to 0.1 s for 10 million tokens. That's up to 30 times as long as a search for only one to three forms. If the copies all differ in different places, it can be 250 times for one form, and over 12 times for up to about a hundred.
+- **Runs of one token in your own text** take about 90 ns a token at any length, where varied text takes 20 to 30 ns at long lengths. Boilerplate, and tokens that the index has never seen, count as such runs.
+- **Very many stretches.** Each reused stretch takes up to 1 ns for each token of the guaranteed length. At a length of 1,000, an answer with half a million stretches took 0.5 s.
+- **Fragments that are almost as long as the guaranteed length** make nearly every token a fingerprint. Adding then takes about 10 times as long, and searching for a text that has 10 reprints takes 2 s for a million tokens.
 
 Where a document repeats a run of the guaranteed length within itself, `add` records where the copies part ways, so that a search needn't read the source again. That takes up to about 40 bytes for each such run. Python's library and its tests take 17 bytes a token, where the synthetic words above take 10. Text that's all repeats, such as coin flips, takes about 5 times as long to add as varied words.
 
@@ -195,7 +213,8 @@ That leaves one right answer for each search, comparison and list, whatever the 
 - Other kinds of token: bytes, variants, lists and optionals. slow/install.sh adds the package to a new program, and releases that with a recursive type. It takes minutes with an empty cache, so the gate doesn't run it. Run it from this folder after any change to the package's code.
 - The default fragment length, and the failures' messages.
 - Speed. test/speed.stet fails if a search of forms, tables or other repetitive text, with or without hundreds of declarations, takes 20 times as long as adding the text did. It also tries single sources of up to a million tokens, with long searches and many short ones, and fails if adding any of these takes 20 times as long as adding varied words. On those texts and on archives of 20,000 documents, it fails if a comparison takes 12 times as long as a search, or if a list does once its shared counts are allowed for.
-- What extending costs. test/speed.stet gives reprints, forms and other repetitive text to one index whole, and to another in 8 parts. It fails if extending takes 3 times as long as adding each document again would, or if searches, comparisons or lists then take 3 times as long.
+- Speed on padding and stock phrases. test/stock_text.stet has the inputs in the table above. test/drawn_text.stet draws padded rows, stock phrases, forms and declared padding at lengths from 12 to 3,000. It fails if a search, a comparison or a list takes 8 times as long as adding as many varied tokens, or if a comparison or a list takes 12 times as long as a search on a form with up to four editions. A list's shared counts are allowed for.
+- What extending costs. test/speed.stet gives reprints, forms and other repetitive text to one index whole, and to another in 8 parts. It fails if extending takes 3 times as long as adding each document again would, or if searches, comparisons or lists then take 3 times as long. test/any_order.stet holds searches to that in five kinds of order.
 - How few fingerprints are kept, with or without extensions, and the answers on a large archive. test/large.stet prints its times but sets no limit on them, and memory was measured by hand.
 
 The tests also compare every label, cut, place and count with a slow model, and force hashes to collide. No test reaches the limits on documents, declarations or distinct tokens, so those rest on the proofs.

@@ -142,10 +142,12 @@ fn Phrases.step(self, edit links: Links, from: Size, token: u32) -> Size {
   // Each shorter node that goes on with the token gives the link of the one before it. So this goes
   // on until it finds one that has its link already, and keeps the others with their sizes.
   var unlinked = List<(Size, Size)>(), node = from, next: Size = 0
+  var longer = @ends_phrase.size
   spec whole = @paths[from] + [token]
   loop {
-    decreases links[node].size
-    invariant links.has(node) and next == 0 and @are_unlinked(unlinked, whole)
+    decreases longer
+    invariant links.has(node) and links[node].size < longer
+    invariant next == 0 and @are_unlinked(unlinked, whole)
     invariant tail(@children, @paths[node] + [token]) == @tail_after(unlinked, unlinked.size, whole)
 
     proof tail_of_step(self, links, node, token)
@@ -160,7 +162,12 @@ fn Phrases.step(self, edit links: Links, from: Size, token: u32) -> Size {
     }
 
     if node == 0 { break }
-    node = links[node].shorter
+    link = links[node]
+
+    // With this, `stet add` can see that the loop ends without using the claims.
+    if link.size >= longer { never }
+    longer = link.size
+    node = link.shorter
   }
 
   for at, (child, size) in reverse unlinked {

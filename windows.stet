@@ -194,6 +194,9 @@ fn WindowTable.find_in_bucket(self, window: [u32], hash: u32) -> Size? {
 
     link = @links[number]
     if link.hash == hash and @tokens[@starts[number]..].starts_with(window) { return number }
+
+    // With this, `stet add` can see that the loop ends without using the claims.
+    if link.earlier is some(earlier) and earlier >= number { never }
     candidate = link.earlier
   }
 

@@ -151,7 +151,7 @@ test/large.stet made these measurements on one core, with 100,000 synthetic docu
 | Searching for 100,000 words, with 1,000 borrowed passages | 15 ms |
 | Searching for 1,000 words that every document has | 100 ms |
 
-Padding and stock phrases cost a search about as much as reading your text and their places once, at any guaranteed length. It makes no difference in which order the documents were added. A place here is the text within the guaranteed length of a fingerprint. So in a log that has the phrase on every line, a search may read the whole archive, at 10 to 20 ns a token. Whether it has to depends on which fragment has the smallest hash, so two archives that look alike can still differ by that much.
+Padding and stock phrases cost a search about as much as reading your text and their places once, at any guaranteed length. The order in which the documents were added hardly matters. A place here is the text within the guaranteed length of a fingerprint. So in a log that has the phrase on every line, a search may read the whole archive, at 10 to 20 ns a token. Whether it has to depends on which fragment has the smallest hash, so two archives that look alike can still differ by that much.
 
 test/stock_text.stet made these measurements, on a machine that's about half as fast as the one above.
 
@@ -171,7 +171,7 @@ These kinds of text are still slower, on that same machine.
 - **Forms that a search passes over in a few milliseconds.** A comparison or a list still has to read the later copies, which took up to 0.1 s for 10 million tokens. That's up to 30 times as long as a search for only one to three forms. If the copies all differ in different places, it can be 250 times for one form, and over 12 times for up to about a hundred.
 - **Runs of one token in your own text** take about 90 ns a token at any length, where varied text takes 20 to 30 ns at long lengths. Boilerplate, and tokens that the index has never seen, count as such runs.
 - **Very many stretches.** Each reused stretch takes up to 1 ns for each token of the guaranteed length. At a length of 1,000, an answer with half a million stretches took 0.5 s.
-- **Fragments that are almost as long as the guaranteed length** make nearly every token a fingerprint. Adding then takes about 10 times as long, and searching for a text that has 10 reprints takes 2 s for a million tokens.
+- **Fragments that are almost as long as the guaranteed length** make nearly every token a fingerprint. Adding then takes 10 to 20 times as long, and searching for a text that has 10 reprints takes 2 s for a million tokens.
 
 Where a document repeats a run of the guaranteed length within itself, `add` records where the copies part ways, so that a search needn't read the source again. That takes up to about 40 bytes for each such run. Python's library and its tests take 17 bytes a token, where the synthetic words above take 10. Text that's all repeats, such as coin flips, takes about 5 times as long to add as varied words.
 

@@ -433,3 +433,59 @@ test "old and new tokens count toward a document's limit together, after its num
 }
 
 expect "{NoSuchDocument { document: -1 }}" == "no document has the number -1"
+
+test "dates in one year are in order by their months and days, even around a leap day" {
+  var index = index_of([])
+  index.add("March", Date { year: 2000, month: 3, day: 1 }, "abcdefghijkl".bytes)
+  index.add("Leap", Date { year: 2000, month: 2, day: 29 }, "abcdefgh".bytes)
+  index.add("Eve", Date { year: 1999, month: 12, day: 31 }, "abcd".bytes)
+  expect marked(index, "abcdefghijkl") == "[abcd Eve@0][efgh Leap@4][ijkl March@8]"
+  expect listed(index, "abcd") == "Eve (4, 4, 0), Leap (4, 0, 0), March (4, 0, 0)"
+}
+
+test "a very short declaration can hide a whole copy" {
+  text = "abcdefghijk-lmnopqrstuv-wxyzABCDEFG"
+  var index = PassageIndex<u8>.new(guaranteed_length: 12)
+  index.add("Book", in_year(2000), text.bytes)
+  expect marked(index, text) == "[{text} Book@0]"
+  index.declare_boilerplate("-".bytes)
+  expect marked(index, text) == "abcdefghijk(-)lmnopqrstuv(-)wxyzABCDEFG"
+  expect listed(index, text) == ""
+}
+
+test "lists aren't mutual beside boilerplate" {
+  var index = PassageIndex<u8>.new(guaranteed_length: 6)
+  for text in ["abcde", "vwxyz"] { index.declare_boilerplate(text.bytes) }
+  both = index.add("Both", in_year(1990), "abcdevwxyz".bytes)
+  scrap = index.add("Scrap", in_year(2000), "cdevwx".bytes)
+  expect marked(index, "cdevwx") == "[cdevwx Both@2]"
+  expect listed_for(index, scrap) == "Both (6, 6, 6)"
+  expect listed_for(index, both) == ""
+}
+
+test "short and long declarations that overlap make one stretch" {
+  var index = index_of([])
+  for text in ["abc", "cde", "efghij"] { index.declare_boilerplate(text.bytes) }
+  expect marked(index, "xabcdefghy") == "x(abcdefgh)y"
+  expect marked(index, "xabcdefgy") == "x(abcde)fgy"
+}
+
+test "boilerplate can lie across the join of two parts" {
+  var index = index_of([("Serial", 1990, "abcdLE")])
+  index.declare_boilerplate("LEGAL".bytes)
+  late = index.add("Late", in_year(2000), "abcdLE-efgh".bytes)
+  expect listed_for(index, 0) == "Late (6, 0, 6)"
+  index.extend(0, "GALefgh".bytes)
+  expect listed_for(index, 0) == "Late (8, 0, 8)"
+  expect listed_for(index, late) == "Serial (10, 10, 10)"
+}
+
+test "changing a copy of an index leaves the first one alone" {
+  first = index_of([("Book", 2000, "abcdefgh")])
+  var second = copy first
+  second.extend(0, "ijkl".bytes)
+  second.add("Old", in_year(1990), "abcd".bytes)
+  second.declare_boilerplate("gh".bytes)
+  expect marked(second, "abcdefghijkl") == "[abcd Old@0][ef Book@4](gh)[ijkl Book@8]"
+  expect marked(first, "abcdefghijkl") == "[abcdefgh Book@0]ijkl"
+}

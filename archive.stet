@@ -7,18 +7,14 @@ part proofs/archive
 
 import splitmix
 import ./budgets { Budget, batch_size }
-import ./copies
 import ./forks { Forks }
+import ./indexing { is_findable, is_indexed }
 import ./matches { Match }
-import ./postings { Place, Postings }
+import ./postings { Place, Postings, max_documents, max_tokens }
 import ./regions { Region }
 import ./runs { goes_on, is_first_copy, is_first_to_go_on, lends, occurs, occurs_at }
 import ./windows { WindowTable }
 import ./winnow { Fingerprint, Scheme, Span }
-
-// A Place has room for this many documents, and this many tokens in each.
-pub const max_documents = 1 << 32
-pub const max_tokens = 1 << 32
 
 // A lower day is earlier.
 pub data Document { day: Int, tokens: List<u32> }
@@ -60,42 +56,9 @@ pub fn Archive.add(edit self, day: Int, take tokens: List<u32>) -> u32 {
   claim @documents == old @documents + [Document { day, tokens: old tokens }]
 
   document = u32(@documents.size)
-  prints = @scheme.fingerprints(tokens)
-  recurring = copies.recurring_hashes(prints)
-  if tokens.size <= @scheme.window_length or recurring.is_empty() {
-    // No window comes again.
-    prove Forks.empty().are_complete(tokens, @scheme.window_length, tokens.size) by {
-      copies.copies_recur(@scheme, tokens, prints, recurring)
-    }
-
-    post_all(edit @postings, proof_only(@scheme), document, proof_only(tokens), prints)
-    @forks.push(Forks.empty())
-  } else {
-    firsts = copies.first_copies(@scheme, tokens, prints, recurring)
-    post_new(edit @postings, @scheme, document, tokens, prints, firsts, 0)
-    @forks.push(Forks.of(tokens, @scheme.window_length, firsts))
-  }
-
+  @forks.push(indexing.index(edit @postings, @scheme, document, tokens, old_windows: 0))
   @documents.push(Document { day, tokens })
   document
-}
-
-fn post_all(
-  edit postings: Postings,
-  scheme: ProofOnly<Scheme>,
-  document: u32,
-  tokens: ProofOnly<List<u32>>,
-  prints: [Fingerprint],
-) {
-  proved require tokens.size <= max_tokens and scheme.are_prints_of(prints, tokens)
-  claim is_indexed(scheme, postings, document, tokens)
-  claim only_gained(old postings, postings, document, tokens.size)
-
-  for done, print in prints {
-    invariant every i in 0..done { is_span_posted(postings, document, tokens, prints[i]) }
-
-    postings.add(print.hash, Place { document, at: u32(print.at) })
-  }
 }
 
 // Adds tokens to the end of a document. This reads all of that document, and none of the others.
@@ -117,51 +80,8 @@ pub fn Archive.extend(edit self, document: Size, more: [u32]) {
   tokens.extend(more)
   if @scheme.window_count(tokens.size) == old_windows { return }
 
-  prints = @scheme.fingerprints(tokens)
-  firsts = copies.first_copies(@scheme, tokens, prints, copies.recurring_hashes(prints))
-  post_new(edit @postings, @scheme, u32(document), tokens, prints, firsts, old_windows)
-  @forks[document] = Forks.of(tokens, @scheme.window_length, firsts)
+  @forks[document] = indexing.index(edit @postings, @scheme, u32(document), tokens, old_windows)
   @is_extended = true
-}
-
-// Posts each fingerprint that has a window's first copy, unless one of the old windows is such a
-// copy, in which case it's been posted already. A search only asks for a window's first place, so
-// the others needn't be stored.
-fn post_new(
-  edit postings: Postings,
-  scheme: Scheme,
-  document: u32,
-  tokens: [u32],
-  prints: [Fingerprint],
-  firsts: [u32],
-  old_windows: Size,
-) {
-  proved require tokens.size <= max_tokens and scheme.are_prints_of(prints, tokens)
-  proved require copies.are_first_copies(firsts, tokens, scheme.window_length)
-  proved require old_windows <= firsts.size
-    and are_findable(scheme, postings, document, tokens, old_windows)
-  claim is_indexed(scheme, postings, document, tokens)
-  claim only_gained(old postings, postings, document, tokens.size)
-
-  for done, print in prints {
-    invariant only_gained(old postings, postings, document, tokens.size)
-
-    // A first copy so far has its posting, whether from this call or from an earlier one.
-    invariant every i in 0..done {
-      are_firsts_posted(scheme, postings, document, firsts, prints[i])
-    }
-
-    end = print.end - scheme.window_length + 1
-    var start = print.start
-    while start < end and firsts[start] != start { start += 1 }
-    if old_windows <= start < end {
-      postings.add(print.hash, Place { document, at: u32(print.at) })
-    } else if start < end {
-      proof first_copy_is_posted(scheme, postings, document, tokens, print, start)
-    }
-  }
-
-  proof firsts_are_enough(scheme, postings, document, tokens, prints, firsts)
 }
 
 // Given a document's first place for `size` tokens that fill a window, returns its first place for

@@ -1,8 +1,9 @@
 // Finds declared boilerplate in a query: the whole of a declaration, or any part of one that has
 // the guaranteed length.
 
-import ./archive { Archive, max_documents, max_tokens }
+import ./archive { Archive }
 import ./phrases { Phrases }
+import ./postings { max_documents, max_tokens }
 import ./runs { is_boilerplate, lends }
 import ./winnow { Scheme }
 

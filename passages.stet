@@ -14,9 +14,9 @@ must terminate
 part proofs/passages
 
 import time { Date }
-import ./archive { Archive, is_searched, max_documents, max_tokens }
+import ./archive { Archive, is_searched }
 import ./boilerplate { Boilerplate }
-import ./postings { Place }
+import ./postings { Place, max_documents, max_tokens }
 import ./runs { counts_for, is_boilerplate, lends, lends_at, occurs_at, shares, shares_at }
 import ./segments { Segment }
 import ./tallies { Tally }

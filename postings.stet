@@ -6,6 +6,10 @@
 // A token's position in the archive. Documents are numbered in the order they were added.
 pub data Place { document: u32, at: u32 }
 
+// A Place has room for this many documents, and this many tokens in each.
+pub const max_documents = 1 << 32
+pub const max_tokens = 1 << 32
+
 type Posting { hash: u32, place: Place }
 
 // The table doubles when its buckets have this many postings on average.

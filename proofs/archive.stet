@@ -12,170 +12,6 @@ spec fn points_into(postings: Postings, documents: [Document]) -> Bool {
   }
 }
 
-// Whether nothing was lost, and each new posting is in the given document.
-spec fn only_gained(before: Postings, after: Postings, document: Int, size: Int) -> Bool {
-  every hash: u32 {
-    every place: Place {
-      before.has(hash, place) == after.has(hash, place)
-        or (after.has(hash, place) and place.document == document and place.at < size)
-    }
-  }
-}
-
-// Whether the hash leads to run[at], in a copy of the run that starts at `latest` or before it.
-spec fn is_posted(
-  postings: Postings,
-  document: Int,
-  source: [u32],
-  hash: u32,
-  at: Int,
-  run: [u32],
-  latest: Int,
-) -> Bool {
-  any place: Place {
-    postings.has(hash, place)
-      and place.document == document
-      and place.at - at <= latest
-      and occurs_at(source, place.at - at, run)
-  }
-}
-
-spec fn is_span_posted(
-  postings: Postings,
-  document: Int,
-  source: [u32],
-  print: Fingerprint,
-) -> Bool {
-  print.start <= print.end <= source.size
-    and is_posted(
-      postings,
-      document,
-      source,
-      print.hash,
-      print.at - print.start,
-      source[print.start..print.end],
-      print.start,
-    )
-}
-
-spec fn is_findable(
-  scheme: Scheme,
-  postings: Postings,
-  document: Int,
-  source: [u32],
-  window: [u32],
-  latest: Int,
-) -> Bool {
-  is_posted(
-    postings,
-    document,
-    source,
-    scheme.chosen_hash(window),
-    scheme.choice(window),
-    window,
-    latest,
-  )
-}
-
-spec fn is_indexed(scheme: Scheme, postings: Postings, document: Int, source: [u32]) -> Bool {
-  every start in 0..=source.size - scheme.window_length {
-    is_findable(
-      scheme,
-      postings,
-      document,
-      source,
-      source[start..start + scheme.window_length],
-      start,
-    )
-  }
-}
-
-// What extending a document does to the postings.
-
-// Like `is_indexed`, but for the first `count` windows.
-spec fn are_findable(
-  scheme: Scheme,
-  postings: Postings,
-  document: Int,
-  source: [u32],
-  count: Int,
-) -> Bool {
-  every start in 0..count {
-    start + scheme.window_length <= source.size
-      and is_findable(
-        scheme,
-        postings,
-        document,
-        source,
-        source[start..start + scheme.window_length],
-        start,
-      )
-  }
-}
-
-// Whether the fingerprint is posted, if any of its windows is a first copy.
-spec fn are_firsts_posted(
-  scheme: Scheme,
-  postings: Postings,
-  document: u32,
-  firsts: [u32],
-  print: Fingerprint,
-) -> Bool {
-  print.at < max_tokens and every start in print.start..=print.end - scheme.window_length {
-    if firsts.get(start) == start {
-      postings.has(print.hash, Place { document, at: u32(print.at) })
-    }
-  }
-}
-
-// A first copy can only be found by its own fingerprint.
-proof fn first_copy_is_posted(
-  scheme: Scheme,
-  postings: Postings,
-  document: u32,
-  source: [u32],
-  print: Fingerprint,
-  start: Int,
-) {
-  spec length = scheme.window_length
-
-  require source.size <= max_tokens, scheme.is_right(print, source)
-  require print.start <= start <= print.end - length, is_first_copy(source, start, length)
-  require is_findable(scheme, postings, document, source, source[start..start + length], start)
-
-  claim postings.has(print.hash, Place { document, at: u32(print.at) })
-
-  window = source[start..start + length]
-  prove every from in 0..start { not occurs_at(source, from, window) }
-}
-
-// Any other window is found at its first copy.
-proof fn firsts_are_enough(
-  scheme: Scheme,
-  postings: Postings,
-  document: u32,
-  source: [u32],
-  prints: [Fingerprint],
-  firsts: [u32],
-) {
-  spec length = scheme.window_length
-
-  require scheme.are_prints_of(prints, source), copies.are_first_copies(firsts, source, length)
-  require every print in prints { are_firsts_posted(scheme, postings, document, firsts, print) }
-
-  claim is_indexed(scheme, postings, document, source)
-
-  prove every start in 0..firsts.size {
-    if firsts[start] == start {
-      is_findable(scheme, postings, document, source, source[start..start + length], start)
-    }
-  }
-
-  prove every start in 0..firsts.size {
-    firsts[start] <= start and firsts[firsts[start]] == firsts[start]
-  }
-}
-
 // What the hits of one span do to its holders.
 
 // Whether there's a holder for each window, and each that's a place has its window.
@@ -282,7 +118,7 @@ proof fn window_is_hit(
   // This copy of the window, or an earlier one, was posted under the span's own hash, so it's among
   // the hits.
   window = span.tokens[start..start + archive.scheme.window_length]
-  prove is_posted(archive.postings, number, source, span.hash, span.at - start, window, from)
+  prove is_findable(archive.scheme, archive.postings, number, source, window, from)
 }
 
 proof fn hits_are_enough(

@@ -1,5 +1,5 @@
 // Stores documents of numbered tokens under their fingerprints, and finds the earliest holder of
-// each window of a query. A token is credited to the earliest of the holders over it.
+// each window of a query.
 //
 // Where a function takes `only`, that's the one document to look in, or none to look in them all.
 
@@ -12,7 +12,7 @@ import ./indexing { is_findable, is_indexed }
 import ./matches { Match }
 import ./postings { Place, Postings, max_documents, max_tokens }
 import ./regions { Region }
-import ./runs { goes_on, is_first_copy, is_first_to_go_on, lends, occurs, occurs_at }
+import ./runs { goes_on, is_first_copy, is_first_to_go_on, occurs, occurs_at }
 import ./windows { WindowTable }
 import ./winnow { Fingerprint, Scheme, Span }
 
@@ -100,47 +100,6 @@ pub fn Archive.follow(self, place: Place, size: Int, token: u32) -> Place? {
   at = try @forks[place.document].follow(@documents[place.document].tokens, place.at, size, token)
   Place { ..place, at }
 }
-
-// Returns, for each token of the query, the earliest document that holds a window over it, or none
-// if no document does.
-pub fn Archive.credits(self, query: [u32], holders: [Place?], only: ProofOnly<Int?>) -> List<u32?> {
-  proved require @are_holders(holders, query, only)
-  claim result.size == query.size
-  claim @are_credits(result, query, only)
-
-  // The windows over the token, in order, apart from any that a later one outlasts and is as early
-  // as. So the first of them has the earliest document.
-  length = @scheme.window_length
-  var over = Deque<Held>(), credits = List<u32?>.filled(query.size, none)
-  for at in 0..query.size {
-    invariant @is_queue(over, holders, at - length, at, none)
-    invariant credits.size == query.size
-      and every i in 0..at { @is_earliest_over(credits[i], holders, i) }
-
-    if over.first() is some(first) and at - first.start >= length { _ = over.pop_front() }
-
-    prove @is_queue(over, holders, at - length + 1, at, none)
-    if at < holders.size and holders[at] is some(place) {
-      while over.last() is some(last) and not @is_earlier(last.document, place.document) {
-        decreases over.size
-        invariant @is_queue(over, holders, at - length + 1, at, place.document)
-
-        _ = over.pop_back()
-      }
-
-      over.push_back(Held { start: at, document: place.document })
-    }
-
-    prove @is_queue(over, holders, at - length + 1, at + 1, none)
-    credits[at] = over.first()?.document
-  }
-
-  proof earliest_are_credits(self, credits, holders, query, only)
-  credits
-}
-
-// A window of the query, and its holder's document.
-data Held { start: Size, document: u32 }
 
 // Returns the holder of each window of the query, which is the earliest place that has it, or none
 // if no place does.
@@ -533,7 +492,7 @@ fn Archive.precedes(self, a: Place, b: Place) -> Bool {
   if a.document == b.document { a.at < b.at } else { @is_earlier(a.document, b.document) }
 }
 
-fn Archive.is_earlier(self, a: u32, b: u32) -> Bool {
+pub fn Archive.is_earlier(self, a: u32, b: u32) -> Bool {
   proved require a < @documents.size and b < @documents.size
 
   @documents[a].day < @documents[b].day or (@documents[a].day == @documents[b].day and a < b)
@@ -639,27 +598,4 @@ pub spec fn Archive.is_holder(
 pub spec fn Archive.are_holders(self, holders: [Place?], query: [u32], only: Int?) -> Bool {
   holders.size == max(query.size - @scheme.window_length + 1, 0)
     and every start in 0..holders.size { @is_holder(holders, query, start, only) }
-}
-
-// Whether each credit goes to a document that shares a window over its token.
-pub spec fn Archive.are_lenders(self, credits: [u32?], query: [u32], only: Int?) -> Bool {
-  credits.size == query.size and every at in 0..query.size {
-    if credits[at] is some(number) {
-      number < @documents.size
-        and is_searched(number, only)
-        and lends(@documents[number].tokens, query, at, @scheme.window_length)
-    }
-  }
-}
-
-// Whether each token is credited to the earliest such document, if there's any.
-pub spec fn Archive.are_credits(self, credits: [u32?], query: [u32], only: Int?) -> Bool {
-  @are_lenders(credits, query, only) and every number in 0..@documents.size {
-    every at in 0..query.size {
-      if is_searched(number, only)
-          and lends(@documents[number].tokens, query, at, @scheme.window_length) {
-        credits[at] is some(first) and is_no_later(@documents, first, number)
-      }
-    }
-  }
 }

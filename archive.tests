@@ -4,21 +4,6 @@ type Token = u32 where it < 2
 type Day = Int where 0 <= it < 3
 type Length = Int where 1 <= it <= 4
 
-// Compares every window of the query with every window of every document, with no hashes.
-fn plain_credits(documents: [Document], window: Int, query: [u32]) -> List<u32?> {
-  var holders = List.filled(query.size, List<(Int, Int)>())
-  for number, document in documents {
-    for from in 0..=document.tokens.size - window {
-      for start in 0..=query.size - window {
-        if document.tokens[from..from + window] != query[start..start + window] { continue }
-        for i in 0..window { holders[start + i].push((document.day, number)) }
-      }
-    }
-  }
-
-  holders.map(all => all.min().map(((_, number)) => u32(number)))
-}
-
 fn plain_holders(documents: [Document], window: Int, query: [u32]) -> List<Place?> {
   List.filled_by(max(query.size - window + 1, 0), start => {
     var all = List<(Int, Int, Int)>()
@@ -42,7 +27,7 @@ fn Archive.scanned_holders(self, query: [u32], only: Int? = none) -> List<Place?
   holders
 }
 
-test "holders and credits agree with a search of every position, even if all hashes collide" (
+test "holders agree with a search of every position, even if all hashes collide" (
   drawn: List<(Day, List<Token>)>,
   drawn_query: List<Token>,
   fragment_length: Length,
@@ -57,8 +42,6 @@ test "holders and credits agree with a search of every position, even if all has
   holders = archive.holders(query)
   expect holders == plain_holders(archive.documents, window_length, query)
   expect archive.scanned_holders(query) == holders
-  expect archive.credits(query, holders, proof_only(none))
-    == plain_credits(archive.documents, window_length, query)
 
   // Looking in one document is like emptying the others.
   for number, document in archive.documents {
@@ -67,25 +50,6 @@ test "holders and credits agree with a search of every position, even if all has
     expect archive.holders(query, only: number) == plain_holders(alone, window_length, query)
     expect archive.scanned_holders(query, only: number) == archive.holders(query, only: number)
   }
-}
-
-fn credits_of(archive: Archive, query: [u32]) -> List<u32?> {
-  archive.credits(query, archive.holders(query), proof_only(none))
-}
-
-test "a whole window is credited, and one token less isn't" {
-  var archive = Archive.new(Scheme { fragment_length: 2, window_length: 4 })
-  _ = archive.add(0, [1, 2, 3, 4, 5, 6])
-  expect archive.holders([9, 2, 3, 4, 5]).map(holder => holder?.at) == [none, 1]
-  expect credits_of(archive, [9, 2, 3, 4, 5]) == [none, 0, 0, 0, 0]
-  expect credits_of(archive, [9, 2, 3, 4, 9]).all(credit => credit is none)
-}
-
-test "a run can't pass from the end of one document into the next" {
-  var archive = Archive.new(Scheme { fragment_length: 1, window_length: 4 })
-  _ = archive.add(0, [1, 2, 3, 4])
-  _ = archive.add(0, [5, 6, 7, 8])
-  expect credits_of(archive, [3, 4, 5, 6]).all(credit => credit is none)
 }
 
 test "a document that repeats itself is stored under few fingerprints" {

@@ -2,6 +2,7 @@
 // the guaranteed length.
 
 import ./archive { Archive }
+import ./credits { credits_of }
 import ./phrases { Phrases }
 import ./postings { max_documents, max_tokens }
 import ./runs { is_boilerplate, lends }
@@ -72,6 +73,6 @@ pub fn Boilerplate.marks(self, query: [u32]) -> List<Bool> {
   in_short = @short.marks(query)
   if @long.documents.is_empty() { return in_short }
 
-  credits = @long.credits(query, @long.holders(query), proof_only(none))
+  credits = credits_of(@long, query, @long.holders(query), proof_only(none))
   List.filled_by(query.size, at => in_short[at] or credits[at] is not none)
 }

@@ -290,64 +290,3 @@ spec fn Archive.only_settled(
     holders[start] == before[start] or @is_holder(holders, query, start, only)
   }
 }
-
-// How the windows' holders give the tokens their credits.
-
-// Whether the queue has windows from first..end, in order, and each has the earliest holder of all
-// that come after the one before it. Any after the last are no earlier than the one that's joining.
-spec fn Archive.is_queue(
-  self,
-  over: Deque<Held>,
-  holders: [Place?],
-  first: Int,
-  end: Int,
-  joining: u32?,
-) -> Bool {
-  (every j in 0..over.size {
-    first <= over[j].start < min(end, holders.size)
-      and holders[over[j].start]?.document == over[j].document
-      and (every i in 0..j { over[i].start < over[j].start })
-      and @is_earliest(
-        over[j].document,
-        holders,
-        if j == 0 { first } else { over[j - 1].start + 1 },
-        end,
-      )
-  })
-    and @is_earliest(
-      joining,
-      holders,
-      if over.size == 0 { first } else { over[over.size - 1].start + 1 },
-      end,
-    )
-}
-
-// Whether no window in first..end has a holder that's earlier than the document, or any holder if
-// there's no document.
-spec fn Archive.is_earliest(self, document: u32?, holders: [Place?], first: Int, end: Int) -> Bool {
-  every start in max(first, 0)..min(end, holders.size) {
-    if holders[start] is some(place) {
-      document is some(number) and is_no_later(@documents, number, place.document)
-    }
-  }
-}
-
-// Whether the credit goes to the earliest holder of a window over the token, if there's any.
-spec fn Archive.is_earliest_over(self, credit: u32?, holders: [Place?], at: Int) -> Bool {
-  first = max(at - @scheme.window_length + 1, 0)
-  end = min(at + 1, holders.size)
-  (credit is none or any start in first..end { holders[start]?.document == credit })
-    and @is_earliest(credit, holders, first, end)
-}
-
-proof fn earliest_are_credits(
-  archive: Archive,
-  credits: [u32?],
-  holders: [Place?],
-  query: [u32],
-  only: Int?,
-) {
-  require archive.are_holders(holders, query, only), credits.size == query.size
-  require every at in 0..query.size { archive.is_earliest_over(credits[at], holders, at) }
-  claim archive.are_credits(credits, query, only)
-}

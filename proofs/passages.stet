@@ -153,7 +153,7 @@ proof fn stretch_is_right<Token: Key + Copy + Owned>(
   stretch: Stretch,
 ) {
   require index.is_mirrored(blanked, tokens, marks)
-  require index.archive.are_credits(credits, blanked, only)
+  require are_credits(index.archive, credits, blanked, only)
   require segments.is_faithful(segment, index.archive, blanked, marks, credits)
   require index.stands_for(stretch, segment)
   claim index.is_right(stretch, tokens, only)
@@ -245,7 +245,7 @@ proof fn place_is_right<Token: Key + Copy + Owned>(
   stretch: Stretch,
 ) {
   require index.is_mirrored(blanked, tokens, marks)
-  require index.archive.are_credits(credits, blanked, only)
+  require are_credits(index.archive, credits, blanked, only)
   require segments.is_faithful(segment, index.archive, blanked, marks, credits)
   require index.stands_for(stretch, segment)
   claim index.is_well_placed(stretch, tokens)
@@ -301,7 +301,7 @@ proof fn end_is_right<Token: Key + Copy + Owned>(
   end: Int,
 ) {
   require index.is_mirrored(blanked, tokens, marks),
-    index.archive.are_credits(credits, blanked, only)
+    are_credits(index.archive, credits, blanked, only)
   require segments.is_faithful(segment, index.archive, blanked, marks, credits)
   require index.stands_for(stretch, segment), stretch.end < end
   claim not index.could_reach(stretch, end, tokens, only)
@@ -358,7 +358,7 @@ proof fn cut_is_right<Token: Key + Copy + Owned>(
   second: Stretch,
 ) {
   require index.is_mirrored(blanked, tokens, marks),
-    index.archive.are_credits(credits, blanked, only)
+    are_credits(index.archive, credits, blanked, only)
   require segments.is_faithful(left, index.archive, blanked, marks, credits)
   require segments.is_faithful(right, index.archive, blanked, marks, credits)
   require left.end == right.start

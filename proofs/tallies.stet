@@ -130,7 +130,7 @@ proof fn shared_is_right(archive: Archive, query: [u32], windows: [Sharers], doc
 }
 
 proof fn credited_is_right(archive: Archive, query: [u32], credits: [u32?], document: u32) {
-  require archive.are_credits(credits, query, none)
+  require are_credits(archive, credits, query, none)
   claim credits.count(owner => owner == document)
     == range_list(0, query.size).count(at => is_first_lender(archive, document, query, at))
 

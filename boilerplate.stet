@@ -3,6 +3,7 @@
 
 import ./archive { Archive }
 import ./credits { credits_of }
+import ./holders { find_holders }
 import ./phrases { Phrases }
 import ./postings { max_documents, max_tokens }
 import ./runs { is_boilerplate, lends }
@@ -73,6 +74,6 @@ pub fn Boilerplate.marks(self, query: [u32]) -> List<Bool> {
   in_short = @short.marks(query)
   if @long.documents.is_empty() { return in_short }
 
-  credits = credits_of(@long, query, @long.holders(query), proof_only(none))
+  credits = credits_of(@long, query, find_holders(@long, query), proof_only(none))
   List.filled_by(query.size, at => in_short[at] or credits[at] is not none)
 }

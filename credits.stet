@@ -3,6 +3,7 @@
 part proofs/credits
 
 import ./archive { Archive, is_no_later, is_searched }
+import ./holders { are_holders }
 import ./postings { Place }
 import ./runs { lends }
 
@@ -14,7 +15,7 @@ pub fn credits_of(
   holders: [Place?],
   only: ProofOnly<Int?>,
 ) -> List<u32?> {
-  proved require archive.are_holders(holders, query, only)
+  proved require are_holders(archive, holders, query, only)
   claim result.size == query.size
   claim are_credits(archive, result, query, only)
 

@@ -1,4 +1,5 @@
 import ./archive { Document }
+import ./holders { find_holders }
 import ./winnow { Scheme }
 
 type Token = u32 where it < 2
@@ -21,7 +22,7 @@ fn plain_credits(documents: [Document], window: Int, query: [u32]) -> List<u32?>
 }
 
 fn credits_in(archive: Archive, query: [u32]) -> List<u32?> {
-  credits_of(archive, query, archive.holders(query), proof_only(none))
+  credits_of(archive, query, find_holders(archive, query), proof_only(none))
 }
 
 test "credits agree with a search of every position, even if all hashes collide" (
@@ -42,7 +43,7 @@ test "credits agree with a search of every position, even if all hashes collide"
 test "a whole window is credited, and one token less isn't" {
   var archive = Archive.new(Scheme { fragment_length: 2, window_length: 4 })
   _ = archive.add(0, [1, 2, 3, 4, 5, 6])
-  expect archive.holders([9, 2, 3, 4, 5]).map(holder => holder?.at) == [none, 1]
+  expect find_holders(archive, [9, 2, 3, 4, 5]).map(holder => holder?.at) == [none, 1]
   expect credits_in(archive, [9, 2, 3, 4, 5]) == [none, 0, 0, 0, 0]
   expect credits_in(archive, [9, 2, 3, 4, 9]).all(credit => credit is none)
 }

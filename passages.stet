@@ -17,6 +17,7 @@ import time { Date }
 import ./archive { Archive, is_searched }
 import ./boilerplate { Boilerplate }
 import ./credits { are_credits, credits_of }
+import ./holders { find_holders }
 import ./postings { Place, max_documents, max_tokens }
 import ./runs { counts_for, is_boilerplate, lends, lends_at, occurs_at, shares, shares_at }
 import ./segments { Segment }
@@ -310,7 +311,7 @@ fn PassageIndex.divide(self, tokens: [Token], only: Int?) -> List<Stretch> {
   query = @vocabulary.look_up(tokens)
   marks = @boilerplate.marks(query)
   blanked = blank_out(query, marks)
-  holders = @archive.holders(blanked, only)
+  holders = find_holders(@archive, blanked, only)
   credits = credits_of(@archive, blanked, holders, proof_only(only))
   parts = segments.divide(@archive, blanked, marks, holders, credits, proof_only(only))
   stretches = parts.map(segment => @stretch_of(segment))

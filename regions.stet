@@ -1,7 +1,10 @@
 // Merges the text around many hits into regions, so that a scan reads each token about once.
 
-import ./archive { Document, is_place }
+part proofs/regions
+
+import ./archive { Archive, Document, is_place, is_searched, window_has_hit }
 import ./postings { Place }
+import ./runs { occurs_at }
 import ./winnow { Scheme }
 
 // A document's tokens start..end.
@@ -12,9 +15,29 @@ pub data Region { document: u32, start: Size, end: Size }
 const full_size = 1 << 14
 const full_windows = 16
 
+// Returns regions that have each document's first copy of each window whose fingerprint has one of
+// the hashes.
+pub fn regions_to_scan(archive: Archive, hashes: Set<u32>, only: Int?) -> List<Region> {
+  claim are_regions(archive, result, hashes, only)
+
+  var hits = List<Place>()
+  for hash in hashes {
+    invariant every hit in hits {
+      is_place(archive.documents, hit) and is_searched(hit.document, only)
+    }
+
+    hits.append(archive.hits(hash, only))
+  }
+
+  hits.sort_by(hit => (hit.document, hit.at))
+  found = around(hits, archive.documents, archive.scheme)
+  proof regions_are_enough(archive, found, hits, hashes, only)
+  found
+}
+
 // Returns regions that have each window that a hit's fragment is in. They only overlap much if the
 // hits aren't in order.
-pub fn around(hits: [Place], documents: [Document], scheme: Scheme) -> List<Region> {
+fn around(hits: [Place], documents: [Document], scheme: Scheme) -> List<Region> {
   proved require every hit in hits { is_place(documents, hit) }
   claim every region in result {
     region.is_in(documents) and any hit in hits { hit.document == region.document }
@@ -51,16 +74,41 @@ pub spec fn Region.is_in(self, documents: [Document]) -> Bool {
 }
 
 // Whether each window that has the hit's fragment in it is inside a region.
-pub spec fn are_around(
-  regions: [Region],
-  hit: Place,
-  documents: [Document],
-  scheme: Scheme,
-) -> Bool {
+spec fn are_around(regions: [Region], hit: Place, documents: [Document], scheme: Scheme) -> Bool {
   length = scheme.window_length
   hit.document < documents.size and any region in regions {
     region.document == hit.document
       and region.start <= max(hit.at - (scheme.width() - 1), 0)
       and min(hit.at + length, documents[hit.document].tokens.size) <= region.end
   }
+}
+
+// Whether a region has the window in the document, at `latest` or before it.
+pub spec fn is_in_region(
+  archive: Archive,
+  regions: [Region],
+  document: Int,
+  window: [u32],
+  latest: Int,
+) -> Bool {
+  0 <= document < archive.documents.size and any region in regions {
+    region.document == document and any from in region.start..=region.end - window.size {
+      from <= latest and occurs_at(archive.documents[document].tokens, from, window)
+    }
+  }
+}
+
+pub spec fn are_regions(archive: Archive, regions: [Region], hashes: Set<u32>, only: Int?) -> Bool {
+  length = archive.scheme.window_length
+  (every region in regions {
+    region.is_in(archive.documents) and is_searched(region.document, only)
+  })
+    and every number, document in archive.documents {
+      every from in 0..=document.tokens.size - length {
+        if is_searched(number, only)
+            and hashes.has(archive.scheme.chosen_hash(document.tokens[from..from + length])) {
+          is_in_region(archive, regions, number, document.tokens[from..from + length], from)
+        }
+      }
+    }
 }

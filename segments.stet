@@ -4,6 +4,7 @@ part proofs/segments
 
 import ./archive { Archive }
 import ./credits { are_credits }
+import ./holders { are_holders }
 import ./postings { Place }
 import ./runs {
   counts_for, goes_on, is_first_copy, is_first_to_go_on, lends_at, occurs_at, shares_at,
@@ -24,7 +25,7 @@ pub fn divide(
   only: ProofOnly<Int?>,
 ) -> List<Segment> {
   require marks.size == query.size, credits.size == query.size
-  proved require archive.are_holders(holders, query, only)
+  proved require are_holders(archive, holders, query, only)
     and are_credits(archive, credits, query, only)
   claim are_consecutive(result, query.size)
   claim every segment in result { is_faithful(segment, archive, query, marks, credits) }
@@ -72,7 +73,7 @@ fn reused_segment(
   start: Size,
   document: u32,
 ) -> Segment {
-  proved require archive.are_holders(holders, query, only)
+  proved require are_holders(archive, holders, query, only)
     and are_credits(archive, credits, query, only)
   proved require start < query.size and credits[start] == document
   claim start == result.start < result.end <= query.size

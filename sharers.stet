@@ -1,13 +1,13 @@
 // Finds every document that has each window of a query, where a search stops at the earliest. It
-// reads the same hits as `Archive.holders`, in the same two ways.
+// reads the same hits as holders.stet, in the same two ways.
 
 part proofs/sharers
 
-import ./archive { Archive, document_is_hit, is_place }
+import ./archive { Archive, is_place, window_has_hit }
 import ./budgets { Budget, batch_size }
 import ./matches { Match }
 import ./postings { Place }
-import ./regions { Region }
+import ./regions { Region, are_regions, regions_to_scan }
 import ./runs { occurs, occurs_at }
 import ./windows { WindowTable }
 import ./winnow { Fingerprint, Span }
@@ -248,7 +248,7 @@ fn settle_by_scan(
 
   var (table, numbers) = WindowTable.of(archive.scheme, query, prints, hashes)
   var lists = List.filled(table.starts.size, List<u32>())
-  around = archive.regions(hashes, none)
+  around = regions_to_scan(archive, hashes, none)
   for region in around { enter_region(archive, edit lists, edit table, region) }
 
   spec length = archive.scheme.window_length

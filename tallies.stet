@@ -5,6 +5,7 @@ part proofs/tallies
 
 import ./archive { Archive, is_no_later }
 import ./credits { are_credits, credits_of }
+import ./holders { find_holders }
 import ./runs { lends }
 import ./sharers { Sharers, are_sharers }
 
@@ -29,7 +30,7 @@ pub fn of(archive: Archive, query: [u32], left_out: Int?) -> List<Tally> {
   windows = sharers.find(archive, query)
 
   // These are a search's own credits, so the two can't disagree.
-  credits = credits_of(archive, query, archive.holders(query), proof_only(none))
+  credits = credits_of(archive, query, find_holders(archive, query), proof_only(none))
   lenders = sole_lenders(windows, query.size, length, left_out)
   credited = totals(credits)
   exclusive = totals(lenders)

@@ -64,7 +64,7 @@ proof fn earliest_are_credits(
   query: [u32],
   only: Int?,
 ) {
-  require archive.are_holders(holders, query, only), credits.size == query.size
+  require are_holders(archive, holders, query, only), credits.size == query.size
   require every at in 0..query.size { is_earliest_over(archive, credits[at], holders, at) }
   claim are_credits(archive, credits, query, only)
 }

@@ -87,7 +87,7 @@ proof fn source_holds_window(
   window: Int,
   shift: Int,
 ) {
-  require archive.are_holders(holders, query, only), are_credits(archive, credits, query, only)
+  require are_holders(archive, holders, query, only), are_credits(archive, credits, query, only)
   require 0 <= start < query.size,
     credits[start] == document,
     window <= start < window + archive.scheme.window_length
@@ -113,7 +113,7 @@ proof fn credit_has_holder(
   start: Int,
   document: u32,
 ) {
-  require archive.are_holders(holders, query, only), are_credits(archive, credits, query, only)
+  require are_holders(archive, holders, query, only), are_credits(archive, credits, query, only)
   require 0 <= start < query.size, credits[start] == document
   claim any window in 0..min(start + 1, holders.size) {
     start < window + archive.scheme.window_length and holders[window]?.document == document
@@ -140,7 +140,7 @@ proof fn counting_has_holder(
   document: u32,
   from: Int,
 ) {
-  require archive.are_holders(holders, query, only), are_credits(archive, credits, query, only)
+  require are_holders(archive, holders, query, only), are_credits(archive, credits, query, only)
   require 0 <= start < end <= query.size,
     credits[start] == document,
     is_last_window(holders, last, start, document)
@@ -192,7 +192,7 @@ proof fn opening_is_first(
 ) {
   spec length = archive.scheme.window_length
 
-  require archive.are_holders(holders, query, only), are_credits(archive, credits, query, only)
+  require are_holders(archive, holders, query, only), are_credits(archive, credits, query, only)
   require 0 <= start < end <= query.size,
     credits[start] == place.document,
     is_last_window(holders, last, start, place.document)
@@ -227,7 +227,7 @@ proof fn short_has_no_place(
 ) {
   spec length = archive.scheme.window_length
 
-  require archive.are_holders(holders, query, only), are_credits(archive, credits, query, only)
+  require are_holders(archive, holders, query, only), are_credits(archive, credits, query, only)
   require 0 <= last < start < last + length < query.size,
     credits[start] == document,
     is_last_window(holders, last, start, document)

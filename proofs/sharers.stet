@@ -87,7 +87,12 @@ proof fn hits_are_enough(archive: Archive, lists: [List<u32>], span: Span, hits:
       }
     }
   } by {
-    document_is_hit(archive, hits, number, span.tokens[start..start + length])
+    window = span.tokens[start..start + length]
+    prove every from in 0..archive.documents[number].tokens.size + 1 {
+      if occurs_at(archive.documents[number].tokens, from, window) { lists[start].has(number) }
+    } by {
+      window_has_hit(archive, hits, none, number, from, window)
+    }
   }
 }
 
@@ -128,7 +133,7 @@ proof fn scan_is_enough(
   window: [u32],
 ) {
   require table.scheme == archive.scheme, table.stands_for(known, window)
-  require hashes.has(archive.scheme.chosen_hash(window)), archive.are_regions(around, hashes, none)
+  require hashes.has(archive.scheme.chosen_hash(window)), are_regions(archive, around, hashes, none)
   require are_true_by_number(archive, lists, table)
   require every region in around { has_scanned(archive, lists, table, region) }
   claim have_window(archive, lists[known], window)

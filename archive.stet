@@ -88,14 +88,14 @@ pub fn Archive.hits(self, hash: u32, only: Int?) -> List<Place> {
   hits
 }
 
-// Returns all of those places in the order of their documents. No answer depends on that order, but
-// a list skips many hits because of it.
-pub fn Archive.hits_by_document(self, hash: u32) -> List<Place> {
-  claim @are_hits(result, hash, none)
+// Puts what `hits` returned in the order of its documents. No answer depends on that order, but a
+// list passes over many hits because of it.
+pub fn Archive.sorted_by_document(self, take hits: List<Place>) -> List<Place> {
+  claim every place: Place { result.has(place) == (old hits).has(place) }
 
-  var hits = @hits(hash, none)
-  if @is_extended { hits.sort_by_int(hit => hit.document) }
-  hits
+  var sorted = hits
+  if @is_extended { sorted.sort_by_int(hit => hit.document) }
+  sorted
 }
 
 // Given a document's first place for `size` tokens that fill a window, returns its first place for

@@ -62,6 +62,6 @@ test "a document's hits come together, in whatever order the documents were exte
   for _ in 0..2 { _ = archive.add(0, [1]) }
   archive.extend(1, [2])
   archive.extend(0, [2])
-  expect archive.hits_by_document(0).map(hit => (hit.document, hit.at))
+  expect archive.sorted_by_document(archive.hits(0, none)).map(hit => (hit.document, hit.at))
     == [(0, 0), (0, 1), (1, 0), (1, 1)]
 }

@@ -1,5 +1,6 @@
 import random
 import ./archive { Document }
+import ./walk { settle_by_scan }
 import ./winnow { Scheme }
 
 type Token = u32 where it < 2
@@ -26,14 +27,8 @@ fn plain_holders(documents: [Document], window: Int, query: [u32]) -> List<Place
 fn scanned_holders(archive: Archive, query: [u32], only: Int? = none) -> List<Place?> {
   var holders = List<Place?>.filled(archive.scheme.window_count(query.size), none)
   prints = archive.scheme.fingerprints(query)
-  settle_by_scan(
-    archive,
-    edit holders,
-    query,
-    prints,
-    Set.of(prints.map(print => print.hash)),
-    only,
-  )
+  hashes = Set.of(prints.map(print => print.hash))
+  settle_by_scan<EarliestPlace>(archive, edit holders, query, prints, hashes, only)
   holders
 }
 

@@ -1,3 +1,4 @@
+import ./walk { settle_by_scan }
 import ./winnow { Scheme }
 
 type Token = u32 where it < 2
@@ -7,7 +8,8 @@ type Length = Int where 1 <= it <= 4
 fn find_by_scan(archive: Archive, query: [u32]) -> List<Sharers> {
   var sharers = List.filled(archive.scheme.window_count(query.size), Frozen.of(List<u32>()))
   prints = archive.scheme.fingerprints(query)
-  settle_by_scan(archive, edit sharers, query, prints, Set.of(prints.map(print => print.hash)))
+  hashes = Set.of(prints.map(print => print.hash))
+  settle_by_scan<EveryDocument>(archive, edit sharers, query, prints, hashes, none)
   sharers
 }
 
@@ -23,7 +25,7 @@ test "each window has its documents once each, even if all hashes collide" (
   for tokens in drawn { _ = archive.add(0, tokens.map(token => u32(token))) }
 
   query = drawn_query.map(token => u32(token))
-  found = find(archive, query)
+  found = find_sharers(archive, query)
   expect found.size == max(query.size - window_length + 1, 0)
   expect find_by_scan(archive, query) == found
   for start, documents in found {

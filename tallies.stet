@@ -7,7 +7,7 @@ import ./archive { Archive, is_no_later }
 import ./credits { are_credits, credits_of }
 import ./holders { find_holders }
 import ./runs { lends }
-import ./sharers { Sharers, are_sharers }
+import ./sharers { Sharers, are_sharers, find_sharers }
 
 pub data Tally { document: u32, day: Int, shared: Size, credited: Size, exclusive: Size }
 
@@ -27,7 +27,7 @@ pub fn of(archive: Archive, query: [u32], left_out: Int?) -> List<Tally> {
   }
 
   length = archive.scheme.window_length
-  windows = sharers.find(archive, query)
+  windows = find_sharers(archive, query)
 
   // These are a search's own credits, so the two can't disagree.
   credits = credits_of(archive, query, find_holders(archive, query), proof_only(none))

@@ -308,82 +308,27 @@ pub fn PassageIndex.compare(self, tokens: [Token], document: Int) -> List<Stretc
 fn PassageIndex.divide(self, tokens: [Token], only: Int?) -> List<Stretch> {
   claim @is_division(result, tokens, only)
 
-  query = @vocabulary.look_up(tokens)
-  marks = @boilerplate.marks(query)
-  blanked = blank_out(query, marks)
+  Query { blanked, marks } = @query_of(tokens)
   holders = find_holders(@archive, blanked, only)
   credits = credits_of(@archive, blanked, holders, proof_only(only))
   parts = segments.divide(@archive, blanked, marks, holders, credits, proof_only(only))
   stretches = parts.map(segment => @stretch_of(segment))
-  proof {
-    marks_are_right(self, tokens, query, marks)
-    blanked_mirrors(self, tokens, query, marks, blanked)
-    prove every stretch in stretches { stretch.start < stretch.end <= tokens.size }
-    prove every i in 0..stretches.size { @is_right(stretches[i], tokens, only) } by {
-      stretch_is_right(self, tokens, marks, blanked, credits, only, parts[i], stretches[i])
-    }
-
-    prove every i in 0..stretches.size { @is_well_placed(stretches[i], tokens) } by {
-      place_is_right(self, tokens, marks, blanked, credits, only, parts[i], stretches[i])
-    }
-
-    prove every i in 1..stretches.size {
-      @has_reason_to_cut(stretches[i - 1], stretches[i], tokens)
-    } by {
-      cut_is_right(
-        self,
-        tokens,
-        marks,
-        blanked,
-        credits,
-        only,
-        parts[i - 1],
-        parts[i],
-        stretches[i - 1],
-        stretches[i],
-      )
-    }
-
-    prove every i in 0..stretches.size {
-      not @could_reach(stretches[i], stretches[i].end + 1, tokens, only)
-    } by {
-      end_is_right(
-        self,
-        tokens,
-        marks,
-        blanked,
-        credits,
-        only,
-        parts[i],
-        stretches[i],
-        stretches[i].end + 1,
-      )
-    }
-
-    prove every i in 1..stretches.size {
-      not @could_reach(stretches[i - 1], stretches[i].end, tokens, only)
-    } by {
-      end_is_right(
-        self,
-        tokens,
-        marks,
-        blanked,
-        credits,
-        only,
-        parts[i - 1],
-        stretches[i - 1],
-        stretches[i].end,
-      )
-    }
-
-    prove every at in 0..tokens.size {
-      stretches.count(stretch => stretch.start <= at < stretch.end) == 1
-    } by {
-      covered_once(stretches, tokens.size, at)
-    }
-  }
-
+  proof division_is_right(self, tokens, marks, blanked, credits, only, parts, stretches)
   stretches
+}
+
+// A text as the archive is asked about it: its tokens' numbers, and which of them are boilerplate.
+data Query { blanked: List<u32>, marks: List<Bool> }
+
+fn PassageIndex.query_of(self, tokens: [Token]) -> Query {
+  claim @is_mirrored(result.blanked, tokens, result.marks)
+
+  numbers = @vocabulary.look_up(tokens)
+  marks = @boilerplate.marks(numbers)
+  blanked = blank_out(numbers, marks)
+  proof marks_are_right(self, tokens, numbers, marks)
+  proof blanked_mirrors(self, tokens, numbers, marks, blanked)
+  Query { blanked, marks }
 }
 
 // Boilerplate is blanked out, so that it can't help a run to reach the guaranteed length.
@@ -455,34 +400,16 @@ fn PassageIndex.list_overlaps(self, tokens: [Token], left_out: Int?) -> List<Ove
     number == left_out
       or (@compare(tokens, number) is some(alone)
         and agrees_about(number, result, alone, @search(tokens), tokens.size))
+  } by {
+    if number != left_out and @compare(tokens, number) is some(alone) {
+      list_agrees(self, result, alone, @search(tokens), tokens, left_out, number)
+    }
   }
 
-  query = @vocabulary.look_up(tokens)
-  marks = @boilerplate.marks(query)
-  blanked = blank_out(query, marks)
+  Query { blanked, marks } = @query_of(tokens)
   found = tallies.of(@archive, blanked, left_out)
   overlaps = found.map(tally => overlap_of(@titles, tally))
-  proof {
-    marks_are_right(self, tokens, query, marks)
-    blanked_mirrors(self, tokens, query, marks, blanked)
-    all_same_lenders(self, tokens, marks, blanked)
-    prove every i in 0..overlaps.size { @is_entry(overlaps[i], tokens, left_out) } by {
-      entry_is_right(self, tokens, blanked, left_out, found[i], overlaps[i])
-    }
-
-    prove @is_list(overlaps, tokens, left_out)
-    prove every number in 0..@texts.size {
-      if number != left_out {
-        @compare(tokens, number) is some(alone)
-          and agrees_about(number, overlaps, alone, @search(tokens), tokens.size)
-      }
-    } by {
-      if @compare(tokens, number) is some(alone) {
-        list_agrees(self, overlaps, alone, @search(tokens), tokens, left_out, number)
-      }
-    }
-  }
-
+  proof list_is_right(self, tokens, marks, blanked, left_out, found, overlaps)
   overlaps
 }
 

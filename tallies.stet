@@ -15,16 +15,7 @@ pub data Tally { document: u32, day: Int, shared: Size, credited: Size, exclusiv
 // The document that's left out has no tally and spoils no exclusive count, but it keeps its
 // credits.
 pub fn of(archive: Archive, query: [u32], left_out: Int?) -> List<Tally> {
-  claim every tally in result { is_right(tally, archive, query, left_out) }
-  claim every number in 0..archive.documents.size {
-    if number != left_out and any at in 0..query.size { is_lender(archive, number, query, at) } {
-      any tally in result { tally.document == number }
-    }
-  }
-
-  claim every j in 0..result.size {
-    every i in 0..j { comes_before(archive, result[i], result[j]) }
-  }
+  claim are_tallies(result, archive, query, left_out)
 
   length = archive.scheme.window_length
   windows = find_sharers(archive, query)
@@ -212,4 +203,17 @@ pub spec fn comes_before(archive: Archive, a: Tally, b: Tally) -> Bool {
   a.document != b.document
     and (a.shared > b.shared
       or (a.shared == b.shared and is_no_later(archive.documents, a.document, b.document)))
+}
+
+// Whether each lender has its tally, apart from the one that's left out, and they're in order.
+pub spec fn are_tallies(tallies: [Tally], archive: Archive, query: [u32], left_out: Int?) -> Bool {
+  (every tally in tallies { is_right(tally, archive, query, left_out) })
+    and (every number in 0..archive.documents.size {
+      if number != left_out and any at in 0..query.size { is_lender(archive, number, query, at) } {
+        any tally in tallies { tally.document == number }
+      }
+    })
+    and every j in 0..tallies.size {
+      every i in 0..j { comes_before(archive, tallies[i], tallies[j]) }
+    }
 }

@@ -392,6 +392,91 @@ proof fn covered_once(stretches: [Stretch], end: Int, at: Int) {
   }
 }
 
+proof fn division_is_right<Token: Key + Copy + Owned>(
+  index: PassageIndex<Token>,
+  tokens: [Token],
+  marks: [Bool],
+  blanked: [u32],
+  credits: [u32?],
+  only: Int?,
+  parts: [Segment],
+  stretches: [Stretch],
+) {
+  require index.is_mirrored(blanked, tokens, marks)
+  require are_credits(index.archive, credits, blanked, only)
+  require segments.are_consecutive(parts, tokens.size), stretches.size == parts.size
+  require every i in 0..parts.size {
+    segments.is_faithful(parts[i], index.archive, blanked, marks, credits)
+      and index.stands_for(stretches[i], parts[i])
+  }
+
+  claim index.is_division(stretches, tokens, only)
+
+  prove every stretch in stretches { stretch.start < stretch.end <= tokens.size }
+  prove every i in 0..stretches.size { index.is_right(stretches[i], tokens, only) } by {
+    stretch_is_right(index, tokens, marks, blanked, credits, only, parts[i], stretches[i])
+  }
+
+  prove every i in 0..stretches.size { index.is_well_placed(stretches[i], tokens) } by {
+    place_is_right(index, tokens, marks, blanked, credits, only, parts[i], stretches[i])
+  }
+
+  prove every i in 1..stretches.size {
+    index.has_reason_to_cut(stretches[i - 1], stretches[i], tokens)
+  } by {
+    cut_is_right(
+      index,
+      tokens,
+      marks,
+      blanked,
+      credits,
+      only,
+      parts[i - 1],
+      parts[i],
+      stretches[i - 1],
+      stretches[i],
+    )
+  }
+
+  prove every i in 0..stretches.size {
+    not index.could_reach(stretches[i], stretches[i].end + 1, tokens, only)
+  } by {
+    end_is_right(
+      index,
+      tokens,
+      marks,
+      blanked,
+      credits,
+      only,
+      parts[i],
+      stretches[i],
+      stretches[i].end + 1,
+    )
+  }
+
+  prove every i in 1..stretches.size {
+    not index.could_reach(stretches[i - 1], stretches[i].end, tokens, only)
+  } by {
+    end_is_right(
+      index,
+      tokens,
+      marks,
+      blanked,
+      credits,
+      only,
+      parts[i - 1],
+      stretches[i - 1],
+      stretches[i].end,
+    )
+  }
+
+  prove every at in 0..tokens.size {
+    stretches.count(stretch => stretch.start <= at < stretch.end) == 1
+  } by {
+    covered_once(stretches, tokens.size, at)
+  }
+}
+
 // Why a tally's counts are an entry's.
 
 spec fn PassageIndex.has_same_lenders(self, blanked: [u32], tokens: [Token]) -> Bool {
@@ -451,6 +536,26 @@ proof fn entry_is_right<Token: Key + Copy + Owned>(
     at => tallies.is_only_lender(index.archive, number, blanked, at, left_out),
     at => index.is_exclusive_to(number, tokens, at, left_out),
   )
+}
+
+proof fn list_is_right<Token: Key + Copy + Owned>(
+  index: PassageIndex<Token>,
+  tokens: [Token],
+  marks: [Bool],
+  blanked: [u32],
+  left_out: Int?,
+  found: [Tally],
+  entries: [Overlap],
+) {
+  require index.is_mirrored(blanked, tokens, marks), entries.size == found.size
+  require tallies.are_tallies(found, index.archive, blanked, left_out)
+  require every i in 0..found.size { entries[i] == overlap_of(index.titles, found[i]) }
+  claim index.is_list(entries, tokens, left_out)
+
+  all_same_lenders(index, tokens, marks, blanked)
+  prove every i in 0..entries.size { index.is_entry(entries[i], tokens, left_out) } by {
+    entry_is_right(index, tokens, blanked, left_out, found[i], entries[i])
+  }
 }
 
 // Why a list agrees with a comparison and with a search.

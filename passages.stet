@@ -277,12 +277,15 @@ pub fn PassageIndex.search(self, tokens: [Token]) -> List<Stretch> {
     }
   }
 
-  // No two neighbors could be one stretch, at either one's place or at any other.
-  claim every i in 1..result.size { @has_reason_to_cut(result[i - 1], result[i], tokens) }
-  claim every i in 1..result.size { not @could_reach(result[i - 1], result[i].end, tokens, none) }
+  // A reused stretch couldn't have one more token at any place in its source, let alone a neighbor.
+  claim every stretch in result { not @could_grow(stretch, tokens, none) }
 
-  // A reused stretch couldn't even have one more token.
-  claim every stretch in result { not @could_reach(stretch, stretch.end + 1, tokens, none) }
+  // The other stretches are as long as they can be too.
+  claim every i in 1..result.size { not are_alike_and_not_reused(result[i - 1], result[i]) }
+
+  // A source never simply runs on across a cut. Unlike `could_grow`, this only compares tokens, so
+  // it doesn't rest on the definition of which places fit.
+  claim every i in 1..result.size { not @source_runs_across(result[i - 1], result[i], tokens) }
 
   // Each token has the label that it should.
   claim every stretch in result {
@@ -480,19 +483,14 @@ spec fn PassageIndex.has_passage_at(
   every at in start..end { @borrows_at(document, from - start, tokens, at) }
 }
 
-// Whether a reused stretch could go on to `end`, with the same label and any place in its source.
-spec fn PassageIndex.could_reach(
-  self,
-  stretch: Stretch,
-  end: Int,
-  tokens: [Token],
-  only: Int?,
-) -> Bool {
+// Whether a reused stretch could have the next token too, with the same label and any place in its
+// source.
+spec fn PassageIndex.could_grow(self, stretch: Stretch, tokens: [Token], only: Int?) -> Bool {
   stretch.label is :reused(source)
     and source.document < @texts.size
-    and (every at in stretch.end..end { @is_right_label(stretch.label, tokens, at, only) })
+    and @is_right_label(stretch.label, tokens, stretch.end, only)
     and any from in 0..@texts[source.document].tokens.size {
-      @has_passage_at(source.document, from, tokens, stretch.start, end)
+      @has_passage_at(source.document, from, tokens, stretch.start, stretch.end + 1)
     }
 }
 
@@ -534,23 +532,26 @@ spec fn PassageIndex.quotes_its_source(self, stretch: Stretch, tokens: [Token]) 
     and source.date == @titles[source.document].date
 }
 
-// Whether two neighbors have different labels or documents. If they have one document, it mustn't
-// go on from the first one's place with the next token, or have the first just before the second's.
-spec fn PassageIndex.has_reason_to_cut(
+// Whether two neighbors are both original, or both boilerplate.
+spec fn are_alike_and_not_reused(first: Stretch, second: Stretch) -> Bool {
+  first.label is not :reused(_) and first.label == second.label
+}
+
+// Whether two neighbors have one source, and it either goes on from the first one's place with the
+// next token, or has the first just before the second's place.
+spec fn PassageIndex.source_runs_across(
   self,
   first: Stretch,
   second: Stretch,
   tokens: [Token],
 ) -> Bool {
-  :reused(a) = first.label else return first.label != second.label
-  :reused(b) = second.label else return true
-  if a.document != b.document { return true }
-
+  :reused(a) = first.label else return false
+  :reused(b) = second.label else return false
   size = first.end - first.start
-  a.document < @texts.size
+  a.document == b.document < @texts.size
     and first.start < first.end < tokens.size
-    and not occurs_at(@texts[a.document].tokens, a.start, tokens[first.start..first.end + 1])
-    and not occurs_at(@texts[a.document].tokens, b.start - size, tokens[first.start..first.end])
+    and (occurs_at(@texts[a.document].tokens, a.start, tokens[first.start..first.end + 1])
+      or occurs_at(@texts[a.document].tokens, b.start - size, tokens[first.start..first.end]))
 }
 
 // Whether a reused stretch names the first place in its source that has the passage.
@@ -571,15 +572,15 @@ spec fn PassageIndex.is_division(self, stretches: [Stretch], tokens: [Token], on
       stretch.start < stretch.end <= tokens.size
         and @quotes_its_source(stretch, tokens)
         and @is_well_placed(stretch, tokens)
-        and not @could_reach(stretch, stretch.end + 1, tokens, only)
+        and not @could_grow(stretch, tokens, only)
         and every at in stretch.start..stretch.end {
           @is_right_label(stretch.label, tokens, at, only)
         }
     })
     and every i in 1..stretches.size {
       stretches[i].start == stretches[i - 1].end
-        and @has_reason_to_cut(stretches[i - 1], stretches[i], tokens)
-        and not @could_reach(stretches[i - 1], stretches[i].end, tokens, only)
+        and not are_alike_and_not_reused(stretches[i - 1], stretches[i])
+        and not @source_runs_across(stretches[i - 1], stretches[i], tokens)
     }
 }
 

@@ -298,13 +298,12 @@ proof fn end_is_right<Token: Key + Copy + Owned>(
   only: Int?,
   segment: Segment,
   stretch: Stretch,
-  end: Int,
 ) {
   require index.is_mirrored(blanked, tokens, marks),
     are_credits(index.archive, credits, blanked, only)
   require segments.is_faithful(segment, index.archive, blanked, marks, credits)
-  require index.stands_for(stretch, segment), stretch.end < end
-  claim not index.could_reach(stretch, end, tokens, only)
+  require index.stands_for(stretch, segment)
+  claim not index.could_grow(stretch, tokens, only)
 
   if segment.kind is :reused(place)
       and index.is_right_label(stretch.label, tokens, segment.end, only) {
@@ -313,7 +312,7 @@ proof fn end_is_right<Token: Key + Copy + Owned>(
     same_lenders(index, tokens, marks, blanked, place.document)
     if credits[segment.end] is some(number) { same_lenders(index, tokens, marks, blanked, number) }
     prove every from in 0..index.texts[place.document].tokens.size {
-      not index.has_passage_at(place.document, from, tokens, stretch.start, end)
+      not index.has_passage_at(place.document, from, tokens, stretch.start, stretch.end + 1)
     } by {
       same_places(index, tokens, marks, blanked, place.document, from - segment.start)
     }
@@ -363,7 +362,8 @@ proof fn cut_is_right<Token: Key + Copy + Owned>(
   require segments.is_faithful(right, index.archive, blanked, marks, credits)
   require left.end == right.start
   require index.stands_for(first, left), index.stands_for(second, right)
-  claim index.has_reason_to_cut(first, second, tokens)
+  claim not are_alike_and_not_reused(first, second)
+  claim not index.source_runs_across(first, second, tokens)
 
   if left.kind is :reused(a) and right.kind is :reused(b) and a.document == b.document {
     source = index.archive.documents[a.document].tokens
@@ -422,7 +422,8 @@ proof fn division_is_right<Token: Key + Copy + Owned>(
   }
 
   prove every i in 1..stretches.size {
-    index.has_reason_to_cut(stretches[i - 1], stretches[i], tokens)
+    not are_alike_and_not_reused(stretches[i - 1], stretches[i])
+      and not index.source_runs_across(stretches[i - 1], stretches[i], tokens)
   } by {
     cut_is_right(
       index,
@@ -438,36 +439,8 @@ proof fn division_is_right<Token: Key + Copy + Owned>(
     )
   }
 
-  prove every i in 0..stretches.size {
-    not index.could_reach(stretches[i], stretches[i].end + 1, tokens, only)
-  } by {
-    end_is_right(
-      index,
-      tokens,
-      marks,
-      blanked,
-      credits,
-      only,
-      parts[i],
-      stretches[i],
-      stretches[i].end + 1,
-    )
-  }
-
-  prove every i in 1..stretches.size {
-    not index.could_reach(stretches[i - 1], stretches[i].end, tokens, only)
-  } by {
-    end_is_right(
-      index,
-      tokens,
-      marks,
-      blanked,
-      credits,
-      only,
-      parts[i - 1],
-      stretches[i - 1],
-      stretches[i].end,
-    )
+  prove every i in 0..stretches.size { not index.could_grow(stretches[i], tokens, only) } by {
+    end_is_right(index, tokens, marks, blanked, credits, only, parts[i], stretches[i])
   }
 
   prove every at in 0..tokens.size {

@@ -6,10 +6,11 @@ import ./credits { credits_of }
 import ./holders { find_holders }
 import ./phrases { Phrases }
 import ./postings { max_documents, max_tokens }
-import ./runs { is_boilerplate, lends }
+import ./runs { is_boilerplate }
 import ./winnow { Scheme }
 
-// A declaration is long if it has the guaranteed length. A short one only counts when it's whole.
+// A declaration is long if it has the guaranteed length. A short one is only marked when it's
+// whole.
 pub type Boilerplate {
   pub readonly scheme: Scheme,
   long: Archive,

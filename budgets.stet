@@ -1,8 +1,8 @@
 // Decides how to find the windows whose fingerprints have one hash. No answer depends on it.
 //
-// Comparing each span with each hit is usually quickest. But padding and stock phrases have many of
+// Matching each span with each hit is usually quickest. But padding and stock phrases have many of
 // both, and then it's quicker to scan: to put the query's windows in a table, and read the text
-// around the hits once. So comparing gives up once it has taken longer than a scan would have to
+// around the hits once. So matching gives up once it has taken longer than a scan would have to
 // get as far. A hash that it gives up on is *crowded*.
 
 import ./matches { Match }
@@ -16,14 +16,14 @@ const table_cost = 40.0
 const scan_cost = 3.0
 const sort_cost = 20.0
 
-// In comparing: a hit, a look at two tokens by it, a token that's read in a row with others, and a
+// In matching: a hit, a look at two tokens by it, a token that's read in a row with others, and a
 // window that's found.
 const hit_cost = 1.0
 const look_cost = 6.0
 const token_cost = 0.5
 const window_cost = 2.0
 
-// Every span is compared with this many hits before any goes on, so that their tokens are fetched
+// Every span is matched with this many hits before any goes on, so that their tokens are fetched
 // from memory just once.
 pub const batch_size = 128
 

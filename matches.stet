@@ -1,5 +1,5 @@
-// Compares a span with the tokens around a hit. Only tokens are compared, so a hit that comes from
-// a collision matches nothing false.
+// Matches a span with the tokens around a hit. It only looks at tokens, so a hit that comes from a
+// collision matches nothing false.
 
 import ./postings { Place }
 import ./runs { occurs_at }

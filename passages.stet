@@ -19,7 +19,7 @@ import ./boilerplate { Boilerplate }
 import ./credits { are_credits, credits_of }
 import ./holders { find_holders }
 import ./postings { Place, max_documents, max_tokens }
-import ./runs { counts_for, is_boilerplate, lends, lends_at, occurs_at, shares, shares_at }
+import ./runs { fits, is_boilerplate, lends, lends_at, occurs_at, shares, shares_at }
 import ./segments { Segment }
 import ./tallies { Tally }
 import ./vocabulary { Vocabulary, unmatched }
@@ -141,7 +141,7 @@ pub fn PassageIndex.new(guaranteed_length: Int, fragment_length: Int? = none) ->
 // names don't have to differ.
 pub fn PassageIndex.add(edit self, take name: Text, date: Date, tokens: [Token]) -> ignorable Size
     fails TooLarge {
-  spec passed = (old self).limit_passed(old @texts.size, tokens)
+  spec passed = (old self).limit_passed_by_new_text(old @texts.size, tokens)
 
   claim never panics
   claim terminates
@@ -154,7 +154,7 @@ pub fn PassageIndex.add(edit self, take name: Text, date: Date, tokens: [Token])
       and @titles == old @titles + [Title { name: old name, date }]
   }
 
-  @check_limits(@titles.size, tokens)
+  @check_room_for_new_text(@titles.size, tokens)
   document = @archive.add(date.day_number(), @vocabulary.learn(tokens))
   @titles.push(Title { name, date })
   @texts = proof_only(@texts + [Given { tokens }])
@@ -169,7 +169,7 @@ pub fn PassageIndex.extend(edit self, document: Int, tokens: [Token])
   claim terminates
   claim if not 0 <= document < old @texts.size {
     fails NoSuchDocument { document }
-  } else if (old self).size_limit_passed((old @texts)[document].tokens.size, tokens)
+  } else if (old self).limit_passed_by_tokens((old @texts)[document].tokens.size, tokens)
       is some(limit) {
     fails TooLarge(limit)
   } else {
@@ -191,7 +191,7 @@ pub fn PassageIndex.extend(edit self, document: Int, tokens: [Token])
   }
 
   held = @archive.documents.get(document) else fail NoSuchDocument { document }
-  @check_room(held.tokens.size, tokens)
+  @check_room_for_tokens(held.tokens.size, tokens)
   @archive.extend(document, @vocabulary.learn(tokens))
   @texts = proof_only(
     @texts[..document]
@@ -204,7 +204,7 @@ pub fn PassageIndex.extend(edit self, document: Int, tokens: [Token])
 // boilerplate, or any part of it that has the guaranteed length. This also covers the documents
 // that have been added already.
 pub fn PassageIndex.declare_boilerplate(edit self, tokens: [Token]) fails TooLarge {
-  spec passed = (old self).limit_passed(old @declarations.size, tokens)
+  spec passed = (old self).limit_passed_by_new_text(old @declarations.size, tokens)
 
   claim never panics
   claim terminates
@@ -214,23 +214,23 @@ pub fn PassageIndex.declare_boilerplate(edit self, tokens: [Token]) fails TooLar
     and @titles == old @titles
   claim if succeeds { @declarations == old @declarations + [Given { tokens }] }
 
-  @check_limits(@boilerplate.declaration_count, tokens)
+  @check_room_for_new_text(@boilerplate.declaration_count, tokens)
   @boilerplate.declare(@vocabulary.learn(tokens))
   @declarations = proof_only(@declarations + [Given { tokens }])
 }
 
-// `held` is how many documents or declarations there are already. This comes before any change, so
-// that a text which is refused uses up no room.
-fn PassageIndex.check_limits(self, held: Size, tokens: [Token]) fails TooLarge {
-  claim if @limit_passed(held, tokens) is some(limit) { fails limit } else { succeeds }
+// Checks that one more document or declaration can join the `held` that there are already. This
+// comes before any change, so that a text which is refused uses up no room.
+fn PassageIndex.check_room_for_new_text(self, held: Size, tokens: [Token]) fails TooLarge {
+  claim if @limit_passed_by_new_text(held, tokens) is some(limit) { fails limit } else { succeeds }
 
   if held >= max_documents { fail :too_many_documents }
-  @check_room(0, tokens)
+  @check_room_for_tokens(0, tokens)
 }
 
-// `size` is how many tokens the text has already.
-fn PassageIndex.check_room(self, size: Size, tokens: [Token]) fails TooLarge {
-  claim if @size_limit_passed(size, tokens) is some(limit) { fails limit } else { succeeds }
+// Checks that a text which has `size` tokens can gain these, and that the index can number them.
+fn PassageIndex.check_room_for_tokens(self, size: Size, tokens: [Token]) fails TooLarge {
+  claim if @limit_passed_by_tokens(size, tokens) is some(limit) { fails limit } else { succeeds }
 
   if size + tokens.size > max_tokens { fail :too_many_tokens }
   if not @vocabulary.has_room_for(tokens) { fail :too_many_distinct_tokens }
@@ -261,18 +261,18 @@ pub fn PassageIndex.search(self, tokens: [Token]) -> List<Stretch> {
   // A reused stretch is equal to the place that it's credited to.
   claim every stretch in result { @quotes_its_source(stretch, tokens) }
 
-  // That place is in the passage that was borrowed, even if the stretch is a single common word.
+  // That place fits, so it's in the borrowed passage even if the stretch is a single common word.
   claim every stretch in result {
     if stretch.label is :reused(source) {
-      @has_passage_at(source.document, source.start, tokens, stretch.start, stretch.end)
+      @fits(source.document, source.start, tokens, stretch.start, stretch.end)
     }
   }
 
-  // If the source has that passage more than once, it's the first.
+  // If several places in the source fit, it's the first.
   claim every stretch in result {
     if stretch.label is :reused(source) {
       every from in 0..source.start {
-        not @has_passage_at(source.document, from, tokens, stretch.start, stretch.end)
+        not @fits(source.document, from, tokens, stretch.start, stretch.end)
       }
     }
   }
@@ -433,13 +433,13 @@ spec fn is_in_any<Token: Key + Owned>(texts: [Given<Token>], token: Token) -> Bo
 }
 
 // The numbers are README.md's, and are written out so that a slip in a constant can't change them.
-spec fn PassageIndex.limit_passed(self, held: Int, tokens: [Token]) -> TooLarge? {
+spec fn PassageIndex.limit_passed_by_new_text(self, held: Int, tokens: [Token]) -> TooLarge? {
   if held + 1 > 1 << 32 { return :too_many_documents }
-  @size_limit_passed(0, tokens)
+  @limit_passed_by_tokens(0, tokens)
 }
 
 // The limits that apply when a text of `size` tokens gains these.
-spec fn PassageIndex.size_limit_passed(self, size: Int, tokens: [Token]) -> TooLarge? {
+spec fn PassageIndex.limit_passed_by_tokens(self, size: Int, tokens: [Token]) -> TooLarge? {
   if size + tokens.size > 1 << 32 { return :too_many_tokens }
   if @vocabulary.size_with(tokens) > (1 << 32) - 1 { return :too_many_distinct_tokens }
   none
@@ -449,9 +449,9 @@ spec fn PassageIndex.is_declared(self, tokens: [Token], at: Int) -> Bool {
   is_boilerplate(@declarations.map(given => given.tokens), tokens, at, @guaranteed_length())
 }
 
-// Whether tokens[at] is in a run of the guaranteed length that the document has too, and that has
-// no boilerplate in it.
-spec fn PassageIndex.borrows_from(self, document: Int, tokens: [Token], at: Int) -> Bool {
+// Whether the document lends tokens[at], which is when that's in a run of the guaranteed length
+// that the document has too, and that has no boilerplate in it.
+spec fn PassageIndex.lends(self, document: Int, tokens: [Token], at: Int) -> Bool {
   length = @guaranteed_length()
   0 <= document < @texts.size and any start in 0..tokens.size {
     start <= at < start + length
@@ -460,8 +460,8 @@ spec fn PassageIndex.borrows_from(self, document: Int, tokens: [Token], at: Int)
   }
 }
 
-// Like `borrows_from`, but the document has to have the run at `start + shift`.
-spec fn PassageIndex.borrows_at(self, document: Int, shift: Int, tokens: [Token], at: Int) -> Bool {
+// Like `lends`, but the document has to have the run at `start + shift`.
+spec fn PassageIndex.lends_at(self, document: Int, shift: Int, tokens: [Token], at: Int) -> Bool {
   length = @guaranteed_length()
   0 <= document < @texts.size and any start in 0..tokens.size {
     start <= at < start + length
@@ -470,9 +470,9 @@ spec fn PassageIndex.borrows_at(self, document: Int, shift: Int, tokens: [Token]
   }
 }
 
-// Whether the document has tokens[start..end] at `from`, with enough of the text around it to be
-// borrowed.
-spec fn PassageIndex.has_passage_at(
+// Whether the document's place `from` fits tokens[start..end], which is when it lends each of those
+// tokens.
+spec fn PassageIndex.fits(
   self,
   document: Int,
   from: Int,
@@ -480,7 +480,7 @@ spec fn PassageIndex.has_passage_at(
   start: Int,
   end: Int,
 ) -> Bool {
-  every at in start..end { @borrows_at(document, from - start, tokens, at) }
+  every at in start..end { @lends_at(document, from - start, tokens, at) }
 }
 
 // Whether a reused stretch could have the next token too, with the same label and any place in its
@@ -490,7 +490,7 @@ spec fn PassageIndex.could_grow(self, stretch: Stretch, tokens: [Token], only: I
     and source.document < @texts.size
     and @is_right_label(stretch.label, tokens, stretch.end, only)
     and any from in 0..@texts[source.document].tokens.size {
-      @has_passage_at(source.document, from, tokens, stretch.start, stretch.end + 1)
+      @fits(source.document, from, tokens, stretch.start, stretch.end + 1)
     }
 }
 
@@ -500,7 +500,7 @@ spec fn PassageIndex.is_earlier(self, a: Int, b: Int) -> Bool {
   @titles[a].date < @titles[b].date or (@titles[a].date == @titles[b].date and a < b)
 }
 
-// If `only` is given, no other document counts.
+// If `only` is given, no other document is searched.
 spec fn PassageIndex.is_right_label(
   self,
   label: Label,
@@ -511,13 +511,13 @@ spec fn PassageIndex.is_right_label(
   match label {
     :boilerplate => @is_declared(tokens, at)
     :original => not @is_declared(tokens, at) and every document in 0..@texts.size {
-      if is_searched(document, only) { not @borrows_from(document, tokens, at) }
+      if is_searched(document, only) { not @lends(document, tokens, at) }
     }
     :reused(source) => is_searched(source.document, only)
-      and @borrows_from(source.document, tokens, at)
+      and @lends(source.document, tokens, at)
       and every document in 0..@texts.size {
         if is_searched(document, only) and @is_earlier(document, source.document) {
-          not @borrows_from(document, tokens, at)
+          not @lends(document, tokens, at)
         }
       }
   }
@@ -554,12 +554,12 @@ spec fn PassageIndex.source_runs_across(
       or occurs_at(@texts[a.document].tokens, b.start - size, tokens[first.start..first.end]))
 }
 
-// Whether a reused stretch names the first place in its source that has the passage.
+// Whether a reused stretch names the first place in its source that fits it.
 spec fn PassageIndex.is_well_placed(self, stretch: Stretch, tokens: [Token]) -> Bool {
   :reused(source) = stretch.label else return true
-  @has_passage_at(source.document, source.start, tokens, stretch.start, stretch.end)
+  @fits(source.document, source.start, tokens, stretch.start, stretch.end)
     and every from in 0..source.start {
-      not @has_passage_at(source.document, from, tokens, stretch.start, stretch.end)
+      not @fits(source.document, from, tokens, stretch.start, stretch.end)
     }
 }
 
@@ -586,8 +586,8 @@ spec fn PassageIndex.is_division(self, stretches: [Stretch], tokens: [Token], on
 
 // Whether a search credits tokens[at] to the document.
 spec fn PassageIndex.is_credited_to(self, document: Int, tokens: [Token], at: Int) -> Bool {
-  @borrows_from(document, tokens, at) and every other in 0..@texts.size {
-    if @is_earlier(other, document) { not @borrows_from(other, tokens, at) }
+  @lends(document, tokens, at) and every other in 0..@texts.size {
+    if @is_earlier(other, document) { not @lends(other, tokens, at) }
   }
 }
 
@@ -598,8 +598,8 @@ spec fn PassageIndex.is_exclusive_to(
   at: Int,
   left_out: Int?,
 ) -> Bool {
-  @borrows_from(document, tokens, at) and every other in 0..@texts.size {
-    if other != document and other != left_out { not @borrows_from(other, tokens, at) }
+  @lends(document, tokens, at) and every other in 0..@texts.size {
+    if other != document and other != left_out { not @lends(other, tokens, at) }
   }
 }
 
@@ -611,7 +611,7 @@ spec fn PassageIndex.is_entry(self, entry: Overlap, tokens: [Token], left_out: I
     and entry.name == @titles[document].name
     and entry.date == @titles[document].date
     and entry.shared > 0
-    and entry.shared == positions.count(at => @borrows_from(document, tokens, at))
+    and entry.shared == positions.count(at => @lends(document, tokens, at))
     and entry.credited == positions.count(at => @is_credited_to(document, tokens, at))
     and entry.exclusive == positions.count(at => @is_exclusive_to(document, tokens, at, left_out))
 }
@@ -621,7 +621,7 @@ spec fn PassageIndex.is_entry(self, entry: Overlap, tokens: [Token], left_out: I
 spec fn PassageIndex.is_list(self, entries: [Overlap], tokens: [Token], left_out: Int?) -> Bool {
   (every entry in entries { @is_entry(entry, tokens, left_out) })
     and (every document in 0..@texts.size {
-      if document != left_out and any at in 0..tokens.size { @borrows_from(document, tokens, at) } {
+      if document != left_out and any at in 0..tokens.size { @lends(document, tokens, at) } {
         any entry in entries { entry.document == document }
       }
     })

@@ -57,9 +57,8 @@ pub spec fn lends_at<Token: Exact + Equal>(
   }
 }
 
-// Whether the place `from` counts for query[start..end], which is when it lends each of those
-// tokens.
-pub spec fn counts_for(
+// Whether the place `from` fits query[start..end], which is when it lends each of those tokens.
+pub spec fn fits(
   source: [u32],
   from: Int,
   query: [u32],

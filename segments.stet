@@ -6,9 +6,7 @@ import ./archive { Archive }
 import ./credits { are_credits }
 import ./holders { are_holders }
 import ./postings { Place }
-import ./runs {
-  counts_for, goes_on, is_first_copy, is_first_to_go_on, lends_at, occurs_at, shares_at,
-}
+import ./runs { fits, goes_on, is_first_copy, is_first_to_go_on, lends_at, occurs_at, shares_at }
 
 // A reused segment is equal to the tokens that start at its place.
 pub type Kind = original | boilerplate | reused(Place)
@@ -85,7 +83,7 @@ fn reused_segment(
     or credits[result.end] != document
     or has_no_place(archive, document, query, start, result.end + 1)
 
-  // Until the segment fills a window, a place only counts if it has a window around all of it. Of
+  // Until the segment fills a window, a place only fits if it has a window around all of it. Of
   // the source's windows over the first token, the last one reaches furthest.
   length = archive.scheme.window_length
   proof credit_has_holder(archive, query, holders, credits, only, start, document)
@@ -94,7 +92,7 @@ fn reused_segment(
   var end = start + 1
   while end < last + length and credits[end] == document { end += 1 }
 
-  // From there on, any place that has its tokens counts.
+  // From there on, any place that has its tokens fits.
   var place = first_place(holders, length, start, end, last)
   proof opening_is_first(archive, query, holders, credits, only, start, end, last, place)
   while end - start >= length
@@ -103,7 +101,7 @@ fn reused_segment(
       and archive.follow(place, end - start, query[end]) is some(next) {
     decreases query.size - end
 
-    // The place is the first that counts for the segment so far.
+    // The place is the first that fits the segment so far.
     invariant place.document == document and is_first_place(archive, place, query, start, end)
 
     // It's also the first that has those tokens at all, which is what `follow` needs.
@@ -157,7 +155,7 @@ pub spec fn are_consecutive(segments: [Segment], end: Int) -> Bool {
   }
 }
 
-// Whether the place is the first in its document that counts for query[start..end].
+// Whether the place is the first in its document that fits query[start..end].
 pub spec fn is_first_place(
   archive: Archive,
   place: Place,
@@ -169,11 +167,11 @@ pub spec fn is_first_place(
 
   source = archive.documents[place.document].tokens
   length = archive.scheme.window_length
-  counts_for(source, place.at, query, start, end, length)
-    and every from in 0..place.at { not counts_for(source, from, query, start, end, length) }
+  fits(source, place.at, query, start, end, length)
+    and every from in 0..place.at { not fits(source, from, query, start, end, length) }
 }
 
-// Whether no place in the document counts for query[start..end].
+// Whether no place in the document fits query[start..end].
 pub spec fn has_no_place(
   archive: Archive,
   document: Int,
@@ -185,7 +183,7 @@ pub spec fn has_no_place(
 
   source = archive.documents[document].tokens
   every from in 0..source.size {
-    not counts_for(source, from, query, start, end, archive.scheme.window_length)
+    not fits(source, from, query, start, end, archive.scheme.window_length)
   }
 }
 

@@ -129,7 +129,7 @@ proof fn same_lenders<Token: Key + Copy + Owned>(
   require 0 <= number < index.texts.size, index.is_mirrored(blanked, tokens, marks)
   claim every at in 0..tokens.size {
     lends(index.archive.documents[number].tokens, blanked, at, index.guaranteed_length())
-      == index.borrows_from(number, tokens, at)
+      == index.lends(number, tokens, at)
   }
 
   same_shares(
@@ -163,7 +163,7 @@ proof fn stretch_is_right<Token: Key + Copy + Owned>(
   prove every number in 0..documents.size {
     every at in 0..tokens.size {
       lends(documents[number].tokens, blanked, at, index.guaranteed_length())
-        == index.borrows_from(number, tokens, at)
+        == index.lends(number, tokens, at)
     }
   } by {
     same_lenders(index, tokens, marks, blanked, number)
@@ -178,7 +178,7 @@ proof fn stretch_is_right<Token: Key + Copy + Owned>(
 
   // The stretch equals its source as numbers, and so as tokens.
   if segment.kind is :reused(place) {
-    segments.counting_is_equal(
+    segments.fitting_is_equal(
       documents[place.document].tokens,
       place.at,
       blanked,
@@ -219,7 +219,7 @@ proof fn same_places<Token: Key + Copy + Owned>(
   require 0 <= number < index.texts.size, index.is_mirrored(blanked, tokens, marks)
   claim every at in 0..tokens.size {
     lends_at(index.archive.documents[number].tokens, shift, blanked, at, index.guaranteed_length())
-      == index.borrows_at(number, shift, tokens, at)
+      == index.lends_at(number, shift, tokens, at)
   }
 
   source = index.archive.documents[number].tokens
@@ -253,7 +253,7 @@ proof fn place_is_right<Token: Key + Copy + Owned>(
   if segment.kind is :reused(place) {
     same_places(index, tokens, marks, blanked, place.document, place.at - segment.start)
     prove every from in 0..place.at {
-      not index.has_passage_at(place.document, from, tokens, stretch.start, stretch.end)
+      not index.fits(place.document, from, tokens, stretch.start, stretch.end)
     } by {
       same_places(index, tokens, marks, blanked, place.document, from - segment.start)
     }
@@ -312,15 +312,15 @@ proof fn end_is_right<Token: Key + Copy + Owned>(
     same_lenders(index, tokens, marks, blanked, place.document)
     if credits[segment.end] is some(number) { same_lenders(index, tokens, marks, blanked, number) }
     prove every from in 0..index.texts[place.document].tokens.size {
-      not index.has_passage_at(place.document, from, tokens, stretch.start, stretch.end + 1)
+      not index.fits(place.document, from, tokens, stretch.start, stretch.end + 1)
     } by {
       same_places(index, tokens, marks, blanked, place.document, from - segment.start)
     }
   }
 }
 
-// A place that has the tokens, and lends one of them, counts.
-proof fn quoting_counts<T: Equal>(
+// A place that has the tokens, and lends one of them, fits.
+proof fn quoting_fits<T: Equal>(
   source: [u32],
   query: [u32],
   text: [T],
@@ -336,7 +336,7 @@ proof fn quoting_counts<T: Equal>(
   require every at in start..end { not blanks[at] }
   require lends_at(source, from - start, query, anchor, length)
   claim if occurs_at(text, from, tokens[start..end]) {
-    0 <= from < source.size and counts_for(source, from, query, start, end, length)
+    0 <= from < source.size and fits(source, from, query, start, end, length)
   }
 
   if occurs_at(text, from, tokens[start..end]) {
@@ -373,8 +373,8 @@ proof fn cut_is_right<Token: Key + Copy + Owned>(
     before = b.at - (left.end - left.start)
 
     prove source[b.at] == blanked[left.end]
-    quoting_counts(source, blanked, text, tokens, marks, a.at, left.start, end, left.start, length)
-    quoting_counts(source, blanked, text, tokens, marks, before, left.start, end, left.end, length)
+    quoting_fits(source, blanked, text, tokens, marks, a.at, left.start, end, left.start, length)
+    quoting_fits(source, blanked, text, tokens, marks, before, left.start, end, left.end, length)
   }
 }
 
@@ -455,7 +455,7 @@ proof fn division_is_right<Token: Key + Copy + Owned>(
 spec fn PassageIndex.has_same_lenders(self, blanked: [u32], tokens: [Token]) -> Bool {
   blanked.size == tokens.size and every number in 0..@texts.size {
     every at in 0..tokens.size {
-      tallies.is_lender(@archive, number, blanked, at) == @borrows_from(number, tokens, at)
+      tallies.is_lender(@archive, number, blanked, at) == @lends(number, tokens, at)
     }
   }
 }
@@ -471,8 +471,7 @@ proof fn all_same_lenders<Token: Key + Copy + Owned>(
 
   prove every number in 0..index.texts.size {
     every at in 0..tokens.size {
-      tallies.is_lender(index.archive, number, blanked, at)
-        == index.borrows_from(number, tokens, at)
+      tallies.is_lender(index.archive, number, blanked, at) == index.lends(number, tokens, at)
     }
   } by {
     same_lenders(index, tokens, marks, blanked, number)
@@ -497,7 +496,7 @@ proof fn entry_is_right<Token: Key + Copy + Owned>(
   count_same(
     positions,
     at => tallies.is_lender(index.archive, number, blanked, at),
-    at => index.borrows_from(number, tokens, at),
+    at => index.lends(number, tokens, at),
   )
   count_same(
     positions,
@@ -557,11 +556,11 @@ proof fn comparison_shares<Token: Key + Copy + Owned>(
 ) {
   require index.has_right_labels(alone, tokens, document)
   claim every at in 0..tokens.size {
-    (source_of(alone, at) is not none) == index.borrows_from(document, tokens, at)
+    (source_of(alone, at) is not none) == index.lends(document, tokens, at)
   }
 
   claim alone.any(stretch => stretch.label is :reused(_))
-    == any at in 0..tokens.size { index.borrows_from(document, tokens, at) }
+    == any at in 0..tokens.size { index.lends(document, tokens, at) }
 
   prove every stretch in alone {
     index.is_right_label(stretch.label, tokens, stretch.start, document)
@@ -610,8 +609,8 @@ proof fn list_agrees<Token: Key + Copy + Owned>(
   count_same(
     positions,
     at => source_of(alone, at) is not none,
-    at => index.borrows_from(document, tokens, at),
+    at => index.lends(document, tokens, at),
   )
   count_range(positions, at => index.is_credited_to(document, tokens, at))
-  count_range(positions, at => index.borrows_from(document, tokens, at))
+  count_range(positions, at => index.lends(document, tokens, at))
 }

@@ -1,12 +1,12 @@
 // Why a segment that starts from its source's windows, and then follows its forks, is as long as it
-// can be and has the first place that counts.
+// can be and has the first place that fits.
 
 part of segments
 
-// What it takes for a place to count.
+// What it takes for a place to fit.
 
 // It has the segment, and a window over the first token that has as much of the rest as it can.
-proof fn counting_has_window(
+proof fn fitting_has_window(
   source: [u32],
   from: Int,
   query: [u32],
@@ -14,15 +14,15 @@ proof fn counting_has_window(
   end: Int,
   length: Int,
 ) {
-  require start < end, length >= 1, counts_for(source, from, query, start, end, length)
+  require start < end, length >= 1, fits(source, from, query, start, end, length)
   claim any window in 0..start + 1 {
     window >= min(start, end - length) and shares_at(source, from - start, query, window, length)
   }
 
-  counting_is_equal(source, from, query, start, end, length)
+  fitting_is_equal(source, from, query, start, end, length)
 }
 
-pub proof fn counting_is_equal(
+pub proof fn fitting_is_equal(
   source: [u32],
   from: Int,
   query: [u32],
@@ -30,24 +30,23 @@ pub proof fn counting_is_equal(
   end: Int,
   length: Int,
 ) {
-  require start < end, counts_for(source, from, query, start, end, length)
+  require start < end, fits(source, from, query, start, end, length)
   claim 0 <= start and end <= query.size and occurs_at(source, from, query[start..end])
 
   prove every at in start..end { source[at + from - start] == query[at] }
 }
 
 // Once a segment fills a window, it's enough to have its tokens.
-proof fn equal_counts(source: [u32], from: Int, query: [u32], start: Int, end: Int, length: Int) {
+proof fn equal_fits(source: [u32], from: Int, query: [u32], start: Int, end: Int, length: Int) {
   require 0 <= start, 1 <= length <= end - start, end <= query.size
-  claim counts_for(source, from, query, start, end, length)
-    == occurs_at(source, from, query[start..end])
+  claim fits(source, from, query, start, end, length) == occurs_at(source, from, query[start..end])
 
   if occurs_at(source, from, query[start..end]) {
     prove every at in start..end { lends_at(source, from - start, query, at, length) } by {
       prove shares_at(source, from - start, query, min(at, end - length), length)
     }
-  } else if counts_for(source, from, query, start, end, length) {
-    counting_is_equal(source, from, query, start, end, length)
+  } else if fits(source, from, query, start, end, length) {
+    fitting_is_equal(source, from, query, start, end, length)
   }
 }
 
@@ -127,8 +126,8 @@ spec fn is_last_window(holders: [Place?], last: Int, start: Int, document: u32) 
   }
 }
 
-// A place that counts is no earlier than what one of the document's windows gives.
-proof fn counting_has_holder(
+// A place that fits is no earlier than what one of the document's windows gives.
+proof fn fitting_has_holder(
   archive: Archive,
   query: [u32],
   holders: [Place?],
@@ -145,7 +144,7 @@ proof fn counting_has_holder(
     credits[start] == document,
     is_last_window(holders, last, start, document)
   require end - start <= archive.scheme.window_length
-  require counts_for(
+  require fits(
     archive.documents[document].tokens,
     from,
     query,
@@ -159,7 +158,7 @@ proof fn counting_has_holder(
 
   source = archive.documents[document].tokens
   length = archive.scheme.window_length
-  counting_has_window(source, from, query, start, end, length)
+  fitting_has_window(source, from, query, start, end, length)
   prove every window in max(end - length, 0)..start + 1 {
     if shares_at(source, from - start, query, window, length) {
       window <= last and place_by(holders, window, document, start) is some(at) and at <= from
@@ -207,9 +206,9 @@ proof fn opening_is_first(
   source = archive.documents[place.document].tokens
 
   prove every from in 0..place.at {
-    if counts_for(source, from, query, start, end, length) { false }
+    if fits(source, from, query, start, end, length) { false }
   } by {
-    counting_has_holder(
+    fitting_has_holder(
       archive, query, holders, credits, only, start, end, last, place.document, from,
     )
   }
@@ -236,9 +235,9 @@ proof fn short_has_no_place(
 
   source = archive.documents[document].tokens
   prove every from in 0..source.size {
-    if counts_for(source, from, query, start, last + length + 1, length) { false }
+    if fits(source, from, query, start, last + length + 1, length) { false }
   } by {
-    counting_has_holder(
+    fitting_has_holder(
       archive,
       query,
       holders,
@@ -255,17 +254,17 @@ proof fn short_has_no_place(
 
 // The rest of a segment.
 
-proof fn going_on_counts(source: [u32], at: Int, query: [u32], start: Int, end: Int, length: Int) {
+proof fn going_on_fits(source: [u32], at: Int, query: [u32], start: Int, end: Int, length: Int) {
   require 0 <= start,
     1 <= length <= end - start,
     end < query.size,
-    counts_for(source, at, query, start, end, length)
+    fits(source, at, query, start, end, length)
   claim every from in 0..source.size {
-    counts_for(source, from, query, start, end + 1, length)
+    fits(source, from, query, start, end + 1, length)
       == goes_on(source, from, at, end - start, query[end])
   } by {
-    equal_counts(source, at, query, start, end, length)
-    equal_counts(source, from, query, start, end + 1, length)
+    equal_fits(source, at, query, start, end, length)
+    equal_fits(source, from, query, start, end + 1, length)
   }
 }
 
@@ -289,7 +288,7 @@ proof fn follows_place(
   claim is_first_place(archive, next, query, start, end + 1)
 
   source = archive.documents[place.document].tokens
-  going_on_counts(source, place.at, query, start, end, archive.scheme.window_length)
+  going_on_fits(source, place.at, query, start, end, archive.scheme.window_length)
 }
 
 proof fn long_has_no_place(archive: Archive, query: [u32], start: Int, end: Int, place: Place) {
@@ -301,7 +300,7 @@ proof fn long_has_no_place(archive: Archive, query: [u32], start: Int, end: Int,
 
   claim has_no_place(archive, place.document, query, start, end + 1)
 
-  going_on_counts(
+  going_on_fits(
     archive.documents[place.document].tokens,
     place.at,
     query,

@@ -1,4 +1,4 @@
-// Compares the package with a slow model of the rules in NOTES.md, which has no hashes or windows.
+// Compares the package with a slow model of its rules, which has no hashes or windows.
 
 import passages { NoSuchDocument, Overlap, PassageIndex, Stretch }
 import random
@@ -35,7 +35,7 @@ fn Model.verdicts(self, query: [u8]) -> List<Verdict> {
 }
 
 // Returns the first place where a document has query[start..end] as part of a long enough run with
-// no boilerplate, or none if no place counts.
+// no boilerplate, or none if no place fits.
 fn Model.first_place(
   self,
   number: Int,

@@ -4,11 +4,9 @@
 import passages { PassageIndex }
 import random
 import time { Date }
-
-const max_slowdown = 3
-
-data TooSlow { trials: List<Text> }
-data WrongAnswer { trial: Text }
+import ./helpers/answers { check }
+import ./helpers/limits { max_slowdown }
+import ./helpers/timing { Report, is_in_time, timed_at_best }
 
 type Order = shuffled | reversed | from_the_middle | in_reversed_blocks | in_strides
 
@@ -28,13 +26,13 @@ fn Order.of(self, edit rng: random.Rng, count: Size) -> List<Int> {
 }
 
 fn main() {
-  var slow = List<Text>()
+  var report = Report.new()
   for seed in 0..4 * Order.all.size {
     order = Order.all[seed % Order.all.size]
-    if not is_fast(seed, order) { slow.push("{order.name} {seed}") }
+    report.run("{order.name} {seed}", () => is_fast(seed, order))
   }
 
-  if not slow.is_empty() { fail TooSlow { trials: slow } }
+  report.finish()
 }
 
 fn is_fast(seed: Int, order: Order) -> Bool {
@@ -63,21 +61,9 @@ fn is_fast(seed: Int, order: Order) -> Bool {
     }
   }
 
-  if grown.search(header) != whole.search(header) { fail WrongAnswer { trial: "{seed}" } }
-
-  // A busy machine can stall a search, so each counts at its best of many tries.
-  var usual = 1h, taken = 1h
-  for _ in 0..15 {
-    usual = min(usual, time_to_search(whole, header))
-    taken = min(taken, time_to_search(grown, header))
-  }
-
-  Console.print("{order.name} {seed}: {taken.micros()} us, against {usual.micros()} whole")
-  taken <= usual * max_slowdown
-}
-
-fn time_to_search(index: PassageIndex<Int>, query: [Int]) -> Duration {
-  start = Clock.monotonic()
-  _ = index.search(query)
-  Clock.monotonic() - start
+  case = "search after {order.name} {seed}"
+  (expected, usual) = timed_at_best(() => whole.search(header))
+  (found, searching) = timed_at_best(() => grown.search(header))
+  check(case, found == expected)
+  is_in_time(case, searching, usual * max_slowdown)
 }

@@ -1,14 +1,15 @@
 // Runs the package on a large archive, checks its answers and prints how long it took. The optional
 // argument is the number of documents, which have 1,000 words each.
 
-import passages { Overlap, PassageIndex, Stretch }
+import passages { PassageIndex, Stretch }
 import random
 import time { Date }
+import ./helpers/answers { check, counts }
+import ./helpers/texts { numbers }
+import ./helpers/timing { timed }
 
 const document_size = 1000
 const guaranteed_length = 12
-
-data WrongAnswer { trial: Text }
 
 fn main() {
   documents = if Env.args() is [count] { count.to_int() else panic("not a number") } else { 5000 }
@@ -31,10 +32,10 @@ fn prose(seed: Int, size: Size) -> List<Text> {
 // The dates are scattered, so they aren't in the order that documents are added.
 fn date_of(number: Int) -> Date { Date.from_day_number((number + 1) * 7919 % 20_011) }
 
-fn timed<T, E>(title: Str, work: fn() -> T fails E) -> T fails E {
-  start = Clock.monotonic()
-  answer = work()
-  Console.print("{title}: {(Clock.monotonic() - start).ms()} ms")
+// Prints how long the work took, and sets no limit on that.
+fn logged<T, E>(title: Str, work: fn() -> T fails E) -> T fails E {
+  (answer, taken) = timed(() => work())
+  Console.print("{title}: {taken.ms()} ms")
   answer
 }
 
@@ -46,19 +47,12 @@ fn reuses(stretches: [Stretch]) -> List<(Int, Int, Int, Int)> {
   })
 }
 
-// Returns each entry as its document and its shared, credited and exclusive counts.
-fn counts(overlaps: [Overlap]) -> List<(Int, Int, Int, Int)> {
-  overlaps.map(entry => (entry.document, entry.shared, entry.credited, entry.exclusive))
-}
-
 // A long query borrows the shortest passage that has to be found from each of 1,000 documents.
 fn try_prose(documents: Int) {
   var index = PassageIndex<Text>.new(guaranteed_length), adding = 0s
   for number in 0..documents {
     words = prose(number, document_size)
-    start = Clock.monotonic()
-    index.add("{number}", date_of(number), words)
-    adding += Clock.monotonic() - start
+    adding += timed(() => index.add("{number}", date_of(number), words)).1
   }
 
   Console.print("add {(documents * document_size).with_commas()} words: {adding.ms()} ms")
@@ -73,18 +67,17 @@ fn try_prose(documents: Int) {
     query.push(">")
   }
 
-  found = timed("search {query.size.with_commas()} words", () => index.search(query))
-  if reuses(found) != expected { fail WrongAnswer { trial: "prose" } }
+  found = logged("search {query.size.with_commas()} words", () => index.search(query))
+  check("prose", reuses(found) == expected)
 
-  listed = timed("list their overlaps", () => index.overlaps(query))
-  if listed.sum(entry => entry.shared) != 1000 * guaranteed_length {
-    fail WrongAnswer { trial: "list of prose" }
-  }
+  listed = logged("list their overlaps", () => index.overlaps(query))
+  check("list of prose", listed.sum(entry => entry.shared) == 1000 * guaranteed_length)
 
-  compared = timed("compare them with one source", () => index.compare(query, 0))
-  if compared.map(stretches => reuses(stretches)) != expected.filter(reuse => reuse.2 == 0) {
-    fail WrongAnswer { trial: "comparison of prose" }
-  }
+  compared = logged("compare them with one source", () => index.compare(query, 0))
+  check(
+    "comparison of prose",
+    compared.map(stretches => reuses(stretches)) == expected.filter(reuse => reuse.2 == 0),
+  )
 }
 
 // Every document is the same, so each fingerprint has a hit in all of them.
@@ -94,15 +87,16 @@ fn try_reprints(documents: Int) {
   for number in 0..documents { index.add("{number}", date_of(number), words) }
 
   earliest = List.filled_by(documents, date_of).find_min_by(date => date) else panic("no documents")
-  found = timed("search a text with {documents.with_commas()} reprints", () => index.search(words))
-  if reuses(found) != [(0, document_size, earliest, 0)] { fail WrongAnswer { trial: "reprints" } }
+  found = logged("search a text with {documents.with_commas()} reprints", () => index.search(words))
+  check("reprints", reuses(found) == [(0, document_size, earliest, 0)])
 
-  listed = timed("list the reprints of one", () => index.overlaps_of(earliest)) else []
+  listed = logged("list the reprints of one", () => index.overlaps_of(earliest)) else []
   others = List.filled_by(documents, i => i).filter(i => i != earliest).sorted_by(date_of)
   exclusive = if others.size == 1 { document_size } else { 0 }
-  if counts(listed) != others.map(number => (number, document_size, 0, exclusive)) {
-    fail WrongAnswer { trial: "list of reprints" }
-  }
+  check(
+    "list of reprints",
+    counts(listed) == others.map(number => (number, document_size, 0, exclusive)),
+  )
 }
 
 // Each document is a table of zeros under its own heading, and the query is a long one of those. If
@@ -116,11 +110,11 @@ fn try_repetition(documents: Int) {
   }
 
   query = List.filled(1000 * document_size, 0)
-  found = timed("search {query.size.with_commas()} zeros", () => index.search(query))
-  if reuses(found)
-      != List.filled_by(1000, i => (i * document_size, (i + 1) * document_size, 0, 1)) {
-    fail WrongAnswer { trial: "repetition" }
-  }
+  found = logged("search {query.size.with_commas()} zeros", () => index.search(query))
+  check(
+    "repetition",
+    reuses(found) == List.filled_by(1000, i => (i * document_size, (i + 1) * document_size, 0, 1)),
+  )
 }
 
 // The source has a short run of zeros before its long one.
@@ -129,22 +123,23 @@ fn try_long_run() {
   index.add("table", date_of(0), List.filled(12, 0) + [1] + List.filled(200_000, 0))
 
   query = List.filled(500_000, 0)
-  found = timed("search {query.size.with_commas()} zeros in one source", () => index.search(query))
-  if reuses(found) != [(0, 200_000, 0, 13), (200_000, 400_000, 0, 13), (400_000, 500_000, 0, 13)] {
-    fail WrongAnswer { trial: "long run" }
-  }
+  found = logged("search {query.size.with_commas()} zeros in one source", () => index.search(query))
+  check(
+    "long run",
+    reuses(found) == [(0, 200_000, 0, 13), (200_000, 400_000, 0, 13), (400_000, 500_000, 0, 13)],
+  )
 
-  if counts(timed("list their overlaps", () => index.overlaps(query)))
-      != [(0, 500_000, 500_000, 500_000)] {
-    fail WrongAnswer { trial: "list of a long run" }
-  }
+  check(
+    "list of a long run",
+    counts(logged("list their overlaps", () => index.overlaps(query)))
+      == [(0, 500_000, 500_000, 500_000)],
+  )
 
-  if timed("compare them with it", () => index.compare(query, 0)) != found {
-    fail WrongAnswer { trial: "comparison of a long run" }
-  }
+  check(
+    "comparison of a long run",
+    logged("compare them with it", () => index.compare(query, 0)) == found,
+  )
 }
-
-fn numbers(first: Int, count: Size) -> List<Int> { List.filled_by(count, i => first + i) }
 
 // The query has the first 20 numbers of every document.
 fn try_many_sources() {
@@ -154,10 +149,8 @@ fn try_many_sources() {
     query.append(numbers(100 * number, 20))
   }
 
-  listed = timed("list 20,000 sources", () => index.overlaps(query))
-  if counts(listed) != List.filled_by(20_000, number => (number, 20, 20, 20)) {
-    fail WrongAnswer { trial: "many sources" }
-  }
+  listed = logged("list 20,000 sources", () => index.overlaps(query))
+  check("many sources", counts(listed) == List.filled_by(20_000, number => (number, 20, 20, 20)))
 }
 
 // Every document starts with the query.
@@ -167,16 +160,17 @@ fn try_one_header() {
     index.add("{number}", date_of(0), numbers(-200, 200) + numbers(100 * number, 100))
   }
 
-  listed = timed("list 20,000 holders of one header", () => index.overlaps(numbers(-200, 200)))
-  if counts(listed)
-      != List.filled_by(20_000, number => (number, 200, if number == 0 { 200 } else { 0 }, 0)) {
-    fail WrongAnswer { trial: "one header" }
-  }
+  listed = logged("list 20,000 holders of one header", () => index.overlaps(numbers(-200, 200)))
+  check(
+    "one header",
+    counts(listed)
+      == List.filled_by(20_000, number => (number, 200, if number == 0 { 200 } else { 0 }, 0)),
+  )
 }
 
 fn try_many_extensions() {
   var index = PassageIndex<Int>.new(guaranteed_length)
-  timed("add 20,000 documents, and then extend each", () => {
+  logged("add 20,000 documents, and then extend each", () => {
     for number in 0..20_000 {
       index.add("{number}", date_of(0), numbers(200 * number, 100))
     }
@@ -184,19 +178,15 @@ fn try_many_extensions() {
     for number in 0..20_000 { index.extend(number, numbers(200 * number + 100, 100)) }
   })
 
-  if reuses(index.search(numbers(1_000_120, 50))) != [(0, 50, 5000, 120)] {
-    fail WrongAnswer { trial: "many extensions" }
-  }
+  check("many extensions", reuses(index.search(numbers(1_000_120, 50))) == [(0, 50, 5000, 120)])
 }
 
 fn try_many_parts() {
   var index = PassageIndex<Int>.new(guaranteed_length)
-  timed("add one document in 200 parts", () => {
+  logged("add one document in 200 parts", () => {
     serial = index.add("serial", date_of(0), numbers(0, 1000))
     for part in 1..200 { index.extend(serial, numbers(1000 * part, 1000)) }
   })
 
-  if reuses(index.search(numbers(150_100, 500))) != [(0, 500, 0, 150_100)] {
-    fail WrongAnswer { trial: "many parts" }
-  }
+  check("many parts", reuses(index.search(numbers(150_100, 500))) == [(0, 500, 0, 150_100)])
 }

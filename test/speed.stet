@@ -8,43 +8,14 @@
 
 import passages { PassageIndex }
 import random
-import time { Date }
-
-// The searches may take this many times as long as it took to add everything, with the queries too.
-// And neither may take more than this many times as long as adding as many varied words.
-const max_ratio = 20
-
-// Comparisons may take this many times as long as the searches. So may lists, plus the time to add
-// a varied word for each token in their shared counts.
-const max_searches = 12
+import ./helpers/answers { check }
+import ./helpers/limits { max_slowdown }
+import ./helpers/texts { drawn_tokens, numbers }
+import ./helpers/timing { Report, is_in_time, timed }
+import ./helpers/trials { Trial }
 
 // Each document arrives in this many parts.
 const part_count = 8
-
-// An extension may take this many times as long as adding its whole document. Afterwards, each kind
-// of call may take this many times as long as if the documents had been added whole.
-const max_slowdown = 3
-
-data Trial {
-  title: Text,
-  guaranteed_length: Int,
-  fragment_length: Int? = none,
-  documents: List<List<Int>>,
-  is_oldest_first: Bool = false,
-  declarations: List<List<Int>> = [],
-  queries: List<List<Int>>,
-}
-
-fn Trial.size(self) -> Int {
-  (@documents + @declarations + @queries).sum(tokens => tokens.size)
-}
-
-fn Trial.date(self, number: Int) -> Date {
-  date_of(if @is_oldest_first { 0 } else { number })
-}
-
-data TooSlow { trials: List<Text> }
-data WrongAnswer { trial: Text }
 
 fn main() {
   trials = [auction_records(), short_notices()]
@@ -55,139 +26,61 @@ fn main() {
     + List.filled_by(24, seed => drawn_trial(seed, max_length: 50, declarations: 0))
     + List.filled_by(12, seed => drawn_trial(seed, max_length: 200, declarations: 500))
 
-  var slow = List<Text>()
-  for trial in trials {
-    if not is_fast_enough(trial) { slow.push(trial.title) }
-  }
-
+  var report = Report.new()
+  for trial in trials { report.run(trial.title, () => trial.keeps_up_with_adding()) }
   for trial in trials_in_parts() {
-    if not is_fast_in_parts(trial) { slow.push("{trial.title}, in parts") }
+    report.run("{trial.title}, in parts", () => is_fast_in_parts(trial))
   }
 
-  if not slow.is_empty() { fail TooSlow { trials: slow } }
+  report.finish()
 }
 
-// A busy machine can stall one search, so a trial is only too slow if it is three times in a row.
-fn is_fast_enough(trial: Trial) -> Bool {
-  for _ in 0..3 {
-    var index = PassageIndex<Int>.new(trial.guaranteed_length, trial.fragment_length)
-    var other = copy index
-
-    start = Clock.monotonic()
-    for number, tokens in trial.documents { index.add("", trial.date(number), tokens) }
-
-    for tokens in trial.declarations { index.declare_boilerplate(tokens) }
-    for query in trial.queries { other.add("", date_of(0), query) }
-    added = Clock.monotonic()
-    stretches = trial.queries.sum(query => index.search(query).size)
-    searching = Clock.monotonic() - added
-    adding = added - start
-    plain = time_to_add_words(trial)
-    (comparing, listing, shared) = time_overlaps(index, trial)
-
-    Console.print(
-      "{trial.title}: add {adding.ms()} ms (varied words {plain.ms()} ms), "
-        + "search {searching.ms()} ms, {stretches} stretches, "
-        + "compare {comparing.ms()} ms, list {listing.ms()} ms, {shared} shared"
-    )
-
-    if searching <= min(adding, plain) * max_ratio
-        and adding <= plain * max_ratio
-        and comparing <= searching * max_searches
-        and listing <= searching * max_searches + plain * shared / trial.size() {
-      return true
-    }
-  }
-
-  false
-}
-
-// Returns the time to compare each query with the last document, the time to list their overlaps,
-// and the sum of the shared counts.
-fn time_overlaps(index: PassageIndex<Int>, trial: Trial) -> (Duration, Duration, Int) {
-  start = Clock.monotonic()
-  for query in trial.queries {
-    _ = index.compare(query, trial.documents.size - 1) else panic("no documents")
-  }
-
-  compared = Clock.monotonic()
-  shared = trial.queries.sum(query => index.overlaps(query).sum(overlap => overlap.shared))
-  (compared - start, Clock.monotonic() - compared, shared)
-}
-
-// Each measure counts at its best of three tries, for the same reason.
 fn is_fast_in_parts(trial: Trial) -> Bool {
-  var best = [F64.infinity(); 4]
-  for _ in 0..3 {
-    (whole, adding) = timed(() => trial.index_in_parts(1))
-    (grown, growing) = timed(() => trial.index_in_parts(part_count))
+  (whole, adding) = timed(() => trial.index_of(trial.documents))
+  (grown, extending) = timed(() => index_in_parts(trial))
 
-    // Adding the documents again as each part arrived would read them this many times.
-    readings = F64(part_count + 1) / 2.0
-    extending = growing.float_seconds() / adding.float_seconds() / readings
-    last = trial.documents.size - 1
-    searching = slowdown(trial, whole, grown, (index, query) => index.search(query))
-    comparing = slowdown(trial, whole, grown, (index, query) => index.compare(query, last))
-    listing = slowdown(trial, whole, grown, (index, query) => index.overlaps(query))
-    Console.print(
-      "{trial.title}, in parts: extend x{extending.to_fixed(1)}, search x{searching.to_fixed(1)}, "
-        + "compare x{comparing.to_fixed(1)}, list x{listing.to_fixed(1)}"
-    )
-
-    for i, ratio in [extending, searching, comparing, listing] { best[i] = min(best[i], ratio) }
-    if best.all(ratio => ratio <= F64(max_slowdown)) { return true }
-  }
-
-  false
+  // Adding the documents again as each part arrived would take this long.
+  adding_again = adding * (part_count + 1) / 2
+  last = trial.documents.size - 1
+  is_in_time("extend {trial.title}", extending, adding_again * max_slowdown)
+    and is_as_fast("search", trial, whole, grown, (index, query) => index.search(query))
+    and is_as_fast("compare", trial, whole, grown, (index, query) => index.compare(query, last))
+    and is_as_fast("list", trial, whole, grown, (index, query) => index.overlaps(query))
 }
 
 // Adds each document's first part. The others come in rounds, from the last document to the first,
 // so each document's postings are scattered and out of order.
-fn Trial.index_in_parts(self, parts: Int) -> PassageIndex<Int> {
-  var index = PassageIndex<Int>.new(@guaranteed_length, @fragment_length)
-  for number, tokens in @documents { index.add("", @date(number), tokens[..tokens.size / parts]) }
-  for part in 1..parts {
-    for number, tokens in reverse @documents {
-      index.extend(number, tokens[tokens.size * part / parts..tokens.size * (part + 1) / parts])
-    }
+fn index_in_parts(trial: Trial) -> PassageIndex<Int> {
+  var index = PassageIndex<Int>.new(trial.guaranteed_length, trial.fragment_length)
+  for number, tokens in trial.documents {
+    index.add("", trial.dates.of(number), part_of(tokens, 0))
+  }
+
+  for part in 1..part_count {
+    for number, tokens in reverse trial.documents { index.extend(number, part_of(tokens, part)) }
   }
 
   index
 }
 
-// Returns how many times as long the queries take on `grown`, where they must get the same answers.
-fn slowdown<T: Equal + Owned>(
+fn part_of(tokens: [Int], part: Int) -> [Int] {
+  tokens[tokens.size * part / part_count..tokens.size * (part + 1) / part_count]
+}
+
+// Holds one kind of call on `grown` to its time on `whole`, where it must get the same answers.
+fn is_as_fast<T: Equal + Owned>(
+  call: Str,
   trial: Trial,
   whole: PassageIndex<Int>,
   grown: PassageIndex<Int>,
   ask: fn(PassageIndex<Int>, [Int]) -> T,
-) -> F64 {
+) -> Bool {
   (expected, usual) = timed(() => trial.queries.map(query => ask(whole, query)))
   (answers, taken) = timed(() => trial.queries.map(query => ask(grown, query)))
-  if answers != expected { fail WrongAnswer { trial: trial.title } }
-  taken.float_seconds() / usual.float_seconds()
+  case = "{call} {trial.title}, in parts"
+  check(case, answers == expected)
+  is_in_time(case, taken, usual * max_slowdown)
 }
-
-fn timed<T, E>(work: fn() -> T fails E) -> (T, Duration) fails E {
-  start = Clock.monotonic()
-  answer = work()
-  (answer, Clock.monotonic() - start)
-}
-
-fn time_to_add_words(trial: Trial) -> Duration {
-  var rng = random.new(1)
-  var index = PassageIndex<Int>.new(trial.guaranteed_length, trial.fragment_length)
-  texts = (trial.documents + trial.declarations + trial.queries).map(
-    tokens => drawn_tokens(edit rng, tokens.size, 50_000)
-  )
-
-  start = Clock.monotonic()
-  for tokens in texts { index.add("", date_of(0), tokens) }
-  Clock.monotonic() - start
-}
-
-// Each document is older than the one before it, so every hit is better than the last.
-fn date_of(number: Int) -> Date { Date.from_day_number(20_000 - number % 20_000) }
 
 // Every line is "lot N was sold at public auction to the highest bidder for N dollars". So they all
 // have the same fragments, with different numbers around them.
@@ -224,10 +117,6 @@ fn short_notices() -> Trial {
 }
 
 fn letters(edit rng: random.Rng, size: Size) -> List<Int> { drawn_tokens(edit rng, size, 26) }
-
-fn drawn_tokens(edit rng: random.Rng, size: Size, variety: Int) -> List<Int> {
-  List.filled_by(size, _ => rng.below(variety))
-}
 
 // These are too slow if each cut or each search reads the whole source.
 fn long_source_trials() -> List<Trial> {
@@ -308,9 +197,7 @@ fn many_source_trials() -> List<Trial> {
   ]
 }
 
-fn numbers(first: Int, count: Size) -> List<Int> { List.filled_by(count, i => first + i) }
-
-// The query is the oldest document, so a search can pass over the others' hits, and a list or a
+// The query is the earliest document, so a search can pass over the others' hits, and a list or a
 // comparison can't. The form's text is a little shorter or a little longer than a window.
 fn filled_forms(form_size: Size, count: Size) -> Trial {
   var rng = random.new(1)
@@ -320,7 +207,7 @@ fn filled_forms(form_size: Size, count: Size) -> Trial {
     title: "forms of {form_size} in {count.with_noun("document", "documents")}",
     guaranteed_length: 200,
     documents: [query] + others,
-    is_oldest_first: true,
+    dates: :all_the_same,
     queries: List.filled(10, query),
   }
 }
@@ -379,7 +266,7 @@ fn trials_in_parts() -> List<Trial> {
     title: "reprints",
     guaranteed_length: 12,
     documents: List.filled(40_000, text),
-    is_oldest_first: true,
+    dates: :all_the_same,
     queries: [text],
   }
 

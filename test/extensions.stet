@@ -82,8 +82,8 @@ fn is_as_fast<T: Equal + Owned>(
   grown: PassageIndex<Int>,
   ask: fn(PassageIndex<Int>, [Int]) -> T,
 ) -> Bool {
-  (expected, usual) = timed(() => trial.queries.map(query => ask(whole, query)))
-  (answers, taken) = timed(() => trial.queries.map(query => ask(grown, query)))
+  (expected, usual) = timed_at_best(() => trial.queries.map(query => ask(whole, query)))
+  (answers, taken) = timed_at_best(() => trial.queries.map(query => ask(grown, query)))
   case = "{call} {trial.title}, in parts"
   check(case, answers == expected)
   is_in_time(case, taken, usual * max_slowdown)

@@ -1,7 +1,7 @@
 # passages
-A Stet package that finds which parts of a new document already exist in an archive, and who had them first. You add dated token sequences and declare your boilerplate. A search then divides a document into original, boilerplate and reused stretches, and credits each reused one to its earliest holder. You can also list every document that shares text with yours, or compare yours with just one.
+This Stet package finds which parts of a new document already exist in an archive, and who had them first. You add dated token sequences and declare your boilerplate. A search then divides a document into original, boilerplate and reused stretches, and credits each reused one to the earliest document that has it. You can also list every document that shares text with yours, or compare yours with just one.
 
-Add it to your project with `stet add DIR local/passages`, where DIR is this folder.
+Add it to your project with `stet add DIR local/passages`, where DIR is this folder. Then put this in src/main.stet, and run it with `stet run`. The *guaranteed length* is how many tokens in a row a text has to share to be found.
 
 ```stet
 import local/passages { PassageIndex }
@@ -32,8 +32,9 @@ fn main() {
 7..10 boilerplate
 ```
 
-demo/main.stet is a longer example, with two sources. Build it with `stet build demo/main.stet -o tmp/demo`.
+demo/main.stet is a longer example, with two sources. Run it from this folder with `stet run demo/main.stet`. If you want to change the package, start with GUIDE.md.
 
+## The calls
 | Call | What it does |
 |-|-|
 | `PassageIndex<Token>.new(guaranteed_length, fragment_length)` | Makes an empty index. The fragment length is optional, and half of the other by default. It fails with `BadLengths` unless 1 <= fragment_length <= guaranteed_length. |
@@ -43,17 +44,21 @@ demo/main.stet is a longer example, with two sources. Build it with `stet build 
 | `search(tokens)` | Returns the stretches. Each has a `start`, an `end` and a `label`, and a reused one's source has a `document`, a `name`, a `date` and a `start`. |
 | `overlaps(tokens)` | Returns an entry for each document that shares a run of the guaranteed length with the tokens. Each has a `document`, a `name`, a `date`, and the counts `shared`, `credited` and `exclusive`. |
 | `overlaps_of(document)` | Returns that list for a document's own tokens, without the document itself, or none if no document has the number. |
-| `compare(tokens, document)` | Returns the stretches that a search would if the index held only that document and your declarations, or none if no document has the number. |
+| `compare(tokens, document)` | Returns the stretches that a search would if the index held only that document, under its own number, and your declarations, or none if no document has the number. |
 | `tokens_of(document)` | Returns a document's tokens, so that you can show a source in its context. |
 
-A token can be a word, a character, a number or any other type that can be a Map's key, such as a record or a tuple, but not a borrow such as Str. Tokens are compared exactly, so fold case and drop punctuation as you split your text. The index is kept in memory.
+A token can be a word, a character, a number or any other type that can be a Map's key, such as a record or a tuple, but not a borrow such as Str. Tokens are compared exactly, so fold case and drop punctuation as you split your text. The index is kept in memory, and only grows.
 
 ## What the labels mean
 - **Boilerplate** is a whole declaration, or any part of one that has the guaranteed length. If a short notice has a year that changes, declare the words on each side of the year separately.
 - A token is **reused** if it's in a run of the guaranteed length that a document has too, with no boilerplate in the run. It's credited to the earliest such document, or of two with the same date, the one that was added first. A reused stretch can be shorter than that length, as when an earlier source takes the rest of its run.
 - Everything else is **original**, including shared runs that are too short.
 
-Going from the left, each reused stretch is as long as it can be, and names the first place where its source has all of it as part of such runs. So a passage that was copied whole is one stretch, unless boilerplate or an earlier holder takes some of it, or the stretch before it is from the same source and runs on into it. And even a stretch of one common word points into the passage that was borrowed.
+A place in a source *fits* a stretch if each of the stretch's tokens is in such a run at that very place. Going from the left, each reused stretch is as long as it can be, and names the first place that fits it. So a passage that was copied whole is one stretch, unless boilerplate or an earlier document takes some of it, or the stretch before it is from the same source and runs on into it.
+
+Boilerplate has two effects that may surprise you.
+- **A very short declaration can hide a whole copy.** If you declare a common word or mark, and it comes in every run of the guaranteed length, then nothing in an exact copy is reused and its list is empty.
+- **Lists aren't mutual beside boilerplate.** Only the text that you ask about is checked for it, so a source can be credited for scraps of its own boilerplate. A document that has only those scraps then lists the source, but the source doesn't list it.
 
 ## Which call to use
 | To learn | Use |
@@ -136,53 +141,38 @@ fn main() {
 0..5 Hearing, from word 4
 ```
 
-Each call reads the whole document again, so it takes about as long as adding all of it would, however few tokens you give and however large the archive is. So extend by a page or a chapter, and not by a word. A document of 200,000 tokens takes 30 ms to add whole, and under a second in 200 parts.
+Each call reads the whole document again, so it takes about as long as adding all of it would, however few tokens you give. So extend by a page or a chapter, and not by a word. Searches then take about as long as on whole documents, and lists take a little longer. Parts that arrive mixed among the documents can take up to about 45% more memory. An index that's never extended pays none of these costs.
 
-Many calls leave the index with the same fingerprints as adding the text whole would. But parts that arrive mixed among the documents leave gaps in memory. 100,000 reprints of 200 words take about 220 MB whole, and 290 to 315 MB if each came in 10 parts in a shuffled order. Searches and comparisons take about the same time as if the documents had come whole, in any order of parts, and the tests allow 3 times. A list has to sort each fingerprint's places once any document has been extended, which adds up to about 25 ns a place.
+## Lengths and costs
+Choose the guaranteed length by the shortest passage that you want to find. The fragment length changes no answer, only the costs. The index hashes each fragment, and keeps about 2 hashes in every `guaranteed_length - fragment_length + 2` tokens. A shorter fragment saves memory, but a search has to read the text around each one that matches. So choose a length at which a match by chance is rare, such as 5 words or 25 characters.
 
-## Size and speed
-The index hashes each fragment, and keeps the smallest hash of each run of the guaranteed length, which is about 2 in every `guaranteed_length - fragment_length + 2`. A search compares the tokens around each hit. So choose a fragment length at which a match by chance is rare, such as 5 words or 25 characters. Shorter fragments save memory, but a search reads every place that has one of its fingerprints.
+These times are for one core, with 100,000 synthetic documents of 1,000 words and a guaranteed length of 12.
 
-test/large.stet made these measurements on one core, with 100,000 synthetic documents of 1,000 words and a guaranteed length of 12.
-
-| | |
+| Job | Cost |
 |-|-|
-| Adding 100 million words | 7 s, and 1 GB |
-| Searching for 100,000 words, with 1,000 borrowed passages | 15 ms |
-| Searching for 1,000 words that every document has | 100 ms |
+| Adding 100 million words | 12 s and 1 GB |
+| Searching for 100,000 words, with 1,000 borrowed passages | 30 ms |
+| Searching for 1,000 words that every document has | 130 ms |
+| Listing the 100,000 documents that have those words | 7 s and 400 MB |
 
-Padding and stock phrases cost a search about as much as reading your text and their places once, at any guaranteed length. The order in which the documents were added hardly matters. A place here is the text within the guaranteed length of a fingerprint. So in a log that has the phrase on every line, a search may read the whole archive, at 10 to 20 ns a token. Whether it has to depends on which fragment has the smallest hash, so two archives that look alike can still differ by that much.
+- **Adding** text that is all repeats takes about 5 times as long as varied words, and up to 40 more bytes a token.
+- **Now and then one `add` or `extend` stalls,** for longer in a larger archive. It took 0.2 s at 17 million tokens.
+- **Declarations that are shorter than the guaranteed length cost more.** 100,000 of 175 words took 6 s and 820 MB at a length of 200, against 0.2 s and 120 MB at 100.
+- **A search** of padding or stock phrases costs about as much as reading the text around them once. If a phrase is on every line of a log, that may be the whole archive, at 10 to 20 ns a token.
+- **A comparison** takes about as long as a search. **A list** takes two or three times as long, plus about 50 ns and 4 bytes for each token in its shared counts. Both can take up to 12 times as long as a search on forms, where an early document has all of your text and later ones are full of its stock phrases.
 
-test/stock_text.stet made these measurements, on a machine that's about half as fast as the one above.
-
-| | |
-|-|-|
-| Searching for 10 space-padded records in a million characters of them, at lengths of 500 and 25 | 12 ms, or 23 ms for a list |
-| Searching for 100 such records in 10 million characters | 0.2 s |
-| Searching for 2,000 lines of a web log in 13 million characters, at lengths of 500 and 25 | 0.25 s |
-| Searching for 50 forms, with 10 million tokens of two later editions, at a length of 100 | 9 ms, or 45 ms for a comparison or a list |
-| The same for 250 forms, at a length of 500 | 15 ms, or 40 to 60 ms |
-| Searching for a million zeros, at a length of 1,000 | 0.09 s, or 0.11 to 0.17 s with any number of them declared |
-| Searching for the header of 20,000 documents, whether they came whole or were extended in a shuffled order | 7 ms |
-
-A comparison takes about as long as a search. A list usually takes two or three times as long, plus up to about 50 ns and 4 bytes for each token in its shared counts. So listing 20,000 documents that have a header of 200 words takes 0.2 s, and listing 100,000 reprints of 1,000 words takes 5 s and 400 MB. Both calls are furthest from a search when an early document has all of your text and later ones are full of its stock phrases, since only the search can pass those over. On such forms, with up to four editions, they usually take about 5 times as long as a search, and up to 12 times, at any length.
-
-These kinds of text are still slower, on that same machine.
-- **Forms that a search passes over in a few milliseconds.** A comparison or a list still has to read the later copies, which took up to 0.1 s for 10 million tokens. That's up to 30 times as long as a search for only one to three forms. If the copies all differ in different places, it can be 250 times for one form, and over 12 times for up to about a hundred.
-- **Runs of one token in your own text** take about 90 ns a token at any length, where varied text takes 20 to 30 ns at long lengths. Boilerplate, and tokens that the index has never seen, count as such runs.
-- **Very many stretches.** Each reused stretch takes up to 1 ns for each token of the guaranteed length. At a length of 1,000, an answer with half a million stretches took 0.5 s.
-- **Fragments that are almost as long as the guaranteed length** make nearly every token a fingerprint. Adding then takes 10 to 20 times as long, and searching for a text that has 10 reprints takes 2 s for a million tokens.
-
-Where a document repeats a run of the guaranteed length within itself, `add` records where the copies part ways, so that a search needn't read the source again. That takes up to about 40 bytes for each such run. Python's library and its tests take 17 bytes a token, where the synthetic words above take 10. Text that's all repeats, such as coin flips, takes about 5 times as long to add as varied words.
+These kinds of text are slower.
+- **A few forms, or copies that all differ in different places.** A search passes over the later copies in a few milliseconds, but a comparison or a list has to read them, which takes up to 0.1 s for 10 million tokens. That's up to 30 times as long as a search for one to three forms. If the copies all differ, it can be 250 times for one form, and over 12 times for up to about a hundred.
+- **Runs of one token in your own text** take about 90 ns a token, where varied text takes 20 to 30 ns at long lengths. Boilerplate and tokens that the index has never seen cost the same as such runs.
+- **Very many stretches.** Each reused stretch takes up to 1 ns for each token of the guaranteed length, so half a million take 0.5 s at a length of 1,000.
+- **Fragments that are almost as long as the guaranteed length** make the index keep nearly every hash. Adding then takes 10 to 20 times as long, and searching for a million tokens that have 10 reprints takes 2 s.
 
 ## What's proved
-These hold for every sequence of calls, all valid lengths and any collisions of hashes.
-
-A *shared run* here is a run of the guaranteed length that your text and a document both have, with no boilerplate in it. Only your text is checked for boilerplate, so a source can be credited for scraps of its own. A place in a source *fits* a stretch if each of the stretch's tokens is in a shared run at that very place.
+These hold for every sequence of calls, all valid lengths and any collisions of hashes. A *shared run* here is a run of the guaranteed length that your text and a document both have, with no boilerplate in it.
 
 Searches and comparisons
 - The stretches cover your text exactly once, in order, and none is empty.
-- Every token gets the label that's described above. So no shared run is missed, only what was declared is boilerplate, and credit never passes over an earlier holder.
+- Every token gets the label that's described above. So no shared run is missed, only what was declared is boilerplate, and credit never passes over an earlier document.
 - A reused stretch is equal, token for token, to the place that it names, and has that document's name and date.
 - That place fits the stretch, and no earlier place in the source does.
 - A reused stretch is as long as it can be. Either the next token isn't credited to its source, or no place there would fit the longer stretch.
@@ -202,7 +192,7 @@ Other calls, and failures
 - `compare`, `overlaps_of` and `tokens_of` return none exactly when no document has the number.
 - Every call ends, and none panics. How long it takes isn't proved.
 
-That leaves one right answer for each search, comparison and list, whatever the fragment length, and whether a document came whole or in parts. The claims are on the calls in passages.stet, and runs.stet defines sharing and boilerplate for them.
+That leaves one right answer for each search, comparison and list, whatever the fragment length, and whether a document came whole or in parts. The claims are on the calls in passages.stet.
 
 ## Where the proofs stop
 - The proofs are checked for five kinds of token, which proved.stet lists: Text, Char, Int, one record and one tuple. A token of a recursive type could be nested deeply enough to use up the stack.
@@ -210,11 +200,9 @@ That leaves one right answer for each search, comparison and list, whatever the 
 - The built code still has some safety checks that are proved never to fail, so your own `stet release` counts them as places where a package can panic. That release also proves some of this package's claims again, for your token.
 
 ## What's only tested
-- Other kinds of token: bytes, variants, lists and optionals. slow/install.sh adds the package to a new program, and releases that with a recursive type. It takes minutes with an empty cache, so the gate doesn't run it. Run it from this folder after any change to the package's code.
-- The default fragment length, and the failures' messages.
-- Speed. test/speed.stet fails if a search of forms, tables or other repetitive text, with or without hundreds of declarations, takes 20 times as long as adding the text did. It also tries single sources of up to a million tokens, with long searches and many short ones, and fails if adding any of these takes 20 times as long as adding varied words. On those texts and on archives of 20,000 documents, it fails if a comparison takes 12 times as long as a search, or if a list does once its shared counts are allowed for.
-- Speed on padding and stock phrases. test/stock_text.stet has the inputs in the table above. test/drawn_text.stet draws padded rows, stock phrases, forms and declared padding at lengths from 12 to 3,000. It fails if a search, a comparison or a list takes 8 times as long as adding as many varied tokens, or if a comparison or a list takes 12 times as long as a search on a form with up to four editions. A list's shared counts are allowed for.
-- What extending costs. test/speed.stet gives reprints, forms and other repetitive text to one index whole, and to another in 8 parts. It fails if extending takes 3 times as long as adding each document again would, or if searches, comparisons or lists then take 3 times as long. test/any_order.stet holds searches to that in five kinds of order.
-- How few fingerprints are kept, with or without extensions, and the answers on a large archive. test/large.stet prints its times but sets no limit on them, and memory was measured by hand.
+- Other kinds of token are only tested. They are bytes, variants, lists, optionals and one recursive type.
+- So are the default fragment length and the failures' messages.
+- Speed is tested on long and repetitive sources, padding, forms and documents that arrive in parts. Memory, stalls and the cost of many short declarations were only measured by hand.
+- Tests check how few hashes are kept, and the answers on a large archive.
 
 The tests also compare every label, cut, place and count with a slow model, and force hashes to collide. No test reaches the limits on documents, declarations or distinct tokens, so those rest on the proofs.

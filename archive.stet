@@ -6,7 +6,7 @@
 part proofs/archive
 
 import ./forks { Forks }
-import ./indexing { is_findable, is_indexed }
+import ./indexing { is_indexed }
 import ./postings { Place, Postings, max_documents, max_tokens }
 import ./runs { goes_on, is_first_copy, is_first_to_go_on, occurs_at }
 import ./winnow { Scheme }

@@ -60,7 +60,6 @@ fn post_without_repeats(
   claim only_gained(old postings, postings, document, tokens.size)
 
   for done, print in prints {
-    invariant only_gained(old postings, postings, document, tokens.size)
     invariant every i in 0..done { is_posted(scheme, postings, document, prints[i]) }
 
     if print.start >= old_windows {

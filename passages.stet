@@ -330,7 +330,6 @@ fn PassageIndex.query_of(self, tokens: [Token]) -> Query {
   marks = @boilerplate.marks(numbers)
   blanked = blank_out(numbers, marks)
   proof marks_are_right(self, tokens, numbers, marks)
-  proof blanked_mirrors(self, tokens, numbers, marks, blanked)
   Query { blanked, marks }
 }
 

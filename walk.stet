@@ -327,6 +327,7 @@ internal fn settle_by_scan<K: Keeper>(
   var keepers = List.filled(table.starts.size, K.empty())
   regions = regions_to_scan(archive, hashes, only)
   for done, region in regions {
+    // No keeper forgets a place, so each region that has been read stays accounted for.
     invariant every i in 0..done { account_for_region(archive, keepers, table, regions[i]) }
 
     offer_region(archive, edit keepers, edit table, region, proof_only(only))

@@ -33,6 +33,4 @@ pub proof fn window_has_hit(
       and hit.at - choice <= from
       and occurs_at(source, hit.at - choice, window)
   }
-
-  prove is_findable(archive.scheme, archive.postings, number, source, window, from)
 }

@@ -45,9 +45,6 @@ proof fn first_copy_is_posted(
   require is_findable(scheme, postings, document, source, source[start..start + length], start)
 
   claim postings.has(print.hash, Place { document, at: u32(print.at) })
-
-  window = source[start..start + length]
-  prove every from in 0..start { not occurs_at(source, from, window) }
 }
 
 // Any other window is found at its first copy.

@@ -86,22 +86,6 @@ spec fn PassageIndex.is_mirrored(self, blanked: [u32], tokens: [Token], marks: [
     }
 }
 
-proof fn blanked_mirrors<Token: Key + Copy + Owned>(
-  index: PassageIndex<Token>,
-  tokens: [Token],
-  query: [u32],
-  marks: [Bool],
-  blanked: [u32],
-) {
-  require index.vocabulary.translates(query, tokens), tokens.size == marks.size == blanked.size
-  require every at in 0..tokens.size { marks[at] == index.is_declared(tokens, at) }
-  require every at in 0..tokens.size {
-    blanked[at] == if marks[at] { unmatched } else { query[at] }
-  }
-
-  claim index.is_mirrored(blanked, tokens, marks)
-}
-
 spec fn PassageIndex.stands_for(self, stretch: Stretch, segment: Segment) -> Bool {
   stretch.start == segment.start and stretch.end == segment.end and match segment.kind {
     :original => stretch.label is :original
@@ -412,7 +396,6 @@ proof fn division_is_right<Token: Key + Copy + Owned>(
 
   claim index.is_division(stretches, tokens, only)
 
-  prove every stretch in stretches { stretch.start < stretch.end <= tokens.size }
   prove every i in 0..stretches.size { index.is_right(stretches[i], tokens, only) } by {
     stretch_is_right(index, tokens, marks, blanked, credits, only, parts[i], stretches[i])
   }

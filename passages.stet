@@ -324,6 +324,7 @@ fn PassageIndex.divide(self, tokens: [Token], only: Int?) -> List<Stretch> {
 data Query { blanked: List<u32>, marks: List<Bool> }
 
 fn PassageIndex.query_of(self, tokens: [Token]) -> Query {
+  claim result.blanked.size == result.marks.size
   claim @is_mirrored(result.blanked, tokens, result.marks)
 
   numbers = @vocabulary.look_up(tokens)
